@@ -1,0 +1,49 @@
+# Notes
+
+## Open questions
+The brief is silent on these. Each says what the app does today.
+
+- **When does a day end?** At midnight in Germany (Europe/Berlin). So on a night shift, a senior audit at 00:30 isn't paired with a team leader's from 23:00. If the plant's day should begin with the early shift, that's a change to `calendar.day_of`.
+- **May someone audit a station that isn't theirs?** Yes, since people cover for each other. Assigning a station only decides whose list it's on.
+- **Which days are working days?** A station is due for its team leader every day, but only a missed Monday to Friday makes it overdue. Public holidays aren't known.
+
+## Rules that always hold
+**Who may do what**
+
+| | Team leader | Supervisor | Manager | Admin |
+|-|-|-|-|-|
+| Audits | daily | weekly | monthly | no |
+| Reads audits and the ranking, apart from what's sealed | yes | yes | yes | yes |
+| Changes the stations and the checklist | no | no | yes | yes |
+| Invites people, gives roles, and sees email addresses | no | no | no | yes |
+
+Nobody gets in without an invitation, and a visitor sees nothing.
+
+**Audits**
+1. An audit is saved in its auditor's own name, at their own level, with the time at which it was submitted.
+2. Every level gets the same questions, and an audit has a pass or a fail for each of them.
+3. A submitted audit is never changed or removed, by anyone. Nor is the wording that it answered.
+
+**Pairing**
+
+4. A supervisor's or manager's audit is compared only with the most recent earlier team leader's audit of that station on the same day. If there's none, it stays unpaired for good.
+5. Nobody is compared with themselves.
+
+**Auditing blind**
+
+6. Today's answers at a station are *sealed* from you until you've submitted your own audit of it. That includes the notes, the number of fails, and their effect on the ranking. They open to everyone at midnight, when nothing more can be paired with them.
+7. Once a station's answers have opened to you, you can't submit a senior audit of it that day, even if your role changes.
+
+## Other rules that a user would notice
+- A station is done for a level once anyone at that level has audited it this day, this week (from Monday) or this calendar month. One level's audit doesn't count for another.
+- A station is overdue if it also went without that level's audit for the whole of the working day, week or month before, and had already been added when that began.
+- A station that has nobody assigned at a level is on the list of everyone at that level.
+- A team leader may audit a station again on the same day, as after a repair. Both audits stay.
+- Anyone may see who audited a station and when, even while the answers are sealed.
+- An audit belongs to the day on which it's submitted, whenever its form was opened.
+- A note is never required, so that failing a check is no more work than passing it.
+- If the checklist changes while someone is auditing, they have to answer what's new before they can submit.
+- Within a pair, a question only counts if both auditors answered the same wording of it.
+- Questions are ranked by the share of their comparisons in which the two verdicts differ. Ties go to the one with more disagreements, and then to the one that seniors failed more often.
+- Stations and questions are retired and never deleted. Their audits still count.
+- The app ranks questions, and never people.
