@@ -1,9 +1,12 @@
 @import "stet/look";
 
-/* The build works out the page's colors from this one. `stet doc PAGE-PARTS.look` has the other settings, and the classes. */
-@palette { color: #0f766e }
+/* The build works out the page's colors from this one. A screen's own styles are beside its code. */
+@palette { color: #1d4f9c; gray: cool }
 
-.sign-in { width: 100%; max-width: 24rem; margin-inline: auto }
+.me { display: flex; align-items: center; gap: .5rem; color: inherit; text-decoration: none; line-height: 1.2 }
+.me small { display: block; color: var(--muted-foreground) }
+
+.sign-in { width: 100%; max-width: 22.5rem; margin-inline: auto }
 .signed-out { visibility: hidden }
 .sign-in-again { width: 26rem; border: 0; background: none; box-shadow: none }
 .sign-in-again[open] { display: grid; gap: 1rem }

@@ -1,10 +1,6 @@
 // The first screen.
-import ../../src/account
-import ./layout { Layout }
+import ./layout { Shell }
 
-view TodayScreen() at "/" in Layout {
-  live me = await Server.account.me()
-
-  <h1>"Hello, {@me.name}"</h1>
-  <button on.click={Server.sign_out("/")}>"Sign out"</button>
+view TodayScreen() at "/" in Shell {
+  <main class="flow"><h1>"Today"</h1></main>
 }
