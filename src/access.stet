@@ -3,6 +3,7 @@
 
 import calls
 import ../share/roles
+import ./state { State, Station }
 
 pub fn permit_setup(rank: Int) {
   claim succeeds == roles.sets_up_plant(rank)
@@ -10,4 +11,9 @@ pub fn permit_setup(rank: Int) {
   if not roles.sets_up_plant(rank) {
     fail calls.forbidden("Only a manager or an admin can set up stations and the checklist.")
   }
+}
+
+// Everyone who is signed in may see every station.
+pub fn station(db: State, id: Str) -> Station {
+  db.stations.get(id) else fail calls.not_found("There's no such station.")
 }

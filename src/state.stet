@@ -2,6 +2,7 @@
 // the reply is sent. rules.stet has the rules that every change has to follow.
 part rules
 
+import time { Date }
 import server/members
 import server/saved_state
 import server/store
@@ -14,7 +15,13 @@ pub type UserName = Text
 pub type PlaceName = Text
   where not it.is_blank() and it.char_count() <= 60, "Enter a name of up to 60 characters."
 
-pub data Station { name: PlaceName, line: PlaceName }
+pub data Station {
+  name: PlaceName,
+  line: PlaceName,
+  auditor_ids: List<Text> = [],  // the people, at any level, whose list it's on
+  due_from: Date,                // the day that it was added, or put back in use
+  is_retired: Bool = false,
+}
 
 pub type State {
   // By user id. Show these to others, and not email addresses.

@@ -1,7 +1,8 @@
 // These tests break each rule in `State.rules` on purpose. The mutations never do, so nothing else
 // would notice if a rule were weakened or removed.
 
-const doors = Station { name: "Doors", line: "Trim" }
+const today = Date { year: 1970, month: 1, day: 1 }
+const doors = Station { name: "Doors", line: "Trim", due_from: today }
 
 // Returns the rule that refuses this edit, or none if it's allowed.
 fn broken_rule(user_id: Str, role: Role, make_edit: fn(edit State)) -> Text? {

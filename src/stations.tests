@@ -1,13 +1,66 @@
+import test_tabs
 import server/scenarios
+import ./account { signed_in }
+import ./helpers { rows }
 import ./main { play }
 import ./people { invited }
 
 with scenarios
 
-test "a manager adds a station, and a supervisor can't" {
+const doors = Details { name: "Doors", line: "Trim" }
+
+test "a manager adds a station, assigns it, renames it and retires it" with test_tabs {
   play(() => {
-    ((mia, _), (sven, _)) = (invited("mia", :manager), invited("sven", :supervisor))
-    _ = mia.send(Server.stations.add("Doors", "Trim"))
-    expect sven.send(Server.stations.add("Seats", "Trim")) fails e and e.kind is :forbidden
+    ((mia, _), _) = (invited("mia", :manager), invited("tom"))
+    tab = mia.open_tab("/setup/stations")
+    expect tab.is_visible("There are no stations yet.")
+    tab.click("Add a station")
+    tab.type("Station name", "Doors")
+    tab.type("Line name", "Trim")
+    tab.type("Audited by", "to")
+    tab.click("tom (Team leader)")
+    tab.click("Save")
+    expect rows(tab) == [["Doors", "Trim", "tom", "Anyone", "Anyone", ""]]
+
+    tab.click("Change Doors")
+    tab.click("Edit")
+    tab.type("Station name", "Front doors")
+    tab.click("Save")
+    tab.click("Change Front doors")
+    tab.click("Retire")
+    expect rows(tab) == [["Front doors Retired", "Trim", "tom", "Anyone", "Anyone", ""]]
+  })
+}
+
+test "a line has one spelling, and no two stations with the same name" {
+  play(() => {
+    admin = signed_in("admin")
+    _ = admin.send(Server.stations.add(doors))
+    expect admin.send(Server.stations.add(Details { name: " doors", line: "TRIM" })) fails e
+      and e.message == "Trim already has a station with that name."
+    _ = admin.send(Server.stations.add(Details { name: "Seats", line: "trim " }))
+    _ = admin.send(Server.stations.add(Details { name: "Doors", line: "Final" }))
+    lines = admin.send(Server.stations.setup()).stations.map(it => Text(it.details.line))
+    expect lines == ["Trim", "Trim", "Final"]
+  })
+}
+
+test "an edit from a screen that's out of date doesn't undo someone else's" {
+  play(() => {
+    (admin, (mia, _)) = (signed_in("admin"), invited("mia", :manager))
+    id = admin.send(Server.stations.add(doors))
+    _ = admin.send(Server.stations.update(id, Edit.of(doors, Details { ..doors, line: "Final" })))
+    renaming = Edit.of(doors, Details { ..doors, name: "Seats" })
+    expect mia.send(Server.stations.update(id, renaming)) fails e and e.code == "changed_elsewhere"
+  })
+}
+
+test "a supervisor is told that setting up isn't for them" with test_tabs {
+  play(() => {
+    (sven, _) = invited("sven", :supervisor)
+    expect not sven.open_tab("/").is_visible("Setup")
+    refusal = "Only a manager or an admin can set up stations and the checklist."
+    expect sven.open_tab("/setup/stations").is_visible(refusal)
+    expect sven.send(Server.stations.add(doors)) fails e and e.message == refusal
   })
 }

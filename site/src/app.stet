@@ -7,6 +7,7 @@ import ./account_screen
 import ./today_screen
 import ./people_screen
 import ./reset_screens
+import ./stations_screen
 import ./welcome { Welcome }
 
 // The page's settings, which an ordinary app leaves as they are.

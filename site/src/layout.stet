@@ -37,8 +37,8 @@ pub view Shell(children: view()) in Layout {
           <Icon name={icons.clipboard_check}/>
           "Today"
         </NavLink>
-        if @me.role is :admin {
-          <NavLink href="/setup/people" is_current={@section == "setup"}>
+        if @me.sets_up_plant {
+          <NavLink href="/setup/stations" is_current={@section == "setup"}>
             <Icon name={icons.settings}/>
             "Setup"
           </NavLink>
@@ -63,7 +63,7 @@ pub view Shell(children: view()) in Layout {
   </div>
 }
 
-view NavLink(is_current: Bool, children: view(), ...a) {
+pub view NavLink(is_current: Bool, children: view(), ...a) {
   <a aria-current={if is_current { "page" }} ...>
     children()
   </a>

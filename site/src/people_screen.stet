@@ -6,9 +6,10 @@ import widgets/menus
 import widgets/toasts
 import ../../share/roles { Role }
 import ../../src/people { Person }
-import ./layout { Field, Shell }
+import ./layout { Field }
+import ./setup_layout { SetupLayout }
 
-view PeopleScreen() at "/setup/people" in Shell {
+view PeopleScreen() at "/setup/people" in SetupLayout {
   live everyone = await Server.people.list()
   live columns = [
     data_table.column("name", "Name"),
@@ -20,29 +21,27 @@ view PeopleScreen() at "/setup/people" in Shell {
   var is_inviting = false
 
   <title>"People"</title>
-  <main class="flow">
-    <header>
-      <hgroup>
-        <h1>"People"</h1>
-        <p>"A person's role sets the level at which they audit. Admins don't audit."</p>
-      </hgroup>
-      <button class="primary" on.click={@is_inviting = true}>
-        <Icon name={icons.plus}/>
-        "Invite someone"
-      </button>
-    </header>
-    <DataTable table={@table} label="People">
-      view cell(person, field) {
-        match field {
-          "name" => <PersonName person={person}/>
-          "role" => "{person.role.title()}"
-          "actions" => if person.may_change { <PersonMenu person={person}/> }
-          else => "{@table.cell_text(person, field)}"
-        }
+  <header>
+    <hgroup>
+      <h1>"People"</h1>
+      <p>"A person's role sets the level at which they audit. Admins don't audit."</p>
+    </hgroup>
+    <button class="primary" on.click={@is_inviting = true}>
+      <Icon name={icons.plus}/>
+      "Invite someone"
+    </button>
+  </header>
+  <DataTable table={@table} label="People">
+    view cell(person, field) {
+      match field {
+        "name" => <PersonName person={person}/>
+        "role" => "{person.role.title()}"
+        "actions" => if person.may_change { <PersonMenu person={person}/> }
+        else => "{@table.cell_text(person, field)}"
       }
-    </DataTable>
-    if @is_inviting { <InviteDialog on.close={@is_inviting = false}/> }
-  </main>
+    }
+  </DataTable>
+  if @is_inviting { <InviteDialog on.close={@is_inviting = false}/> }
 }
 
 view PersonName(person: Person) {
