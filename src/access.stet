@@ -3,7 +3,7 @@
 
 import calls
 import ../share/roles
-import ./state { State, Station }
+import ./state { State, Station, Wording }
 
 pub fn permit_setup(rank: Int) {
   claim succeeds == roles.sets_up_plant(rank)
@@ -16,4 +16,10 @@ pub fn permit_setup(rank: Int) {
 // Everyone who is signed in may see every station.
 pub fn station(db: State, id: Str) -> Station {
   db.stations.get(id) else fail calls.not_found("There's no such station.")
+}
+
+// Returns a question's newest wording, and that wording's id.
+pub fn latest_wording(db: State, question_id: Str) -> (Text, Wording) {
+  newest = db.wordings.all_with_key(it => it.question, question_id).reversed().limit(1).to_list()
+  newest.first() else fail calls.not_found("There's no such question.")
 }

@@ -28,7 +28,7 @@ test "only an admin can tell what someone's email address is" with scenarios {
 }
 
 const for_admins = "/_calls/people/*"
-const for_managers = "/_calls/people/* /_calls/stations/*"
+const for_managers = "/_calls/people/* /_calls/stations/* /_calls/checklist/*"
 
 const for_members =
   "/_calls/* except /_calls/account/sign_in /_calls/reset/* /_calls/session /_calls/sign_out"

@@ -9,7 +9,7 @@ pub State is saved_state.Stored {
 
   fn rules(before: State, after: State, edit tx: saved_state.Tx) {
     // A new table won't compile until it's listed here.
-    State { names, stations } = after
+    State { names, stations, wordings, checklist } = after
 
     only_own_name = names.all_changes(before.names, (member_id, _, _) => member_id == tx.user_id)
     tx.guard_rule(
@@ -20,7 +20,12 @@ pub State is saved_state.Stored {
     stations_stay = stations.all_changes(before.stations, (_, _, station) => station is not none)
     tx.guard_rule("a station is never deleted", stations_stay)
 
+    wordings_stay = wordings.all_old_rows(before.wordings, _ => false)
+    tx.guard_rule("a wording is never changed or deleted", wordings_stay)
+
     has_same_plant = stations.all_changes(before.stations, (_, _, _) => false)
+      and wordings.all_changes(before.wordings, (_, _, _) => false)
+      and checklist == before.checklist
     tx.guard_rule(
       "only a manager or an admin sets up the plant",
       has_same_plant or roles.sets_up_plant(tx.role),

@@ -23,13 +23,36 @@ pub data Station {
   is_retired: Bool = false,
 }
 
+pub type QuestionText = Text
+  where not it.is_blank() and it.char_count() <= 200, "Enter a question of up to 200 characters."
+
+pub type Standard = Text where it.char_count() <= 1_000, "Keep this to 1,000 characters."
+
+// One version of a question. `standard` says what a pass looks like.
+pub data Wording { question_id: Text, text: QuestionText, standard: Standard, written_at: Moment }
+
+pub data WordingIndexes { question: store.Index<Text> }
+
+pub WordingIndexes is store.Indexes<Text, Wording> {
+  fn add_keys(edit self, _id: Text, wording: Wording) { @question.add(wording.question_id) }
+}
+
 pub type State {
   // By user id. Show these to others, and not email addresses.
   pub names: store.Table<Text, UserName> = store.Table(),
   pub stations: store.Table<Text, Station> = store.Table(),  // by id
+
+  // By id, which puts a question's earlier wordings first.
+  pub wordings: store.Table<Text, Wording, store.InMemory, WordingIndexes> = store.Table(),
+  pub checklist: List<Text> = [],  // the ids of the wordings that are asked now, in order
 }
 
 pub State is store.Tables
+
+// For an id that's taken from a saved row, and not from a caller.
+pub fn State.wording(self, id: Str) -> Wording {
+  @wordings.get(id) else panic("a wording is never deleted")
+}
 
 pub const database = saved_state.Database<State>.new()
 

@@ -10,6 +10,7 @@ pub view SetupLayout(children: view()) in Shell {
   <main class="flow">
     <nav class="subnav" aria-label="Setup">
       <NavLink href="/setup/stations" is_current={@part == "stations"}>"Stations"</NavLink>
+      <NavLink href="/setup/checklist" is_current={@part == "checklist"}>"Checklist"</NavLink>
       if @me.role is :admin {
         <NavLink href="/setup/people" is_current={@part == "people"}>"People"</NavLink>
       }
