@@ -4,12 +4,17 @@ import server/two_worlds
 import ./account { signed_in }
 import ./main { play }
 import ./people { invited }
+import ./plant { entries }
+import ./state { PlaceName }
+import ./stations { Details }
+import ./checklist
+import ./audits
 
 // Everyone in the plant works on the same data, so this tests visitors, the roles, and people who
 // have left. It finds each export by itself.
 test "each route refuses those whom it isn't for" with scenarios {
   set_time_limit(5m)
-  access_test.run(play, set_up_users, [:shared("/*")])
+  access_test.run(play_with_checklist, set_up_users, [:shared("/*")])
 }
 
 // This plays a scene twice, changing only a secret, and fails if any route then sends an outsider
@@ -24,6 +29,8 @@ test "only an admin can tell what someone's email address is" with scenarios {
       () => admin.post_call(Server.people.invite("Ann", "ann@example.com", :team_leader)),
       () => admin.post_call(Server.people.invite("Ann", "amy@example.com", :team_leader)),
     )
+
+    _ = mia.post_call(Server.checklist.start_with_usual())
   })
 }
 
@@ -33,6 +40,13 @@ const for_managers = "/_calls/people/* /_calls/stations/* /_calls/checklist/*"
 const for_members =
   "/_calls/* except /_calls/account/sign_in /_calls/reset/* /_calls/session /_calls/sign_out"
 
+fn play_with_checklist(scene: fn()) {
+  play(() => {
+    signed_in("admin").send(Server.checklist.start_with_usual())
+    scene()
+  })
+}
+
 // This is called twice on one server.
 fn set_up_users(name: Str) -> Customer {
   admin = signed_in("admin")
@@ -41,10 +55,20 @@ fn set_up_users(name: Str) -> Customer {
   (manager, _) = invited("manager-{name}", :manager)
   (leaver, leaver_id) = invited("left-{name}", :manager)
   admin.send(Server.people.set_disabled(leaver_id, true))
+
+  details = Details { name: PlaceName.of("Doors {name}") else panic("too long"), line: "Trim" }
+  station_id = manager.send(Server.stations.add(details))
+  questions = manager.send(Server.checklist.setup()).asked.map(question => question.id)
+  for auditor in [leader, supervisor] {
+    _ = auditor.send(
+      Server.audits.submit(station_id, entries(questions, "F".repeat(questions.size)))
+    )
+  }
+
   Customer {
-    people: [copy manager, copy supervisor, copy leader],
-    staff: [admin],
-    staff_only: [for_admins],
+    people: [copy supervisor, copy leader],
+    staff: [admin, copy manager],
+    staff_only: [for_managers],
     refused: [
       (manager, for_admins),
       (supervisor, for_managers),

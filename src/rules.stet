@@ -1,5 +1,5 @@
 // The rules that every change has to follow, whichever mutation makes it. If one is broken, nothing
-// is saved. `stet prove` also shows that no mutation can break a rule that has a `proved require`.
+// is saved. Each `proved require` has `stet prove` show that no mutation can break that rule.
 part of state
 
 pub State is saved_state.Stored {
@@ -9,26 +9,49 @@ pub State is saved_state.Stored {
 
   fn rules(before: State, after: State, edit tx: saved_state.Tx) {
     // A new table won't compile until it's listed here.
-    State { names, stations, wordings, checklist } = after
+    State { names, stations, wordings, checklist, sheets: _, answers: _ } = after
 
     only_own_name = names.all_changes(before.names, (member_id, _, _) => member_id == tx.user_id)
-    tx.guard_rule(
+    kept_names = tx.keeps_rule(
       "only an admin can set someone else's name",
       only_own_name or tx.role >= Role.admin.rank(),
     )
+    proved require kept_names
 
     stations_stay = stations.all_changes(before.stations, (_, _, station) => station is not none)
-    tx.guard_rule("a station is never deleted", stations_stay)
+    kept_stations = tx.keeps_rule("a station is never deleted", stations_stay)
+    proved require kept_stations
 
     wordings_stay = wordings.all_old_rows(before.wordings, _ => false)
-    tx.guard_rule("a wording is never changed or deleted", wordings_stay)
+    kept_wordings = tx.keeps_rule("a wording is never changed or deleted", wordings_stay)
+    proved require kept_wordings
 
     has_same_plant = stations.all_changes(before.stations, (_, _, _) => false)
       and wordings.all_changes(before.wordings, (_, _, _) => false)
       and checklist == before.checklist
-    tx.guard_rule(
+    kept_setup = tx.keeps_rule(
       "only a manager or an admin sets up the plant",
       has_same_plant or roles.sets_up_plant(tx.role),
     )
+    proved require kept_setup
+
+    kept_final = tx.keeps_rule(
+      "a submitted audit is never changed or deleted",
+      audits_are_final(before, after),
+    )
+    proved require kept_final
+
+    kept_genuine = tx.keeps_rule(
+      "an audit has its auditor's own name and level, and the true time",
+      audits_are_genuine(before, after, tx),
+    )
+    proved require kept_genuine
+
+    kept_blind = tx.keeps_rule("a senior audit is blind", audits_are_blind(before, after))
+    proved require kept_blind
+
+    kept_complete =
+      tx.keeps_rule("an audit answers the whole checklist", audits_are_complete(before, after))
+    proved require kept_complete
   }
 }

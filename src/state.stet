@@ -1,12 +1,17 @@
 // What the server saves. Rows are held in memory, and each change is synced to a log on disk before
 // the reply is sent. rules.stet has the rules that every change has to follow.
 part rules
+part audit_rules
 
 import time { Date }
 import server/members
+import server/private_rows { Private }
 import server/saved_state
 import server/store
+import ../share/levels
 import ../share/roles { Role }
+import ./calendar
+import ./sheet { Audit }
 
 // A form shows the message that follows each `where`.
 pub type UserName = Text
@@ -37,6 +42,13 @@ pub WordingIndexes is store.Indexes<Text, Wording> {
   fn add_keys(edit self, _id: Text, wording: Wording) { @question.add(wording.question_id) }
 }
 
+pub type Verdict = passed | failed
+pub type Note = Text where it.char_count() <= 500, "Keep the note to 500 characters."
+pub data Answer { wording_id: Text, verdict: Verdict, note: Note }
+
+// An audit goes by its sheet, and its position on that.
+pub data AuditId { station_id: Text, day: Date, position: Size }
+
 pub type State {
   // By user id. Show these to others, and not email addresses.
   pub names: store.Table<Text, UserName> = store.Table(),
@@ -45,6 +57,12 @@ pub type State {
   // By id, which puts a question's earlier wordings first.
   pub wordings: store.Table<Text, Wording, store.InMemory, WordingIndexes> = store.Table(),
   pub checklist: List<Text> = [],  // the ids of the wordings that are asked now, in order
+
+  // By station id and day. sheet.stet says what a sheet is.
+  pub sheets: store.Table<(Text, Date), List<Audit>> = store.Table(),
+
+  // By the parts of an AuditId. A query can only look inside these through access.stet.
+  pub answers: store.Table<(Text, Date, Int), Private<List<Answer>>> = store.Table(),
 }
 
 pub State is store.Tables
@@ -52,6 +70,10 @@ pub State is store.Tables
 // For an id that's taken from a saved row, and not from a caller.
 pub fn State.wording(self, id: Str) -> Wording {
   @wordings.get(id) else panic("a wording is never deleted")
+}
+
+pub fn State.sheet(self, station_id: Str, day: Date) -> List<Audit> {
+  @sheets.get((station_id, day)) else []
 }
 
 pub const database = saved_state.Database<State>.new()

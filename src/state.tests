@@ -11,12 +11,25 @@ const tidy = Wording {
   written_at: Moment.epoch(),
 }
 
-// Returns the rule that refuses this edit, or none if it's allowed.
+const passes: List<Answer> = [Answer { wording_id: "tidy", verdict: :passed, note: "" }]
+
+fn by(auditor_id: Str, level: levels.Level) -> Audit {
+  Audit { auditor_id, level, submitted_at: Moment.epoch() }
+}
+
+fn add_audit(edit db: State, audit: Audit, day: Date = today, answers: List<Answer> = passes) {
+  earlier = db.sheet("doors", day)
+  db.answers.put(("doors", day, earlier.size), Private(audit.auditor_id, answers))
+  db.sheets.put(("doors", day), earlier + [audit])
+}
+
+// Returns the rule that refuses this edit, or none if it's allowed. Tom has audited Doors today.
 fn broken_rule(user_id: Str, role: Role, make_edit: fn(edit State)) -> Text? {
   var before = State {}
   before.stations.insert("doors", doors)
   before.wordings.insert("tidy", tidy)
   before.checklist.push("tidy")
+  add_audit(edit before, by("tom", :team_leader))
   var after = copy before, tx = saved_state.fake_tx(user_id, Moment.epoch(), role.rank())
   make_edit(edit after)
   saved_state.run_rules(before, after, edit tx)
@@ -47,4 +60,44 @@ test "only a manager or an admin changes the checklist, and nobody changes a wor
   edited = Wording { ..tidy, text: "Clean?" }
   expect broken_rule("mia", :admin, db => db.wordings.put("tidy", edited))
     == "a wording is never changed or deleted"
+}
+
+test "nobody changes or deletes a submitted audit, not even its auditor or an admin" {
+  (role, refusal) =
+    (each(Role.team_leader, Role.admin), "a submitted audit is never changed or deleted")
+  failed = Private("tom", passes.map(answer => Answer { ..answer, verdict: :failed }))
+  expect broken_rule("tom", role, db => db.answers.put(("doors", today, 0), failed)) == refusal
+  expect broken_rule("tom", role, db => db.answers.remove(("doors", today, 0))) == refusal
+  expect broken_rule("tom", role, db => db.sheets.remove(("doors", today))) == refusal
+
+  rewritten: List<Audit> = [by("bo", :team_leader), by("tom", :team_leader)]
+  expect broken_rule("tom", role, db => db.sheets.put(("doors", today), rewritten)) == refusal
+}
+
+test "nobody audits in another's name, at another level or at another time" {
+  own = by("sven", :supervisor)
+  expect broken_rule("sven", :supervisor, db => add_audit(edit db, own)) is none
+
+  refusal = "an audit has its auditor's own name and level, and the true time"
+  late = Audit { ..own, submitted_at: Moment.epoch() + 1h }
+  forged = each(by("mia", :supervisor), by("sven", :team_leader), late)
+  expect broken_rule("sven", :supervisor, db => add_audit(edit db, forged)) == refusal
+  tomorrow = Date { ..today, day: 2 }
+  expect broken_rule("sven", :supervisor, db => add_audit(edit db, own, day: tomorrow)) == refusal
+}
+
+test "nobody adds a senior audit to a sheet that has opened to them" {
+  expect broken_rule("tom", :team_leader, db => add_audit(edit db, by("tom", :team_leader))) is none
+  expect broken_rule("tom", :manager, db => add_audit(edit db, by("tom", :manager)))
+    == "a senior audit is blind"
+}
+
+test "an audit answers the whole checklist" {
+  answers =
+    each(List<Answer>(), passes + passes, passes.map(it => Answer { ..it, wording_id: "old" }))
+  expect broken_rule(
+    "mia",
+    :manager,
+    db => add_audit(edit db, by("mia", :manager), answers: answers),
+  ) == "an audit answers the whole checklist"
 }

@@ -1,0 +1,48 @@
+// The tests that rules.stet applies to audits. Each looks at the sheets and answers that a change
+// has touched.
+part of state
+
+// A sheet only grows at its end, and answers that have been saved stay as they are.
+fn audits_are_final(before: State, after: State) -> Bool {
+  after.answers.all_old_rows(before.answers, _ => false)
+    and after.sheets.all_changes(before.sheets, (_, old_sheet, new_sheet) => {
+      (earlier, audits) = (old_sheet else [], new_sheet else [])
+      earlier.size < audits.size and audits[..earlier.size] == earlier[..]
+    })
+}
+
+// A change adds one audit to a sheet: the caller's, at their level, on today's sheet.
+fn audits_are_genuine(before: State, after: State, tx: saved_state.Tx) -> Bool {
+  after.sheets.all_changes(before.sheets, ((_, day), old_sheet, new_sheet) => {
+    level = levels.of_rank(tx.role) else return false
+    (earlier, audits) = (old_sheet else [], new_sheet else [])
+    day == calendar.day_of(tx.now)
+      and audits.size == earlier.size + 1
+      and audits[earlier.size] == Audit { auditor_id: tx.user_id, level, submitted_at: tx.now }
+  })
+}
+
+fn audits_are_blind(before: State, after: State) -> Bool {
+  after.sheets.all_changes(before.sheets, (_, old_sheet, new_sheet) => {
+    audits = new_sheet else []
+    added = audits.last() else return true
+    sheet.may_add(old_sheet else [], added.auditor_id, added.level)
+  })
+}
+
+fn audits_are_complete(before: State, after: State) -> Bool {
+  after.sheets.all_changes(before.sheets, ((station_id, day), old_sheet, _) => {
+    stored = after.answers.get((station_id, day, (old_sheet else []).size)) else return false
+    stored.read(private_rows.read_as(stored.owner)) is some(answers)
+      and answers_all(answers, before.checklist)
+  })
+}
+
+// Whether there's one answer for each wording on the checklist, in its order.
+pub fn answers_all(answers: [Answer], checklist: [Text]) -> Bool {
+  claim result
+    == (answers.size == checklist.size
+      and (every i in 0..answers.size { answers[i].wording_id == checklist[i] }))
+
+  answers.map(answer => answer.wording_id) == checklist
+}

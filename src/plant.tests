@@ -1,0 +1,46 @@
+// A small plant for the scenes. They begin on Monday 2027-03-01, just after 10:00 in Germany.
+import server/scenarios { TestClient }
+import ./account { signed_in }
+import ./audits { Entry }
+import ./checklist { Phrasing }
+import ./people { invited }
+import ./state { AuditId, QuestionText }
+import ./stations { Details }
+
+pub data Plant {
+  admin: TestClient,
+  tom: TestClient,   // a team leader
+  sven: TestClient,  // a supervisor
+  mia: TestClient,   // a manager
+  tom_id: Text,
+  doors: Text,            // a station on the line Trim
+  wheels: Text,           // a station on the line Chassis
+  questions: List<Text>,  // Gloves?, Torque? and Tidy?
+}
+
+pub fn small_plant() -> Plant {
+  (admin, (tom, tom_id)) = (signed_in("admin"), invited("tom"))
+  texts: List<QuestionText> = ["Gloves?", "Torque?", "Tidy?"]
+  Plant {
+    admin,
+    tom,
+    sven: invited("sven", :supervisor).0,
+    mia: invited("mia", :manager).0,
+    tom_id,
+    doors: admin.send(Server.stations.add(Details { name: "Doors", line: "Trim" })),
+    wheels: admin.send(Server.stations.add(Details { name: "Wheels", line: "Chassis" })),
+    questions: texts.map(text => admin.send(Server.checklist.add(Phrasing { text }))),
+  }
+}
+
+// `verdicts` has a P or an F for each question.
+pub fn entries(wording_ids: [Text], verdicts: Str) -> List<Entry> {
+  List.filled_by(wording_ids.size, i => Entry {
+    wording_id: wording_ids[i],
+    verdict: if verdicts[i] == 'P' { some(:passed) } else { some(:failed) },
+  })
+}
+
+pub fn Plant.audit(self, auditor: TestClient, station_id: Str, verdicts: Str) -> AuditId {
+  auditor.send(Server.audits.submit(station_id, entries(@questions, verdicts)))
+}
