@@ -3,6 +3,31 @@
 /* The build works out the page's colors from this one. A screen's own styles are beside its code. */
 @palette { color: #1d4f9c; gray: cool }
 
+:root {
+  --font-size: 15px;
+
+  /* Orange and blue are the two ways to disagree. Green and red are only for a pass and a fail. */
+  --senior-failed: light-dark(#d9620a, #fb923c);
+  --routine-failed: light-dark(#3b82c4, #7ab8f0);
+  --differs-tint: light-dark(#fff6ea, #2e2113);
+}
+
+/* A level's color gets deeper as it gets more senior. */
+.team_leader { --level: light-dark(#d3e3fb, #2b3f60); --on-level: light-dark(#14294b, #dbe8fc) }
+.supervisor { --level: #3468bd; --on-level: #fff }
+.manager { --level: light-dark(#14294b, #dbe8fc); --on-level: light-dark(#fff, #14294b) }
+.level-mark { display: inline-grid; place-items: center; flex: none; width: 1.375rem; height: 1.375rem; border-radius: .3rem; background: var(--level); color: var(--on-level); font-size: .75rem; font-weight: 700 }
+
+.with-aside { display: grid; grid-template-columns: minmax(0, 1fr) 18rem; align-items: start; gap: 2rem }
+.with-aside > aside { display: grid; gap: .5rem; overflow-wrap: anywhere }
+.with-aside > aside h2 { margin: 0 0 .25rem }
+@media (max-width: 60rem) { .with-aside { grid-template-columns: minmax(0, 1fr) } }
+
+/* A small card that's a link. */
+.tile { display: grid; gap: .375rem; padding: .75rem; border: 1px solid var(--border); border-radius: var(--radius); background: var(--card); color: inherit; text-decoration: none }
+.tile:hover, .tile[aria-current] { border-color: var(--primary) }
+.badges { display: flex; flex-wrap: wrap; gap: .25rem }
+
 .me { display: flex; align-items: center; gap: .5rem; color: inherit; text-decoration: none; line-height: 1.2 }
 .me small { display: block; color: var(--muted-foreground) }
 

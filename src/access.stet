@@ -3,10 +3,13 @@
 
 import calls
 import time { Date }
+import server/backend { Now, User }
+import server/private_rows
 import ../share/levels { Level }
 import ../share/roles
+import ./calendar
 import ./sheet
-import ./state { State, Station, Wording }
+import ./state { Answer, AuditId, State, Station, Wording }
 
 pub fn permit_setup(rank: Int) {
   claim succeeds == roles.sets_up_plant(rank)
@@ -48,4 +51,34 @@ pub fn level_to_audit(db: State, person_id: Str, rank: Int, station_id: Str, tod
   }
 
   level
+}
+
+// ## Answers
+
+// Who is asking, and on which day. Only this module can make one, so a query can't ask as someone
+// else, or as if it were tomorrow.
+pub check Viewer { pub readonly id: Text, pub readonly today: Date }
+
+pub fn viewer(user: User, now: Now) -> Viewer {
+  claim result.id == user.id and result.today == calendar.day_of(now)
+
+  Viewer { id: user.id, today: calendar.day_of(now) }
+}
+
+// Returns none if the answers are sealed from the viewer, or if there's no such audit. main.stet
+// claims that no query has another way to them.
+pub fn answers(db: State, viewer: Viewer, id: AuditId) -> List<Answer>? {
+  claim (result is not none)
+    == (db.answers.row((id.station_id, id.day, id.position)) is not none
+      and sheet.is_open_to(db.sheet(id.station_id, id.day), id.day, viewer.id, viewer.today))
+
+  audits = db.sheet(id.station_id, id.day)
+  if not sheet.is_open_to(audits, id.day, viewer.id, viewer.today) { return none }
+  stored = try db.answers.get((id.station_id, id.day, id.position))
+  stored.read(private_rows.read_as(stored.owner))
+}
+
+// The answers at position `partner` on the same sheet as `id`.
+pub fn partner_answers(db: State, viewer: Viewer, id: AuditId, partner: Size?) -> List<Answer>? {
+  answers(db, viewer, AuditId { ..id, position: try partner })
 }

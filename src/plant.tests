@@ -44,3 +44,5 @@ pub fn entries(wording_ids: [Text], verdicts: Str) -> List<Entry> {
 pub fn Plant.audit(self, auditor: TestClient, station_id: Str, verdicts: Str) -> AuditId {
   auditor.send(Server.audits.submit(station_id, entries(@questions, verdicts)))
 }
+
+pub fn address_of(id: AuditId) -> Text { "/audits/{id.station_id}/{id.day}/{id.position}" }

@@ -6,6 +6,7 @@ import ./account_mail
 import ./audits
 import ./checklist
 import ./people
+import ./reports
 import ./reset
 import ./state { database }
 import ./stations
@@ -23,6 +24,7 @@ pub fn add(edit router: backend.Router) {
   audits.add_routes(edit router)
   checklist.add_routes(edit router)
   people.add_routes(edit router)
+  reports.add_routes(edit router)
   reset.add_routes(edit router)
   stations.add_routes(edit router)
   backend.add_sign_out(edit router, database)

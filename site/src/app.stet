@@ -7,6 +7,7 @@ import ./account_screen
 import ./today_screen
 import ./checklist_screen
 import ./people_screen
+import ./report_screen
 import ./reset_screens
 import ./stations_screen
 import ./welcome { Welcome }

@@ -1,0 +1,27 @@
+// Comparing the answers of a senior audit with those of the team leader's that it's paired with.
+import ./state { Answer }
+
+// Two answers to the same wording of a question.
+pub data Comparison { routine: Answer, senior: Answer }
+
+pub fn Comparison.is_disagreement(self) -> Bool { @routine.verdict != @senior.verdict }
+
+// Leaves out a question that was added, retired or reworded between the two audits.
+pub fn compare(routine: [Answer], senior: [Answer]) -> List<Comparison> {
+  claim every it in result {
+    it.routine.wording_id == it.senior.wording_id
+      and routine.has(it.routine)
+      and senior.has(it.senior)
+  }
+
+  claim every answer in senior {
+    if (any other in routine { other.wording_id == answer.wording_id }) {
+      any it in result { it.senior == answer }
+    }
+  }
+
+  senior.filter_map(answer => {
+    other = try routine.first_where(it => it.wording_id == answer.wording_id)
+    Comparison { routine: other, senior: answer }
+  })
+}

@@ -1,0 +1,61 @@
+// A submitted audit, beside the one that it's paired with.
+import calls
+import time { Date }
+import server/backend { Now, User }
+import ./access { Viewer }
+import ./state { Answer, AuditId, State, Verdict }
+import ./summary { Summary }
+
+pub data ShownAnswer { verdict: Verdict, note: Text }
+
+pub fn shown(answer: Answer) -> ShownAnswer {
+  ShownAnswer { verdict: answer.verdict, note: answer.note }
+}
+
+// `routine` is the paired team leader's answer to the same wording, if there is one.
+pub data ReportLine {
+  key question_id: Text,
+  question: Text,
+  answer: ShownAnswer,
+  routine: ShownAnswer?,
+}
+
+pub data Report {
+  audit: Summary,
+  partner: Summary?,
+  same_day: List<Summary>,   // all of the station's audits that day, including this one
+  lines: List<ReportLine>?,  // none while the answers are sealed
+}
+
+export query one(
+  user: User,
+  now: Now,
+  db: State,
+  station_id: Text,
+  day: Date,
+  position: Size,
+) -> Report {
+  viewer = access.viewer(user, now)
+  same_day = summary.of_sheet(db, viewer, station_id, day)
+  audit = copy (same_day.get(position) else fail calls.not_found("There's no such audit."))
+  Report {
+    partner: audit.partner.map(found => same_day[found]),
+    lines: lines_of(db, viewer, audit.id, audit.partner),
+    audit,
+    same_day,
+  }
+}
+
+fn lines_of(db: State, viewer: Viewer, id: AuditId, partner: Size?) -> List<ReportLine>? {
+  answers = try access.answers(db, viewer, id)
+  routine = access.partner_answers(db, viewer, id, partner) else []
+  answers.map(answer => {
+    wording = db.wording(answer.wording_id)
+    ReportLine {
+      question_id: wording.question_id,
+      question: wording.text,
+      answer: shown(answer),
+      routine: routine.first_where(it => it.wording_id == answer.wording_id).map(shown),
+    }
+  })
+}
