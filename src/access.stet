@@ -53,6 +53,15 @@ pub fn level_to_audit(db: State, person_id: Str, rank: Int, station_id: Str, tod
   level
 }
 
+// The page asks this, so that it only offers an audit that the server would take.
+pub fn audit_refusal(db: State, user: User, station_id: Str, today: Date) -> Text? {
+  _ = level_to_audit(db, user.id, user.role, station_id, today) catch refusal {
+    return refusal.message
+  }
+
+  none
+}
+
 // ## Answers
 
 // Who is asking, and on which day. Only this module can make one, so a query can't ask as someone

@@ -1,11 +1,48 @@
 // Carrying out an audit.
 import calls
-import server/backend { Tx }
+import time { Date, TimeOfDay }
+import server/backend { Now, Tx, User }
 import server/private_rows { Private }
+import ../share/levels { Level }
 import ./access
+import ./account
 import ./calendar
 import ./sheet { Audit }
 import ./state { Answer, AuditId, Note, State, Verdict }
+
+pub data Asked { wording_id: Text, text: Text, standard: Text }
+pub data Routine { auditor: Text, time: TimeOfDay }
+
+// All that an auditor is shown before they submit. It has none of anyone's answers.
+pub data Briefing {
+  station: Text,
+  line: Text,
+  day: Date,
+  level: Level?,
+  questions: List<Asked>,
+  routine: Routine?,  // the team leader's audit that a senior one would be paired with
+  refusal: Text?,     // why they can't audit this station now
+}
+
+export query briefing(user: User, now: Now, db: State, station_id: Text) -> Briefing {
+  (station, day) = (access.station(db, station_id), calendar.day_of(now))
+  audits = db.sheet(station_id, day)
+  Briefing {
+    station: station.name,
+    line: station.line,
+    day,
+    level: levels.of_rank(user.role),
+    questions: db.checklist.map(wording_id => {
+      wording = db.wording(wording_id)
+      Asked { wording_id, text: wording.text, standard: wording.standard }
+    }),
+    routine: sheet.latest_routine(audits).map(position => Routine {
+      auditor: account.name_of(db, audits[position].auditor_id),
+      time: calendar.time_of(audits[position].submitted_at),
+    }),
+    refusal: access.audit_refusal(db, user, station_id, day),
+  }
+}
 
 // A line of the form. Its verdict is none until the auditor has chosen one.
 pub data Entry { key wording_id: Text, verdict: Verdict? = none, note: Note = "" }
@@ -29,20 +66,25 @@ export mutation submit(
   AuditId { station_id, day, position }
 }
 
-// Puts the entries in the checklist's order, and fails unless they answer exactly its questions.
+// Takes an answer for each question on the checklist, in its order. Any other entry is for a
+// wording that has been retired since the form was opened, and is dropped.
 fn complete_answers(checklist: [Text], entries: [Entry]) -> List<Answer> {
-  claim if succeeds { state.answers_all(result, checklist) }
+  claim if succeeds {
+    state.answers_all(result, checklist)
+      and (every answer in result {
+        any entry in entries {
+          entry.wording_id == answer.wording_id
+            and entry.verdict == answer.verdict
+            and entry.note == answer.note
+        }
+      })
+  }
 
-  if entries.size != checklist.size { fail checklist_changed() }
   checklist.map(wording_id => {
-    entry = entries.first_where(it => it.wording_id == wording_id) else fail checklist_changed()
+    entry = entries.first_where(it => it.wording_id == wording_id) else fail calls.invalid(
+      "The checklist has just changed. Answer what's new, and submit again."
+    )
     verdict = entry.verdict else fail calls.invalid("Give every question a pass or a fail first.")
     Answer { wording_id, verdict, note: entry.note }
   })
-}
-
-fn checklist_changed() -> calls.CallError {
-  calls.invalid(
-    "The checklist has just changed. Look it over, answer what's new, and submit again."
-  )
 }

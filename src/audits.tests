@@ -1,27 +1,39 @@
 import tasks
+import test_tabs { BrowserTab, css }
 import server/scenarios { anonymous, kill, start, stored_rows }
 import ./main { play }
 import ./plant { entries, small_plant }
 import ./people
+import ./reports
 import ./stations
-import ./checklist
+import ./checklist { Phrasing }
 
 with scenarios
 
-test "an audit needs a verdict on every question, and on nothing else" {
+test "an audit needs a verdict on every question" {
   play(() => {
     plant = small_plant()
     full = entries(plant.questions, "PPF")
     blank = Entry { ..full[2], verdict: none }
     expect plant.tom.send(Server.audits.submit(plant.doors, full[..2] + [blank])) fails e
       and e.message == "Give every question a pass or a fail first."
-    for wrong in [List<Entry>(), full + [full[0]], full[..2] + [full[0]]] {
+    for wrong in [List<Entry>(), full[..2] + [full[0]]] {
       expect plant.tom.send(Server.audits.submit(plant.doors, wrong)) fails e
         and e.message.starts_with("The checklist has just changed.")
     }
 
     expect stored_rows("sheets").is_empty()
     expect plant.tom.send(Server.audits.submit(plant.doors, full.reversed())).position == 0
+  })
+}
+
+test "an answer to a question that has just been retired is dropped" {
+  play(() => {
+    plant = small_plant()
+    plant.admin.send(Server.checklist.set_retired(plant.questions[0], true))
+    id = plant.audit(plant.tom, plant.doors, "FPP")
+    outcome = plant.tom.send(Server.reports.one(id.station_id, id.day, id.position)).audit.outcome
+    expect outcome?.asked == 2 and outcome?.failed == 0
   })
 }
 
@@ -91,5 +103,110 @@ test "of audits that are sent at once, each gets its own place, and a supervisor
 
     expect outcomes.filter_map(it => it).sorted() == [0, 1, 2]
     expect (outcomes[1] is none) != (outcomes[2] is none)
+  })
+}
+
+// ## Through the page
+
+fn choose(tab: BrowserTab, buttons: [Str]) {
+  for button in buttons { tab.click(button) }
+}
+
+fn submit_form(tab: BrowserTab) {
+  tab.click("Submit audit")
+  tab.click("Submit")
+}
+
+test "a supervisor answers blind, and then sees how the answers compare" with test_tabs {
+  play(() => {
+    plant = small_plant()
+    tab = plant.sven.open_tab("/audit/{plant.doors}")
+    expect tab.has_text(css(".alert"), "No team leader has audited this station yet today.")
+
+    toms = plant.tom.open_tab("/audit/{plant.doors}")
+    choose(toms, ["Pass: Gloves?", "Pass: Torque?", "Pass: Tidy?", "Add a note: Tidy?"])
+    toms.type("Note: Tidy?", "Swept at six")
+    submit_form(toms)
+    expect scenarios.becomes_true(5s, () => tab.has_text(css(".alert"), "tom audited this station"))
+
+    choose(tab, ["Pass: Gloves?", "Fail: Tidy?"])
+    tab.type("Note: Tidy?", "Bolts under the rack")
+    expect tab.is_visible("2 of 3 answered") and tab.is_disabled("Submit audit")
+    choose(tab, ["Pass: Torque?", "Submit audit"])
+    expect tab.is_visible("2 passed and 1 failed. It can't be changed afterward.")
+    tab.click("Go back")
+    expect not tab.received_text().contains("Swept at six")
+
+    submit_form(tab)
+    expect tab.texts(css(".differs q")) == ["Swept at six", "Bolts under the rack"]
+    tab.visit("/audit/{plant.doors}")
+    expect tab.has_text(css(".empty"), "You've already audited this station today")
+  })
+}
+
+test "answers last through a reload, but not into the next audit or the next day" with test_tabs {
+  play(() => {
+    plant = small_plant()
+    tab = plant.tom.open_tab("/audit/{plant.doors}")
+    choose(tab, ["Pass: Gloves?", "Fail: Torque?"])
+    tab.reload()
+    expect tab.is_checked("Pass: Gloves?") and tab.is_checked("Fail: Torque?")
+    tab.click("Pass: Tidy?")
+    submit_form(tab)
+
+    tab.visit("/audit/{plant.doors}")
+    expect tab.is_visible("0 of 3 answered")
+    tab.click("Pass: Gloves?")
+    tab.close()
+    scenarios.wait(24h)
+    expect plant.tom.open_tab("/audit/{plant.doors}").is_visible("0 of 3 answered")
+  })
+}
+
+test "an audit that runs past midnight keeps its answers, and is for the new day" with test_tabs {
+  play(() => {
+    plant = small_plant()
+    scenarios.wait(13h + 55m)
+    tab = plant.tom.open_tab("/audit/{plant.doors}")
+    choose(tab, ["Pass: Gloves?", "Fail: Torque?"])
+    scenarios.wait(10m)
+    _ = plant.audit(plant.mia, plant.wheels, "PPP")
+    scenarios.wait(5s)
+    tab.click("Pass: Tidy?")
+    submit_form(tab)
+    expect tab.address() == "/audits/{plant.doors}/2027-03-02/0"
+  })
+}
+
+test "an audit is saved once, even if the reply is lost" with test_tabs {
+  play(() => {
+    plant = small_plant()
+    tab = plant.tom.open_tab("/audit/{plant.doors}")
+    choose(tab, ["Pass: Gloves?", "Pass: Torque?", "Pass: Tidy?", "Submit audit"])
+    tab.set_network(:lost_reply(1), only: "/_calls/audits/submit")
+    tab.click("Submit")
+    expect scenarios.becomes_true(30s, () => tab.is_visible("3 of 3 checks passed."))
+    expect stored_rows("answers").size == 1
+  })
+}
+
+test "if the checklist changes during an audit, only what's new has to be answered" with test_tabs {
+  play(() => {
+    plant = small_plant()
+    _ = plant.audit(plant.tom, plant.doors, "PPP")
+    tab = plant.sven.open_tab("/audit/{plant.doors}")
+    choose(tab, ["Pass: Gloves?", "Fail: Torque?", "Fail: Tidy?"])
+
+    change = calls.Edit.of(Phrasing { text: "Tidy?" }, Phrasing { text: "Spotless?" })
+    _ = plant.admin.send(Server.checklist.reword(plant.questions[2], change))
+    plant.admin.send(Server.checklist.set_retired(plant.questions[1], true))
+    expect scenarios.becomes_true(5s, () => tab.is_visible("1 of 2 answered"))
+    tab.click("Fail: Spotless?")
+    submit_form(tab)
+
+    // Tom answered the old wording, so that question isn't compared, and his audit still shows it.
+    expect tab.is_visible("Not asked in these words") and tab.is_visible("No disagreements")
+    tab.click(css("aside a:first-of-type"))
+    expect tab.texts(css("li > strong")) == ["Gloves?", "Torque?", "Tidy?"]
   })
 }

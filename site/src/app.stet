@@ -5,6 +5,7 @@ import site
 import ./layout { Layout }
 import ./account_screen
 import ./today_screen
+import ./audit_screen
 import ./checklist_screen
 import ./people_screen
 import ./report_screen

@@ -1,0 +1,143 @@
+// The form on which an auditor answers the checklist at a station.
+import drafts
+import editing { Draft }
+import icons { Icon }
+import router
+import widgets/dialog
+import ../../src/audits { Asked, Briefing, Entry }
+import ./audit_parts { clock, link_to }
+import ./layout { Shell }
+
+view AuditScreen(station_id: Text) at "/audit/{station_id}" in Shell {
+  live briefing = await Server.audits.briefing(station_id)
+
+  <title>"Audit {@briefing.station}"</title>
+  <main class="flow audit">
+    <hgroup>
+      <h1>{@briefing.station}</h1>
+      <p>
+        {@briefing.line}
+        if @briefing.level is some(level) { " · {level.title}'s {level.rhythm} audit" }
+      </p>
+    </hgroup>
+    if @briefing.refusal is some(reason) {
+      <div class="empty"><p>{reason}</p><a class="button" href="/">"Back to today"</a></div>
+    } else {
+      if @briefing.level?.is_senior() == true { <PairingNotice briefing={@briefing}/> }
+      <AuditForm station_id={station_id} briefing={@briefing}/>
+    }
+    <drafts.UnsavedDrafts/>
+  </main>
+}
+
+view PairingNotice(briefing: Briefing) {
+  if briefing.routine is some(routine) {
+    <p class="alert primary">
+      <Icon name={icons.lock}/>
+      "{routine.auditor} audited this station at {clock(routine.time)}. You'll see how your answers compare once you've submitted."
+    </p>
+  } else {
+    <p class="alert warning">
+      <Icon name={icons.unlink}/>
+      "No team leader has audited this station yet today. If you submit before one does, your audit counts but stays unpaired."
+    </p>
+  }
+}
+
+view AuditForm(station_id: Text, briefing: Briefing) {
+  var draft = Draft.of(briefing.questions.map(asked => Entry { wording_id: asked.wording_id }))
+  var opened_on = briefing.day
+
+  // The draft keeps an answer to a question that has just left the checklist, which doesn't count.
+  live verdicts = briefing.questions.filter_map(asked => {
+    entry = try @draft.first_where(it => it.wording_id.value() == asked.wording_id)
+    entry.verdict.value()
+  })
+
+  live failed = @verdicts.count(verdict => verdict is :failed)
+  live unanswered = briefing.questions.size - @verdicts.size
+
+  <form
+    edits={edit @draft}
+    key={station_id}
+    on.submit={
+      detail =
+        "{@verdicts.size - @failed} passed and {@failed} failed. It can't be changed afterward."
+      if await dialog.confirm("Submit this audit?", detail, accept: "Submit", decline: "Go back") {
+        id = await Server.audits.submit(station_id, form)
+        router.replace(link_to(id))
+      }
+    }
+  >
+    // Yesterday's unfinished answers describe yesterday, so they aren't put back.
+    <drafts.Autosave name="audit on {@opened_on}"/>
+    for i, entry in @draft {
+      asked = briefing.questions.first_where(it => it.wording_id == entry.wording_id.value())
+        else continue
+      <Check asked={asked} entry={edit @draft[i]}/>
+    }
+    <div class="submit-bar">
+      <div>
+        <span role="status">"{@verdicts.size} of {briefing.questions.size} answered"</span>
+        <progress
+          aria-label="Answered"
+          value={@verdicts.size}
+          max={briefing.questions.size}
+        ></progress>
+      </div>
+      <button class="primary" disabled={@unanswered > 0}>"Submit audit"</button>
+    </div>
+  </form>
+}
+
+view Check(asked: Asked, edit entry: Draft<Entry>) {
+  var wants_note = false
+  live verdict = @entry.verdict.value()
+
+  <div class="card check" role="group" aria-label={asked.text}>
+    <div class="wording"><strong>{asked.text}</strong><p>{asked.standard}</p></div>
+    <div class="verdicts">
+      <label class="pass">
+        <input
+          type="radio"
+          aria-label="Pass: {asked.text}"
+          value="passed"
+          checked={edit @entry.verdict}
+        />
+        <Icon name={icons.check}/>
+        "Pass"
+      </label>
+      <label class="fail">
+        <input
+          type="radio"
+          aria-label="Fail: {asked.text}"
+          value="failed"
+          checked={edit @entry.verdict}
+        />
+        <Icon name={icons.x}/>
+        "Fail"
+      </label>
+    </div>
+    if @wants_note or @verdict == :failed or not @entry.note.text().is_empty() {
+      <div class="note">
+        <textarea
+          rows="1"
+          aria-label="Note: {asked.text}"
+          placeholder="What did you see? (optional)"
+          value={edit @entry.note}
+          autofocus={@wants_note}
+          on.input={@wants_note = true}
+        ></textarea>
+      </div>
+    } else {
+      <button
+        type="button"
+        class="link"
+        aria-label="Add a note: {asked.text}"
+        on.click={@wants_note = true}
+      >
+        "Add a note"
+      </button>
+    }
+  </div>
+}
