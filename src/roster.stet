@@ -1,15 +1,17 @@
 // The people who can audit at present.
 import ../share/levels { Level }
-import ./account
-import ./state { database, State }
+import ./state { database }
 
-pub data Auditor { key id: Text, name: Text, level: Level }
+// Each one's level, by their id. It leaves out admins, and accounts that are disabled.
+pub type Roster = Map<Text, Level>
 
-// Leaves out admins, and accounts that are disabled.
-pub fn auditors(db: State) -> List<Auditor> {
-  database.members().list().items.filter_map(member => {
-    if member.disabled { return none }
-    level = try levels.of_rank(member.role)
-    Auditor { id: member.id, name: account.name_of(db, member.id), level }
-  })
+pub fn current() -> Roster {
+  var roster = Map<Text, Level>()
+  for member in database.members().list().items {
+    if not member.disabled and levels.of_rank(member.role) is some(level) {
+      roster[member.id] = level
+    }
+  }
+
+  roster
 }

@@ -4,6 +4,7 @@ import server/http
 import ./account
 import ./account_mail
 import ./audits
+import ./board
 import ./checklist
 import ./people
 import ./reports
@@ -22,6 +23,7 @@ pub fn config() -> http.Config {
 pub fn add(edit router: backend.Router) {
   account.add_routes(edit router)
   audits.add_routes(edit router)
+  board.add_routes(edit router)
   checklist.add_routes(edit router)
   people.add_routes(edit router)
   reports.add_routes(edit router)

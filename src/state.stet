@@ -4,6 +4,7 @@ part rules
 part audit_rules
 
 import time { Date }
+import unicode
 import server/members
 import server/private_rows { Private }
 import server/saved_state
@@ -70,6 +71,15 @@ pub State is store.Tables
 // For an id that's taken from a saved row, and not from a caller.
 pub fn State.wording(self, id: Str) -> Wording {
   @wordings.get(id) else panic("a wording is never deleted")
+}
+
+// By line, and then in the order that they were added.
+pub fn State.stations_by_line(self) -> List<(Text, Station)> {
+  @stations.all().to_list().sorted_by(((_, station)) => unicode.name_key(station.line))
+}
+
+pub fn State.stations_in_use(self) -> List<(Text, Station)> {
+  @stations_by_line().filter(((_, station)) => not station.is_retired)
 }
 
 pub fn State.sheet(self, station_id: Str, day: Date) -> List<Audit> {

@@ -2,14 +2,17 @@
 import calls { Edit }
 import fields
 import unicode
-import server/backend { Tx, User }
+import server/backend { Request, Tx, User }
+import ../share/levels { Level }
 import ./access
+import ./account
 import ./calendar
-import ./roster { Auditor }
+import ./roster
 import ./state { database, PlaceName, State, Station }
 
 pub data Details { name: PlaceName, line: PlaceName, auditor_ids: List<Text> = [] }
 pub data Listed { key id: Text, details: Details, is_retired: Bool }
+pub data Auditor { key id: Text, name: Text, level: Level }
 pub data Setup { stations: List<Listed>, auditors: List<Auditor> }
 
 pub Details is fields.Fields
@@ -19,16 +22,17 @@ fn details_of(station: Station) -> Details {
   Details { name: station.name, line: station.line, auditor_ids: station.auditor_ids }
 }
 
-export query setup(user: User) -> Setup {
+export query setup(user: User, request: Request) -> Setup {
   access.permit_setup(user.role)
-  db = database.state()
-  stations = db.stations.all().to_list().map(((id, station)) => Listed {
-    id,
-    details: details_of(station),
-    is_retired: station.is_retired,
+  auditors = roster.current()
+  database.read(request, db => Setup {
+    stations: db.stations_by_line().map(((id, station)) => Listed {
+      id,
+      details: details_of(station),
+      is_retired: station.is_retired,
+    }),
+    auditors: auditors.map((id, level) => Auditor { id, name: account.name_of(db, id), level }),
   })
-
-  Setup { stations, auditors: roster.auditors(db) }
 }
 
 export mutation add(edit db: State, edit tx: Tx, details: Details) -> Text {

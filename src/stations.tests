@@ -41,7 +41,7 @@ test "a line has one spelling, and no two stations with the same name" {
     _ = admin.send(Server.stations.add(Details { name: "Seats", line: "trim " }))
     _ = admin.send(Server.stations.add(Details { name: "Doors", line: "Final" }))
     lines = admin.send(Server.stations.setup()).stations.map(it => Text(it.details.line))
-    expect lines == ["Trim", "Trim", "Final"]
+    expect lines == ["Final", "Trim", "Trim"]
   })
 }
 

@@ -3,8 +3,7 @@ import editing { Draft }
 import text_search
 import widgets/combobox { MultiSelect }
 import widgets/dialog
-import ../../src/roster { Auditor }
-import ../../src/stations { Details, Listed, Setup }
+import ../../src/stations { Auditor, Details, Listed, Setup }
 import ./layout { Field }
 
 pub view NewStationDialog(setup: Setup, on.close) {

@@ -3,8 +3,7 @@ import icons { Icon }
 import extra/data_table { DataTable }
 import widgets/menus
 import ../../share/levels { Level }
-import ../../src/roster { Auditor }
-import ../../src/stations { Listed }
+import ../../src/stations { Auditor, Listed }
 import ./setup_layout { SetupLayout }
 import ./station_dialogs { EditStationDialog, NewStationDialog }
 

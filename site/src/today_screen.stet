@@ -1,6 +1,101 @@
-// The first screen.
+// The first screen, which shows each person the stations that are due for them.
+import icons { Icon }
+import locale
+import ../../share/levels { Level }
+import ../../src/account
+import ../../src/board { Board, BoardRow }
+import ./audit_parts { LevelMark }
 import ./layout { Shell }
+import ./station_rows { StationList }
 
 view TodayScreen() at "/" in Shell {
-  <main class="flow"><h1>"Today"</h1></main>
+  live board = await Server.board.current()
+  live me = await Server.account.me()
+
+  <title>"Today"</title>
+  <main class="flow">
+    <hgroup>
+      <h1>"Hello, {@me.name}"</h1>
+      <p>{locale.date(@board.today, :full)}</p>
+    </hgroup>
+    if @board.rows.is_empty() or not @board.has_questions {
+      <NotSetUp board={@board} may_set_up={@me.sets_up_plant}/>
+    } else {
+      <div class="with-aside">
+        <div class="lists">
+          if @board.level is some(level) {
+            <OwnStations board={@board} level={level}/>
+          } else {
+            <StationList title="All stations" rows={@board.rows} board={@board}/>
+          }
+        </div>
+        <aside>
+          <h2>"Across the plant"</h2>
+          for level in Level.all key level { <Progress level={level} rows={@board.rows}/> }
+        </aside>
+      </div>
+    }
+  </main>
+}
+
+view OwnStations(board: Board, level: Level) {
+  live mine = board.rows.filter(row => row.is_mine)
+  live done = @mine.filter(row => row.standings[Int(level)].status is :done)
+  live due = @mine.filter(row => row.standings[Int(level)].status is not :done).sorted_by(row => {
+    // After what's overdue come the stations at which a senior audit would be paired.
+    (
+      Int(row.standings[Int(level)].status),
+      row.standings[Int(Level.team_leader)].status is not :done,
+    )
+  })
+
+  if @due.is_empty() {
+    <div class="empty">
+      <Icon name={icons.circle_check}/>
+      <p>"Nothing is due for you {level.period}."</p>
+    </div>
+  }
+  <StationList class="due" title="Due {level.period}" rows={@due} board={board} is_urgent/>
+  <StationList class="done" title="Done {level.period}" rows={@done} board={board}/>
+  <StationList
+    class="others"
+    title="Other stations"
+    rows={board.rows.filter(row => not row.is_mine)}
+    board={board}
+  />
+}
+
+view Progress(level: Level, rows: [BoardRow]) {
+  done = rows.count(row => row.standings[Int(level)].status is :done)
+  overdue = rows.count(row => row.standings[Int(level)].status is :overdue)
+
+  <div class="progress">
+    <LevelMark level={level}/>
+    <strong>"{level.title}s"</strong>
+    <progress aria-label="{level.title}s" value={done} max={rows.size}></progress>
+    <small>
+      "{done} of {rows.size} done {level.period}"
+      if overdue > 0 { ", " <span class="danger">"{overdue} overdue"</span> }
+    </small>
+  </div>
+}
+
+view NotSetUp(board: Board, may_set_up: Bool) {
+  <div class="empty">
+    <Icon name={icons.factory}/>
+    <h2>"There's nothing to audit yet"</h2>
+    if may_set_up {
+      <p>"Audits can begin once the plant has a station and a checklist."</p>
+      <div class="row">
+        if board.rows.is_empty() {
+          <a class="button primary" href="/setup/stations">"Add the stations"</a>
+        }
+        if not board.has_questions {
+          <a class="button" href="/setup/checklist">"Write the checklist"</a>
+        }
+      </div>
+    } else {
+      <p>"A manager still has to set up the stations and the checklist."</p>
+    }
+  </div>
 }

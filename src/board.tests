@@ -1,0 +1,76 @@
+import calls { Edit }
+import test_tabs { BrowserTab, css }
+import server/scenarios { becomes_true, wait }
+import ./account { signed_in }
+import ./main { play }
+import ./people { invited }
+import ./plant { small_plant }
+import ./stations { Details }
+
+with scenarios, test_tabs
+
+fn listed(tab: BrowserTab, list: Str) -> List<Text> { tab.texts(css("{list} li strong")) }
+
+test "each level has its own stations due, and sees the others' audits arrive" {
+  play(() => {
+    plant = small_plant()
+    (toms, svens) = (plant.tom.open_tab("/"), plant.sven.open_tab("/"))
+    expect listed(toms, ".due") == ["Wheels", "Doors"]
+
+    _ = plant.audit(plant.tom, plant.doors, "PPP")
+    expect becomes_true(5s, () => listed(toms, ".done") == ["Doors"])
+    expect becomes_true(5s, () => listed(svens, ".due") == ["Doors", "Wheels"])
+    expect svens.texts(css(".about .badge")) == ["Ready to pair"]
+    expect toms.is_visible("tom, today at 10:00") and toms.is_visible("Audit again: Doors")
+
+    _ = plant.audit(plant.sven, plant.doors, "PPP")
+    svens.reload()
+    expect listed(svens, ".done") == ["Doors"] and not svens.is_visible("Audit again: Doors")
+    svens.click("Audit: Wheels")
+    expect svens.address() == "/audit/{plant.wheels}"
+  })
+}
+
+test "stations fall due again, and become overdue, at each level's own pace" {
+  play(() => {
+    plant = small_plant()
+    for auditor in [plant.tom, plant.sven, plant.mia] {
+      _ = plant.audit(auditor, plant.doors, "PPP")
+    }
+
+    wait(24h * 7)
+    _ = plant.audit(plant.tom, plant.wheels, "PPP")
+
+    tab = plant.admin.open_tab("/")
+    expect tab.texts(css(".progress small"))
+      == ["1 of 2 done today, 1 overdue", "0 of 2 done this week", "1 of 2 done this month"]
+    expect tab.texts(css(".is-overdue")) == ["T"] and tab.count(css(".action")) == 0
+  })
+}
+
+test "a station is on its own team leader's list, and on everyone's once they've gone" {
+  play(() => {
+    (plant, (tina, tina_id)) = (small_plant(), invited("tina"))
+    doors = Details { name: "Doors", line: "Trim" }
+    change = Edit.of(doors, Details { ..doors, auditor_ids: [tina_id] })
+    _ = plant.mia.send(Server.stations.update(plant.doors, change))
+
+    toms = plant.tom.open_tab("/")
+    expect listed(toms, ".due") == ["Wheels"] and listed(toms, ".others") == ["Doors"]
+    expect listed(tina.open_tab("/"), ".due") == ["Wheels", "Doors"]
+    expect listed(plant.sven.open_tab("/"), ".due") == ["Wheels", "Doors"]
+
+    plant.admin.send(Server.people.set_disabled(tina_id, true))
+    plant.admin.send(Server.stations.set_retired(plant.wheels, true))
+    toms.reload()
+    expect listed(toms, ".due") == ["Doors"] and listed(toms, ".others").is_empty()
+  })
+}
+
+test "a new plant tells each person what has to happen first" {
+  play(() => {
+    expect signed_in("admin").open_tab("/").is_visible("Add the stations")
+    tab = invited("tom").0.open_tab("/")
+    expect tab.is_visible("A manager still has to set up the stations and the checklist.")
+  })
+}
