@@ -1,4 +1,5 @@
 // Comparing the answers of a senior audit with those of the team leader's that it's paired with.
+import ../share/tally { Tally }
 import ./state { Answer }
 
 // Two answers to the same wording of a question.
@@ -24,4 +25,23 @@ pub fn compare(routine: [Answer], senior: [Answer]) -> List<Comparison> {
     other = try routine.first_where(it => it.wording_id == answer.wording_id)
     Comparison { routine: other, senior: answer }
   })
+}
+
+pub fn tally_of(comparisons: [Comparison]) -> Tally {
+  claim result.compared() == comparisons.size
+  claim result.disagreements() == comparisons.count(it => it.routine.verdict != it.senior.verdict)
+  claim result.senior_failed
+    == comparisons.count(it => it.routine.verdict == :passed and it.senior.verdict == :failed)
+
+  var counts = Tally {}
+  for it in comparisons {
+    match (it.routine.verdict, it.senior.verdict) {
+      (:passed, :passed) => counts.both_passed += 1
+      (:failed, :failed) => counts.both_failed += 1
+      (:passed, :failed) => counts.senior_failed += 1
+      (:failed, :passed) => counts.routine_failed += 1
+    }
+  }
+
+  counts
 }

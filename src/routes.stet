@@ -7,6 +7,7 @@ import ./audits
 import ./board
 import ./checklist
 import ./people
+import ./ranking
 import ./reports
 import ./reset
 import ./state { database }
@@ -26,6 +27,7 @@ pub fn add(edit router: backend.Router) {
   board.add_routes(edit router)
   checklist.add_routes(edit router)
   people.add_routes(edit router)
+  ranking.add_routes(edit router)
   reports.add_routes(edit router)
   reset.add_routes(edit router)
   stations.add_routes(edit router)

@@ -82,6 +82,15 @@ pub fn State.stations_in_use(self) -> List<(Text, Station)> {
   @stations_by_line().filter(((_, station)) => not station.is_retired)
 }
 
+pub fn State.lines(self) -> List<Text> {
+  var lines = List<Text>()
+  for (_, station) in @stations_by_line() {
+    if not lines.has(station.line) { lines.push(station.line) }
+  }
+
+  lines
+}
+
 pub fn State.sheet(self, station_id: Str, day: Date) -> List<Audit> {
   @sheets.get((station_id, day)) else []
 }

@@ -1,0 +1,53 @@
+// Finding the pairs of audits that the ranking counts.
+import time { Date }
+import ../share/levels { Level }
+import ../share/scope { Scope }
+import ./access { Viewer }
+import ./comparison { Comparison }
+import ./schedule
+import ./sheet { Audit }
+import ./state { AuditId, State }
+
+// `id` is the senior audit's.
+pub data Pair { id: AuditId, routine: Audit, senior: Audit, comparisons: List<Comparison> }
+
+// Each senior audit in the scope is in one of these three. A pair that's sealed from the viewer is
+// only counted, or they could work out its answers from how the ranking moved.
+pub data Found { pairs: List<Pair> = [], sealed: Int = 0, unpaired: Int = 0 }
+
+pub fn find(db: State, viewer: Viewer, scope: Scope) -> Found {
+  since = match scope.period.days {
+    some(days) => schedule.days_before(viewer.today, days - 1)
+    none => time.date(Moment.epoch())
+  }
+
+  var found = Found {}
+  for (station_id, station) in db.stations_by_line() {
+    if scope.line is some(line) and station.line != line { continue }
+    for row in db.sheets.all().under(station_id).from((station_id, since)) {
+      found.add_sheet(db, viewer, station_id, row.key().1, scope.level)
+    }
+  }
+
+  found
+}
+
+fn Found.add_sheet(edit self, db: State, viewer: Viewer, station_id: Str, day: Date, only: Level?) {
+  audits = db.sheet(station_id, day)
+  for position, senior in audits {
+    if not senior.level.is_senior() or (only is not none and only != senior.level) { continue }
+    id = AuditId { station_id, day, position }
+    match sheet.partner(audits, position) {
+      none => @unpaired += 1
+      some(partner) => match compared(db, viewer, id, partner) {
+        none => @sealed += 1
+        some(comparisons) => @pairs.push(Pair { id, routine: audits[partner], senior, comparisons })
+      }
+    }
+  }
+}
+
+fn compared(db: State, viewer: Viewer, id: AuditId, partner: Size) -> List<Comparison>? {
+  routine = try access.partner_answers(db, viewer, id, partner)
+  comparison.compare(routine, try access.answers(db, viewer, id))
+}

@@ -1,0 +1,88 @@
+import server/scenarios { TestClient, wait }
+import ./account { signed_in }
+import ./checklist
+import ./main { play }
+import ./plant { Plant, small_plant }
+import ./stations
+
+with scenarios
+
+fn disagreements(reader: TestClient, scope: Scope = Scope {}) -> List<Text> {
+  reader.send(Server.ranking.of_questions(scope)).questions
+    .map(it => { "{it.text} {it.tally.disagreements()}/{it.tally.compared()}" })
+}
+
+// Makes three pairs and an unpaired audit, and then waits for them to open to everyone.
+pub fn audit_for_a_day(plant: Plant) {
+  _ = plant.audit(plant.mia, plant.wheels, "FFF")  // This is unpaired, since it came first.
+  _ = plant.audit(plant.tom, plant.wheels, "FPP")
+  _ = plant.audit(plant.sven, plant.wheels, "FPF")
+  _ = plant.audit(plant.tom, plant.doors, "FFF")  // Tom's next audit takes this one's place.
+  _ = plant.audit(plant.tom, plant.doors, "PFP")
+  _ = plant.audit(plant.sven, plant.doors, "PPF")
+  _ = plant.audit(plant.mia, plant.doors, "PFF")
+  wait(24h)
+}
+
+test "questions are ranked by their disagreements, within a line, a level and a period" {
+  play(() => {
+    plant = small_plant()
+    audit_for_a_day(plant)
+    expect disagreements(plant.tom) == ["Tidy? 3/3", "Torque? 1/3", "Gloves? 0/3"]
+    expect disagreements(plant.tom, Scope { line: "Trim" })
+      == ["Tidy? 2/2", "Torque? 1/2", "Gloves? 0/2"]
+    expect disagreements(plant.tom, Scope { level: :manager })
+      == ["Tidy? 1/1", "Gloves? 0/1", "Torque? 0/1"]
+  })
+}
+
+test "the last 30 days include today" {
+  play(() => {
+    plant = small_plant()
+    audit_for_a_day(plant)
+    wait(24h * 28)
+    expect disagreements(signed_in("tom"), Scope { period: :month }).size == 3
+    wait(24h)
+    tom = signed_in("tom")
+    expect disagreements(tom, Scope { period: :month }).is_empty()
+    expect disagreements(tom, Scope { period: each(:quarter, :ever) }).size == 3
+  })
+}
+
+test "today's pair only counts for those who have audited its station" {
+  play(() => {
+    plant = small_plant()
+    _ = plant.audit(plant.tom, plant.doors, "PPP")
+    _ = plant.audit(plant.sven, plant.doors, "PFP")
+    expect disagreements(each(plant.tom, plant.sven))[0] == "Torque? 1/1"
+
+    before = plant.mia.send(Server.ranking.of_questions(Scope {}))
+    expect before.questions.is_empty() and before.total == Tally {} and before.sealed == 1
+    _ = plant.audit(plant.mia, plant.doors, "PPP")
+    expect disagreements(plant.mia)[0] == "Torque? 1/2"
+  })
+}
+
+test "the audits of a retired station or question still count" {
+  play(() => {
+    plant = small_plant()
+    audit_for_a_day(plant)
+    plant.admin.send(Server.stations.set_retired(plant.doors, true))
+    plant.admin.send(Server.checklist.set_retired(plant.questions[2], true))
+    first = copy plant.tom.send(Server.ranking.of_questions(Scope {})).questions[0]
+    expect first.is_retired and first.tally == Tally { senior_failed: 3 }
+  })
+}
+
+test "a larger share comes first, then more disagreements, then more fails by seniors" {
+  tallies = [
+    ("d", Tally { both_passed: 7, senior_failed: 3 }),
+    ("c", Tally { both_failed: 1, senior_failed: 1 }),
+    ("b", Tally { both_passed: 2, routine_failed: 2 }),
+    ("a", Tally { both_passed: 2, senior_failed: 2 }),
+  ]
+
+  questions =
+    tallies.map(((text, tally)) => Ranked { question_id: "", text, is_retired: false, tally })
+  expect worst_first(questions).map(it => it.text) == ["a", "b", "c", "d"]
+}
