@@ -31,6 +31,8 @@
 .me { display: flex; align-items: center; gap: .5rem; color: inherit; text-decoration: none; line-height: 1.2 }
 .me small { display: block; color: var(--muted-foreground) }
 
+.filters select { width: auto }
+
 .subnav { display: flex; gap: 1.5rem; border-bottom: 1px solid var(--border) }
 .subnav a { padding-bottom: .625rem; margin-bottom: -1px; color: var(--muted-foreground); font-weight: 500; text-decoration: none }
 .subnav a[aria-current] { border-bottom: 2px solid var(--primary); color: var(--foreground) }

@@ -1,3 +1,4 @@
+import test_tabs { css }
 import server/scenarios { TestClient, wait }
 import ./account { signed_in }
 import ./checklist
@@ -85,4 +86,31 @@ test "a larger share comes first, then more disagreements, then more fails by se
   questions =
     tallies.map(((text, tally)) => Ranked { question_id: "", text, is_retired: false, tally })
   expect worst_first(questions).map(it => it.text) == ["a", "b", "c", "d"]
+}
+
+test "the screen shows the totals, the shares and the bars, and follows its filters"
+    with test_tabs {
+  play(() => {
+    plant = small_plant()
+    tab = plant.admin.open_tab("/disagreements")
+    expect tab.is_visible("Nothing to compare yet")
+    audit_for_a_day(plant)
+    _ = plant.audit(plant.tom, plant.doors, "PPP")
+    _ = plant.audit(plant.sven, plant.doors, "FFF")
+
+    tab.reload()
+    expect tab.has_text(css(".alert"), "This leaves out 1 pair from today")
+    expect tab.texts(css(".stats dd:first-of-type")) == ["3", "44%", "3", "1"]
+    expect tab.is_visible("1 more unpaired") and tab.is_visible("4 of 9 compared")
+    expect tab.texts(css(".ranking a")) == ["Tidy?", "Torque?", "Gloves?"]
+    expect tab.texts(css(".share > *")) == ["100%", "3 of 3", "33%", "1 of 3", "0%", "0 of 3"]
+    expect tab.is_visible("Failed only by the senior: 0 · only by the team leader: 1")
+    expect tab.attribute(css("li:nth-child(1) .senior"), "style")?.contains("100%") == true
+    expect tab.attribute(css("li:nth-child(2) .routine"), "style")?.contains("33%") == true
+
+    tab.type("Line", "Chassis")
+    expect tab.texts(css(".share small")) == ["1 of 1", "0 of 1", "0 of 1"]
+    tab.type("Senior level", "manager")
+    expect tab.is_visible("Nothing to compare yet") and tab.is_visible("1 more unpaired")
+  })
 }

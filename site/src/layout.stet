@@ -37,6 +37,10 @@ pub view Shell(children: view()) in Layout {
           <Icon name={icons.clipboard_check}/>
           "Today"
         </NavLink>
+        <NavLink href="/disagreements" is_current={@section == "disagreements"}>
+          <Icon name={icons.scale}/>
+          "Disagreements"
+        </NavLink>
         if @me.sets_up_plant {
           <NavLink href="/setup/stations" is_current={@section == "setup"}>
             <Icon name={icons.settings}/>
