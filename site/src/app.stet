@@ -8,6 +8,7 @@ import ./today_screen
 import ./audit_screen
 import ./checklist_screen
 import ./people_screen
+import ./question_screen
 import ./ranking_screen
 import ./report_screen
 import ./reset_screens

@@ -45,6 +45,7 @@ view PairingNotice(briefing: Briefing) {
 }
 
 view AuditForm(station_id: Text, briefing: Briefing) {
+  // allow(unchecked-edit): this is a blank form that follows the checklist, and not a saved audit.
   var draft = Draft.of(briefing.questions.map(asked => Entry { wording_id: asked.wording_id }))
   var opened_on = briefing.day
 

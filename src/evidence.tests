@@ -1,0 +1,68 @@
+import test_tabs { css }
+import server/scenarios
+import ./audits
+import ./helpers { rows }
+import ./main { play }
+import ./plant { entries, small_plant }
+import ./ranking { audit_for_a_day }
+
+with scenarios, test_tabs
+
+test "a question's screen says how, where and between whom the verdicts differ" {
+  play(() => {
+    plant = small_plant()
+    audit_for_a_day(plant)
+    _ = plant.audit(plant.tom, plant.wheels, "PPP")
+    var noted = entries(plant.questions, "PFP")
+    noted[1].note = "Label out of date"
+    _ = plant.sven.send(Server.audits.submit(plant.wheels, noted))
+    _ = plant.audit(plant.mia, plant.wheels, "PFP")
+
+    tab = plant.tom.open_tab("/disagreements")
+    tab.click("Torque?")
+    expect tab.texts(css(".verdicts dd")) == ["1", "2", "1", "1"]
+    expect tab.texts(css(".rates strong")) == ["60%", "40%"]
+    expect rows(tab) == [["Wheels Chassis", "", "2 of 3"], ["Doors Trim", "", "1 of 2"]]
+    expect tab.texts(css(".cases a")) == ["Wheels", "Wheels", "Doors"]
+    expect tab.texts(css(".cases .badge")) == ["Pass", "Fail", "Pass", "Fail", "Fail", "Pass"]
+    expect tab.has_text(css(".cases li:nth-child(2) .said:last-child"), "Label out of date")
+    expect not tab.is_visible("Clarify the standard")
+
+    // The admin hasn't audited Wheels today, so only gets yesterday's pairs.
+    admins = plant.admin.open_tab(tab.address())
+    expect admins.texts(css(".verdicts dd")) == ["1", "0", "1", "1"]
+    expect not admins.received_text().contains("Label out of date")
+  })
+}
+
+test "a manager clarifies a standard, and sees each wording's disagreements" {
+  play(() => {
+    plant = small_plant()
+    audit_for_a_day(plant)
+    tab = plant.mia.open_tab("/disagreements/{plant.questions[2]}")
+    tab.click("Clarify the standard")
+    tab.type("What a pass looks like", "Look under the rack too.")
+    tab.click("Save")
+
+    asked = plant.tom.send(Server.audits.briefing(plant.doors)).questions.map(it => it.wording_id)
+    for auditor in [plant.tom, plant.mia] {
+      _ = auditor.send(Server.audits.submit(plant.doors, entries(asked, "PPF")))
+    }
+
+    tab.reload()
+    expect tab.texts(css(".result")) == ["Disagreed in 0 of 1 (0%)", "Disagreed in 3 of 3 (100%)"]
+    tab.click("All questions")
+    expect tab.texts(css(".share small"))[0] == "3 of 4"
+  })
+}
+
+test "the ranking's filters carry over to a question" {
+  play(() => {
+    plant = small_plant()
+    audit_for_a_day(plant)
+    tab = plant.sven.open_tab("/disagreements")
+    tab.type("Line", "Trim")
+    tab.click("Tidy?")
+    expect tab.value("Line") == "Trim" and tab.is_visible("The verdicts in 2 pairs")
+  })
+}
