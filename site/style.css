@@ -33,6 +33,8 @@
 
 .filters select { width: auto }
 
+.month-picker strong { min-width: 8.5rem; text-align: center }
+
 .subnav { display: flex; gap: 1.5rem; border-bottom: 1px solid var(--border) }
 .subnav a { padding-bottom: .625rem; margin-bottom: -1px; color: var(--muted-foreground); font-weight: 500; text-decoration: none }
 .subnav a[aria-current] { border-bottom: 2px solid var(--primary); color: var(--foreground) }

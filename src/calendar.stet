@@ -7,6 +7,10 @@ const plant_zone = tzdata.load("Europe/Berlin") else panic("tzdata has this zone
 pub fn day_of(moment: Moment) -> Date { plant_zone.to_local(moment).date }
 pub fn time_of(moment: Moment) -> TimeOfDay { plant_zone.to_local(moment).time }
 
+pub fn days_in_month_of(day: Date) -> List<Date> {
+  day.year_month().first_day().through(day.year_month().last_day())
+}
+
 test "a day ends at midnight in Germany, in winter and in summer" {
   for (utc, day) in [
     ("2027-01-08T22:59:59Z", "2027-01-08"),

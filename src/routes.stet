@@ -6,6 +6,7 @@ import ./account_mail
 import ./audits
 import ./board
 import ./checklist
+import ./coverage
 import ./evidence
 import ./people
 import ./ranking
@@ -27,6 +28,7 @@ pub fn add(edit router: backend.Router) {
   audits.add_routes(edit router)
   board.add_routes(edit router)
   checklist.add_routes(edit router)
+  coverage.add_routes(edit router)
   evidence.add_routes(edit router)
   people.add_routes(edit router)
   ranking.add_routes(edit router)

@@ -34,7 +34,7 @@ fn working_day_before(day: Date) -> Date {
   earlier
 }
 
-pub fn is_working_day(day: Date) -> Bool { time.days_between(day.monday(), day) < 5 }
+pub fn is_working_day(day: Date) -> Bool { day.weekday() <= 5 }
 
 pub fn days_before(day: Date, count: Int) -> Date {
   day.plus_days(-count) else panic("the clock is within the years 0 to 9999")

@@ -22,6 +22,8 @@ pub data Summary {
   outcome: Outcome?,  // none while the answers are sealed
 }
 
+pub fn Summary.has_disagreement(self) -> Bool { (@outcome?.disagreements else 0) > 0 }
+
 // The audits of one station on one day, earliest first.
 pub fn of_sheet(db: State, viewer: Viewer, station_id: Str, day: Date) -> List<Summary> {
   (station, audits) = (access.station(db, station_id), db.sheet(station_id, day))

@@ -7,6 +7,7 @@ import ./account_screen
 import ./today_screen
 import ./audit_screen
 import ./checklist_screen
+import ./coverage_screen
 import ./people_screen
 import ./question_screen
 import ./ranking_screen

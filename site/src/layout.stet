@@ -41,6 +41,10 @@ pub view Shell(children: view()) in Layout {
           <Icon name={icons.scale}/>
           "Disagreements"
         </NavLink>
+        <NavLink href="/calendar" is_current={@section == "calendar"}>
+          <Icon name={icons.calendar_days}/>
+          "Calendar"
+        </NavLink>
         if @me.sets_up_plant {
           <NavLink href="/setup/stations" is_current={@section == "setup"}>
             <Icon name={icons.settings}/>

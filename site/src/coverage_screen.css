@@ -1,0 +1,16 @@
+.key { display: flex; flex-wrap: wrap; gap: .5rem 1.25rem; color: var(--muted-foreground); font-size: .875rem }
+.key > span { display: flex; align-items: center; gap: .375rem }
+.key .differs { background: var(--muted) }
+
+.grid { padding: 0; overflow-x: auto }
+table { width: 100%; margin: 0 }
+:is(th, td) { padding: .375rem .125rem; text-align: center; vertical-align: middle }
+thead th { min-width: 1.75rem; line-height: 1.25 }
+th small { display: block; color: var(--muted-foreground); font-weight: 400 }
+th:first-child { position: sticky; left: 0; z-index: 1; min-width: 8rem; padding-inline: .75rem; background: var(--card); text-align: left; line-height: 1.25; white-space: normal }
+th[aria-current], th[aria-current] small { background: var(--primary); color: var(--primary-foreground) }
+.weekend { background: var(--muted) }
+
+.level-mark { position: relative; vertical-align: middle; text-decoration: none; print-color-adjust: exact }
+.missed { outline: 1.5px dashed var(--destructive); outline-offset: -1px }
+.differs::after { content: ""; position: absolute; top: -.25rem; right: -.25rem; width: .7rem; height: .7rem; border: 1.5px solid var(--card); border-radius: 50%; background: var(--senior-failed) }
