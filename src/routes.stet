@@ -8,6 +8,7 @@ import ./board
 import ./checklist
 import ./coverage
 import ./evidence
+import ./history
 import ./people
 import ./ranking
 import ./reports
@@ -30,6 +31,7 @@ pub fn add(edit router: backend.Router) {
   checklist.add_routes(edit router)
   coverage.add_routes(edit router)
   evidence.add_routes(edit router)
+  history.add_routes(edit router)
   people.add_routes(edit router)
   ranking.add_routes(edit router)
   reports.add_routes(edit router)

@@ -1,4 +1,5 @@
 // An audit in one line, as every list of audits shows it.
+import fields
 import time { Date, TimeOfDay }
 import ../share/levels { Level }
 import ./access { Viewer }
@@ -21,6 +22,9 @@ pub data Summary {
   partner: Size?,     // the position of the team leader's audit that it's paired with
   outcome: Outcome?,  // none while the answers are sealed
 }
+
+pub Outcome is fields.Fields
+pub Summary is fields.Fields
 
 pub fn Summary.has_disagreement(self) -> Bool { (@outcome?.disagreements else 0) > 0 }
 

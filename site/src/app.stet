@@ -8,6 +8,7 @@ import ./today_screen
 import ./audit_screen
 import ./checklist_screen
 import ./coverage_screen
+import ./log_screen
 import ./people_screen
 import ./question_screen
 import ./ranking_screen

@@ -45,6 +45,10 @@ pub view Shell(children: view()) in Layout {
           <Icon name={icons.calendar_days}/>
           "Calendar"
         </NavLink>
+        <NavLink href="/audits" is_current={@section == "audits"}>
+          <Icon name={icons.list}/>
+          "Log"
+        </NavLink>
         if @me.sets_up_plant {
           <NavLink href="/setup/stations" is_current={@section == "setup"}>
             <Icon name={icons.settings}/>

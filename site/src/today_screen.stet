@@ -1,15 +1,19 @@
 // The first screen, which shows each person the stations that are due for them.
 import icons { Icon }
 import locale
+import time { Date }
 import ../../share/levels { Level }
 import ../../src/account
 import ../../src/board { Board, BoardRow }
-import ./audit_parts { LevelMark }
+import ../../src/history
+import ../../src/summary { Summary }
+import ./audit_parts { LevelMark, PairBadge, link_to }
 import ./layout { Shell }
 import ./station_rows { StationList }
 
 view TodayScreen() at "/" in Shell {
   live board = await Server.board.current()
+  live my_pairs = await Server.history.my_pairs()
   live me = await Server.account.me()
 
   <title>"Today"</title>
@@ -32,6 +36,8 @@ view TodayScreen() at "/" in Shell {
         <aside>
           <h2>"Across the plant"</h2>
           for level in Level.all key level { <Progress level={level} rows={@board.rows}/> }
+          if not @my_pairs.is_empty() { <h2 class="second">"Your latest comparisons"</h2> }
+          for i, audit in @my_pairs key i { <PairTile audit={audit} today={@board.today}/> }
         </aside>
       </div>
     }
@@ -78,6 +84,16 @@ view Progress(level: Level, rows: [BoardRow]) {
       if overdue > 0 { ", " <span class="danger">"{overdue} overdue"</span> }
     </small>
   </div>
+}
+
+view PairTile(audit: Summary, today: Date) {
+  <a class="tile" href={link_to(audit.id)}>
+    <span>
+      <strong>{audit.station}</strong>
+      <small>"{audit.auditor}, {locale.relative_date(audit.id.day, today)}"</small>
+    </span>
+    <span class="badges"><PairBadge audit={audit}/></span>
+  </a>
 }
 
 view NotSetUp(board: Board, may_set_up: Bool) {

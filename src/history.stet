@@ -1,0 +1,75 @@
+// Lists of the audits that have been submitted.
+import text_search
+import time { Date }
+import extra/data_table { Query, ServerPage }
+import server/backend { Now, Request, User }
+import ./access { Viewer }
+import ./schedule
+import ./state { database, State }
+import ./summary { Summary }
+
+pub data Log { today: Date, page: ServerPage<Summary> }
+
+// `month` is any day in the month, or none for this one.
+export query of_month(user: User, now: Now, request: Request, month: Date?, query: Query) -> Log {
+  viewer = access.viewer(user, now)
+  shown = (month else viewer.today).year_month()
+  database.read(request, db => {
+    var audits = between(db, viewer, shown.first_day(), shown.last_day())
+    audits.retain(audit => matches(audit, query))
+    if query.order("-when").is_descending { audits.reverse() }
+    Log { today: viewer.today, page: query.page_of(audits) }
+  })
+}
+
+const recent_days = 14
+const max_recent = 5
+
+// The last few senior audits that are paired with one of the user's, or that are their own.
+export query my_pairs(user: User, now: Now, request: Request) -> List<Summary> {
+  viewer = access.viewer(user, now)
+  database.read(request, db => {
+    var audits = between(db, viewer, schedule.days_before(viewer.today, recent_days), viewer.today)
+    audits.retain(audit => is_in_pair(db, audit, viewer.id))
+    audits.reverse()
+    audits.truncate(max_recent)
+    audits
+  })
+}
+
+fn is_in_pair(db: State, audit: Summary, person_id: Str) -> Bool {
+  partner = audit.partner else return false
+  sheet = db.sheet(audit.id.station_id, audit.id.day)
+  sheet[partner].auditor_id == person_id or sheet[audit.id.position].auditor_id == person_id
+}
+
+// Every station's audits from `first` through `last`, earliest first.
+fn between(db: State, viewer: Viewer, first: Date, last: Date) -> List<Summary> {
+  var audits = List<Summary>()
+  for id in db.stations.all().keys() {
+    for (_, day) in db.sheets.all().from((id, first)).through((id, last)).keys() {
+      audits.append(summary.of_sheet(db, viewer, id, day))
+    }
+  }
+
+  audits.sort_by(audit => (audit.id.day, audit.time))
+  audits
+}
+
+fn matches(audit: Summary, query: Query) -> Bool {
+  (levels, findings) = (query.filter_values("level"), query.filter_values("findings"))
+  names = "{audit.station} {audit.line} {audit.auditor}"
+  query.search_words().all(word => text_search.contains(names, word))
+    and (levels.is_empty() or levels.has(audit.level.name))
+    and (findings.is_empty() or findings.any(finding => has_finding(audit, finding)))
+}
+
+// A sealed audit has no outcome here, so a filter can't give it away.
+fn has_finding(audit: Summary, finding: Str) -> Bool {
+  match finding {
+    "fails" => (audit.outcome?.failed else 0) > 0
+    "disagreements" => audit.has_disagreement()
+    "unpaired" => audit.level.is_senior() and audit.partner is none
+    else => false
+  }
+}

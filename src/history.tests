@@ -1,0 +1,71 @@
+import test_tabs { BrowserTab, css }
+import server/scenarios { wait }
+import ./helpers { rows }
+import ./main { play }
+import ./plant { Plant, small_plant }
+
+with scenarios, test_tabs
+
+// Makes three audits yesterday and two today, a few minutes apart.
+fn audit_for_two_days(plant: Plant) {
+  for (auditor, station_id, verdicts, pause) in [
+    (plant.tom, plant.doors, "PPP", 5m),
+    (plant.mia, plant.wheels, "FFP", 5m),
+    (plant.sven, plant.doors, "PFP", 24h),
+    (plant.tom, plant.wheels, "PPP", 5m),
+    (plant.sven, plant.wheels, "FPF", 5m),
+  ] {
+    _ = plant.audit(auditor, station_id, verdicts)
+    wait(pause)
+  }
+}
+
+fn column(tab: BrowserTab, index: Int) -> List<Text> { rows(tab).map(row => copy row[index]) }
+
+test "the log lists a month's audits, newest first, without what's sealed" {
+  play(() => {
+    plant = small_plant()
+    audit_for_two_days(plant)
+    tab = plant.mia.open_tab("/audits")
+    expect rows(tab)[3]
+      == ["Wheels Chassis", "Mar 1, 10:05", "mia", "M Manager", "2 failed Unpaired"]
+    expect column(tab, 4)
+      == ["Sealed Paired", "Sealed", "1 failed 1 disagreement", "2 failed Unpaired", "All passed"]
+    tab.click("When")
+    expect column(tab, 2) == ["tom", "mia", "sven", "tom", "sven"]
+    tab.click("Previous month")
+    expect tab.is_visible("There are no audits in this month.")
+  })
+}
+
+test "a search or a filter narrows the log, and never finds a sealed result" {
+  play(() => {
+    plant = small_plant()
+    audit_for_two_days(plant)
+    (query, mias, svens) = each(
+      (Query { search: "trim sven" }, 1, 1),
+      (
+        Query {}.with_filter("level", "team_leader", true).with_filter("level", "manager", true),
+        3,
+        3,
+      ),
+      (Query {}.with_filter("findings", "fails", true), 2, 3),
+      (Query {}.with_filter("findings", "disagreements", true), 1, 2),
+      (Query {}.with_filter("findings", "unpaired", true), 1, 1),
+    )
+
+    expect plant.mia.send(Server.history.of_month(none, query)).page.total == mias
+    expect plant.sven.send(Server.history.of_month(none, query)).page.total == svens
+  })
+}
+
+test "the first screen shows a team leader how seniors judged the same stations" {
+  play(() => {
+    plant = small_plant()
+    audit_for_two_days(plant)
+    tab = plant.tom.open_tab("/")
+    expect tab.texts(css(".tile strong")) == ["Wheels", "Doors"]
+    expect tab.texts(css(".tile .badge")) == ["2 disagreements", "1 disagreement"]
+    expect plant.mia.open_tab("/").count(css(".tile")) == 0
+  })
+}
