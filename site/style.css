@@ -18,6 +18,9 @@
 .manager { --level: light-dark(#14294b, #dbe8fc); --on-level: light-dark(#fff, #14294b) }
 .level-mark { display: inline-grid; place-items: center; flex: none; width: 1.375rem; height: 1.375rem; border-radius: .3rem; background: var(--level); color: var(--on-level); font-size: .75rem; font-weight: 700 }
 
+.level-mark.is-due { border: 1px dashed var(--input); background: none; color: var(--muted-foreground) }
+.level-mark.is-overdue { border: 1.5px solid var(--destructive); background: none; color: var(--destructive) }
+
 .with-aside { display: grid; grid-template-columns: minmax(0, 1fr) 18rem; align-items: start; gap: 2rem }
 .with-aside > aside { display: grid; gap: .5rem; overflow-wrap: anywhere }
 .with-aside > aside h2 { margin: 0 0 .25rem }
@@ -31,6 +34,8 @@
 .me { display: flex; align-items: center; gap: .5rem; color: inherit; text-decoration: none; line-height: 1.2 }
 .me small { display: block; color: var(--muted-foreground) }
 
+.alert { max-width: none }
+.empty > .row, .empty > .button, .empty > button { margin-top: .75rem }
 .filters select { width: auto }
 
 .month-picker strong { min-width: 8.5rem; text-align: center }

@@ -207,6 +207,6 @@ test "if the checklist changes during an audit, only what's new has to be answer
     // Tom answered the old wording, so that question isn't compared, and his audit still shows it.
     expect tab.is_visible("Not asked in these words") and tab.is_visible("No disagreements")
     tab.click(css("aside a:first-of-type"))
-    expect tab.texts(css("li > strong")) == ["Gloves?", "Torque?", "Tidy?"]
+    expect tab.texts(css("li strong")) == ["Gloves?", "Torque?", "Tidy?"]
   })
 }

@@ -44,7 +44,7 @@ test "stations fall due again, and become overdue, at each level's own pace" {
     tab = plant.admin.open_tab("/")
     expect tab.texts(css(".progress small"))
       == ["1 of 2 done today, 1 overdue", "0 of 2 done this week", "1 of 2 done this month"]
-    expect tab.texts(css(".is-overdue")) == ["T"] and tab.count(css(".action")) == 0
+    expect tab.texts(css("li .is-overdue")) == ["T"] and tab.count(css(".action")) == 0
   })
 }
 

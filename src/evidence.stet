@@ -29,6 +29,7 @@ pub data Evidence {
   stations: List<AtStation>,     // those with the most disagreements, most first
   wordings: List<UnderWording>,  // newest first
   latest: List<Disagreement>,    // newest first
+  sealed: Int,                   // how many of today's pairs are left out
   lines: List<Text>,
 }
 
@@ -49,7 +50,8 @@ export query about(
   database.read(request, db => {
     (_, newest) = access.latest_wording(db, question_id)
     wordings = db.wordings.all_with_key(it => it.question, question_id).to_map()
-    cases = pairs.find(db, viewer, scope).pairs.filter_map(pair => {
+    found = pairs.find(db, viewer, scope)
+    cases = found.pairs.filter_map(pair => {
       Case {
         pair,
         comparison: try pair.comparisons.first_where(it => wordings.has(it.senior.wording_id)),
@@ -70,6 +72,7 @@ export query about(
         })
         .reversed(),
       latest: latest_disagreements(db, cases),
+      sealed: found.sealed,
       lines: db.lines(),
     }
   })

@@ -31,6 +31,7 @@ test "a question's screen says how, where and between whom the verdicts differ" 
     // The admin hasn't audited Wheels today, so only gets yesterday's pairs.
     admins = plant.admin.open_tab(tab.address())
     expect admins.texts(css(".verdicts dd")) == ["1", "0", "1", "1"]
+    expect admins.has_text(css(".alert"), "This leaves out 2 pairs from today")
     expect not admins.received_text().contains("Label out of date")
   })
 }

@@ -16,6 +16,7 @@ pub fn shown(answer: Answer) -> ShownAnswer {
 pub data ReportLine {
   key question_id: Text,
   question: Text,
+  standard: Text,
   answer: ShownAnswer,
   routine: ShownAnswer?,
 }
@@ -54,6 +55,7 @@ fn lines_of(db: State, viewer: Viewer, id: AuditId, partner: Size?) -> List<Repo
     ReportLine {
       question_id: wording.question_id,
       question: wording.text,
+      standard: wording.standard,
       answer: shown(answer),
       routine: routine.first_where(it => it.wording_id == answer.wording_id).map(shown),
     }

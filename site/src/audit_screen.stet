@@ -13,13 +13,15 @@ view AuditScreen(station_id: Text) at "/audit/{station_id}" in Shell {
 
   <title>"Audit {@briefing.station}"</title>
   <main class="flow audit">
-    <hgroup>
-      <h1>{@briefing.station}</h1>
-      <p>
-        {@briefing.line}
-        if @briefing.level is some(level) { " · {level.title}'s {level.rhythm} audit" }
-      </p>
-    </hgroup>
+    <header>
+      <hgroup>
+        <h1>{@briefing.station}</h1>
+        <p>
+          {@briefing.line}
+          if @briefing.level is some(level) { " · {level.title}'s {level.rhythm} audit" }
+        </p>
+      </hgroup>
+    </header>
     if @briefing.refusal is some(reason) {
       <div class="empty"><p>{reason}</p><a class="button" href="/">"Back to today"</a></div>
     } else {

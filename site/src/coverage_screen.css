@@ -13,4 +13,5 @@ th[aria-current], th[aria-current] small { background: var(--primary); color: va
 
 .level-mark { position: relative; vertical-align: middle; text-decoration: none; print-color-adjust: exact }
 .missed { outline: 1.5px dashed var(--destructive); outline-offset: -1px }
+a.missed { outline-offset: 1.5px }
 .differs::after { content: ""; position: absolute; top: -.25rem; right: -.25rem; width: .7rem; height: .7rem; border: 1.5px solid var(--card); border-radius: 50%; background: var(--senior-failed) }

@@ -42,13 +42,20 @@ view Key() {
 }
 
 view Grid(covered: Coverage) {
+  // A phone only has room for about a week.
+  task show_today { Window.scroll_into_view("today") }
+
   <div class="card grid" role="region" aria-label="Audits by station and day" tabindex="0">
     <table>
       <thead>
         <tr>
           <th scope="col">"Station"</th>
           for day in covered.days key day.day {
-            <th scope="col" aria-current={if day == covered.today { "date" }}>
+            <th
+              scope="col"
+              id={if day == covered.today { "today" }}
+              aria-current={if day == covered.today { "date" }}
+            >
               <small>{locale.date(day, :short_weekday).chars.list()[0]}</small>
               {day.day}
             </th>

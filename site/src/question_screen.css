@@ -1,7 +1,7 @@
 .back { display: inline-flex; align-items: center; gap: .25rem; text-decoration: none }
 h1, li { overflow-wrap: anywhere }
 
-.verdicts { display: grid; grid-template-columns: 1fr 1fr; gap: .5rem; margin: 0 }
+.verdicts { display: grid; grid-template-columns: 1fr 1fr; gap: .5rem; margin: .5rem 0 .75rem }
 .verdicts > div { display: grid; align-content: space-between; padding: .75rem 1rem; border-radius: var(--radius); background: var(--muted) }
 .verdicts dt { font-size: .875rem; font-weight: 400; color: inherit }
 .verdicts dd { margin: 0; font-size: 1.75rem; font-weight: 650 }

@@ -10,7 +10,7 @@ import ../../src/evidence { AtStation, Disagreement, Side, UnderWording }
 import ./audit_parts { LevelMark, VerdictMark, link_to }
 import ./layout { Shell }
 import ./question_dialogs { RewordDialog }
-import ./scope_picker { ScopePicker, scope_of }
+import ./scope_picker { ScopePicker, SealedNotice, scope_of }
 import ./tally_bar { TallyBar }
 
 view QuestionScreen(
@@ -37,6 +37,7 @@ view QuestionScreen(
       }
     </header>
     <ScopePicker period={edit @period} line={edit @line} level={edit @level} lines={@found.lines}/>
+    <SealedNotice count={@found.sealed}/>
     if @found.tally.compared() == 0 {
       <p class="empty">"No pair of audits has answered this question, within these filters."</p>
     } else {

@@ -4,7 +4,7 @@ import router
 import ../../share/scope { Period }
 import ../../src/ranking { Ranked, Ranking }
 import ./layout { Shell }
-import ./scope_picker { ScopePicker, scope_of }
+import ./scope_picker { ScopePicker, SealedNotice, scope_of }
 import ./tally_bar { Legend, TallyBar }
 
 // With fewer comparisons than this, one disagreement moves a share by more than a fifth.
@@ -19,12 +19,14 @@ view RankingScreen(
 
   <title>"Disagreements"</title>
   <main class="flow">
-    <hgroup>
-      <h1>"Where the levels disagree"</h1>
-      <p>
-        "Each senior audit is compared with the team leader's last one at that station, earlier that day."
-      </p>
-    </hgroup>
+    <header>
+      <hgroup>
+        <h1>"Where the levels disagree"</h1>
+        <p>
+          "Each senior audit is compared with the team leader's last one at that station, earlier that day."
+        </p>
+      </hgroup>
+    </header>
     <ScopePicker
       period={edit @period}
       line={edit @line}
@@ -32,12 +34,7 @@ view RankingScreen(
       lines={@ranking.lines}
     />
     <Totals ranking={@ranking}/>
-    if @ranking.sealed > 0 {
-      <p class="alert">
-        <Icon name={icons.lock}/>
-        "This leaves out {@ranking.sealed.with_noun("pair", "pairs")} from today, whose answers are still sealed for you."
-      </p>
-    }
+    <SealedNotice count={@ranking.sealed}/>
     if @ranking.questions.is_empty() {
       <div class="empty">
         <Icon name={icons.scale}/>
@@ -75,12 +72,12 @@ view Totals(ranking: Ranking) {
       </dd>
       <dd>"{total.disagreements()} of {total.compared()} compared"</dd>
     </div>
-    <div>
+    <div class="wide-only">
       <dt>"Failed only by the senior"</dt>
       <dd>{total.senior_failed}</dd>
       <dd>"The daily audit passed these"</dd>
     </div>
-    <div>
+    <div class="wide-only">
       <dt>"Failed only by the team leader"</dt>
       <dd>{total.routine_failed}</dd>
       <dd>"Judged harder, or fixed since"</dd>

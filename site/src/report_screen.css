@@ -6,7 +6,7 @@
 .heads { background: var(--muted) }
 ol { margin: 0; padding: 0; list-style: none }
 li { border-top: 1px solid var(--border); overflow-wrap: anywhere }
-li > :first-child { font-weight: 500; color: inherit }
+li strong { display: block; font-weight: 500 }
 li.differs { background: var(--differs-tint); box-shadow: inset 4px 0 var(--senior-failed) }
 
 .auditor { display: flex; align-items: center; gap: .5rem; font-weight: 600 }

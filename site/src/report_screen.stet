@@ -73,20 +73,27 @@ view Answers(report: Report, lines: [ReportLine]) {
     </div>
     <ol>
       for line in lines {
-        <li
-          class.differs={line.routine is some(routine) and routine.verdict != line.answer.verdict}
-        >
-          <strong>{line.question}</strong>
-          if line.routine is some(routine) {
-            <Given answer={routine}/>
-          } else if report.partner is not none {
-            <small class="muted">"Not asked in these words"</small>
-          }
-          <Given answer={line.answer}/>
-        </li>
+        <AnswerRow line={line} is_paired={report.partner is not none}/>
       }
     </ol>
   </div>
+}
+
+view AnswerRow(line: ReportLine, is_paired: Bool) {
+  differs = line.routine is some(other) and other.verdict != line.answer.verdict
+
+  <li class.differs={differs}>
+    <div>
+      <strong>{line.question}</strong>
+      if differs { <small class="muted">{line.standard}</small> }
+    </div>
+    if line.routine is some(routine) {
+      <Given answer={routine}/>
+    } else if is_paired {
+      <small class="muted">"Not asked in these words"</small>
+    }
+    <Given answer={line.answer}/>
+  </li>
 }
 
 view Auditor(audit: Summary) {

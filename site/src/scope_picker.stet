@@ -1,4 +1,5 @@
-// The filters that say which senior audits are counted.
+// Which senior audits are counted: the filters, and a notice of the pairs that are left out.
+import icons { Icon }
 import ../../share/levels { Level }
 import ../../share/scope { Period, Scope }
 
@@ -26,4 +27,12 @@ pub view ScopePicker(edit period: Period, edit line: Text, edit level: Text, lin
       <option value="manager">"Managers only"</option>
     </select>
   </div>
+}
+
+pub view SealedNotice(count: Int) {
+  if count == 0 { return }
+  <p class="alert">
+    <Icon name={icons.lock}/>
+    "This leaves out {count.with_noun("pair", "pairs")} from today, whose answers are still sealed for you."
+  </p>
 }

@@ -10,9 +10,6 @@ li + li { border-top: 1px solid var(--border) }
 .action { flex: none; width: 7.5rem }
 .action a { width: 100%; height: 2.5rem }
 
-.level-mark.is-due { border: 1px dashed var(--input); background: none; color: var(--muted-foreground) }
-.level-mark.is-overdue { border: 1.5px solid var(--destructive); background: none; color: var(--destructive) }
-
 @media (max-width: 40rem) {
   li { flex-wrap: wrap; justify-content: space-between }
   .about { flex-basis: 100% }

@@ -33,7 +33,7 @@ view StationRow(row: BoardRow, board: Board, is_urgent: Bool) {
       <small>
         "{row.line}"
         if @own.last is some(last) {
-          " · " <a href={link_to(last.id)}>{describe(last, board.today)}</a>
+          " · Last: " <a href={link_to(last.id)}>{describe(last, board.today)}</a>
         }
       </small>
     </div>

@@ -4,3 +4,7 @@
 .progress small { color: var(--muted-foreground) }
 .with-aside > aside h2.second { margin-top: 1rem }
 .tile small { display: block; color: var(--muted-foreground) }
+
+.mark-key { display: flex; gap: 1rem; padding-left: 2rem; color: var(--muted-foreground); font-size: .875rem }
+.mark-key > span { display: flex; align-items: center; gap: .375rem }
+.mark-key .level-mark { width: .875rem; height: .875rem; border-radius: .2rem }

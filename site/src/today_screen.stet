@@ -18,10 +18,12 @@ view TodayScreen() at "/" in Shell {
 
   <title>"Today"</title>
   <main class="flow">
-    <hgroup>
-      <h1>"Hello, {@me.name}"</h1>
-      <p>{locale.date(@board.today, :full)}</p>
-    </hgroup>
+    <header>
+      <hgroup>
+        <h1>"Hello, {@me.name}"</h1>
+        <p>{locale.date(@board.today, :full)}</p>
+      </hgroup>
+    </header>
     if @board.rows.is_empty() or not @board.has_questions {
       <NotSetUp board={@board} may_set_up={@me.sets_up_plant}/>
     } else {
@@ -36,6 +38,7 @@ view TodayScreen() at "/" in Shell {
         <aside>
           <h2>"Across the plant"</h2>
           for level in Level.all key level { <Progress level={level} rows={@board.rows}/> }
+          <MarkKey/>
           if not @my_pairs.is_empty() { <h2 class="second">"Your latest comparisons"</h2> }
           for i, audit in @my_pairs key i { <PairTile audit={audit} today={@board.today}/> }
         </aside>
@@ -83,6 +86,14 @@ view Progress(level: Level, rows: [BoardRow]) {
       "{done} of {rows.size} done {level.period}"
       if overdue > 0 { ", " <span class="danger">"{overdue} overdue"</span> }
     </small>
+  </div>
+}
+
+view MarkKey() {
+  <div class="mark-key">
+    <span><span class="level-mark supervisor"></span>"Done"</span>
+    <span><span class="level-mark is-due"></span>"Due"</span>
+    <span><span class="level-mark is-overdue"></span>"Overdue"</span>
   </div>
 }
 
