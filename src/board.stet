@@ -5,7 +5,7 @@ import ../share/levels { Level }
 import ./access { Viewer }
 import ./roster { Roster }
 import ./schedule { Status }
-import ./state { database, State, Station }
+import ./state { AuditId, database, State, Station }
 import ./summary { Summary }
 
 // `last` is the level's last audit, unless that was before last month.
@@ -65,7 +65,7 @@ fn last_audit(db: State, viewer: Viewer, station_id: Str, level: Level) -> Summa
   since = schedule.previous_start(:manager, viewer.today)
   for row in db.sheets.all().under(station_id).from((station_id, since)).reversed() {
     if row.value().find_last_where(audit => audit.level == level) is some(position) {
-      return summary.of_sheet(db, viewer, station_id, row.key().1)[position]
+      return summary.of_audit(db, viewer, AuditId { station_id, day: row.key().1, position })
     }
   }
 

@@ -48,6 +48,17 @@ test "stations fall due again, and become overdue, at each level's own pace" {
   })
 }
 
+test "a screen that's left open overnight shows the new day's stations" {
+  play(() => {
+    plant = small_plant()
+    _ = plant.audit(plant.tom, plant.doors, "PPP")
+    wait(13h + 59m)
+    tab = plant.tom.open_tab("/")
+    expect listed(tab, ".due") == ["Wheels"]
+    expect becomes_true(2m, () => listed(tab, ".due") == ["Wheels", "Doors"])
+  })
+}
+
 test "a station is on its own team leader's list, and on everyone's once they've gone" {
   play(() => {
     (plant, (tina, tina_id)) = (small_plant(), invited("tina"))

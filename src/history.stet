@@ -5,7 +5,8 @@ import extra/data_table { Query, ServerPage }
 import server/backend { Now, Request, User }
 import ./access { Viewer }
 import ./schedule
-import ./state { database, State }
+import ./sheet { Audit }
+import ./state { AuditId, database, State }
 import ./summary { Summary }
 
 pub data Log { today: Date, page: ServerPage<Summary> }
@@ -28,19 +29,32 @@ const max_recent = 5
 // The last few senior audits that are paired with one of the user's, or that are their own.
 export query my_pairs(user: User, now: Now, request: Request) -> List<Summary> {
   viewer = access.viewer(user, now)
+  since = schedule.days_before(viewer.today, recent_days)
   database.read(request, db => {
-    var audits = between(db, viewer, schedule.days_before(viewer.today, recent_days), viewer.today)
-    audits.retain(audit => is_in_pair(db, audit, viewer.id))
-    audits.reverse()
-    audits.truncate(max_recent)
-    audits
+    var found = List<(Moment, AuditId)>()
+    for station_id in db.stations.all().keys() {
+      for ((_, day), audits) in db.sheets.all()
+          .under(station_id)
+          .from((station_id, since))
+          .to_list() {
+        for position, audit in audits {
+          if is_in_pair(audits, position, viewer.id) {
+            found.push((audit.submitted_at, AuditId { station_id, day, position }))
+          }
+        }
+      }
+    }
+
+    found.sort_by(((submitted_at, _)) => submitted_at)
+    found.reverse()
+    found.truncate(max_recent)
+    found.map(((_, id)) => summary.of_audit(db, viewer, id))
   })
 }
 
-fn is_in_pair(db: State, audit: Summary, person_id: Str) -> Bool {
-  partner = audit.partner else return false
-  sheet = db.sheet(audit.id.station_id, audit.id.day)
-  sheet[partner].auditor_id == person_id or sheet[audit.id.position].auditor_id == person_id
+fn is_in_pair(audits: [Audit], position: Size, person_id: Str) -> Bool {
+  partner = sheet.partner(audits, position) else return false
+  audits[partner].auditor_id == person_id or audits[position].auditor_id == person_id
 }
 
 // Every station's audits from `first` through `last`, earliest first.

@@ -1,5 +1,4 @@
 // A submitted audit, beside the one that it's paired with.
-import calls
 import time { Date }
 import server/backend { Now, User }
 import ./access { Viewer }
@@ -38,7 +37,7 @@ export query one(
 ) -> Report {
   viewer = access.viewer(user, now)
   same_day = summary.of_sheet(db, viewer, station_id, day)
-  audit = copy (same_day.get(position) else fail calls.not_found("There's no such audit."))
+  audit = summary.of_audit(db, viewer, AuditId { station_id, day, position })
   Report {
     partner: audit.partner.map(found => same_day[found]),
     lines: lines_of(db, viewer, audit.id, audit.partner),

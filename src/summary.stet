@@ -1,4 +1,5 @@
 // An audit in one line, as every list of audits shows it.
+import calls
 import fields
 import time { Date, TimeOfDay }
 import ../share/levels { Level }
@@ -30,21 +31,25 @@ pub fn Summary.has_disagreement(self) -> Bool { (@outcome?.disagreements else 0)
 
 // The audits of one station on one day, earliest first.
 pub fn of_sheet(db: State, viewer: Viewer, station_id: Str, day: Date) -> List<Summary> {
-  (station, audits) = (access.station(db, station_id), db.sheet(station_id, day))
-  List.filled_by(audits.size, position => {
-    (id, audit) = (AuditId { station_id, day, position }, audits[position])
-    partner = sheet.partner(audits, position)
-    Summary {
-      id,
-      station: station.name,
-      line: station.line,
-      auditor: account.name_of(db, audit.auditor_id),
-      level: audit.level,
-      time: calendar.time_of(audit.submitted_at),
-      partner,
-      outcome: outcome_of(db, viewer, id, partner),
-    }
+  List.filled_by(db.sheet(station_id, day).size, position => {
+    of_audit(db, viewer, AuditId { station_id, day, position })
   })
+}
+
+pub fn of_audit(db: State, viewer: Viewer, id: AuditId) -> Summary {
+  audits = db.sheet(id.station_id, id.day)
+  audit = audits.get(id.position) else fail calls.not_found("There's no such audit.")
+  (station, partner) = (access.station(db, id.station_id), sheet.partner(audits, id.position))
+  Summary {
+    id,
+    station: station.name,
+    line: station.line,
+    auditor: account.name_of(db, audit.auditor_id),
+    level: audit.level,
+    time: calendar.time_of(audit.submitted_at),
+    partner,
+    outcome: outcome_of(db, viewer, id, partner),
+  }
 }
 
 fn outcome_of(db: State, viewer: Viewer, id: AuditId, partner: Size?) -> Outcome? {

@@ -11,6 +11,9 @@ import ./layout { Shell }
 view AuditScreen(station_id: Text) at "/audit/{station_id}" in Shell {
   live briefing = await Server.audits.briefing(station_id)
 
+  // A team leader's audit may arrive meanwhile, or the checklist may change.
+  task live { await Server.follow_changes() }
+
   <title>"Audit {@briefing.station}"</title>
   <main class="flow audit">
     <header>

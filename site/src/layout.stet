@@ -26,9 +26,6 @@ pub view Shell(children: view()) in Layout {
   live me = await Server.account.me()
   live section = router.segments().first() else ""
 
-  // Shows the audits that other people submit meanwhile.
-  task live { await Server.follow_changes() }
-
   <div class="shell">
     <header>
       <a class="brand" href="/"><Icon name={icons.layers}/>"Three Levels"</a>

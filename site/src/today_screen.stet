@@ -16,6 +16,9 @@ view TodayScreen() at "/" in Shell {
   live my_pairs = await Server.history.my_pairs()
   live me = await Server.account.me()
 
+  // Shows other people's audits as they arrive, and the new day's list after midnight.
+  task live { await Server.follow_changes() }
+
   <title>"Today"</title>
   <main class="flow">
     <header>
