@@ -1,10 +1,12 @@
 import server/access_test { Customer }
+import server/request_search
 import server/scenarios { anonymous }
 import server/two_worlds
 import ./account { signed_in }
 import ./main { play }
 import ./people { invited }
-import ./plant { entries }
+import ./plant { entries, small_plant }
+import ./reports
 import ./state { PlaceName }
 import ./stations { Details }
 import ./checklist
@@ -17,8 +19,45 @@ test "each route refuses those whom it isn't for" with scenarios {
   access_test.run(play_with_checklist, set_up_users, [:shared("/*")])
 }
 
-// This plays a scene twice, changing only a secret, and fails if any route then sends an outsider
-// something different.
+test "no request breaks a rule or panics" (seed: request_search.Seed) with scenarios {
+  set_time_limit(5m)
+  request_search.run(play_with_checklist, seed, set_up_users)
+}
+
+// These two play a scene twice, changing only a secret, and fail if any route then sends an
+// outsider something different.
+test "nobody can tell today's answers before submitting their own audit" with scenarios {
+  set_time_limit(5m)
+  two_worlds.run(
+    play,
+    worlds => {
+      plant = small_plant()
+      _ = plant.audit(plant.mia, plant.wheels, "PPP")
+      var noted = entries(plant.questions, "FFP")
+      noted[0].note = "Torn glove"
+      _ = worlds.secretly_either(
+        owner: plant.tom,
+        outsiders: [plant.mia, plant.admin],
+        () => plant.tom.post_call(
+          Server.audits.submit(plant.doors, entries(plant.questions, "PPP"))
+        ),
+        () => plant.tom.post_call(Server.audits.submit(plant.doors, noted)),
+      )
+
+      // The pair that this makes has two disagreements in one world, and none in the other.
+      id = plant.audit(plant.sven, plant.doors, "PPP")
+      for outsider in [plant.mia, plant.admin] {
+        for position in 0..2 {
+          _ = outsider.post_call(Server.reports.one(plant.doors, id.day, position))
+        }
+
+        _ = outsider.post_call(Server.checklist.start_with_usual())
+      }
+    },
+    except: ["POST /_calls/audits/submit"],  // That's meant to open the answers.
+  )
+}
+
 test "only an admin can tell what someone's email address is" with scenarios {
   set_time_limit(5m)
   two_worlds.run(play, worlds => {
@@ -30,7 +69,10 @@ test "only an admin can tell what someone's email address is" with scenarios {
       () => admin.post_call(Server.people.invite("Ann", "amy@example.com", :team_leader)),
     )
 
-    _ = mia.post_call(Server.checklist.start_with_usual())
+    for outsider in [mia, anonymous()] {
+      _ = outsider.post_call(Server.checklist.start_with_usual())
+      _ = outsider.post_call(Server.reports.one("", time.date(Moment.epoch()), 0))
+    }
   })
 }
 

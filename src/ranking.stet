@@ -58,10 +58,11 @@ fn worst_first(questions: [Ranked]) -> List<Ranked> {
 }
 
 // The share of the comparisons that are disagreements, in billionths.
-fn share(tally: Tally) -> Int {
+fn share(tally: Tally) -> i128 {
   spec differing = tally.senior_failed + tally.routine_failed
   spec all = differing + tally.both_passed + tally.both_failed
   claim if all > 0 { result == differing * 1_000_000_000 / all }
 
-  if tally.compared() == 0 { 0 } else { tally.disagreements() * 1_000_000_000 / tally.compared() }
+  if tally.compared() == 0 { return 0 }
+  i128(tally.disagreements()) * 1_000_000_000 / tally.compared()
 }
