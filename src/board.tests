@@ -85,3 +85,18 @@ test "a new plant tells each person what has to happen first" {
     expect tab.is_visible("A manager still has to set up the stations and the checklist.")
   })
 }
+
+test "a manager's audit lasts the month, and a station that's put back in use starts afresh" {
+  play(() => {
+    plant = small_plant()
+    _ = plant.audit(plant.mia, plant.doors, "PPP")
+    plant.admin.send(Server.stations.set_retired(plant.wheels, true))
+    wait(24h * 25)
+    plant.admin.send(Server.stations.set_retired(plant.wheels, false))
+    statuses = plant.mia.send(Server.board.current()).rows.map(row => {
+      "{row.name}: {row.standings.map(it => it.status.name).join(" ")}"
+    })
+
+    expect statuses == ["Wheels: due due due", "Doors: overdue overdue done"]
+  })
+}

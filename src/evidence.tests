@@ -3,6 +3,7 @@ import server/scenarios
 import ./audits
 import ./helpers { rows }
 import ./main { play }
+import ./people { invited }
 import ./plant { entries, small_plant }
 import ./ranking { audit_for_a_day }
 
@@ -65,5 +66,17 @@ test "the ranking's filters carry over to a question" {
     tab.type("Line", "Trim")
     tab.click("Tidy?")
     expect tab.value("Line") == "Trim" and tab.is_visible("The verdicts in 2 pairs")
+  })
+}
+
+test "of two team leaders, the later one is named before the senior audit and after it" {
+  play(() => {
+    (plant, (tina, _)) = (small_plant(), invited("tina"))
+    _ = plant.audit(plant.tom, plant.doors, "FFF")
+    _ = plant.audit(tina, plant.doors, "PPP")
+    expect plant.sven.send(Server.audits.briefing(plant.doors)).routine?.auditor == "tina"
+    _ = plant.audit(plant.sven, plant.doors, "FPP")
+    tab = plant.sven.open_tab("/disagreements/{plant.questions[0]}")
+    expect tab.texts(css(".said")) == ["T tina Pass", "S sven Fail"]
   })
 }

@@ -1,5 +1,6 @@
 import test_tabs { BrowserTab, css }
 import server/scenarios { wait }
+import ./account { signed_in }
 import ./helpers { rows }
 import ./main { play }
 import ./plant { Plant, small_plant }
@@ -67,5 +68,19 @@ test "the first screen shows a team leader how seniors judged the same stations"
     expect tab.texts(css(".tile strong")) == ["Wheels", "Doors"]
     expect tab.texts(css(".tile .badge")) == ["2 disagreements", "1 disagreement"]
     expect plant.mia.open_tab("/").count(css(".tile")) == 0
+  })
+}
+
+test "a month's log runs through its last day, and no further" {
+  play(() => {
+    plant = small_plant()
+    wait(24h * 30)
+    last = plant.audit(signed_in("tom"), plant.doors, "PPP")
+    wait(24h)
+    tom = signed_in("tom")
+    first = plant.audit(tom, plant.doors, "PPP")
+    expect tom.send(Server.history.of_month(last.day, Query {})).page.rows.map(it => it.id)
+      == [last]
+    expect tom.send(Server.history.of_month(none, Query {})).page.rows.map(it => it.id) == [first]
   })
 }

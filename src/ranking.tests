@@ -107,6 +107,7 @@ test "the screen shows the totals, the shares and the bars, and follows its filt
     expect tab.is_visible("Failed only by the senior: 0 · only by the team leader: 1")
     expect tab.attribute(css("li:nth-child(1) .senior"), "style")?.contains("100%") == true
     expect tab.attribute(css("li:nth-child(2) .routine"), "style")?.contains("33%") == true
+    expect tab.attribute(css("li:nth-child(2) .senior"), "style")?.contains(" 0%") == true
 
     tab.type("Line", "Chassis")
     expect tab.texts(css(".share small")) == ["1 of 1", "0 of 1", "0 of 1"]
