@@ -33,6 +33,8 @@
 
 .me { display: flex; align-items: center; gap: .5rem; color: inherit; text-decoration: none; line-height: 1.2 }
 .me small { display: block; color: var(--muted-foreground) }
+.brand { white-space: nowrap }
+@media (max-width: 62rem) { .me .who { display: none } }
 
 .alert { max-width: none }
 .empty > .row, .empty > .button, .empty > button { margin-top: .75rem }

@@ -210,3 +210,17 @@ test "if the checklist changes during an audit, only what's new has to be answer
     expect tab.texts(css("li strong")) == ["Gloves?", "Torque?", "Tidy?"]
   })
 }
+
+test "a manager changes their mind, and is warned that the audit will be unpaired" with test_tabs {
+  play(() => {
+    plant = small_plant()
+    tab = plant.mia.open_tab("/audit/{plant.doors}")
+    choose(tab, ["Pass: Gloves?", "Pass: Torque?", "Pass: Tidy?", "Fail: Gloves?", "Submit audit"])
+    expect not tab.is_checked("Pass: Gloves?")
+    expect tab.is_visible(
+      "2 passed and 1 failed. It can't be changed afterward, and it will stay unpaired."
+    )
+    tab.click("Submit")
+    expect tab.texts(css(".given")) == ["Fail", "Pass", "Pass"]
+  })
+}

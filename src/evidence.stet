@@ -79,11 +79,7 @@ export query about(
 }
 
 fn tally_where(cases: [Case], is_counted: fn(Case) -> Bool) -> Tally {
-  comparison.tally_of(cases.filter_map(it => if is_counted(it) {
-    some(copy it.comparison)
-  } else {
-    none
-  }))
+  comparison.tally_of(cases.filter(is_counted).map(it => copy it.comparison))
 }
 
 fn by_station(db: State, cases: [Case]) -> List<AtStation> {

@@ -16,8 +16,10 @@ export query of_month(user: User, now: Now, request: Request, month: Date?, quer
   viewer = access.viewer(user, now)
   shown = (month else viewer.today).year_month()
   database.read(request, db => {
-    var audits = between(db, viewer, shown.first_day(), shown.last_day())
+    sheets = sheets_between(db, shown.first_day(), shown.last_day())
+    var audits = sheets.flat_map(((id, day)) => summary.of_sheet(db, viewer, id, day))
     audits.retain(audit => matches(audit, query))
+    audits.sort_by(audit => (audit.id.day, audit.time))
     if query.order("-when").is_descending { audits.reverse() }
     Log { today: viewer.today, page: query.page_of(audits) }
   })
@@ -32,15 +34,11 @@ export query my_pairs(user: User, now: Now, request: Request) -> List<Summary> {
   since = schedule.days_before(viewer.today, recent_days)
   database.read(request, db => {
     var found = List<(Moment, AuditId)>()
-    for station_id in db.stations.all().keys() {
-      for ((_, day), audits) in db.sheets.all()
-          .under(station_id)
-          .from((station_id, since))
-          .to_list() {
-        for position, audit in audits {
-          if is_in_pair(audits, position, viewer.id) {
-            found.push((audit.submitted_at, AuditId { station_id, day, position }))
-          }
+    for (station_id, day) in sheets_between(db, since, viewer.today) {
+      audits = db.sheet(station_id, day)
+      for position, audit in audits {
+        if is_in_pair(audits, position, viewer.id) {
+          found.push((audit.submitted_at, AuditId { station_id, day, position }))
         }
       }
     }
@@ -57,17 +55,11 @@ fn is_in_pair(audits: [Audit], position: Size, person_id: Str) -> Bool {
   audits[partner].auditor_id == person_id or audits[position].auditor_id == person_id
 }
 
-// Every station's audits from `first` through `last`, earliest first.
-fn between(db: State, viewer: Viewer, first: Date, last: Date) -> List<Summary> {
-  var audits = List<Summary>()
-  for id in db.stations.all().keys() {
-    for (_, day) in db.sheets.all().from((id, first)).through((id, last)).keys() {
-      audits.append(summary.of_sheet(db, viewer, id, day))
-    }
-  }
-
-  audits.sort_by(audit => (audit.id.day, audit.time))
-  audits
+// The station and the day of each sheet from `first` through `last`.
+fn sheets_between(db: State, first: Date, last: Date) -> List<(Text, Date)> {
+  db.stations.all()
+    .keys()
+    .flat_map(id => db.sheets.all().from((id, first)).through((id, last)).keys())
 }
 
 fn matches(audit: Summary, query: Query) -> Bool {

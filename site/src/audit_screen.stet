@@ -5,6 +5,7 @@ import icons { Icon }
 import router
 import widgets/dialog
 import ../../src/audits { Asked, Briefing, Entry }
+import ../../src/state { Verdict }
 import ./audit_parts { clock, link_to }
 import ./layout { Shell }
 
@@ -60,15 +61,13 @@ view AuditForm(station_id: Text, briefing: Briefing) {
     entry.verdict.value()
   })
 
-  live failed = @verdicts.count(verdict => verdict is :failed)
   live unanswered = briefing.questions.size - @verdicts.size
 
   <form
     edits={edit @draft}
     key={station_id}
     on.submit={
-      detail =
-        "{@verdicts.size - @failed} passed and {@failed} failed. It can't be changed afterward."
+      detail = last_warning(briefing, @verdicts)
       if await dialog.confirm("Submit this audit?", detail, accept: "Submit", decline: "Go back") {
         id = await Server.audits.submit(station_id, form)
         router.replace(link_to(id))
@@ -94,6 +93,13 @@ view AuditForm(station_id: Text, briefing: Briefing) {
       <button class="primary" disabled={@unanswered > 0}>"Submit audit"</button>
     </div>
   </form>
+}
+
+fn last_warning(briefing: Briefing, verdicts: [Verdict]) -> Text {
+  failed = verdicts.count(verdict => verdict is :failed)
+  warning = "{verdicts.size - failed} passed and {failed} failed. It can't be changed afterward"
+  is_unpaired = briefing.level?.is_senior() == true and briefing.routine is none
+  if is_unpaired { "{warning}, and it will stay unpaired." } else { "{warning}." }
 }
 
 view Check(asked: Asked, edit entry: Draft<Entry>) {

@@ -56,7 +56,7 @@ pub view Shell(children: view()) in Layout {
       <div class="row">
         <a class="me" href="/account" aria-label="Your account">
           <Avatar name={@me.name}/>
-          <span class="wide-only">{@me.name}<small>{@me.role.title()}</small></span>
+          <span class="who">{@me.name}<small>{@me.role.title()}</small></span>
         </a>
         <button
           class="ghost icon"
