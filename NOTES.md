@@ -46,5 +46,7 @@ Nobody gets in without an invitation, and a visitor sees nothing.
 - An unfinished audit is kept on the device, and put back if its form is opened again that day.
 - Within a pair, a question only counts if both auditors answered the same wording of it.
 - Questions are ranked by the share of their comparisons in which the two verdicts differ. Ties go to the one with more disagreements, and then to the one that seniors failed more often.
-- Stations and questions are retired and never deleted. Their audits still count.
+- Stations and questions are retired and never deleted. Their audits still count. Old audits show a station by its present name.
+- Two stations on one line can't have the same name.
+- The calendar marks a missed day only for a station that's in use, and only since it was added or put back.
 - The app ranks questions, and never people.
