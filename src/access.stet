@@ -3,7 +3,7 @@
 
 import calls
 import time { Date }
-import server/backend { Now, User }
+import server/backend { User }
 import server/private_rows
 import ../share/levels { Level }
 import ../share/roles
@@ -68,10 +68,12 @@ pub fn audit_refusal(db: State, user: User, station_id: Str, today: Date) -> Tex
 // else, or as if it were tomorrow.
 pub check Viewer { pub readonly id: Text, pub readonly today: Date }
 
-pub fn viewer(user: User, now: Now) -> Viewer {
-  claim result.id == user.id and result.today == calendar.day_of(now)
+// This reads the clock itself, so that a query has no time to get wrong.
+pub fn viewer(user: User) -> Viewer {
+  claim result.id == user.id
+  claim any Clock.now returned now { result.today == calendar.day_of(now) }
 
-  Viewer { id: user.id, today: calendar.day_of(now) }
+  Viewer { id: user.id, today: calendar.day_of(Clock.now()) }
 }
 
 // Returns none if the answers are sealed from the viewer, or if there's no such audit. main.stet

@@ -1,6 +1,6 @@
 // Where each station stands today, at each level.
 import time { Date }
-import server/backend { Now, Request, User }
+import server/backend { Request, User }
 import ../share/levels { Level }
 import ./access { Viewer }
 import ./roster { Roster }
@@ -22,8 +22,8 @@ pub data BoardRow {
 
 pub data Board { today: Date, level: Level?, rows: List<BoardRow>, has_questions: Bool }
 
-export query current(user: User, now: Now, request: Request) -> Board {
-  (viewer, auditors) = (access.viewer(user, now), roster.current())
+export query current(user: User, request: Request) -> Board {
+  (viewer, auditors) = (access.viewer(user), roster.current())
   database.read(request, db => Board {
     today: viewer.today,
     level: levels.of_rank(user.role),

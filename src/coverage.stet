@@ -1,6 +1,6 @@
 // A month of audits at a glance, by station and day.
 import time { Date }
-import server/backend { Now, Request, User }
+import server/backend { Request, User }
 import ../share/levels { Level }
 import ./access { Viewer }
 import ./calendar
@@ -20,8 +20,8 @@ pub data CoverageRow { key id: Text, name: Text, line: Text, cells: List<Cell> }
 pub data Coverage { today: Date, days: List<Date>, rows: List<CoverageRow> }
 
 // `month` is any day in the month, or none for this one.
-export query of_month(user: User, now: Now, request: Request, month: Date?) -> Coverage {
-  viewer = access.viewer(user, now)
+export query of_month(user: User, request: Request, month: Date?) -> Coverage {
+  viewer = access.viewer(user)
   days = calendar.days_in_month_of(month else viewer.today)
   database.read(request, db => Coverage {
     today: viewer.today,

@@ -2,7 +2,7 @@
 // them wrote, and whether rewording the question has helped.
 import fields
 import time { Date }
-import server/backend { Now, Request, User }
+import server/backend { Request, User }
 import ../share/levels { Level }
 import ../share/scope { Scope }
 import ../share/tally { Tally }
@@ -39,14 +39,8 @@ const max_latest = 20
 // The question's comparison in one pair.
 data Case { pair: Pair, comparison: Comparison }
 
-export query about(
-  user: User,
-  now: Now,
-  request: Request,
-  question_id: Text,
-  scope: Scope,
-) -> Evidence {
-  viewer = access.viewer(user, now)
+export query about(user: User, request: Request, question_id: Text, scope: Scope) -> Evidence {
+  viewer = access.viewer(user)
   database.read(request, db => {
     (_, newest) = access.latest_wording(db, question_id)
     wordings = db.wordings.all_with_key(it => it.question, question_id).to_map()

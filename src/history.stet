@@ -2,7 +2,7 @@
 import text_search
 import time { Date }
 import extra/data_table { Query, ServerPage }
-import server/backend { Now, Request, User }
+import server/backend { Request, User }
 import ./access { Viewer }
 import ./schedule
 import ./sheet { Audit }
@@ -12,8 +12,8 @@ import ./summary { Summary }
 pub data Log { today: Date, page: ServerPage<Summary> }
 
 // `month` is any day in the month, or none for this one.
-export query of_month(user: User, now: Now, request: Request, month: Date?, query: Query) -> Log {
-  viewer = access.viewer(user, now)
+export query of_month(user: User, request: Request, month: Date?, query: Query) -> Log {
+  viewer = access.viewer(user)
   shown = (month else viewer.today).year_month()
   database.read(request, db => {
     sheets = sheets_between(db, shown.first_day(), shown.last_day())
@@ -29,8 +29,8 @@ const recent_days = 14
 const max_recent = 5
 
 // The last few senior audits that are paired with one of the user's, or that are their own.
-export query my_pairs(user: User, now: Now, request: Request) -> List<Summary> {
-  viewer = access.viewer(user, now)
+export query my_pairs(user: User, request: Request) -> List<Summary> {
+  viewer = access.viewer(user)
   since = schedule.days_before(viewer.today, recent_days)
   database.read(request, db => {
     var found = List<(Moment, AuditId)>()

@@ -1,5 +1,6 @@
 // A small plant for the scenes. They begin on Monday 2027-03-01, just after 10:00 in Germany.
-import server/scenarios { TestClient }
+import time
+import server/scenarios { TestClient, checkpoint, wait }
 import ./account { signed_in }
 import ./audits { Entry }
 import ./checklist { Phrasing }
@@ -43,6 +44,12 @@ pub fn entries(wording_ids: [Text], verdicts: Str) -> List<Entry> {
 
 pub fn Plant.audit(self, auditor: TestClient, station_id: Str, verdicts: Str) -> AuditId {
   auditor.send(Server.audits.submit(station_id, entries(@questions, verdicts)))
+}
+
+// Lets time pass until a moment that's written as in "2027-03-01T23:58:00+01:00".
+pub fn wait_until(text: Str) {
+  moment = time.parse(text) else panic("that isn't a time")
+  wait(Duration.from_ms(moment.ms() - checkpoint().at))
 }
 
 pub fn address_of(id: AuditId) -> Text { "/audits/{id.station_id}/{id.day}/{id.position}" }

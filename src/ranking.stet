@@ -1,5 +1,5 @@
 // The questions, ranked by how often the levels disagree on them.
-import server/backend { Now, Request, User }
+import server/backend { Request, User }
 import ../share/scope { Scope }
 import ../share/tally { Tally }
 import ./access
@@ -18,8 +18,8 @@ pub data Ranking {
   lines: List<Text>,  // all of the plant's, to choose from
 }
 
-export query of_questions(user: User, now: Now, request: Request, scope: Scope) -> Ranking {
-  viewer = access.viewer(user, now)
+export query of_questions(user: User, request: Request, scope: Scope) -> Ranking {
+  viewer = access.viewer(user)
   database.read(request, db => {
     found = pairs.find(db, viewer, scope)
     comparisons = found.pairs.flat_map(pair => copy pair.comparisons)

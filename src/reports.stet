@@ -1,8 +1,8 @@
 // A submitted audit, beside the one that it's paired with.
 import time { Date }
-import server/backend { Now, User }
+import server/backend { Request, User }
 import ./access { Viewer }
-import ./state { Answer, AuditId, State, Verdict }
+import ./state { Answer, AuditId, database, State, Verdict }
 import ./summary { Summary }
 
 pub data ShownAnswer { verdict: Verdict, note: Text }
@@ -29,21 +29,22 @@ pub data Report {
 
 export query one(
   user: User,
-  now: Now,
-  db: State,
+  request: Request,
   station_id: Text,
   day: Date,
   position: Size,
 ) -> Report {
-  viewer = access.viewer(user, now)
-  same_day = summary.of_sheet(db, viewer, station_id, day)
-  audit = summary.of_audit(db, viewer, AuditId { station_id, day, position })
-  Report {
-    partner: audit.partner.map(found => same_day[found]),
-    lines: lines_of(db, viewer, audit.id, audit.partner),
-    audit,
-    same_day,
-  }
+  viewer = access.viewer(user)
+  database.read(request, db => {
+    same_day = summary.of_sheet(db, viewer, station_id, day)
+    audit = summary.of_audit(db, viewer, AuditId { station_id, day, position })
+    Report {
+      partner: audit.partner.map(found => same_day[found]),
+      lines: lines_of(db, viewer, audit.id, audit.partner),
+      audit,
+      same_day,
+    }
+  })
 }
 
 fn lines_of(db: State, viewer: Viewer, id: AuditId, partner: Size?) -> List<ReportLine>? {
