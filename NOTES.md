@@ -32,7 +32,7 @@ Nobody gets in without an invitation, and a visitor sees nothing.
 **Auditing blind**
 
 6. Today's answers at a station are *sealed* from you until you've submitted your own audit of it. That includes the notes, the number of fails, and their effect on the ranking. They open to everyone at midnight, when nothing more can be paired with them.
-7. Once a station's answers have opened to you, you can't submit a senior audit of it that day, even if your role changes.
+7. Once a station's answers have opened to you, you can't submit a senior audit of it that day, even if your role changes or the server's clock is set back.
 
 ## Other rules that a user would notice
 - A station is done for a level once anyone at that level has audited it this day, this week (from Monday) or this calendar month. One level's audit doesn't count for another.
@@ -40,6 +40,8 @@ Nobody gets in without an invitation, and a visitor sees nothing.
 - A station that has nobody assigned at a level is on the list of everyone at that level.
 - A team leader may audit a station again on the same day, as after a repair. Both audits stay.
 - Anyone may see who audited a station and when, even while the answers are sealed.
+- A day's answers open once the server has saved that the day is over. That's a moment after midnight, or later if the server is down or can't save.
+- If the clock is set back into a day that's over, senior audits are refused at every station until midnight comes again. Team leaders can still audit.
 - An audit belongs to the day on which it's submitted, whenever its form was opened.
 - A note is never required, so that failing a check is no more work than passing it.
 - If the checklist changes while someone is auditing, they have to answer what's new before they can submit. An answer to a question that was retired meanwhile is dropped.

@@ -38,20 +38,24 @@ pub fn level_to_audit(db: State, person_id: Str, rank: Int, station_id: Str, tod
       and db.stations.row(station_id) is some(saved)
       and not saved.is_retired
       and db.checklist.size > 0
-      and sheet.may_add(db.sheet(station_id, today), person_id, own))
+      and sheet.may_add(db.sheet(station_id, today), db.is_closed(today), person_id, own))
 
   level = levels.of_rank(rank)
     else fail calls.forbidden("Admins don't audit. That's for the three levels.")
   if station(db, station_id).is_retired { fail calls.forbidden("This station has been retired.") }
   if db.checklist.is_empty() { fail calls.forbidden("The checklist has no questions yet.") }
-  if not sheet.may_add(db.sheet(station_id, today), person_id, level) {
-    fail calls.forbidden(
-      "You've already audited this station today, so another audit wouldn't be blind."
-    )
+  is_closed = db.is_closed(today)
+  if not sheet.may_add(db.sheet(station_id, today), is_closed, person_id, level) {
+    fail calls.forbidden(if is_closed { day_is_closed } else { already_audited })
   }
 
   level
 }
+
+const already_audited =
+  "You've already audited this station today, so another audit wouldn't be blind."
+
+const day_is_closed = "Today's answers have already opened to everyone, since the server's clock was set back after midnight. Audit this station once the next day has begun."
 
 // The page asks this, so that it only offers an audit that the server would take.
 pub fn audit_refusal(db: State, user: User, station_id: Str, today: Date) -> Text? {
@@ -81,10 +85,11 @@ pub fn viewer(user: User) -> Viewer {
 pub fn answers(db: State, viewer: Viewer, id: AuditId) -> List<Answer>? {
   claim (result is not none)
     == (db.answers.row((id.station_id, id.day, id.position)) is not none
-      and sheet.is_open_to(db.sheet(id.station_id, id.day), id.day, viewer.id, viewer.today))
+      and ((id.day < viewer.today and db.days.row(id.day) == :closed)
+        or (any audit in db.sheet(id.station_id, id.day) { audit.auditor_id == viewer.id })))
 
-  audits = db.sheet(id.station_id, id.day)
-  if not sheet.is_open_to(audits, id.day, viewer.id, viewer.today) { return none }
+  is_over = id.day < viewer.today and db.is_closed(id.day)
+  if not sheet.is_open_to(db.sheet(id.station_id, id.day), is_over, viewer.id) { return none }
   stored = try db.answers.get((id.station_id, id.day, id.position))
   stored.read(private_rows.read_as(stored.owner))
 }

@@ -1,5 +1,5 @@
-// The tests that rules.stet applies to audits. Each looks at the sheets and answers that a change
-// has touched.
+// The tests that rules.stet applies to audits. Each looks at the sheets, answers and days that
+// a change has touched.
 part of state
 
 // A sheet only grows at its end, and answers that have been saved stay as they are.
@@ -23,11 +23,21 @@ fn audits_are_genuine(before: State, after: State, tx: saved_state.Tx) -> Bool {
 }
 
 fn audits_are_blind(before: State, after: State) -> Bool {
-  after.sheets.all_changes(before.sheets, (_, old_sheet, new_sheet) => {
+  after.sheets.all_changes(before.sheets, ((_, day), old_sheet, new_sheet) => {
     audits = new_sheet else []
     added = audits.last() else return true
-    sheet.may_add(old_sheet else [], added.auditor_id, added.level)
+    sheet.may_add(old_sheet else [], before.is_closed(day), added.auditor_id, added.level)
   })
+}
+
+// Each audit's day is saved, or it would never be closed.
+fn days_close_for_good(before: State, after: State, now: Moment) -> Bool {
+  after.sheets.all_changes(before.sheets, ((_, day), _, _) => after.days.has(day))
+    and after.days.all_changes(before.days, (day, old_status, new_status) => match new_status {
+      some(:running) => old_status is none
+      some(:closed) => day < calendar.day_of(now)
+      none => false
+    })
 }
 
 fn audits_are_complete(before: State, after: State) -> Bool {

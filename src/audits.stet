@@ -7,6 +7,7 @@ import ../share/levels { Level }
 import ./access
 import ./account
 import ./calendar
+import ./days
 import ./sheet { Audit }
 import ./state { Answer, AuditId, Note, State, Verdict }
 
@@ -63,6 +64,7 @@ export mutation submit(
   audits.push(Audit { auditor_id: tx.user_id, level, submitted_at: tx.now })
   db.sheets.put((station_id, day), audits)
   db.answers.insert((station_id, day, position), Private(tx.user_id, answers))
+  days.begin(edit db, day)
   AuditId { station_id, day, position }
 }
 

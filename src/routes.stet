@@ -7,6 +7,7 @@ import ./audits
 import ./board
 import ./checklist
 import ./coverage
+import ./days
 import ./evidence
 import ./history
 import ./people
@@ -39,6 +40,7 @@ pub fn add(edit router: backend.Router) {
   stations.add_routes(edit router)
   backend.add_sign_out(edit router, database)
   router.background(() => account_mail.send_links(database))
+  router.background(() => days.close_at_midnight())
 }
 
 // Says who sent each request.

@@ -9,7 +9,7 @@ pub State is saved_state.Stored {
 
   fn rules(before: State, after: State, edit tx: saved_state.Tx) {
     // A new table won't compile until it's listed here.
-    State { names, stations, wordings, checklist, sheets: _, answers: _ } = after
+    State { names, stations, wordings, checklist, sheets: _, answers: _, days: _ } = after
 
     only_own_name = names.all_changes(before.names, (member_id, _, _) => member_id == tx.user_id)
     kept_names = tx.keeps_rule(
@@ -49,6 +49,12 @@ pub State is saved_state.Stored {
 
     kept_blind = tx.keeps_rule("a senior audit is blind", audits_are_blind(before, after))
     proved require kept_blind
+
+    kept_days = tx.keeps_rule(
+      "a day is closed after its midnight, and for good",
+      days_close_for_good(before, after, tx.now),
+    )
+    proved require kept_days
 
     kept_complete =
       tx.keeps_rule("an audit answers the whole checklist", audits_are_complete(before, after))

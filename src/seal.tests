@@ -1,8 +1,9 @@
 // When the answers open. Each test asks every query that can show them.
 import extra/data_table { Query }
-import server/scenarios { TestClient }
+import server/scenarios { TestClient, kill, move_clock, set_disk_fault, start, wait }
 import ../share/scope { Scope }
 import ./account { signed_in }
+import ./audits
 import ./board
 import ./coverage
 import ./evidence
@@ -67,5 +68,98 @@ test "every screen opens the answers at midnight, even on a day of 23 or 25 hour
     for reader in outsiders { expect screens_showing(plant, reader, id).is_empty() }
     wait_until(just_after)
     for reader in outsiders { expect screens_showing(plant, reader, id) == every_screen }
+  })
+}
+
+const too_late = "Today's answers have already opened to everyone"
+
+// Tom audits at 23:58, and Sven reads his answers at 00:01.
+fn read_after_midnight(plant: Plant) -> AuditId {
+  wait_until("2027-03-01T23:58:00+01:00")
+  id = plant.audit(plant.tom, plant.doors, "PFP")
+  wait(3m)
+  expect plant.sven.send(Server.reports.one(id.station_id, id.day, 0)).lines?.size == 3
+  id
+}
+
+// Until a restart, the store's time stands still through a step of up to a minute before its last
+// change. So after a short step the audit is the next day's, and after a long one it's refused.
+test "answers that opened at midnight aren't paired again if the clock is set back" {
+  (step, is_restarted) = (each(90s, 2m, 10m), each(false, true))
+  play(() => {
+    plant = small_plant()
+    id = read_after_midnight(plant)
+    if is_restarted { kill() }
+    move_clock(-step)
+    if is_restarted { start([]) }
+
+    is_kept_out = (plant.audit(plant.sven, plant.doors, "PFP").day > id.day) catch refusal {
+      refusal.message.starts_with(too_late)
+    }
+
+    expect is_kept_out
+    expect plant.tom.send(Server.reports.one(id.station_id, id.day, 0)).same_day.size == 1
+  })
+}
+
+test "a day that's over still takes a team leader's audit, and the next is like any other" {
+  play(() => {
+    plant = small_plant()
+    id = read_after_midnight(plant)
+    move_clock(-10m)
+    briefing = plant.sven.send(Server.audits.briefing(plant.doors))
+    expect briefing.refusal?.starts_with(too_late) == true
+    expect plant.audit(plant.tom, plant.doors, "PPP") == AuditId { ..id, position: 1 }
+    expect plant.audit(plant.sven, plant.doors, "PFP") fails e and e.message.starts_with(too_late)
+
+    wait(10m)
+    next = disagree(plant)
+    expect "{next.day}" == "2027-03-02" and screens_showing(plant, plant.mia, next).is_empty()
+  })
+}
+
+test "a clock that was a year ahead only costs the seniors the rest of that day" {
+  play(() => {
+    plant = small_plant()
+    id = disagree(plant)
+    move_clock(24h * 365)
+    wait(5s)
+    _ = disagree(plant)
+    wait(24h)
+    move_clock(-24h * 366)
+
+    mia = signed_in("mia")
+    expect plant.audit(mia, plant.doors, "PPP") fails e and e.message.starts_with(too_late)
+    expect plant.audit(signed_in("tom"), plant.doors, "PPP").day == id.day
+    expect screens_showing(plant, mia, id).is_empty()
+    wait(24h)
+    expect "{plant.audit(mia, plant.doors, "PPP").day}" == "2027-03-02"
+    expect plant.audit(mia, plant.wheels, "PPP") succeeds
+  })
+}
+
+test "answers open once the server is back, if it was down at midnight" {
+  play(() => {
+    plant = small_plant()
+    id = disagree(plant)
+    kill()
+    wait(48h)
+    start([])
+    wait(2s)
+    expect screens_showing(plant, plant.mia, id) == every_screen
+  })
+}
+
+test "answers stay sealed until the day's end has been saved" {
+  play(() => {
+    plant = small_plant()
+    id = disagree(plant)
+    wait_until("2027-03-01T23:59:00+01:00")
+    set_disk_fault(:full)
+    wait(2m)
+    expect screens_showing(plant, plant.mia, id).is_empty()
+    set_disk_fault(:ok)
+    wait(2m)
+    expect screens_showing(plant, plant.mia, id) == every_screen
   })
 }

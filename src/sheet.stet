@@ -1,6 +1,5 @@
 // A *sheet* lists the audits of one station on one day, in the order that they were submitted.
 // Pairing and sealing depend on nothing else, so their rules are here, as plain functions.
-import time { Date }
 import ../share/levels { Level }
 
 // Who audited, and when. Anyone in the plant may see this, so the answers are kept apart from it.
@@ -28,42 +27,36 @@ pub fn latest_routine(sheet: [Audit]) -> Size? {
   sheet.find_last_where(audit => not audit.level.is_senior())
 }
 
-// Whether this person may see the answers on a sheet that's for `day`.
-pub fn is_open_to(sheet: [Audit], day: Date, person_id: Str, today: Date) -> Bool {
-  claim result == (day < today or (any audit in sheet { audit.auditor_id == person_id }))
+// Whether this person may see the answers on a sheet. `is_over` says that its day has ended.
+pub fn is_open_to(sheet: [Audit], is_over: Bool, person_id: Str) -> Bool {
+  claim result == (is_over or (any audit in sheet { audit.auditor_id == person_id }))
 
-  day < today or has_audit_by(sheet, person_id)
+  is_over or has_audit_by(sheet, person_id)
 }
 
-// Whether this person may add an audit to today's sheet. A second senior audit wouldn't be blind.
-pub fn may_add(sheet: [Audit], person_id: Str, level: Level) -> Bool {
+// Whether this person may add an audit to a sheet. A senior one has to be blind.
+pub fn may_add(sheet: [Audit], is_over: Bool, person_id: Str, level: Level) -> Bool {
   claim result
-    == (level == :team_leader or (every audit in sheet { audit.auditor_id != person_id }))
+    == (level == :team_leader
+      or (not is_over and (every audit in sheet { audit.auditor_id != person_id })))
 
-  not level.is_senior() or not has_audit_by(sheet, person_id)
+  not level.is_senior() or not is_open_to(sheet, is_over, person_id)
 }
 
 fn has_audit_by(sheet: [Audit], person_id: Str) -> Bool {
   sheet.any(audit => audit.auditor_id == person_id)
 }
 
-// Nobody who may still submit a senior audit can see the answers that it would be paired with,
-// either today or on any earlier day.
-pub proof fn seniors_audit_blind(
-  sheet: [Audit],
-  person_id: Str,
-  level: Level,
-  day: Date,
-  today: Date,
-) {
-  claim if level != :team_leader and may_add(sheet, person_id, level) and today <= day {
-    not is_open_to(sheet, day, person_id, today)
+// Nobody who may still submit a senior audit can see the answers that it would be paired with.
+pub proof fn seniors_audit_blind(sheet: [Audit], is_over: Bool, person_id: Str, level: Level) {
+  claim if level != :team_leader and may_add(sheet, is_over, person_id, level) {
+    not is_open_to(sheet, is_over, person_id)
   }
 }
 
-pub proof fn nobody_is_their_own_partner(sheet: [Audit], position: Size) {
+pub proof fn nobody_is_their_own_partner(sheet: [Audit], is_over: Bool, position: Size) {
   require position < sheet.size
-  require may_add(sheet[..position], sheet[position].auditor_id, sheet[position].level)
+  require may_add(sheet[..position], is_over, sheet[position].auditor_id, sheet[position].level)
   claim if partner(sheet, position) is some(found) {
     sheet[found].auditor_id != sheet[position].auditor_id
   }

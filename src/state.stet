@@ -50,6 +50,16 @@ pub data Answer { wording_id: Text, verdict: Verdict, note: Note }
 // An audit goes by its sheet, and its position on that.
 pub data AuditId { station_id: Text, day: Date, position: Size }
 
+// days.stet says why a day's end is saved.
+pub type DayStatus = running | closed
+pub data DayIndexes { ends: store.Due }
+
+pub DayIndexes is store.Indexes<Date, DayStatus> {
+  fn add_keys(edit self, day: Date, status: DayStatus) {
+    if status is :running { @ends.add(calendar.end_of(day)) }
+  }
+}
+
 pub type State {
   // By user id. Show these to others, and not email addresses.
   pub names: store.Table<Text, UserName> = store.Table(),
@@ -64,6 +74,9 @@ pub type State {
 
   // By the parts of an AuditId. A query can only look inside these through access.stet.
   pub answers: store.Table<(Text, Date, Int), Private<List<Answer>>> = store.Table(),
+
+  // Each day on which anyone has audited.
+  pub days: store.Table<Date, DayStatus, store.InMemory, DayIndexes> = store.Table(),
 }
 
 pub State is store.Tables
@@ -94,6 +107,8 @@ pub fn State.lines(self) -> List<Text> {
 pub fn State.sheet(self, station_id: Str, day: Date) -> List<Audit> {
   @sheets.get((station_id, day)) else []
 }
+
+pub fn State.is_closed(self, day: Date) -> Bool { @days.get(day) == :closed }
 
 pub const database = saved_state.Database<State>.new()
 

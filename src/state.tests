@@ -21,16 +21,24 @@ fn add_audit(edit db: State, audit: Audit, day: Date = today, answers: List<Answ
   earlier = db.sheet("doors", day)
   db.answers.put(("doors", day, earlier.size), Private(audit.auditor_id, answers))
   db.sheets.put(("doors", day), earlier + [audit])
+  if not db.days.has(day) { db.days.insert(day, :running) }
 }
 
 // Returns the rule that refuses this edit, or none if it's allowed. Tom has audited Doors today.
-fn broken_rule(user_id: Str, role: Role, make_edit: fn(edit State)) -> Text? {
+fn broken_rule(
+  user_id: Str,
+  role: Role,
+  make_edit: fn(edit State),
+  now: Moment = Moment.epoch(),
+  status: DayStatus = :running,
+) -> Text? {
   var before = State {}
   before.stations.insert("doors", doors)
   before.wordings.insert("tidy", tidy)
   before.checklist.push("tidy")
   add_audit(edit before, by("tom", :team_leader))
-  var after = copy before, tx = saved_state.fake_tx(user_id, Moment.epoch(), role.rank())
+  before.days.put(today, status)
+  var after = copy before, tx = saved_state.fake_tx(user_id, now, role.rank())
   make_edit(edit after)
   saved_state.run_rules(before, after, edit tx)
   tx.broken_rule.map(rule => Text(rule.text()))
@@ -90,6 +98,35 @@ test "nobody adds a senior audit to a sheet that has opened to them" {
   expect broken_rule("tom", :team_leader, db => add_audit(edit db, by("tom", :team_leader))) is none
   expect broken_rule("tom", :manager, db => add_audit(edit db, by("tom", :manager)))
     == "a senior audit is blind"
+}
+
+test "only a team leader adds an audit to a day that's closed" {
+  routine = by("tina", :team_leader)
+  expect broken_rule("tina", :team_leader, db => add_audit(edit db, routine), status: :closed)
+    is none
+  expect broken_rule(
+    "mia",
+    :manager,
+    db => add_audit(edit db, by("mia", :manager)),
+    status: :closed,
+  ) == "a senior audit is blind"
+}
+
+test "a day isn't closed early, reopened, forgotten or left out" {
+  refusal = "a day is closed after its midnight, and for good"
+  midnight = Moment.epoch() + 23h
+  expect broken_rule("", :team_leader, db => db.days.put(today, :closed), now: midnight) is none
+  expect broken_rule("", :admin, db => db.days.put(today, :closed), now: midnight - 1ms) == refusal
+  expect broken_rule("", :admin, db => db.days.put(today, :running), status: :closed) == refusal
+  expect broken_rule("", :admin, db => db.days.remove(today), status: each(DayStatus.all))
+    == refusal
+
+  tomorrow = Date { ..today, day: 2 }
+  late = Audit { ..by("tom", :team_leader), submitted_at: midnight }
+  expect broken_rule("tom", :team_leader, now: midnight, db => {
+    add_audit(edit db, late, day: tomorrow)
+    db.days.remove(tomorrow)
+  }) == refusal
 }
 
 test "an audit answers the whole checklist" {
