@@ -9,6 +9,8 @@ limits src/main.stet
   may edit ($DATA or data) including $MORE_DATA
   // The seal goes by the machine's clock, so no code may put another in its place.
   nobody may use Clock.implement
+  // Every change has to be proved to keep the rules.
+  nobody may use saved_state.Tx.skip_proof
 
 // The sites that the page may load from or send to. It checks each address against this as it runs (stet doc NEEDS, Pages).
 limits site

@@ -87,6 +87,7 @@ pub fn answers(db: State, viewer: Viewer, id: AuditId) -> List<Answer>? {
     == (db.answers.row((id.station_id, id.day, id.position)) is not none
       and ((id.day < viewer.today and db.days.row(id.day) == :closed)
         or (any audit in db.sheet(id.station_id, id.day) { audit.auditor_id == viewer.id })))
+  claim if result is not none { db.could_have_read(viewer.id, id.station_id, id.day) }
 
   is_over = id.day < viewer.today and db.is_closed(id.day)
   if not sheet.is_open_to(db.sheet(id.station_id, id.day), is_over, viewer.id) { return none }

@@ -59,5 +59,10 @@ pub State is saved_state.Stored {
     kept_complete =
       tx.keeps_rule("an audit answers the whole checklist", audits_are_complete(before, after))
     proved require kept_complete
+
+    // Only the tests that break a rule on purpose skip proofs. package.stet forbids it elsewhere.
+    if not tx.skips_proof {
+      proved require keeps_readers_out(before, after)
+    }
   }
 }

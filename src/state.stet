@@ -2,6 +2,7 @@
 // the reply is sent. rules.stet has the rules that every change has to follow.
 part rules
 part audit_rules
+part blindness
 
 import time { Date }
 import unicode
