@@ -18,3 +18,9 @@ pub table of_role(role: Role) -> Level? {
 
 // The level at which someone of this rank audits, or none if they don't.
 pub fn of_rank(rank: Int) -> Level? { of_role(roles.with_rank(rank)) }
+
+// The mutation and the rules both go by `of_rank`, so they'd agree on a mistake in it.
+claim of_rank(Role.team_leader.rank()) == :team_leader
+claim of_rank(Role.supervisor.rank()) == :supervisor
+claim of_rank(Role.manager.rank()) == :manager
+claim of_rank(Role.admin.rank()) is none

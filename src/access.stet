@@ -39,6 +39,7 @@ pub fn level_to_audit(db: State, person_id: Str, rank: Int, station_id: Str, tod
       and not saved.is_retired
       and db.checklist.size > 0
       and sheet.may_add(db.sheet(station_id, today), db.is_closed(today), person_id, own))
+  claim if succeeds { levels.of_rank(rank) == result }
 
   level = levels.of_rank(rank)
     else fail calls.forbidden("Admins don't audit. That's for the three levels.")
@@ -87,7 +88,9 @@ pub fn answers(db: State, viewer: Viewer, id: AuditId) -> List<Answer>? {
     == (db.answers.row((id.station_id, id.day, id.position)) is not none
       and ((id.day < viewer.today and db.days.row(id.day) == :closed)
         or (any audit in db.sheet(id.station_id, id.day) { audit.auditor_id == viewer.id })))
-  claim if result is not none { db.could_have_read(viewer.id, id.station_id, id.day) }
+  claim if result is not none {
+    result == db.saved_answers(id) and db.could_have_read(viewer.id, id.station_id, id.day)
+  }
 
   is_over = id.day < viewer.today and db.is_closed(id.day)
   if not sheet.is_open_to(db.sheet(id.station_id, id.day), is_over, viewer.id) { return none }

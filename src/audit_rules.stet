@@ -48,6 +48,13 @@ fn audits_are_complete(before: State, after: State) -> Bool {
   })
 }
 
+fn answers_have_audits(before: State, after: State) -> Bool {
+  after.answers.all_changes(before.answers, ((station_id, day, position), _, _) => {
+    before.sheet(station_id, day).size <= position < after.sheet(station_id, day).size
+      and before.stations.get(station_id)?.is_retired == false
+  })
+}
+
 // Whether there's one answer for each wording on the checklist, in its order.
 pub fn answers_all(answers: [Answer], checklist: [Text]) -> Bool {
   claim result

@@ -55,6 +55,14 @@ export mutation submit(
   station_id: Text,
   entries: List<Entry>,
 ) -> AuditId {
+  // What's saved is what was sent, as the last audit on that station's sheet.
+  claim if succeeds {
+    result.station_id == station_id
+      and db.sheet(station_id, result.day).size == result.position + 1
+      and db.saved_answers(result) is some(saved)
+      and are_from(saved, entries)
+  }
+
   day = calendar.day_of(tx.now)
   level = access.level_to_audit(db, tx.user_id, tx.role, station_id, day)
   answers = complete_answers(db.checklist, entries)
@@ -72,14 +80,15 @@ export mutation submit(
 // wording that has been retired since the form was opened, and is dropped.
 fn complete_answers(checklist: [Text], entries: [Entry]) -> List<Answer> {
   claim if succeeds {
-    state.answers_all(result, checklist)
-      and (every answer in result {
-        any entry in entries {
-          entry.wording_id == answer.wording_id
-            and entry.verdict == answer.verdict
-            and entry.note == answer.note
-        }
-      })
+    state.answers_all(result, checklist) and are_from(result, entries)
+  }
+
+  // A form that's filled in is never refused.
+  claim if (every entry in entries { entry.verdict is not none })
+      and (every id in checklist {
+        any entry in entries { entry.wording_id == id }
+      }) {
+    succeeds
   }
 
   checklist.map(wording_id => {
@@ -89,4 +98,14 @@ fn complete_answers(checklist: [Text], entries: [Entry]) -> List<Answer> {
     verdict = entry.verdict else fail calls.invalid("Give every question a pass or a fail first.")
     Answer { wording_id, verdict, note: entry.note }
   })
+}
+
+spec fn are_from(answers: [Answer], entries: [Entry]) -> Bool {
+  every answer in answers {
+    any entry in entries {
+      entry.wording_id == answer.wording_id
+        and entry.verdict == answer.verdict
+        and entry.note == answer.note
+    }
+  }
 }

@@ -60,9 +60,28 @@ pub State is saved_state.Stored {
       tx.keeps_rule("an audit answers the whole checklist", audits_are_complete(before, after))
     proved require kept_complete
 
+    kept_in_place = tx.keeps_rule(
+      "answers are only saved with their audit, at a station that's in use",
+      answers_have_audits(before, after),
+    )
+    proved require kept_in_place
+
+    tx.guard_rule(
+      "the checklist asks each question once, in its latest wording",
+      has_same_plant or after.has_sound_checklist(),
+    )
+
     // Only the tests that break a rule on purpose skip proofs. package.stet forbids it elsewhere.
     if not tx.skips_proof {
       proved require keeps_readers_out(before, after)
     }
   }
+}
+
+// A question that was asked twice would count twice in the ranking.
+fn State.has_sound_checklist(self) -> Bool {
+  Set.of(@checklist).size == @checklist.size and @checklist.all(id => {
+    wording = @wordings.get(id) else return false
+    @wordings.all_with_key(it => it.question, wording.question_id).keys().last() == id
+  })
 }

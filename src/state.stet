@@ -109,6 +109,12 @@ pub fn State.sheet(self, station_id: Str, day: Date) -> List<Audit> {
   @sheets.get((station_id, day)) else []
 }
 
+// Only a claim can call this, so it doesn't get round the seal.
+pub spec fn State.saved_answers(self, id: AuditId) -> List<Answer>? {
+  stored = try @answers.row((id.station_id, id.day, id.position))
+  stored.read(private_rows.read_as(stored.owner))
+}
+
 pub fn State.is_closed(self, day: Date) -> Bool { @days.get(day) == :closed }
 
 pub const database = saved_state.Database<State>.new()

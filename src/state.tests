@@ -138,3 +138,24 @@ test "an audit answers the whole checklist" {
     db => add_audit(edit db, by("mia", :manager), answers: answers),
   ) == "an audit answers the whole checklist"
 }
+
+test "answers aren't saved without an audit, or for a station that doesn't exist" {
+  refusal = "answers are only saved with their audit, at a station that's in use"
+  stray = Private("tom", passes)
+  expect broken_rule("tom", :team_leader, db => db.answers.put(("doors", today, 1), stray))
+    == refusal
+  expect broken_rule("tom", :team_leader, db => {
+    db.sheets.put(("nowhere", today), [by("tom", :team_leader)])
+    db.answers.put(("nowhere", today, 0), stray)
+  }) == refusal
+}
+
+test "the checklist has no question twice, in an old wording or with no wording" {
+  refusal = "the checklist asks each question once, in its latest wording"
+  expect broken_rule("mia", :manager, db => db.checklist.push(each("tidy", "unknown"))) == refusal
+  expect broken_rule("mia", :manager, db => db.wordings.put("tidy 2", tidy)) == refusal
+  expect broken_rule("mia", :manager, db => {
+    db.wordings.put("tidy 2", tidy)
+    db.checklist[0] = "tidy 2"
+  }) is none
+}
