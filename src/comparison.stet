@@ -21,6 +21,9 @@ pub fn compare(routine: [Answer], senior: [Answer]) -> List<Comparison> {
     }
   }
 
+  // No answer is counted twice.
+  claim result.size == senior.count(answer => routine.any(it => it.wording_id == answer.wording_id))
+
   senior.filter_map(answer => {
     other = try routine.first_where(it => it.wording_id == answer.wording_id)
     Comparison { routine: other, senior: answer }
@@ -32,6 +35,8 @@ pub fn tally_of(comparisons: [Comparison]) -> Tally {
   claim result.disagreements() == comparisons.count(it => it.routine.verdict != it.senior.verdict)
   claim result.senior_failed
     == comparisons.count(it => it.routine.verdict == :passed and it.senior.verdict == :failed)
+  claim result.both_failed
+    == comparisons.count(it => it.routine.verdict == :failed and it.senior.verdict == :failed)
 
   var counts = Tally {}
   for it in comparisons {

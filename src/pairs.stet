@@ -16,6 +16,8 @@ pub data Pair { id: AuditId, routine: Audit, senior: Audit, comparisons: List<Co
 pub data Found { pairs: List<Pair> = [], sealed: Int = 0, unpaired: Int = 0 }
 
 pub fn find(db: State, viewer: Viewer, scope: Scope) -> Found {
+  claim every pair in result.pairs { is_true_pair(db, pair) }
+
   since = match scope.period.days {
     some(days) => schedule.days_before(viewer.today, days - 1)
     none => time.date(Moment.epoch())
@@ -33,6 +35,10 @@ pub fn find(db: State, viewer: Viewer, scope: Scope) -> Found {
 }
 
 fn Found.add_sheet(edit self, db: State, viewer: Viewer, station_id: Str, day: Date, only: Level?) {
+  claim if (every pair in old @pairs { is_true_pair(db, pair) }) {
+    every pair in @pairs { is_true_pair(db, pair) }
+  }
+
   audits = db.sheet(station_id, day)
   for position, senior in audits {
     if not senior.level.is_senior() or (only is not none and only != senior.level) { continue }
@@ -50,4 +56,17 @@ fn Found.add_sheet(edit self, db: State, viewer: Viewer, station_id: Str, day: D
 fn compared(db: State, viewer: Viewer, id: AuditId, partner: Size) -> List<Comparison>? {
   routine = try access.partner_answers(db, viewer, id, partner)
   comparison.compare(routine, try access.answers(db, viewer, id))
+}
+
+// The pair is a senior audit and the last team leader's before it on the same sheet, and it
+// compares what those two saved.
+spec fn is_true_pair(db: State, pair: Pair) -> Bool {
+  (audits, position) = (db.sheet(pair.id.station_id, pair.id.day), pair.id.position)
+  position < audits.size
+    and audits[position] == pair.senior
+    and sheet.partner(audits, position) is some(partner)
+    and audits[partner] == pair.routine
+    and db.saved_answers(AuditId { ..pair.id, position: partner }) is some(routine)
+    and db.saved_answers(pair.id) is some(senior)
+    and (every it in pair.comparisons { routine.has(it.routine) and senior.has(it.senior) })
 }

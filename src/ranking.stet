@@ -51,6 +51,14 @@ fn by_question(db: State, comparisons: [Comparison]) -> List<Ranked> {
 fn worst_first(questions: [Ranked]) -> List<Ranked> {
   claim is_permutation(result, questions)
   claim every i in 1..result.size { share(result[i - 1].tally) >= share(result[i].tally) }
+  claim every i in 1..result.size {
+    (above, below) = (result[i - 1].tally, result[i].tally)
+    if share(above) == share(below) {
+      above.disagreements() > below.disagreements()
+        or (above.disagreements() == below.disagreements()
+          and above.senior_failed >= below.senior_failed)
+    }
+  }
 
   questions.sorted_by(it => {
     (-share(it.tally), -it.tally.disagreements(), -it.tally.senior_failed, it.question_id[..])

@@ -37,6 +37,11 @@ pub fn of_sheet(db: State, viewer: Viewer, station_id: Str, day: Date) -> List<S
 }
 
 pub fn of_audit(db: State, viewer: Viewer, id: AuditId) -> Summary {
+  claim if succeeds {
+    id.position < db.sheet(id.station_id, id.day).size
+      and result.partner == sheet.partner(db.sheet(id.station_id, id.day), id.position)
+  }
+
   audits = db.sheet(id.station_id, id.day)
   audit = audits.get(id.position) else fail calls.not_found("There's no such audit.")
   (station, partner) = (access.station(db, id.station_id), sheet.partner(audits, id.position))
