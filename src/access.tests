@@ -1,13 +1,16 @@
+import calls { Edit }
+import extra/data_table { Query }
 import server/access_test { Customer }
 import server/request_search
-import server/scenarios { anonymous }
+import server/scenarios { Reply, TestClient, anonymous }
 import server/two_worlds
 import ./account { signed_in }
+import ./history
 import ./main { play }
 import ./people { invited }
-import ./plant { entries, small_plant }
+import ./plant { Plant, entries, small_plant, wait_until }
 import ./reports
-import ./state { PlaceName }
+import ./state { Note, PlaceName }
 import ./stations { Details }
 import ./checklist
 import ./audits
@@ -28,31 +31,23 @@ test "no request breaks a rule or panics" (seed: request_search.Seed) with scena
 // outsider something different.
 test "nobody can tell today's answers before submitting their own audit" with scenarios {
   set_time_limit(5m)
+  moment =
+    each("2027-03-02T00:05:00+01:00", "2027-03-02T10:00:00+01:00", "2027-03-02T23:55:00+01:00")
   two_worlds.run(
     play,
     worlds => {
-      plant = small_plant()
-      _ = plant.audit(plant.mia, plant.wheels, "PPP")
-      var noted = entries(plant.questions, "FFP")
-      noted[0].note = "Torn glove"
+      (plant, (sara, _)) = (small_plant(), invited("sara", :supervisor))
+      outsiders = outsiders_at(moment, plant)
+
+      // The pair agrees on everything in one world, and has two disagreements in the other.
       _ = worlds.secretly_either(
         owner: plant.tom,
-        outsiders: [plant.mia, plant.admin],
-        () => plant.tom.post_call(
-          Server.audits.submit(plant.doors, entries(plant.questions, "PPP"))
-        ),
-        () => plant.tom.post_call(Server.audits.submit(plant.doors, noted)),
+        outsiders: outsiders,
+        () => audit_doors(plant, sara, "PPP", "PPP", note: ""),
+        () => audit_doors(plant, sara, "FFP", "PFF", note: "Torn glove"),
       )
 
-      // The pair that this makes has two disagreements in one world, and none in the other.
-      id = plant.audit(plant.sven, plant.doors, "PPP")
-      for outsider in [plant.mia, plant.admin] {
-        for position in 0..2 {
-          _ = outsider.post_call(Server.reports.one(plant.doors, id.day, position))
-        }
-
-        _ = outsider.post_call(Server.checklist.start_with_usual())
-      }
+      for outsider in outsiders { pry(plant, outsider) }
     },
     except: ["POST /_calls/audits/submit"],  // That's meant to open the answers.
   )
@@ -74,6 +69,60 @@ test "only an admin can tell what someone's email address is" with scenarios {
       _ = outsider.post_call(Server.reports.one("", time.date(Moment.epoch()), 0))
     }
   })
+}
+
+// Waits for `moment`, which is tomorrow. Returns people who have come close to opening Doors by
+// then: each auditor has audited it the day before and Wheels since, and two have then changed
+// roles.
+fn outsiders_at(moment: Str, plant: Plant) -> List<TestClient> {
+  (tina, tina_id) = invited("tina")
+  (promoted, promoted_id) = invited("paul")
+  (demoted, demoted_id) = invited("dora", :supervisor)
+  doors = Details { name: "Doors", line: "Trim" }
+  assigned = Edit.of(doors, Details { ..doors, auditor_ids: [tina_id, promoted_id] })
+  _ = plant.admin.send(Server.stations.update(plant.doors, assigned))
+
+  auditors: List<TestClient> = [tina, promoted, demoted, plant.sven, plant.mia]
+  for auditor in auditors { _ = plant.audit(auditor, plant.doors, "PFP") }
+  wait_until(moment)
+  for auditor in auditors { _ = plant.audit(auditor, plant.wheels, "PPP") }
+  plant.admin.send(Server.people.set_role(promoted_id, :supervisor))
+  plant.admin.send(Server.people.set_role(demoted_id, :team_leader))
+  auditors + [plant.admin]
+}
+
+// Tom and then `senior` audit Doors, each with the note on their first answer.
+fn audit_doors(
+  plant: Plant,
+  senior: TestClient,
+  toms: Str,
+  seniors: Str,
+  note: Note = "",
+) -> Reply {
+  var first = entries(plant.questions, toms), second = entries(plant.questions, seniors)
+  first[0].note = note
+  second[0].note = note
+  _ = plant.tom.send(Server.audits.submit(plant.doors, first))
+  senior.post_call(Server.audits.submit(plant.doors, second))
+}
+
+// The calls that two_worlds wouldn't make up, or is told to leave out.
+fn pry(plant: Plant, outsider: TestClient) {
+  today = outsider.send(Server.audits.briefing(plant.doors)).day
+  for position in 0..2 {
+    _ = outsider.send(Server.reports.one(plant.doors, today, position))
+  }
+
+  for finding in ["fails", "disagreements", "unpaired"] {
+    _ = outsider.send(
+      Server.history.of_month(none, Query {}.with_filter("findings", finding, true))
+    )
+  }
+
+  _ = outsider.send(Server.history.of_month(none, Query { search: "torn" }))
+  _ = outsider.post_call(Server.audits.submit(plant.doors, entries(plant.questions[..2], "PP")))
+  _ = outsider.post_call(Server.audits.submit(plant.wheels, entries(plant.questions, "PPP")))
+  _ = outsider.post_call(Server.checklist.start_with_usual())
 }
 
 const for_admins = "/_calls/people/*"
