@@ -1,0 +1,108 @@
+// A team leader and then a supervisor use one tablet. The seal can't help here, since what the
+// first has typed or been shown is already on the device.
+import test_tabs { BrowserTab, css, open_tab }
+import server/scenarios { becomes_true, wait }
+import ./account { sign_in_by_form }
+import ./main { play }
+import ./people
+import ./plant { Plant, address_of, small_plant }
+
+with scenarios, test_tabs
+
+const toms_note = "Bolts under the rack"
+
+fn open_as_tom(address: Str) -> BrowserTab {
+  tab = open_tab(address, browser: "tablet")
+  sign_in_by_form(tab, "tom", "a-password")
+  tab
+}
+
+// Tom answers two of the three questions at Doors.
+fn toms_unfinished_audit(plant: Plant) -> BrowserTab {
+  tab = open_as_tom("/audit/{plant.doors}")
+  tab.click("Pass: Gloves?")
+  tab.click("Fail: Tidy?")
+  tab.type("Note: Tidy?", toms_note)
+  wait(2s)
+  expect tab.is_visible("2 of 3 answered")
+  tab
+}
+
+fn hand_over(tab: BrowserTab, name: Str) {
+  tab.click("Sign out")
+  sign_in_by_form(tab, name, "a-password")
+}
+
+// A draft that can't be put back is quoted instead, so this looks at the whole screen too.
+fn expect_svens_blank_form(tab: BrowserTab) {
+  expect tab.has_text(css("hgroup"), "Supervisor's weekly audit")
+  expect tab.is_visible("0 of 3 answered") and tab.count(css("textarea")) == 0
+  expect not tab.is_checked("Pass: Gloves?") and not tab.is_checked("Fail: Tidy?")
+  expect not tab.screen().contains(toms_note)
+}
+
+test "a supervisor doesn't get the team leader's unfinished answers, who gets them back" {
+  play(() => {
+    plant = small_plant()
+    tab = toms_unfinished_audit(plant)
+    hand_over(tab, "sven")
+    tab.click("Audit: Doors")
+    expect_svens_blank_form(tab)
+    tab.reload()
+    expect_svens_blank_form(tab)
+    tab.click("Fail: Torque?")
+
+    hand_over(tab, "tom")
+    tab.click("Audit: Doors")
+    expect tab.is_checked("Pass: Gloves?") and tab.is_checked("Fail: Tidy?")
+    expect tab.value("Note: Tidy?") == toms_note and not tab.is_checked("Fail: Torque?")
+  })
+}
+
+test "a supervisor doesn't get them by going back" {
+  play(() => {
+    plant = small_plant()
+    tab = toms_unfinished_audit(plant)
+    tab.click("Today")
+    hand_over(tab, "sven")
+    tab.back()
+    expect_svens_blank_form(tab)
+  })
+}
+
+test "a supervisor doesn't get them from a tab that was left open" {
+  play(() => {
+    plant = small_plant()
+    left_open = toms_unfinished_audit(plant)
+    hand_over(open_tab("/", browser: "tablet"), "sven")
+    wait(5s)
+    expect not left_open.is_visible("2 of 3 answered")
+      and not left_open.screen().contains(toms_note)
+    left_open.visit("/audit/{plant.doors}")
+    expect_svens_blank_form(left_open)
+  })
+}
+
+test "a supervisor doesn't get them by signing in over the form, once the session has ended" {
+  play(() => {
+    plant = small_plant()
+    tab = toms_unfinished_audit(plant)
+    plant.admin.send(Server.people.set_disabled(plant.tom_id, true))
+    expect becomes_true(1m, () => tab.is_visible("Your session has ended."))
+    expect not tab.is_visible("2 of 3 answered")
+    sign_in_by_form(tab, "sven", "a-password")
+    expect_svens_blank_form(tab)
+  })
+}
+
+test "going back to the team leader's submitted audit shows the supervisor the seal" {
+  play(() => {
+    plant = small_plant()
+    tab = open_as_tom(address_of(plant.audit(plant.tom, plant.doors, "PPF")))
+    expect tab.count(css(".given")) == 3
+    tab.click("Today")
+    hand_over(tab, "sven")
+    tab.back()
+    expect tab.is_visible("These answers are sealed") and tab.count(css(".given")) == 0
+  })
+}
