@@ -1,15 +1,22 @@
 import calls { Edit }
 import test_tabs { BrowserTab, css }
-import server/scenarios { becomes_true, wait }
+import server/scenarios { TestClient, becomes_true, wait }
 import ./account { signed_in }
 import ./main { play }
 import ./people { invited }
-import ./plant { small_plant }
+import ./plant { small_plant, wait_until }
 import ./stations { Details }
 
 with scenarios, test_tabs
 
 fn listed(tab: BrowserTab, list: Str) -> List<Text> { tab.texts(css("{list} li strong")) }
+
+// Each station's status for team leaders, supervisors and managers.
+fn statuses(reader: TestClient) -> List<Text> {
+  reader.send(Server.board.current()).rows.map(row => {
+    "{row.name}: {row.standings.map(it => it.status.name).join(" ")}"
+  })
+}
 
 test "each level has its own stations due, and sees the others' audits arrive" {
   play(() => {
@@ -68,6 +75,7 @@ test "a station is on its own team leader's list, and on everyone's once they've
 
     toms = plant.tom.open_tab("/")
     expect listed(toms, ".due") == ["Wheels"] and listed(toms, ".others") == ["Doors"]
+    expect toms.is_visible("Audit: Doors")  // He may cover for her.
     expect listed(tina.open_tab("/"), ".due") == ["Wheels", "Doors"]
     expect listed(plant.sven.open_tab("/"), ".due") == ["Wheels", "Doors"]
 
@@ -93,10 +101,48 @@ test "a manager's audit lasts the month, and a station that's put back in use st
     plant.admin.send(Server.stations.set_retired(plant.wheels, true))
     wait(24h * 25)
     plant.admin.send(Server.stations.set_retired(plant.wheels, false))
-    statuses = plant.mia.send(Server.board.current()).rows.map(row => {
-      "{row.name}: {row.standings.map(it => it.status.name).join(" ")}"
-    })
+    expect statuses(plant.mia) == ["Wheels: due due due", "Doors: overdue overdue done"]
+  })
+}
 
-    expect statuses == ["Wheels: due due due", "Doors: overdue overdue done"]
+test "one level's audit doesn't count for another" {
+  play(() => {
+    plant = small_plant()
+    _ = plant.audit(plant.sven, plant.wheels, "PPP")
+    _ = plant.audit(plant.mia, plant.doors, "PPP")
+    expect statuses(plant.tom) == ["Wheels: due done due", "Doors: due due done"]
+  })
+}
+
+test "a manager's audit on the first of a month holds off overdue until the next has ended" {
+  play(() => {
+    plant = small_plant()
+    wait_until("2027-04-01T08:00:00+02:00")
+    _ = plant.audit(signed_in("mia"), plant.doors, "PPP")
+    wait_until("2027-05-31T23:00:00+02:00")
+    expect statuses(signed_in("mia"))
+      == ["Wheels: overdue overdue overdue", "Doors: overdue overdue due"]
+    wait(2h)
+    expect statuses(signed_in("mia"))[1] == "Doors: overdue overdue overdue"
+  })
+}
+
+test "editing a station doesn't clear what's overdue, or put it back in use" {
+  play(() => {
+    plant = small_plant()
+    wait(24h * 2)
+    plant.mia.send(Server.stations.set_retired(plant.wheels, true))
+    plant.mia.send(Server.stations.set_retired(plant.doors, false))  // It's in use already.
+    for (id, details) in [
+      (plant.doors, Details { name: "Doors", line: "Trim" }),
+      (plant.wheels, Details { name: "Wheels", line: "Chassis" }),
+    ] {
+      _ = plant.mia.send(Server.stations.update(id, Edit.of(details, Details {
+        ..details,
+        line: "Final",
+      })))
+    }
+
+    expect statuses(plant.mia) == ["Doors: overdue due due"]
   })
 }

@@ -1,7 +1,8 @@
 import test_tabs { css }
-import server/scenarios { wait }
+import server/scenarios { TestClient, wait }
 import ./main { play }
 import ./plant { address_of, small_plant }
+import ./stations
 
 with scenarios, test_tabs
 
@@ -33,6 +34,26 @@ test "the calendar marks each day's highest level, its disagreements and the day
     tab.click("Next month")
     tab.click("Doors, Mar 1: team leader, supervisor, manager, they disagreed")
     expect tab.address() == address_of(mondays)
+  })
+}
+
+fn missed_days(reader: TestClient) -> List<Text> {
+  reader.send(Server.coverage.of_month(none)).rows.map(row => {
+    "{row.name}:{row.cells.filter(it => it.is_missed).map(it => " {it.day.day}").join("")}"
+  })
+}
+
+test "a retired station keeps its audits, and misses no days until it's put back" {
+  play(() => {
+    plant = small_plant()
+    _ = plant.audit(plant.tom, plant.doors, "PPP")
+    for id in [plant.doors, plant.wheels] { plant.mia.send(Server.stations.set_retired(id, true)) }
+    wait(24h * 2)
+    expect missed_days(plant.mia) == ["Doors:"]
+
+    plant.mia.send(Server.stations.set_retired(plant.wheels, false))
+    wait(24h * 6)
+    expect missed_days(plant.mia) == ["Wheels: 4 5 8", "Doors:"]
   })
 }
 

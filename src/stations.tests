@@ -1,3 +1,4 @@
+import tasks
 import test_tabs
 import server/scenarios
 import ./account { signed_in }
@@ -42,6 +43,27 @@ test "a line has one spelling, and no two stations with the same name" {
     _ = admin.send(Server.stations.add(Details { name: "Doors", line: "Final" }))
     lines = admin.send(Server.stations.setup()).stations.map(it => Text(it.details.line))
     expect lines == ["Final", "Trim", "Trim"]
+  })
+}
+
+test "a station can't be renamed or moved onto another's name, even a retired one's" {
+  play(() => {
+    admin = signed_in("admin")
+    admin.send(Server.stations.set_retired(admin.send(Server.stations.add(doors)), true))
+    for details in [Details { ..doors, name: "Seats" }, Details { ..doors, line: "Final" }] {
+      id = admin.send(Server.stations.add(details))
+      expect admin.send(Server.stations.update(id, Edit.of(details, doors))) fails e
+        and e.message == "Trim already has a station with that name."
+    }
+  })
+}
+
+test "of two managers who add the same station at once, only one does" {
+  play(() => {
+    managers = [invited("mia", :manager).0, invited("max", :manager).0]
+    ids = tasks.map(managers, it => some(it.send(Server.stations.add(doors))) catch _ { none })
+    expect ids.count(id => id is not none) == 1
+    expect managers[0].send(Server.stations.setup()).stations.size == 1
   })
 }
 
