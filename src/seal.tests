@@ -1,6 +1,7 @@
 // When the answers open. Each test asks every query that can show them.
+import tasks
 import extra/data_table { Query }
-import server/scenarios { TestClient, kill, move_clock, set_disk_fault, start, wait }
+import server/scenarios { TestClient, kill, move_clock, power_loss, set_disk_fault, start, wait }
 import ../share/scope { Scope }
 import ./account { signed_in }
 import ./audits
@@ -161,5 +162,35 @@ test "answers stay sealed until the day's end has been saved" {
     set_disk_fault(:ok)
     wait(2m)
     expect screens_showing(plant, plant.mia, id) == every_screen
+  })
+}
+
+test "whatever fails at midnight, answers that were read can't be paired afterward" {
+  set_time_limit(2m)
+  play(() => {
+    plant = small_plant()
+    id = plant.audit(plant.tom, plant.doors, "PFP")
+    wait_until("2027-03-01T23:59:59.990+01:00")
+    var has_read = false
+    simulate(() => {
+      reads = tasks.map_index(2, i => {
+        wait(10ms + 20ms * i)
+        (plant.sven.send(Server.reports.one(id.station_id, id.day, 0)).lines is not none) catch _ {
+          false
+        }
+      })
+
+      has_read = reads.has(true)
+    })
+
+    power_loss()
+    move_clock(-1h)
+    start([])
+    if has_read {
+      expect plant.audit(plant.sven, plant.doors, "PFP") fails e and e.message.starts_with(too_late)
+    }
+
+    wait(1h + 1m)
+    expect plant.mia.send(Server.reports.one(id.station_id, id.day, 0)).lines?.size == 3
   })
 }
