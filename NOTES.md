@@ -4,6 +4,7 @@
 The brief is silent on these. Each says what the app does today.
 
 - **When does a day end?** At midnight in Germany (Europe/Berlin). So on a night shift, a senior audit at 00:30 isn't paired with a team leader's from 23:00. If the plant's day should begin with the early shift, that's a change to `calendar.day_of`.
+- **What if the clock is set back into a day whose answers have opened?** Senior audits are refused at every station until midnight comes again, since they might not be blind. Team leaders can still audit. If the clock is only a minute or less short of the server's last save, an audit may count for the new day instead.
 - **May someone audit a station that isn't theirs?** Yes, since people cover for each other. Assigning a station only decides whose list it's on.
 - **Which days are working days?** A station is due for its team leader every day, but only a missed Monday to Friday makes it overdue. Public holidays aren't known.
 
@@ -41,7 +42,6 @@ Nobody gets in without an invitation, and a visitor sees nothing.
 - A team leader may audit a station again on the same day, as after a repair. Both audits stay.
 - Anyone may see who audited a station and when, even while the answers are sealed.
 - A day's answers open once the server has saved that the day is over. That's a moment after midnight, or later if the server is down or can't save.
-- If the clock is set back into a day that's over, senior audits are refused at every station until midnight comes again. Team leaders can still audit.
 - An audit belongs to the day on which it's submitted, whenever its form was opened.
 - A note is never required, so that failing a check is no more work than passing it.
 - If the checklist changes while someone is auditing, they have to answer what's new before they can submit. An answer to a question that was retired meanwhile is dropped.
