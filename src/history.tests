@@ -3,7 +3,7 @@ import server/scenarios { wait }
 import ./account { signed_in }
 import ./helpers { rows }
 import ./main { play }
-import ./plant { Plant, small_plant }
+import ./plant { Plant, small_plant, wait_until }
 
 with scenarios, test_tabs
 
@@ -82,5 +82,18 @@ test "a month's log runs through its last day, and no further" {
     expect tom.send(Server.history.of_month(last.day, Query {})).page.rows.map(it => it.id)
       == [last]
     expect tom.send(Server.history.of_month(none, Query {})).page.rows.map(it => it.id) == [first]
+  })
+}
+
+test "the log keeps its order through the hour that's repeated when summer time ends" {
+  play(() => {
+    plant = small_plant()
+    wait_until("2027-10-31T02:50:00+02:00")
+    _ = plant.audit(signed_in("tom"), plant.doors, "PPP")
+    wait(20m)
+    _ = plant.audit(signed_in("sven"), plant.doors, "PPP")
+    tab = signed_in("mia").open_tab("/audits")
+    expect column(tab, 2) == ["sven", "tom"]
+    expect column(tab, 1) == ["Oct 31, 02:10", "Oct 31, 02:50"]
   })
 }
