@@ -1,8 +1,9 @@
 // Carrying out an audit.
 import calls
-import time { Date, TimeOfDay }
+import time { Date }
 import server/backend { Now, Tx, User }
 import server/private_rows { Private }
+import ../share/clock_time { ClockTime }
 import ../share/levels { Level }
 import ./access
 import ./account
@@ -12,7 +13,7 @@ import ./sheet { Audit }
 import ./state { Answer, AuditId, Note, State, Verdict }
 
 pub data Asked { wording_id: Text, text: Text, standard: Text }
-pub data Routine { auditor: Text, time: TimeOfDay }
+pub data Routine { auditor: Text, time: ClockTime }
 
 // All that an auditor is shown before they submit. It has none of anyone's answers.
 pub data Briefing {

@@ -1,11 +1,16 @@
 // The plant's clock. Days are Germany's, wherever the server or the browser is.
-import time { Date, TimeOfDay }
+import time { Date }
 import tzdata
+import ../share/clock_time { ClockTime }
 
 const plant_zone = tzdata.load("Europe/Berlin") else panic("tzdata has this zone")
 
 pub fn day_of(moment: Moment) -> Date { plant_zone.to_local(moment).date }
-pub fn time_of(moment: Moment) -> TimeOfDay { plant_zone.to_local(moment).time }
+
+pub fn time_of(moment: Moment) -> ClockTime {
+  local = plant_zone.to_local(moment).time
+  ClockTime { hour: local.hour, minute: local.minute }
+}
 
 // The first moment of the next day. It's none for the last day that a Date can name.
 pub fn end_of(day: Date) -> Moment? { plant_zone.start_of_day(try day.plus_days(1)) }

@@ -1,7 +1,8 @@
 // An audit in one line, as every list of audits shows it.
 import calls
 import fields
-import time { Date, TimeOfDay }
+import time { Date }
+import ../share/clock_time { ClockTime }
 import ../share/levels { Level }
 import ./access { Viewer }
 import ./account
@@ -19,7 +20,7 @@ pub data Summary {
   line: Text,
   auditor: Text,
   level: Level,
-  time: TimeOfDay,
+  time: ClockTime,
   partner: Size?,     // the position of the team leader's audit that it's paired with
   outcome: Outcome?,  // none while the answers are sealed
 }

@@ -1,13 +1,8 @@
 // The small pieces by which every screen shows a level, a verdict or an audit.
 import icons { Icon }
-import time { TimeOfDay }
 import ../../share/levels { Level }
 import ../../src/state { AuditId, Verdict }
 import ../../src/summary { Summary }
-
-pub fn clock(time_of_day: TimeOfDay) -> Text {
-  "{time_of_day.hour.zero_pad(2)}:{time_of_day.minute.zero_pad(2)}"
-}
 
 pub fn link_to(id: AuditId) -> Href { "/audits/{id.station_id}/{id.day}/{id.position}" }
 

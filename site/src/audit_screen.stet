@@ -6,7 +6,7 @@ import router
 import widgets/dialog
 import ../../src/audits { Asked, Briefing, Entry }
 import ../../src/state { Verdict }
-import ./audit_parts { clock, link_to }
+import ./audit_parts { link_to }
 import ./layout { Shell }
 
 view AuditScreen(station_id: Text) at "/audit/{station_id}" in Shell {
@@ -40,7 +40,7 @@ view PairingNotice(briefing: Briefing) {
   if briefing.routine is some(routine) {
     <p class="alert primary">
       <Icon name={icons.lock}/>
-      "{routine.auditor} audited this station at {clock(routine.time)}. You'll see how your answers compare once you've submitted."
+      "{routine.auditor} audited this station at {routine.time.text()}. You'll see how your answers compare once you've submitted."
     </p>
   } else {
     <p class="alert warning">

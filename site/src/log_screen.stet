@@ -5,7 +5,7 @@ import extra/data_table { DataTable, FilterOption, Query }
 import ../../share/levels { Level }
 import ../../src/history
 import ../../src/summary { Summary }
-import ./audit_parts { FailsBadge, LevelMark, PairBadge, clock, link_to }
+import ./audit_parts { FailsBadge, LevelMark, PairBadge, link_to }
 import ./layout { Shell }
 import ./month_picker { MonthPicker }
 
@@ -82,7 +82,7 @@ view LogCell(audit: Summary, field: Str) {
       " "
       <small class="muted">{audit.line}</small>
     }
-    "when" => "{locale.date(audit.id.day, :month_and_day)}, {clock(audit.time)}"
+    "when" => "{locale.date(audit.id.day, :month_and_day)}, {audit.time.text()}"
     "auditor" => "{audit.auditor}"
     "level" => { <LevelMark level={audit.level}/> " {audit.level.title}" }
     else => {

@@ -4,7 +4,7 @@ import locale
 import time { Date }
 import ../../src/reports { Report, ReportLine, ShownAnswer }
 import ../../src/summary { Summary }
-import ./audit_parts { FailsBadge, LevelMark, PairBadge, VerdictMark, clock, link_to }
+import ./audit_parts { FailsBadge, LevelMark, PairBadge, VerdictMark, link_to }
 import ./layout { Shell }
 
 view ReportScreen(
@@ -99,7 +99,7 @@ view AnswerRow(line: ReportLine, is_paired: Bool) {
 view Auditor(audit: Summary) {
   <div class="auditor">
     <LevelMark level={audit.level}/>
-    <span>{audit.auditor} <small>" {clock(audit.time)}"</small></span>
+    <span>{audit.auditor} <small>" {audit.time.text()}"</small></span>
   </div>
 }
 

@@ -4,7 +4,7 @@ import time { Date }
 import ../../share/levels { Level }
 import ../../src/board { Board, BoardRow, Standing }
 import ../../src/summary { Summary }
-import ./audit_parts { clock, link_to }
+import ./audit_parts { link_to }
 
 // Draws nothing if there are no rows.
 pub view StationList(title: Str, rows: [BoardRow], board: Board, is_urgent: Bool = false, ...div) {
@@ -72,6 +72,6 @@ view StandingMark(standing: Standing) {
 }
 
 fn describe(audit: Summary, today: Date) -> Text {
-  if audit.id.day == today { return "{audit.auditor}, today at {clock(audit.time)}" }
+  if audit.id.day == today { return "{audit.auditor}, today at {audit.time.text()}" }
   "{audit.auditor}, {locale.relative_date(audit.id.day, today)}"
 }
