@@ -19,7 +19,7 @@ export query of_month(user: User, request: Request, month: Date?, query: Query) 
     sheets = sheets_between(db, shown.first_day(), shown.last_day())
     var audits = sheets.flat_map(((id, day)) => summary.of_sheet(db, viewer, id, day))
     audits.retain(audit => matches(audit, query))
-    audits.sort_by(audit => (audit.id.day, audit.time))
+    audits.sort_by(audit => audit.submitted_at)
     if query.order("-when").is_descending { audits.reverse() }
     Log { today: viewer.today, page: query.page_of(audits) }
   })

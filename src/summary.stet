@@ -20,6 +20,7 @@ pub data Summary {
   line: Text,
   auditor: Text,
   level: Level,
+  submitted_at: Moment,
   time: ClockTime,
   partner: Size?,     // the position of the team leader's audit that it's paired with
   outcome: Outcome?,  // none while the answers are sealed
@@ -52,6 +53,7 @@ pub fn of_audit(db: State, viewer: Viewer, id: AuditId) -> Summary {
     line: station.line,
     auditor: account.name_of(db, audit.auditor_id),
     level: audit.level,
+    submitted_at: audit.submitted_at,
     time: calendar.time_of(audit.submitted_at),
     partner,
     outcome: outcome_of(db, viewer, id, partner),
