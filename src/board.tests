@@ -1,6 +1,6 @@
 import calls { Edit }
 import test_tabs { BrowserTab, css }
-import server/scenarios { TestClient, becomes_true, wait }
+import server/scenarios { TestClient, becomes_true, move_clock, wait }
 import ./account { signed_in }
 import ./main { play }
 import ./people { invited }
@@ -144,5 +144,17 @@ test "editing a station doesn't clear what's overdue, or put it back in use" {
     }
 
     expect statuses(plant.mia) == ["Doors: overdue due due"]
+  })
+}
+
+test "an audit that was made while the clock was a year ahead doesn't last for a year" {
+  play(() => {
+    plant = small_plant()
+    move_clock(24h * 365)
+    for name in ["tom", "sven"] { _ = plant.audit(signed_in(name), plant.doors, "PPP") }
+    move_clock(-24h * 365)
+    wait(24h * 20)
+    expect statuses(signed_in("tom"))
+      == ["Wheels: overdue overdue due", "Doors: overdue overdue due"]
   })
 }
