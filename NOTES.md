@@ -43,6 +43,7 @@ Nobody gets in without an invitation, and a visitor sees nothing.
 - Anyone may see who audited a station and when, even while the answers are sealed.
 - A day's answers open once the server has saved that the day is over. That's a moment after midnight, or later if the server is down or can't save.
 - An audit belongs to the day on which it's submitted, whenever its form was opened.
+- An audit that a fast clock has dated after today stays in the log under that date. Until then it doesn't make its station done, and isn't ranked.
 - A note is never required, so that failing a check is no more work than passing it.
 - If the checklist changes while someone is auditing, they have to answer what's new before they can submit. An answer to a question that was retired meanwhile is dropped.
 - An unfinished audit is kept on the device, and put back if its form is opened again that day. It waits through a sign-out for its auditor, and the page shows it to nobody else.

@@ -63,9 +63,9 @@ fn standing(
 // No audit from before last month can affect what's due, so this looks no further back.
 fn last_audit(db: State, viewer: Viewer, station_id: Str, level: Level) -> Summary? {
   since = schedule.previous_start(:manager, viewer.today)
-  for row in db.sheets.all().under(station_id).from((station_id, since)).reversed() {
-    if row.value().find_last_where(audit => audit.level == level) is some(position) {
-      return summary.of_audit(db, viewer, AuditId { station_id, day: row.key().1, position })
+  for day in reverse db.days_audited(station_id, since, viewer.today) {
+    if db.sheet(station_id, day).find_last_where(audit => audit.level == level) is some(position) {
+      return summary.of_audit(db, viewer, AuditId { station_id, day, position })
     }
   }
 

@@ -59,7 +59,7 @@ fn is_in_pair(audits: [Audit], position: Size, person_id: Str) -> Bool {
 fn sheets_between(db: State, first: Date, last: Date) -> List<(Text, Date)> {
   db.stations.all()
     .keys()
-    .flat_map(id => db.sheets.all().from((id, first)).through((id, last)).keys())
+    .flat_map(id => db.days_audited(id, first, last).map(day => (copy id, day)))
 }
 
 fn matches(audit: Summary, query: Query) -> Bool {

@@ -26,8 +26,8 @@ pub fn find(db: State, viewer: Viewer, scope: Scope) -> Found {
   var found = Found {}
   for (station_id, station) in db.stations_by_line() {
     if scope.line is some(line) and station.line != line { continue }
-    for row in db.sheets.all().under(station_id).from((station_id, since)) {
-      found.add_sheet(db, viewer, station_id, row.key().1, scope.level)
+    for day in db.days_audited(station_id, since, viewer.today) {
+      found.add_sheet(db, viewer, station_id, day, scope.level)
     }
   }
 

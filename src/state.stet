@@ -109,6 +109,12 @@ pub fn State.sheet(self, station_id: Str, day: Date) -> List<Audit> {
   @sheets.get((station_id, day)) else []
 }
 
+// The days from `first` through `last` on which a station was audited. A range needs both ends,
+// since a clock that was fast leaves sheets that are dated after today.
+pub fn State.days_audited(self, station_id: Str, first: Date, last: Date) -> List<Date> {
+  @sheets.all().from((station_id, first)).through((station_id, last)).map(row => row.key().1)
+}
+
 // Only a claim can call this, so it doesn't get round the seal.
 pub spec fn State.saved_answers(self, id: AuditId) -> List<Answer>? {
   stored = try @answers.row((id.station_id, id.day, id.position))
