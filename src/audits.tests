@@ -1,9 +1,10 @@
 import tasks
 import test_tabs { BrowserTab, css }
 import server/scenarios { anonymous, kill, start, stored_rows }
+import ./account { signed_in }
 import ./main { play }
-import ./plant { entries, small_plant }
-import ./people
+import ./plant { entries, small_plant, wait_until }
+import ./people { invited }
 import ./reports
 import ./stations
 import ./checklist { Phrasing }
@@ -47,6 +48,30 @@ test "a team leader may audit a station again that day, and a supervisor may not
       and e.message.starts_with("You've already audited this station today")
     scenarios.wait(24h)
     expect plant.audit(plant.sven, plant.doors, "PPP").position == 0
+  })
+}
+
+test "a team leader can audit a station every hour of the longest day, but not without end" {
+  play(() => {
+    (plant, _) = (small_plant(), invited("tina"))
+    wait_until("2027-10-31T00:00:01+02:00")
+    tom = signed_in("tom")
+    for hour in 0..25 {
+      if hour > 0 { scenarios.wait(1h) }
+      expect plant.audit(tom, plant.doors, "PPP").position == hour
+    }
+
+    expect plant.audit(tom, plant.doors, "PPP") fails e
+      and e.message == "You've audited this station 25 times today, which is the limit."
+
+    // That keeps nobody else out, and doesn't keep him from another station or another day.
+    for name in ["tina", "sven"] {
+      expect plant.audit(signed_in(name), plant.doors, "PPP") succeeds
+    }
+
+    expect plant.audit(tom, plant.wheels, "PPP") succeeds
+    scenarios.wait(1h)
+    expect plant.audit(tom, plant.doors, "PPP").position == 0
   })
 }
 
