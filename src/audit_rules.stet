@@ -30,6 +30,12 @@ fn audits_are_blind(before: State, after: State) -> Bool {
   })
 }
 
+fn audits_are_limited(before: State, after: State, person_id: Str) -> Bool {
+  after.sheets.all_changes(before.sheets, (_, _, new_sheet) => {
+    (new_sheet else []).count(audit => audit.auditor_id == person_id) <= sheet.max_per_person
+  })
+}
+
 // Each audit's day is saved, or it would never be closed.
 fn days_close_for_good(before: State, after: State, now: Moment) -> Bool {
   after.sheets.all_changes(before.sheets, ((_, day), _, _) => after.days.has(day))

@@ -50,6 +50,12 @@ pub State is saved_state.Stored {
     kept_blind = tx.keeps_rule("a senior audit is blind", audits_are_blind(before, after))
     proved require kept_blind
 
+    kept_limited = tx.keeps_rule(
+      "nobody audits a station more often in a day than the limit",
+      audits_are_limited(before, after, tx.user_id),
+    )
+    proved require kept_limited
+
     kept_days = tx.keeps_rule(
       "a day is closed after its midnight, and for good",
       days_close_for_good(before, after, tx.now),

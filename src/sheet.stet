@@ -5,6 +5,10 @@ import ../share/levels { Level }
 // Who audited, and when. Anyone in the plant may see this, so the answers are kept apart from it.
 pub data Audit { auditor_id: Text, level: Level, submitted_at: Moment }
 
+// How often one person may audit a station in a day, which is every hour of the longest one. Audits
+// can't be deleted, so without a limit one account could slow every list of them for good.
+pub const max_per_person = 25
+
 // The position of the audit that the one at `position` is compared with. It's none for a team
 // leader's audit, and for a senior one that's unpaired.
 pub fn partner(sheet: [Audit], position: Size) -> Size? {

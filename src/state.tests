@@ -31,12 +31,13 @@ fn broken_rule(
   make_edit: fn(edit State),
   now: Moment = Moment.epoch(),
   status: DayStatus = :running,
+  toms_audits: Int = 1,
 ) -> Text? {
   var before = State {}
   before.stations.insert("doors", doors)
   before.wordings.insert("tidy", tidy)
   before.checklist.push("tidy")
-  add_audit(edit before, by("tom", :team_leader))
+  for _ in 0..toms_audits { add_audit(edit before, by("tom", :team_leader)) }
   before.days.put(today, status)
   var after = copy before, tx = saved_state.fake_tx(user_id, now, role.rank())
   make_edit(edit after)
@@ -110,6 +111,15 @@ test "only a team leader adds an audit to a day that's closed" {
     db => add_audit(edit db, by("mia", :manager)),
     status: :closed,
   ) == "a senior audit is blind"
+}
+
+test "nobody adds an audit to a sheet that has 25 of theirs" {
+  (earlier, expected) =
+    each((24, none), (25, some("nobody audits a station more often in a day than the limit")))
+
+  routine = by("tom", :team_leader)
+  expect broken_rule("tom", :team_leader, db => add_audit(edit db, routine), toms_audits: earlier)
+    == expected
 }
 
 test "a day isn't closed early, reopened, forgotten or left out" {
