@@ -38,16 +38,23 @@ pub fn level_to_audit(db: State, person_id: Str, rank: Int, station_id: Str, tod
       and db.stations.row(station_id) is some(saved)
       and not saved.is_retired
       and db.checklist.size > 0
-      and sheet.may_add(db.sheet(station_id, today), db.is_closed(today), person_id, own))
+      and sheet.may_add(db.sheet(station_id, today), db.is_closed(today), person_id, own)
+      and db.sheet(station_id, today).count(it => it.auditor_id == person_id) < sheet.max_per_person)
   claim if succeeds { levels.of_rank(rank) == result }
 
   level = levels.of_rank(rank)
     else fail calls.forbidden("Admins don't audit. That's for the three levels.")
   if station(db, station_id).is_retired { fail calls.forbidden("This station has been retired.") }
   if db.checklist.is_empty() { fail calls.forbidden("The checklist has no questions yet.") }
-  is_closed = db.is_closed(today)
-  if not sheet.may_add(db.sheet(station_id, today), is_closed, person_id, level) {
+  (audits, is_closed) = (db.sheet(station_id, today), db.is_closed(today))
+  if not sheet.may_add(audits, is_closed, person_id, level) {
     fail calls.forbidden(if is_closed { day_is_closed } else { already_audited })
+  }
+
+  if audits.count(it => it.auditor_id == person_id) >= sheet.max_per_person {
+    fail calls.forbidden(
+      "You've audited this station {sheet.max_per_person} times today, which is the limit."
+    )
   }
 
   level
