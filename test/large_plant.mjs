@@ -1,0 +1,49 @@
+#!/usr/bin/env node
+// Half a million comparisons, which is two years of 200 stations with 20 questions. A script can't
+// move the clock, so this makes them in one day, with more of each.
+import assert from "node:assert/strict";
+import { invited, signedIn } from "./lib/server.mjs";
+
+const [stationCount, questionCount, seniorCount] = [500, 100, 10];
+const pairCount = stationCount * seniorCount;
+
+async function repeat(count, make) {
+  const made = [];
+  for (let i = 0; i < count; i++) made.push(await make(i));
+  return made;
+}
+
+const admin = await signedIn("admin");
+const questions = await repeat(questionCount, i =>
+  admin.send("checklist/add", { phrasing: { text: `Check ${i}?`, standard: "" } }));
+const stations = await repeat(stationCount, i =>
+  admin.send("stations/add", { details: { name: `Station ${i}`, line: "Trim", auditor_ids: [] } }));
+const tom = await invited(admin, "tom", "team_leader");
+const seniors = await repeat(seniorCount, i => invited(admin, `senior${i}`, "supervisor"));
+
+// Tom passes everything, and each senior fails the last question.
+function audit(auditor, station_id) {
+  const entries = questions.map(wording_id => {
+    const verdict = auditor !== tom && wording_id === questions.at(-1) ? "failed" : "passed";
+    return { wording_id, verdict, note: "" };
+  });
+
+  return auditor.send("audits/submit", { station_id, entries });
+}
+
+const audits = await repeat(stationCount, async i => {
+  const routine = await audit(tom, stations[i]);
+  return [routine, ...await Promise.all(seniors.map(senior => audit(senior, stations[i])))];
+});
+
+// If midnight came between two audits of a station, they aren't a pair.
+const paired = pairCount - audits.flatMap(ids => ids.filter(id => id.day !== ids[0].day)).length;
+
+const scope = { period: "ever", line: null, level: null };
+const ranking = await tom.send("ranking/of_questions", { scope });
+assert.equal(ranking.paired, paired);
+assert.equal(ranking.total.both_passed, paired * (questionCount - 1));
+assert.equal(ranking.questions[0].question_id, questions.at(-1));
+assert.equal(ranking.questions[0].tally.senior_failed, paired);
+
+process.exit(0);
