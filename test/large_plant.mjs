@@ -2,6 +2,7 @@
 // Half a million comparisons, which is two years of 200 stations with 20 questions. A script can't
 // move the clock, so this makes them in one day, with more of each.
 import assert from "node:assert/strict";
+import { readdirSync, readFileSync } from "node:fs";
 import { invited, signedIn } from "./lib/server.mjs";
 
 const [stationCount, questionCount, seniorCount] = [500, 100, 10];
@@ -40,10 +41,42 @@ const audits = await repeat(stationCount, async i => {
 const paired = pairCount - audits.flatMap(ids => ids.filter(id => id.day !== ids[0].day)).length;
 
 const scope = { period: "ever", line: null, level: null };
-const ranking = await tom.send("ranking/of_questions", { scope });
+const { station_id, day } = audits[0][0];
+const query = { search: "", filter: "", sort: "", page: 1, page_size: 100 };
+
+// Every query, with the arguments that give it the most to read.
+const queries = {
+  "account/me": [tom, {}],
+  "audits/briefing": [tom, { station_id }],
+  "board/current": [tom, {}],
+  "checklist/setup": [admin, {}],
+  "coverage/of_month": [tom, { month: day }],
+  "evidence/about": [tom, { question_id: questions.at(-1), scope }],
+  "history/my_pairs": [tom, {}],
+  "history/of_month": [tom, { month: day, query }],
+  "people/list": [admin, {}],
+  "ranking/of_questions": [tom, { scope }],
+  "reports/one": [tom, { station_id, day, position: 0 }],
+  "stations/setup": [admin, {}],
+};
+
+const source = new URL("../src/", import.meta.url);
+const exported = readdirSync(source).filter(file => file.endsWith(".stet")).flatMap(file =>
+  [...readFileSync(new URL(file, source), "utf8").matchAll(/^export query (\w+)/gm)]
+    .map(([, name]) => file.replace(".stet", `/${name}`)));
+assert.deepEqual(Object.keys(queries).sort(), exported.sort(), "list each query above");
+
+// The server gives up on a request that goes over its limits on memory and time.
+const results = {};
+for (const [name, [client, args]] of Object.entries(queries)) {
+  results[name] = await client.send(name, args);
+}
+
+const [ranking, evidence] = [results["ranking/of_questions"], results["evidence/about"]];
 assert.equal(ranking.paired, paired);
 assert.equal(ranking.total.both_passed, paired * (questionCount - 1));
 assert.equal(ranking.questions[0].question_id, questions.at(-1));
 assert.equal(ranking.questions[0].tally.senior_failed, paired);
+assert.deepEqual(evidence.tally, ranking.questions[0].tally);
 
 process.exit(0);
