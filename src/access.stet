@@ -39,7 +39,8 @@ pub fn level_to_audit(db: State, person_id: Str, rank: Int, station_id: Str, tod
       and not saved.is_retired
       and db.checklist.size > 0
       and sheet.may_add(db.sheet(station_id, today), db.is_closed(today), person_id, own)
-      and db.sheet(station_id, today).count(it => it.auditor_id == person_id) < sheet.max_per_person)
+      and db.sheet(station_id, today).count(it => it.auditor_id == person_id)
+        < sheet.max_per_person)
   claim if succeeds { levels.of_rank(rank) == result }
 
   level = levels.of_rank(rank)

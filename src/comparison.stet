@@ -30,23 +30,19 @@ pub fn compare(routine: [Answer], senior: [Answer]) -> List<Comparison> {
   })
 }
 
-pub fn tally_of(comparisons: [Comparison]) -> Tally {
-  claim result.compared() == comparisons.size
-  claim result.disagreements() == comparisons.count(it => it.routine.verdict != it.senior.verdict)
-  claim result.senior_failed
-    == comparisons.count(it => it.routine.verdict == :passed and it.senior.verdict == :failed)
-  claim result.both_failed
-    == comparisons.count(it => it.routine.verdict == :failed and it.senior.verdict == :failed)
+pub fn Comparison.add_to(self, edit tally: Tally) {
+  claim tally.compared() == (old tally).compared() + 1
+  claim tally.disagreements()
+    == (old tally).disagreements() + Int(@routine.verdict != @senior.verdict)
+  claim tally.senior_failed
+    == (old tally).senior_failed + Int(@routine.verdict == :passed and @senior.verdict == :failed)
+  claim tally.both_failed
+    == (old tally).both_failed + Int(@routine.verdict == :failed and @senior.verdict == :failed)
 
-  var counts = Tally {}
-  for it in comparisons {
-    match (it.routine.verdict, it.senior.verdict) {
-      (:passed, :passed) => counts.both_passed += 1
-      (:failed, :failed) => counts.both_failed += 1
-      (:passed, :failed) => counts.senior_failed += 1
-      (:failed, :passed) => counts.routine_failed += 1
-    }
+  match (@routine.verdict, @senior.verdict) {
+    (:passed, :passed) => tally.both_passed += 1
+    (:failed, :failed) => tally.both_failed += 1
+    (:passed, :failed) => tally.senior_failed += 1
+    (:failed, :passed) => tally.routine_failed += 1
   }
-
-  counts
 }

@@ -39,49 +39,60 @@ const max_latest = 20
 // The question's comparison in one pair.
 data Case { pair: Pair, comparison: Comparison }
 
+// What's kept of the cases as they go by.
+data Gathered {
+  tally: Tally = Tally {},
+  by_station: Map<Text, Tally> = Map(),
+  by_wording: Map<Text, Tally> = Map(),
+  latest: List<Case> = [],  // the disagreements, oldest first
+}
+
+fn Gathered.add(edit self, pair: Pair, comparison: Comparison) {
+  comparison.add_to(edit @tally)
+  comparison.add_to(edit @by_station.get_or_insert(pair.id.station_id, Tally {}))
+  comparison.add_to(edit @by_wording.get_or_insert(comparison.senior.wording_id, Tally {}))
+  if not comparison.is_disagreement() { return }
+  place = @latest.partition_point(it => it.pair.senior.submitted_at <= pair.senior.submitted_at)
+  @latest.insert(place, Case { pair, comparison })
+  if @latest.size > max_latest { _ = @latest.remove(0) }
+}
+
 export query about(user: User, request: Request, question_id: Text, scope: Scope) -> Evidence {
   viewer = access.viewer(user)
   database.read(request, db => {
     (_, newest) = access.latest_wording(db, question_id)
     wordings = db.wordings.all_with_key(it => it.question, question_id).to_map()
-    found = pairs.find(db, viewer, scope)
-    cases = found.pairs.filter_map(pair => {
-      Case {
-        pair,
-        comparison: try pair.comparisons.first_where(it => wordings.has(it.senior.wording_id)),
+    var gathered = Gathered {}
+    counts = pairs.walk(db, viewer, scope, pair => {
+      if pair.comparisons.first_where(it => wordings.has(it.senior.wording_id)) is some(found) {
+        gathered.add(pair, found)
       }
     })
 
     Evidence {
       question: checklist.question_of(newest),
-      tally: tally_where(cases, _ => true),
-      stations: by_station(db, cases),
+      tally: gathered.tally,
+      stations: worst_stations(db, gathered.by_station),
       wordings: wordings
         .map((id, wording) => UnderWording {
           id,
           text: wording.text,
           standard: wording.standard,
           since: calendar.day_of(wording.written_at),
-          tally: tally_where(cases, it => it.comparison.senior.wording_id == id),
+          tally: gathered.by_wording.get(id) else Tally {},
         })
         .reversed(),
-      latest: latest_disagreements(db, cases),
-      sealed: found.sealed,
+      latest: gathered.latest.map(it => disagreement(db, it)).reversed(),
+      sealed: counts.sealed,
       lines: db.lines(),
     }
   })
 }
 
-fn tally_where(cases: [Case], is_counted: fn(Case) -> Bool) -> Tally {
-  comparison.tally_of(cases.filter(is_counted).map(it => copy it.comparison))
-}
-
-fn by_station(db: State, cases: [Case]) -> List<AtStation> {
-  var stations = db.stations_by_line().map(((id, station)) => AtStation {
-    id,
-    name: station.name,
-    line: station.line,
-    tally: tally_where(cases, it => it.pair.id.station_id == id),
+fn worst_stations(db: State, tallies: Map<Text, Tally>) -> List<AtStation> {
+  var stations = tallies.map((id, tally) => {
+    station = access.station(db, id)
+    AtStation { id, name: station.name, line: station.line, tally }
   })
 
   stations.retain(it => it.tally.disagreements() > 0)
@@ -90,17 +101,13 @@ fn by_station(db: State, cases: [Case]) -> List<AtStation> {
   stations
 }
 
-fn latest_disagreements(db: State, cases: [Case]) -> List<Disagreement> {
-  var differing = cases.filter(it => it.comparison.is_disagreement())
-  differing.sort_by(it => it.pair.senior.submitted_at)
-  differing.reverse()
-  differing.truncate(max_latest)
-  differing.map(it => Disagreement {
+fn disagreement(db: State, it: Case) -> Disagreement {
+  Disagreement {
     id: it.pair.id,
     station: access.station(db, it.pair.id.station_id).name,
     routine: side(db, it.pair.routine, it.comparison.routine),
     senior: side(db, it.pair.senior, it.comparison.senior),
-  })
+  }
 }
 
 fn side(db: State, audit: Audit, answer: Answer) -> Side {

@@ -58,6 +58,23 @@ test "a manager clarifies a standard, and sees each wording's disagreements" {
   })
 }
 
+test "a question keeps its 20 latest disagreements, newest first, whichever station has them" {
+  play(() => {
+    plant = small_plant()
+    var made = List<AuditId>()
+    for _ in 0..12 {
+      for station_id in [plant.doors, plant.wheels] {
+        _ = plant.audit(plant.tom, station_id, "PPP")
+        made.push(plant.audit(plant.sven, station_id, "FPP"))
+        scenarios.wait(12h)
+      }
+    }
+
+    latest = plant.tom.send(Server.evidence.about(plant.questions[0], Scope {})).latest
+    expect latest.map(it => it.id) == made[4..].reversed()
+  })
+}
+
 test "the ranking's filters carry over to a question" {
   play(() => {
     plant = small_plant()

@@ -13,44 +13,52 @@ pub data Pair { id: AuditId, routine: Audit, senior: Audit, comparisons: List<Co
 
 // Each senior audit in the scope is in one of these three. A pair that's sealed from the viewer is
 // only counted, or they could work out its answers from how the ranking moved.
-pub data Found { pairs: List<Pair> = [], sealed: Int = 0, unpaired: Int = 0 }
+pub data Counts { paired: Int = 0, sealed: Int = 0, unpaired: Int = 0 }
 
-pub fn find(db: State, viewer: Viewer, scope: Scope) -> Found {
-  claim every pair in result.pairs { is_true_pair(db, pair) }
-
+// Gives each pair to `visit`, and doesn't keep it. A few years of answers wouldn't fit in the
+// memory that a request may use.
+pub fn walk(db: State, viewer: Viewer, scope: Scope, visit: fn(Pair)) -> Counts {
   since = match scope.period.days {
     some(days) => schedule.days_before(viewer.today, days - 1)
     none => time.date(Moment.epoch())
   }
 
-  var found = Found {}
+  var counts = Counts {}
   for (station_id, station) in db.stations_by_line() {
     if scope.line is some(line) and station.line != line { continue }
     for day in db.days_audited(station_id, since, viewer.today) {
-      found.add_sheet(db, viewer, station_id, day, scope.level)
+      found = on_sheet(db, viewer, station_id, day, scope.level)
+      for pair in found.pairs { visit(pair) }
+      counts.paired += found.pairs.size
+      counts.sealed += found.sealed
+      counts.unpaired += found.unpaired
     }
   }
 
-  found
+  counts
 }
 
-fn Found.add_sheet(edit self, db: State, viewer: Viewer, station_id: Str, day: Date, only: Level?) {
-  claim if (every pair in old @pairs { is_true_pair(db, pair) }) {
-    every pair in @pairs { is_true_pair(db, pair) }
-  }
+data Found { pairs: List<Pair> = [], sealed: Int = 0, unpaired: Int = 0 }
+
+fn on_sheet(db: State, viewer: Viewer, station_id: Str, day: Date, only: Level?) -> Found {
+  claim every pair in result.pairs { is_true_pair(db, pair) }
 
   audits = db.sheet(station_id, day)
+  var found = Found {}
   for position, senior in audits {
     if not senior.level.is_senior() or (only is not none and only != senior.level) { continue }
     id = AuditId { station_id, day, position }
     match sheet.partner(audits, position) {
-      none => @unpaired += 1
+      none => found.unpaired += 1
       some(partner) => match compared(db, viewer, id, partner) {
-        none => @sealed += 1
-        some(comparisons) => @pairs.push(Pair { id, routine: audits[partner], senior, comparisons })
+        none => found.sealed += 1
+        some(comparisons) =>
+          found.pairs.push(Pair { id, routine: audits[partner], senior, comparisons })
       }
     }
   }
+
+  found
 }
 
 fn compared(db: State, viewer: Viewer, id: AuditId, partner: Size) -> List<Comparison>? {

@@ -3,8 +3,7 @@ import server/backend { Request, User }
 import ../share/scope { Scope }
 import ../share/tally { Tally }
 import ./access
-import ./comparison { Comparison }
-import ./pairs { Pair }
+import ./pairs
 import ./state { database, State }
 
 pub data Ranked { key question_id: Text, text: Text, is_retired: Bool, tally: Tally }
@@ -21,31 +20,33 @@ pub data Ranking {
 export query of_questions(user: User, request: Request, scope: Scope) -> Ranking {
   viewer = access.viewer(user)
   database.read(request, db => {
-    found = pairs.find(db, viewer, scope)
-    comparisons = found.pairs.flat_map(pair => copy pair.comparisons)
+    // A question's tally covers all of its wordings.
+    question_ids = Map.of(db.wordings.all().to_list(), ((id, it)) => (id, it.question_id))
+    var total = Tally {}, tallies = Map<Text, Tally>()
+    counts = pairs.walk(db, viewer, scope, pair => {
+      for it in pair.comparisons {
+        question_id =
+          question_ids.get(it.senior.wording_id) else panic("a wording is never deleted")
+        it.add_to(edit tallies.get_or_insert(question_id, Tally {}))
+        it.add_to(edit total)
+      }
+    })
+
     Ranking {
-      questions: worst_first(by_question(db, comparisons)),
-      total: comparison.tally_of(comparisons),
-      paired: found.pairs.size,
-      unpaired: found.unpaired,
-      sealed: found.sealed,
+      questions: worst_first(tallies.map((id, tally) => ranked(db, id, tally))),
+      total,
+      paired: counts.paired,
+      unpaired: counts.unpaired,
+      sealed: counts.sealed,
       lines: db.lines(),
     }
   })
 }
 
-// Adds up all the wordings of each question, and shows it by its latest.
-fn by_question(db: State, comparisons: [Comparison]) -> List<Ranked> {
-  var groups = Map<Text, List<Comparison>>()
-  for it in comparisons {
-    groups.get_or_insert(db.wording(it.senior.wording_id).question_id, []).push(it)
-  }
-
-  groups.map((question_id, group) => {
-    (wording_id, wording) = access.latest_wording(db, question_id)
-    is_retired = not db.checklist.has(wording_id)
-    Ranked { question_id, text: wording.text, is_retired, tally: comparison.tally_of(group) }
-  })
+// A question is shown by its latest wording.
+fn ranked(db: State, question_id: Str, tally: Tally) -> Ranked {
+  (wording_id, wording) = access.latest_wording(db, question_id)
+  Ranked { question_id, text: wording.text, is_retired: not db.checklist.has(wording_id), tally }
 }
 
 fn worst_first(questions: [Ranked]) -> List<Ranked> {
