@@ -79,4 +79,8 @@ assert.equal(ranking.questions[0].question_id, questions.at(-1));
 assert.equal(ranking.questions[0].tally.senior_failed, paired);
 assert.deepEqual(evidence.tally, ranking.questions[0].tally);
 
+const longFilter = { ...query, filter: "findings:x,".repeat(150_000) };
+const { status } = await tom.post("history/of_month", { month: day, query: longFilter });
+assert.ok(status === 200 || status === 400, `a long filter got ${status}`);
+
 process.exit(0);
