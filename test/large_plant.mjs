@@ -40,7 +40,7 @@ const audits = await repeat(stationCount, async i => {
 // If midnight came between two audits of a station, they aren't a pair.
 const paired = pairCount - audits.flatMap(ids => ids.filter(id => id.day !== ids[0].day)).length;
 
-const scope = { period: "ever", line: null, level: null };
+const scope = { period: "ever", line: "Trim", level: null };
 const { station_id, day } = audits[0][0];
 const query = { search: "", filter: "", sort: "", page: 1, page_size: 100 };
 
@@ -79,8 +79,24 @@ assert.equal(ranking.questions[0].question_id, questions.at(-1));
 assert.equal(ranking.questions[0].tally.senior_failed, paired);
 assert.deepEqual(evidence.tally, ranking.questions[0].tally);
 
-const longFilter = { ...query, filter: "findings:x,".repeat(150_000) };
-const { status } = await tom.post("history/of_month", { month: day, query: longFilter });
-assert.ok(status === 200 || status === 400, `a long filter got ${status}`);
+// Copies of `args`, in each of which one string is replaced by `text`.
+function withText(args, text) {
+  if (typeof args === "string") return [text];
+  if (typeof args !== "object" || args === null) return [];
+  return Object.entries(args).flatMap(([key, part]) =>
+    withText(part, text).map(changed => ({ ...args, [key]: changed })));
+}
+
+// Whichever argument has nearly 2 MB of text, the query answers or refuses, and doesn't run out.
+for (const text of ["t ".repeat(900_000), "é".repeat(900_000), "findings:x,".repeat(150_000)]) {
+  for (const [name, [client, usual]] of Object.entries(queries)) {
+    for (const args of withText(usual, text)) {
+      const reply = await client.post(name, args);
+      await reply.arrayBuffer();
+      const sent = JSON.stringify(args).replace(text, `${text.slice(0, 12)}…`);
+      assert.ok([200, 400, 404].includes(reply.status), `${name} got ${reply.status} for ${sent}`);
+    }
+  }
+}
 
 process.exit(0);
