@@ -52,4 +52,5 @@ Nobody gets in without an invitation, and a visitor sees nothing.
 - Stations and questions are retired and never deleted. Their audits still count. Old audits show a station by its present name.
 - Two stations on one line can't have the same name.
 - The calendar marks a missed day only for a station that's in use, and only since it was added or put back.
+- A search of the log is refused if it's over 1,000 bytes.
 - The app ranks questions, and never people.

@@ -1,4 +1,5 @@
 // Lists of the audits that have been submitted.
+import calls
 import text_search
 import time { Date }
 import extra/data_table { Query, ServerPage }
@@ -11,8 +12,15 @@ import ./summary { Summary }
 
 pub data Log { today: Date, page: ServerPage<Summary> }
 
+// A search is run on each audit. This has room for the longest names of a station, line and person.
+const max_search_bytes = 1_000
+
 // `month` is any day in the month, or none for this one.
 export query of_month(user: User, request: Request, month: Date?, query: Query) -> Log {
+  if query.search.size > max_search_bytes or query.filter.size > max_search_bytes {
+    fail calls.invalid("That search is too long.")
+  }
+
   viewer = access.viewer(user)
   shown = (month else viewer.today).year_month()
   database.read(request, db => {

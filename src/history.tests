@@ -4,6 +4,8 @@ import ./account { signed_in }
 import ./helpers { rows }
 import ./main { play }
 import ./plant { Plant, small_plant, wait_until }
+import ./state { PlaceName }
+import ./stations { Details }
 
 with scenarios, test_tabs
 
@@ -57,6 +59,23 @@ test "a search or a filter narrows the log, and never finds a sealed result" {
 
     expect plant.mia.send(Server.history.of_month(none, query)).page.total == mias
     expect plant.sven.send(Server.history.of_month(none, query)).page.total == svens
+  })
+}
+
+test "a search can be as long as the longest names, but no longer than 1,000 bytes" {
+  play(() => {
+    plant = small_plant()
+    name = PlaceName.of("𠮷".repeat(60)) else panic("that fits")
+    id = plant.audit(
+      plant.tom,
+      plant.mia.send(Server.stations.add(Details { name, line: name })),
+      "PPP",
+    )
+    longest = Query { search: "{name} ".repeat(4) + " ".repeat(36) }
+    expect plant.tom.send(Server.history.of_month(none, longest)).page.rows.map(it => it.id) == [id]
+    expect plant.tom.send(Server.history.of_month(none, Query {
+      search: "{longest.search} ",
+    })) fails e and e.message == "That search is too long."
   })
 }
 
