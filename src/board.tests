@@ -1,10 +1,11 @@
 import calls { Edit }
 import test_tabs { BrowserTab, css }
 import server/scenarios { TestClient, becomes_true, move_clock, wait }
-import ./account { signed_in }
+import ./account { UserName, mailed_code, signed_in }
 import ./main { play }
 import ./people { invited }
 import ./plant { small_plant, wait_until }
+import ./reset
 import ./stations { Details }
 
 with scenarios, test_tabs
@@ -83,6 +84,31 @@ test "a station is on its own team leader's list, and on everyone's once they've
     plant.admin.send(Server.stations.set_retired(plant.wheels, true))
     toms.reload()
     expect listed(toms, ".due") == ["Doors"] and listed(toms, ".others").is_empty()
+  })
+}
+
+// Returns the id of someone who has been invited, and hasn't accepted.
+fn only_invited(admin: TestClient, name: UserName) -> Text {
+  admin.send(Server.people.invite(name, "{name}@example.com", :team_leader))
+  admin.send(Server.people.list()).first_where(it => it.name == name)?.id else panic("not listed")
+}
+
+test "a station is on everyone's list until its own team leader accepts their invitation" {
+  play(() => {
+    (plant, since) = (small_plant(), scenarios.checkpoint())
+    details = Details {
+      name: "Seats",
+      line: "Trim",
+      auditor_ids: [only_invited(plant.admin, "ivy")],
+    }
+
+    _ = plant.mia.send(Server.stations.add(details))
+    expect plant.mia.send(Server.stations.setup()).auditors.any(it => it.name == "ivy")
+    toms = plant.tom.open_tab("/")
+    expect listed(toms, ".due") == ["Wheels", "Doors", "Seats"]
+
+    scenarios.anonymous().send(Server.reset.set_password(mailed_code("ivy", since), "a-password"))
+    expect becomes_true(5s, () => listed(toms, ".others") == ["Seats"])
   })
 }
 
