@@ -112,6 +112,41 @@ test "a station is on everyone's list until its own team leader accepts their in
   })
 }
 
+type Fate = stays | never_joins | is_withdrawn | is_disabled | is_promoted | becomes_admin
+
+test "whatever becomes of a station's team leaders, it's due for one who can sign in" {
+  fates: List<(UserName, Fate)> = [("ann", each(Fate.all)), ("bo", each(Fate.all))]
+  play(() => {
+    plant = small_plant()
+    var auditor_ids = List<Text>(), team_leaders: List<TestClient> = [plant.tom]
+    for (name, fate) in fates {
+      if fate is :never_joins | :is_withdrawn {
+        auditor_ids.push(only_invited(plant.admin, name))
+      } else {
+        (client, id) = invited(name)
+        auditor_ids.push(id)
+        if fate is :stays { team_leaders.push(client) }
+      }
+    }
+
+    seats =
+      plant.mia.send(Server.stations.add(Details { name: "Seats", line: "Trim", auditor_ids }))
+    for i, id in auditor_ids {
+      match fates[i].1 {
+        :stays | :never_joins => {}
+        :is_withdrawn => plant.admin.send(Server.people.withdraw(id))
+        :is_disabled => plant.admin.send(Server.people.set_disabled(id, true))
+        :is_promoted => plant.admin.send(Server.people.set_role(id, :supervisor))
+        :becomes_admin => plant.admin.send(Server.people.set_role(id, :admin))
+      }
+    }
+
+    expect team_leaders.any(client => {
+      client.send(Server.board.current()).rows.any(row => row.id == seats and row.is_mine)
+    })
+  })
+}
+
 test "a new plant tells each person what has to happen first" {
   play(() => {
     expect signed_in("admin").open_tab("/").is_visible("Add the stations")
