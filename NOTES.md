@@ -38,7 +38,7 @@ Nobody gets in without an invitation, and a visitor sees nothing.
 ## Other rules that a user would notice
 - A station is done for a level once anyone at that level has audited it this day, this week (from Monday) or this calendar month. One level's audit doesn't count for another.
 - A station is overdue if it hasn't had that level's audit since the start of the working day, week or month before, and had been added by then.
-- A station that has nobody assigned at a level is on the list of everyone at that level.
+- A station that has nobody assigned at a level is on the list of everyone at that level. Someone who is disabled, or hasn't accepted their invitation, doesn't count for that.
 - A team leader may audit a station again on the same day, as after a repair, up to 25 times. All of those audits stay.
 - Anyone may see who audited a station and when, even while the answers are sealed.
 - A day's answers open once the server has saved that the day is over. That's a moment after midnight, or later if the server is down or can't save.

@@ -39,7 +39,7 @@ export query current(user: User, request: Request) -> Board {
   })
 }
 
-// A station whose auditors at a level have all left or changed roles falls to everyone there.
+// If none of a station's auditors can audit at a level, it falls to everyone there.
 fn is_on_list(station: Station, person_id: Str, auditors: Roster) -> Bool {
   level = auditors.get(person_id) else return false
   station.auditor_ids.has(person_id) or station.auditor_ids.all(id => auditors.get(id) != level)

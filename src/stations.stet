@@ -24,7 +24,7 @@ fn details_of(station: Station) -> Details {
 
 export query setup(user: User, request: Request) -> Setup {
   access.permit_setup(user.role)
-  auditors = roster.current()
+  auditors = roster.assignable()
   database.read(request, db => Setup {
     stations: db.stations_by_line().map(((id, station)) => Listed {
       id,
