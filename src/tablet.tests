@@ -1,7 +1,7 @@
 // A team leader and then a supervisor use one tablet. The seal can't help here, since what the
 // first has typed or been shown is already on the device.
-import test_tabs { BrowserTab, css, open_tab }
-import server/scenarios { becomes_true, wait }
+import test_tabs { BrowserTab, TabStorageArea, css, open_tab }
+import server/scenarios { becomes_true, stored_rows, wait }
 import ./account { sign_in_by_form }
 import ./main { play }
 import ./people
@@ -33,6 +33,14 @@ fn hand_over(tab: BrowserTab, name: Str) {
   sign_in_by_form(tab, name, "a-password")
 }
 
+// A browser's tools show every account's storage, but a test only sees that of whoever is signed
+// in. So to learn what was there for Sven to find, hand the tablet back to Tom and then ask this.
+fn has_stored_note(tab: BrowserTab) -> Bool {
+  TabStorageArea.all.any(area => {
+    tab.stored_keys(area).any(key => tab.stored(area, key)?.contains(toms_note) == true)
+  })
+}
+
 // A draft that can't be put back is quoted instead, so this looks at the whole screen too.
 fn expect_svens_blank_form(tab: BrowserTab) {
   expect tab.has_text(css("hgroup"), "Supervisor's weekly audit")
@@ -56,6 +64,24 @@ test "a supervisor doesn't get the team leader's unfinished answers, who gets th
     tab.click("Audit: Doors")
     expect tab.is_checked("Pass: Gloves?") and tab.is_checked("Fail: Tidy?")
     expect tab.value("Note: Tidy?") == toms_note and not tab.is_checked("Fail: Torque?")
+  })
+}
+
+test "the answers of an audit whose reply was lost don't stay on the tablet" {
+  play(() => {
+    plant = small_plant()
+    tab = toms_unfinished_audit(plant)
+    tab.click("Pass: Torque?")
+    tab.click("Submit audit")
+    tab.set_network(:lost_reply(1_000), only: "/_calls/audits/submit")
+    tab.click("Submit")
+    wait(1m)
+    expect stored_rows("answers").size == 1
+
+    // The replies go on being lost, or Tom's page would learn that it's saved, and erase it then.
+    hand_over(tab, "sven")
+    hand_over(tab, "tom")
+    expect not has_stored_note(tab)
   })
 }
 
