@@ -85,6 +85,45 @@ test "the answers of an audit whose reply was lost don't stay on the tablet" {
   })
 }
 
+type LeftOff = on_the_form | on_another_screen | in_a_closed_tab | sent_offline | submitted
+
+test "wherever the team leader left off, nothing of theirs stays for the next person" {
+  (left_off, signs_out) = (each(LeftOff.all), each(true, false))
+  play(() => {
+    plant = small_plant()
+    var tab = toms_unfinished_audit(plant)
+    expect has_stored_note(tab)
+    match left_off {
+      :on_the_form => {}
+      :on_another_screen => tab.click("Today")
+      :in_a_closed_tab => {
+        tab.close()
+        tab = open_tab("/", browser: "tablet")
+      }
+      :sent_offline | :submitted => {
+        if left_off is :sent_offline { tab.set_network(:offline, only: "/_calls/audits/submit") }
+        for button in ["Pass: Torque?", "Submit audit", "Submit"] { tab.click(button) }
+        wait(1m)
+        tab.set_network(:ok)
+      }
+    }
+
+    if signs_out {
+      tab.click("Sign out")
+    } else {
+      for is_disabled in [true, false] {
+        plant.admin.send(Server.people.set_disabled(plant.tom_id, is_disabled))
+      }
+
+      tab.visit("/")
+    }
+
+    sign_in_by_form(tab, "sven", "a-password")
+    hand_over(tab, "tom")
+    expect not has_stored_note(tab)
+  })
+}
+
 test "a supervisor doesn't get them by going back" {
   play(() => {
     plant = small_plant()
