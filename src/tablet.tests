@@ -28,8 +28,13 @@ fn toms_unfinished_audit(plant: Plant) -> BrowserTab {
   tab
 }
 
-fn hand_over(tab: BrowserTab, name: Str) {
+fn sign_out(tab: BrowserTab) {
   tab.click("Sign out")
+  if tab.is_visible("Erase and sign out") { tab.click("Erase and sign out") }
+}
+
+fn hand_over(tab: BrowserTab, name: Str) {
+  sign_out(tab)
   sign_in_by_form(tab, name, "a-password")
 }
 
@@ -49,7 +54,7 @@ fn expect_svens_blank_form(tab: BrowserTab) {
   expect not tab.screen().contains(toms_note)
 }
 
-test "a supervisor doesn't get the team leader's unfinished answers, who gets them back" {
+test "a supervisor doesn't get the team leader's unfinished answers, nor they the supervisor's" {
   play(() => {
     plant = small_plant()
     tab = toms_unfinished_audit(plant)
@@ -62,8 +67,24 @@ test "a supervisor doesn't get the team leader's unfinished answers, who gets th
 
     hand_over(tab, "tom")
     tab.click("Audit: Doors")
+    expect tab.is_visible("0 of 3 answered") and not tab.is_checked("Fail: Torque?")
+  })
+}
+
+test "signing out asks first if that would erase an unfinished audit, and only then" {
+  play(() => {
+    plant = small_plant()
+    tab = toms_unfinished_audit(plant)
+    if each(false, true) { tab.click("Today") }
+    tab.click("Sign out")
+    expect tab.is_visible("You have an unfinished audit, which will be erased from this device.")
+    tab.click("Cancel")
+
+    tab.visit("/audit/{plant.doors}")
     expect tab.is_checked("Pass: Gloves?") and tab.is_checked("Fail: Tidy?")
-    expect tab.value("Note: Tidy?") == toms_note and not tab.is_checked("Fail: Torque?")
+    expect tab.value("Note: Tidy?") == toms_note
+    for button in ["Pass: Torque?", "Submit audit", "Submit", "Sign out"] { tab.click(button) }
+    expect tab.is_visible("Sign in")
   })
 }
 
@@ -101,7 +122,7 @@ test "wherever the team leader left off, nothing of theirs stays for the next pe
         tab = open_tab("/", browser: "tablet")
       }
       :sent_offline | :submitted => {
-        if left_off is :sent_offline { tab.set_network(:offline, only: "/_calls/audits/submit") }
+        if left_off is :sent_offline { tab.set_network(:offline) }
         for button in ["Pass: Torque?", "Submit audit", "Submit"] { tab.click(button) }
         wait(1m)
         tab.set_network(:ok)
@@ -109,7 +130,7 @@ test "wherever the team leader left off, nothing of theirs stays for the next pe
     }
 
     if signs_out {
-      tab.click("Sign out")
+      sign_out(tab)
     } else {
       for is_disabled in [true, false] {
         plant.admin.send(Server.people.set_disabled(plant.tom_id, is_disabled))

@@ -17,8 +17,8 @@ import ./reset_screens
 import ./stations_screen
 import ./welcome { Welcome }
 
-// The page's settings, which an ordinary app leaves as they are.
-const config = site.Config {}
+// Tablets are shared, and a team leader's draft has answers that the next auditor mustn't see.
+const config = site.Config { erase_unsent_at_sign_out: true }
 
 // This takes a screen's place if there's no such address, or if a query that the screen awaits is
 // refused.

@@ -1,5 +1,6 @@
 // The frames that go around the screens.
 import avatar { Avatar }
+import drafts
 import icons { Icon }
 import router
 import widgets/dialog
@@ -62,7 +63,7 @@ pub view Shell(children: view()) in Layout {
           class="ghost icon"
           aria-label="Sign out"
           title="Sign out"
-          on.click={Server.sign_out("/")}
+          on.click={await sign_out()}
         >
           <Icon name={icons.log_out}/>
         </button>
@@ -70,6 +71,14 @@ pub view Shell(children: view()) in Layout {
     </header>
     children()
   </div>
+}
+
+fn sign_out() {
+  detail = "You have an unfinished audit, which will be erased from this device."
+  if drafts.all.is_empty()
+    or await dialog.confirm("Sign out?", detail, accept: "Erase and sign out", is_destructive: true) {
+    Server.sign_out("/")
+  }
 }
 
 pub view NavLink(is_current: Bool, children: view(), ...a) {
