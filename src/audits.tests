@@ -203,6 +203,18 @@ test "an audit that runs past midnight keeps its answers, and is for the new day
   })
 }
 
+test "today's answers last through a reload, even if the form was opened yesterday" with test_tabs {
+  play(() => {
+    plant = small_plant()
+    wait_until("2027-03-01T23:59:00+01:00")
+    tab = plant.tom.open_tab("/audit/{plant.doors}")
+    scenarios.wait(2m)
+    choose(tab, ["Pass: Gloves?", "Fail: Torque?"])
+    tab.reload()
+    expect tab.is_checked("Pass: Gloves?") and tab.is_checked("Fail: Torque?")
+  })
+}
+
 test "an audit is saved once, even if the reply is lost" with test_tabs {
   play(() => {
     plant = small_plant()
