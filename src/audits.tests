@@ -215,6 +215,34 @@ test "today's answers last through a reload, even if the form was opened yesterd
   })
 }
 
+type Interruption = reload | link | closed_tab
+
+test "answers that were given today are put back, however old the form and however it's left"
+    with test_tabs {
+  (nights, is_asleep, interruption) = (each(0, 1, 3), each(false, true), each(Interruption.all))
+  play(() => {
+    plant = small_plant()
+    var tab = plant.sven.open_tab("/audit/{plant.doors}")
+    if is_asleep { tab.hide() }
+    scenarios.move_clock(24h * nights)
+    tab.show()
+    scenarios.wait(5s)
+    choose(tab, ["Pass: Gloves?", "Fail: Torque?"])
+    tab.type("Note: Torque?", "Loose")
+    match interruption {
+      :reload => tab.reload()
+      :link => choose(tab, ["Today", "Audit: Doors"])
+      :closed_tab => {
+        tab.close()
+        tab = plant.sven.open_tab("/audit/{plant.doors}")
+      }
+    }
+
+    expect tab.is_checked("Pass: Gloves?") and tab.is_checked("Fail: Torque?")
+    expect tab.value("Note: Torque?") == "Loose"
+  })
+}
+
 test "an audit is saved once, even if the reply is lost" with test_tabs {
   play(() => {
     plant = small_plant()
