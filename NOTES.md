@@ -46,7 +46,7 @@ Nobody gets in without an invitation, and a visitor sees nothing.
 - An audit that a fast clock has dated after today stays in the log under that date. Until then it doesn't make its station done, and isn't ranked.
 - A note is never required, so that failing a check is no more work than passing it.
 - If the checklist changes while someone is auditing, they have to answer what's new before they can submit. An answer to a question that was retired meanwhile is dropped.
-- An unfinished audit is kept on the device, and put back if its form is opened again that day. It's erased when its auditor signs out, which the page asks about first, or when someone else signs in there.
+- An unfinished audit is kept on the device, and put back if its form is opened again on the day of its first answer. Later it's only listed. It's erased when its auditor signs out, which the page asks about first, or when someone else signs in there.
 - Within a pair, a question only counts if both auditors answered the same wording of it.
 - Questions are ranked by the share of their comparisons in which the two verdicts differ. Ties go to the one with more disagreements, and then to the one that seniors failed more often.
 - Stations and questions are retired and never deleted. Their audits still count. Old audits show a station by its present name.

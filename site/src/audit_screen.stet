@@ -53,7 +53,7 @@ view PairingNotice(briefing: Briefing) {
 view AuditForm(station_id: Text, briefing: Briefing) {
   // allow(unchecked-edit): this is a blank form that follows the checklist, and not a saved audit.
   var draft = Draft.of(briefing.questions.map(asked => Entry { wording_id: asked.wording_id }))
-  var opened_on = briefing.day
+  var begun_on = briefing.day
 
   // The draft keeps an answer to a question that has just left the checklist, which doesn't count.
   live verdicts = briefing.questions.filter_map(asked => {
@@ -62,6 +62,15 @@ view AuditForm(station_id: Text, briefing: Briefing) {
   })
 
   live unanswered = briefing.questions.size - @verdicts.size
+  live is_blank = @verdicts.is_empty() and @draft.all(it => it.note.text().is_empty())
+
+  // A form may stand open overnight. Changing its draft's name clears it, so only a blank one moves.
+  task follow_the_day {
+    run while @is_blank
+    restart on briefing.day
+
+    @begun_on = briefing.day
+  }
 
   <form
     edits={edit @draft}
@@ -75,7 +84,7 @@ view AuditForm(station_id: Text, briefing: Briefing) {
     }
   >
     // Yesterday's unfinished answers describe yesterday, so they aren't put back.
-    <drafts.Autosave name="audit on {@opened_on}"/>
+    <drafts.Autosave name="audit on {@begun_on}"/>
     for i, entry in @draft {
       asked = briefing.questions.first_where(it => it.wording_id == entry.wording_id.value())
         else continue
