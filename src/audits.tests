@@ -276,6 +276,22 @@ test "if the checklist changes during an audit, only what's new has to be answer
   })
 }
 
+test "a note that's too long doesn't hold up an audit once its question is retired" with test_tabs {
+  play(() => {
+    plant = small_plant()
+    tab = plant.tom.open_tab("/audit/{plant.doors}")
+    choose(tab, ["Pass: Gloves?", "Fail: Torque?", "Pass: Tidy?"])
+    tab.type("Note: Torque?", "x".repeat(501))
+    submit_form(tab)
+    expect tab.is_visible("Keep the note to 500 characters.")
+
+    plant.admin.send(Server.checklist.set_retired(plant.questions[1], true))
+    scenarios.wait(5s)
+    submit_form(tab)
+    expect tab.is_visible("2 of 2 checks passed.")
+  })
+}
+
 test "a manager changes their mind, and is warned that the audit will be unpaired" with test_tabs {
   play(() => {
     plant = small_plant()
