@@ -72,10 +72,19 @@ view AuditForm(station_id: Text, briefing: Briefing) {
     @begun_on = briefing.day
   }
 
+  // A note that's too long would hold up the audit, even when it has no field to be shortened in.
+  fn drop_hidden_notes() {
+    for edit entry in @draft {
+      is_asked = briefing.questions.any(it => it.wording_id == entry.wording_id.value())
+      if not is_asked { entry.note.set("") }
+    }
+  }
+
   <form
     edits={edit @draft}
     key={station_id}
     on.submit={
+      drop_hidden_notes()
       detail = last_warning(briefing, @verdicts)
       if await dialog.confirm("Submit this audit?", detail, accept: "Submit", decline: "Go back") {
         id = await Server.audits.submit(station_id, form)
@@ -85,9 +94,8 @@ view AuditForm(station_id: Text, briefing: Briefing) {
   >
     // Yesterday's unfinished answers describe yesterday, so they aren't put back.
     <drafts.Autosave name="audit on {@begun_on}"/>
-    for i, entry in @draft {
-      asked = briefing.questions.first_where(it => it.wording_id == entry.wording_id.value())
-        else continue
+    for asked in briefing.questions key asked.wording_id {
+      i = @draft.find_where(entry => entry.wording_id.value() == asked.wording_id) else continue
       <Check asked={asked} entry={edit @draft[i]}/>
     }
     <div class="submit-bar">
