@@ -1,7 +1,10 @@
+import calls { Edit }
 import test_tabs { css }
 import server/scenarios { TestClient, wait }
+import ./audits
+import ./checklist { Phrasing }
 import ./main { play }
-import ./plant { address_of, small_plant }
+import ./plant { address_of, entries, small_plant }
 
 with scenarios
 
@@ -42,6 +45,25 @@ test "a senior audit just after midnight isn't paired with one from just before"
     tab = plant.mia.open_tab(address_of(senior))
     expect tab.has_text(css(".headline"), "so this audit is unpaired")
     expect tab.texts(css(".given")) == ["Pass", "Fail", "Pass"]
+  })
+}
+
+test "two audits with no wording in common aren't said to agree" with test_tabs {
+  play(() => {
+    plant = small_plant()
+    _ = plant.audit(plant.tom, plant.doors, "PPP")
+    for it in plant.mia.send(Server.checklist.setup()).asked {
+      change = Edit.of(it.phrasing, Phrasing { ..it.phrasing, standard: "Look closely." })
+      _ = plant.mia.send(Server.checklist.reword(it.id, change))
+    }
+
+    asked = plant.sven.send(Server.audits.briefing(plant.doors)).questions.map(it => it.wording_id)
+    senior = plant.sven.send(Server.audits.submit(plant.doors, entries(asked, "FFF")))
+    tab = plant.sven.open_tab(address_of(senior))
+    expect tab.texts(css("aside .badge")) == ["All passed", "3 failed", "Paired"]
+    expect tab.texts(css(".headline")) == [
+      "0 of 3 checks passed. The whole checklist has changed since tom's audit, so nothing was compared.",
+    ]
   })
 }
 
