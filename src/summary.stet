@@ -9,7 +9,7 @@ import ./account
 import ./calendar
 import ./comparison
 import ./sheet
-import ./state { AuditId, State }
+import ./state { Answer, AuditId, State }
 
 // `disagreements` is none unless the audit is a senior one that's paired.
 pub data Outcome { asked: Int, failed: Int, disagreements: Int? }
@@ -61,6 +61,14 @@ pub fn of_audit(db: State, viewer: Viewer, id: AuditId) -> Summary {
 }
 
 fn outcome_of(db: State, viewer: Viewer, id: AuditId, partner: Size?) -> Outcome? {
+  // Two audits are only said to agree if both answered something, and agreed on all that they did.
+  claim if result?.disagreements == 0 {
+    partner is some(position)
+      and db.saved_answers(AuditId { ..id, position }) is some(routine)
+      and db.saved_answers(id) is some(senior)
+      and agree(routine, senior)
+  }
+
   answers = try access.answers(db, viewer, id)
   Outcome {
     asked: answers.size,
@@ -69,4 +77,17 @@ fn outcome_of(db: State, viewer: Viewer, id: AuditId, partner: Size?) -> Outcome
       Int(comparison.compare(routine, answers).count(it => it.is_disagreement()))
     }),
   }
+}
+
+spec fn agree(routine: [Answer], senior: [Answer]) -> Bool {
+  (any ours in senior {
+    any theirs in routine { theirs.wording_id == ours.wording_id }
+  })
+    and (every ours in senior {
+      if (any theirs in routine { theirs.wording_id == ours.wording_id }) {
+        any theirs in routine {
+          theirs.wording_id == ours.wording_id and theirs.verdict == ours.verdict
+        }
+      }
+    })
 }
