@@ -64,7 +64,8 @@ view AuditForm(station_id: Text, briefing: Briefing) {
   live unanswered = briefing.questions.size - @verdicts.size
   live is_blank = @verdicts.is_empty() and @draft.all(it => it.note.text().is_empty())
 
-  // A form may stand open overnight. Changing its draft's name clears it, so only a blank one moves.
+  // A form may stand open overnight. Changing its draft's name clears it, so only a blank one
+  // moves.
   task follow_the_day {
     run while @is_blank
     restart on briefing.day

@@ -76,7 +76,12 @@ pub view Shell(children: view()) in Layout {
 fn sign_out() {
   detail = "You have an unfinished audit, which will be erased from this device."
   if drafts.all.is_empty()
-    or await dialog.confirm("Sign out?", detail, accept: "Erase and sign out", is_destructive: true) {
+      or await dialog.confirm(
+        "Sign out?",
+        detail,
+        accept: "Erase and sign out",
+        is_destructive: true,
+      ) {
     Server.sign_out("/")
   }
 }
