@@ -11,7 +11,8 @@ import ./comparison
 import ./sheet
 import ./state { Answer, AuditId, State }
 
-// `disagreements` is none unless the audit is a senior one that's paired.
+// `disagreements` is none unless the audit is a senior one that's paired, and some of its answers
+// could be compared.
 pub data Outcome { asked: Int, failed: Int, disagreements: Int? }
 
 pub data Summary {
@@ -70,12 +71,16 @@ fn outcome_of(db: State, viewer: Viewer, id: AuditId, partner: Size?) -> Outcome
   }
 
   answers = try access.answers(db, viewer, id)
+  routine = access.partner_answers(db, viewer, id, partner) else []
+  compared = comparison.compare(routine, answers)
   Outcome {
     asked: answers.size,
     failed: answers.count(answer => answer.verdict is :failed),
-    disagreements: access.partner_answers(db, viewer, id, partner).map(routine => {
-      Int(comparison.compare(routine, answers).count(it => it.is_disagreement()))
-    }),
+    disagreements: if compared.is_empty() {
+      none
+    } else {
+      compared.count(it => it.is_disagreement())
+    },
   }
 }
 

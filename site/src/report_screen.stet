@@ -57,6 +57,10 @@ view Headline(report: Report) {
         some(partner),
         some(count),
       ) => "This audit disagrees with {partner.auditor}'s on {count.with_noun("question", "questions")}."
+      (
+        some(partner),
+        none,
+      ) => "The whole checklist has changed since {partner.auditor}'s audit, so nothing was compared."
       else => if report.audit.level.is_senior() {
         "No team leader had audited this station earlier that day, so this audit is unpaired."
       }
