@@ -1,6 +1,8 @@
+import calls { Edit }
 import test_tabs { css }
 import server/scenarios
 import ./audits
+import ./checklist { Phrasing }
 import ./helpers { rows }
 import ./main { play }
 import ./people { invited }
@@ -72,6 +74,33 @@ test "a question keeps its 20 latest disagreements, newest first, whichever stat
 
     latest = plant.tom.send(Server.evidence.about(plant.questions[0], Scope {})).latest
     expect latest.map(it => it.id) == made[4..].reversed()
+  })
+}
+
+test "the figures of every bar are written out, and not only shown under a mouse" {
+  play(() => {
+    plant = small_plant()
+    audit_for_a_day(plant)
+    change = Edit.of(Phrasing { text: "Torque?" }, Phrasing { text: "Torque checked?" })
+    _ = plant.mia.send(Server.checklist.reword(plant.questions[1], change))
+
+    leader_failed = "Failed only by the senior: 0 · only by the team leader: 1"
+    (address, expected) = each(
+      (
+        "/disagreements",
+        [
+          "Failed only by the senior: 3 · only by the team leader: 0",
+          leader_failed,
+          "The levels always agreed",
+        ].join("; "),
+      ),
+      ("/disagreements/{plant.questions[1]}", "{leader_failed}; {leader_failed}"),
+    )
+
+    tab = plant.tom.open_tab(address)
+    written =
+      tab.texts(css("small")).filter(it => it.starts_with("Failed only") or it.ends_with("agreed"))
+    expect written.size == tab.count(css(".bar")) and written.join("; ") == expected
   })
 }
 
