@@ -25,7 +25,10 @@ test "a question's screen says how, where and between whom the verdicts differ" 
     tab.click("Torque?")
     expect tab.texts(css(".verdicts dd")) == ["1", "2", "1", "1"]
     expect tab.texts(css(".rates strong")) == ["60%", "40%"]
-    expect rows(tab) == [["Wheels Chassis", "", "2 of 3"], ["Doors Trim", "", "1 of 2"]]
+    expect rows(tab) == [
+      ["Wheels Chassis", "Failed only by the senior: 2 · only by the team leader: 0", "2 of 3"],
+      ["Doors Trim", "Failed only by the senior: 0 · only by the team leader: 1", "1 of 2"],
+    ]
     expect tab.texts(css(".cases a")) == ["Wheels", "Wheels", "Doors"]
     expect tab.texts(css(".cases .badge")) == ["Pass", "Fail", "Pass", "Fail", "Fail", "Pass"]
     expect tab.has_text(css(".cases li:nth-child(2) .said:last-child"), "Label out of date")
@@ -54,7 +57,10 @@ test "a manager clarifies a standard, and sees each wording's disagreements" {
     }
 
     tab.reload()
-    expect tab.texts(css(".result")) == ["Disagreed in 0 of 1 (0%)", "Disagreed in 3 of 3 (100%)"]
+    expect tab.texts(css(".result")) == [
+      "Disagreed in 0 of 1 (0%) The levels always agreed",
+      "Disagreed in 3 of 3 (100%) Failed only by the senior: 3 · only by the team leader: 0",
+    ]
     tab.click("All questions")
     expect tab.texts(css(".share small"))[0] == "3 of 4"
   })

@@ -11,7 +11,7 @@ import ./audit_parts { LevelMark, VerdictMark, link_to }
 import ./layout { Shell }
 import ./question_dialogs { RewordDialog }
 import ./scope_picker { ScopePicker, SealedNotice, scope_of }
-import ./tally_bar { TallyBar }
+import ./tally_bar { TallyBar, TallyFigures }
 
 view QuestionScreen(
   id: Text,
@@ -80,7 +80,7 @@ view Verdicts(tally: Tally) {
 view Stations(stations: List<AtStation>) {
   live columns = [
     data_table.column("name", "Station", cell_class: "wrap"),
-    data_table.column("bar", "Share", has_data: false),
+    data_table.column("bar", "Share", cell_class: "wrap", has_data: false),
     data_table.column("count", "Disagreed", numeric: true, has_data: false),
   ]
   live table = data_table.table(stations, station => station.id, @columns)
@@ -93,7 +93,10 @@ view Stations(stations: List<AtStation>) {
           "name" => {
             "{station.name} " <small class="muted">{station.line}</small>
           }
-          "bar" => <TallyBar tally={station.tally}/>
+          "bar" => {
+            <TallyBar tally={station.tally}/>
+            <TallyFigures tally={station.tally}/>
+          }
           else => "{station.tally.disagreements()} of {station.tally.compared()}"
         }
       }
@@ -119,6 +122,7 @@ view Wordings(wordings: [UnderWording]) {
             } else {
               <TallyBar tally={tally}/>
               "Disagreed in {tally.disagreements()} of {tally.compared()} ({tally.percent(tally.disagreements())}%)"
+              <TallyFigures tally={tally}/>
             }
           </span>
         </li>

@@ -5,7 +5,7 @@ import ../../share/scope { Period }
 import ../../src/ranking { Ranked, Ranking }
 import ./layout { Shell }
 import ./scope_picker { ScopePicker, SealedNotice, scope_of }
-import ./tally_bar { Legend, TallyBar }
+import ./tally_bar { Legend, TallyBar, TallyFigures }
 
 // With fewer comparisons than this, one disagreement moves a share by more than a fifth.
 const enough_comparisons = 5
@@ -96,13 +96,7 @@ view RankedRow(place: Int, question: Ranked) {
       </a>
       if question.is_retired { <span class="badge">"Retired"</span> }
       if tally.compared() < enough_comparisons { <span class="badge">"Few comparisons"</span> }
-      <small>
-        if tally.disagreements() == 0 {
-          "The levels always agreed"
-        } else {
-          "Failed only by the senior: {tally.senior_failed} · only by the team leader: {tally.routine_failed}"
-        }
-      </small>
+      <TallyFigures tally={tally}/>
     </div>
     <div class="chart"><TallyBar tally={tally}/></div>
     <div class="share">

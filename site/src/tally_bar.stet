@@ -10,6 +10,17 @@ pub view TallyBar(tally: Tally) {
   </span>
 }
 
+// The bar's figures in writing, since its tooltip needs a mouse.
+pub view TallyFigures(tally: Tally) {
+  <small>
+    if tally.disagreements() == 0 {
+      "The levels always agreed"
+    } else {
+      "Failed only by the senior: {tally.senior_failed} · only by the team leader: {tally.routine_failed}"
+    }
+  </small>
+}
+
 pub view Legend() {
   <div class="legend">
     <span><i class="senior"></i>"Team leader passed, senior failed"</span>
