@@ -43,6 +43,14 @@ data Found { pairs: List<Pair> = [], sealed: Int = 0, unpaired: Int = 0 }
 fn on_sheet(db: State, viewer: Viewer, station_id: Str, day: Date, only: Level?) -> Found {
   claim every pair in result.pairs { is_true_pair(db, pair) }
 
+  // No senior audit is dropped or counted twice.
+  spec on_it = db.sheet(station_id, day)
+  claim result.pairs.size + result.sealed + result.unpaired
+    == on_it.count(it => it.level != :team_leader and (only else it.level) == it.level)
+  claim every i in 1..result.pairs.size {
+    result.pairs[i - 1].id.position < result.pairs[i].id.position
+  }
+
   audits = db.sheet(station_id, day)
   var found = Found {}
   for position, senior in audits {
@@ -67,7 +75,7 @@ fn compared(db: State, viewer: Viewer, id: AuditId, partner: Size) -> List<Compa
 }
 
 // The pair is a senior audit and the last team leader's before it on the same sheet, and it
-// compares what those two saved.
+// compares what those two saved, on each wording that both answered.
 spec fn is_true_pair(db: State, pair: Pair) -> Bool {
   (audits, position) = (db.sheet(pair.id.station_id, pair.id.day), pair.id.position)
   position < audits.size
@@ -76,5 +84,11 @@ spec fn is_true_pair(db: State, pair: Pair) -> Bool {
     and audits[partner] == pair.routine
     and db.saved_answers(AuditId { ..pair.id, position: partner }) is some(routine)
     and db.saved_answers(pair.id) is some(senior)
-    and (every it in pair.comparisons { routine.has(it.routine) and senior.has(it.senior) })
+    and (every it in pair.comparisons {
+      routine.has(it.routine)
+        and senior.has(it.senior)
+        and it.routine.wording_id == it.senior.wording_id
+    })
+    and pair.comparisons.size
+      == senior.count(answer => routine.any(it => it.wording_id == answer.wording_id))
 }

@@ -106,6 +106,9 @@ pub fn State.lines(self) -> List<Text> {
 }
 
 pub fn State.sheet(self, station_id: Str, day: Date) -> List<Audit> {
+  // The claims on pairing and sealing call this too, so they'd share a mistake in it.
+  claim result == (@sheets.row((station_id, day)) else [])
+
   @sheets.get((station_id, day)) else []
 }
 
