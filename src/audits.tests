@@ -3,10 +3,9 @@ import test_tabs { BrowserTab, css }
 import server/scenarios { anonymous, kill, start, stored_rows }
 import ./account { signed_in }
 import ./main { play }
-import ./plant { Plant, entries, small_plant, wait_until }
+import ./plant { entries, small_plant, wait_until }
 import ./people { invited }
 import ./reports
-import ./state { QuestionText, Standard }
 import ./stations
 import ./checklist { Phrasing }
 
@@ -134,11 +133,11 @@ test "of audits that are sent at once, each gets its own place, and a supervisor
 
 // ## Through the page
 
-fn choose(tab: BrowserTab, buttons: [Str]) {
+pub fn choose(tab: BrowserTab, buttons: [Str]) {
   for button in buttons { tab.click(button) }
 }
 
-fn submit_form(tab: BrowserTab) {
+pub fn submit_form(tab: BrowserTab) {
   tab.click("Submit audit")
   tab.click("Submit")
 }
@@ -216,34 +215,6 @@ test "today's answers last through a reload, even if the form was opened yesterd
   })
 }
 
-type Interruption = reload | link | closed_tab
-
-test "answers that were given today are put back, however old the form and however it's left"
-    with test_tabs {
-  (nights, is_asleep, interruption) = (each(0, 1, 3), each(false, true), each(Interruption.all))
-  play(() => {
-    plant = small_plant()
-    var tab = plant.sven.open_tab("/audit/{plant.doors}")
-    if is_asleep { tab.hide() }
-    scenarios.move_clock(24h * nights)
-    tab.show()
-    scenarios.wait(5s)
-    choose(tab, ["Pass: Gloves?", "Fail: Torque?"])
-    tab.type("Note: Torque?", "Loose")
-    match interruption {
-      :reload => tab.reload()
-      :link => choose(tab, ["Today", "Audit: Doors"])
-      :closed_tab => {
-        tab.close()
-        tab = plant.sven.open_tab("/audit/{plant.doors}")
-      }
-    }
-
-    expect tab.is_checked("Pass: Gloves?") and tab.is_checked("Fail: Torque?")
-    expect tab.value("Note: Torque?") == "Loose"
-  })
-}
-
 test "an audit is saved once, even if the reply is lost" with test_tabs {
   play(() => {
     plant = small_plant()
@@ -290,70 +261,6 @@ test "a note that's too long doesn't hold up an audit once its question is retir
     scenarios.wait(5s)
     submit_form(tab)
     expect tab.is_visible("2 of 2 checks passed.")
-  })
-}
-
-type Topic = gloves | torque | tidy
-type Upset = retire(Topic) | put_back(Topic) | reword(Topic) | move_to_end(Topic) | add
-
-fn apply(plant: Plant, upset: Upset) {
-  (admin, ids) = (plant.admin, plant.questions)
-  listed = admin.send(Server.checklist.setup())
-  match upset {
-    :retire(topic) => if listed.asked.size > 1 {
-      admin.send(Server.checklist.set_retired(ids[Int(topic)], true))
-    }
-    :put_back(topic) => admin.send(Server.checklist.set_retired(ids[Int(topic)], false))
-    :reword(topic) => for it in listed.asked + listed.retired {
-      if it.id != ids[Int(topic)] { continue }
-      standard = Standard.of("{it.phrasing.standard}!") else panic("that's short")
-      change = calls.Edit.of(it.phrasing, Phrasing { ..it.phrasing, standard })
-      _ = admin.send(Server.checklist.reword(it.id, change))
-    }
-    :move_to_end(topic) => if listed.asked.any(it => it.id == ids[Int(topic)]) {
-      admin.send(Server.checklist.move(ids[Int(topic)], none))
-    }
-    :add => {
-      text =
-        QuestionText.of("New {(listed.asked + listed.retired).size}?") else panic("that's short")
-      _ = admin.send(Server.checklist.add(Phrasing { text }))
-    }
-  }
-}
-
-test "however the checklist changes, a form that looks right is saved as it looks" (
-  upsets: [Upset; 3],
-  too_long: Topic,
-) with test_tabs {
-  set_time_limit(2m)
-  play(() => {
-    plant = small_plant()
-    tab = plant.tom.open_tab("/audit/{plant.doors}")
-    for i, text in ["Gloves?", "Torque?", "Tidy?"] {
-      tab.click("Fail: {text}")
-      tab.type("Note: {text}", if i == Int(too_long) { "x".repeat(501) } else { "About {text}" })
-    }
-
-    for upset in upsets {
-      apply(plant, upset)
-      scenarios.wait(3s)
-    }
-
-    // Tom passes what's unanswered, and shortens what he can see is too long.
-    asked = tab.texts(css(".wording strong"))
-    var shown = List<Text>()
-    for text in asked {
-      if tab.is_checked("Fail: {text}") {
-        if tab.value("Note: {text}").size > 500 { tab.type("Note: {text}", "About {text}") }
-        shown.push("Fail About {text}")
-      } else {
-        tab.click("Pass: {text}")
-        shown.push("Pass")
-      }
-    }
-
-    submit_form(tab)
-    expect tab.texts(css(".answers li strong")) == asked and tab.texts(css(".given")) == shown
   })
 }
 

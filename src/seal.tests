@@ -119,7 +119,7 @@ test "a day that's over still takes a team leader's audit, and the next is like 
   })
 }
 
-test "a clock that was a year ahead only costs the seniors the rest of that day" {
+test "once a clock that was a year ahead is put right, seniors can audit from the next day" {
   play(() => {
     plant = small_plant()
     id = disagree(plant)

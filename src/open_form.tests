@@ -1,0 +1,102 @@
+// What may happen to an audit's form while it's open.
+import calls { Edit }
+import test_tabs { css }
+import server/scenarios { move_clock, wait }
+import ./audits { choose, submit_form }
+import ./checklist { Phrasing }
+import ./main { play }
+import ./plant { Plant, small_plant }
+import ./state { QuestionText, Standard }
+
+with scenarios, test_tabs
+
+type Interruption = reload | link | closed_tab
+
+test "answers that were given today are put back, however old the form and however it's left" {
+  (nights, is_asleep, interruption) = (each(0, 1, 3), each(false, true), each(Interruption.all))
+  play(() => {
+    plant = small_plant()
+    var tab = plant.sven.open_tab("/audit/{plant.doors}")
+    if is_asleep { tab.hide() }
+    move_clock(24h * nights)
+    tab.show()
+    wait(5s)
+    choose(tab, ["Pass: Gloves?", "Fail: Torque?"])
+    tab.type("Note: Torque?", "Loose")
+    match interruption {
+      :reload => tab.reload()
+      :link => choose(tab, ["Today", "Audit: Doors"])
+      :closed_tab => {
+        tab.close()
+        tab = plant.sven.open_tab("/audit/{plant.doors}")
+      }
+    }
+
+    expect tab.is_checked("Pass: Gloves?") and tab.is_checked("Fail: Torque?")
+    expect tab.value("Note: Torque?") == "Loose"
+  })
+}
+
+type Topic = gloves | torque | tidy
+type Upset = retire(Topic) | put_back(Topic) | reword(Topic) | move_to_end(Topic) | add
+
+fn apply(plant: Plant, upset: Upset) {
+  (admin, ids) = (plant.admin, plant.questions)
+  listed = admin.send(Server.checklist.setup())
+  match upset {
+    :retire(topic) => if listed.asked.size > 1 {
+      admin.send(Server.checklist.set_retired(ids[Int(topic)], true))
+    }
+    :put_back(topic) => admin.send(Server.checklist.set_retired(ids[Int(topic)], false))
+    :reword(topic) => for it in listed.asked + listed.retired {
+      if it.id != ids[Int(topic)] { continue }
+      standard = Standard.of("{it.phrasing.standard}!") else panic("that's short")
+      change = Edit.of(it.phrasing, Phrasing { ..it.phrasing, standard })
+      _ = admin.send(Server.checklist.reword(it.id, change))
+    }
+    :move_to_end(topic) => if listed.asked.any(it => it.id == ids[Int(topic)]) {
+      admin.send(Server.checklist.move(ids[Int(topic)], none))
+    }
+    :add => {
+      text =
+        QuestionText.of("New {(listed.asked + listed.retired).size}?") else panic("that's short")
+      _ = admin.send(Server.checklist.add(Phrasing { text }))
+    }
+  }
+}
+
+test "however the checklist changes, a form that looks right is saved as it looks" (
+  upsets: [Upset; 3],
+  too_long: Topic,
+) {
+  set_time_limit(2m)
+  play(() => {
+    plant = small_plant()
+    tab = plant.tom.open_tab("/audit/{plant.doors}")
+    for i, text in ["Gloves?", "Torque?", "Tidy?"] {
+      tab.click("Fail: {text}")
+      tab.type("Note: {text}", if i == Int(too_long) { "x".repeat(501) } else { "About {text}" })
+    }
+
+    for upset in upsets {
+      apply(plant, upset)
+      wait(3s)
+    }
+
+    // Tom passes what's unanswered, and shortens what he can see is too long.
+    asked = tab.texts(css(".wording strong"))
+    var shown = List<Text>()
+    for text in asked {
+      if tab.is_checked("Fail: {text}") {
+        if tab.value("Note: {text}").size > 500 { tab.type("Note: {text}", "About {text}") }
+        shown.push("Fail About {text}")
+      } else {
+        tab.click("Pass: {text}")
+        shown.push("Pass")
+      }
+    }
+
+    submit_form(tab)
+    expect tab.texts(css(".answers li strong")) == asked and tab.texts(css(".given")) == shown
+  })
+}
