@@ -3,6 +3,16 @@
 ## Open questions
 The brief is silent on these. Each says what the app does today.
 
+**The first four can spoil a comparison, so decide them before a release.**
+
+- **Should a tablet sign itself out?** It doesn't: a session lasts 30 days. If a team leader walks away without signing out, whoever picks the tablet up can read their answers and then audit. `idle_timeout` in src/state.stet would end an unused session, on people's own phones too, and an unfinished audit could go with it.
+- **How long may an audit take?** There's no limit. Answers that were given on Monday, on a form that's left open, can be submitted on Thursday, and are then compared with Thursday's team leader. Refusing answers from an earlier day would stop that, but would also refuse a night shift's audit that runs past midnight.
+- **Is an admin trusted to give each person one account?** Yes. Someone with two can audit with one, read the answers, and then audit with the other. Both audits are in the log, under their accounts' names.
+- **What should happen after a fast clock, or a restored backup?** The app can't tell that either has happened, and nobody can withdraw an audit.
+  - An audit that was dated ahead counts for that date when it comes, and a senior audit of that day can be paired with it. If the fast clock passed that day's midnight, seniors can't audit on it at all.
+  - A station that was added under a fast clock isn't overdue before that date, unless it's retired and put back.
+  - A restore loses the audits since the backup. A senior whose audit is lost may submit another that day, though they've seen the answers.
+- **May signing out erase an unfinished audit?** It does, since the next auditor could read it in a shared tablet's storage. If nobody shares a device, turn off `erase_unsent_at_sign_out` in site/src/app.stet, and the warning in layout.stet.
 - **When does a day end?** At midnight in Germany (Europe/Berlin). So on a night shift, a senior audit at 00:30 isn't paired with a team leader's from 23:00. If the plant's day should begin with the early shift, that's a change to `calendar.day_of`.
 - **What if the clock is set back into a day whose answers have opened?** Senior audits are refused at every station until midnight comes again, since they might not be blind. Team leaders can still audit. If the clock is only a minute or less short of the server's last save, an audit may count for the new day instead.
 - **May someone audit a station that isn't theirs?** Yes, since people cover for each other. Assigning a station only decides whose list it's on.
@@ -47,7 +57,7 @@ Nobody gets in without an invitation, and a visitor sees nothing.
 - A note is never required, so that failing a check is no more work than passing it.
 - If the checklist changes while someone is auditing, they have to answer what's new before they can submit. An answer to a question that was retired meanwhile is dropped.
 - An unfinished audit is kept on the device, and put back if its form is opened again on the day of its first answer. Later it's only listed. It's erased when its auditor signs out, which the page asks about first, or when someone else signs in there.
-- Within a pair, a question only counts if both auditors answered the same wording of it.
+- Within a pair, a question only counts if both auditors answered the same wording of it. If there's no such question, the two are still a pair, but neither agree nor disagree.
 - Questions are ranked by the share of their comparisons in which the two verdicts differ. Ties go to the one with more disagreements, and then to the one that seniors failed more often.
 - Stations and questions are retired and never deleted. Their audits still count. Old audits show a station by its present name.
 - Two stations on one line can't have the same name.
