@@ -67,8 +67,8 @@ fn Model.text_of(self, topic: Topic) -> QuestionText {
   QuestionText.of(text) else panic("that's short enough")
 }
 
-fn Model.was_there_today(self, who: Who, place: Place) -> Bool {
-  @history.any(it => it.day == @today and it.attempt.place == place and it.attempt.who == who)
+fn Model.audits_today(self, who: Who, place: Place) -> Int {
+  @history.count(it => it.day == @today and it.attempt.place == place and it.attempt.who == who)
 }
 
 // Returns whether the audit is accepted.
@@ -78,7 +78,8 @@ fn Model.audit(edit self, attempt: Attempt) -> Bool {
     return false
   }
 
-  if role is not :team_leader and @was_there_today(attempt.who, attempt.place) { return false }
+  allowed = if role is :team_leader { 25 } else { 1 }
+  if @audits_today(attempt.who, attempt.place) >= allowed { return false }
   wordings = List.filled_by(3, i => if @is_asked[i] { some(@rewordings[i]) } else { none })
   @history.push(Done { attempt, role, day: @today, wordings })
   true
@@ -123,8 +124,7 @@ fn Model.shown_to(self, reader: Who, filters: Filters) -> Expected {
 
     match routine {
       none => expected.unpaired += 1
-      some(_) if senior.day == @today and not @was_there_today(reader, place) =>
-        expected.sealed += 1
+      some(_) if senior.day == @today and @audits_today(reader, place) == 0 => expected.sealed += 1
       some(partner) => expected.pairs.push((partner, senior))
     }
   }
