@@ -3,20 +3,8 @@
 ## Open questions
 The brief is silent on these. Each says what the app does today.
 
-**The first four can spoil a comparison, so decide them before a release.**
-
 - **Should a tablet sign itself out?** It doesn't: a session lasts 30 days. If a team leader walks away without signing out, whoever picks the tablet up can read their answers and then audit. `idle_timeout` in src/state.stet would end an unused session, on people's own phones too, and an unfinished audit could go with it.
 - **How long may an audit take?** There's no limit. Answers that were given on Monday, on a form that's left open, can be submitted on Thursday, and are then compared with Thursday's team leader. Refusing answers from an earlier day would stop that, but would also refuse a night shift's audit that runs past midnight.
-- **Is an admin trusted to give each person one account?** Yes. Someone with two can audit with one, read the answers, and then audit with the other. Both audits are in the log, under their accounts' names.
-- **What should happen after a fast clock, or a restored backup?** The app can't tell that either has happened, and nobody can withdraw an audit.
-  - An audit that was dated ahead counts for that date when it comes, and a senior audit of that day can be paired with it. If the fast clock passed that day's midnight, seniors can't audit on it at all.
-  - A station that was added under a fast clock isn't overdue before that date, unless it's retired and put back.
-  - A restore loses the audits since the backup. A senior whose audit is lost may submit another that day, though they've seen the answers.
-- **May signing out erase an unfinished audit?** It does, since the next auditor could read it in a shared tablet's storage. If nobody shares a device, turn off `erase_unsent_at_sign_out` in site/src/app.stet, and the warning in layout.stet.
-- **When does a day end?** At midnight in Germany (Europe/Berlin). So on a night shift, a senior audit at 00:30 isn't paired with a team leader's from 23:00. If the plant's day should begin with the early shift, that's a change to `calendar.day_of`.
-- **What if the clock is set back into a day whose answers have opened?** Senior audits are refused at every station until midnight comes again, since they might not be blind. Team leaders can still audit. If the clock is only a minute or less short of the server's last save, an audit may count for the new day instead.
-- **May someone audit a station that isn't theirs?** Yes, since people cover for each other. Assigning a station only decides whose list it's on.
-- **Which days are working days?** A station is due for its team leader every day, but only a missed Monday to Friday makes it overdue. Public holidays aren't known.
 
 ## Rules that always hold
 **Who may do what**
@@ -28,7 +16,7 @@ The brief is silent on these. Each says what the app does today.
 | Changes the stations and the checklist | no | no | yes | yes |
 | Invites people, gives roles, and sees email addresses | no | no | no | yes |
 
-Nobody gets in without an invitation, and a visitor sees nothing.
+Nobody gets in without an invitation, and a visitor sees nothing. Admins give each person one account. The app can't check that, and someone with two could read the answers with one and audit with the other.
 
 **Audits**
 1. An audit is saved in its auditor's own name, at their own level, with the time at which it was submitted.
@@ -46,6 +34,9 @@ Nobody gets in without an invitation, and a visitor sees nothing.
 7. Once a station's answers have opened to you, you can't submit a senior audit of it that day, even if your role changes or the server's clock is set back.
 
 ## Other rules that a user would notice
+- A day ends at midnight in Berlin. So on a night shift, a senior audit at 00:30 isn't paired with a team leader's from 23:00.
+- Monday to Friday are the working days. A station is due for its team leader every day, but only a missed working day makes it overdue. Public holidays aren't known.
+- Anyone may cover a station. Assigning one only decides whose list it's on.
 - A station is done for a level once anyone at that level has audited it this day, this week (from Monday) or this calendar month. One level's audit doesn't count for another.
 - A station is overdue if it hasn't had that level's audit since the start of the working day, week or month before, and had been added by then.
 - A station that has nobody assigned at a level is on the list of everyone at that level. Someone who is disabled, or hasn't accepted their invitation, doesn't count for that.
@@ -53,10 +44,16 @@ Nobody gets in without an invitation, and a visitor sees nothing.
 - Anyone may see who audited a station and when, even while the answers are sealed.
 - A day's answers open once the server has saved that the day is over. That's a moment after midnight, or later if the server is down or can't save.
 - An audit belongs to the day on which it's submitted, whenever its form was opened.
+- If the clock is set back into a day whose answers have opened, senior audits are refused at every station until midnight comes again. Team leaders can still audit. If the clock is only a minute or less short of the server's last save, an audit may count for the new day instead.
 - An audit that a fast clock has dated after today stays in the log under that date. Until then it doesn't make its station done, and isn't ranked.
+- Nothing more is done about a fast clock or a restored backup:
+  - An audit that was dated ahead counts for that date when it comes, and a senior audit of that day can be paired with it. If the fast clock passed that day's midnight, seniors can't audit on it at all.
+  - A station that was added under a fast clock isn't overdue before that date, unless it's retired and put back.
+  - A restore loses the audits since the backup. A senior whose audit is lost may submit another that day, though they've seen the answers.
 - A note is never required, so that failing a check is no more work than passing it.
 - If the checklist changes while someone is auditing, they have to answer what's new before they can submit. An answer to a question that was retired meanwhile is dropped.
-- An unfinished audit is kept on the device, and put back if its form is opened again on the day of its first answer. Later it's only listed. It's erased when its auditor signs out, which the page asks about first, or when someone else signs in there.
+- An unfinished audit is kept on the device, and put back if its form is opened again on the day of its first answer. Later it's only listed.
+- Signing out erases an unfinished audit, and the page asks first. It's also erased when someone else signs in on that device.
 - Within a pair, a question only counts if both auditors answered the same wording of it. If there's no such question, the two are still a pair, but neither agree nor disagree.
 - Questions are ranked by the share of their comparisons in which the two verdicts differ. Ties go to the one with more disagreements, and then to the one that seniors failed more often.
 - Stations and questions are retired and never deleted. Their audits still count. Old audits show a station by its present name.
