@@ -36,8 +36,9 @@ test "nobody can tell today's answers before submitting their own audit" with sc
   two_worlds.run(
     play,
     worlds => {
-      (plant, (sara, _)) = (small_plant(), invited("sara", :supervisor))
-      outsiders = outsiders_at(moment, plant)
+      var plant = small_plant()
+      outsiders = outsiders_at(moment, edit plant)
+      (sara, _) = invited("sara", :supervisor)
 
       // The pair agrees on everything in one world, and has two disagreements in the other.
       _ = worlds.secretly_either(
@@ -74,17 +75,19 @@ test "only an admin can tell what someone's email address is" with scenarios {
 // Waits for `moment`, which is tomorrow. Returns people who have come close to opening Doors by
 // then: each auditor has audited it the day before and Wheels since, and two have then changed
 // roles.
-fn outsiders_at(moment: Str, plant: Plant) -> List<TestClient> {
-  (tina, tina_id) = invited("tina")
-  (promoted, promoted_id) = invited("paul")
-  (demoted, demoted_id) = invited("dora", :supervisor)
+fn outsiders_at(moment: Str, edit plant: Plant) -> List<TestClient> {
+  (_, tina_id) = invited("tina")
+  (_, promoted_id) = invited("paul")
+  (_, demoted_id) = invited("dora", :supervisor)
   doors = Details { name: "Doors", line: "Trim" }
   assigned = Edit.of(doors, Details { ..doors, auditor_ids: [tina_id, promoted_id] })
   _ = plant.admin.send(Server.stations.update(plant.doors, assigned))
 
-  auditors: List<TestClient> = [tina, promoted, demoted, plant.sven, plant.mia]
-  for auditor in auditors { _ = plant.audit(auditor, plant.doors, "PFP") }
+  names = ["tina", "paul", "dora", "sven", "mia"]
+  for name in names { _ = plant.audit(signed_in(name), plant.doors, "PFP") }
   wait_until(moment)
+  plant.sign_in_again()
+  auditors = names.map(name => signed_in(name))
   for auditor in auditors { _ = plant.audit(auditor, plant.wheels, "PPP") }
   plant.admin.send(Server.people.set_role(promoted_id, :supervisor))
   plant.admin.send(Server.people.set_role(demoted_id, :team_leader))

@@ -24,6 +24,10 @@ pub fn sign_in_by_form(tab: BrowserTab, name: Str, password: Str) {
   tab.click("Sign in")
 }
 
+pub fn sign_in_if_asked(tab: BrowserTab, name: Str) {
+  if tab.is_visible("Sign in") { sign_in_by_form(tab, name, "a-password") }
+}
+
 test "signing in takes the right password, which its owner can change" with scenarios, test_tabs {
   play(() => {
     (_, tab) = (invited("ann"), open_tab("/"))

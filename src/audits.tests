@@ -40,13 +40,13 @@ test "an answer to a question that has just been retired is dropped" {
 
 test "a team leader may audit a station again that day, and a supervisor may not" {
   play(() => {
-    plant = small_plant()
+    var plant = small_plant()
     _ = plant.audit(plant.tom, plant.doors, "PPF")
     _ = plant.audit(plant.sven, plant.doors, "PPF")
     expect plant.audit(plant.tom, plant.doors, "PPP").position == 2
     expect plant.audit(plant.sven, plant.doors, "PPP") fails e
       and e.message.starts_with("You've already audited this station today")
-    scenarios.wait(24h)
+    plant.come_back_after(24h)
     expect plant.audit(plant.sven, plant.doors, "PPP").position == 0
   })
 }
@@ -55,12 +55,12 @@ test "a team leader can audit a station every hour of the longest day, but not w
   play(() => {
     (plant, _) = (small_plant(), invited("tina"))
     wait_until("2027-10-31T00:00:01+02:00")
-    tom = signed_in("tom")
     for hour in 0..25 {
       if hour > 0 { scenarios.wait(1h) }
-      expect plant.audit(tom, plant.doors, "PPP").position == hour
+      expect plant.audit(signed_in("tom"), plant.doors, "PPP").position == hour
     }
 
+    tom = signed_in("tom")
     expect plant.audit(tom, plant.doors, "PPP") fails e
       and e.message == "You've audited this station 25 times today, which is the limit."
 
@@ -71,7 +71,7 @@ test "a team leader can audit a station every hour of the longest day, but not w
 
     expect plant.audit(tom, plant.wheels, "PPP") succeeds
     scenarios.wait(1h)
-    expect plant.audit(tom, plant.doors, "PPP").position == 0
+    expect plant.audit(signed_in("tom"), plant.doors, "PPP").position == 0
   })
 }
 
@@ -171,7 +171,7 @@ test "a supervisor answers blind, and then sees how the answers compare" with te
 
 test "answers last through a reload, but not into the next audit or the next day" with test_tabs {
   play(() => {
-    plant = small_plant()
+    var plant = small_plant()
     tab = plant.tom.open_tab("/audit/{plant.doors}")
     choose(tab, ["Pass: Gloves?", "Fail: Torque?"])
     tab.reload()
@@ -183,15 +183,15 @@ test "answers last through a reload, but not into the next audit or the next day
     expect tab.is_visible("0 of 3 answered")
     tab.click("Pass: Gloves?")
     tab.close()
-    scenarios.wait(24h)
+    plant.come_back_after(24h)
     expect plant.tom.open_tab("/audit/{plant.doors}").is_visible("0 of 3 answered")
   })
 }
 
 test "an audit that runs past midnight keeps its answers, and is for the new day" with test_tabs {
   play(() => {
-    plant = small_plant()
-    scenarios.wait(13h + 55m)
+    var plant = small_plant()
+    plant.come_back_after(13h + 55m)
     tab = plant.tom.open_tab("/audit/{plant.doors}")
     choose(tab, ["Pass: Gloves?", "Fail: Torque?"])
     scenarios.wait(10m)
@@ -205,8 +205,9 @@ test "an audit that runs past midnight keeps its answers, and is for the new day
 
 test "today's answers last through a reload, even if the form was opened yesterday" with test_tabs {
   play(() => {
-    plant = small_plant()
+    var plant = small_plant()
     wait_until("2027-03-01T23:59:00+01:00")
+    plant.sign_in_again()
     tab = plant.tom.open_tab("/audit/{plant.doors}")
     scenarios.wait(2m)
     choose(tab, ["Pass: Gloves?", "Fail: Torque?"])

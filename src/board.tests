@@ -41,12 +41,12 @@ test "each level has its own stations due, and sees the others' audits arrive" {
 
 test "stations fall due again, and become overdue, at each level's own pace" {
   play(() => {
-    plant = small_plant()
+    var plant = small_plant()
     for auditor in [plant.tom, plant.sven, plant.mia] {
       _ = plant.audit(auditor, plant.doors, "PPP")
     }
 
-    wait(24h * 7)
+    plant.come_back_after(24h * 7)
     _ = plant.audit(plant.tom, plant.wheels, "PPP")
 
     tab = plant.admin.open_tab("/")
@@ -58,9 +58,9 @@ test "stations fall due again, and become overdue, at each level's own pace" {
 
 test "a screen that's left open overnight shows the new day's stations" {
   play(() => {
-    plant = small_plant()
+    var plant = small_plant()
     _ = plant.audit(plant.tom, plant.doors, "PPP")
-    wait(13h + 59m)
+    plant.come_back_after(13h + 59m)
     tab = plant.tom.open_tab("/")
     expect listed(tab, ".due") == ["Wheels"]
     expect becomes_true(2m, () => listed(tab, ".due") == ["Wheels", "Doors"])
@@ -157,10 +157,10 @@ test "a new plant tells each person what has to happen first" {
 
 test "a manager's audit lasts the month, and a station that's put back in use starts afresh" {
   play(() => {
-    plant = small_plant()
+    var plant = small_plant()
     _ = plant.audit(plant.mia, plant.doors, "PPP")
     plant.admin.send(Server.stations.set_retired(plant.wheels, true))
-    wait(24h * 25)
+    plant.come_back_after(24h * 25)
     plant.admin.send(Server.stations.set_retired(plant.wheels, false))
     expect statuses(plant.mia) == ["Wheels: due due due", "Doors: overdue overdue done"]
   })
@@ -190,8 +190,8 @@ test "a manager's audit on the first of a month holds off overdue until the next
 
 test "editing a station doesn't clear what's overdue, or put it back in use" {
   play(() => {
-    plant = small_plant()
-    wait(24h * 2)
+    var plant = small_plant()
+    plant.come_back_after(24h * 2)
     plant.mia.send(Server.stations.set_retired(plant.wheels, true))
     plant.mia.send(Server.stations.set_retired(plant.doors, false))  // It's in use already.
     for (id, details) in [

@@ -8,14 +8,14 @@ with scenarios, test_tabs
 
 test "the calendar marks each day's highest level, its disagreements and the days missed" {
   play(() => {
-    plant = small_plant()
+    var plant = small_plant()
     _ = plant.audit(plant.tom, plant.doors, "PPP")
     mondays = plant.audit(plant.mia, plant.doors, "PPF")
     _ = plant.audit(plant.sven, plant.doors, "PPP")
-    wait(24h)
+    plant.come_back_after(24h)
     _ = plant.audit(plant.tom, plant.doors, "PPP")
     _ = plant.audit(plant.sven, plant.wheels, "PPP")
-    wait(24h * 6)
+    plant.come_back_after(24h * 6)
     _ = plant.audit(plant.tom, plant.doors, "PPP")
     _ = plant.audit(plant.sven, plant.doors, "FFF")
 
@@ -45,14 +45,14 @@ fn missed_days(reader: TestClient) -> List<Text> {
 
 test "a retired station keeps its audits, and misses no days until it's put back" {
   play(() => {
-    plant = small_plant()
+    var plant = small_plant()
     _ = plant.audit(plant.tom, plant.doors, "PPP")
     for id in [plant.doors, plant.wheels] { plant.mia.send(Server.stations.set_retired(id, true)) }
-    wait(24h * 2)
+    plant.come_back_after(24h * 2)
     expect missed_days(plant.mia) == ["Doors:"]
 
     plant.mia.send(Server.stations.set_retired(plant.wheels, false))
-    wait(24h * 6)
+    plant.come_back_after(24h * 6)
     expect missed_days(plant.mia) == ["Wheels: 4 5 8", "Doors:"]
   })
 }

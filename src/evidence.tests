@@ -13,8 +13,8 @@ with scenarios, test_tabs
 
 test "a question's screen says how, where and between whom the verdicts differ" {
   play(() => {
-    plant = small_plant()
-    audit_for_a_day(plant)
+    var plant = small_plant()
+    audit_for_a_day(edit plant)
     _ = plant.audit(plant.tom, plant.wheels, "PPP")
     var noted = entries(plant.questions, "PFP")
     noted[1].note = "Label out of date"
@@ -44,8 +44,8 @@ test "a question's screen says how, where and between whom the verdicts differ" 
 
 test "a manager clarifies a standard, and sees each wording's disagreements" {
   play(() => {
-    plant = small_plant()
-    audit_for_a_day(plant)
+    var plant = small_plant()
+    audit_for_a_day(edit plant)
     tab = plant.mia.open_tab("/disagreements/{plant.questions[2]}")
     tab.click("Clarify the standard")
     tab.type("What a pass looks like", "Look under the rack too.")
@@ -68,13 +68,13 @@ test "a manager clarifies a standard, and sees each wording's disagreements" {
 
 test "a question keeps its 20 latest disagreements, newest first, whichever station has them" {
   play(() => {
-    plant = small_plant()
+    var plant = small_plant()
     var made = List<AuditId>()
     for _ in 0..12 {
       for station_id in [plant.doors, plant.wheels] {
         _ = plant.audit(plant.tom, station_id, "PPP")
         made.push(plant.audit(plant.sven, station_id, "FPP"))
-        scenarios.wait(12h)
+        plant.come_back_after(12h)
       }
     }
 
@@ -85,8 +85,8 @@ test "a question keeps its 20 latest disagreements, newest first, whichever stat
 
 test "the figures of every bar are written out, and not only shown under a mouse" {
   play(() => {
-    plant = small_plant()
-    audit_for_a_day(plant)
+    var plant = small_plant()
+    audit_for_a_day(edit plant)
     change = Edit.of(Phrasing { text: "Torque?" }, Phrasing { text: "Torque checked?" })
     _ = plant.mia.send(Server.checklist.reword(plant.questions[1], change))
 
@@ -112,8 +112,8 @@ test "the figures of every bar are written out, and not only shown under a mouse
 
 test "the ranking's filters carry over to a question" {
   play(() => {
-    plant = small_plant()
-    audit_for_a_day(plant)
+    var plant = small_plant()
+    audit_for_a_day(edit plant)
     tab = plant.sven.open_tab("/disagreements")
     tab.type("Line", "Trim")
     tab.click("Tidy?")

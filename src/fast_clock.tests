@@ -41,8 +41,8 @@ test "an audit that's dated after today changes nothing that's shown about the p
 ) with scenarios {
   set_time_limit(2m)
   play(() => {
-    plant = small_plant()
-    audit_for_a_day(plant)
+    var plant = small_plant()
+    audit_for_a_day(edit plant)
     before = present_for(reader, plant)
 
     move_clock(24h * ahead)

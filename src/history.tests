@@ -10,25 +10,27 @@ import ./stations { Details }
 with scenarios, test_tabs
 
 // Makes three audits yesterday and two today, a few minutes apart.
-fn audit_for_two_days(plant: Plant) {
-  for (auditor, station_id, verdicts, pause) in [
-    (plant.tom, plant.doors, "PPP", 5m),
-    (plant.mia, plant.wheels, "FFP", 5m),
-    (plant.sven, plant.doors, "PFP", 24h),
-    (plant.tom, plant.wheels, "PPP", 5m),
-    (plant.sven, plant.wheels, "FPF", 5m),
+fn audit_for_two_days(edit plant: Plant) {
+  for (name, station_id, verdicts, pause) in [
+    ("tom", plant.doors, "PPP", 5m),
+    ("mia", plant.wheels, "FFP", 5m),
+    ("sven", plant.doors, "PFP", 24h),
+    ("tom", plant.wheels, "PPP", 5m),
+    ("sven", plant.wheels, "FPF", 5m),
   ] {
-    _ = plant.audit(auditor, station_id, verdicts)
+    _ = plant.audit(signed_in(name), station_id, verdicts)
     wait(pause)
   }
+
+  plant.sign_in_again()
 }
 
 fn column(tab: BrowserTab, index: Int) -> List<Text> { rows(tab).map(row => copy row[index]) }
 
 test "the log lists a month's audits, newest first, without what's sealed" {
   play(() => {
-    plant = small_plant()
-    audit_for_two_days(plant)
+    var plant = small_plant()
+    audit_for_two_days(edit plant)
     tab = plant.mia.open_tab("/audits")
     expect rows(tab)[3]
       == ["Wheels Chassis", "Mar 1, 10:05", "mia", "M Manager", "2 failed Unpaired"]
@@ -43,8 +45,8 @@ test "the log lists a month's audits, newest first, without what's sealed" {
 
 test "a search or a filter narrows the log, and never finds a sealed result" {
   play(() => {
-    plant = small_plant()
-    audit_for_two_days(plant)
+    var plant = small_plant()
+    audit_for_two_days(edit plant)
     (query, mias, svens) = each(
       (Query { search: "trim sven" }, 1, 1),
       (
@@ -81,8 +83,8 @@ test "a search can be as long as the longest names, but no longer than 1,000 byt
 
 test "the first screen shows a team leader how seniors judged the same stations" {
   play(() => {
-    plant = small_plant()
-    audit_for_two_days(plant)
+    var plant = small_plant()
+    audit_for_two_days(edit plant)
     tab = plant.tom.open_tab("/")
     expect tab.texts(css(".tile strong")) == ["Wheels", "Doors"]
     expect tab.texts(css(".tile .badge")) == ["2 disagreements", "1 disagreement"]

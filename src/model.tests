@@ -205,7 +205,7 @@ fn Real.apply(edit self, event: Event, before: Model, after: Model) {
     :next_day | :skip(_) => {
       move_clock(24h * (after.today - before.today))
       wait(3s)
-      @admin = signed_in("admin")  // A session lasts 30 days.
+      @admin = signed_in("admin")  // Their sessions may have ended.
       @clients = Who.all.map(who => signed_in(who.name))
     }
     :reword(topic) => {

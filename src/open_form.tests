@@ -1,7 +1,8 @@
 // What may happen to an audit's form while it's open.
 import calls { Edit }
-import test_tabs { css }
+import test_tabs { css, open_tab }
 import server/scenarios { move_clock, wait }
+import ./account { sign_in_if_asked }
 import ./audits { choose, submit_form }
 import ./checklist { Phrasing }
 import ./main { play }
@@ -21,6 +22,7 @@ test "answers that were given today are put back, however old the form and howev
     move_clock(24h * nights)
     tab.show()
     wait(5s)
+    sign_in_if_asked(tab, "sven")
     choose(tab, ["Pass: Gloves?", "Fail: Torque?"])
     tab.type("Note: Torque?", "Loose")
     match interruption {
@@ -28,7 +30,7 @@ test "answers that were given today are put back, however old the form and howev
       :link => choose(tab, ["Today", "Audit: Doors"])
       :closed_tab => {
         tab.close()
-        tab = plant.sven.open_tab("/audit/{plant.doors}")
+        tab = open_tab("/audit/{plant.doors}", browser: "sven")
       }
     }
 

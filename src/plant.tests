@@ -34,6 +34,19 @@ pub fn small_plant() -> Plant {
   }
 }
 
+// For a scene that has let enough time pass to end a session.
+pub fn Plant.sign_in_again(edit self) {
+  @admin = signed_in("admin")
+  @tom = signed_in("tom")
+  @sven = signed_in("sven")
+  @mia = signed_in("mia")
+}
+
+pub fn Plant.come_back_after(edit self, absence: Duration) {
+  wait(absence)
+  @sign_in_again()
+}
+
 // `verdicts` has a P or an F for each question.
 pub fn entries(wording_ids: [Text], verdicts: Str) -> List<Entry> {
   List.filled_by(wording_ids.size, i => Entry {

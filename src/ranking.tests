@@ -14,7 +14,7 @@ fn disagreements(reader: TestClient, scope: Scope = Scope {}) -> List<Text> {
 }
 
 // Makes three pairs and an unpaired audit, and then waits for them to open to everyone.
-pub fn audit_for_a_day(plant: Plant) {
+pub fn audit_for_a_day(edit plant: Plant) {
   _ = plant.audit(plant.mia, plant.wheels, "FFF")  // This is unpaired, since it came first.
   _ = plant.audit(plant.tom, plant.wheels, "FPP")
   _ = plant.audit(plant.sven, plant.wheels, "FPF")
@@ -22,13 +22,13 @@ pub fn audit_for_a_day(plant: Plant) {
   _ = plant.audit(plant.tom, plant.doors, "PFP")
   _ = plant.audit(plant.sven, plant.doors, "PPF")
   _ = plant.audit(plant.mia, plant.doors, "PFF")
-  wait(24h)
+  plant.come_back_after(24h)
 }
 
 test "questions are ranked by their disagreements, within a line, a level and a period" {
   play(() => {
-    plant = small_plant()
-    audit_for_a_day(plant)
+    var plant = small_plant()
+    audit_for_a_day(edit plant)
     expect disagreements(plant.tom) == ["Tidy? 3/3", "Torque? 1/3", "Gloves? 0/3"]
     expect disagreements(plant.tom, Scope { line: "Trim" })
       == ["Tidy? 2/2", "Torque? 1/2", "Gloves? 0/2"]
@@ -39,8 +39,8 @@ test "questions are ranked by their disagreements, within a line, a level and a 
 
 test "the last 30 days include today" {
   play(() => {
-    plant = small_plant()
-    audit_for_a_day(plant)
+    var plant = small_plant()
+    audit_for_a_day(edit plant)
     wait(24h * 28)
     expect disagreements(signed_in("tom"), Scope { period: :month }).size == 3
     wait(24h)
@@ -66,8 +66,8 @@ test "today's pair only counts for those who have audited its station" {
 
 test "the audits of a retired station or question still count" {
   play(() => {
-    plant = small_plant()
-    audit_for_a_day(plant)
+    var plant = small_plant()
+    audit_for_a_day(edit plant)
     plant.admin.send(Server.stations.set_retired(plant.doors, true))
     plant.admin.send(Server.checklist.set_retired(plant.questions[2], true))
     first = copy plant.tom.send(Server.ranking.of_questions(Scope {})).questions[0]
@@ -91,14 +91,15 @@ test "a larger share comes first, then more disagreements, then more fails by se
 test "the screen shows the totals, the shares and the bars, and follows its filters"
     with test_tabs {
   play(() => {
-    plant = small_plant()
-    tab = plant.admin.open_tab("/disagreements")
+    var plant = small_plant()
+    var tab = plant.admin.open_tab("/disagreements")
     expect tab.is_visible("Nothing to compare yet")
-    audit_for_a_day(plant)
+    tab.close()
+    audit_for_a_day(edit plant)
     _ = plant.audit(plant.tom, plant.doors, "PPP")
     _ = plant.audit(plant.sven, plant.doors, "FFF")
 
-    tab.reload()
+    tab = plant.admin.open_tab("/disagreements")
     expect tab.has_text(css(".alert"), "This leaves out 1 pair from today")
     expect tab.texts(css(".stats dd:first-of-type")) == ["3", "44%", "3", "1"]
     expect tab.is_visible("1 more unpaired") and tab.is_visible("4 of 9 compared")

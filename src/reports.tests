@@ -14,12 +14,12 @@ fn report_of(reader: TestClient, id: AuditId) -> Report {
 
 test "a senior audit is shown beside the team leader's last one before it" with test_tabs {
   play(() => {
-    plant = small_plant()
+    var plant = small_plant()
     _ = plant.audit(plant.tom, plant.doors, "FFF")
     wait(10m)
     _ = plant.audit(plant.tom, plant.doors, "PPF")
     _ = plant.audit(plant.tom, plant.wheels, "FFF")
-    wait(10m)
+    plant.come_back_after(10m)
     senior = plant.audit(plant.sven, plant.doors, "PFF")
     _ = plant.audit(plant.tom, plant.doors, "PPP")
 
@@ -36,8 +36,8 @@ test "a senior audit is shown beside the team leader's last one before it" with 
 
 test "a senior audit just after midnight isn't paired with one from just before" with test_tabs {
   play(() => {
-    plant = small_plant()
-    wait(13h + 55m)
+    var plant = small_plant()
+    plant.come_back_after(13h + 55m)
     _ = plant.audit(plant.tom, plant.doors, "PPP")
     wait(10m)
     senior = plant.audit(plant.mia, plant.doors, "PFP")
@@ -69,7 +69,7 @@ test "two audits with no wording in common aren't said to agree" with test_tabs 
 
 test "answers are sealed from each person until they've audited, or until midnight" with test_tabs {
   play(() => {
-    plant = small_plant()
+    var plant = small_plant()
     routine = plant.audit(plant.tom, plant.doors, "PFP")
     _ = plant.audit(plant.sven, plant.wheels, "PPP")
     tab = plant.sven.open_tab(address_of(routine))
@@ -77,7 +77,7 @@ test "answers are sealed from each person until they've audited, or until midnig
 
     senior = plant.audit(plant.sven, plant.doors, "PPP")
     expect report_of(plant.sven, routine).lines?.size == 3
-    wait(13h + 55m)
+    plant.come_back_after(13h + 55m)
     for reader in [plant.mia, plant.admin] {
       for id in [routine, senior] {
         report = report_of(reader, id)

@@ -61,22 +61,31 @@ test "every screen opens the answers at midnight, even on a day of 23 or 25 hour
     plant = small_plant()
     wait_until(morning)
     id = disagree(plant)
-    outsiders = [signed_in("mia"), signed_in("admin")]
-    for reader in outsiders { expect screens_showing(plant, reader, id).is_empty() }
+    outsiders = ["mia", "admin"]
+    for name in outsiders {
+      expect screens_showing(plant, signed_in(name), id).is_empty()
+    }
+
     expect screens_showing(plant, signed_in("tom"), id) == every_screen
 
     wait_until(just_before)
-    for reader in outsiders { expect screens_showing(plant, reader, id).is_empty() }
+    for name in outsiders {
+      expect screens_showing(plant, signed_in(name), id).is_empty()
+    }
+
     wait_until(just_after)
-    for reader in outsiders { expect screens_showing(plant, reader, id) == every_screen }
+    for name in outsiders {
+      expect screens_showing(plant, signed_in(name), id) == every_screen
+    }
   })
 }
 
 const too_late = "Today's answers have already opened to everyone"
 
 // Tom audits at 23:58, and Sven reads his answers at 00:01.
-fn read_after_midnight(plant: Plant) -> AuditId {
+fn read_after_midnight(edit plant: Plant) -> AuditId {
   wait_until("2027-03-01T23:58:00+01:00")
+  plant.sign_in_again()
   id = plant.audit(plant.tom, plant.doors, "PFP")
   wait(3m)
   expect plant.sven.send(Server.reports.one(id.station_id, id.day, 0)).lines?.size == 3
@@ -88,8 +97,8 @@ fn read_after_midnight(plant: Plant) -> AuditId {
 test "answers that opened at midnight aren't paired again if the clock is set back" {
   (step, is_restarted) = (each(90s, 2m, 10m), each(false, true))
   play(() => {
-    plant = small_plant()
-    id = read_after_midnight(plant)
+    var plant = small_plant()
+    id = read_after_midnight(edit plant)
     if is_restarted { kill() }
     move_clock(-step)
     if is_restarted { start([]) }
@@ -105,8 +114,8 @@ test "answers that opened at midnight aren't paired again if the clock is set ba
 
 test "a day that's over still takes a team leader's audit, and the next is like any other" {
   play(() => {
-    plant = small_plant()
-    id = read_after_midnight(plant)
+    var plant = small_plant()
+    id = read_after_midnight(edit plant)
     move_clock(-10m)
     briefing = plant.sven.send(Server.audits.briefing(plant.doors))
     expect briefing.refusal?.starts_with(too_late) == true
@@ -121,7 +130,7 @@ test "a day that's over still takes a team leader's audit, and the next is like 
 
 test "once a clock that was a year ahead is put right, seniors can audit from the next day" {
   play(() => {
-    plant = small_plant()
+    var plant = small_plant()
     id = disagree(plant)
     move_clock(24h * 365)
     wait(5s)
@@ -133,29 +142,30 @@ test "once a clock that was a year ahead is put right, seniors can audit from th
     expect plant.audit(mia, plant.doors, "PPP") fails e and e.message.starts_with(too_late)
     expect plant.audit(signed_in("tom"), plant.doors, "PPP").day == id.day
     expect screens_showing(plant, mia, id).is_empty()
-    wait(24h)
-    expect "{plant.audit(mia, plant.doors, "PPP").day}" == "2027-03-02"
-    expect plant.audit(mia, plant.wheels, "PPP") succeeds
+    plant.come_back_after(24h)
+    expect "{plant.audit(plant.mia, plant.doors, "PPP").day}" == "2027-03-02"
+    expect plant.audit(plant.mia, plant.wheels, "PPP") succeeds
   })
 }
 
 test "answers open once the server is back, if it was down at midnight" {
   play(() => {
-    plant = small_plant()
+    var plant = small_plant()
     id = disagree(plant)
     kill()
     wait(48h)
     start([])
-    wait(2s)
+    plant.come_back_after(2s)
     expect screens_showing(plant, plant.mia, id) == every_screen
   })
 }
 
 test "answers stay sealed until the day's end has been saved" {
   play(() => {
-    plant = small_plant()
+    var plant = small_plant()
     id = disagree(plant)
     wait_until("2027-03-01T23:59:00+01:00")
+    plant.sign_in_again()
     set_disk_fault(:full)
     wait(2m)
     expect screens_showing(plant, plant.mia, id).is_empty()
@@ -168,8 +178,10 @@ test "answers stay sealed until the day's end has been saved" {
 test "whatever fails at midnight, answers that were read can't be paired afterward" {
   set_time_limit(2m)
   play(() => {
-    plant = small_plant()
+    var plant = small_plant()
     id = plant.audit(plant.tom, plant.doors, "PFP")
+    wait_until("2027-03-01T23:59:00+01:00")
+    plant.sign_in_again()
     wait_until("2027-03-01T23:59:59.990+01:00")
     var has_read = false
     simulate(() => {
@@ -186,11 +198,12 @@ test "whatever fails at midnight, answers that were read can't be paired afterwa
     power_loss()
     move_clock(-1h)
     start([])
+    plant.sign_in_again()
     if has_read {
       expect plant.audit(plant.sven, plant.doors, "PFP") fails e and e.message.starts_with(too_late)
     }
 
-    wait(1h + 1m)
+    plant.come_back_after(1h + 1m)
     expect plant.mia.send(Server.reports.one(id.station_id, id.day, 0)).lines?.size == 3
   })
 }
