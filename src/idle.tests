@@ -1,11 +1,12 @@
 // A session lasts while its device is used, and the screen hides itself once that's put down.
 import test_tabs { BrowserTab, css }
-import server/scenarios { wait }
-import ./account { sign_in_by_form }
+import server/scenarios { kill, move_clock, start, wait }
+import ./account { sign_in_by_form, signed_in }
 import ./audits { choose, submit_form }
+import ./checklist
 import ./main { play }
 import ./people { invited }
-import ./plant { small_plant }
+import ./plant { Plant, address_of, entries, small_plant }
 
 with scenarios, test_tabs
 
@@ -73,5 +74,171 @@ test "an auditor who is called away gets their answers back, and nobody else doe
       submit_form(tab)
       expect tab.texts(css(".given")) == ["Pass", "Fail", "Pass"]
     }
+  })
+}
+
+// ## Any screen, and any use
+
+// This is much quicker than a `wait`, in which an open screen asks for news every two seconds.
+fn skip(time: Duration) {
+  move_clock(time - 40s)
+  wait(40s)
+}
+
+type LeftAt =
+  | today
+  | report
+  | log
+  | calendar
+  | ranking
+  | question
+  | rewording
+  | form
+  | last_warning
+  | quoted_note
+  | listed_draft
+
+// Mia has seen a disagreement at Doors, or is auditing Wheels.
+fn open_at(left_at: LeftAt, plant: Plant) -> BrowserTab {
+  var noted = entries(plant.questions, "PFP")
+  noted[1].note = note
+  _ = plant.tom.send(Server.audits.submit(plant.doors, noted))
+  id = plant.audit(plant.mia, plant.doors, "PPP")
+  address: Text = match left_at {
+    :today => "/"
+    :report => address_of(id)
+    :log => "/audits"
+    :calendar => "/calendar"
+    :ranking => "/disagreements"
+    :question | :rewording => "/disagreements/{plant.questions[1]}"
+    :form | :last_warning | :quoted_note | :listed_draft => "/audit/{plant.wheels}"
+  }
+
+  var tab = plant.mia.open_tab(address)
+  if tab.is_visible("Submit audit") {
+    choose(tab, ["Pass: Gloves?", "Fail: Torque?", "Pass: Tidy?"])
+    tab.type("Note: Torque?", note)
+  }
+
+  match left_at {
+    :rewording => tab.click("Clarify the standard")
+    :last_warning => tab.click("Submit audit")
+    :quoted_note => {
+      plant.admin.send(Server.checklist.set_retired(plant.questions[1], true))
+      wait(5s)
+    }
+    :listed_draft => tab = plant.mia.open_tab(address)
+    else => {}
+  }
+
+  if left_at is :report | :question | :form | :quoted_note | :listed_draft {
+    expect tab.screen().contains(note)
+  }
+
+  tab
+}
+
+type Meanwhile = nothing | second_tab | hidden | offline | restart
+
+test "wherever a device is left, it soon shows nothing but a sign-in" {
+  set_time_limit(2m)
+  (left_at, meanwhile) = (each(LeftAt.all), each(Meanwhile.all))
+  play(() => {
+    tab = open_at(left_at, small_plant())
+    if meanwhile is :second_tab { _ = test_tabs.open_tab("/", browser: "mia") }
+    skip(12m)
+    match meanwhile {
+      :hidden => tab.hide()
+      :offline => tab.set_network(:offline)
+      :restart => {
+        kill()
+        start([])
+      }
+      :nothing | :second_tab => {}
+    }
+
+    wait(5s)
+    tab.show()
+    tab.set_network(:ok)
+    skip(55s)
+    expect not tab.is_visible("Sign in")
+    skip(4m)
+    shown = tab.texts(css("body"))[0].replace("Please sign in. Dismiss", "")
+    expect shown.trim() == sign_in_dialog and tab.title() == "Sign in again"
+  })
+}
+
+const sign_in_dialog = "Welcome Email Password Sign in Forgot your password? New here? Ask your plant's admin for an invitation. Your session has ended. Continue as a visitor"
+
+type Use = open_a_screen | go_back | reload | answer | type_a_note | paste_a_note
+
+test "each use gives any role another 15 minutes, on that device alone" {
+  set_time_limit(2m)
+  (name, use) = (each("tom", "sven", "mia", "admin"), each(Use.all))
+  if name == "admin" and use is :answer | :type_a_note | :paste_a_note { return }
+  play(() => {
+    plant = small_plant()
+    (tab, phone) = (signed_in(name).open_tab("/"), signed_in(name))
+    choose(
+      tab,
+      if name == "admin" { ["Calendar", "Today"] } else { ["Audit: Doors", "Fail: Tidy?"] },
+    )
+    skip(12m)
+    match use {
+      :open_a_screen => tab.click("Log")
+      :go_back => tab.back()
+      :reload => tab.reload()
+      :answer => tab.click("Pass: Gloves?")
+      :type_a_note => tab.type("Note: Tidy?", note)
+      :paste_a_note => tab.paste("Note: Tidy?", note)
+    }
+
+    skip(13m)
+    expect not tab.is_visible("Sign in")
+    expect phone.send(Server.audits.briefing(plant.doors)) fails e and e.kind is :signed_out
+    skip(4m)
+    expect tab.is_visible("Sign in")
+  })
+}
+
+test "a tab that's left open neither ends the session of one that's in use, nor keeps it going" {
+  set_time_limit(2m)
+  play(() => {
+    plant = small_plant()
+    (left, used) = (plant.tom.open_tab("/audits"), plant.tom.open_tab("/"))
+    skip(10m)
+    used.click("Calendar")
+    wait(13m)
+    for tab in [left, used] { expect not tab.is_visible("Sign in") }
+    wait(4m)
+    for tab in [left, used] { expect tab.is_visible("Sign in") }
+  })
+}
+
+test "a device that was asleep or offline hides its screen as soon as it's back" {
+  play(() => {
+    tab = open_at(:report, small_plant())
+    if each(true, false) { tab.hide() } else { tab.set_network(:offline) }
+    skip(4h)
+    tab.show()
+    tab.set_network(:ok)
+    wait(1s)
+    expect tab.is_visible("Sign in") and tab.texts(css(".given")).is_empty()
+  })
+}
+
+test "answering with no connection shows no error, and the next answer counts as use" {
+  play(() => {
+    plant = small_plant()
+    tab = plant.tom.open_tab("/audit/{plant.doors}")
+    skip(10m)
+    tab.set_network(:offline)
+    tab.click("Pass: Gloves?")
+    wait(1m)
+    tab.set_network(:ok)
+    expect tab.texts(test_tabs.role(:alert)).is_empty()
+    tab.click("Pass: Torque?")
+    skip(13m)
+    expect tab.is_visible("2 of 3 answered")
   })
 }
