@@ -3,7 +3,6 @@
 ## Open questions
 The brief is silent on these. Each says what the app does today.
 
-- **Should a tablet sign itself out?** It doesn't: a session lasts 30 days. If a team leader walks away without signing out, whoever picks the tablet up can read their answers and then audit. `idle_timeout` in src/state.stet would end an unused session, on people's own phones too, and an unfinished audit could go with it.
 - **How long may an audit take?** There's no limit. Answers that were given on Monday, on a form that's left open, can be submitted on Thursday, and are then compared with Thursday's team leader. Refusing answers from an earlier day would stop that, but would also refuse a night shift's audit that runs past midnight.
 
 ## Rules that always hold
@@ -32,6 +31,7 @@ Nobody gets in without an invitation, and a visitor sees nothing. Admins give ea
 
 6. Today's answers at a station are *sealed* from you until you've submitted your own audit of it. That includes the notes, the number of fails, and their effect on the ranking. They open to everyone at midnight, when nothing more can be paired with them.
 7. Once a station's answers have opened to you, you can't submit a senior audit of it that day, even if your role changes or the server's clock is set back.
+8. A connected device that nobody has used for 20 minutes shows no answers until someone signs in.
 
 ## Other rules that a user would notice
 - A day ends at midnight in Berlin. So on a night shift, a senior audit at 00:30 isn't paired with a team leader's from 23:00.
@@ -53,6 +53,8 @@ Nobody gets in without an invitation, and a visitor sees nothing. Admins give ea
 - A note is never required, so that failing a check is no more work than passing it.
 - If the checklist changes while someone is auditing, they have to answer what's new before they can submit. An answer to a question that was retired meanwhile is dropped.
 - An unfinished audit is kept on the device, and put back if its form is opened again on the day of its first answer. Later it's only listed.
+- A session ends after 15 minutes without use, give or take two, for every role and device. Use is opening a screen, any press on the page, or entering a note, while the server can be reached. The page's own updates don't count.
+- The open screen then hides itself, and asks for a sign-in. If the same person signs in there, their form still has its answers. If the page is reloaded or closed first, they may be erased.
 - Signing out erases an unfinished audit, and the page asks first. It's also erased when someone else signs in on that device.
 - Within a pair, a question only counts if both auditors answered the same wording of it. If there's no such question, the two are still a pair, but neither agree nor disagree.
 - Questions are ranked by the share of their comparisons in which the two verdicts differ. Ties go to the one with more disagreements, and then to the one that seniors failed more often.

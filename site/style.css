@@ -47,7 +47,8 @@
 .subnav a[aria-current] { border-bottom: 2px solid var(--primary); color: var(--foreground) }
 
 .sign-in { width: 100%; max-width: 22.5rem; margin-inline: auto }
-.signed-out { visibility: hidden }
+/* A modal dialog doesn't inherit its visibility. */
+.signed-out, .signed-out dialog { visibility: hidden }
 .sign-in-again { width: 26rem; border: 0; background: none; box-shadow: none }
 .sign-in-again[open] { display: grid; gap: 1rem }
 .sign-in-again > .row { order: -1 }

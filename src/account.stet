@@ -31,3 +31,9 @@ export mutation change_password(
 ) {
   backend.change_password(edit session, user, old_password, new_password, database, (_, _) => {})
 }
+
+// The request itself is what keeps the session going.
+export mutation report_use(_: User) {
+  safe to repeat
+  run in background
+}

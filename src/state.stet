@@ -12,6 +12,7 @@ import server/saved_state
 import server/store
 import ../share/levels
 import ../share/roles { Role }
+import ../share/sessions
 import ./calendar
 import ./sheet { Audit }
 
@@ -132,6 +133,7 @@ pub const database = saved_state.Database<State>.new()
 pub const store_options: saved_state.Options = saved_state.Options {
   members: members.Options {
     token_transport: :cookie,
+    idle_timeout: sessions.max_idle,
     names: :confirmed_emails,
     top_role: Role.admin.rank(),  // so that an admin who leaves can be removed by another
   },

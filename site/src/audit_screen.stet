@@ -13,7 +13,11 @@ view AuditScreen(station_id: Text) at "/audit/{station_id}" in Shell {
   live briefing = await Server.audits.briefing(station_id)
 
   // A team leader's audit may arrive meanwhile, or the checklist may change.
-  task live { await Server.follow_changes() }
+  task live {
+    run while not Server.session_ended
+
+    await Server.follow_changes()
+  }
 
   <title>"Audit {@briefing.station}"</title>
   <main class="flow audit">

@@ -6,6 +6,7 @@ import router
 import widgets/dialog
 import widgets/toasts
 import ../../src/account
+import ./session_watch { SessionWatch }
 import ./sign_in { SignInAgain }
 
 // Goes around every screen, including the sign-in form.
@@ -14,8 +15,10 @@ pub view Layout(children: view()) {
   if Server.session_ended { <SignInAgain/> }
 
   // An invisible screen keeps its typing and its scroll position.
-  <div class.signed-out={Server.session_ended}>children()</div>
-  <dialog.ConfirmDialog/>
+  <div class.signed-out={Server.session_ended}>
+    children()
+    <dialog.ConfirmDialog/>
+  </div>
   <toasts.ToastList/>
 
   // The last title wins, and the screen's may be private.
@@ -27,6 +30,7 @@ pub view Shell(children: view()) in Layout {
   live me = await Server.account.me()
   live section = router.segments().first() else ""
 
+  if not Server.session_ended { <SessionWatch/> }
   <div class="shell">
     <header>
       <a class="brand" href="/"><Icon name={icons.layers}/>"Three Levels"</a>

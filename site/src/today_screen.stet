@@ -17,7 +17,11 @@ view TodayScreen() at "/" in Shell {
   live me = await Server.account.me()
 
   // Shows other people's audits as they arrive, and the new day's list after midnight.
-  task live { await Server.follow_changes() }
+  task live {
+    run while not Server.session_ended
+
+    await Server.follow_changes()
+  }
 
   <title>"Today"</title>
   <main class="flow">
