@@ -1,8 +1,9 @@
 // An audit has to be submitted within two hours of its first answer.
 import test_tabs { BrowserTab, css, open_tab }
-import server/scenarios { move_clock, stored_rows, wait }
+import server/scenarios { becomes_true, move_clock, stored_rows, wait }
 import ./account { sign_in_if_asked, signed_in }
 import ./audits { choose, submit_form }
+import ./checklist
 import ./main { play }
 import ./plant { small_plant }
 
@@ -87,5 +88,97 @@ test "an audit may run past midnight, even with a reload" {
     submit_form(tab)
     expect tab.address() == "/audits/{plant.doors}/2027-03-02/0"
     expect tab.texts(css(".heads .auditor > :last-child")) == ["tom 00:05"]
+  })
+}
+
+// ## Whatever happens in between
+
+type Meanwhile = nothing | reload | link | new_tab | changed_answers | first_question_retired
+
+test "at every level, an audit can be submitted for two hours and no longer" {
+  set_time_limit(2m)
+  (name, meanwhile, is_in_time) =
+    (each("tom", "sven", "mia"), each(Meanwhile.all), each(true, false))
+  play(() => {
+    plant = small_plant()
+    var tab = signed_in(name).open_tab("/audit/{plant.doors}")
+    come_back(tab, name, after: 3h)
+    tab.click("Fail: Gloves?")
+    come_back(tab, name, after: 1h)
+    choose(tab, ["Fail: Torque?", "Fail: Tidy?"])
+    for pause in [30m, if is_in_time { 29m } else { 31m }] {
+      come_back(tab, name, after: pause)
+      match meanwhile {
+        :nothing => {}
+        :reload => tab.reload()
+        :link => choose(tab, ["Today", "Audit: Doors"])
+        :new_tab => {
+          tab.close()
+          tab = open_tab("/audit/{plant.doors}", browser: name)
+        }
+        :changed_answers => if tab.is_visible("Submit audit") { pass_all(tab) }
+        :first_question_retired => {
+          signed_in("admin").send(Server.checklist.set_retired(plant.questions[0], true))
+          wait(3s)
+          tab.reload()
+        }
+      }
+    }
+
+    if is_in_time { submit_form(tab) } else { expect_refusal(tab) }
+    if is_in_time and meanwhile is :first_question_retired {
+      // After a reload, the page asks about the answer whose question has gone.
+      tab.click("Keep mine")
+      submit_form(tab)
+    }
+
+    expect stored_rows("answers").size == Int(is_in_time)
+  })
+}
+
+test "a note starts the two hours unless it's taken back, and starting again gives two more" {
+  play(() => {
+    plant = small_plant()
+    tab = plant.tom.open_tab("/audit/{plant.doors}")
+    tab.click("Add a note: Tidy?")
+    tab.type("Note: Tidy?", "Swept")
+    is_taken_back = each(false, true)
+    if is_taken_back { tab.type("Note: Tidy?", "") }
+    come_back(tab, "tom", after: 2h + 1m)
+    if not is_taken_back { tab.click("Start again") }
+    expect not tab.screen().contains("Swept")
+
+    pass_all(tab)
+    come_back(tab, "tom", after: 1h + 59m)
+    tab.reload()
+    submit_form(tab)
+    expect tab.texts(css(".given")) == ["Pass", "Pass", "Pass"]
+  })
+}
+
+type Delay = at_the_last_warning | offline | lost_reply
+
+test "an audit that's sent at the last moment is saved once if it arrives in time, or else never" {
+  delay = each(Delay.all)
+  play(() => {
+    plant = small_plant()
+    tab = plant.tom.open_tab("/audit/{plant.doors}")
+    pass_all(tab)
+    come_back(tab, "tom", after: 2h - 8s)
+    tab.click("Submit audit")
+    if delay is :offline { tab.set_network(:offline) }
+    if delay is :lost_reply {
+      tab.set_network(:lost_reply(1_000), only: "/_calls/audits/submit")
+    }
+
+    if delay is :at_the_last_warning { wait(15s) }
+    tab.click("Submit")
+    wait(15s)
+    tab.set_network(:ok)
+
+    outcome = if delay is :lost_reply { "3 of 3 checks passed." } else { "Start again" }
+    expect becomes_true(30s, () => tab.is_visible(outcome))
+    wait(30s)
+    expect stored_rows("answers").size == Int(delay is :lost_reply)
   })
 }
