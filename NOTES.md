@@ -1,9 +1,7 @@
 # Notes
 
 ## Open questions
-The brief is silent on these. Each says what the app does today.
-
-- **How long may an audit take?** There's no limit. Answers that were given on Monday, on a form that's left open, can be submitted on Thursday, and are then compared with Thursday's team leader. Refusing answers from an earlier day would stop that, but would also refuse a night shift's audit that runs past midnight.
+- **Does a note start an audit's two hours?** It does, even before any verdict, since it's saved as part of an answer. If it's deleted and the form is blank again, the time is forgotten.
 
 ## Rules that always hold
 **Who may do what**
@@ -33,6 +31,11 @@ Nobody gets in without an invitation, and a visitor sees nothing. Admins give ea
 7. Once a station's answers have opened to you, you can't submit a senior audit of it that day, even if your role changes or the server's clock is set back.
 8. A connected device that nobody has used for 20 minutes shows no answers until someone signs in.
 
+**Fresh answers, and the ranking**
+
+9. The form never submits an answer that was given over two hours before.
+10. The ranking counts only true pairs, and each of their comparisons once.
+
 ## Other rules that a user would notice
 - A day ends at midnight in Berlin. So on a night shift, a senior audit at 00:30 isn't paired with a team leader's from 23:00.
 - Monday to Friday are the working days. A station is due for its team leader every day, but only a missed working day makes it overdue. Public holidays aren't known.
@@ -52,7 +55,8 @@ Nobody gets in without an invitation, and a visitor sees nothing. Admins give ea
   - A restore loses the audits since the backup. A senior whose audit is lost may submit another that day, though they've seen the answers.
 - A note is never required, so that failing a check is no more work than passing it.
 - If the checklist changes while someone is auditing, they have to answer what's new before they can submit. An answer to a question that was retired meanwhile is dropped.
-- An unfinished audit is kept on the device, and put back if its form is opened again on the day of its first answer. Later it's only listed.
+- At every level, an audit has to reach the server within two hours of its first answer, and may run past midnight. The time for which a blank form stood open doesn't count. Reloading, signing in again or changing an answer doesn't extend it.
+- An unfinished audit is kept on the device, and put back within those two hours. After that the form says that the answers are too old, and "Start again" gives a blank one, with two new hours.
 - A session ends after 15 minutes without use, give or take two, for every role and device. Use is opening a screen, any press on the page, or entering a note, while the server can be reached. The page's own updates don't count.
 - The open screen then hides itself, and asks for a sign-in. If the same person signs in there, their form still has its answers. If the page is reloaded or closed first, they may be erased.
 - Signing out erases an unfinished audit, and the page asks first. It's also erased when someone else signs in on that device.

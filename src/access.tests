@@ -5,10 +5,11 @@ import server/request_search
 import server/scenarios { Reply, TestClient, anonymous }
 import server/two_worlds
 import ./account { signed_in }
+import ./calendar
 import ./history
 import ./main { play }
 import ./people { invited }
-import ./plant { Plant, entries, small_plant, wait_until }
+import ./plant { Plant, entries, now, small_plant, submit_now, wait_until }
 import ./reports
 import ./state { Note, PlaceName }
 import ./stations { Details }
@@ -105,13 +106,14 @@ fn audit_doors(
   var first = entries(plant.questions, toms), second = entries(plant.questions, seniors)
   first[0].note = note
   second[0].note = note
-  _ = plant.tom.send(Server.audits.submit(plant.doors, first))
-  senior.post_call(Server.audits.submit(plant.doors, second))
+  _ = plant.tom.send(submit_now(plant.doors, first))
+  senior.post_call(submit_now(plant.doors, second))
 }
 
 // The calls that two_worlds wouldn't make up, or is told to leave out.
 fn pry(plant: Plant, outsider: TestClient) {
-  today = outsider.send(Server.audits.briefing(plant.doors)).day
+  today = calendar.day_of(now())
+  _ = outsider.send(Server.audits.briefing(plant.doors))
   for position in 0..2 {
     _ = outsider.send(Server.reports.one(plant.doors, today, position))
   }
@@ -123,8 +125,8 @@ fn pry(plant: Plant, outsider: TestClient) {
   }
 
   _ = outsider.send(Server.history.of_month(none, Query { search: "torn" }))
-  _ = outsider.post_call(Server.audits.submit(plant.doors, entries(plant.questions[..2], "PP")))
-  _ = outsider.post_call(Server.audits.submit(plant.wheels, entries(plant.questions, "PPP")))
+  _ = outsider.post_call(submit_now(plant.doors, entries(plant.questions[..2], "PP")))
+  _ = outsider.post_call(submit_now(plant.wheels, entries(plant.questions, "PPP")))
   _ = outsider.post_call(Server.checklist.start_with_usual())
 }
 
@@ -154,9 +156,7 @@ fn set_up_users(name: Str) -> Customer {
   station_id = manager.send(Server.stations.add(details))
   questions = manager.send(Server.checklist.setup()).asked.map(question => question.id)
   for auditor in [leader, supervisor] {
-    _ = auditor.send(
-      Server.audits.submit(station_id, entries(questions, "F".repeat(questions.size)))
-    )
+    _ = auditor.send(submit_now(station_id, entries(questions, "F".repeat(questions.size))))
   }
 
   Customer {

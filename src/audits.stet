@@ -1,9 +1,9 @@
 // Carrying out an audit.
 import calls
-import time { Date }
 import server/backend { Now, Tx, User }
 import server/private_rows { Private }
 import ../share/clock_time { ClockTime }
+import ../share/freshness
 import ../share/levels { Level }
 import ./access
 import ./account
@@ -19,7 +19,6 @@ pub data Routine { auditor: Text, time: ClockTime }
 pub data Briefing {
   station: Text,
   line: Text,
-  day: Date,
   level: Level?,
   questions: List<Asked>,
   routine: Routine?,  // the team leader's audit that a senior one would be paired with
@@ -32,7 +31,6 @@ export query briefing(user: User, now: Now, db: State, station_id: Text) -> Brie
   Briefing {
     station: station.name,
     line: station.line,
-    day,
     level: levels.of_rank(user.role),
     questions: db.checklist.map(wording_id => {
       wording = db.wording(wording_id)
@@ -46,27 +44,40 @@ export query briefing(user: User, now: Now, db: State, station_id: Text) -> Brie
   }
 }
 
+// The form times itself by this, since a device's own clock may be hours out.
+export query server_time(_: User, now: Now) -> Moment { now }
+
 // A line of the form. Its verdict is none until the auditor has chosen one.
 pub data Entry { key wording_id: Text, verdict: Verdict? = none, note: Note = "" }
+
+// `begun_at` is when the first verdict or note was entered. It's none while the form is blank.
+pub data Submission { begun_at: Moment?, entries: List<Entry> }
 
 // The server supplies the auditor, the level and the time, so a caller can't choose them.
 export mutation submit(
   edit db: State,
   edit tx: Tx,
   station_id: Text,
-  entries: List<Entry>,
+  submission: Submission,
 ) -> AuditId {
   // What's saved is what was sent, as the last audit on that station's sheet.
   claim if succeeds {
     result.station_id == station_id
       and db.sheet(station_id, result.day).size == result.position + 1
       and db.saved_answers(result) is some(saved)
-      and are_from(saved, entries)
+      and are_from(saved, submission.entries)
+  }
+
+  claim if succeeds {
+    submission.begun_at is some(begun_at)
+      and db.sheet(station_id, result.day).last() is some(audit)
+      and audit.submitted_at - begun_at <= 2h
   }
 
   day = calendar.day_of(tx.now)
   level = access.level_to_audit(db, tx.user_id, tx.role, station_id, day)
-  answers = complete_answers(db.checklist, entries)
+  check_in_time(submission.begun_at, tx.now)
+  answers = complete_answers(db.checklist, submission.entries)
 
   var audits = db.sheet(station_id, day)
   position = audits.size
@@ -75,6 +86,13 @@ export mutation submit(
   db.answers.insert((station_id, day, position), Private(tx.user_id, answers))
   days.begin(edit db, day)
   AuditId { station_id, day, position }
+}
+
+fn check_in_time(begun_at: Moment?, now: Moment) {
+  claim succeeds == (begun_at is some(first) and now - first <= 2h)
+
+  begun = begun_at else fail calls.invalid("An audit has to say when it was begun.")
+  if freshness.is_too_old(begun, now) { fail calls.invalid(freshness.too_old) }
 }
 
 // Takes an answer for each question on the checklist, in its order. Any other entry is for a

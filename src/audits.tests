@@ -3,7 +3,7 @@ import test_tabs { BrowserTab, css }
 import server/scenarios { anonymous, kill, start, stored_rows }
 import ./account { signed_in }
 import ./main { play }
-import ./plant { entries, small_plant, wait_until }
+import ./plant { entries, now, small_plant, submit_now, wait_until }
 import ./people { invited }
 import ./reports
 import ./stations
@@ -16,15 +16,32 @@ test "an audit needs a verdict on every question" {
     plant = small_plant()
     full = entries(plant.questions, "PPF")
     blank = Entry { ..full[2], verdict: none }
-    expect plant.tom.send(Server.audits.submit(plant.doors, full[..2] + [blank])) fails e
+    expect plant.tom.send(submit_now(plant.doors, full[..2] + [blank])) fails e
       and e.message == "Give every question a pass or a fail first."
     for wrong in [List<Entry>(), full[..2] + [full[0]]] {
-      expect plant.tom.send(Server.audits.submit(plant.doors, wrong)) fails e
+      expect plant.tom.send(submit_now(plant.doors, wrong)) fails e
         and e.message.starts_with("The checklist has just changed.")
     }
 
     expect stored_rows("sheets").is_empty()
-    expect plant.tom.send(Server.audits.submit(plant.doors, full.reversed())).position == 0
+    expect plant.tom.send(submit_now(plant.doors, full.reversed())).position == 0
+  })
+}
+
+test "the server refuses answers that are over two hours old, or of no known age" {
+  play(() => {
+    plant = small_plant()
+    timeless = Submission { begun_at: none, entries: entries(plant.questions, "PPF") }
+    expect plant.tom.send(Server.audits.submit(plant.doors, timeless)) fails e
+      and e.kind is :invalid
+    for begun_at in [now() - 2h - 1s, Moment.epoch()] {
+      late = Submission { ..timeless, begun_at }
+      expect plant.tom.send(Server.audits.submit(plant.doors, late)) fails e
+        and e.message == "These answers are over two hours old. Please check the station again."
+    }
+
+    in_time = Submission { ..timeless, begun_at: now() - 2h + 1s }
+    expect plant.tom.send(Server.audits.submit(plant.doors, in_time)).position == 0
   })
 }
 
@@ -102,7 +119,7 @@ test "there's nothing to audit while the checklist is empty" {
   play(() => {
     plant = small_plant()
     for id in plant.questions { plant.admin.send(Server.checklist.set_retired(id, true)) }
-    expect plant.tom.send(Server.audits.submit(plant.doors, [])) fails e
+    expect plant.tom.send(submit_now(plant.doors, [])) fails e
       and e.message == "The checklist has no questions yet."
   })
 }
@@ -111,10 +128,11 @@ test "an audit is saved once, even if it's sent again after the server is killed
   play(() => {
     plant = small_plant()
     same_call = plant.tom.with_header("idempotency-key", "k1")
-    first = plant.audit(same_call, plant.doors, "PPF")
+    audit = submit_now(plant.doors, entries(plant.questions, "PPF"))
+    first = same_call.send(audit)
     kill()
     start([])
-    expect plant.audit(same_call, plant.doors, "PPF") == first
+    expect same_call.send(audit) == first
     expect stored_rows("answers").size == 1
   })
 }
@@ -184,7 +202,9 @@ test "answers last through a reload, but not into the next audit or the next day
     tab.click("Pass: Gloves?")
     tab.close()
     plant.come_back_after(24h)
-    expect plant.tom.open_tab("/audit/{plant.doors}").is_visible("0 of 3 answered")
+    next_day = plant.tom.open_tab("/audit/{plant.doors}")
+    next_day.click("Start again")
+    expect next_day.is_visible("0 of 3 answered")
   })
 }
 

@@ -6,7 +6,7 @@ import ./checklist { Phrasing }
 import ./helpers { rows }
 import ./main { play }
 import ./people { invited }
-import ./plant { entries, small_plant }
+import ./plant { entries, small_plant, submit_now }
 import ./ranking { audit_for_a_day }
 
 with scenarios, test_tabs
@@ -18,7 +18,7 @@ test "a question's screen says how, where and between whom the verdicts differ" 
     _ = plant.audit(plant.tom, plant.wheels, "PPP")
     var noted = entries(plant.questions, "PFP")
     noted[1].note = "Label out of date"
-    _ = plant.sven.send(Server.audits.submit(plant.wheels, noted))
+    _ = plant.sven.send(submit_now(plant.wheels, noted))
     _ = plant.audit(plant.mia, plant.wheels, "PFP")
 
     tab = plant.tom.open_tab("/disagreements")
@@ -53,7 +53,7 @@ test "a manager clarifies a standard, and sees each wording's disagreements" {
 
     asked = plant.tom.send(Server.audits.briefing(plant.doors)).questions.map(it => it.wording_id)
     for auditor in [plant.tom, plant.mia] {
-      _ = auditor.send(Server.audits.submit(plant.doors, entries(asked, "PPF")))
+      _ = auditor.send(submit_now(plant.doors, entries(asked, "PPF")))
     }
 
     tab.reload()

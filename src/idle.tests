@@ -6,7 +6,7 @@ import ./audits { choose, submit_form }
 import ./checklist
 import ./main { play }
 import ./people { invited }
-import ./plant { Plant, address_of, entries, small_plant }
+import ./plant { Plant, address_of, entries, small_plant, submit_now }
 
 with scenarios, test_tabs
 
@@ -102,7 +102,7 @@ type LeftAt =
 fn open_at(left_at: LeftAt, plant: Plant) -> BrowserTab {
   var noted = entries(plant.questions, "PFP")
   noted[1].note = note
-  _ = plant.tom.send(Server.audits.submit(plant.doors, noted))
+  _ = plant.tom.send(submit_now(plant.doors, noted))
   id = plant.audit(plant.mia, plant.doors, "PPP")
   address: Text = match left_at {
     :today => "/"

@@ -12,7 +12,7 @@ import ./checklist { Phrasing }
 import ./evidence
 import ./main { play }
 import ./people { invited }
-import ./plant { small_plant }
+import ./plant { small_plant, submit_now }
 import ./ranking
 import ./state { QuestionText }
 import ./stations { Details }
@@ -192,7 +192,7 @@ fn Real.audit(self, model: Model, attempt: Attempt) -> Bool {
   })
 
   expect entries.size == model.is_asked.count(it => it)
-  _ = client.send(Server.audits.submit(station_id, entries)) catch refusal {
+  _ = client.send(submit_now(station_id, entries)) catch refusal {
     expect refusal.kind is :forbidden
     return false
   }

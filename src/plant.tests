@@ -1,8 +1,9 @@
 // A small plant for the scenes. They begin on Monday 2027-03-01, just after 10:00 in Germany.
+import calls { ExportCall }
 import time
 import server/scenarios { TestClient, checkpoint, wait }
 import ./account { signed_in }
-import ./audits { Entry }
+import ./audits { Entry, Submission }
 import ./checklist { Phrasing }
 import ./people { invited }
 import ./state { AuditId, QuestionText }
@@ -55,8 +56,15 @@ pub fn entries(wording_ids: [Text], verdicts: Str) -> List<Entry> {
   })
 }
 
+pub fn now() -> Moment { Moment.epoch() + Duration.from_ms(checkpoint().at) }
+
+// The call that submits answers which have only just been given.
+pub fn submit_now(station_id: Str, given: [Entry]) -> ExportCall<AuditId> {
+  Server.audits.submit(station_id, Submission { begun_at: now(), entries: given })
+}
+
 pub fn Plant.audit(self, auditor: TestClient, station_id: Str, verdicts: Str) -> AuditId {
-  auditor.send(Server.audits.submit(station_id, entries(@questions, verdicts)))
+  auditor.send(submit_now(station_id, entries(@questions, verdicts)))
 }
 
 // Lets time pass until a moment that's written as in "2027-03-01T23:58:00+01:00".

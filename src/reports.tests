@@ -4,7 +4,7 @@ import server/scenarios { TestClient, wait }
 import ./audits
 import ./checklist { Phrasing }
 import ./main { play }
-import ./plant { address_of, entries, small_plant }
+import ./plant { address_of, entries, small_plant, submit_now }
 
 with scenarios
 
@@ -58,7 +58,7 @@ test "two audits with no wording in common aren't said to agree" with test_tabs 
     }
 
     asked = plant.sven.send(Server.audits.briefing(plant.doors)).questions.map(it => it.wording_id)
-    senior = plant.sven.send(Server.audits.submit(plant.doors, entries(asked, "FFF")))
+    senior = plant.sven.send(submit_now(plant.doors, entries(asked, "FFF")))
     tab = plant.sven.open_tab(address_of(senior))
     expect tab.texts(css("aside .badge")) == ["All passed", "3 failed", "Paired"]
     expect tab.texts(css(".headline")) == [

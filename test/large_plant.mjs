@@ -29,7 +29,8 @@ function audit(auditor, station_id) {
     return { wording_id, verdict, note: "" };
   });
 
-  return auditor.send("audits/submit", { station_id, entries });
+  const submission = { begun_at: new Date().toISOString(), entries };
+  return auditor.send("audits/submit", { station_id, submission });
 }
 
 const audits = await repeat(stationCount, async i => {
@@ -48,6 +49,7 @@ const query = { search: "", filter: "", sort: "", page: 1, page_size: 100 };
 const queries = {
   "account/me": [tom, {}],
   "audits/briefing": [tom, { station_id }],
+  "audits/server_time": [tom, {}],
   "board/current": [tom, {}],
   "checklist/setup": [admin, {}],
   "coverage/of_month": [tom, { month: day }],

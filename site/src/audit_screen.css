@@ -1,5 +1,6 @@
 .audit { max-width: 52rem }
 form { display: grid; gap: .75rem; max-width: none; counter-reset: check }
+.checks:not([hidden]) { display: contents }
 
 .check { display: grid; grid-template-columns: minmax(0, 1fr) 15rem; align-items: center; gap: .375rem 1.5rem; padding: 1rem 1rem 1rem 3rem; position: relative; counter-increment: check }
 .check::before { content: counter(check); position: absolute; top: 1.05rem; left: 1.1rem; color: var(--muted-foreground); font-weight: 600 }

@@ -4,13 +4,15 @@ import editing { Draft }
 import icons { Icon }
 import router
 import widgets/dialog
-import ../../src/audits { Asked, Briefing, Entry }
+import ../../share/freshness
+import ../../src/audits { Asked, Briefing, Entry, Submission }
 import ../../src/state { Verdict }
 import ./audit_parts { link_to }
 import ./layout { Shell }
 
 view AuditScreen(station_id: Text) at "/audit/{station_id}" in Shell {
   live briefing = await Server.audits.briefing(station_id)
+  live server_time = await Server.audits.server_time()
 
   // A team leader's audit may arrive meanwhile, or the checklist may change.
   task live {
@@ -34,7 +36,7 @@ view AuditScreen(station_id: Text) at "/audit/{station_id}" in Shell {
       <div class="empty"><p>{reason}</p><a class="button" href="/">"Back to today"</a></div>
     } else {
       if @briefing.level?.is_senior() == true { <PairingNotice briefing={@briefing}/> }
-      <AuditForm station_id={station_id} briefing={@briefing}/>
+      <AuditForm station_id={station_id} briefing={@briefing} server_time={@server_time}/>
     }
     <drafts.UnsavedDrafts/>
   </main>
@@ -54,32 +56,46 @@ view PairingNotice(briefing: Briefing) {
   }
 }
 
-view AuditForm(station_id: Text, briefing: Briefing) {
+view AuditForm(station_id: Text, briefing: Briefing, server_time: Moment) {
   // allow(unchecked-edit): this is a blank form that follows the checklist, and not a saved audit.
-  var draft = Draft.of(briefing.questions.map(asked => Entry { wording_id: asked.wording_id }))
-  var begun_on = briefing.day
+  var draft = Draft.of(Submission {
+    begun_at: none,
+    entries: briefing.questions.map(asked => Entry { wording_id: asked.wording_id }),
+  })
+
+  var clock_lag = 0s  // how far this device's clock is behind the server's
 
   // The draft keeps an answer to a question that has just left the checklist, which doesn't count.
   live verdicts = briefing.questions.filter_map(asked => {
-    entry = try @draft.first_where(it => it.wording_id.value() == asked.wording_id)
+    entry = try @draft.entries.first_where(it => it.wording_id.value() == asked.wording_id)
     entry.verdict.value()
   })
 
   live unanswered = briefing.questions.size - @verdicts.size
-  live is_blank = @verdicts.is_empty() and @draft.all(it => it.note.text().is_empty())
+  live is_blank = @draft.entries.all(it => it.verdict.value() is none and it.note.text().is_empty())
+  live is_too_old =
+    @draft.begun_at.value() is some(begun) and freshness.is_too_old(begun, server_time)
 
-  // A form may stand open overnight. Changing its draft's name clears it, so only a blank one
-  // moves.
-  task follow_the_day {
-    run while @is_blank
-    restart on briefing.day
+  task follow_the_clock {
+    restart on server_time
 
-    @begun_on = briefing.day
+    @clock_lag = server_time - Clock.now()
+  }
+
+  // The time is part of the draft, so it comes back whenever the answers do.
+  task time_the_first_answer {
+    restart on @is_blank
+
+    if @is_blank {
+      @draft.begun_at.set(none)
+    } else if @draft.begun_at.value() is none {
+      @draft.begun_at.set(Clock.now() + @clock_lag)
+    }
   }
 
   // A note that's too long would hold up the audit, even when it has no field to be shortened in.
   fn drop_hidden_notes() {
-    for edit entry in @draft {
+    for edit entry in @draft.entries {
       is_asked = briefing.questions.any(it => it.wording_id == entry.wording_id.value())
       if not is_asked { entry.note.set("") }
     }
@@ -92,27 +108,37 @@ view AuditForm(station_id: Text, briefing: Briefing) {
       drop_hidden_notes()
       detail = last_warning(briefing, @verdicts)
       if await dialog.confirm("Submit this audit?", detail, accept: "Submit", decline: "Go back") {
+        if @is_too_old { return }  // The question may have stood open for a while.
         id = await Server.audits.submit(station_id, form)
         router.replace(link_to(id))
       }
     }
   >
-    // Yesterday's unfinished answers describe yesterday, so they aren't put back.
-    <drafts.Autosave name="audit on {@begun_on}"/>
-    for asked in briefing.questions key asked.wording_id {
-      i = @draft.find_where(entry => entry.wording_id.value() == asked.wording_id) else continue
-      <Check asked={asked} entry={edit @draft[i]}/>
-    }
-    <div class="submit-bar">
-      <div>
-        <span role="status">"{@verdicts.size} of {briefing.questions.size} answered"</span>
-        <progress
-          aria-label="Answered"
-          value={@verdicts.size}
-          max={briefing.questions.size}
-        ></progress>
+    <drafts.Autosave name="audit"/>
+    if @is_too_old {
+      <div class="empty">
+        <p role="alert">{freshness.too_old}</p>
+        <button type="button" class="primary" on.click={form.reset()}>"Start again"</button>
       </div>
-      <button class="primary" disabled={@unanswered > 0}>"Submit audit"</button>
+    }
+    // If these were removed, the page would quote their notes as unsaved typing.
+    <div class="checks" hidden={@is_too_old}>
+      for asked in briefing.questions key asked.wording_id {
+        i = @draft.entries.find_where(entry => entry.wording_id.value() == asked.wording_id)
+          else continue
+        <Check asked={asked} entry={edit @draft.entries[i]}/>
+      }
+      <div class="submit-bar">
+        <div>
+          <span role="status">"{@verdicts.size} of {briefing.questions.size} answered"</span>
+          <progress
+            aria-label="Answered"
+            value={@verdicts.size}
+            max={briefing.questions.size}
+          ></progress>
+        </div>
+        <button class="primary" disabled={@unanswered > 0}>"Submit audit"</button>
+      </div>
     </div>
   </form>
 }

@@ -30,14 +30,16 @@ pub view SessionWatch() {
 
     {
       if is_press { _ = await Server.account.me() } else { await Server.account.report_use() }
-    } catch _ { return }  // The next use tries again.
+    } catch _ {
+      return
+    }  // The next use tries again.
 
     @last_used_at = Clock.now()
     await sleep(pause)
   }
 
-  // A page only learns of the end from a request, so this makes them once that's due. It goes by the
-  // clock, since a timer stops while its device sleeps.
+  // A page only learns of the end from a request, so this makes them once that's due. It goes by
+  // the clock, since a timer stops while its device sleeps.
   task notice_the_end {
     loop {
       await sleep(pause)
