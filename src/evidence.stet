@@ -6,15 +6,15 @@ import server/backend { Request, User }
 import ../share/levels { Level }
 import ../share/scope { Scope }
 import ../share/tally { Tally }
-import ./access
+import ./access { Viewer }
 import ./account
 import ./calendar
 import ./checklist { Question }
 import ./comparison { Comparison }
-import ./pairs { Pair }
+import ./pairs { Counts, Pair }
 import ./reports { ShownAnswer }
 import ./sheet { Audit }
-import ./state { Answer, AuditId, database, State }
+import ./state { Answer, AuditId, database, State, Wording }
 
 pub data AtStation { key id: Text, name: Text, line: Text, tally: Tally }
 pub data UnderWording { key id: Text, text: Text, standard: Text, since: Date, tally: Tally }
@@ -45,9 +45,16 @@ data Gathered {
   by_station: Map<Text, Tally> = Map(),
   by_wording: Map<Text, Tally> = Map(),
   latest: List<Case> = [],  // the disagreements, oldest first
+  added: ProofOnly<List<Pair>> = proof_only([]),
 }
 
-fn Gathered.add(edit self, pair: Pair, comparison: Comparison) {
+fn Gathered.add(edit self, pair: Pair, wordings: Map<Text, Wording>) {
+  claim @added == old @added + [pair]
+  claim @tally.compared()
+    == (old @tally).compared() + Int(pair.comparisons.any(it => wordings.has(it.senior.wording_id)))
+
+  @added = proof_only(@added + [pair])
+  comparison = pair.comparisons.first_where(it => wordings.has(it.senior.wording_id)) else return
   comparison.add_to(edit @tally)
   comparison.add_to(edit @by_station.get_or_insert(pair.id.station_id, Tally {}))
   comparison.add_to(edit @by_wording.get_or_insert(comparison.senior.wording_id, Tally {}))
@@ -57,18 +64,28 @@ fn Gathered.add(edit self, pair: Pair, comparison: Comparison) {
   if @latest.size > max_latest { _ = @latest.remove(0) }
 }
 
+fn gather(
+  db: State,
+  viewer: Viewer,
+  scope: Scope,
+  wordings: Map<Text, Wording>,
+) -> (Gathered, Counts) {
+  claim result.0.added == result.1.pairs
+  claim every pair in result.0.added { pairs.is_true_pair(db, pair) }
+  claim result.0.tally.compared()
+    == result.0.added.count(pair => pair.comparisons.any(it => wordings.has(it.senior.wording_id)))
+
+  var gathered = Gathered {}
+  counts = pairs.walk(db, viewer, scope, pair => gathered.add(pair, wordings))
+  (gathered, counts)
+}
+
 export query about(user: User, request: Request, question_id: Text, scope: Scope) -> Evidence {
   viewer = access.viewer(user)
   database.read(request, db => {
     (_, newest) = access.latest_wording(db, question_id)
     wordings = db.wordings.all_with_key(it => it.question, question_id).to_map()
-    var gathered = Gathered {}
-    counts = pairs.walk(db, viewer, scope, pair => {
-      if pair.comparisons.first_where(it => wordings.has(it.senior.wording_id)) is some(found) {
-        gathered.add(pair, found)
-      }
-    })
-
+    (gathered, counts) = gather(db, viewer, scope, wordings)
     Evidence {
       question: checklist.question_of(newest),
       tally: gathered.tally,

@@ -1,6 +1,7 @@
 import calls { Edit }
 import test_tabs { css }
 import server/scenarios
+import ./account { signed_in }
 import ./audits
 import ./checklist { Phrasing }
 import ./helpers { rows }
@@ -129,6 +130,19 @@ test "of two team leaders, the later one is named before the senior audit and af
     expect plant.sven.send(Server.audits.briefing(plant.doors)).routine?.auditor == "tina"
     _ = plant.audit(plant.sven, plant.doors, "FPP")
     tab = plant.sven.open_tab("/disagreements/{plant.questions[0]}")
+    expect tab.texts(css(".said")) == ["T tina Pass", "S sven Fail"]
+  })
+}
+
+test "a disagreement names the last team leader, even if an earlier one answered alike" {
+  play(() => {
+    (plant, _) = (small_plant(), invited("tina"))
+    for (name, verdicts) in [("tom", "PPP"), ("tina", "PPP"), ("sven", "PFP")] {
+      _ = plant.audit(signed_in(name), plant.doors, verdicts)
+      scenarios.wait(1h)
+    }
+
+    tab = signed_in("sven").open_tab("/disagreements/{plant.questions[1]}")
     expect tab.texts(css(".said")) == ["T tina Pass", "S sven Fail"]
   })
 }

@@ -13,11 +13,19 @@ pub data Pair { id: AuditId, routine: Audit, senior: Audit, comparisons: List<Co
 
 // Each senior audit in the scope is in one of these three. A pair that's sealed from the viewer is
 // only counted, or they could work out its answers from how the ranking moved.
-pub data Counts { paired: Int = 0, sealed: Int = 0, unpaired: Int = 0 }
+pub data Counts {
+  paired: Int = 0,
+  sealed: Int = 0,
+  unpaired: Int = 0,
+  pairs: ProofOnly<List<Pair>> = proof_only([]),  // Only claims see these, so they take no memory.
+}
 
 // Gives each pair to `visit`, and doesn't keep it. A few years of answers wouldn't fit in the
 // memory that a request may use.
 pub fn walk(db: State, viewer: Viewer, scope: Scope, visit: fn(Pair)) -> Counts {
+  claim every pair in result.pairs { is_true_pair(db, pair) }
+  claim result.paired == result.pairs.size
+
   since = match scope.period.days {
     some(days) => schedule.days_before(viewer.today, days - 1)
     none => time.date(Moment.epoch())
@@ -28,7 +36,11 @@ pub fn walk(db: State, viewer: Viewer, scope: Scope, visit: fn(Pair)) -> Counts 
     if scope.line is some(line) and station.line != line { continue }
     for day in db.days_audited(station_id, since, viewer.today) {
       found = on_sheet(db, viewer, station_id, day, scope.level)
-      for pair in found.pairs { visit(pair) }
+      for pair in found.pairs {
+        visit(pair)
+        counts.pairs = proof_only(counts.pairs + [pair])
+      }
+
       counts.paired += found.pairs.size
       counts.sealed += found.sealed
       counts.unpaired += found.unpaired
@@ -76,7 +88,7 @@ fn compared(db: State, viewer: Viewer, id: AuditId, partner: Size) -> List<Compa
 
 // The pair is a senior audit and the last team leader's before it on the same sheet, and it
 // compares what those two saved, on each wording that both answered.
-spec fn is_true_pair(db: State, pair: Pair) -> Bool {
+pub spec fn is_true_pair(db: State, pair: Pair) -> Bool {
   (audits, position) = (db.sheet(pair.id.station_id, pair.id.day), pair.id.position)
   position < audits.size
     and audits[position] == pair.senior

@@ -2,8 +2,9 @@
 import server/backend { Request, User }
 import ../share/scope { Scope }
 import ../share/tally { Tally }
-import ./access
-import ./pairs
+import ./access { Viewer }
+import ./comparison { Comparison }
+import ./pairs { Counts, Pair }
 import ./state { database, State }
 
 pub data Ranked { key question_id: Text, text: Text, is_retired: Bool, tally: Tally }
@@ -20,27 +21,75 @@ pub data Ranking {
 export query of_questions(user: User, request: Request, scope: Scope) -> Ranking {
   viewer = access.viewer(user)
   database.read(request, db => {
-    // A question's tally covers all of its wordings.
-    question_ids = Map.of(db.wordings.all().to_list(), ((id, it)) => (id, it.question_id))
-    var total = Tally {}, tallies = Map<Text, Tally>()
-    counts = pairs.walk(db, viewer, scope, pair => {
-      for it in pair.comparisons {
-        question_id =
-          question_ids.get(it.senior.wording_id) else panic("a wording is never deleted")
-        it.add_to(edit tallies.get_or_insert(question_id, Tally {}))
-        it.add_to(edit total)
-      }
-    })
-
+    (tallies, counts) = add_up(db, viewer, scope)
     Ranking {
-      questions: worst_first(tallies.map((id, tally) => ranked(db, id, tally))),
-      total,
+      questions: worst_first(tallies.by_question.map((id, tally) => ranked(db, id, tally))),
+      total: tallies.total,
       paired: counts.paired,
       unpaired: counts.unpaired,
       sealed: counts.sealed,
       lines: db.lines(),
     }
   })
+}
+
+// A question's tally covers all of its wordings.
+data Tallies {
+  total: Tally = Tally {},
+  by_question: Map<Text, Tally> = Map(),
+  added: ProofOnly<List<Pair>> = proof_only([]),
+}
+
+// `question_ids` is by wording id.
+fn Tallies.add(edit self, pair: Pair, question_ids: Map<Text, Text>) {
+  claim @added == old @added + [pair]
+  claim @total.compared() == (old @total).compared() + pair.comparisons.size
+  claim @total.disagreements() == (old @total).disagreements() + differing_in(pair.comparisons)
+
+  for done, it in pair.comparisons {
+    invariant @total.compared() == (old @total).compared() + done
+    invariant @total.disagreements()
+      == (old @total).disagreements() + differing_in(pair.comparisons[..done])
+
+    question_id = question_ids.get(it.senior.wording_id) else panic("a wording is never deleted")
+    @count(it, question_id)
+  }
+
+  @added = proof_only(@added + [pair])
+}
+
+fn Tallies.count(edit self, it: Comparison, question_id: Str) {
+  // A comparison goes in its own question's tally, and in no other.
+  claim every id: Text {
+    (before, after) = ((old @by_question).get(id) else Tally {}, @by_question.get(id) else Tally {})
+    if id == question_id {
+      after.compared() == before.compared() + 1
+        and after.disagreements()
+          == before.disagreements() + Int(it.routine.verdict != it.senior.verdict)
+    } else {
+      after == before
+    }
+  }
+
+  it.add_to(edit @by_question.get_or_insert(question_id, Tally {}))
+  it.add_to(edit @total)
+}
+
+spec fn differing_in(comparisons: [Comparison]) -> Int {
+  comparisons.count(it => it.routine.verdict != it.senior.verdict)
+}
+
+fn add_up(db: State, viewer: Viewer, scope: Scope) -> (Tallies, Counts) {
+  // The ranking counts only true pairs, and each of their comparisons once.
+  claim result.0.added == result.1.pairs
+  claim every pair in result.0.added { pairs.is_true_pair(db, pair) }
+  claim result.0.total.compared() == result.0.added.sum(pair => pair.comparisons.size)
+  claim result.0.total.disagreements() == result.0.added.sum(pair => differing_in(pair.comparisons))
+
+  question_ids = Map.of(db.wordings.all().to_list(), ((id, it)) => (id, it.question_id))
+  var tallies = Tallies {}
+  counts = pairs.walk(db, viewer, scope, pair => tallies.add(pair, question_ids))
+  (tallies, counts)
 }
 
 // A question is shown by its latest wording.

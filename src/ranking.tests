@@ -75,6 +75,22 @@ test "the audits of a retired station or question still count" {
   })
 }
 
+test "every question of a long checklist is counted" {
+  play(() => {
+    var plant = small_plant()
+    for number in 4..=30 {
+      text = state.QuestionText.of("Check {number}?") else panic("that's short")
+      plant.questions.push(plant.admin.send(Server.checklist.add(checklist.Phrasing { text })))
+    }
+
+    _ = plant.audit(plant.tom, plant.doors, "P".repeat(30))
+    _ = plant.audit(plant.sven, plant.doors, "P".repeat(29) + "F")
+    expect plant.sven.send(Server.ranking.of_questions(Scope {})).total
+      == Tally { both_passed: 29, senior_failed: 1 }
+    expect disagreements(plant.sven)[0] == "Check 30? 1/1"
+  })
+}
+
 test "a larger share comes first, then more disagreements, then more fails by seniors" {
   tallies = [
     ("d", Tally { both_passed: 7, senior_failed: 3 }),
