@@ -1,7 +1,8 @@
 # Notes
 
 ## Open questions
-- **Does a note start an audit's two hours?** It does, even before any verdict, since it's saved as part of an answer. If it's deleted and the form is blank again, the time is forgotten.
+- **Are tied actions meant to go by name?** They go in the order that the other screens use: lines by name, a line's stations as they were added, and questions as on the checklist.
+- **May a pass that was entered before a fix confirm it?** It does, if its audit is submitted after the fix, since audits count in the order submitted. So a confirming look can be up to two hours older than the fix.
 
 ## Rules that always hold
 **Who may do what**
@@ -9,7 +10,9 @@
 | | Team leader | Supervisor | Manager | Admin |
 |-|-|-|-|-|
 | Audits | daily | weekly | monthly | no |
-| Reads audits and the ranking, apart from what's sealed | yes | yes | yes | yes |
+| Reads audits, actions and the ranking, apart from what's sealed | yes | yes | yes | yes |
+| Reports an open action as fixed | yes | yes | yes | no |
+| Changes an open action's owner and due date | no | yes | yes | no |
 | Changes the stations and the checklist | no | no | yes | yes |
 | Invites people, gives roles, and sees email addresses | no | no | no | yes |
 
@@ -36,6 +39,13 @@ Nobody gets in without an invitation, and a visitor sees nothing. Admins give ea
 9. The form never submits an answer that was given over two hours before.
 10. The ranking counts only true pairs, and each of their comparisons once.
 
+**Actions**
+
+11. Every fail belongs to exactly one action, apart from those submitted before there were actions. It joins or reopens the unclosed one for its question and station, or else opens one.
+12. An action closes only when, after its latest fix, someone who didn't report that fix passes the check. If a senior ever failed it, that has to be a senior.
+13. A closed action never changes, and an entry in a history is never edited or removed.
+14. No list, count, address or refusal about actions gives away a sealed answer. You see and use a station's actions as if the audits that are sealed from you hadn't been made, even if you're the owner.
+
 ## Other rules that a user would notice
 - A day ends at midnight in Berlin. So on a night shift, a senior audit at 00:30 isn't paired with a team leader's from 23:00.
 - Monday to Friday are the working days. A station is due for its team leader every day, but only a missed working day makes it overdue. Public holidays aren't known.
@@ -51,11 +61,12 @@ Nobody gets in without an invitation, and a visitor sees nothing. Admins give ea
 - An audit that a fast clock has dated after today stays in the log under that date. Until then it doesn't make its station done, and isn't ranked.
 - Nothing more is done about a fast clock or a restored backup:
   - An audit that was dated ahead counts for that date when it comes, and a senior audit of that day can be paired with it. If the fast clock passed that day's midnight, seniors can't audit on it at all.
+  - Such an audit counts for actions at once, but is sealed until its date is over. Until then, only that day's auditors see what it did to one. Others may find that a pass doesn't close a waiting action, or that a fail opens a second one, and could guess its answer from that.
   - A station that was added under a fast clock isn't overdue before that date, unless it's retired and put back.
   - A restore loses the audits since the backup. A senior whose audit is lost may submit another that day, though they've seen the answers.
 - A note is never required, so that failing a check is no more work than passing it.
 - If the checklist changes while someone is auditing, they have to answer what's new before they can submit. An answer to a question that was retired meanwhile is dropped.
-- At every level, an audit has to reach the server within two hours of its first answer, and may run past midnight. The time for which a blank form stood open doesn't count. Reloading, signing in again or changing an answer doesn't extend it.
+- At every level, an audit has to reach the server within two hours of its first answer, and may run past midnight. A note counts as an answer, even before any verdict. The time for which a blank form stood open doesn't count, and deleting that note makes it blank again. Reloading, signing in again or changing an answer doesn't extend it.
 - An unfinished audit is kept on the device, and put back within those two hours. After that the form says that the answers are too old, and "Start again" gives a blank one, with two new hours.
 - A session ends after 15 minutes without use, give or take two, for every role and device. Use is opening a screen, any press on the page, or entering a note, while the server can be reached. The page's own updates don't count.
 - The open screen then hides itself, and asks for a sign-in. If the same person signs in there, their form still has its answers. If the page is reloaded or closed first, they may be erased.
@@ -66,4 +77,13 @@ Nobody gets in without an invitation, and a visitor sees nothing. Admins give ea
 - Two stations on one line can't have the same name.
 - The calendar marks a missed day only for a station that's in use, and only since it was added or put back.
 - A search of the log is refused if it's over 1,000 bytes.
-- The app ranks questions, and never people.
+- An action is about one question at one station, through any rewording. It goes by the question's latest wording, and its history has the wording that each audit answered.
+- An action starts with no owner. It's due on the fifth working day after the day of the fail that opened or reopened it, and is overdue if it's still open after that date. Reopening keeps the owner, and marks it as reopened for good.
+- An open action is on its owner's Today screen, or else on that of the team leaders whose list the station is on. An overdue one is also on that of the supervisors whose list it's on.
+- An owner has to be able to audit, so can't be someone who hasn't accepted their invitation. One who is disabled or has become an admin counts as none, for as long as that lasts.
+- A new due date has to be today or later. An overdue action can be given a new owner and keep its date.
+- A fix needs a note of up to 500 characters. A waiting action takes no second fix, and no change.
+- Audits count for an action in the order submitted, each at its saved level. A pass that doesn't close it isn't in its history.
+- While its station or question is retired, an unclosed action is set aside. It's listed only under "Set aside", isn't overdue, and takes no fix or change. It comes back as it was.
+- Actions are listed by earliest due date, and closed ones by latest closing. Long lists have pages, on the Today screen too.
+- The app ranks questions, and never people, whether by audits or by actions.
