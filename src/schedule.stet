@@ -1,4 +1,5 @@
 // When a station is due: daily for team leaders, weekly for supervisors and monthly for managers.
+// Also when a fix is.
 import time { Date }
 import ../share/levels { Level }
 
@@ -32,6 +33,19 @@ fn working_day_before(day: Date) -> Date {
   var earlier = days_before(day, 1)
   while not is_working_day(earlier) { earlier = days_before(earlier, 1) }
   earlier
+}
+
+// An action is due on the fifth working day after the day of its fail.
+pub fn fix_due(failed_on: Date) -> Date {
+  var due = failed_on
+  for _ in 0..5 { due = working_day_after(due) }
+  due
+}
+
+fn working_day_after(day: Date) -> Date {
+  var later = days_before(day, -1)
+  while not is_working_day(later) { later = days_before(later, -1) }
+  later
 }
 
 pub fn is_working_day(day: Date) -> Bool { day.weekday() <= 5 }

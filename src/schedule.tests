@@ -32,3 +32,10 @@ test "a new station isn't overdue until it has missed a whole period" {
   expect status(:supervisor, none, date("2027-03-03"), date("2027-03-14")) is :due
   expect status(:supervisor, none, date("2027-03-03"), date("2027-03-15")) is :overdue
 }
+
+test "a fix is due on the fifth working day after its fail" {
+  expect fix_due(date("2027-03-01")) == date("2027-03-08")
+  expect fix_due(date("2027-03-04")) == date("2027-03-11")
+  expect fix_due(date(each("2027-03-05", "2027-03-06", "2027-03-07"))) == date("2027-03-12")
+  expect fix_due(date("2027-12-29")) == date("2028-01-05")
+}

@@ -1,0 +1,117 @@
+// An *action* follows one question at one station, from a fail until its fix is confirmed. It's
+// just what the entries in its history add up to, so its rules are here, as plain functions.
+import time { Date }
+import ../share/levels { Level }
+import ./schedule
+
+// `number` counts the actions for that question and station, from 1. An id from one counter for the
+// whole plant would give away how many had been opened by sealed audits.
+pub data ActionId { station_id: Text, question_id: Text, number: Size }
+
+pub type FixNote = Text
+  where not it.is_blank() and it.char_count() <= 500, "Say what was done, in up to 500 characters."
+
+// An audit of the action's station. Its wording and its note stay with its answers.
+pub data Inspection { day: Date, position: Size, level: Level }
+
+pub type Event =
+  | failed(Inspection)
+  | passed(Inspection)
+  | fixed(FixNote)
+  | assigned(owner_id: Text?)
+  | rescheduled(due: Date)
+
+pub data Entry { person_id: Text, at: Moment, event: Event }
+
+pub type Stage = open | waiting(fixer_id: Text) | closed(at: Moment)
+
+pub data Action {
+  stage: Stage,
+  owner_id: Text?,
+  due: Date,
+  fails: Int,
+  needs_senior: Bool,
+  was_reopened: Bool,
+  last_day: Date,  // None of its audits is dated later than this.
+}
+
+pub fn Entry.inspection(self) -> Inspection? {
+  match @event {
+    :failed(inspection) | :passed(inspection) => inspection
+    else => none
+  }
+}
+
+// The action after this entry, or none if it doesn't take the entry. `before` is none for an action
+// that hasn't been opened.
+pub fn step(before: Action?, entry: Entry) -> Action? {
+  current = before else {
+    :failed(inspection) = entry.event else return none
+    return opened_by(inspection)
+  }
+
+  match (current.stage, entry.event) {
+    (:open, :failed(inspection)) => with_fail(current, inspection)
+    (:open, :fixed(_)) => Action { ..current, stage: :waiting(entry.person_id) }
+    (:open, :assigned(owner_id)) => Action { ..current, owner_id }
+    (:open, :rescheduled(due)) => Action { ..current, due }
+    (:waiting(_), :failed(inspection)) => Action {
+      ..with_fail(current, inspection),
+      stage: :open,
+      due: schedule.fix_due(inspection.day),
+      was_reopened: true,
+    }
+    (:waiting(fixer_id), :passed(inspection))
+      if entry.person_id != fixer_id
+        and (inspection.level.is_senior() or not current.needs_senior) => Action {
+          ..current,
+          stage: :closed(entry.at),
+          last_day: later(current.last_day, inspection.day),
+        }
+    else => none
+  }
+}
+
+fn opened_by(inspection: Inspection) -> Action {
+  Action {
+    stage: :open,
+    owner_id: none,
+    due: schedule.fix_due(inspection.day),
+    fails: 1,
+    needs_senior: inspection.level.is_senior(),
+    was_reopened: false,
+    last_day: inspection.day,
+  }
+}
+
+fn with_fail(current: Action, inspection: Inspection) -> Action {
+  Action {
+    ..current,
+    fails: current.fails + 1,
+    needs_senior: current.needs_senior or inspection.level.is_senior(),
+    last_day: later(current.last_day, inspection.day),
+  }
+}
+
+fn later(a: Date, b: Date) -> Date {
+  if a < b { b } else { a }
+}
+
+// `current` is none if nothing has opened the action. `entries` are those that it took.
+pub data Story { current: Action?, entries: List<Entry> }
+
+// Plays `entries` on from `start`, as if no audit had been made on the `sealed` days. That also
+// hides what was entered after such an audit opened or reopened the action, since only an open one
+// takes a fix or a change.
+pub fn replay(start: Action?, entries: [Entry], sealed: [Date]) -> Story {
+  var story = Story { current: start, entries: [] }
+  for entry in entries {
+    if entry.inspection() is some(inspection) and sealed.has(inspection.day) { continue }
+    if step(story.current, entry) is some(next) {
+      story.current = next
+      story.entries.push(entry)
+    }
+  }
+
+  story
+}
