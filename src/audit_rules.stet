@@ -61,6 +61,37 @@ fn answers_have_audits(before: State, after: State) -> Bool {
   })
 }
 
+// The pass has to be in an audit that this change adds, so it comes after the fix.
+fn actions_close_when_confirmed(before: State, after: State, tx: saved_state.Tx) -> Bool {
+  day = calendar.day_of(tx.now)
+  ledger.closings_are_confirmed(
+    before.ledger,
+    after.ledger,
+    tx.user_id,
+    levels.of_rank(tx.role) is some(:supervisor | :manager),
+    (station_id, question_id) => {
+      position = before.sheet(station_id, day).size
+      stored = after.answers.get((station_id, day, position)) else return false
+      stored.read(private_rows.read_as(stored.owner)) is some(answers) and answers.any(answer => {
+        answer.verdict is :passed
+          and before.wordings.get(answer.wording_id)?.question_id == question_id
+      })
+    },
+  )
+}
+
+fn fails_have_actions(before: State, after: State) -> Bool {
+  after.sheets.all_changes(before.sheets, ((station_id, day), old_sheet, _) => {
+    id = AuditId { station_id, day, position: (old_sheet else []).size }
+    stored = after.answers.get((station_id, day, id.position)) else return false
+    stored.read(private_rows.read_as(stored.owner)) is some(answers) and answers.all(answer => {
+      answer.verdict is :passed
+        or (before.wordings.get(answer.wording_id) is some(wording)
+          and ledger.has_fail_once(after.ledger, id, wording.question_id))
+    })
+  })
+}
+
 // Whether there's one answer for each wording on the checklist, in its order.
 pub fn answers_all(answers: [Answer], checklist: [Text]) -> Bool {
   claim result

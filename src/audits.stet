@@ -81,11 +81,18 @@ export mutation submit(
 
   var audits = db.sheet(station_id, day)
   position = audits.size
-  audits.push(Audit { auditor_id: tx.user_id, level, submitted_at: tx.now })
+  audit = Audit { auditor_id: tx.user_id, level, submitted_at: tx.now }
+  audits.push(audit)
   db.sheets.put((station_id, day), audits)
   db.answers.insert((station_id, day, position), Private(tx.user_id, answers))
   days.begin(edit db, day)
-  AuditId { station_id, day, position }
+
+  id = AuditId { station_id, day, position }
+  for answer in answers {
+    db.ledger.add_answer(id, audit, db.wording(answer.wording_id).question_id, answer.verdict)
+  }
+
+  id
 }
 
 fn check_in_time(begun_at: Moment?, now: Moment) {

@@ -9,7 +9,8 @@ pub State is saved_state.Stored {
 
   fn rules(before: State, after: State, edit tx: saved_state.Tx) {
     // A new table won't compile until it's listed here.
-    State { names, stations, wordings, checklist, sheets: _, answers: _, days: _ } = after
+    State { names, stations, wordings, checklist, sheets: _, answers: _, days: _, ledger: _ } =
+      after
 
     only_own_name = names.all_changes(before.names, (member_id, _, _) => member_id == tx.user_id)
     kept_names = tx.keeps_rule(
@@ -71,6 +72,18 @@ pub State is saved_state.Stored {
       answers_have_audits(before, after),
     )
     proved require kept_in_place
+
+    tx.guard_rule(
+      "a closed action never changes, and nor does an entry in a history",
+      ledger.past_is_final(before.ledger, after.ledger),
+    )
+
+    tx.guard_rule(
+      "an action closes only on a pass by someone who didn't report its latest fix",
+      actions_close_when_confirmed(before, after, tx),
+    )
+
+    tx.guard_rule("a new fail belongs to exactly one action", fails_have_actions(before, after))
 
     tx.guard_rule(
       "the checklist asks each question once, in its latest wording",

@@ -14,6 +14,7 @@ import ../share/levels
 import ../share/roles { Role }
 import ../share/sessions
 import ./calendar
+import ./ledger { Ledger }
 import ./sheet { Audit }
 
 // A form shows the message that follows each `where`.
@@ -79,6 +80,8 @@ pub type State {
 
   // Each day on which anyone has audited.
   pub days: store.Table<Date, DayStatus, store.InMemory, DayIndexes> = store.Table(),
+
+  pub ledger: Ledger = Ledger(),  // the actions
 }
 
 pub State is store.Tables

@@ -1,5 +1,6 @@
 // These tests break each rule in `State.rules` on purpose. The mutations never do, so nothing else
 // would notice if a rule were weakened or removed.
+import ./action
 
 const today = Date { year: 1970, month: 1, day: 1 }
 const doors = Station { name: "Doors", line: "Trim", due_from: today }
@@ -32,8 +33,9 @@ fn broken_rule(
   now: Moment = Moment.epoch(),
   status: DayStatus = :running,
   toms_audits: Int = 1,
+  actions: Ledger = Ledger(),
 ) -> Text? {
-  var before = State {}
+  var before = State { ledger: copy actions }
   before.stations.insert("doors", doors)
   before.wordings.insert("tidy", tidy)
   before.checklist.push("tidy")
@@ -168,4 +170,65 @@ test "the checklist has no question twice, in an old wording or with no wording"
     db.wordings.put("tidy 2", tidy)
     db.checklist[0] = "tidy 2"
   }) is none
+}
+
+// The action for Tidy at Doors, which someone at this level failed yesterday.
+fn action_at(stage: action.Stage, failed_by: levels.Level = :team_leader) -> Ledger {
+  var actions = Ledger()
+  id = AuditId { station_id: "doors", day: Date { year: 1969, month: 12, day: 31 }, position: 0 }
+  actions.add_answer(id, by("ann", failed_by), "tidy", :failed)
+  ledger.force_stage(edit actions, stage)
+  actions
+}
+
+const closed = action.Stage.closed(Moment.epoch())
+
+test "nobody changes a closed action, removes any, or takes an entry out of a history" {
+  refusal = "a closed action never changes, and nor does an entry in a history"
+  expect broken_rule("mia", :admin, actions: action_at(closed), db => {
+    ledger.force_stage(edit db.ledger, :open)
+  }) == refusal
+
+  actions = action_at(each(:open, closed))
+  expect broken_rule("mia", :admin, db => ledger.force_removal(edit db.ledger), actions: actions)
+    == refusal
+  expect broken_rule("mia", :admin, db => ledger.erase_opening(edit db.ledger), actions: actions)
+    == refusal
+}
+
+// Tina, a team leader, closes the action, and submits these answers with that.
+fn closing(actions: Ledger, answers: List<Answer>?) -> Text? {
+  broken_rule("tina", :team_leader, actions: actions, db => {
+    if answers is some(given) { add_audit(edit db, by("tina", :team_leader), answers: given) }
+    ledger.force_stage(edit db.ledger, closed)
+  })
+}
+
+const failures: List<Answer> = [Answer { wording_id: "tidy", verdict: :failed, note: "" }]
+
+test "an action isn't closed without a fix, a new pass, a second person or the right level" {
+  refusal = "an action closes only on a pass by someone who didn't report its latest fix"
+  expect closing(action_at(:waiting("tom")), passes) is none
+  expect closing(action_at(:waiting("tom")), each(none, some(failures))) == refusal
+  expect closing(action_at(each(:open, :waiting("tina"))), passes) == refusal
+  expect closing(action_at(:waiting("tom"), failed_by: :supervisor), passes) == refusal
+
+  // Otherwise Tina could put her fix in Tom's name, and confirm it herself.
+  expect broken_rule(
+    "tina",
+    :team_leader,
+    actions: action_at(each(:open, :waiting("tina"))),
+    db => { ledger.force_stage(edit db.ledger, :waiting("tom")) },
+  ) == refusal
+}
+
+test "a fail isn't left out of the actions, or entered twice" {
+  refusal = "a new fail belongs to exactly one action"
+  (times, expected) = each((0, some(refusal)), (1, none), (2, some(refusal)))
+  expect broken_rule("tina", :team_leader, db => {
+    audit = by("tina", :team_leader)
+    add_audit(edit db, audit, answers: failures)
+    id = AuditId { station_id: "doors", day: today, position: 1 }
+    for _ in 0..times { db.ledger.add_answer(id, audit, "tidy", :failed) }
+  }) == expected
 }

@@ -1,0 +1,66 @@
+// Where actions are saved. They're worked out from answers, and even a row's key can tell of a
+// sealed fail, so the tables are private to this module.
+part ledger_rules
+
+import time { Date }
+import server/store
+import ./action { Action, ActionId, Entry, Inspection }
+import ./sheet { Audit }
+import ./state { AuditId, Verdict }
+
+// The parts of an ActionId.
+type Key = (Text, Text, Int)
+
+// `before` is the action as the entry found it. A sealed reader's replay can start from there, and
+// not from an opening that may be years back.
+data Recorded { entry: Entry, before: Action? }
+
+// By the station, the question, and the day and position of the audit.
+data EntryIndexes { fail: store.Index<(Text, Text, Date, Int)> }
+
+EntryIndexes is store.Indexes<(Text, Text, Int, Int), Recorded> {
+  fn add_keys(edit self, key: (Text, Text, Int, Int), recorded: Recorded) {
+    if recorded.entry.event is :failed(it) { @fail.add((key.0, key.1, it.day, it.position)) }
+  }
+}
+
+pub type Ledger {
+  actions: store.Table<Key, Action> = store.Table(),
+
+  // By the action's key, and the entry's position in its history.
+  entries: store.Table<(Text, Text, Int, Int), Recorded, store.InMemory, EntryIndexes> =
+    store.Table(),
+}
+
+pub Ledger is store.Tables
+
+pub fn Ledger.new() -> Ledger { Ledger {} }
+
+fn key_of(id: ActionId) -> Key { (id.station_id, id.question_id, id.number) }
+
+// Counts one answer of an audit that's being submitted.
+pub fn Ledger.add_answer(edit self, id: AuditId, audit: Audit, question_id: Str, verdict: Verdict) {
+  inspection = Inspection { day: id.day, position: id.position, level: audit.level }
+  event = if verdict is :failed { action.Event.failed(inspection) } else { :passed(inspection) }
+
+  // Only the latest action can be unclosed. Otherwise this is the next one, which a fail opens.
+  latest = @actions.count_under((id.station_id, question_id))
+  is_unclosed =
+    @actions.get((id.station_id, question_id, latest))?.stage is some(:open | :waiting(_))
+  number = if is_unclosed { latest } else { latest + 1 }
+  _ = @add(
+    ActionId { station_id: id.station_id, question_id, number },
+    Entry { person_id: audit.auditor_id, at: audit.submitted_at, event },
+  )
+}
+
+// Returns whether the action took the entry.
+fn Ledger.add(edit self, id: ActionId, entry: Entry) -> Bool {
+  key = key_of(id)
+  before = @actions.get(key)
+  after = action.step(before, entry) else return false
+  position = @entries.count_under(key)
+  @entries.insert((id.station_id, id.question_id, id.number, position), Recorded { entry, before })
+  @actions.put(key, after)
+  true
+}
