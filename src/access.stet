@@ -89,6 +89,12 @@ pub fn viewer(user: User) -> Viewer {
   Viewer { id: user.id, today: calendar.day_of(Clock.now()) }
 }
 
+// Whether a station's answers of that day are sealed from the viewer.
+pub fn is_sealed(db: State, viewer: Viewer, station_id: Str, day: Date) -> Bool {
+  is_over = day < viewer.today and db.is_closed(day)
+  not sheet.is_open_to(db.sheet(station_id, day), is_over, viewer.id)
+}
+
 // Returns none if the answers are sealed from the viewer, or if there's no such audit. main.stet
 // claims that no query has another way to them.
 pub fn answers(db: State, viewer: Viewer, id: AuditId) -> List<Answer>? {
@@ -100,8 +106,7 @@ pub fn answers(db: State, viewer: Viewer, id: AuditId) -> List<Answer>? {
     result == db.saved_answers(id) and db.could_have_read(viewer.id, id.station_id, id.day)
   }
 
-  is_over = id.day < viewer.today and db.is_closed(id.day)
-  if not sheet.is_open_to(db.sheet(id.station_id, id.day), is_over, viewer.id) { return none }
+  if is_sealed(db, viewer, id.station_id, id.day) { return none }
   stored = try db.answers.get((id.station_id, id.day, id.position))
   stored.read(private_rows.read_as(stored.owner))
 }

@@ -6,7 +6,7 @@ import ./schedule
 
 // `number` counts the actions for that question and station, from 1. An id from one counter for the
 // whole plant would give away how many had been opened by sealed audits.
-pub data ActionId { station_id: Text, question_id: Text, number: Size }
+pub data ActionId { station_id: Text, question_id: Text, number: Int }
 
 pub type FixNote = Text
   where not it.is_blank() and it.char_count() <= 500, "Say what was done, in up to 500 characters."
@@ -100,13 +100,13 @@ fn later(a: Date, b: Date) -> Date {
 // `current` is none if nothing has opened the action. `entries` are those that it took.
 pub data Story { current: Action?, entries: List<Entry> }
 
-// Plays `entries` on from `start`, as if no audit had been made on the `sealed` days. That also
-// hides what was entered after such an audit opened or reopened the action, since only an open one
-// takes a fix or a change.
-pub fn replay(start: Action?, entries: [Entry], sealed: [Date]) -> Story {
+// Plays `entries` on from `start`, as if no audit had been made on the days that are sealed. That
+// also hides what was entered after such an audit opened or reopened the action, since only an open
+// one takes a fix or a change.
+pub fn replay(start: Action?, entries: [Entry], is_sealed: fn(Date) -> Bool) -> Story {
   var story = Story { current: start, entries: [] }
   for entry in entries {
-    if entry.inspection() is some(inspection) and sealed.has(inspection.day) { continue }
+    if entry.inspection() is some(inspection) and is_sealed(inspection.day) { continue }
     if step(story.current, entry) is some(next) {
       story.current = next
       story.entries.push(entry)

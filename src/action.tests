@@ -15,7 +15,7 @@ fn pass_by(person_id: Str, day: Int) -> Entry { by(person_id, :passed(inspected(
 fn fix_by(person_id: Str) -> Entry { by(person_id, :fixed("Done")) }
 
 fn after(entries: [Entry]) -> Action {
-  replay(none, entries, []).current else panic("nothing opened it")
+  replay(none, entries, _ => false).current else panic("nothing opened it")
 }
 
 test "only a fail opens an action" {
@@ -55,11 +55,13 @@ test "a waiting action takes no fix or change, and a closed one takes nothing" (
   expect step(after(fixed + [pass_by("tina", 1)]), entry) is none
 }
 
+fn is_tuesday(day: Date) -> Bool { day == march(2) }
+
 test "a sealed opening or reopening hides what follows it, and a sealed joining doesn't" {
   (monday, tuesday) = (fail_by("tom", 1), fail_by("tom", 2))
-  expect replay(none, [tuesday, fix_by("tom")], [march(2)]) == Story { current: none, entries: [] }
+  expect replay(none, [tuesday, fix_by("tom")], is_tuesday) == Story { current: none, entries: [] }
 
   entries = [monday, tuesday, fix_by("sven"), tuesday, by("mia", :assigned("tom")), fix_by("tom")]
-  expect replay(none, entries + [pass_by("mia", 2)], [march(2)])
-    == replay(none, [monday, fix_by("sven")], [])
+  expect replay(none, entries + [pass_by("mia", 2)], is_tuesday)
+    == replay(none, [monday, fix_by("sven")], _ => false)
 }

@@ -2,11 +2,13 @@
 // sealed fail, so the tables are private to this module.
 part ledger_rules
 
+import calls
 import time { Date }
 import server/store
-import ./action { Action, ActionId, Entry, Inspection }
+import ./access { Viewer }
+import ./action { Action, ActionId, Entry, Inspection, Story }
 import ./sheet { Audit }
-import ./state { AuditId, Verdict }
+import ./state { AuditId, State, Verdict }
 
 // The parts of an ActionId.
 type Key = (Text, Text, Int)
@@ -63,4 +65,33 @@ fn Ledger.add(edit self, id: ActionId, entry: Entry) -> Bool {
   @entries.insert((id.station_id, id.question_id, id.number, position), Recorded { entry, before })
   @actions.put(key, after)
   true
+}
+
+// ## Reading, as if the audits that are sealed from the viewer hadn't been made
+
+// An action and its history. One that only sealed audits have failed is refused like one that
+// doesn't exist.
+pub fn story(db: State, viewer: Viewer, id: ActionId) -> (Action, List<Entry>) {
+  entries = db.ledger.entries.all().under(key_of(id)).map(row => row.value().entry)
+  seen = replay_for(db, viewer, id.station_id, none, entries)
+  (seen.current else fail calls.not_found("There's no such action."), seen.entries)
+}
+
+// The action that holds this audit's fail of the question. It's none for a pass, for a sealed
+// audit, and for one from before there were actions.
+pub fn action_of_fail(db: State, viewer: Viewer, id: AuditId, question_id: Str) -> ActionId? {
+  if access.is_sealed(db, viewer, id.station_id, id.day) { return none }
+  fail_key = (id.station_id, Text(question_id), id.day, id.position)
+  (_, _, number, _) = try db.ledger.entries.all_with_key(it => it.fail, fail_key).keys().first()
+  ActionId { station_id: id.station_id, question_id, number }
+}
+
+fn replay_for(
+  db: State,
+  viewer: Viewer,
+  station_id: Str,
+  start: Action?,
+  entries: [Entry],
+) -> Story {
+  action.replay(start, entries, day => access.is_sealed(db, viewer, station_id, day))
 }

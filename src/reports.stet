@@ -2,6 +2,8 @@
 import time { Date }
 import server/backend { Request, User }
 import ./access { Viewer }
+import ./action { ActionId }
+import ./ledger
 import ./state { Answer, AuditId, database, State, Verdict }
 import ./summary { Summary }
 
@@ -18,6 +20,8 @@ pub data ReportLine {
   standard: Text,
   answer: ShownAnswer,
   routine: ShownAnswer?,
+  action_id: ActionId?,  // the action that a fail belongs to
+  routine_action_id: ActionId?,
 }
 
 pub data Report {
@@ -58,6 +62,12 @@ fn lines_of(db: State, viewer: Viewer, id: AuditId, partner: Size?) -> List<Repo
       standard: wording.standard,
       answer: shown(answer),
       routine: routine.first_where(it => it.wording_id == answer.wording_id).map(shown),
+      action_id: ledger.action_of_fail(db, viewer, id, wording.question_id),
+      routine_action_id: match partner {
+        some(position) =>
+          ledger.action_of_fail(db, viewer, AuditId { ..id, position }, wording.question_id)
+        none => none
+      },
     }
   })
 }

@@ -3,6 +3,7 @@ import server/backend
 import server/http
 import ./account
 import ./account_mail
+import ./actions
 import ./audits
 import ./board
 import ./checklist
@@ -27,6 +28,7 @@ pub fn config() -> http.Config {
 // A file's add_routes serves its queries and mutations.
 pub fn add(edit router: backend.Router) {
   account.add_routes(edit router)
+  actions.add_routes(edit router)
   audits.add_routes(edit router)
   board.add_routes(edit router)
   checklist.add_routes(edit router)

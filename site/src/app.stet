@@ -4,6 +4,7 @@ import calls { CallError }
 import site
 import ./layout { Layout }
 import ./account_screen
+import ./action_screen
 import ./today_screen
 import ./audit_screen
 import ./checklist_screen

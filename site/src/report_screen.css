@@ -13,6 +13,7 @@ li.differs { background: var(--differs-tint); box-shadow: inset 4px 0 var(--seni
 .auditor small { color: var(--muted-foreground); font-weight: 400 }
 .given { display: grid; justify-items: start; align-content: start; gap: .25rem }
 .given q { color: var(--muted-foreground) }
+.to-action { display: inline-block; margin-top: .25rem; font-size: .875rem }
 
 @media (max-width: 40rem) {
   .answers { --columns: minmax(0, 1fr) }

@@ -2,8 +2,10 @@
 import icons { Icon }
 import locale
 import time { Date }
+import ../../src/action { ActionId }
 import ../../src/reports { Report, ReportLine, ShownAnswer }
 import ../../src/summary { Summary }
+import ./action_parts { link_to_action }
 import ./audit_parts { FailsBadge, LevelMark, PairBadge, VerdictMark, link_to }
 import ./layout { Shell }
 
@@ -92,11 +94,11 @@ view AnswerRow(line: ReportLine, is_paired: Bool) {
       if differs { <small class="muted">{line.standard}</small> }
     </div>
     if line.routine is some(routine) {
-      <Given answer={routine}/>
+      <Given answer={routine} action_id={line.routine_action_id}/>
     } else if is_paired {
       <small class="muted">"Not asked in these words"</small>
     }
-    <Given answer={line.answer}/>
+    <Given answer={line.answer} action_id={line.action_id}/>
   </li>
 }
 
@@ -107,10 +109,15 @@ view Auditor(audit: Summary) {
   </div>
 }
 
-view Given(answer: ShownAnswer) {
-  <div class="given">
-    <VerdictMark verdict={answer.verdict}/>
-    if not answer.note.is_blank() { <q>{answer.note}</q> }
+view Given(answer: ShownAnswer, action_id: ActionId?) {
+  <div>
+    <div class="given">
+      <VerdictMark verdict={answer.verdict}/>
+      if not answer.note.is_blank() { <q>{answer.note}</q> }
+    </div>
+    if action_id is some(id) {
+      <a class="to-action" href={link_to_action(id)}>"See its action"</a>
+    }
   </div>
 }
 

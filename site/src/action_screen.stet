@@ -1,0 +1,101 @@
+// One action: what it needs next, and all that has happened to it.
+import locale
+import ../../src/action { ActionId }
+import ../../src/action_summary { ActionSummary }
+import ../../src/actions { Finding, HistoryLine, Need }
+import ./action_parts { ActionFlags }
+import ./audit_parts { link_to }
+import ./layout { Shell }
+
+view ActionScreen(
+  station_id: Text,
+  question_id: Text,
+  number: Int,
+) at "/actions/{station_id}/{question_id}/{number}" in Shell {
+  live found = await Server.actions.one(ActionId { station_id, question_id, number })
+  live summary = @found.summary
+
+  <title>"Action at {@summary.station}"</title>
+  <main class="flow">
+    <header>
+      <hgroup>
+        <h1>{@summary.question}</h1>
+        <p>"Action at {@summary.station} · {@summary.line}"</p>
+      </hgroup>
+    </header>
+    <Facts summary={@summary}/>
+    <div class="card stack next">
+      <h2>"What it needs next"</h2>
+      <p>{describe(@found.need)}</p>
+    </div>
+    <section>
+      <h2>"History"</h2>
+      <ol class="list history">
+        for i, line in @found.history key i {
+          <HistoryRow line={line} previous={@found.history.get(i - 1)}/>
+        }
+      </ol>
+    </section>
+  </main>
+}
+
+view Facts(summary: ActionSummary) {
+  <dl class="facts">
+    <div><dt>"State"</dt><dd>{summary.status.title} <ActionFlags summary={summary}/></dd></div>
+    <div><dt>"Owner"</dt><dd>{summary.owner else "Nobody"}</dd></div>
+    <div><dt>"Due"</dt><dd>{locale.date(summary.due)}</dd></div>
+    <div><dt>"Fails"</dt><dd>{summary.fails}</dd></div>
+  </dl>
+}
+
+fn describe(need: Need) -> Text {
+  match need {
+    :fix(names) if names.is_empty() => "A fix, from any team leader."
+    :fix(names) => "A fix, from {names.join(" or ")}."
+    :pass(fixer, needs_senior) => {
+      who = if needs_senior { "a supervisor or manager" } else { "anyone" }
+      "A pass in a later audit, by {who} other than {fixer}, who reported the fix."
+    }
+    :put_back(true, true) =>
+      "A manager or an admin has to put its retired station and question back."
+    :put_back(true, false) => "A manager or an admin has to put its retired station back."
+    :put_back(false, _) => "A manager or an admin has to put its retired question back."
+    :nothing => "Nothing. Its fix has been confirmed."
+  }
+}
+
+view HistoryRow(line: HistoryLine, previous: HistoryLine?) {
+  <li>
+    <div>
+      match line.what {
+        :failed(finding) => {
+          effect = match previous?.what {
+            none => ", which opened this action"
+            some(:fixed(_)) => ", which reopened this action"
+            else => ""
+          }
+
+          <strong>"{line.who} failed it{effect}"</strong>
+          <Found finding={finding}/>
+        }
+        :passed(finding) => {
+          <strong>"{line.who} passed it, which closed this action"</strong>
+          <Found finding={finding}/>
+        }
+        :fixed(note) => {
+          <strong>"{line.who} reported a fix"</strong>
+          <q>{note}</q>
+        }
+        :assigned(some(owner)) => <strong>"{line.who} made {owner} the owner"</strong>
+        :assigned(none) => <strong>"{line.who} left it with no owner"</strong>
+        :rescheduled(due) => <strong>"{line.who} made it due on {locale.date(due)}"</strong>
+      }
+    </div>
+    <small>"{locale.date(line.day)}, {line.time.text()}"</small>
+  </li>
+}
+
+view Found(finding: Finding) {
+  if not finding.note.is_blank() { <q>{finding.note}</q> }
+  <small><a href={link_to(finding.audit)}>{finding.question}</a> " {finding.standard}"</small>
+}

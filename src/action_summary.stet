@@ -1,0 +1,71 @@
+// An action in one line, as its screen and every list of actions show it.
+import fields
+import time { Date }
+import ../share/action_status { ActionStatus }
+import ./access
+import ./account
+import ./action { Action, ActionId }
+import ./checklist
+import ./roster { Roster }
+import ./state { State }
+
+pub data ActionSummary {
+  id: ActionId,
+  station: Text,
+  line: Text,
+  question: Text,  // in its latest wording
+  status: ActionStatus,
+  owner: Text?,
+  due: Date,
+  fails: Int,
+  is_overdue: Bool,
+  was_reopened: Bool,
+}
+
+pub ActionSummary is fields.Fields
+
+pub fn of_action(
+  db: State,
+  auditors: Roster,
+  today: Date,
+  id: ActionId,
+  seen: Action,
+) -> ActionSummary {
+  station = access.station(db, id.station_id)
+  status = status_of(db, id, seen)
+  ActionSummary {
+    id,
+    station: station.name,
+    line: station.line,
+    question: access.latest_wording(db, id.question_id).1.text,
+    status,
+    owner: owner_of(seen, auditors).map(owner_id => account.name_of(db, owner_id)),
+    due: seen.due,
+    fails: seen.fails,
+    is_overdue: is_overdue(status, seen, today),
+    was_reopened: seen.was_reopened,
+  }
+}
+
+pub fn status_of(db: State, id: ActionId, seen: Action) -> ActionStatus {
+  is_retired = db.stations.get(id.station_id)?.is_retired == true
+    or checklist.position_of(db, id.question_id) is none
+  status(seen.stage, is_retired)
+}
+
+pub table status(stage: action.Stage, is_retired: Bool) -> ActionStatus {
+  :closed(_)  | _     => :closed
+  _           | true  => :set_aside
+  :open       | false => :open
+  :waiting(_) | false => :waiting
+}
+
+pub fn is_overdue(status: ActionStatus, seen: Action, today: Date) -> Bool {
+  status is :open and seen.due < today
+}
+
+// An owner who's disabled or has become an admin counts as none.
+pub fn owner_of(seen: Action, auditors: Roster) -> Text? {
+  owner_id = try seen.owner_id
+  if auditors.has(owner_id) { owner_id } else { none }
+}

@@ -1,0 +1,94 @@
+// One action: what it needs next, and its history.
+import time { Date }
+import server/backend { Request, User }
+import ../share/clock_time { ClockTime }
+import ./access { Viewer }
+import ./account
+import ./action { Action, ActionId, Entry, Inspection }
+import ./action_summary { ActionSummary }
+import ./calendar
+import ./checklist
+import ./ledger
+import ./roster { Roster }
+import ./state { AuditId, database, State }
+
+pub type Need =
+  | fix(from: List<Text>)  // from any team leader, if it names nobody
+  | pass(fixer: Text, needs_senior: Bool)
+  | put_back(station: Bool, question: Bool)
+  | nothing
+
+// An audit's answer, with the wording that it answered.
+pub data Finding { audit: AuditId, question: Text, standard: Text, note: Text }
+
+pub type Happening =
+  | failed(Finding)
+  | passed(Finding)
+  | fixed(note: Text)
+  | assigned(owner: Text?)
+  | rescheduled(due: Date)
+
+pub data HistoryLine { who: Text, day: Date, time: ClockTime, what: Happening }
+
+pub data ActionPage {
+  summary: ActionSummary,
+  need: Need,
+  history: List<HistoryLine>,  // earliest first
+}
+
+export query one(user: User, request: Request, id: ActionId) -> ActionPage {
+  (viewer, auditors) = (access.viewer(user), roster.current())
+  database.read(request, db => {
+    (seen, entries) = ledger.story(db, viewer, id)
+    summary = action_summary.of_action(db, auditors, viewer.today, id, seen)
+    ActionPage {
+      need: need_of(db, auditors, id, seen),
+      history: entries.map(entry => history_line(db, viewer, id, entry)),
+      summary,
+    }
+  })
+}
+
+fn need_of(db: State, auditors: Roster, id: ActionId, seen: Action) -> Need {
+  station = access.station(db, id.station_id)
+  if action_summary.status_of(db, id, seen) is :set_aside {
+    return :put_back(station.is_retired, checklist.position_of(db, id.question_id) is none)
+  }
+
+  match seen.stage {
+    :open => {
+      person_ids: List<Text> = match action_summary.owner_of(seen, auditors) {
+        some(owner_id) => [owner_id]
+        none => station.auditor_ids.filter(it => auditors.get(it) == :team_leader)
+      }
+
+      :fix(person_ids.map(it => account.name_of(db, it)))
+    }
+    :waiting(fixer_id) => :pass(account.name_of(db, fixer_id), seen.needs_senior)
+    :closed(_) => :nothing
+  }
+}
+
+fn history_line(db: State, viewer: Viewer, id: ActionId, entry: Entry) -> HistoryLine {
+  HistoryLine {
+    who: account.name_of(db, entry.person_id),
+    day: calendar.day_of(entry.at),
+    time: calendar.time_of(entry.at),
+    what: match entry.event {
+      :failed(inspection) => :failed(finding(db, viewer, id, inspection))
+      :passed(inspection) => :passed(finding(db, viewer, id, inspection))
+      :fixed(note) => :fixed(note)
+      :assigned(owner_id) => :assigned(owner_id.map(it => account.name_of(db, it)))
+      :rescheduled(due) => :rescheduled(due)
+    },
+  }
+}
+
+fn finding(db: State, viewer: Viewer, id: ActionId, inspection: Inspection) -> Finding {
+  audit = AuditId { station_id: id.station_id, day: inspection.day, position: inspection.position }
+  answers = access.answers(db, viewer, audit) else panic("a story has no sealed audit")
+  answer = answers.first_where(it => db.wording(it.wording_id).question_id == id.question_id)
+    else panic("the audit answered its action's question")
+  wording = db.wording(answer.wording_id)
+  Finding { audit, question: wording.text, standard: wording.standard, note: answer.note }
+}
