@@ -19,6 +19,12 @@ pub fn permit_setup(rank: Int) {
   }
 }
 
+pub fn may_report_fix(rank: Int) -> Bool {
+  claim result == (roles.with_rank(rank) is :team_leader | :supervisor | :manager)
+
+  levels.of_rank(rank) is not none
+}
+
 // Everyone who is signed in may see every station.
 pub fn station(db: State, id: Str) -> Station {
   db.stations.get(id) else fail calls.not_found("There's no such station.")

@@ -1,10 +1,11 @@
-// One action: what it needs next, and its history.
+// One action: reading it, and reporting its fix.
+import calls
 import time { Date }
-import server/backend { Request, User }
+import server/backend { Request, Tx, User }
 import ../share/clock_time { ClockTime }
 import ./access { Viewer }
 import ./account
-import ./action { Action, ActionId, Entry, Inspection }
+import ./action { Action, ActionId, Entry, FixNote, Inspection }
 import ./action_summary { ActionSummary }
 import ./calendar
 import ./checklist
@@ -33,6 +34,7 @@ pub data HistoryLine { who: Text, day: Date, time: ClockTime, what: Happening }
 pub data ActionPage {
   summary: ActionSummary,
   need: Need,
+  may_fix: Bool,
   history: List<HistoryLine>,  // earliest first
 }
 
@@ -43,10 +45,29 @@ export query one(user: User, request: Request, id: ActionId) -> ActionPage {
     summary = action_summary.of_action(db, auditors, viewer.today, id, seen)
     ActionPage {
       need: need_of(db, auditors, id, seen),
+      may_fix: summary.status is :open and access.may_report_fix(user.role),
       history: entries.map(entry => history_line(db, viewer, id, entry)),
       summary,
     }
   })
+}
+
+export mutation report_fix(user: User, edit db: State, edit tx: Tx, id: ActionId, note: FixNote) {
+  (seen, _) = ledger.story(db, access.viewer(user), id)
+  if not access.may_report_fix(tx.role) { fail calls.forbidden("Admins only read actions.") }
+  check_open(db, id, seen)
+  db.ledger.add_to_open(id, Entry { person_id: tx.user_id, at: tx.now, event: :fixed(note) })
+}
+
+// This goes by what the caller sees, since a refusal mustn't tell of a sealed audit.
+fn check_open(db: State, id: ActionId, seen: Action) {
+  match action_summary.status_of(db, id, seen) {
+    :open => {}
+    :waiting => fail calls.invalid("A fix has already been reported, so this wasn't saved.")
+    :set_aside =>
+      fail calls.invalid("This action is set aside, since its station or question is retired.")
+    :closed => fail calls.invalid("This action is closed.")
+  }
 }
 
 fn need_of(db: State, auditors: Roster, id: ActionId, seen: Action) -> Need {

@@ -1,12 +1,17 @@
 // The ticket's cases, and others about one action. Every audit is at Doors.
 import calls { Edit }
+import tasks
 import test_tabs { BrowserTab, css }
-import server/scenarios { TestClient, wait }
+import server/scenarios { TestClient, kill, start, wait }
+import ../share/scope { Scope }
 import ./account { signed_in }
+import ./checklist { Phrasing }
 import ./main { play }
 import ./people { invited }
 import ./plant { address_of, entries, now, small_plant, submit_now, wait_until }
+import ./ranking
 import ./stations { Details }
+import ./audits
 
 with scenarios, test_tabs
 
@@ -30,6 +35,8 @@ pub fn go_to(day: Int) { wait_until("2027-03-{day.zero_pad(2)}T10:00:00+01:00") 
 pub fn Shop.audit(self, name: Str, verdicts: Str) -> AuditId {
   @plant.audit(signed_in(name), @plant.doors, verdicts)
 }
+
+pub fn fix(name: Str, id: ActionId) { signed_in(name).send(Server.actions.report_fix(id, "Done")) }
 
 pub fn action_address(id: ActionId) -> Text {
   "/actions/{id.station_id}/{id.question_id}/{id.number}"
@@ -92,5 +99,210 @@ test "a history has each fail's note and time, and a report links both auditors'
     tab.click(css("li:nth-child(2) .to-action"))
     expect tab.texts(css(".history q")) == ["Bolt 3 is loose"]
     expect tab.texts(css(".history > li > small")) == ["Mar 1, 2027, 10:05"]
+  })
+}
+
+fn send_fix(tab: BrowserTab, note: Str) {
+  tab.type("What was done", note)
+  tab.click("Report as fixed")
+}
+
+test "a fix waits for someone else's pass, and a fail after that opens a second action" {
+  play(() => {
+    shop = shop()
+    _ = shop.audit("tom", "PFP")
+    tab = shop.plant.tom.open_tab(action_address(shop.torque))
+    send_fix(tab, each("   ", "x".repeat(501)))
+    expect tab.is_visible("Say what was done, in up to 500 characters.")
+    send_fix(tab, "Wrench replaced")
+    expect tab.texts(css(".history q")) == ["Wrench replaced"] and tab.count(css("form")) == 0
+    expect shown_on(tab).need
+      == "A pass in a later audit, by anyone other than tom, who reported the fix."
+    tab.close()
+
+    go_to(2)
+    _ = shop.audit("tom", "PPP")
+    expect shown("tom", shop.torque).facts[0] == "Waiting"
+    go_to(3)
+    _ = shop.audit("tina", "PPP")
+    closed = Shown {
+      facts: ["Closed", "Nobody", "Mar 8, 2027", "1"],
+      need: "Nothing. Its fix has been confirmed.",
+      history: [
+        "tom failed it, which opened this action",
+        "tom reported a fix",
+        "tina passed it, which closed this action",
+      ],
+    }
+
+    expect shown("tina", shop.torque) == closed
+    expect fix("tina", shop.torque) fails e and e.message == "This action is closed."
+    go_to(6)
+    _ = shop.audit("tom", "PFP")
+    expect shown("tom", ActionId { ..shop.torque, number: 2 }).facts
+      == ["Open", "Nobody", "Mar 12, 2027", "1"]
+    expect shown("tom", shop.torque) == closed
+  })
+}
+
+test "what a senior has failed is only closed by a senior who didn't fix it" {
+  play(() => {
+    shop = shop()
+    _ = shop.audit("tom", "PPP")
+    _ = shop.audit("sven", "PFP")
+    fix("tom", shop.torque)
+    go_to(2)
+    _ = shop.audit("tina", "PPP")
+    expect shown("tina", shop.torque).need
+      == "A pass in a later audit, by a supervisor or manager other than tom, who reported the fix."
+    go_to(3)
+    _ = shop.audit("tom", "PFP")
+    expect shown("tom", shop.torque).facts == ["Open Reopened", "Nobody", "Mar 10, 2027", "2"]
+    expect shown("tom", shop.torque).history[2] == "tom failed it, which reopened this action"
+    go_to(4)
+    fix("sven", shop.torque)
+    _ = shop.audit("sven", "PPP")
+    expect shown("sven", shop.torque).facts[0] == "Waiting Reopened"
+    _ = shop.audit("mia", "PPP")
+    expect shown("mia", shop.torque).facts[0] == "Closed Reopened"
+
+    ranked = signed_in("mia").send(Server.ranking.of_questions(Scope {})).questions[0]
+    expect (ranked.text, ranked.tally.disagreements(), ranked.tally.compared()) == ("Torque?", 1, 1)
+  })
+}
+
+test "an action that a sealed fail opened is answered like one that doesn't exist" {
+  play(() => {
+    shop = shop()
+    _ = shop.audit("tom", "PFP")
+    wait_until("2027-03-01T10:30:00+01:00")
+    fix("tom", shop.torque)
+    for name in ["tina", "sven", "mia", "admin"] {
+      for id in [shop.torque, shop.tidy] {
+        tab = signed_in(name).open_tab(action_address(id))
+        expect tab.texts(css("h1")) == ["There's no such action."]
+        tab.close()
+        expect fix(name, id) fails e
+          and e.kind is :not_found
+          and e.message == "There's no such action."
+      }
+    }
+
+    wait_until("2027-03-01T11:00:00+01:00")
+    _ = shop.audit("sven", "PPP")
+    expect shown("sven", shop.torque).history[2] == "sven passed it, which closed this action"
+    wait_until("2027-03-01T23:59:00+01:00")
+    expect shown("mia", shop.torque).facts.is_empty()
+    wait(2m)
+    expect shown("mia", shop.torque) == shown("sven", shop.torque)
+  })
+}
+
+test "a sealed reopening, the fix after it and a sealed closing don't show until the next day" {
+  play(() => {
+    shop = shop()
+    _ = shop.audit("tom", "PFF")
+    both = [shop.torque, shop.tidy]
+    for id in both { fix("tom", id) }
+    mondays = both.map(id => shown("tom", id))
+    go_to(2)
+    _ = shop.audit("tina", "PFP")
+    expect fix("sven", shop.torque) fails e and e.message == already_fixed
+    fix("tina", shop.torque)
+
+    tinas = both.map(id => shown("tina", id))
+    expect tinas[0].facts == ["Waiting Reopened", "Nobody", "Mar 9, 2027", "2"]
+    expect tinas[0].history.count(it => it.ends_with("reported a fix")) == 2
+    expect tinas[1].facts[0] == "Closed"
+    for i, id in both {
+      expect shown("sven", id) == mondays[i] and mondays[i].history.size == 2
+      expect mondays[i].facts == ["Waiting", "Nobody", "Mar 8, 2027", "1"]
+      expect fix("sven", id) fails e and e.message == already_fixed
+    }
+
+    go_to(3)
+    expect both.map(id => shown("sven", id)) == tinas
+  })
+}
+
+test "an action is set aside while it's retired, and goes on through a rewording" {
+  is_station = each(true, false)
+  play(() => {
+    shop = shop()
+    set_retired = [true, false].map(is_retired => if is_station {
+      Server.stations.set_retired(shop.plant.doors, is_retired)
+    } else {
+      Server.checklist.set_retired(shop.torque.question_id, is_retired)
+    })
+
+    _ = shop.audit("tom", "PFP")
+    go_to(2)
+    signed_in("mia").send(set_retired[0])
+    expect fix("tom", shop.torque) fails e and e.message.starts_with("This action is set aside")
+    go_to(10)
+    expect shown("tom", shop.torque).facts[0] == "Set aside"
+    expect shown("tom", shop.torque).need
+      == "A manager or an admin has to put its retired {if is_station { "station" } else { "question" }} back."
+    signed_in("mia").send(set_retired[1])
+    expect shown("tom", shop.torque).facts == ["Open Overdue", "Nobody", "Mar 8, 2027", "1"]
+
+    change = Edit.of(Phrasing { text: "Torque?" }, Phrasing { text: "Torque at 40 Nm?" })
+    _ = signed_in("mia").send(Server.checklist.reword(shop.torque.question_id, change))
+    fix("tom", shop.torque)
+    sven = signed_in("sven")
+    asked = sven.send(Server.audits.briefing(shop.plant.doors)).questions.map(it => it.wording_id)
+    _ = sven.send(submit_now(shop.plant.doors, entries(asked, "PPP")))
+    tab = sven.open_tab(action_address(shop.torque))
+    expect shown_on(tab).facts[0] == "Closed" and tab.texts(css("h1")) == ["Torque at 40 Nm?"]
+    expect tab.texts(css(".history a")) == ["Torque?", "Torque at 40 Nm?"]
+  })
+}
+
+const already_fixed = "A fix has already been reported, so this wasn't saved."
+
+test "a fix is saved once after a lost reply, and a second person is told of it" {
+  play(() => {
+    shop = shop()
+    _ = shop.audit("tom", "PFP")
+    go_to(2)
+    _ = shop.audit("tom", "PFP")
+    toms = signed_in("tom").open_tab(action_address(shop.torque))
+    wait(5m)
+    svens = signed_in("sven").open_tab(action_address(shop.torque))
+    expect shown_on(svens).facts == ["Open", "Nobody", "Mar 8, 2027", "1"]
+    svens.set_network(:lost_reply(1), only: "/_calls/actions/report_fix")
+    send_fix(svens, "Wrench replaced")
+    wait(10s)
+    expect shown_on(svens).history[1..] == ["sven reported a fix"]
+    expect not svens.screen().contains(already_fixed)
+
+    send_fix(toms, "Bolt replaced")
+    expect toms.screen().contains(already_fixed)
+    waiting = shown_on(toms)
+    expect waiting.facts == ["Waiting", "Nobody", "Mar 8, 2027", "2"]
+    expect waiting.history[1..] == ["tom failed it", "sven reported a fix"]
+    kill()
+    start([])
+    expect shown("tom", shop.torque) == waiting
+  })
+}
+
+test "fails that arrive together share one action, and only one of several fixes is saved" {
+  play(() => {
+    shop = shop()
+    auditors = ["tom", "tina", "sven", "mia"].map(name => signed_in(name))
+    _ = tasks.map_index(4, i => shop.plant.audit(auditors[i], shop.plant.doors, "PFP"))
+    saved = tasks.map_index(4, i => {
+      auditors[i].send(Server.actions.report_fix(shop.torque, "Done")) catch refusal {
+        expect refusal.message == already_fixed
+        return false
+      }
+
+      true
+    })
+
+    expect saved.count(it => it) == 1
+    found = shown("tom", shop.torque)
+    expect found.facts == ["Waiting", "Nobody", "Mar 8, 2027", "4"] and found.history.size == 5
   })
 }

@@ -56,6 +56,14 @@ pub fn Ledger.add_answer(edit self, id: AuditId, audit: Audit, question_id: Str,
   )
 }
 
+// Adds a fix or a change. Whoever sees an action as open is right, whatever is sealed from them, so
+// the caller can refuse by what they see.
+pub fn Ledger.add_to_open(edit self, id: ActionId, entry: Entry) {
+  require entry.inspection() is none
+
+  if not @add(id, entry) { panic("an action that's seen as open is open") }
+}
+
 // Returns whether the action took the entry.
 fn Ledger.add(edit self, id: ActionId, entry: Entry) -> Bool {
   key = key_of(id)

@@ -27,6 +27,7 @@ view ActionScreen(
     <div class="card stack next">
       <h2>"What it needs next"</h2>
       <p>{describe(@found.need)}</p>
+      if @found.may_fix { <FixForm id={@summary.id}/> }
     </div>
     <section>
       <h2>"History"</h2>
@@ -62,6 +63,13 @@ fn describe(need: Need) -> Text {
     :put_back(false, _) => "A manager or an admin has to put its retired question back."
     :nothing => "Nothing. Its fix has been confirmed."
   }
+}
+
+view FixForm(id: ActionId) {
+  <form on.submit={await Server.actions.report_fix(id, form)}>
+    <div><label>"What was done" <textarea name="note" rows="3" required></textarea></label></div>
+    <footer><button class="primary">"Report as fixed"</button></footer>
+  </form>
 }
 
 view HistoryRow(line: HistoryLine, previous: HistoryLine?) {
