@@ -25,6 +25,13 @@ pub fn may_report_fix(rank: Int) -> Bool {
   levels.of_rank(rank) is not none
 }
 
+// Whether someone of this rank may change an action's owner and due date.
+pub fn may_plan(rank: Int) -> Bool {
+  claim result == (roles.with_rank(rank) is :supervisor | :manager)
+
+  levels.of_rank(rank)?.is_senior() == true
+}
+
 // Everyone who is signed in may see every station.
 pub fn station(db: State, id: Str) -> Station {
   db.stations.get(id) else fail calls.not_found("There's no such station.")

@@ -1,5 +1,5 @@
 // 2027-03-01 is a Monday.
-fn march(day: Int) -> Date {
+pub fn march(day: Int) -> Date {
   Date.parse("2027-03-{day.zero_pad(2)}") else panic("no such day")
 }
 

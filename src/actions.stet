@@ -1,5 +1,5 @@
-// One action: reading it, and reporting its fix.
-import calls
+// One action: reading it, reporting its fix, and changing its owner and due date.
+import calls { Edit }
 import time { Date }
 import server/backend { Request, Tx, User }
 import ../share/clock_time { ClockTime }
@@ -12,6 +12,7 @@ import ./checklist
 import ./ledger
 import ./roster { Roster }
 import ./state { AuditId, database, State }
+import ./stations { Auditor }
 
 pub type Need =
   | fix(from: List<Text>)  // from any team leader, if it names nobody
@@ -31,10 +32,14 @@ pub type Happening =
 
 pub data HistoryLine { who: Text, day: Date, time: ClockTime, what: Happening }
 
+pub data Plan { owner_id: Text?, due: Date }
+pub data Planning { plan: Plan, candidates: List<Auditor> }
+
 pub data ActionPage {
   summary: ActionSummary,
   need: Need,
   may_fix: Bool,
+  planning: Planning?,         // none unless the reader may change it now
   history: List<HistoryLine>,  // earliest first
 }
 
@@ -46,6 +51,11 @@ export query one(user: User, request: Request, id: ActionId) -> ActionPage {
     ActionPage {
       need: need_of(db, auditors, id, seen),
       may_fix: summary.status is :open and access.may_report_fix(user.role),
+      planning: if summary.status is :open and access.may_plan(user.role) {
+        Planning { plan: plan_of(seen, auditors), candidates: stations.named(db, auditors) }
+      } else {
+        none
+      },
       history: entries.map(entry => history_line(db, viewer, id, entry)),
       summary,
     }
@@ -56,7 +66,52 @@ export mutation report_fix(user: User, edit db: State, edit tx: Tx, id: ActionId
   (seen, _) = ledger.story(db, access.viewer(user), id)
   if not access.may_report_fix(tx.role) { fail calls.forbidden("Admins only read actions.") }
   check_open(db, id, seen)
-  db.ledger.add_to_open(id, Entry { person_id: tx.user_id, at: tx.now, event: :fixed(note) })
+  db.ledger.add_to_open(id, entry_by(tx, :fixed(note)))
+}
+
+// Only what differs is checked and entered, so an overdue action can get a new owner and keep its
+// date.
+export mutation replan(
+  user: User,
+  edit db: State,
+  edit tx: Tx,
+  id: ActionId,
+  change: Edit<Plan>,
+) -> Plan {
+  (viewer, auditors) = (access.viewer(user), roster.among(tx.members))
+  (seen, _) = ledger.story(db, viewer, id)
+  if not access.may_plan(tx.role) {
+    fail calls.forbidden("Only a supervisor or a manager can change an action.")
+  }
+
+  check_open(db, id, seen)
+  saved = plan_of(seen, auditors)
+  plan = change.over(saved)
+  if plan.owner_id != saved.owner_id {
+    if plan.owner_id is some(owner_id) and not auditors.has(owner_id) {
+      fail calls.invalid("The owner has to be someone who can audit.", field: "owner_id")
+    }
+
+    db.ledger.add_to_open(id, entry_by(tx, :assigned(plan.owner_id)))
+  }
+
+  if plan.due != saved.due {
+    if plan.due < viewer.today {
+      fail calls.invalid("Choose today or a later date.", field: "due")
+    }
+
+    db.ledger.add_to_open(id, entry_by(tx, :rescheduled(plan.due)))
+  }
+
+  plan
+}
+
+fn plan_of(seen: Action, auditors: Roster) -> Plan {
+  Plan { owner_id: action_summary.owner_of(seen, auditors), due: seen.due }
+}
+
+fn entry_by(tx: Tx, event: action.Event) -> Entry {
+  Entry { person_id: tx.user_id, at: tx.now, event }
 }
 
 // This goes by what the caller sees, since a refusal mustn't tell of a sealed audit.

@@ -5,6 +5,7 @@ import test_tabs { BrowserTab, css }
 import server/scenarios { TestClient, kill, start, wait }
 import ../share/scope { Scope }
 import ./account { signed_in }
+import ./action { march }
 import ./checklist { Phrasing }
 import ./main { play }
 import ./people { invited }
@@ -37,6 +38,10 @@ pub fn Shop.audit(self, name: Str, verdicts: Str) -> AuditId {
 }
 
 pub fn fix(name: Str, id: ActionId) { signed_in(name).send(Server.actions.report_fix(id, "Done")) }
+
+pub fn change_plan(name: Str, id: ActionId, was: Plan, plan: Plan) {
+  _ = signed_in(name).send(Server.actions.replan(id, Edit.of(was, plan)))
+}
 
 pub fn action_address(id: ActionId) -> Text {
   "/actions/{id.station_id}/{id.question_id}/{id.number}"
@@ -304,5 +309,89 @@ test "fails that arrive together share one action, and only one of several fixes
     expect saved.count(it => it) == 1
     found = shown("tom", shop.torque)
     expect found.facts == ["Waiting", "Nobody", "Mar 8, 2027", "4"] and found.history.size == 5
+  })
+}
+
+pub const unplanned = Plan { owner_id: none, due: Date { year: 2027, month: 3, day: 8 } }
+
+test "a supervisor changes the owner and the date, even before auditing" {
+  play(() => {
+    shop = shop()
+    _ = shop.audit("tom", "PFP")
+    go_to(2)
+    tab = signed_in("sven").open_tab(action_address(shop.torque))
+    tab.click("Change owner or date")
+    tab.type("Owner", "a")
+    expect tab.texts(css("[role=option]")).sorted()
+      == ["mia (Manager)", "tina (Team leader)", "tom (Team leader)"]
+    tab.click("tina (Team leader)")
+    tab.type("Due date", "2027-03-01")
+    tab.click("Save")
+    expect tab.is_visible("Choose today or a later date.")
+    tab.type("Due date", "2027-03-03")
+    tab.click("Save")
+    expect shown_on(tab) == Shown {
+      facts: ["Open", "tina", "Mar 3, 2027", "1"],
+      need: "A fix, from tina.",
+      history: [
+        "tom failed it, which opened this action",
+        "sven made tina the owner",
+        "sven made it due on Mar 3, 2027",
+      ],
+    }
+
+    tab.click("Change owner or date")
+    tab.type("Owner", "")
+    tab.type("Due date", "2027-03-02")
+    tab.click("Save")
+    expect shown_on(tab).facts == ["Open", "Nobody", "Mar 2, 2027", "1"]
+    expect shown_on(tab).history[3] == "sven left it with no owner"
+  })
+}
+
+test "only a senior changes an action, only an open one, and only to an owner who can audit" {
+  play(() => {
+    shop = shop()
+    _ = shop.audit("tom", "PFP")
+    go_to(2)
+    admin = signed_in("admin")
+    admin.send(Server.people.invite("ivy", "ivy@example.com", :team_leader))
+    admin.send(Server.people.set_disabled(shop.tina_id, true))
+    for owner_id in [id_of("admin"), id_of("ivy"), shop.tina_id, "nobody's id"] {
+      expect change_plan("sven", shop.torque, unplanned, Plan { ..unplanned, owner_id }) fails e
+        and e.message == "The owner has to be someone who can audit."
+    }
+
+    later = Plan { ..unplanned, due: march(9) }
+    for name in ["tom", "admin"] {
+      expect change_plan(name, shop.torque, unplanned, later) fails e and e.kind is :forbidden
+    }
+
+    expect fix("admin", shop.torque) fails e and e.kind is :forbidden
+    expect admin.open_tab(action_address(shop.torque)).count(css("main button")) == 0
+    admin.send(Server.stations.set_retired(shop.plant.doors, true))
+    expect change_plan("mia", shop.torque, unplanned, later) fails e
+      and e.message.contains("set aside")
+    admin.send(Server.stations.set_retired(shop.plant.doors, false))
+    expect shown("mia", shop.torque).history.size == 1
+
+    change_plan("mia", shop.torque, unplanned, later)
+    expect change_plan("sven", shop.torque, unplanned, Plan { ..unplanned, due: march(10) }) fails _
+    fix("tom", shop.torque)
+    expect change_plan("mia", shop.torque, later, unplanned) fails e and e.message == already_fixed
+    expect shown("mia", shop.torque).facts == ["Waiting", "Nobody", "Mar 9, 2027", "1"]
+  })
+}
+
+test "an overdue action gets a new owner and keeps its date" {
+  play(() => {
+    shop = shop()
+    _ = shop.audit("tom", "PFP")
+    go_to(9)
+    change_plan("mia", shop.torque, unplanned, Plan { ..unplanned, owner_id: shop.tina_id })
+    expect shown("mia", shop.torque).facts == ["Open Overdue", "tina", "Mar 8, 2027", "1"]
+    signed_in("admin").send(Server.people.set_role(shop.tina_id, :admin))
+    expect shown("mia", shop.torque).facts[1] == "Nobody"
+    expect shown("mia", shop.torque).need == "A fix, from tom."
   })
 }

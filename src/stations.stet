@@ -22,6 +22,10 @@ fn details_of(station: Station) -> Details {
   Details { name: station.name, line: station.line, auditor_ids: station.auditor_ids }
 }
 
+pub fn named(db: State, auditors: roster.Roster) -> List<Auditor> {
+  auditors.map((id, level) => Auditor { id, name: account.name_of(db, id), level })
+}
+
 export query setup(user: User, request: Request) -> Setup {
   access.permit_setup(user.role)
   auditors = roster.assignable()
@@ -31,7 +35,7 @@ export query setup(user: User, request: Request) -> Setup {
       details: details_of(station),
       is_retired: station.is_retired,
     }),
-    auditors: auditors.map((id, level) => Auditor { id, name: account.name_of(db, id), level }),
+    auditors: named(db, auditors),
   })
 }
 

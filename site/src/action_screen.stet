@@ -1,11 +1,16 @@
 // One action: what it needs next, and all that has happened to it.
+import editing { Draft }
 import locale
+import text_search
+import widgets/combobox { SelectField }
+import widgets/dialog
 import ../../src/action { ActionId }
 import ../../src/action_summary { ActionSummary }
-import ../../src/actions { Finding, HistoryLine, Need }
+import ../../src/actions { Finding, HistoryLine, Need, Planning }
 import ./action_parts { ActionFlags }
 import ./audit_parts { link_to }
-import ./layout { Shell }
+import ./layout { Field, Shell }
+import ./station_dialogs { option_for }
 
 view ActionScreen(
   station_id: Text,
@@ -14,6 +19,7 @@ view ActionScreen(
 ) at "/actions/{station_id}/{question_id}/{number}" in Shell {
   live found = await Server.actions.one(ActionId { station_id, question_id, number })
   live summary = @found.summary
+  var is_planning = false
 
   <title>"Action at {@summary.station}"</title>
   <main class="flow">
@@ -22,6 +28,9 @@ view ActionScreen(
         <h1>{@summary.question}</h1>
         <p>"Action at {@summary.station} · {@summary.line}"</p>
       </hgroup>
+      if @found.planning is not none {
+        <button on.click={@is_planning = true}>"Change owner or date"</button>
+      }
     </header>
     <Facts summary={@summary}/>
     <div class="card stack next">
@@ -37,6 +46,9 @@ view ActionScreen(
         }
       </ol>
     </section>
+    if @is_planning and @found.planning is some(planning) {
+      <PlanDialog id={@summary.id} planning={planning} on.close={@is_planning = false}/>
+    }
   </main>
 }
 
@@ -70,6 +82,42 @@ view FixForm(id: ActionId) {
     <div><label>"What was done" <textarea name="note" rows="3" required></textarea></label></div>
     <footer><button class="primary">"Report as fixed"</button></footer>
   </form>
+}
+
+view PlanDialog(id: ActionId, planning: Planning, on.close) {
+  var draft = Draft.of(planning.plan)
+  var search = ""
+  live everyone = planning.candidates.map(option_for)
+
+  <dialog.Dialog aria-label="Owner and due date" on.close={on.close()}>
+    <form
+      edits={edit @draft}
+      key={id.number}
+      on.submit={
+        await Server.actions.replan(id, form)
+        await on.close()
+      }
+    >
+      <h2>"Owner and due date"</h2>
+      <div>
+        <label for="owner">"Owner"</label>
+        <SelectField
+          id="owner"
+          value={edit @draft.owner_id}
+          options={@everyone.filter(it => text_search.contains(it.label, @search))}
+          saved={@everyone.first_where(it => it.value == planning.plan.owner_id)}
+          placeholder="Nobody"
+          no_options="Nobody who audits has that name."
+          on.search={@search = value}
+        />
+      </div>
+      <Field label="Due date" type="date" value={edit @draft.due} required/>
+      <footer>
+        <button type="button" on.click={on.close()}>"Cancel"</button>
+        <button class="primary">"Save"</button>
+      </footer>
+    </form>
+  </dialog.Dialog>
 }
 
 view HistoryRow(line: HistoryLine, previous: HistoryLine?) {

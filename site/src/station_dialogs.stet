@@ -72,6 +72,6 @@ view StationFields(edit details: Draft<Details>, setup: Setup, on.cancel) {
   </footer>
 }
 
-fn option_for(auditor: Auditor) -> combobox.Option {
+pub fn option_for(auditor: Auditor) -> combobox.Option {
   combobox.Option { value: auditor.id, label: "{auditor.name} ({auditor.level.title})" }
 }
