@@ -108,6 +108,13 @@ pub fn is_sealed(db: State, viewer: Viewer, station_id: Str, day: Date) -> Bool 
   not sheet.is_open_to(db.sheet(station_id, day), is_over, viewer.id)
 }
 
+// No answers from before this day are sealed from the viewer. It's today, unless an earlier day's
+// end hasn't been saved yet.
+pub fn first_day_with_seals(db: State, viewer: Viewer) -> Date {
+  running = db.days.all_by(it => it.ends.index).limit(1).keys()
+  if running.first() is some(day) and day < viewer.today { day } else { viewer.today }
+}
+
 // Returns none if the answers are sealed from the viewer, or if there's no such audit. main.stet
 // claims that no query has another way to them.
 pub fn answers(db: State, viewer: Viewer, id: AuditId) -> List<Answer>? {

@@ -13,6 +13,25 @@ import ./state { AuditId, State, Verdict }
 // The parts of an ActionId.
 type Key = (Text, Text, Int)
 
+data ActionIndexes {
+  unclosed: store.Index<Text>,  // by station
+  closed: store.Index<Text>,    // by station
+  latest_closing: store.Index<Int>,
+  closed_last_day: store.Index<Date>,
+}
+
+ActionIndexes is store.Indexes<Key, Action> {
+  fn add_keys(edit self, key: Key, saved: Action) {
+    if saved.stage is :closed(at) {
+      @closed.add(key.0)
+      @latest_closing.add(-at.ms())
+      @closed_last_day.add(saved.last_day)
+    } else {
+      @unclosed.add(key.0)
+    }
+  }
+}
+
 // `before` is the action as the entry found it. A sealed reader's replay can start from there, and
 // not from an opening that may be years back.
 data Recorded { entry: Entry, before: Action? }
@@ -27,7 +46,7 @@ EntryIndexes is store.Indexes<(Text, Text, Int, Int), Recorded> {
 }
 
 pub type Ledger {
-  actions: store.Table<Key, Action> = store.Table(),
+  actions: store.Table<Key, Action, store.InMemory, ActionIndexes> = store.Table(),
 
   // By the action's key, and the entry's position in its history.
   entries: store.Table<(Text, Text, Int, Int), Recorded, store.InMemory, EntryIndexes> =
@@ -39,6 +58,10 @@ pub Ledger is store.Tables
 pub fn Ledger.new() -> Ledger { Ledger {} }
 
 fn key_of(id: ActionId) -> Key { (id.station_id, id.question_id, id.number) }
+
+fn id_of(key: Key) -> ActionId {
+  ActionId { station_id: key.0, question_id: key.1, number: key.2 }
+}
 
 // Counts one answer of an audit that's being submitted.
 pub fn Ledger.add_answer(edit self, id: AuditId, audit: Audit, question_id: Str, verdict: Verdict) {
@@ -102,4 +125,85 @@ fn replay_for(
   entries: [Entry],
 ) -> Story {
   action.replay(start, entries, day => access.is_sealed(db, viewer, station_id, day))
+}
+
+// Every action that isn't closed, in no order.
+pub fn unclosed(db: State, viewer: Viewer) -> List<(ActionId, Action)> {
+  since = access.first_day_with_seals(db, viewer)
+  var found = List<(ActionId, Action)>()
+  for row in db.ledger.actions.all_by(it => it.unclosed) {
+    if as_seen(db, viewer, since, row.key(), row.value()) is some(seen) {
+      found.push((id_of(row.key()), seen))
+    }
+  }
+
+  for key, seen in sealed_closings(db, viewer) {
+    if seen is some(earlier) { found.push((id_of(key), earlier)) }
+  }
+
+  found
+}
+
+pub fn count_closed(db: State, viewer: Viewer, station_ids: Set<Text>) -> Int {
+  var total = 0
+  for station_id in station_ids {
+    total += db.ledger.actions.count_by(it => it.closed, station_id)
+  }
+
+  total - sealed_closings(db, viewer).count((key, _) => station_ids.has(key.0))
+}
+
+// Up to `limit` closed actions at those stations, latest closing first, after the first `offset`.
+// Years of them are too many to collect and sort.
+pub fn closed(
+  db: State,
+  viewer: Viewer,
+  station_ids: Set<Text>,
+  offset: Int,
+  limit: Int,
+) -> List<(ActionId, Action)> {
+  (since, sealed) = (access.first_day_with_seals(db, viewer), sealed_closings(db, viewer))
+  var found = List<(ActionId, Action)>(), skipped = 0
+  for row in db.ledger.actions.all_by(it => it.latest_closing) {
+    if found.size >= limit { break }
+    key = row.key()
+    if not station_ids.has(key.0) or sealed.has(key) { continue }
+    if skipped < offset {
+      skipped += 1
+    } else {
+      seen = as_seen(db, viewer, since, key, row.value()) else panic("it's seen as closed")
+      found.push((id_of(key), seen))
+    }
+  }
+
+  found
+}
+
+// The closed actions that aren't closed for this viewer, with whatever they see instead.
+fn sealed_closings(db: State, viewer: Viewer) -> Map<Key, Action?> {
+  since = access.first_day_with_seals(db, viewer)
+  var found = Map<Key, Action?>()
+  for row in db.ledger.actions.all_by(it => it.closed_last_day).from(since) {
+    seen = as_seen(db, viewer, since, row.key(), row.value())
+    if seen?.stage is not some(:closed(_)) { found[row.key()] = seen }
+  }
+
+  found
+}
+
+// The action that `story` would give. No audit before `since` is sealed, so this only replays the
+// entries from the first later one on.
+fn as_seen(db: State, viewer: Viewer, since: Date, key: Key, saved: Action) -> Action? {
+  if saved.last_day < since { return saved }
+  var start: Action? = none, latest = List<Entry>()
+  for row in db.ledger.entries.all().under(key).reversed() {
+    Recorded { entry, before } = row.value()
+    latest.push(entry)
+    if before is some(earlier) and earlier.last_day < since {
+      start = earlier
+      break
+    }
+  }
+
+  replay_for(db, viewer, key.0, start, latest.reversed()).current
 }

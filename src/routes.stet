@@ -3,6 +3,7 @@ import server/backend
 import server/http
 import ./account
 import ./account_mail
+import ./action_lists
 import ./actions
 import ./audits
 import ./board
@@ -28,6 +29,7 @@ pub fn config() -> http.Config {
 // A file's add_routes serves its queries and mutations.
 pub fn add(edit router: backend.Router) {
   account.add_routes(edit router)
+  action_lists.add_routes(edit router)
   actions.add_routes(edit router)
   audits.add_routes(edit router)
   board.add_routes(edit router)

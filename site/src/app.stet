@@ -5,6 +5,7 @@ import site
 import ./layout { Layout }
 import ./account_screen
 import ./action_screen
+import ./actions_screen
 import ./today_screen
 import ./audit_screen
 import ./checklist_screen

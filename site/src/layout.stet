@@ -39,6 +39,10 @@ pub view Shell(children: view()) in Layout {
           <Icon name={icons.clipboard_check}/>
           "Today"
         </NavLink>
+        <NavLink href="/actions" is_current={@section == "actions"}>
+          <Icon name={icons.wrench}/>
+          "Actions"
+        </NavLink>
         <NavLink href="/disagreements" is_current={@section == "disagreements"}>
           <Icon name={icons.scale}/>
           "Disagreements"

@@ -1,0 +1,90 @@
+// Lists of actions, a page at a time.
+import time { Date }
+import extra/data_table { Query, ServerPage }
+import server/backend { Request, User }
+import ../share/action_status { ActionStatus }
+import ./access { Viewer }
+import ./action { Action, ActionId }
+import ./action_summary { ActionSummary }
+import ./ledger
+import ./roster { Roster }
+import ./state { database, State }
+
+pub data ActionList { lines: List<Text>, page: ServerPage<ActionSummary> }
+
+// A line that's none stands for all of them. Only the page is taken from `query`.
+export query with_status(
+  user: User,
+  request: Request,
+  status: ActionStatus,
+  line: Text?,
+  query: Query,
+) -> ActionList {
+  (viewer, auditors) = (access.viewer(user), roster.current())
+  database.read(request, db => {
+    on_line = db.stations_by_line().filter(((_, station)) => line is none or line == station.line)
+    station_ids = Set.of(on_line.map(((id, _)) => copy id))
+    page = if status is :closed {
+      closed_page(db, viewer, station_ids, query)
+    } else {
+      query.page_of(earliest_first(db, viewer, status, (id, _) => station_ids.has(id.station_id)))
+    }
+
+    ActionList { lines: db.lines(), page: summed_up(db, viewer, auditors, page) }
+  })
+}
+
+// Ties go by the order of the stations on other screens, and then by the checklist's.
+fn earliest_first(
+  db: State,
+  viewer: Viewer,
+  status: ActionStatus,
+  is_wanted: fn(ActionId, Action) -> Bool,
+) -> List<(ActionId, Action)> {
+  var stations = Map<Text, (Int, Bool)>(), asked = Map<Text, Int>()
+  for place, (id, station) in db.stations_by_line() { stations[id] = (place, station.is_retired) }
+  for place, id in db.checklist { asked[db.wording(id).question_id] = place }
+
+  var found = List<((Date, Int, Int), ActionId, Action)>()
+  for (id, seen) in take ledger.unclosed(db, viewer) {
+    (station_place, is_retired) =
+      stations.get(id.station_id) else panic("a station is never deleted")
+    question_place = asked.get(id.question_id)
+    if action_summary.status(seen.stage, is_retired or question_place is none) == status
+        and is_wanted(id, seen) {
+      found.push(((seen.due, station_place, question_place else asked.size), id, seen))
+    }
+  }
+
+  // The id orders retired questions, so that what's sealed has no say in it.
+  found.sort_by(((order, id, _)) => (order, id.question_id[..], id.number))
+  found.map(((_, id, seen)) => (copy id, copy seen))
+}
+
+// Like `Query.page_of`, this gives the last page if there's no such page as is asked for.
+fn closed_page(
+  db: State,
+  viewer: Viewer,
+  station_ids: Set<Text>,
+  query: Query,
+) -> ServerPage<(ActionId, Action)> {
+  total = ledger.count_closed(db, viewer, station_ids)
+  offset = min(query.offset(), max(total - 1, 0) / query.limit() * query.limit())
+  rows = ledger.closed(db, viewer, station_ids, offset, min(query.limit(), total - offset))
+  ServerPage { rows, total, query }
+}
+
+fn summed_up(
+  db: State,
+  viewer: Viewer,
+  auditors: Roster,
+  page: ServerPage<(ActionId, Action)>,
+) -> ServerPage<ActionSummary> {
+  ServerPage {
+    rows: page.rows.map(
+      ((id, seen)) => action_summary.of_action(db, auditors, viewer.today, id, seen)
+    ),
+    total: page.total,
+    query: page.query,
+  }
+}

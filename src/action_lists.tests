@@ -1,0 +1,112 @@
+import test_tabs { BrowserTab, css }
+import server/scenarios { set_disk_fault, wait }
+import ./account { signed_in }
+import ./action { march }
+import ./actions { Plan, change_plan, fix, go_to, shop, unplanned }
+import ./checklist
+import ./helpers { rows }
+import ./main { play }
+import ./plant { wait_until }
+import ./stations { Details }
+
+with scenarios, test_tabs
+
+// Each row's question and station.
+fn places(tab: BrowserTab) -> List<Text> { rows(tab).map(row => "{row[0]} {row[1]}") }
+
+fn listed(name: Str, state: Str) -> List<List<Text>> {
+  tab = signed_in(name).open_tab("/actions?state={state}")
+  found = rows(tab).filter(row => row.size > 1)
+  tab.close()
+  found
+}
+
+test "the list starts on the open actions, earliest due first, and filters by state and line" {
+  play(() => {
+    shop = shop()
+    (plant, admin) = (shop.plant, shop.plant.admin)
+    tab = admin.open_tab("/")
+    tab.click("Actions")
+    expect tab.is_visible("There are no such actions.")
+    tab.close()
+
+    axles = admin.send(Server.stations.add(Details { name: "Axles", line: "Trim" }))
+    admin.send(Server.checklist.move(plant.questions[2], plant.questions[0]))
+    _ = plant.audit(plant.tom, axles, "FPP")
+    _ = plant.audit(plant.tom, plant.doors, "FFF")
+    _ = plant.audit(plant.tom, plant.wheels, "PFP")
+    fix("tom", shop.torque)
+    go_to(2)
+    _ = shop.audit("tom", "FFP")
+    gloves = ActionId { station_id: axles, question_id: plant.questions[0], number: 1 }
+    change_plan("sven", gloves, unplanned, Plan { owner_id: shop.tina_id, due: march(2) })
+    go_to(3)
+
+    toms = signed_in("tom").open_tab("/actions")
+    expect rows(toms) == [
+      ["Gloves?", "Axles Trim", "tina", "Mar 2, 2027 Overdue", "1"],
+      ["Torque?", "Wheels Chassis", "Nobody", "Mar 8, 2027", "1"],
+      ["Tidy?", "Doors Trim", "Nobody", "Mar 8, 2027", "1"],
+      ["Gloves?", "Doors Trim", "Nobody", "Mar 8, 2027", "2"],
+      ["Torque?", "Doors Trim", "Nobody", "Mar 9, 2027 Reopened", "2"],
+    ]
+
+    toms.type("Line", "Chassis")
+    expect places(toms) == ["Torque? Wheels Chassis"]
+    fix("tom", shop.tidy)
+    signed_in("mia").send(Server.stations.set_retired(axles, true))
+    toms.type("Line", "Trim")
+    expect places(toms) == ["Gloves? Doors Trim", "Torque? Doors Trim"]
+    toms.type("State", "set_aside")
+    expect rows(toms) == [["Gloves?", "Axles Trim", "tina", "Mar 2, 2027", "1"]]
+    toms.type("State", "waiting")
+    expect places(toms) == ["Tidy? Doors Trim"]
+    toms.click("Tidy?")
+    expect toms.address() == actions.action_address(shop.tidy)
+  })
+}
+
+test "closed actions go by latest closing, in pages that skip a sealed closing" {
+  play(() => {
+    shop = shop()
+    plant = shop.plant
+    for station_id in [plant.doors, plant.wheels] {
+      _ = plant.audit(plant.tom, station_id, "FFF")
+      for question_id in plant.questions {
+        fix("tom", ActionId { station_id, question_id, number: 1 })
+      }
+    }
+
+    _ = plant.audit(signed_in("tina"), plant.wheels, "PPF")
+    wait(1m)
+    _ = shop.audit("tina", "FPF")
+    go_to(2)
+    fix("tom", shop.tidy)
+    _ = shop.audit("tina", "PPP")
+
+    tab = signed_in("mia").open_tab("/actions?state=closed&page_size=2")
+    expect places(tab) == ["Torque? Doors Trim", "Gloves? Wheels Chassis"]
+    expect tab.screen().contains("of 3")
+    tab.visit("/actions?state=closed&page_size=2&page={each(2, 99)}")
+    expect places(tab) == ["Torque? Wheels Chassis"]
+    _ = shop.audit("mia", "PPP")
+    tab.type("Line", "Trim")
+    expect places(tab) == ["Tidy? Doors Trim", "Torque? Doors Trim"]
+  })
+}
+
+test "the lists leave out yesterday's audits too, until that day's end has been saved" {
+  play(() => {
+    shop = shop()
+    _ = shop.audit("tom", "PFP")
+    wait_until("2027-03-01T23:59:00+01:00")
+    tab = signed_in("mia").open_tab("/actions")
+    set_disk_fault(:full)
+    wait(2m)
+    tab.reload()
+    expect tab.is_visible("There are no such actions.")
+    set_disk_fault(:ok)
+    wait(2m)
+    expect listed("mia", "open").size == 1
+  })
+}
