@@ -6,6 +6,7 @@ import ../share/action_status { ActionStatus }
 import ./access { Viewer }
 import ./action { Action, ActionId }
 import ./action_summary { ActionSummary }
+import ./board
 import ./ledger
 import ./roster { Roster }
 import ./state { database, State }
@@ -31,6 +32,28 @@ export query with_status(
     }
 
     ActionList { lines: db.lines(), page: summed_up(db, viewer, auditors, page) }
+  })
+}
+
+// The open actions on the user's Today screen.
+export query mine(user: User, request: Request, query: Query) -> ServerPage<ActionSummary> {
+  (viewer, auditors) = (access.viewer(user), roster.current())
+  level = auditors.get(viewer.id)
+  database.read(request, db => {
+    listed =
+      db.stations_in_use().filter(((_, station)) => board.is_on_list(station, viewer.id, auditors))
+    station_ids = Set.of(listed.map(((id, _)) => copy id))
+    found = earliest_first(db, viewer, :open, (id, seen) => {
+      owner_id = action_summary.owner_of(seen, auditors)
+      owner_id == viewer.id
+        or (station_ids.has(id.station_id) and match level {
+          some(:team_leader) => owner_id is none
+          some(:supervisor) => action_summary.is_overdue(:open, seen, viewer.today)
+          some(:manager) | none => false
+        })
+    })
+
+    summed_up(db, viewer, auditors, query.page_of(found))
   })
 }
 

@@ -6,6 +6,7 @@ import ./actions { Plan, change_plan, fix, go_to, shop, unplanned }
 import ./checklist
 import ./helpers { rows }
 import ./main { play }
+import ./people
 import ./plant { wait_until }
 import ./stations { Details }
 
@@ -108,5 +109,83 @@ test "the lists leave out yesterday's audits too, until that day's end has been 
     set_disk_fault(:ok)
     wait(2m)
     expect listed("mia", "open").size == 1
+  })
+}
+
+// Those whose Today screen has an action.
+fn who_sees_to_it(names: [Str] = ["tom", "tina", "sven", "mia", "admin"]) -> List<Text> {
+  var found = List<Text>()
+  for name in names {
+    tab = signed_in(name).open_tab("/")
+    if tab.count(css(".my-actions a")) > 0 { found.push(name) }
+    tab.close()
+  }
+
+  found
+}
+
+test "an action is for the station's team leaders until it's fixed, and its supervisors once overdue" {
+  play(() => {
+    shop = shop()
+    _ = shop.audit("tom", "PFP")
+    go_to(2)
+    expect who_sees_to_it() == ["tom"]
+    go_to(8)
+    expect who_sees_to_it() == ["tom"]
+    go_to(9)
+    expect who_sees_to_it() == ["tom", "sven"]
+    signed_in("mia").send(Server.stations.set_retired(shop.plant.doors, true))
+    expect who_sees_to_it().is_empty()
+    signed_in("mia").send(Server.stations.set_retired(shop.plant.doors, false))
+    expect rows(signed_in("sven").open_tab("/"))
+      == [["Torque?", "Doors Trim", "Nobody", "Mar 8, 2027 Overdue", "1"]]
+    fix("tom", shop.torque)
+    expect who_sees_to_it().is_empty()
+  })
+}
+
+test "an action is for its owner alone, for as long as they can audit" {
+  play(() => {
+    shop = shop()
+    _ = shop.audit("tom", "PFP")
+    go_to(2)
+    tinas = Plan { owner_id: shop.tina_id, due: march(3) }
+    change_plan("sven", shop.torque, unplanned, tinas)
+    expect who_sees_to_it() == ["tina"]
+    signed_in("admin").send(Server.people.set_disabled(shop.tina_id, true))
+    expect who_sees_to_it(names: ["tom", "sven", "mia"]) == ["tom"]
+    signed_in("admin").send(Server.people.set_disabled(shop.tina_id, false))
+    go_to(4)
+    expect who_sees_to_it() == ["tina", "sven"]
+    change_plan("sven", shop.torque, tinas, Plan { owner_id: actions.id_of("mia"), due: march(4) })
+    expect who_sees_to_it() == ["mia"]
+  })
+}
+
+test "a sealed fail puts nothing on a Today screen, even its owner's" {
+  play(() => {
+    shop = shop()
+    _ = shop.audit("sven", "PFP")
+    change_plan("sven", shop.torque, unplanned, Plan { ..unplanned, owner_id: shop.tina_id })
+    expect who_sees_to_it().is_empty()
+    go_to(2)
+    fix("tina", shop.torque)
+    _ = shop.audit("sven", "PFP")
+    expect who_sees_to_it().is_empty()
+    _ = shop.audit("tina", "PPP")
+    expect who_sees_to_it() == ["tina"]
+  })
+}
+
+test "the Today screen has pages of actions, and a station with no team leader is everyone's" {
+  play(() => {
+    shop = shop()
+    _ = shop.plant.audit(shop.plant.sven, shop.plant.wheels, "FFF")
+    go_to(2)
+    expect who_sees_to_it() == ["tom", "tina"]
+    tab = signed_in("tina").open_tab("/?page_size=2")
+    expect tab.texts(css(".my-actions h2")) == ["Actions to see to 3"]
+    tab.click("Next page")
+    expect places(tab) == ["Tidy? Wheels Chassis"]
   })
 }

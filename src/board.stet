@@ -40,7 +40,7 @@ export query current(user: User, request: Request) -> Board {
 }
 
 // If none of a station's auditors can audit at a level, it falls to everyone there.
-fn is_on_list(station: Station, person_id: Str, auditors: Roster) -> Bool {
+pub fn is_on_list(station: Station, person_id: Str, auditors: Roster) -> Bool {
   level = auditors.get(person_id) else return false
   station.auditor_ids.has(person_id) or station.auditor_ids.all(id => auditors.get(id) != level)
 }

@@ -48,6 +48,7 @@ const query = { search: "", filter: "", sort: "", page: 1, page_size: 100 };
 // Every query, with the arguments that give it the most to read.
 const queries = {
   "account/me": [tom, {}],
+  "action_lists/mine": [tom, { query }],
   "action_lists/with_status": [tom, { status: "open", line: "Trim", query }],
   "actions/one": [tom, { id: { station_id, question_id: questions.at(-1), number: 1 } }],
   "audits/briefing": [tom, { station_id }],

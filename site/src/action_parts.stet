@@ -21,16 +21,22 @@ const columns: List<Column> = [
   data_table.column("fails", "Fails", sortable: false, numeric: true),
 ]
 
-// `shown` is the page that the server last sent, and `query` the one that's wanted.
-pub view ActionTable(label: Str, shown: ServerPage<ActionSummary>, query: Query, on.query: Query) {
+// `shown` is the page that the server last sent, and `page` the one that's wanted.
+pub view ActionTable(
+  label: Str,
+  shown: ServerPage<ActionSummary>,
+  edit page: Int,
+  edit page_size: Int,
+) {
+  live query = Query { page: @page, page_size: @page_size }
   live table = data_table.table(
     shown.rows,
     it => "{it.id.station_id}/{it.id.question_id}/{it.id.number}",
     columns,
-    query,
+    @query,
     server_total: shown.total,
-    is_loading: shown.query != query,
-    on.query: on.query(value),
+    is_loading: shown.query != @query,
+    on.query: (@page, @page_size) = (value.page, value.page_size),
   )
 
   <div class="stack">

@@ -36,11 +36,6 @@ view ActionsScreen(
         for choice in @list.lines { <option value={choice}>{choice}</option> }
       </select>
     </div>
-    <ActionTable
-      label="Actions"
-      shown={@list.page}
-      query={Query { page: @page, page_size: @page_size }}
-      on.query={(@page, @page_size) = (value.page, value.page_size)}
-    />
+    <ActionTable label="Actions" shown={@list.page} page={edit @page} page_size={edit @page_size}/>
   </main>
 }

@@ -1,18 +1,23 @@
-// The first screen, which shows each person the stations that are due for them.
+// The first screen, which shows each person the actions and the stations that are due for them.
 import icons { Icon }
 import locale
 import time { Date }
+import extra/data_table { Query }
 import ../../share/levels { Level }
 import ../../src/account
+import ../../src/action_lists
 import ../../src/board { Board, BoardRow }
 import ../../src/history
 import ../../src/summary { Summary }
+import ./action_parts { ActionTable }
 import ./audit_parts { LevelMark, PairBadge, link_to }
 import ./layout { Shell }
 import ./station_rows { StationList }
 
-view TodayScreen() at "/" in Shell {
+// The page is that of the actions.
+view TodayScreen(edit page: Int = 1, edit page_size: Int = 10) at "/" in Shell {
   live board = await Server.board.current()
+  live my_actions = await Server.action_lists.mine(Query { page: @page, page_size: @page_size })
   live my_pairs = await Server.history.my_pairs()
   live me = await Server.account.me()
 
@@ -36,6 +41,17 @@ view TodayScreen() at "/" in Shell {
     } else {
       <div class="with-aside">
         <div class="lists">
+          if @my_actions.total > 0 {
+            <div class="my-actions">
+              <h2>"Actions to see to " <span class="badge">{@my_actions.total}</span></h2>
+              <ActionTable
+                label="Actions to see to"
+                shown={@my_actions}
+                page={edit @page}
+                page_size={edit @page_size}
+              />
+            </div>
+          }
           if @board.level is some(level) {
             <OwnStations board={@board} level={level}/>
           } else {
