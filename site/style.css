@@ -34,7 +34,9 @@
 .me { display: flex; align-items: center; gap: .5rem; color: inherit; text-decoration: none; line-height: 1.2 }
 .me small { display: block; color: var(--muted-foreground) }
 .brand { white-space: nowrap }
-@media (max-width: 62rem) { .me .who { display: none } }
+@media (max-width: 68rem) { .me .who { display: none } }
+/* A tablet's bar has room for a manager's six links, but not for their icons too. */
+@media (48rem < width <= 62rem) { .shell > header nav svg { display: none } }
 
 .alert { max-width: none }
 .empty > .row, .empty > .button, .empty > button { margin-top: .75rem }

@@ -99,7 +99,7 @@ view PlanDialog(id: ActionId, planning: Planning, on.close) {
       }
     >
       <h2>"Owner and due date"</h2>
-      <div>
+      <div class="owner">
         <label for="owner">"Owner"</label>
         <SelectField
           id="owner"
@@ -110,6 +110,7 @@ view PlanDialog(id: ActionId, planning: Planning, on.close) {
           no_options="Nobody who audits has that name."
           on.search={@search = value}
         />
+        <small class="muted">"Leave this empty for the station's team leaders."</small>
       </div>
       <Field label="Due date" type="date" value={edit @draft.due} required/>
       <footer>

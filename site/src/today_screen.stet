@@ -15,7 +15,7 @@ import ./layout { Shell }
 import ./station_rows { StationList }
 
 // The page is that of the actions.
-view TodayScreen(edit page: Int = 1, edit page_size: Int = 10) at "/" in Shell {
+view TodayScreen(edit page: Int = 1, edit page_size: Int = 5) at "/" in Shell {
   live board = await Server.board.current()
   live my_actions = await Server.action_lists.mine(Query { page: @page, page_size: @page_size })
   live my_pairs = await Server.history.my_pairs()
