@@ -4,7 +4,11 @@ import server/access_test { Customer }
 import server/request_search
 import server/scenarios { Reply, TestClient, anonymous }
 import server/two_worlds
+import ../share/action_status { ActionStatus }
 import ./account { signed_in }
+import ./action { ActionId, march }
+import ./action_lists
+import ./actions { Plan, change_plan, fix, go_to, shop, unplanned }
 import ./calendar
 import ./history
 import ./main { play }
@@ -28,7 +32,7 @@ test "no request breaks a rule or panics" (seed: request_search.Seed) with scena
   request_search.run(play_with_checklist, seed, set_up_users)
 }
 
-// These two play a scene twice, changing only a secret, and fail if any route then sends an
+// These three play a scene twice, changing only a secret, and fail if any route then sends an
 // outsider something different.
 test "nobody can tell today's answers before submitting their own audit" with scenarios {
   set_time_limit(5m)
@@ -52,6 +56,47 @@ test "nobody can tell today's answers before submitting their own audit" with sc
       for outsider in outsiders { pry(plant, outsider) }
     },
     except: ["POST /_calls/audits/submit"],  // That's meant to open the answers.
+  )
+}
+
+test "nobody can tell today's answers from the actions, even their owner" with scenarios {
+  set_time_limit(5m)
+  two_worlds.run(
+    play,
+    worlds => {
+      shop = shop()
+      _ = shop.audit("tom", "FFF")
+      tinas = Plan { ..unplanned, owner_id: shop.tina_id }
+      go_to(2)
+      change_plan("mia", shop.torque, unplanned, tinas)
+      for id in [shop.torque, shop.tidy] { fix("tom", id) }
+      (tom, sven) = (signed_in("tom"), signed_in("sven"))
+      outsiders = ["tina", "mia", "admin"].map(name => signed_in(name))
+
+      // In one world Tidy is reopened and fixed again, and Torque is closed and fails anew. In the
+      // other, Gloves is joined, Torque is reopened and changed, and Tidy is closed.
+      _ = worlds.secretly_either(
+        owner: tom,
+        outsiders: outsiders,
+        () => {
+          _ = shop.plant.audit(sven, shop.plant.doors, "PPF")
+          _ = shop.plant.audit(tom, shop.plant.doors, "PFP")
+          sven.post_call(Server.actions.report_fix(shop.tidy, "Swept"))
+        },
+        () => {
+          _ = shop.plant.audit(sven, shop.plant.doors, "FFP")
+          _ = shop.plant.audit(tom, shop.plant.doors, "FPP")
+          change = Edit.of(Plan { ..tinas, due: march(9) }, unplanned)
+          sven.post_call(Server.actions.replan(shop.torque, change))
+        },
+      )
+
+      for outsider in outsiders {
+        pry_into_actions(shop.plant, outsider)
+        _ = outsider.post_call(Server.checklist.start_with_usual())
+      }
+    },
+    except: ["POST /_calls/audits/submit"],
   )
 }
 
@@ -125,9 +170,27 @@ fn pry(plant: Plant, outsider: TestClient) {
   }
 
   _ = outsider.send(Server.history.of_month(none, Query { search: "torn" }))
+  pry_into_actions(plant, outsider)
   _ = outsider.post_call(submit_now(plant.doors, entries(plant.questions[..2], "PP")))
   _ = outsider.post_call(submit_now(plant.wheels, entries(plant.questions, "PPP")))
   _ = outsider.post_call(Server.checklist.start_with_usual())
+}
+
+fn pry_into_actions(plant: Plant, outsider: TestClient) {
+  _ = outsider.send(Server.action_lists.mine(Query {}))
+  for status in ActionStatus.all {
+    _ = outsider.send(Server.action_lists.with_status(status, "Trim", Query {}))
+  }
+
+  change = Edit.of(unplanned, Plan { ..unplanned, due: march(20) })
+  for question_id in plant.questions {
+    for number in 1..=2 {
+      id = ActionId { station_id: plant.doors, question_id, number }
+      _ = outsider.post_call(Server.actions.one(id))
+      _ = outsider.post_call(Server.actions.replan(id, change))
+      _ = outsider.post_call(Server.actions.report_fix(id, "Done"))
+    }
+  }
 }
 
 const for_admins = "/_calls/people/*"
@@ -146,7 +209,7 @@ fn play_with_checklist(scene: fn()) {
 // This is called twice on one server.
 fn set_up_users(name: Str) -> Customer {
   admin = signed_in("admin")
-  (leader, _) = invited("leader-{name}")
+  (leader, leader_id) = invited("leader-{name}")
   (supervisor, _) = invited("supervisor-{name}", :supervisor)
   (manager, _) = invited("manager-{name}", :manager)
   (leaver, leaver_id) = invited("left-{name}", :manager)
@@ -159,6 +222,14 @@ fn set_up_users(name: Str) -> Customer {
     _ = auditor.send(submit_now(station_id, entries(questions, "F".repeat(questions.size))))
   }
 
+  first = ActionId { station_id, question_id: questions[0], number: 1 }
+  _ = supervisor.send(Server.actions.replan(first, Edit.of(unplanned, Plan {
+    owner_id: leader_id,
+    due: march(9),
+  })))
+
+  leader.send(Server.actions.report_fix(ActionId { ..first, question_id: questions[1] }, "Done"))
+
   Customer {
     people: [copy supervisor, copy leader],
     staff: [admin, copy manager],
@@ -166,7 +237,7 @@ fn set_up_users(name: Str) -> Customer {
     refused: [
       (manager, for_admins),
       (supervisor, for_managers),
-      (leader, for_managers),
+      (leader, "{for_managers} /_calls/actions/replan"),
       (leaver, for_members),
     ],
   }

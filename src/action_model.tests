@@ -11,7 +11,6 @@ import ./action { ActionId }
 import ./action_lists
 import ./action_summary { ActionSummary }
 import ./actions { Plan, id_of, shop }
-import ./audits
 import ./checklist
 import ./main { play }
 import ./people

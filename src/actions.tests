@@ -2,7 +2,8 @@
 import calls { Edit }
 import tasks
 import test_tabs { BrowserTab, css }
-import server/scenarios { TestClient, kill, start, wait }
+import extra/data_table { Query }
+import server/scenarios { TestClient, kill, move_clock, power_loss, start, wait }
 import ../share/scope { Scope }
 import ./account { signed_in }
 import ./action { march }
@@ -13,6 +14,8 @@ import ./plant { address_of, entries, now, small_plant, submit_now, wait_until }
 import ./ranking
 import ./stations { Details }
 import ./audits
+import ./reports
+import ./action_lists
 
 with scenarios, test_tabs
 
@@ -393,5 +396,50 @@ test "an overdue action gets a new owner and keeps its date" {
     signed_in("admin").send(Server.people.set_role(shop.tina_id, :admin))
     expect shown("mia", shop.torque).facts[1] == "Nobody"
     expect shown("mia", shop.torque).need == "A fix, from tom."
+  })
+}
+
+test "whatever fails while an audit is submitted, its fail and its closing are saved with it or not at all" {
+  set_time_limit(2m)
+  play(() => {
+    shop = shop()
+    _ = shop.audit("tom", "PFP")
+    fix("tom", shop.torque)
+    tina = signed_in("tina")
+    simulate(() => {
+      _ = shop.plant.audit(tina, shop.plant.doors, "PPF") catch _ { return }
+    })
+
+    power_loss()
+    start([])
+
+    tom = signed_in("tom")
+    is_saved = tom.send(Server.reports.one(shop.plant.doors, march(1), 0)).same_day.size == 2
+    expect tom.send(Server.actions.one(shop.torque)).summary.status
+      == if is_saved { :closed } else { :waiting }
+    expect tom.post_call(Server.actions.one(shop.tidy)).status() == if is_saved { 200 } else { 404 }
+  })
+}
+
+test "a fail that a fast clock dated ahead stays sealed, and a later one is followed as usual" {
+  play(() => {
+    shop = shop()
+    move_clock(24h * 100)
+    _ = shop.audit("tom", "PFP")
+    fix("tom", shop.torque)
+    move_clock(-24h * 100)
+    go_to(2)
+    expect shown("tina", shop.torque).facts.is_empty()
+    _ = shop.audit("tina", "PFP")
+    expect shown("tina", shop.torque) == Shown {
+      facts: ["Open", "Nobody", "Mar 9, 2027", "1"],
+      need: "A fix, from tom.",
+      history: ["tina failed it, which opened this action"],
+    }
+
+    fix("tina", shop.torque)
+    _ = shop.audit("sven", "PPP")
+    closed = signed_in("sven").send(Server.action_lists.with_status(:closed, none, Query {})).page
+    expect closed.rows.map(it => (it.fails, it.due)) == [(1, march(9))]
   })
 }

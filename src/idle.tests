@@ -93,6 +93,7 @@ type LeftAt =
   | ranking
   | question
   | rewording
+  | action
   | form
   | last_warning
   | quoted_note
@@ -109,6 +110,7 @@ fn open_at(left_at: LeftAt, plant: Plant) -> BrowserTab {
     :report => address_of(id)
     :log => "/audits"
     :calendar => "/calendar"
+    :action => "/actions/{plant.doors}/{plant.questions[1]}/1"
     :ranking => "/disagreements"
     :question | :rewording => "/disagreements/{plant.questions[1]}"
     :form | :last_warning | :quoted_note | :listed_draft => "/audit/{plant.wheels}"
@@ -131,7 +133,7 @@ fn open_at(left_at: LeftAt, plant: Plant) -> BrowserTab {
     else => {}
   }
 
-  if left_at is :report | :question | :form | :quoted_note | :listed_draft {
+  if left_at is :report | :question | :action | :form | :quoted_note | :listed_draft {
     expect tab.screen().contains(note)
   }
 
