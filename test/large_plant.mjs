@@ -1,6 +1,7 @@
 #!/usr/bin/env node
 // Half a million comparisons, which is two years of 200 stations with 20 questions. A script can't
-// move the clock, so this makes them in one day, with more of each.
+// move the clock, so this makes them in one day, with more of each. It also opens an action for
+// every question at every station.
 import assert from "node:assert/strict";
 import { readdirSync, readFileSync } from "node:fs";
 import { invited, signedIn } from "./lib/server.mjs";
@@ -22,12 +23,10 @@ const stations = await repeat(stationCount, i =>
 const tom = await invited(admin, "tom", "team_leader");
 const seniors = await repeat(seniorCount, i => invited(admin, `senior${i}`, "supervisor"));
 
-// Tom passes everything, and each senior fails the last question.
-function audit(auditor, station_id) {
-  const entries = questions.map(wording_id => {
-    const verdict = auditor !== tom && wording_id === questions.at(-1) ? "failed" : "passed";
-    return { wording_id, verdict, note: "" };
-  });
+// At first Tom passes everything, and each senior fails the last question.
+function audit(auditor, station_id, failed = auditor === tom ? [] : questions.slice(-1)) {
+  const entries = questions.map(wording_id =>
+    ({ wording_id, verdict: failed.includes(wording_id) ? "failed" : "passed", note: "" }));
 
   const submission = { begun_at: new Date().toISOString(), entries };
   return auditor.send("audits/submit", { station_id, submission });
@@ -40,6 +39,15 @@ const audits = await repeat(stationCount, async i => {
 
 // If midnight came between two audits of a station, they aren't a pair.
 const paired = pairCount - audits.flatMap(ids => ids.filter(id => id.day !== ids[0].day)).length;
+
+// Tina then fails everything. Tom fixes each station's first question, and she confirms that.
+const tina = await invited(admin, "tina", "team_leader");
+await Promise.all(stations.map(async station_id => {
+  await audit(tina, station_id, questions);
+  const id = { station_id, question_id: questions[0], number: 1 };
+  await tom.send("actions/report_fix", { id, note: "Done" });
+  await audit(tina, station_id, []);
+}));
 
 const scope = { period: "ever", line: "Trim", level: null };
 const { station_id, day } = audits[0][0];
@@ -83,6 +91,16 @@ assert.equal(ranking.total.both_passed, paired * (questionCount - 1));
 assert.equal(ranking.questions[0].question_id, questions.at(-1));
 assert.equal(ranking.questions[0].tally.senior_failed, paired);
 assert.deepEqual(evidence.tally, ranking.questions[0].tally);
+
+const closed = await tina.send("action_lists/with_status", {
+  status: "closed",
+  line: null,
+  query: { ...query, page: 5 },
+});
+
+assert.deepEqual([closed.page.total, closed.page.rows.length], [stationCount, 100]);
+assert.equal(results["action_lists/mine"].total, stationCount * (questionCount - 1));
+assert.equal(results["action_lists/with_status"].page.total, stationCount * (questionCount - 1));
 
 // Copies of `args`, in each of which one string is replaced by `text`.
 function withText(args, text) {
