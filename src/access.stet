@@ -104,6 +104,8 @@ pub fn viewer(user: User) -> Viewer {
 
 // Whether a station's answers of that day are sealed from the viewer.
 pub fn is_sealed(db: State, viewer: Viewer, station_id: Str, day: Date) -> Bool {
+  claim result or db.could_have_read(viewer.id, station_id, day)
+
   is_over = day < viewer.today and db.is_closed(day)
   not sheet.is_open_to(db.sheet(station_id, day), is_over, viewer.id)
 }

@@ -45,6 +45,25 @@ pub fn Entry.inspection(self) -> Inspection? {
 // The action after this entry, or none if it doesn't take the entry. `before` is none for an action
 // that hasn't been opened.
 pub fn step(before: Action?, entry: Entry) -> Action? {
+  // It closes on just the passes that confirm a fix, and then takes nothing more.
+  claim (result?.stage is some(:closed(_)))
+    == (before is some(fixed)
+      and fixed.stage is :waiting(fixer)
+      and entry.event is :passed(confirming)
+      and entry.person_id != fixer
+      and (confirming.level != :team_leader or not fixed.needs_senior))
+  claim if before?.stage is some(:closed(_)) { result is none }
+
+  // Any other action takes every fail, and is then open. A senior's is never forgotten.
+  claim if entry.event is :failed(_) and before?.stage is not some(:closed(_)) {
+    result is some(failed) and failed.stage == :open and failed.fails == (before?.fails else 0) + 1
+  }
+
+  claim if result is some(next) {
+    next.needs_senior
+      == (before?.needs_senior == true or (entry.event is :failed(it) and it.level != :team_leader))
+  }
+
   current = before else {
     :failed(inspection) = entry.event else return none
     return opened_by(inspection)
@@ -104,6 +123,10 @@ pub data Story { current: Action?, entries: List<Entry> }
 // also hides what was entered after such an audit opened or reopened the action, since only an open
 // one takes a fix or a change.
 pub fn replay(start: Action?, entries: [Entry], is_sealed: fn(Date) -> Bool) -> Story {
+  claim every taken in result.entries {
+    if taken.inspection() is some(it) { not is_sealed(it.day) }
+  }
+
   var story = Story { current: start, entries: [] }
   for entry in entries {
     if entry.inspection() is some(inspection) and is_sealed(inspection.day) { continue }
@@ -114,4 +137,16 @@ pub fn replay(start: Action?, entries: [Entry], is_sealed: fn(Date) -> Bool) -> 
   }
 
   story
+}
+
+// Whoever sees an action as open is right, whichever audits are hidden from them. This is the step
+// from one saved entry to the next. So a fix or a change never has to be refused for a hidden
+// reason.
+pub proof fn seen_as_open_is_open(seen: Action?, saved: Action?, entry: Entry, is_hidden: Bool) {
+  require if seen?.stage == :open { saved?.stage == :open }
+  require step(saved, entry) is not none
+  require if is_hidden { entry.inspection() is not none }
+
+  spec next_seen = if is_hidden or step(seen, entry) is none { seen } else { step(seen, entry) }
+  claim if next_seen?.stage == :open { step(saved, entry)?.stage == :open }
 }

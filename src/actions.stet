@@ -63,6 +63,8 @@ export query one(user: User, request: Request, id: ActionId) -> ActionPage {
 }
 
 export mutation report_fix(user: User, edit db: State, edit tx: Tx, id: ActionId, note: FixNote) {
+  claim if succeeds { access.may_report_fix(old tx.role) }
+
   (seen, _) = ledger.story(db, access.viewer(user), id)
   if not access.may_report_fix(tx.role) { fail calls.forbidden("Admins only read actions.") }
   check_open(db, id, seen)
@@ -78,6 +80,8 @@ export mutation replan(
   id: ActionId,
   change: Edit<Plan>,
 ) -> Plan {
+  claim if succeeds { access.may_plan(old tx.role) }
+
   (viewer, auditors) = (access.viewer(user), roster.among(tx.members))
   (seen, _) = ledger.story(db, viewer, id)
   if not access.may_plan(tx.role) {

@@ -72,12 +72,20 @@ fn actions_close_when_confirmed(before: State, after: State, tx: saved_state.Tx)
     (station_id, question_id) => {
       position = before.sheet(station_id, day).size
       stored = after.answers.get((station_id, day, position)) else return false
-      stored.read(private_rows.read_as(stored.owner)) is some(answers) and answers.any(answer => {
-        answer.verdict is :passed
-          and before.wordings.get(answer.wording_id)?.question_id == question_id
-      })
+      stored.read(private_rows.read_as(stored.owner)) is some(answers)
+        and before.has_pass(answers, question_id)
     },
   )
+}
+
+pub fn State.has_pass(self, answers: [Answer], question_id: Str) -> Bool {
+  claim result == (any answer in answers {
+    answer.verdict == :passed and @wordings.row(answer.wording_id)?.question_id == question_id
+  })
+
+  answers.any(answer => {
+    answer.verdict is :passed and @wordings.get(answer.wording_id)?.question_id == question_id
+  })
 }
 
 fn fails_have_actions(before: State, after: State) -> Bool {

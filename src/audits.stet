@@ -9,6 +9,7 @@ import ./access
 import ./account
 import ./calendar
 import ./days
+import ./ledger
 import ./sheet { Audit }
 import ./state { Answer, AuditId, Note, State, Verdict }
 
@@ -89,6 +90,10 @@ export mutation submit(
 
   id = AuditId { station_id, day, position }
   for answer in answers {
+    invariant ledger.only_confirms(old db.ledger, db.ledger, audit, (at, question_id) => {
+      at == station_id and (old db).has_pass(answers, question_id)
+    })
+
     db.ledger.add_answer(id, audit, db.wording(answer.wording_id).question_id, answer.verdict)
   }
 

@@ -103,6 +103,12 @@ fn Ledger.add(edit self, id: ActionId, entry: Entry) -> Bool {
 // An action and its history. One that only sealed audits have failed is refused like one that
 // doesn't exist.
 pub fn story(db: State, viewer: Viewer, id: ActionId) -> (Action, List<Entry>) {
+  claim if succeeds {
+    every entry in result.1 {
+      if entry.inspection() is some(it) { db.could_have_read(viewer.id, id.station_id, it.day) }
+    }
+  }
+
   entries = db.ledger.entries.all().under(key_of(id)).map(row => row.value().entry)
   seen = replay_for(db, viewer, id.station_id, none, entries)
   (seen.current else fail calls.not_found("There's no such action."), seen.entries)
@@ -111,6 +117,8 @@ pub fn story(db: State, viewer: Viewer, id: ActionId) -> (Action, List<Entry>) {
 // The action that holds this audit's fail of the question. It's none for a pass, for a sealed
 // audit, and for one from before there were actions.
 pub fn action_of_fail(db: State, viewer: Viewer, id: AuditId, question_id: Str) -> ActionId? {
+  claim if result is not none { db.could_have_read(viewer.id, id.station_id, id.day) }
+
   if access.is_sealed(db, viewer, id.station_id, id.day) { return none }
   fail_key = (id.station_id, Text(question_id), id.day, id.position)
   (_, _, number, _) = try db.ledger.entries.all_with_key(it => it.fail, fail_key).keys().first()

@@ -35,3 +35,24 @@ pub fn closings_are_confirmed(
 pub fn has_fail_once(ledger: Ledger, id: AuditId, question_id: Str) -> Bool {
   ledger.entries.count_by(it => it.fail, (id.station_id, question_id, id.day, id.position)) == 1
 }
+
+// What an audit may have done partway through its answers: each action is as it was, or is open, or
+// has been closed by the audit's pass.
+pub spec fn only_confirms(
+  before: Ledger,
+  after: Ledger,
+  audit: Audit,
+  has_passed: fn(Str, Str) -> Bool,
+) -> Bool {
+  every key: Key {
+    (old_action, new_action) = (before.actions.row(key), after.actions.row(key))
+    identical(old_action, new_action)
+      or new_action?.stage == :open
+      or (old_action is some(fixed)
+        and fixed.stage is :waiting(fixer_id)
+        and new_action?.stage is some(:closed(_))
+        and fixer_id != audit.auditor_id
+        and has_passed(key.0, key.1)
+        and (audit.level != :team_leader or not fixed.needs_senior))
+  }
+}

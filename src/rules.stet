@@ -73,15 +73,17 @@ pub State is saved_state.Stored {
     )
     proved require kept_in_place
 
-    tx.guard_rule(
+    kept_past = tx.keeps_rule(
       "a closed action never changes, and nor does an entry in a history",
       ledger.past_is_final(before.ledger, after.ledger),
     )
+    proved require kept_past
 
-    tx.guard_rule(
+    kept_confirmed = tx.keeps_rule(
       "an action closes only on a pass by someone who didn't report its latest fix",
       actions_close_when_confirmed(before, after, tx),
     )
+    proved require kept_confirmed
 
     tx.guard_rule("a new fail belongs to exactly one action", fails_have_actions(before, after))
 
