@@ -6,9 +6,9 @@ import server/scenarios { Reply, TestClient, anonymous }
 import server/two_worlds
 import ../share/action_status { ActionStatus }
 import ./account { signed_in }
-import ./action { ActionId, march }
+import ./action { ActionKey, march }
 import ./action_lists
-import ./actions { Plan, change_plan, fix, go_to, shop, unplanned }
+import ./actions { Plan, change_plan, fix, go_to, id_at, shop, unplanned }
 import ./calendar
 import ./history
 import ./main { play }
@@ -81,20 +81,17 @@ test "nobody can tell today's answers from the actions, even their owner" with s
         () => {
           _ = shop.plant.audit(sven, shop.plant.doors, "PPF")
           _ = shop.plant.audit(tom, shop.plant.doors, "PFP")
-          sven.post_call(Server.actions.report_fix(shop.tidy, "Swept"))
+          sven.post_call(Server.actions.report_fix(id_at(shop.tidy), "Swept"))
         },
         () => {
           _ = shop.plant.audit(sven, shop.plant.doors, "FFP")
           _ = shop.plant.audit(tom, shop.plant.doors, "FPP")
           change = Edit.of(Plan { ..tinas, due: march(9) }, unplanned)
-          sven.post_call(Server.actions.replan(shop.torque, change))
+          sven.post_call(Server.actions.replan(id_at(shop.torque), change))
         },
       )
 
-      for outsider in outsiders {
-        pry_into_actions(shop.plant, outsider)
-        _ = outsider.post_call(Server.checklist.start_with_usual())
-      }
+      for outsider in outsiders { pry(shop.plant, outsider) }
     },
     except: ["POST /_calls/audits/submit"],
   )
@@ -185,7 +182,7 @@ fn pry_into_actions(plant: Plant, outsider: TestClient) {
   change = Edit.of(unplanned, Plan { ..unplanned, due: march(20) })
   for question_id in plant.questions {
     for number in 1..=2 {
-      id = ActionId { station_id: plant.doors, question_id, number }
+      id = id_at(ActionKey { station_id: plant.doors, question_id, number })
       _ = outsider.post_call(Server.actions.one(id))
       _ = outsider.post_call(Server.actions.replan(id, change))
       _ = outsider.post_call(Server.actions.report_fix(id, "Done"))
@@ -222,13 +219,17 @@ fn set_up_users(name: Str) -> Customer {
     _ = auditor.send(submit_now(station_id, entries(questions, "F".repeat(questions.size))))
   }
 
-  first = ActionId { station_id, question_id: questions[0], number: 1 }
-  _ = supervisor.send(Server.actions.replan(first, Edit.of(unplanned, Plan {
-    owner_id: leader_id,
-    due: march(9),
-  })))
+  first = ActionKey { station_id, question_id: questions[0], number: 1 }
+  _ = supervisor.send(
+    Server.actions.replan(
+      id_at(first),
+      Edit.of(unplanned, Plan { owner_id: leader_id, due: march(9) }),
+    )
+  )
 
-  leader.send(Server.actions.report_fix(ActionId { ..first, question_id: questions[1] }, "Done"))
+  leader.send(
+    Server.actions.report_fix(id_at(ActionKey { ..first, question_id: questions[1] }), "Done")
+  )
 
   Customer {
     people: [copy supervisor, copy leader],

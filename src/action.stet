@@ -4,9 +4,9 @@ import time { Date }
 import ../share/levels { Level }
 import ./schedule
 
-// `number` counts the actions for that question and station, from 1. An id from one counter for the
-// whole plant would give away how many had been opened by sealed audits.
-pub data ActionId { station_id: Text, question_id: Text, number: Int }
+// `number` counts the actions for that question and station, from 1. The page gets a random id
+// instead, and ledger.stet says why.
+pub data ActionKey { station_id: Text, question_id: Text, number: Int }
 
 pub type FixNote = Text
   where not it.is_blank() and it.char_count() <= 500, "Say what was done, in up to 500 characters."

@@ -4,7 +4,7 @@ import extra/data_table { Query, ServerPage }
 import server/backend { Request, User }
 import ../share/action_status { ActionStatus }
 import ./access { Viewer }
-import ./action { Action, ActionId }
+import ./action { Action, ActionKey }
 import ./action_summary { ActionSummary }
 import ./board
 import ./ledger
@@ -28,7 +28,7 @@ export query with_status(
     page = if status is :closed {
       closed_page(db, viewer, station_ids, query)
     } else {
-      query.page_of(earliest_first(db, viewer, status, (id, _) => station_ids.has(id.station_id)))
+      query.page_of(earliest_first(db, viewer, status, (key, _) => station_ids.has(key.station_id)))
     }
 
     ActionList { lines: db.lines(), page: summed_up(db, viewer, auditors, page) }
@@ -43,10 +43,10 @@ export query mine(user: User, request: Request, query: Query) -> ServerPage<Acti
     listed =
       db.stations_in_use().filter(((_, station)) => board.is_on_list(station, viewer.id, auditors))
     station_ids = Set.of(listed.map(((id, _)) => copy id))
-    found = earliest_first(db, viewer, :open, (id, seen) => {
+    found = earliest_first(db, viewer, :open, (key, seen) => {
       owner_id = action_summary.owner_of(seen, auditors)
       owner_id == viewer.id
-        or (station_ids.has(id.station_id) and match level {
+        or (station_ids.has(key.station_id) and match level {
           some(:team_leader) => owner_id is none
           some(:supervisor) => action_summary.is_overdue(:open, seen, viewer.today)
           some(:manager) | none => false
@@ -62,26 +62,26 @@ fn earliest_first(
   db: State,
   viewer: Viewer,
   status: ActionStatus,
-  is_wanted: fn(ActionId, Action) -> Bool,
-) -> List<(ActionId, Action)> {
+  is_wanted: fn(ActionKey, Action) -> Bool,
+) -> List<(ActionKey, Action)> {
   var stations = Map<Text, (Int, Bool)>(), asked = Map<Text, Int>()
   for place, (id, station) in db.stations_by_line() { stations[id] = (place, station.is_retired) }
   for place, id in db.checklist { asked[db.wording(id).question_id] = place }
 
-  var found = List<((Date, Int, Int), ActionId, Action)>()
-  for (id, seen) in take ledger.unclosed(db, viewer) {
+  var found = List<((Date, Int, Int), ActionKey, Action)>()
+  for (key, seen) in take ledger.unclosed(db, viewer) {
     (station_place, is_retired) =
-      stations.get(id.station_id) else panic("a station is never deleted")
-    question_place = asked.get(id.question_id)
+      stations.get(key.station_id) else panic("a station is never deleted")
+    question_place = asked.get(key.question_id)
     if action_summary.status(seen.stage, is_retired or question_place is none) == status
-        and is_wanted(id, seen) {
-      found.push(((seen.due, station_place, question_place else asked.size), id, seen))
+        and is_wanted(key, seen) {
+      found.push(((seen.due, station_place, question_place else asked.size), key, seen))
     }
   }
 
-  // The id orders retired questions, so that what's sealed has no say in it.
-  found.sort_by(((order, id, _)) => (order, id.question_id[..], id.number))
-  found.map(((_, id, seen)) => (copy id, copy seen))
+  // The key orders retired questions, so that what's sealed has no say in it.
+  found.sort_by(((order, key, _)) => (order, key.question_id[..], key.number))
+  found.map(((_, key, seen)) => (copy key, copy seen))
 }
 
 // Like `Query.page_of`, this gives the last page if there's no such page as is asked for.
@@ -90,7 +90,7 @@ fn closed_page(
   viewer: Viewer,
   station_ids: Set<Text>,
   query: Query,
-) -> ServerPage<(ActionId, Action)> {
+) -> ServerPage<(ActionKey, Action)> {
   total = ledger.count_closed(db, viewer, station_ids)
   offset = min(query.offset(), max(total - 1, 0) / query.limit() * query.limit())
   rows = ledger.closed(db, viewer, station_ids, offset, min(query.limit(), total - offset))
@@ -101,12 +101,10 @@ fn summed_up(
   db: State,
   viewer: Viewer,
   auditors: Roster,
-  page: ServerPage<(ActionId, Action)>,
+  page: ServerPage<(ActionKey, Action)>,
 ) -> ServerPage<ActionSummary> {
   ServerPage {
-    rows: page.rows.map(
-      ((id, seen)) => action_summary.of_action(db, auditors, viewer.today, id, seen)
-    ),
+    rows: page.rows.map(((key, seen)) => action_summary.of_action(db, auditors, viewer, key, seen)),
     total: page.total,
     query: page.query,
   }

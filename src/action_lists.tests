@@ -39,7 +39,7 @@ test "the list starts on the open actions, earliest due first, and filters by st
     fix("tom", shop.torque)
     go_to(2)
     _ = shop.audit("tom", "FFP")
-    gloves = ActionId { station_id: axles, question_id: plant.questions[0], number: 1 }
+    gloves = ActionKey { station_id: axles, question_id: plant.questions[0], number: 1 }
     change_plan("sven", gloves, unplanned, Plan { owner_id: shop.tina_id, due: march(2) })
     go_to(3)
 
@@ -74,7 +74,7 @@ test "closed actions go by latest closing, in pages that skip a sealed closing" 
     for station_id in [plant.doors, plant.wheels] {
       _ = plant.audit(plant.tom, station_id, "FFF")
       for question_id in plant.questions {
-        fix("tom", ActionId { station_id, question_id, number: 1 })
+        fix("tom", ActionKey { station_id, question_id, number: 1 })
       }
     }
 

@@ -7,10 +7,10 @@ import server/scenarios { TestClient, move_clock, wait }
 import ../share/action_status { ActionStatus }
 import ../share/roles { Role }
 import ./account { signed_in }
-import ./action { ActionId }
+import ./action { ActionKey }
 import ./action_lists
 import ./action_summary { ActionSummary }
-import ./actions { Plan, id_of, shop }
+import ./actions { Plan, id_at, id_of, shop }
 import ./checklist
 import ./main { play }
 import ./people
@@ -170,8 +170,12 @@ fn Real.station_id(self, place: Place) -> Text {
   if place is :doors { @plant.doors } else { @plant.wheels }
 }
 
-fn Real.id(self, place: Place, topic: Topic, number: Int) -> ActionId {
-  ActionId { station_id: @station_id(place), question_id: @plant.questions[Int(topic)], number }
+fn Real.id(self, place: Place, topic: Topic, number: Int) -> Text {
+  id_at(ActionKey {
+    station_id: @station_id(place),
+    question_id: @plant.questions[Int(topic)],
+    number,
+  })
 }
 
 fn Real.summary(self, model: Model, case: Case) -> ActionSummary {
@@ -203,7 +207,9 @@ fn Real.audit(self, edit model: Model, place: Place, attempt: Attempt) {
   }
 
   lines = client.send(Server.reports.one(id.station_id, id.day, id.position)).lines else []
-  expect lines.map(line => line.action_id?.number) == model.audit(place, attempt)
+  numbers = model.audit(place, attempt)
+  expect lines.map(line => copy line.action_id)
+    == List.filled_by(numbers.size, i => numbers[i].map(it => @id(place, model.asked[i], it)))
 }
 
 // Tries a fix, or else the change, on the question's latest action.

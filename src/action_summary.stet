@@ -2,15 +2,16 @@
 import fields
 import time { Date }
 import ../share/action_status { ActionStatus }
-import ./access
+import ./access { Viewer }
 import ./account
-import ./action { Action, ActionId }
+import ./action { Action, ActionKey }
 import ./checklist
+import ./ledger
 import ./roster { Roster }
 import ./state { State }
 
 pub data ActionSummary {
-  id: ActionId,
+  id: Text,
   station: Text,
   line: Text,
   question: Text,  // in its latest wording
@@ -27,29 +28,29 @@ pub ActionSummary is fields.Fields
 pub fn of_action(
   db: State,
   auditors: Roster,
-  today: Date,
-  id: ActionId,
+  viewer: Viewer,
+  key: ActionKey,
   seen: Action,
 ) -> ActionSummary {
-  station = access.station(db, id.station_id)
-  status = status_of(db, id, seen)
+  station = access.station(db, key.station_id)
+  status = status_of(db, key, seen)
   ActionSummary {
-    id,
+    id: ledger.id_of(db, viewer, key) else panic("the viewer sees it"),
     station: station.name,
     line: station.line,
-    question: access.latest_wording(db, id.question_id).1.text,
+    question: access.latest_wording(db, key.question_id).1.text,
     status,
     owner: owner_of(seen, auditors).map(owner_id => account.name_of(db, owner_id)),
     due: seen.due,
     fails: seen.fails,
-    is_overdue: is_overdue(status, seen, today),
+    is_overdue: is_overdue(status, seen, viewer.today),
     was_reopened: seen.was_reopened,
   }
 }
 
-pub fn status_of(db: State, id: ActionId, seen: Action) -> ActionStatus {
-  is_retired = db.stations.get(id.station_id)?.is_retired == true
-    or checklist.position_of(db, id.question_id) is none
+pub fn status_of(db: State, key: ActionKey, seen: Action) -> ActionStatus {
+  is_retired = db.stations.get(key.station_id)?.is_retired == true
+    or checklist.position_of(db, key.question_id) is none
   status(seen.stage, is_retired)
 }
 

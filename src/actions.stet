@@ -5,7 +5,7 @@ import server/backend { Request, Tx, User }
 import ../share/clock_time { ClockTime }
 import ./access { Viewer }
 import ./account
-import ./action { Action, ActionId, Entry, FixNote, Inspection }
+import ./action { Action, ActionKey, Entry, FixNote, Inspection }
 import ./action_summary { ActionSummary }
 import ./calendar
 import ./checklist
@@ -43,32 +43,32 @@ pub data ActionPage {
   history: List<HistoryLine>,  // earliest first
 }
 
-export query one(user: User, request: Request, id: ActionId) -> ActionPage {
+export query one(user: User, request: Request, id: Text) -> ActionPage {
   (viewer, auditors) = (access.viewer(user), roster.current())
   database.read(request, db => {
-    (seen, entries) = ledger.story(db, viewer, id)
-    summary = action_summary.of_action(db, auditors, viewer.today, id, seen)
+    (key, seen, entries) = ledger.story(db, viewer, id)
+    summary = action_summary.of_action(db, auditors, viewer, key, seen)
     ActionPage {
-      need: need_of(db, auditors, id, seen),
+      need: need_of(db, auditors, key, seen),
       may_fix: summary.status is :open and access.may_report_fix(user.role),
       planning: if summary.status is :open and access.may_plan(user.role) {
         Planning { plan: plan_of(seen, auditors), candidates: stations.named(db, auditors) }
       } else {
         none
       },
-      history: entries.map(entry => history_line(db, viewer, id, entry)),
+      history: entries.map(entry => history_line(db, viewer, key, entry)),
       summary,
     }
   })
 }
 
-export mutation report_fix(user: User, edit db: State, edit tx: Tx, id: ActionId, note: FixNote) {
+export mutation report_fix(user: User, edit db: State, edit tx: Tx, id: Text, note: FixNote) {
   claim if succeeds { access.may_report_fix(old tx.role) }
 
-  (seen, _) = ledger.story(db, access.viewer(user), id)
+  (key, seen, _) = ledger.story(db, access.viewer(user), id)
   if not access.may_report_fix(tx.role) { fail calls.forbidden("Admins only read actions.") }
-  check_open(db, id, seen)
-  db.ledger.add_to_open(id, entry_by(tx, :fixed(note)))
+  check_open(db, key, seen)
+  db.ledger.add_to_open(key, entry_by(tx, :fixed(note)))
 }
 
 // Only what differs is checked and entered, so an overdue action can get a new owner and keep its
@@ -77,18 +77,18 @@ export mutation replan(
   user: User,
   edit db: State,
   edit tx: Tx,
-  id: ActionId,
+  id: Text,
   change: Edit<Plan>,
 ) -> Plan {
   claim if succeeds { access.may_plan(old tx.role) }
 
   (viewer, auditors) = (access.viewer(user), roster.among(tx.members))
-  (seen, _) = ledger.story(db, viewer, id)
+  (key, seen, _) = ledger.story(db, viewer, id)
   if not access.may_plan(tx.role) {
     fail calls.forbidden("Only a supervisor or a manager can change an action.")
   }
 
-  check_open(db, id, seen)
+  check_open(db, key, seen)
   saved = plan_of(seen, auditors)
   plan = change.over(saved)
   if plan.owner_id != saved.owner_id {
@@ -96,7 +96,7 @@ export mutation replan(
       fail calls.invalid("The owner has to be someone who can audit.", field: "owner_id")
     }
 
-    db.ledger.add_to_open(id, entry_by(tx, :assigned(plan.owner_id)))
+    db.ledger.add_to_open(key, entry_by(tx, :assigned(plan.owner_id)))
   }
 
   if plan.due != saved.due {
@@ -104,7 +104,7 @@ export mutation replan(
       fail calls.invalid("Choose today or a later date.", field: "due")
     }
 
-    db.ledger.add_to_open(id, entry_by(tx, :rescheduled(plan.due)))
+    db.ledger.add_to_open(key, entry_by(tx, :rescheduled(plan.due)))
   }
 
   plan
@@ -119,8 +119,8 @@ fn entry_by(tx: Tx, event: action.Event) -> Entry {
 }
 
 // This goes by what the caller sees, since a refusal mustn't tell of a sealed audit.
-fn check_open(db: State, id: ActionId, seen: Action) {
-  match action_summary.status_of(db, id, seen) {
+fn check_open(db: State, key: ActionKey, seen: Action) {
+  match action_summary.status_of(db, key, seen) {
     :open => {}
     :waiting => fail calls.invalid("A fix has already been reported, so this wasn't saved.")
     :set_aside =>
@@ -129,10 +129,10 @@ fn check_open(db: State, id: ActionId, seen: Action) {
   }
 }
 
-fn need_of(db: State, auditors: Roster, id: ActionId, seen: Action) -> Need {
-  station = access.station(db, id.station_id)
-  if action_summary.status_of(db, id, seen) is :set_aside {
-    return :put_back(station.is_retired, checklist.position_of(db, id.question_id) is none)
+fn need_of(db: State, auditors: Roster, key: ActionKey, seen: Action) -> Need {
+  station = access.station(db, key.station_id)
+  if action_summary.status_of(db, key, seen) is :set_aside {
+    return :put_back(station.is_retired, checklist.position_of(db, key.question_id) is none)
   }
 
   match seen.stage {
@@ -149,14 +149,14 @@ fn need_of(db: State, auditors: Roster, id: ActionId, seen: Action) -> Need {
   }
 }
 
-fn history_line(db: State, viewer: Viewer, id: ActionId, entry: Entry) -> HistoryLine {
+fn history_line(db: State, viewer: Viewer, key: ActionKey, entry: Entry) -> HistoryLine {
   HistoryLine {
     who: account.name_of(db, entry.person_id),
     day: calendar.day_of(entry.at),
     time: calendar.time_of(entry.at),
     what: match entry.event {
-      :failed(inspection) => :failed(finding(db, viewer, id, inspection))
-      :passed(inspection) => :passed(finding(db, viewer, id, inspection))
+      :failed(inspection) => :failed(finding(db, viewer, key, inspection))
+      :passed(inspection) => :passed(finding(db, viewer, key, inspection))
       :fixed(note) => :fixed(note)
       :assigned(owner_id) => :assigned(owner_id.map(it => account.name_of(db, it)))
       :rescheduled(due) => :rescheduled(due)
@@ -164,10 +164,10 @@ fn history_line(db: State, viewer: Viewer, id: ActionId, entry: Entry) -> Histor
   }
 }
 
-fn finding(db: State, viewer: Viewer, id: ActionId, inspection: Inspection) -> Finding {
-  audit = AuditId { station_id: id.station_id, day: inspection.day, position: inspection.position }
+fn finding(db: State, viewer: Viewer, key: ActionKey, inspection: Inspection) -> Finding {
+  audit = AuditId { station_id: key.station_id, day: inspection.day, position: inspection.position }
   answers = access.answers(db, viewer, audit) else panic("a story has no sealed audit")
-  answer = answers.first_where(it => db.wording(it.wording_id).question_id == id.question_id)
+  answer = answers.first_where(it => db.wording(it.wording_id).question_id == key.question_id)
     else panic("the audit answered its action's question")
   wording = db.wording(answer.wording_id)
   Finding { audit, question: wording.text, standard: wording.standard, note: answer.note }

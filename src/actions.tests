@@ -3,7 +3,7 @@ import calls { Edit }
 import tasks
 import test_tabs { BrowserTab, css }
 import extra/data_table { Query }
-import server/scenarios { TestClient, kill, move_clock, power_loss, start, wait }
+import server/scenarios { TestClient, kill, move_clock, power_loss, start, stored_rows, wait }
 import ../share/scope { Scope }
 import ./account { signed_in }
 import ./action { march }
@@ -20,15 +20,15 @@ import ./action_lists
 with scenarios, test_tabs
 
 // Tom and Tina are team leaders, Sven is a supervisor and Mia a manager. Tom and Sven have Doors.
-pub data Shop { plant: plant.Plant, tina_id: Text, torque: ActionId, tidy: ActionId }
+pub data Shop { plant: plant.Plant, tina_id: Text, torque: ActionKey, tidy: ActionKey }
 
 pub fn shop() -> Shop {
   (plant, (_, tina_id)) = (small_plant(), invited("tina"))
   doors = Details { name: "Doors", line: "Trim" }
   assigned = Details { ..doors, auditor_ids: [plant.tom_id, id_of("sven")] }
   _ = plant.admin.send(Server.stations.update(plant.doors, Edit.of(doors, assigned)))
-  torque = ActionId { station_id: plant.doors, question_id: plant.questions[1], number: 1 }
-  Shop { tina_id, tidy: ActionId { ..torque, question_id: plant.questions[2] }, torque, plant }
+  torque = ActionKey { station_id: plant.doors, question_id: plant.questions[1], number: 1 }
+  Shop { tina_id, tidy: ActionKey { ..torque, question_id: plant.questions[2] }, torque, plant }
 }
 
 pub fn id_of(name: Str) -> Text { people.id_of(signed_in("admin"), name) }
@@ -40,15 +40,23 @@ pub fn Shop.audit(self, name: Str, verdicts: Str) -> AuditId {
   @plant.audit(signed_in(name), @plant.doors, verdicts)
 }
 
-pub fn fix(name: Str, id: ActionId) { signed_in(name).send(Server.actions.report_fix(id, "Done")) }
-
-pub fn change_plan(name: Str, id: ActionId, was: Plan, plan: Plan) {
-  _ = signed_in(name).send(Server.actions.replan(id, Edit.of(was, plan)))
+// Takes an action's id from the disk, as only a test can. If there's no such action, it makes one
+// up.
+pub fn id_at(key: ActionKey) -> Text {
+  wanted = "\"{key.station_id}\", \"{key.question_id}\", {key.number}"
+  row = stored_rows("ledger.ids").first_where(it => it.key == wanted) else return "0".repeat(32)
+  row.value.replace("\"", "")
 }
 
-pub fn action_address(id: ActionId) -> Text {
-  "/actions/{id.station_id}/{id.question_id}/{id.number}"
+pub fn fix(name: Str, key: ActionKey) {
+  signed_in(name).send(Server.actions.report_fix(id_at(key), "Done"))
 }
+
+pub fn change_plan(name: Str, key: ActionKey, was: Plan, plan: Plan) {
+  _ = signed_in(name).send(Server.actions.replan(id_at(key), Edit.of(was, plan)))
+}
+
+pub fn action_address(key: ActionKey) -> Text { "/actions/{id_at(key)}" }
 
 data Shown { facts: List<Text>, need: Text, history: List<Text> }
 
@@ -61,8 +69,8 @@ fn shown_on(tab: BrowserTab) -> Shown {
 }
 
 // What this person finds on the action's screen.
-fn shown(name: Str, id: ActionId) -> Shown {
-  tab = signed_in(name).open_tab(action_address(id))
+fn shown(name: Str, key: ActionKey) -> Shown {
+  tab = signed_in(name).open_tab(action_address(key))
   found = shown_on(tab)
   tab.close()
   found
@@ -73,6 +81,8 @@ test "a fail opens an action, later ones join it, and a pass leaves it open" {
     shop = shop()
     tab = shop.plant.tom.open_tab(address_of(shop.audit("tom", "PFP")))
     tab.click("See its action")
+    expect not tab.address().contains(shop.plant.doors)
+    expect not tab.address().contains(shop.torque.question_id)
     expect tab.texts(css("hgroup > *")) == ["Torque?", "Action at Doors · Trim"]
     expect shown_on(tab) == Shown {
       facts: ["Open", "Nobody", "Mar 8, 2027", "1"],
@@ -88,7 +98,7 @@ test "a fail opens an action, later ones join it, and a pass leaves it open" {
     go_to(8)
     expect shown("mia", shop.torque).facts == ["Open", "Nobody", "Mar 8, 2027", "3"]
     expect shown("mia", shop.torque).history[1..] == ["tom failed it", "sven failed it"]
-    expect shown("mia", ActionId { ..shop.torque, number: 2 }).facts.is_empty()
+    expect shown("mia", ActionKey { ..shop.torque, number: 2 }).facts.is_empty()
     go_to(9)
     expect shown("mia", shop.torque).facts[0] == "Open Overdue"
   })
@@ -147,7 +157,7 @@ test "a fix waits for someone else's pass, and a fail after that opens a second 
     expect fix("tina", shop.torque) fails e and e.message == "This action is closed."
     go_to(6)
     _ = shop.audit("tom", "PFP")
-    expect shown("tom", ActionId { ..shop.torque, number: 2 }).facts
+    expect shown("tom", ActionKey { ..shop.torque, number: 2 }).facts
       == ["Open", "Nobody", "Mar 12, 2027", "1"]
     expect shown("tom", shop.torque) == closed
   })
@@ -300,8 +310,9 @@ test "fails that arrive together share one action, and only one of several fixes
     shop = shop()
     auditors = ["tom", "tina", "sven", "mia"].map(name => signed_in(name))
     _ = tasks.map_index(4, i => shop.plant.audit(auditors[i], shop.plant.doors, "PFP"))
+    id = id_at(shop.torque)
     saved = tasks.map_index(4, i => {
-      auditors[i].send(Server.actions.report_fix(shop.torque, "Done")) catch refusal {
+      auditors[i].send(Server.actions.report_fix(id, "Done")) catch refusal {
         expect refusal.message == already_fixed
         return false
       }
@@ -415,9 +426,10 @@ test "whatever fails while an audit is submitted, its fail and its closing are s
 
     tom = signed_in("tom")
     is_saved = tom.send(Server.reports.one(shop.plant.doors, march(1), 0)).same_day.size == 2
-    expect tom.send(Server.actions.one(shop.torque)).summary.status
+    expect tom.send(Server.actions.one(id_at(shop.torque))).summary.status
       == if is_saved { :closed } else { :waiting }
-    expect tom.post_call(Server.actions.one(shop.tidy)).status() == if is_saved { 200 } else { 404 }
+    expect tom.post_call(Server.actions.one(id_at(shop.tidy))).status()
+      == if is_saved { 200 } else { 404 }
   })
 }
 

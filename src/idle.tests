@@ -2,6 +2,8 @@
 import test_tabs { BrowserTab, css }
 import server/scenarios { kill, move_clock, start, wait }
 import ./account { sign_in_by_form, signed_in }
+import ./action
+import ./actions
 import ./audits { choose, submit_form }
 import ./checklist
 import ./main { play }
@@ -110,7 +112,11 @@ fn open_at(left_at: LeftAt, plant: Plant) -> BrowserTab {
     :report => address_of(id)
     :log => "/audits"
     :calendar => "/calendar"
-    :action => "/actions/{plant.doors}/{plant.questions[1]}/1"
+    :action => actions.action_address(action.ActionKey {
+      station_id: plant.doors,
+      question_id: plant.questions[1],
+      number: 1,
+    })
     :ranking => "/disagreements"
     :question | :rewording => "/disagreements/{plant.questions[1]}"
     :form | :last_warning | :quoted_note | :listed_draft => "/audit/{plant.wheels}"

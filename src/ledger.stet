@@ -3,15 +3,16 @@
 part ledger_rules
 
 import calls
+import codec
 import time { Date }
 import server/store
 import ./access { Viewer }
-import ./action { Action, ActionId, Entry, Inspection, Story }
+import ./action { Action, ActionKey, Entry, Inspection, Story }
 import ./sheet { Audit }
 import ./state { AuditId, State, Verdict }
 
-// The parts of an ActionId.
-type Key = (Text, Text, Int)
+// The parts of an ActionKey.
+type Parts = (Text, Text, Int)
 
 data ActionIndexes {
   unclosed: store.Index<Text>,  // by station
@@ -20,8 +21,8 @@ data ActionIndexes {
   closed_last_day: store.Index<Date>,
 }
 
-ActionIndexes is store.Indexes<Key, Action> {
-  fn add_keys(edit self, key: Key, saved: Action) {
+ActionIndexes is store.Indexes<Parts, Action> {
+  fn add_keys(edit self, key: Parts, saved: Action) {
     if saved.stage is :closed(at) {
       @closed.add(key.0)
       @latest_closing.add(-at.ms())
@@ -45,22 +46,32 @@ EntryIndexes is store.Indexes<(Text, Text, Int, Int), Recorded> {
   }
 }
 
+data IdIndexes { id: store.Index<Text> }
+
+IdIndexes is store.Indexes<Parts, Text> {
+  fn add_keys(edit self, _key: Parts, id: Text) { @id.add_unique(id) }
+}
+
 pub type Ledger {
-  actions: store.Table<Key, Action, store.InMemory, ActionIndexes> = store.Table(),
+  actions: store.Table<Parts, Action, store.InMemory, ActionIndexes> = store.Table(),
 
   // By the action's key, and the entry's position in its history.
   entries: store.Table<(Text, Text, Int, Int), Recorded, store.InMemory, EntryIndexes> =
     store.Table(),
+
+  // Each action's id, which is random. An address stays in a shared tablet's history, so it mustn't
+  // name what was failed, and one from `tx.new_id()` would count the sealed fails.
+  ids: store.Table<Parts, Text, store.InMemory, IdIndexes> = store.Table(),
 }
 
 pub Ledger is store.Tables
 
 pub fn Ledger.new() -> Ledger { Ledger {} }
 
-fn key_of(id: ActionId) -> Key { (id.station_id, id.question_id, id.number) }
+fn parts_of(key: ActionKey) -> Parts { (key.station_id, key.question_id, key.number) }
 
-fn id_of(key: Key) -> ActionId {
-  ActionId { station_id: key.0, question_id: key.1, number: key.2 }
+fn key_from(parts: Parts) -> ActionKey {
+  ActionKey { station_id: parts.0, question_id: parts.1, number: parts.2 }
 }
 
 // Counts one answer of an audit that's being submitted.
@@ -74,27 +85,32 @@ pub fn Ledger.add_answer(edit self, id: AuditId, audit: Audit, question_id: Str,
     @actions.get((id.station_id, question_id, latest))?.stage is some(:open | :waiting(_))
   number = if is_unclosed { latest } else { latest + 1 }
   _ = @add(
-    ActionId { station_id: id.station_id, question_id, number },
+    ActionKey { station_id: id.station_id, question_id, number },
     Entry { person_id: audit.auditor_id, at: audit.submitted_at, event },
   )
 }
 
 // Adds a fix or a change. Whoever sees an action as open is right, whatever is sealed from them, so
 // the caller can refuse by what they see.
-pub fn Ledger.add_to_open(edit self, id: ActionId, entry: Entry) {
+pub fn Ledger.add_to_open(edit self, key: ActionKey, entry: Entry) {
   require entry.inspection() is none
 
-  if not @add(id, entry) { panic("an action that's seen as open is open") }
+  if not @add(key, entry) { panic("an action that's seen as open is open") }
 }
 
 // Returns whether the action took the entry.
-fn Ledger.add(edit self, id: ActionId, entry: Entry) -> Bool {
-  key = key_of(id)
-  before = @actions.get(key)
+fn Ledger.add(edit self, key: ActionKey, entry: Entry) -> Bool {
+  parts = parts_of(key)
+  before = @actions.get(parts)
   after = action.step(before, entry) else return false
-  position = @entries.count_under(key)
-  @entries.insert((id.station_id, id.question_id, id.number, position), Recorded { entry, before })
-  @actions.put(key, after)
+  if before is none { @ids.insert(parts, codec.hex(Random.bytes(16))) }
+  position = @entries.count_under(parts)
+  @entries.insert((key.station_id, key.question_id, key.number, position), Recorded {
+    entry,
+    before,
+  })
+
+  @actions.put(parts, after)
   true
 }
 
@@ -102,27 +118,38 @@ fn Ledger.add(edit self, id: ActionId, entry: Entry) -> Bool {
 
 // An action and its history. One that only sealed audits have failed is refused like one that
 // doesn't exist.
-pub fn story(db: State, viewer: Viewer, id: ActionId) -> (Action, List<Entry>) {
+pub fn story(db: State, viewer: Viewer, id: Str) -> (ActionKey, Action, List<Entry>) {
   claim if succeeds {
-    every entry in result.1 {
-      if entry.inspection() is some(it) { db.could_have_read(viewer.id, id.station_id, it.day) }
+    every entry in result.2 {
+      if entry.inspection() is some(it) {
+        db.could_have_read(viewer.id, result.0.station_id, it.day)
+      }
     }
   }
 
-  entries = db.ledger.entries.all().under(key_of(id)).map(row => row.value().entry)
-  seen = replay_for(db, viewer, id.station_id, none, entries)
-  (seen.current else fail calls.not_found("There's no such action."), seen.entries)
+  missing = calls.not_found("There's no such action.")
+  (parts, _) = db.ledger.ids.find(it => it.id, id) else fail missing
+  entries = db.ledger.entries.all().under(parts).map(row => row.value().entry)
+  seen = replay_for(db, viewer, parts.0, none, entries)
+  (key_from(parts), seen.current else fail missing, seen.entries)
 }
 
-// The action that holds this audit's fail of the question. It's none for a pass, for a sealed
-// audit, and for one from before there were actions.
-pub fn action_of_fail(db: State, viewer: Viewer, id: AuditId, question_id: Str) -> ActionId? {
+// It's none unless the viewer sees such an action.
+pub fn id_of(db: State, viewer: Viewer, key: ActionKey) -> Text? {
+  (since, parts) = (access.first_day_with_seals(db, viewer), parts_of(key))
+  _ = try as_seen(db, viewer, since, parts, try db.ledger.actions.get(parts))
+  db.ledger.ids.get(parts)
+}
+
+// The id of the action that holds this audit's fail of the question. It's none for a pass, for a
+// sealed audit, and for one from before there were actions.
+pub fn action_of_fail(db: State, viewer: Viewer, id: AuditId, question_id: Str) -> Text? {
   claim if result is not none { db.could_have_read(viewer.id, id.station_id, id.day) }
 
   if access.is_sealed(db, viewer, id.station_id, id.day) { return none }
   fail_key = (id.station_id, Text(question_id), id.day, id.position)
   (_, _, number, _) = try db.ledger.entries.all_with_key(it => it.fail, fail_key).keys().first()
-  ActionId { station_id: id.station_id, question_id, number }
+  db.ledger.ids.get((id.station_id, question_id, number))
 }
 
 fn replay_for(
@@ -136,17 +163,17 @@ fn replay_for(
 }
 
 // Every action that isn't closed, in no order.
-pub fn unclosed(db: State, viewer: Viewer) -> List<(ActionId, Action)> {
+pub fn unclosed(db: State, viewer: Viewer) -> List<(ActionKey, Action)> {
   since = access.first_day_with_seals(db, viewer)
-  var found = List<(ActionId, Action)>()
+  var found = List<(ActionKey, Action)>()
   for row in db.ledger.actions.all_by(it => it.unclosed) {
     if as_seen(db, viewer, since, row.key(), row.value()) is some(seen) {
-      found.push((id_of(row.key()), seen))
+      found.push((key_from(row.key()), seen))
     }
   }
 
   for key, seen in sealed_closings(db, viewer) {
-    if seen is some(earlier) { found.push((id_of(key), earlier)) }
+    if seen is some(earlier) { found.push((key_from(key), earlier)) }
   }
 
   found
@@ -169,9 +196,9 @@ pub fn closed(
   station_ids: Set<Text>,
   offset: Int,
   limit: Int,
-) -> List<(ActionId, Action)> {
+) -> List<(ActionKey, Action)> {
   (since, sealed) = (access.first_day_with_seals(db, viewer), sealed_closings(db, viewer))
-  var found = List<(ActionId, Action)>(), skipped = 0
+  var found = List<(ActionKey, Action)>(), skipped = 0
   for row in db.ledger.actions.all_by(it => it.latest_closing) {
     if found.size >= limit { break }
     key = row.key()
@@ -180,7 +207,7 @@ pub fn closed(
       skipped += 1
     } else {
       seen = as_seen(db, viewer, since, key, row.value()) else panic("it's seen as closed")
-      found.push((id_of(key), seen))
+      found.push((key_from(key), seen))
     }
   }
 
@@ -188,9 +215,9 @@ pub fn closed(
 }
 
 // The closed actions that aren't closed for this viewer, with whatever they see instead.
-fn sealed_closings(db: State, viewer: Viewer) -> Map<Key, Action?> {
+fn sealed_closings(db: State, viewer: Viewer) -> Map<Parts, Action?> {
   since = access.first_day_with_seals(db, viewer)
-  var found = Map<Key, Action?>()
+  var found = Map<Parts, Action?>()
   for row in db.ledger.actions.all_by(it => it.closed_last_day).from(since) {
     seen = as_seen(db, viewer, since, row.key(), row.value())
     if seen?.stage is not some(:closed(_)) { found[row.key()] = seen }
@@ -201,7 +228,7 @@ fn sealed_closings(db: State, viewer: Viewer) -> Map<Key, Action?> {
 
 // The action that `story` would give. No audit before `since` is sealed, so this only replays the
 // entries from the first later one on.
-fn as_seen(db: State, viewer: Viewer, since: Date, key: Key, saved: Action) -> Action? {
+fn as_seen(db: State, viewer: Viewer, since: Date, key: Parts, saved: Action) -> Action? {
   if saved.last_day < since { return saved }
   var start: Action? = none, latest = List<Entry>()
   for row in db.ledger.entries.all().under(key).reversed() {

@@ -44,7 +44,7 @@ pub spec fn only_confirms(
   audit: Audit,
   has_passed: fn(Str, Str) -> Bool,
 ) -> Bool {
-  every key: Key {
+  every key: Parts {
     (old_action, new_action) = (before.actions.row(key), after.actions.row(key))
     identical(old_action, new_action)
       or new_action?.stage == :open

@@ -2,7 +2,6 @@
 import time { Date }
 import server/backend { Request, User }
 import ./access { Viewer }
-import ./action { ActionId }
 import ./ledger
 import ./state { Answer, AuditId, database, State, Verdict }
 import ./summary { Summary }
@@ -20,8 +19,8 @@ pub data ReportLine {
   standard: Text,
   answer: ShownAnswer,
   routine: ShownAnswer?,
-  action_id: ActionId?,  // the action that a fail belongs to
-  routine_action_id: ActionId?,
+  action_id: Text?,  // the action that a fail belongs to
+  routine_action_id: Text?,
 }
 
 pub data Report {

@@ -6,8 +6,6 @@ import server/rules
 import server/saved_state
 import server/scenarios { start, wait }
 import server/store
-import ../share/action_status { ActionStatus }
-import ./account { signed_in }
 import ./action { march }
 import ./action_lists
 import ./main

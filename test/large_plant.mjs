@@ -43,14 +43,14 @@ const paired = pairCount - audits.flatMap(ids => ids.filter(id => id.day !== ids
 // Tina then fails everything. Tom fixes each station's first question, and she confirms that.
 const tina = await invited(admin, "tina", "team_leader");
 await Promise.all(stations.map(async station_id => {
-  await audit(tina, station_id, questions);
-  const id = { station_id, question_id: questions[0], number: 1 };
-  await tom.send("actions/report_fix", { id, note: "Done" });
+  const { lines } = await tina.send("reports/one", await audit(tina, station_id, questions));
+  await tom.send("actions/report_fix", { id: lines[0].action_id, note: "Done" });
   await audit(tina, station_id, []);
 }));
 
 const scope = { period: "ever", line: "Trim", level: null };
 const { station_id, day } = audits[0][0];
+const mostFailed = (await tom.send("reports/one", audits[0][1])).lines.at(-1).action_id;
 const query = { search: "", filter: "", sort: "", page: 1, page_size: 100 };
 
 // Every query, with the arguments that give it the most to read.
@@ -58,7 +58,7 @@ const queries = {
   "account/me": [tom, {}],
   "action_lists/mine": [tom, { query }],
   "action_lists/with_status": [tom, { status: "open", line: "Trim", query }],
-  "actions/one": [tom, { id: { station_id, question_id: questions.at(-1), number: 1 } }],
+  "actions/one": [tom, { id: mostFailed }],
   "audits/briefing": [tom, { station_id }],
   "audits/server_time": [tom, {}],
   "board/current": [tom, {}],

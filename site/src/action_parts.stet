@@ -1,12 +1,9 @@
 // The pieces by which every screen shows actions.
 import locale
 import extra/data_table { Column, Query, ServerPage }
-import ../../src/action { ActionId }
 import ../../src/action_summary { ActionSummary }
 
-pub fn link_to_action(id: ActionId) -> Href {
-  "/actions/{id.station_id}/{id.question_id}/{id.number}"
-}
+pub fn link_to_action(id: Str) -> Href { "/actions/{id}" }
 
 pub view ActionFlags(summary: ActionSummary) {
   if summary.is_overdue { " " <span class="badge danger">"Overdue"</span> }
@@ -31,7 +28,7 @@ pub view ActionTable(
   live query = Query { page: @page, page_size: @page_size }
   live table = data_table.table(
     shown.rows,
-    it => "{it.id.station_id}/{it.id.question_id}/{it.id.number}",
+    it => it.id,
     columns,
     @query,
     server_total: shown.total,

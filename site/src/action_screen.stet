@@ -4,7 +4,6 @@ import locale
 import text_search
 import widgets/combobox { SelectField }
 import widgets/dialog
-import ../../src/action { ActionId }
 import ../../src/action_summary { ActionSummary }
 import ../../src/actions { Finding, HistoryLine, Need, Planning }
 import ./action_parts { ActionFlags }
@@ -12,12 +11,8 @@ import ./audit_parts { link_to }
 import ./layout { Field, Shell }
 import ./station_dialogs { option_for }
 
-view ActionScreen(
-  station_id: Text,
-  question_id: Text,
-  number: Int,
-) at "/actions/{station_id}/{question_id}/{number}" in Shell {
-  live found = await Server.actions.one(ActionId { station_id, question_id, number })
+view ActionScreen(id: Text) at "/actions/{id}" in Shell {
+  live found = await Server.actions.one(id)
   live summary = @found.summary
   var is_planning = false
 
@@ -36,7 +31,7 @@ view ActionScreen(
     <div class="card stack next">
       <h2>"What it needs next"</h2>
       <p>{describe(@found.need)}</p>
-      if @found.may_fix { <FixForm id={@summary.id}/> }
+      if @found.may_fix { <FixForm id={id}/> }
     </div>
     <section>
       <h2>"History"</h2>
@@ -47,7 +42,7 @@ view ActionScreen(
       </ol>
     </section>
     if @is_planning and @found.planning is some(planning) {
-      <PlanDialog id={@summary.id} planning={planning} on.close={@is_planning = false}/>
+      <PlanDialog id={id} planning={planning} on.close={@is_planning = false}/>
     }
   </main>
 }
@@ -77,14 +72,14 @@ fn describe(need: Need) -> Text {
   }
 }
 
-view FixForm(id: ActionId) {
+view FixForm(id: Str) {
   <form on.submit={await Server.actions.report_fix(id, form)}>
     <div><label>"What was done" <textarea name="note" rows="3" required></textarea></label></div>
     <footer><button class="primary">"Report as fixed"</button></footer>
   </form>
 }
 
-view PlanDialog(id: ActionId, planning: Planning, on.close) {
+view PlanDialog(id: Str, planning: Planning, on.close) {
   var draft = Draft.of(planning.plan)
   var search = ""
   live everyone = planning.candidates.map(option_for)
@@ -92,7 +87,7 @@ view PlanDialog(id: ActionId, planning: Planning, on.close) {
   <dialog.Dialog aria-label="Owner and due date" on.close={on.close()}>
     <form
       edits={edit @draft}
-      key={id.number}
+      key={id}
       on.submit={
         await Server.actions.replan(id, form)
         await on.close()

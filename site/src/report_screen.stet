@@ -2,7 +2,6 @@
 import icons { Icon }
 import locale
 import time { Date }
-import ../../src/action { ActionId }
 import ../../src/reports { Report, ReportLine, ShownAnswer }
 import ../../src/summary { Summary }
 import ./action_parts { link_to_action }
@@ -109,7 +108,7 @@ view Auditor(audit: Summary) {
   </div>
 }
 
-view Given(answer: ShownAnswer, action_id: ActionId?) {
+view Given(answer: ShownAnswer, action_id: Text?) {
   <div>
     <div class="given">
       <VerdictMark verdict={answer.verdict}/>
