@@ -134,7 +134,7 @@ fn Model.status(self, case: Case) -> ActionStatus {
 fn Model.owner(self, case: Case) -> Who? {
   :assigned(some(who)) =
     (try case.log.last_where(it => it.deed is :assigned(_))).deed else return none
-  if @roles[Int(who)] is :admin { none } else { who }
+  if @roles[Int(who)] is :admin and case.status() is not :closed { none } else { who }
 }
 
 // Doors is assigned to Tom and Sven, and Wheels to nobody.

@@ -65,8 +65,8 @@ pub fn is_overdue(status: ActionStatus, seen: Action, today: Date) -> Bool {
   status is :open and seen.due < today
 }
 
-// An owner who's disabled or has become an admin counts as none.
+// An owner who's disabled or has become an admin counts as none, but a closed action never changes.
 pub fn owner_of(seen: Action, auditors: Roster) -> Text? {
   owner_id = try seen.owner_id
-  if auditors.has(owner_id) { owner_id } else { none }
+  if auditors.has(owner_id) or seen.stage is :closed(_) { owner_id } else { none }
 }

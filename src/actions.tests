@@ -455,3 +455,16 @@ test "a fail that a fast clock dated ahead stays sealed, and a later one is foll
     expect closed.rows.map(it => (it.fails, it.due)) == [(1, march(9))]
   })
 }
+
+test "a closed action keeps its owner after they've left" {
+  play(() => {
+    shop = shop()
+    _ = shop.audit("sven", "PFP")
+    change_plan("sven", shop.torque, unplanned, Plan { ..unplanned, owner_id: shop.tina_id })
+    fix("sven", shop.torque)
+    _ = shop.audit("mia", "PPP")
+    closed = shown("mia", shop.torque)
+    signed_in("admin").send(Server.people.set_disabled(shop.tina_id, true))
+    expect closed.facts[..2] == ["Closed", "tina"] and shown("mia", shop.torque) == closed
+  })
+}
