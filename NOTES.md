@@ -1,7 +1,7 @@
 # Notes
 
 ## Open questions
-- **Are tied actions meant to go by name?** They go in the order that the other screens use: lines by name, a line's stations as they were added, and questions as on the checklist.
+- **Are tied actions meant to go by name?** They go in the order that the other screens use: lines by name, a line's stations as they were added, and questions as on the checklist. Those that one audit closed go in the order that their questions were added.
 - **May a pass that was entered before a fix confirm it?** It does, if its audit is submitted after the fix, since audits count in the order submitted. So a confirming look can be up to two hours older than the fix.
 
 ## Rules that always hold
@@ -80,8 +80,9 @@ Nobody gets in without an invitation, and a visitor sees nothing. Admins give ea
 - An action is about one question at one station, through any rewording. It goes by the question's latest wording, and its history has the wording that each audit answered.
 - An action starts with no owner. It's due on the fifth working day after the day of the fail that opened or reopened it, and is overdue if it's still open after that date. Reopening keeps the owner, and marks it as reopened for good.
 - An open action is on its owner's Today screen, or else on that of the team leaders whose list the station is on. An overdue one is also on that of the supervisors whose list it's on.
-- An owner has to be able to audit, so can't be someone who hasn't accepted their invitation. One who is disabled or has become an admin counts as none, for as long as that lasts.
+- An owner has to be able to audit, so can't be someone who hasn't accepted their invitation. One who is disabled or has become an admin counts as none, for as long as that lasts. A closed action still shows its last owner.
 - A new due date has to be today or later. An overdue action can be given a new owner and keep its date.
+- An action's address names neither its station nor its question.
 - A fix needs a note of up to 500 characters. A waiting action takes no second fix, and no change.
 - Audits count for an action in the order submitted, each at its saved level. A pass that doesn't close it isn't in its history.
 - While its station or question is retired, an unclosed action is set aside. It's listed only under "Set aside", isn't overdue, and takes no fix or change. It comes back as it was.
