@@ -1,8 +1,7 @@
 # Notes
 
 ## Open questions
-- **Are tied actions meant to go by name?** They go in the order that the other screens use: lines by name, a line's stations as they were added, and questions as on the checklist. Those that one audit closed go in the order that their questions were added.
-- **May a pass that was entered before a fix confirm it?** It does, if its audit is submitted after the fix, since audits count in the order submitted. So a confirming look can be up to two hours older than the fix.
+- **May a reminder show today's fail to someone who hasn't audited that station today?** The ticket asks for the latest fail from its own day on, but that would show a senior the answers that they'll be paired with. So rules 6 and 14 win, and reminders leave out sealed audits (rule 17).
 
 ## Rules that always hold
 **Who may do what**
@@ -46,6 +45,12 @@ Nobody gets in without an invitation, and a visitor sees nothing. Admins give ea
 13. A closed action never changes, and an entry in a history is never edited or removed.
 14. No list, count, address or refusal about actions gives away a sealed answer. You see and use a station's actions as if the audits that are sealed from you hadn't been made, even if you're the owner.
 
+**Reminders on the audit form**
+
+15. A reminder quotes only what was really saved for that question at that station.
+16. A reminder never fills in or changes a verdict or a note, and doesn't start the two hours.
+17. Your reminders are as if the audits that are sealed from you hadn't been made. So until today's answers open to you, you see the last fail before today, and a fix stays even if a sealed audit has closed or reopened its action.
+
 ## Other rules that a user would notice
 - A day ends at midnight in Berlin. So on a night shift, a senior audit at 00:30 isn't paired with a team leader's from 23:00.
 - Monday to Friday are the working days. A station is due for its team leader every day, but only a missed working day makes it overdue. Public holidays aren't known.
@@ -64,6 +69,10 @@ Nobody gets in without an invitation, and a visitor sees nothing. Admins give ea
   - Such an audit counts for actions at once, but is sealed until its date is over. Until then, only that day's auditors see what it did to one. Others may find that a pass doesn't close a waiting action, or that a fail opens a second one, and could guess its answer from that.
   - A station that was added under a fast clock isn't overdue before that date, unless it's retired and put back.
   - A restore loses the audits since the backup. A senior whose audit is lost may submit another that day, though they've seen the answers.
+- At every level, the form shows under each question its last fail at that station, with the day, the auditor and the whole note. That's the latest one submitted, at any level, even if it has been passed since or is from before there were actions. It counts from its own day through the 30th day after, so one that a fast clock dated ahead takes its turn on that date.
+- That reminder says "in an earlier wording" if the question or its standard has been edited since, even back to the same words. Retiring it and putting it back isn't an edit.
+- While a question's action at that station is waiting, the form also shows its latest fix, with the day, who reported it and the whole note, however old it is.
+- Reminders aren't links, and follow changes without a reload.
 - A note is never required, so that failing a check is no more work than passing it.
 - If the checklist changes while someone is auditing, they have to answer what's new before they can submit. An answer to a question that was retired meanwhile is dropped.
 - At every level, an audit has to reach the server within two hours of its first answer, and may run past midnight. A note counts as an answer, even before any verdict. The time for which a blank form stood open doesn't count, and deleting that note makes it blank again. Reloading, signing in again or changing an answer doesn't extend it.
@@ -77,14 +86,16 @@ Nobody gets in without an invitation, and a visitor sees nothing. Admins give ea
 - Two stations on one line can't have the same name.
 - The calendar marks a missed day only for a station that's in use, and only since it was added or put back.
 - A search of the log is refused if it's over 1,000 bytes.
-- An action is about one question at one station, through any rewording. It goes by the question's latest wording, and its history has the wording that each audit answered.
+- An action is about one question at one station, through any rewording. It goes by the question's latest wording, and its history has the wording that each audit answered, with its whole standard.
 - An action starts with no owner. It's due on the fifth working day after the day of the fail that opened or reopened it, and is overdue if it's still open after that date. Reopening keeps the owner, and marks it as reopened for good.
 - An open action is on its owner's Today screen, or else on that of the team leaders whose list the station is on. An overdue one is also on that of the supervisors whose list it's on.
 - An owner has to be able to audit, so can't be someone who hasn't accepted their invitation. One who is disabled or has become an admin counts as none, for as long as that lasts. A closed action still shows its last owner.
 - A new due date has to be today or later. An overdue action can be given a new owner and keep its date.
 - An action's address names neither its station nor its question.
 - A fix needs a note of up to 500 characters. A waiting action takes no second fix, and no change.
-- Audits count for an action in the order submitted, each at its saved level. A pass that doesn't close it isn't in its history.
+- Audits count for an action in the order submitted, each at its saved level. So a pass that's submitted after a fix may confirm it, even if it was entered before. A pass that doesn't close it isn't in its history.
 - While its station or question is retired, an unclosed action is set aside. It's listed only under "Set aside", isn't overdue, and takes no fix or change. It comes back as it was.
 - Actions are listed by earliest due date, and closed ones by latest closing. Long lists have pages, on the Today screen too.
+- Tied actions go by their lines' names, then by a line's stations as they were added, and then as on the checklist. Those that one audit closed go in the order that their questions were added.
+- On a phone, the Today screen gives the number of actions and lists them on a press, so that the first due station is in sight.
 - The app ranks questions, and never people, whether by audits or by actions.
