@@ -14,6 +14,7 @@ import ./history
 import ./main { play }
 import ./people { invited }
 import ./plant { Plant, entries, now, small_plant, submit_now, wait_until }
+import ./reminders
 import ./reports
 import ./state { Note, PlaceName }
 import ./stations { Details }
@@ -156,6 +157,7 @@ fn audit_doors(
 fn pry(plant: Plant, outsider: TestClient) {
   today = calendar.day_of(now())
   _ = outsider.send(Server.audits.briefing(plant.doors))
+  _ = outsider.send(Server.reminders.at_station(plant.doors))
   for position in 0..2 {
     _ = outsider.send(Server.reports.one(plant.doors, today, position))
   }

@@ -13,10 +13,11 @@ import ./ledger
 import ./sheet { Audit }
 import ./state { Answer, AuditId, Note, State, Verdict }
 
-pub data Asked { wording_id: Text, text: Text, standard: Text }
+pub data Asked { question_id: Text, wording_id: Text, text: Text, standard: Text }
 pub data Routine { auditor: Text, time: ClockTime }
 
-// All that an auditor is shown before they submit. It has none of anyone's answers.
+// All that an auditor is shown before they submit, apart from what reminders.stet recalls. It has
+// none of anyone's answers.
 pub data Briefing {
   station: Text,
   line: Text,
@@ -35,7 +36,7 @@ export query briefing(user: User, now: Now, db: State, station_id: Text) -> Brie
     level: levels.of_rank(user.role),
     questions: db.checklist.map(wording_id => {
       wording = db.wording(wording_id)
-      Asked { wording_id, text: wording.text, standard: wording.standard }
+      Asked { question_id: wording.question_id, wording_id, text: wording.text, standard: wording.standard }
     }),
     routine: sheet.latest_routine(audits).map(position => Routine {
       auditor: account.name_of(db, audits[position].auditor_id),

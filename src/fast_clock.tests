@@ -9,6 +9,7 @@ import ./history
 import ./main { play }
 import ./plant { Plant, small_plant }
 import ./ranking { Ranking, audit_for_a_day }
+import ./reminders { Reminders }
 import ./summary { Summary }
 
 type Who = tom | sven | mia
@@ -18,6 +19,7 @@ type DaysAhead = Int where 1 <= it <= 400
 data Present {
   board: Board,
   briefing: Briefing,
+  reminders: Reminders,
   my_pairs: List<Summary>,
   rankings: List<Ranking>,
   evidence: List<Evidence>,
@@ -28,6 +30,7 @@ fn present_for(who: Who, plant: Plant) -> Present {
   Present {
     board: client.send(Server.board.current()),
     briefing: client.send(Server.audits.briefing(plant.doors)),
+    reminders: client.send(Server.reminders.at_station(plant.doors)),
     my_pairs: client.send(Server.history.my_pairs()),
     rankings: scopes.map(scope => client.send(Server.ranking.of_questions(scope))),
     evidence: scopes.map(scope => client.send(Server.evidence.about(plant.questions[0], scope))),

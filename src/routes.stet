@@ -14,6 +14,7 @@ import ./evidence
 import ./history
 import ./people
 import ./ranking
+import ./reminders
 import ./reports
 import ./reset
 import ./state { database }
@@ -39,6 +40,7 @@ pub fn add(edit router: backend.Router) {
   history.add_routes(edit router)
   people.add_routes(edit router)
   ranking.add_routes(edit router)
+  reminders.add_routes(edit router)
   reports.add_routes(edit router)
   reset.add_routes(edit router)
   stations.add_routes(edit router)

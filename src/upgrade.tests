@@ -11,6 +11,7 @@ import ./action_lists
 import ./main
 import ./people { invited }
 import ./plant { entries, submit_now }
+import ./reminders { LastFail }
 import ./reports
 import ./sheet { Audit }
 import ./state { Answer, Station, Wording, WordingIndexes }
@@ -70,5 +71,16 @@ test "a fail from before there were actions opens none, and isn't counted in a l
     expect line.routine?.verdict == :failed and line.routine_action_id is none
     open = sven.send(Server.action_lists.with_status(:open, none, Query {})).page.rows
     expect open.map(it => (some(copy it.id), it.fails)) == [(line.action_id, 1)]
+  })
+}
+
+test "a fail from before there were actions is recalled on the form" with scenarios {
+  scenarios.run(either_release, autostart: false, settings: main.test_settings(), () => {
+    expect scenarios.run_command("RELEASE=earlier").exit_code == 0
+    start([])
+    wait(24h)
+    (sven, _) = invited("sven", :supervisor)
+    expect sven.send(Server.reminders.at_station("doors")).fails.get("torque")
+      == LastFail { day: march(1), who: "", note: "", wording_id: "torque" }
   })
 }

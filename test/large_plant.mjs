@@ -69,6 +69,7 @@ const queries = {
   "history/of_month": [tom, { month: day, query }],
   "people/list": [admin, {}],
   "ranking/of_questions": [tom, { scope }],
+  "reminders/at_station": [tom, { station_id }],
   "reports/one": [tom, { station_id, day, position: 0 }],
   "stations/setup": [admin, {}],
 };

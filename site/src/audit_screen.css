@@ -7,6 +7,10 @@ form { display: grid; gap: .75rem; max-width: none; counter-reset: check }
 .wording { align-self: start; overflow-wrap: anywhere }
 .wording strong { font-size: 1.0625rem }
 .wording p { margin: .125rem 0 0; color: var(--muted-foreground); white-space: pre-line }
+.reminder { display: grid; margin-top: .5rem; padding-left: .625rem; border-left: 3px solid var(--border); font-size: .875rem }
+.reminder span { font-weight: 500 }
+.reminder q { white-space: pre-line }
+.last-fail { border-color: var(--destructive) }
 .note { grid-column: 1 / -1; margin-top: .375rem }
 .note textarea { width: 100%; min-height: 2.5rem }
 .check > .link { grid-column: 1; justify-self: start; font-size: .875rem }

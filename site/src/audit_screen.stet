@@ -2,19 +2,22 @@
 import drafts
 import editing { Draft }
 import icons { Icon }
+import locale
 import router
 import widgets/dialog
 import ../../share/freshness
 import ../../src/audits { Asked, Briefing, Entry, Submission }
+import ../../src/reminders { Reminders }
 import ../../src/state { Verdict }
 import ./audit_parts { link_to }
 import ./layout { Shell }
 
 view AuditScreen(station_id: Text) at "/audit/{station_id}" in Shell {
   live briefing = await Server.audits.briefing(station_id)
+  live reminders = await Server.reminders.at_station(station_id)
   live server_time = await Server.audits.server_time()
 
-  // A team leader's audit may arrive meanwhile, or the checklist may change.
+  // A team leader's audit may arrive meanwhile, or the checklist or a reminder may change.
   task live {
     run while not Server.session_ended
 
@@ -36,7 +39,7 @@ view AuditScreen(station_id: Text) at "/audit/{station_id}" in Shell {
       <div class="empty"><p>{reason}</p><a class="button" href="/">"Back to today"</a></div>
     } else {
       if @briefing.level?.is_senior() == true { <PairingNotice briefing={@briefing}/> }
-      <AuditForm station_id={station_id} briefing={@briefing} server_time={@server_time}/>
+      <AuditForm station_id={station_id} briefing={@briefing} reminders={@reminders} server_time={@server_time}/>
     }
     <drafts.UnsavedDrafts/>
   </main>
@@ -56,7 +59,7 @@ view PairingNotice(briefing: Briefing) {
   }
 }
 
-view AuditForm(station_id: Text, briefing: Briefing, server_time: Moment) {
+view AuditForm(station_id: Text, briefing: Briefing, reminders: Reminders, server_time: Moment) {
   // allow(unchecked-edit): this is a blank form that follows the checklist, and not a saved audit.
   var draft = Draft.of(Submission {
     begun_at: none,
@@ -126,7 +129,7 @@ view AuditForm(station_id: Text, briefing: Briefing, server_time: Moment) {
       for asked in briefing.questions key asked.wording_id {
         i = @draft.entries.find_where(entry => entry.wording_id.value() == asked.wording_id)
           else continue
-        <Check asked={asked} entry={edit @draft.entries[i]}/>
+        <Check asked={asked} reminders={reminders} entry={edit @draft.entries[i]}/>
       }
       <div class="submit-bar">
         <div>
@@ -150,12 +153,16 @@ fn last_warning(briefing: Briefing, verdicts: [Verdict]) -> Text {
   if is_unpaired { "{warning}, and it will stay unpaired." } else { "{warning}." }
 }
 
-view Check(asked: Asked, edit entry: Draft<Entry>) {
+view Check(asked: Asked, reminders: Reminders, edit entry: Draft<Entry>) {
   var wants_note = false
   live verdict = @entry.verdict.value()
 
   <div class="card check" role="group" aria-label={asked.text}>
-    <div class="wording"><strong>{asked.text}</strong><p>{asked.standard}</p></div>
+    <div class="wording">
+      <strong>{asked.text}</strong>
+      <p>{asked.standard}</p>
+      <Recalled asked={asked} reminders={reminders}/>
+    </div>
     <div class="verdicts">
       <label class="pass">
         <input
@@ -200,4 +207,17 @@ view Check(asked: Asked, edit entry: Draft<Entry>) {
       </button>
     }
   </div>
+}
+
+// These aren't links, so that a stray touch can't leave the form.
+view Recalled(asked: Asked, reminders: Reminders) {
+  if reminders.fails.get(asked.question_id) is some(last) {
+    <div class="reminder last-fail">
+      <span>
+        "Last failed on {locale.date(last.day)}, by {last.who}"
+        if last.wording_id != asked.wording_id { ", in an earlier wording" }
+      </span>
+      if not last.note.is_blank() { <q>{last.note}</q> }
+    </div>
+  }
 }

@@ -1,0 +1,178 @@
+// The reminders on the audit form. Audits and forms are at Doors unless a test says otherwise.
+import calls { Edit }
+import test_tabs { BrowserTab, css }
+import server/scenarios { move_clock, set_disk_fault, wait }
+import ./account { sign_in_if_asked, signed_in }
+import ./actions { Shop, go_to, shop }
+import ./audits { choose, submit_form }
+import ./checklist { Phrasing }
+import ./main { play }
+import ./plant { entries, submit_now, wait_until }
+import ./state { Note }
+
+with scenarios, test_tabs
+
+fn open_form(shop: Shop, name: Str) -> BrowserTab {
+  signed_in(name).open_tab("/audit/{shop.plant.doors}")
+}
+
+// The lines of the reminders under that question.
+fn under(tab: BrowserTab, question: Str) -> List<Text> {
+  tab.texts(css(".check[aria-label='{question}'] .reminder > *"))
+}
+
+// The lines of all the reminders on this person's form.
+fn recalled(shop: Shop, name: Str) -> List<Text> {
+  tab = open_form(shop, name)
+  expect tab.is_visible("0 of 3 answered")
+  found = tab.texts(css(".reminder > *"))
+  tab.close()
+  found
+}
+
+// Every answer gets the note, so that a pass's would show if it were taken for a fail's.
+fn audit_with_note(shop: Shop, name: Str, verdicts: Str, note: Note) {
+  var given = entries(shop.plant.questions, verdicts)
+  for edit entry in given { entry.note = note }
+  _ = signed_in(name).send(submit_now(shop.plant.doors, given))
+}
+
+const toms_fail = "Last failed on Mar 1, 2027, by tom"
+
+test "every level's form recalls a fail under its own question and station, and stays blank" {
+  play(() => {
+    shop = shop()
+    audit_with_note(shop, "tom", "PFP", "Label expired")
+    go_to(2)
+    for name in ["tom", "tina", "sven", "mia"] {
+      tab = open_form(shop, name)
+      expect under(tab, "Torque?") == [toms_fail, "Label expired"]
+      expect tab.count(css(".reminder")) == 1 and tab.count(css("form a")) == 0
+      expect tab.is_visible("0 of 3 answered") and tab.count(css("textarea")) == 0
+      tab.visit("/audit/{shop.plant.wheels}")
+      expect tab.is_visible("0 of 3 answered") and tab.count(css(".reminder")) == 0
+      tab.close()
+    }
+
+    svens = open_form(shop, "sven")
+    choose(svens, ["Pass: Gloves?", "Fail: Torque?", "Pass: Tidy?"])
+    expect svens.value("Note: Torque?") == ""
+    submit_form(svens)
+    expect svens.texts(css(".given")) == ["Pass", "Fail", "Pass"]
+  })
+}
+
+test "the last fail is the latest one submitted, even with no note and a pass since" {
+  play(() => {
+    shop = shop()
+    audit_with_note(shop, "tom", "PFP", "Label expired")
+    audit_with_note(shop, "sven", "PFP", each("", " \n"))
+    go_to(2)
+    audit_with_note(shop, "tom", "PPP", "Fine now")
+    go_to(3)
+    tab = open_form(shop, "mia")
+    expect under(tab, "Torque?") == ["Last failed on Mar 1, 2027, by sven"]
+    expect tab.count(css(".reminder q")) == 0
+  })
+}
+
+test "a team leader who audits again gets a blank form that recalls their own fail" {
+  play(() => {
+    shop = shop()
+    tab = open_form(shop, "tom")
+    choose(tab, ["Pass: Gloves?", "Pass: Torque?", "Fail: Tidy?"])
+    tab.type("Note: Tidy?", "Bolts on the floor")
+    submit_form(tab)
+    wait(10m)
+    choose(tab, ["Today", "Audit again: Doors"])
+    expect tab.is_visible("0 of 3 answered") and tab.count(css("textarea")) == 0
+    expect under(tab, "Tidy?") == [toms_fail, "Bolts on the floor"]
+  })
+}
+
+test "a fail of an earlier wording says so, and one of a question that was put back doesn't" {
+  play(() => {
+    shop = shop()
+    _ = shop.audit("tom", "PFF")
+    go_to(2)
+    (mia, left_open) = (signed_in("mia"), open_form(shop, "tina"))
+    change = Edit.of(Phrasing { text: "Torque?" }, Phrasing { text: "Torque at 40 Nm?" })
+    _ = mia.send(Server.checklist.reword(shop.torque.question_id, change))
+    for is_retired in [true, false] {
+      mia.send(Server.checklist.set_retired(shop.tidy.question_id, is_retired))
+    }
+
+    wait(3s)
+    for tab in [open_form(shop, "sven"), left_open] {
+      expect under(tab, "Torque at 40 Nm?") == ["{toms_fail}, in an earlier wording"]
+      expect under(tab, "Tidy?") == [toms_fail]
+    }
+  })
+}
+
+test "today's fail is recalled only for those who have audited, and hides no earlier one" {
+  play(() => {
+    shop = shop()
+    audit_with_note(shop, "tom", "PFP", "Label expired")
+    go_to(2)
+    svens = open_form(shop, "sven")
+    audit_with_note(shop, "tina", "FFP", "Sealed words")
+    wait(5s)
+    expect svens.texts(css(".reminder > *")) == [toms_fail, "Label expired"]
+    expect not svens.received_text().contains("Sealed words")
+    for name in ["tom", "mia"] { expect recalled(shop, name) == [toms_fail, "Label expired"] }
+
+    _ = shop.audit("tom", "PPP")
+    expect under(open_form(shop, "tom"), "Torque?")
+      == ["Last failed on Mar 2, 2027, by tina", "Sealed words"]
+  })
+}
+
+test "an open form gets the day's fails once midnight has been saved" {
+  play(() => {
+    shop = shop()
+    _ = shop.audit("tom", "PFP")
+    wait_until("2027-03-01T23:59:00+01:00")
+    tab = open_form(shop, "mia")
+    set_disk_fault(:full)
+    wait(2m)
+    expect tab.is_visible("0 of 3 answered") and under(tab, "Torque?").is_empty()
+    set_disk_fault(:ok)
+    wait(2m)
+    expect under(tab, "Torque?") == [toms_fail]
+  })
+}
+
+test "a fail leaves an open form at the end of the 30th day after its own" {
+  play(() => {
+    shop = shop()
+    _ = shop.audit("tom", "PFP")
+    wait_until("2027-03-31T23:59:00+02:00")
+    tab = open_form(shop, "mia")
+    wait(50s)
+    expect under(tab, "Torque?") == [toms_fail]
+    wait(15s)
+    expect tab.is_visible("0 of 3 answered") and under(tab, "Torque?").is_empty()
+  })
+}
+
+test "a reminder doesn't start the two hours, or count as an unfinished audit" {
+  play(() => {
+    shop = shop()
+    audit_with_note(shop, "tom", "PFP", "Label expired")
+    go_to(2)
+    tab = open_form(shop, "sven")
+    expect under(tab, "Torque?") == [toms_fail, "Label expired"]
+    if each(false, true) {
+      tab.click("Sign out")
+      expect tab.is_visible("Sign in")
+    } else {
+      move_clock(3h)
+      wait(5s)
+      sign_in_if_asked(tab, "sven")
+      choose(tab, ["Pass: Gloves?", "Pass: Torque?", "Pass: Tidy?"])
+      submit_form(tab)
+      expect tab.texts(css(".given")) == ["Pass", "Pass", "Pass"]
+    }
+  })
+}
