@@ -36,7 +36,12 @@ export query briefing(user: User, now: Now, db: State, station_id: Text) -> Brie
     level: levels.of_rank(user.role),
     questions: db.checklist.map(wording_id => {
       wording = db.wording(wording_id)
-      Asked { question_id: wording.question_id, wording_id, text: wording.text, standard: wording.standard }
+      Asked {
+        question_id: wording.question_id,
+        wording_id,
+        text: wording.text,
+        standard: wording.standard,
+      }
     }),
     routine: sheet.latest_routine(audits).map(position => Routine {
       auditor: account.name_of(db, audits[position].auditor_id),

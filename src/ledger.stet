@@ -226,19 +226,39 @@ fn sealed_closings(db: State, viewer: Viewer) -> Map<Parts, Action?> {
   found
 }
 
-// The action that `story` would give. No audit before `since` is sealed, so this only replays the
-// entries from the first later one on.
+// The entry that reported the latest fix, if the question's action at that station is waiting.
+pub fn waiting_fix(db: State, viewer: Viewer, station_id: Str, question_id: Str) -> Entry? {
+  since = access.first_day_with_seals(db, viewer)
+
+  // The latest actions may have been opened by sealed audits.
+  for number in reverse 1..=db.ledger.actions.count_under((station_id, question_id)) {
+    seen = end_of_story(db, viewer, since, (station_id, question_id, number))
+    current = seen.current else continue
+
+    // A waiting action takes nothing more without ceasing to wait, so the fix is its last entry.
+    return if current.stage is :waiting(_) { seen.entries.last() } else { none }
+  }
+
+  none
+}
+
+// The action that `story` would give. No audit before `since` is sealed.
 fn as_seen(db: State, viewer: Viewer, since: Date, key: Parts, saved: Action) -> Action? {
-  if saved.last_day < since { return saved }
+  if saved.last_day < since { saved } else { end_of_story(db, viewer, since, key).current }
+}
+
+// This only replays the entries since the action was last open with no audit from `since` on. So
+// if it's waiting, they include its fix.
+fn end_of_story(db: State, viewer: Viewer, since: Date, key: Parts) -> Story {
   var start: Action? = none, latest = List<Entry>()
   for row in db.ledger.entries.all().under(key).reversed() {
     Recorded { entry, before } = row.value()
     latest.push(entry)
-    if before is some(earlier) and earlier.last_day < since {
+    if before is some(earlier) and earlier.stage is :open and earlier.last_day < since {
       start = earlier
       break
     }
   }
 
-  replay_for(db, viewer, key.0, start, latest.reversed()).current
+  replay_for(db, viewer, key.0, start, latest.reversed())
 }

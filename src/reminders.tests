@@ -3,7 +3,8 @@ import calls { Edit }
 import test_tabs { BrowserTab, css }
 import server/scenarios { move_clock, set_disk_fault, wait }
 import ./account { sign_in_if_asked, signed_in }
-import ./actions { Shop, go_to, shop }
+import ./action { ActionKey, FixNote }
+import ./actions { Shop, go_to, id_at, shop }
 import ./audits { choose, submit_form }
 import ./checklist { Phrasing }
 import ./main { play }
@@ -35,6 +36,10 @@ fn audit_with_note(shop: Shop, name: Str, verdicts: Str, note: Note) {
   var given = entries(shop.plant.questions, verdicts)
   for edit entry in given { entry.note = note }
   _ = signed_in(name).send(submit_now(shop.plant.doors, given))
+}
+
+fn fix_with_note(name: Str, key: ActionKey, note: FixNote) {
+  signed_in(name).send(Server.actions.report_fix(id_at(key), note))
 }
 
 const toms_fail = "Last failed on Mar 1, 2027, by tom"
@@ -143,16 +148,27 @@ test "an open form gets the day's fails once midnight has been saved" {
   })
 }
 
-test "a fail leaves an open form at the end of the 30th day after its own" {
+test "a fail leaves an open form at the end of the 30th day after its own, and a fix stays" {
   play(() => {
     shop = shop()
-    _ = shop.audit("tom", "PFP")
+    _ = shop.audit("tom", "PFF")
+    fix_with_note("tom", shop.tidy, "Swept")
+    fix: List<Text> = ["Fix reported on Mar 1, 2027, by tom", "Swept"]
+    wait_until("2027-03-31T23:30:00+02:00")
+    expect recalled(shop, "mia") == [toms_fail, toms_fail, fix[0], fix[1]]
+
     wait_until("2027-03-31T23:59:00+02:00")
     tab = open_form(shop, "mia")
     wait(50s)
     expect under(tab, "Torque?") == [toms_fail]
     wait(15s)
-    expect tab.is_visible("0 of 3 answered") and under(tab, "Torque?").is_empty()
+    expect under(tab, "Torque?").is_empty() and under(tab, "Tidy?") == fix
+    tab.close()
+
+    for moment in ["2027-04-01T00:30:00+02:00", "2030-04-01T00:30:00+02:00"] {
+      wait_until(moment)
+      expect recalled(shop, "mia") == fix
+    }
   })
 }
 
@@ -174,5 +190,74 @@ test "a reminder doesn't start the two hours, or count as an unfinished audit" {
       submit_form(tab)
       expect tab.texts(css(".given")) == ["Pass", "Pass", "Pass"]
     }
+  })
+}
+
+test "a fix is recalled until its action is closed or reopened, by an audit that isn't sealed" {
+  (verdicts, last_fail) = each(("PPP", toms_fail), ("PFP", "Last failed on Mar 3, 2027, by tina"))
+  play(() => {
+    shop = shop()
+    _ = shop.audit("tom", "PFP")
+    go_to(2)
+    fix_with_note("tom", shop.torque, "Wrench replaced")
+    go_to(3)
+    both: List<Text> = [toms_fail, "Fix reported on Mar 2, 2027, by tom", "Wrench replaced"]
+    tab = open_form(shop, "tina")
+    expect under(tab, "Torque?") == both and tab.count(css(".reminder")) == 2
+    expect tab.count(css("form a")) == 0
+    tab.visit("/audit/{shop.plant.wheels}")
+    expect tab.is_visible("0 of 3 answered") and tab.count(css(".reminder")) == 0
+    tab.close()
+
+    _ = shop.audit("tina", verdicts)
+    expect recalled(shop, "tina") == [last_fail] and recalled(shop, "sven") == both
+    go_to(4)
+    expect recalled(shop, "sven") == [last_fail]
+  })
+}
+
+test "a fix that follows a sealed fail is sealed with it, and the earlier fix stays" {
+  is_closed_first = each(false, true)
+  play(() => {
+    shop = shop()
+    _ = shop.audit("tom", "PFP")
+    fix_with_note("tom", shop.torque, "First")
+    go_to(2)
+    if is_closed_first { _ = shop.audit("tina", "PPP") }
+    _ = shop.audit("tina", "PFF")
+    number = if is_closed_first { 2 } else { 1 }
+    fix_with_note("tina", ActionKey { ..shop.torque, number }, "Second")
+    fix_with_note("tina", shop.tidy, "Swept")
+    expect recalled(shop, "sven") == [toms_fail, "Fix reported on Mar 1, 2027, by tom", "First"]
+
+    go_to(3)
+    (failed, fixed) =
+      ("Last failed on Mar 2, 2027, by tina", "Fix reported on Mar 2, 2027, by tina")
+    expect recalled(shop, "sven") == [failed, fixed, "Second", failed, fixed, "Swept"]
+  })
+}
+
+test "a long fix appears whole on an open form, on a phone too, and leaves its answers alone" {
+  long = FixNote.of(each("Wrench 42\n".repeat(49) + "That's all", "é".repeat(500)))
+    else panic("that's 500 characters")
+  play(() => {
+    shop = shop()
+    _ = shop.audit("tom", "PFP")
+    go_to(2)
+    tab = open_form(shop, "sven")
+    tab.resize(390, 900)
+    choose(tab, ["Pass: Gloves?", "Add a note: Torque?"])
+    tab.type("Note: Torque?", "Checking the label")
+    fix_with_note("tom", shop.torque, long)
+    wait(3s)
+    expect under(tab, "Torque?")
+      == [toms_fail, "Fix reported on Mar 2, 2027, by tom", long.replace("\n", " ")]
+    expect tab.is_checked("Pass: Gloves?") and tab.is_visible("1 of 3 answered")
+    expect tab.value("Note: Torque?") == "Checking the label" and tab.is_focused("Note: Torque?")
+
+    // It's neither cut off at the side nor at the bottom.
+    expect not tab.overflows_horizontally(css("html, .check, .reminder, .reminder q"))
+    note = tab.bounding_box(css(".fix q"))
+    expect note.height > 150.0 and note.y + note.height < tab.bounding_box("Pass: Torque?").y
   })
 }

@@ -11,6 +11,7 @@ form { display: grid; gap: .75rem; max-width: none; counter-reset: check }
 .reminder span { font-weight: 500 }
 .reminder q { white-space: pre-line }
 .last-fail { border-color: var(--destructive) }
+.fix { border-color: var(--primary) }
 .note { grid-column: 1 / -1; margin-top: .375rem }
 .note textarea { width: 100%; min-height: 2.5rem }
 .check > .link { grid-column: 1; justify-self: start; font-size: .875rem }

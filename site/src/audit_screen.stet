@@ -39,7 +39,12 @@ view AuditScreen(station_id: Text) at "/audit/{station_id}" in Shell {
       <div class="empty"><p>{reason}</p><a class="button" href="/">"Back to today"</a></div>
     } else {
       if @briefing.level?.is_senior() == true { <PairingNotice briefing={@briefing}/> }
-      <AuditForm station_id={station_id} briefing={@briefing} reminders={@reminders} server_time={@server_time}/>
+      <AuditForm
+        station_id={station_id}
+        briefing={@briefing}
+        reminders={@reminders}
+        server_time={@server_time}
+      />
     }
     <drafts.UnsavedDrafts/>
   </main>
@@ -218,6 +223,12 @@ view Recalled(asked: Asked, reminders: Reminders) {
         if last.wording_id != asked.wording_id { ", in an earlier wording" }
       </span>
       if not last.note.is_blank() { <q>{last.note}</q> }
+    </div>
+  }
+  if reminders.fixes.get(asked.question_id) is some(fix) {
+    <div class="reminder fix">
+      <span>"Fix reported on {locale.date(fix.day)}, by {fix.who}"</span>
+      <q>{fix.note}</q>
     </div>
   }
 }
