@@ -1,5 +1,6 @@
 // Plays generated histories on the real server, and compares what each person sees of the actions,
-// and may do to them, with a plain model that follows the rules' words and shares none of the code.
+// may do to them and is reminded of, with a plain model that follows the rules' words and shares
+// none of the code.
 import calls { Edit }
 import time { Date }
 import extra/data_table { Query }
@@ -7,7 +8,7 @@ import server/scenarios { TestClient, move_clock, wait }
 import ../share/action_status { ActionStatus }
 import ../share/roles { Role }
 import ./account { signed_in }
-import ./action { ActionKey }
+import ./action { ActionKey, FixNote }
 import ./action_lists
 import ./action_summary { ActionSummary }
 import ./actions { Plan, id_at, id_of, shop }
@@ -15,7 +16,9 @@ import ./checklist
 import ./main { play }
 import ./people
 import ./plant { Plant, entries, submit_now }
+import ./reminders { Fix, LastFail }
 import ./reports
+import ./state { Note }
 import ./stations
 
 type Who = tom | tina | sven | mia
@@ -28,7 +31,14 @@ data Attempt { who: Who, passes: [Bool; 3] }
 data Change { who: Who, topic: Topic, owner: Who?, due: DaysAhead }
 
 // Most rounds stay on the same day, since that's where the seal matters.
-type Event = nothing | next_day | skip(Gap) | toggle_station | toggle(Topic) | give_role(Who, Role)
+type Event =
+  | nothing
+  | next_day
+  | skip(Gap)
+  | skip_a_month(Gap)
+  | toggle_station
+  | toggle(Topic)
+  | give_role(Who, Role)
 
 // These happen in order, at one station. `fixers` has one for each question.
 data Round {
@@ -53,6 +63,8 @@ fn Case.status(self) -> ActionStatus {
     else => :open
   }
 }
+
+fn Case.fixes(self) -> Int { @log.count(it => it.deed is :fixed) }
 
 fn Case.follows_fix(self, i: Int) -> Bool { i > 0 and @log[i - 1].deed is :fixed }
 
@@ -161,6 +173,17 @@ fn Model.listed(self, reader: Who, status: ActionStatus) -> List<Case> {
   found.sorted_by(it => (it.due(), Int(it.place), @asked.find(it.topic) else 3, Int(it.topic)))
 }
 
+// Every fail is in a log here, and `audit_number` says which was submitted last.
+fn Model.last_fail(self, reader: Who, place: Place, topic: Topic) -> Logged? {
+  has_audited = @audits.has((reader, place, @today))
+  @cases
+    .filter(it => it.place == place and it.topic == topic)
+    .flat_map(it => copy it.log)
+    .filter(it => it.deed is :failed(_) and @today <= plus(it.day, 30))
+    .filter(it => it.day != @today or has_audited)
+    .max_by(it => it.audit_number)
+}
+
 // ## The real server
 
 // The lists are in the order of Who.
@@ -195,12 +218,23 @@ fn Real.summary(self, model: Model, case: Case) -> ActionSummary {
   }
 }
 
+// No two notes are alike, so a reminder can't quote the wrong one unnoticed.
+fn audit_note(audit_number: Int, topic: Topic) -> Note {
+  Note.of("Audit {audit_number}, {topic.name}") else panic("that's short")
+}
+
+fn fix_note(case: Case, fix_number: Int) -> FixNote {
+  FixNote.of("{case.place.name}, {case.topic.name} {case.number}, fix {fix_number}")
+    else panic("that's short")
+}
+
 // model.tests covers which audits are taken.
 fn Real.audit(self, edit model: Model, place: Place, attempt: Attempt) {
   wait(1s)
   client = @clients[Int(attempt.who)]
   verdicts = model.asked.map(it => if attempt.passes[Int(it)] { "P" } else { "F" }).join("")
-  given = entries(model.asked.map(it => copy @plant.questions[Int(it)]), verdicts)
+  var given = entries(model.asked.map(it => copy @plant.questions[Int(it)]), verdicts)
+  for i, topic in model.asked { given[i].note = audit_note(model.audits.size + 1, topic) }
   id = client.send(submit_now(@station_id(place), given)) catch refusal {
     expect refusal.kind is :forbidden
     return
@@ -232,7 +266,7 @@ fn Real.act(self, edit model: Model, who: Who, place: Place, topic: Topic, chang
       plan = Plan { owner_id: wanted.owner.map(it => copy @person_ids[Int(it)]), due }
       _ = client.send(Server.actions.replan(id, Edit.of(was, plan)))
     } else {
-      client.send(Server.actions.report_fix(id, "Done"))
+      client.send(Server.actions.report_fix(id, fix_note(case, case.fixes() + 1)))
     }
 
     none
@@ -259,6 +293,7 @@ fn Real.apply(edit self, edit model: Model, place: Place, event: Event) {
     :nothing => {}
     :next_day => @skip(edit model, 1)
     :skip(days) => @skip(edit model, days)
+    :skip_a_month(days) => @skip(edit model, 26 + days)
     :toggle_station => {
       @plant.admin.send(
         Server.stations.set_retired(@station_id(place), model.is_in_use[Int(place)])
@@ -313,6 +348,28 @@ fn Real.compare(self, model: Model, reader: Who, place: Place) {
   }
 }
 
+fn Real.compare_reminders(self, model: Model, reader: Who, place: Place) {
+  shown = @clients[Int(reader)].send(Server.reminders.at_station(@station_id(place)))
+  for topic in model.asked {
+    question_id = @plant.questions[Int(topic)]
+    expect shown.fails.get(question_id)
+      == model.last_fail(reader, place, topic).map(it => LastFail {
+        day: it.day,
+        who: it.who.name,
+        note: audit_note(it.audit_number, topic),
+        wording_id: question_id,
+      })
+
+    waiting = model.cases
+      .filter_map(it => model.seen_by(reader, it))
+      .first_where(it => it.place == place and it.topic == topic and it.status() is :waiting)
+    expect shown.fixes.get(question_id) == waiting.map(case => {
+      fixed = case.log[case.log.size - 1]
+      Fix { day: fixed.day, who: fixed.who.name, note: fix_note(case, case.fixes()) }
+    })
+  }
+}
+
 test "what each person sees of the actions, and may do to them, matches a plain model" (
   rounds: [Round; 10],
 ) with scenarios {
@@ -336,7 +393,9 @@ test "what each person sees of the actions, and may do to them, matches a plain 
 
       real.audit(edit model, place, round.second)
       for reader in Who.all { real.compare(model, reader, place) }
+      for reader in Who.all { real.compare_reminders(model, reader, place) }
       real.apply(edit model, place, round.event)
+      for it in Place.all { real.compare_reminders(model, round.first.who, it) }
     }
   })
 }

@@ -192,3 +192,19 @@ test "going back to the team leader's submitted audit shows the supervisor the s
     expect tab.is_visible("These answers are sealed") and tab.count(css(".given")) == 0
   })
 }
+
+test "a reminder of the team leader's own fail goes with their session" {
+  play(() => {
+    plant = small_plant()
+    tab = toms_unfinished_audit(plant)
+    for button in ["Pass: Torque?", "Submit audit", "Submit", "Today", "Audit again: Doors"] {
+      tab.click(button)
+    }
+
+    expect tab.screen().contains(toms_note) and not has_stored_note(tab)
+    wait(20m)
+    expect not tab.screen().contains(toms_note)
+    sign_in_by_form(tab, "sven", "a-password")
+    expect_svens_blank_form(tab)
+  })
+}
