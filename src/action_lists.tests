@@ -189,3 +189,37 @@ test "the Today screen has pages of actions, and a station with no team leader i
     expect places(tab) == ["Tidy? Wheels Chassis"]
   })
 }
+
+test "a phone shows the number of actions and the first due station at once, and each action on a press" {
+  play(() => {
+    shop = shop()
+    plant = shop.plant
+    seats = plant.admin.send(Server.stations.add(Details { name: "Seats", line: "Trim" }))
+    plant.admin.send(Server.stations.set_retired(plant.wheels, true))
+    for station_id in [plant.doors, seats] { _ = plant.audit(plant.tom, station_id, "FFF") }
+    go_to(2)
+    tab = signed_in("tom").open_tab("/")
+    expect places(tab).size == 5 and not tab.is_visible("Show actions")
+
+    tab.resize(390, 900)
+    bottom_bar = tab.bounding_box(css("header nav"))
+    for target in [css("h2", text: "Actions to see to 6"), "Audit: Doors"] {
+      box = tab.bounding_box(target)
+      expect box.y > 0.0 and box.y + box.height < bottom_bar.y
+    }
+
+    tab.click("Show actions")
+    first_page = places(tab)
+    tab.click("Next page")
+    expect first_page + places(tab) == ["Doors", "Seats"].flat_map(station => {
+      ["Gloves?", "Torque?", "Tidy?"].map(question => "{question} {station} Trim")
+    })
+
+    tab.click("Tidy?")
+    expect tab.texts(css("hgroup > *")) == ["Tidy?", "Action at Seats · Trim"]
+    tab.back()
+    expect places(tab) == ["Tidy? Seats Trim"]
+    tab.click("Hide actions")
+    expect not tab.is_visible("Tidy?")
+  })
+}

@@ -1,5 +1,7 @@
 .lists { display: grid; grid-template-columns: minmax(0, 1fr); gap: 2rem }
-.my-actions h2 { margin: 0 0 .75rem }
+.my-actions { display: grid; grid-template-columns: minmax(0, 1fr); gap: .75rem }
+.my-actions h2 { margin: 0 }
+.my-actions > .row > button { height: 2.5rem }
 .progress { display: grid; grid-template-columns: auto 1fr; align-items: center; gap: .25rem .625rem; margin-bottom: .5rem }
 .progress progress, .progress small { grid-column: 2; width: 100% }
 .progress small { color: var(--muted-foreground) }

@@ -14,8 +14,13 @@ import ./audit_parts { LevelMark, PairBadge, link_to }
 import ./layout { Shell }
 import ./station_rows { StationList }
 
-// The page is that of the actions.
-view TodayScreen(edit page: Int = 1, edit page_size: Int = 5) at "/" in Shell {
+// The parameters are about the actions. On a phone they'd push the due stations out of sight, so
+// there they start folded.
+view TodayScreen(
+  edit page: Int = 1,
+  edit page_size: Int = 5,
+  edit unfolded: Bool = false,
+) at "/" in Shell {
   live board = await Server.board.current()
   live my_actions = await Server.action_lists.mine(Query { page: @page, page_size: @page_size })
   live my_pairs = await Server.history.my_pairs()
@@ -43,13 +48,24 @@ view TodayScreen(edit page: Int = 1, edit page_size: Int = 5) at "/" in Shell {
         <div class="lists">
           if @my_actions.total > 0 {
             <div class="my-actions">
-              <h2>"Actions to see to " <span class="badge">{@my_actions.total}</span></h2>
-              <ActionTable
-                label="Actions to see to"
-                shown={@my_actions}
-                page={edit @page}
-                page_size={edit @page_size}
-              />
+              <div class="row">
+                <h2>"Actions to see to " <span class="badge">{@my_actions.total}</span></h2>
+                <button
+                  class="narrow-only end"
+                  aria-expanded={@unfolded}
+                  on.click={@unfolded = not @unfolded}
+                >
+                  if @unfolded { "Hide actions" } else { "Show actions" }
+                </button>
+              </div>
+              <div class.wide-only={not @unfolded}>
+                <ActionTable
+                  label="Actions to see to"
+                  shown={@my_actions}
+                  page={edit @page}
+                  page_size={edit @page_size}
+                />
+              </div>
             </div>
           }
           if @board.level is some(level) {
