@@ -12,6 +12,7 @@ import ./main { play }
 import ./people { invited }
 import ./plant { address_of, entries, now, small_plant, submit_now, wait_until }
 import ./ranking
+import ./state { Standard }
 import ./stations { Details }
 import ./audits
 import ./reports
@@ -466,5 +467,26 @@ test "a closed action keeps its owner after they've left" {
     closed = shown("mia", shop.torque)
     signed_in("admin").send(Server.people.set_disabled(shop.tina_id, true))
     expect closed.facts[..2] == ["Closed", "tina"] and shown("mia", shop.torque) == closed
+  })
+}
+
+test "a history shows the whole standard, on a phone too" {
+  standard = Standard.of(each("The check label is in date.\n".repeat(35), "W".repeat(1_000)))
+    else panic("that fits")
+  play(() => {
+    shop = shop()
+    (tom, mia) = (shop.plant.tom, shop.plant.mia)
+    change = Edit.of(Phrasing { text: "Torque?" }, Phrasing { text: "Torque?", standard })
+    _ = mia.send(Server.checklist.reword(shop.torque.question_id, change))
+    asked = tom.send(Server.audits.briefing(shop.plant.doors)).questions.map(it => it.wording_id)
+    _ = tom.send(submit_now(shop.plant.doors, entries(asked, "PFP")))
+    tab = tom.open_tab(action_address(shop.torque))
+    wording = css(".history div > small")
+    expect tab.texts(wording) == ["Torque? {standard.replace("\n", " ").trim()}"]
+    for width in [1280, 390] {
+      tab.resize(width, 900)
+      expect not tab.overflows_horizontally(wording) and not tab.overflows_horizontally(css("html"))
+      expect tab.bounding_box(wording).height > 150.0
+    }
   })
 }
