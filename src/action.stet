@@ -127,6 +127,10 @@ pub fn replay(start: Action?, entries: [Entry], is_sealed: fn(Date) -> Bool) -> 
     if taken.inspection() is some(it) { not is_sealed(it.day) }
   }
 
+  claim every taken in result.entries {
+    any given in entries { identical(given, taken) }
+  }
+
   var story = Story { current: start, entries: [] }
   for entry in entries {
     if entry.inspection() is some(inspection) and is_sealed(inspection.day) { continue }

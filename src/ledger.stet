@@ -228,6 +228,8 @@ fn sealed_closings(db: State, viewer: Viewer) -> Map<Parts, Action?> {
 
 // The entry that reported the latest fix, if the question's action at that station is waiting.
 pub fn waiting_fix(db: State, viewer: Viewer, station_id: Str, question_id: Str) -> Entry? {
+  claim if result is some(entry) { db.ledger.has_entry(station_id, question_id, entry) }
+
   since = access.first_day_with_seals(db, viewer)
 
   // The latest actions may have been opened by sealed audits.
@@ -242,6 +244,13 @@ pub fn waiting_fix(db: State, viewer: Viewer, station_id: Str, question_id: Str)
   none
 }
 
+// Whether the entry is in the history of an action for that question at that station.
+pub spec fn Ledger.has_entry(self, station_id: Str, question_id: Str, entry: Entry) -> Bool {
+  any number: Int, position: Int {
+    @entries.row((station_id, question_id, number, position))?.entry == entry
+  }
+}
+
 // The action that `story` would give. No audit before `since` is sealed.
 fn as_seen(db: State, viewer: Viewer, since: Date, key: Parts, saved: Action) -> Action? {
   if saved.last_day < since { saved } else { end_of_story(db, viewer, since, key).current }
@@ -250,9 +259,17 @@ fn as_seen(db: State, viewer: Viewer, since: Date, key: Parts, saved: Action) ->
 // This only replays the entries since the action was last open with no audit from `since` on. So
 // if it's waiting, they include its fix.
 fn end_of_story(db: State, viewer: Viewer, since: Date, key: Parts) -> Story {
+  claim every entry in result.entries { db.ledger.has_entry(key.0, key.1, entry) }
+
   var start: Action? = none, latest = List<Entry>()
   for row in db.ledger.entries.all().under(key).reversed() {
+    invariant every entry in latest { db.ledger.has_entry(key.0, key.1, entry) }
+
     Recorded { entry, before } = row.value()
+    spec at = row.key()
+    prove at.0 == key.0 and at.1 == key.1
+    prove db.ledger.entries.row(at)?.entry == entry
+    prove db.ledger.has_entry(key.0, key.1, entry)
     latest.push(entry)
     if before is some(earlier) and earlier.stage is :open and earlier.last_day < since {
       start = earlier

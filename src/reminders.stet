@@ -5,6 +5,7 @@ import time { Date }
 import server/backend { Request, User }
 import ./access { Viewer }
 import ./account
+import ./action
 import ./calendar
 import ./ledger
 import ./schedule
@@ -34,6 +35,9 @@ export query at_station(user: User, request: Request, station_id: Text) -> Remin
 // This reads the audits and not the actions, since a fail from before there were actions counts
 // too.
 fn last_fails(db: State, viewer: Viewer, station_id: Str) -> Map<Text, LastFail> {
+  claim every question_id, shown in result { is_saved_fail(db, station_id, question_id, shown) }
+  claim every _, shown in result { db.could_have_read(viewer.id, station_id, shown.day) }
+
   since = schedule.days_before(viewer.today, days_recalled)
   var found = Map<Text, LastFail>()
   for day in reverse db.days_audited(station_id, since, viewer.today) {
@@ -53,6 +57,8 @@ fn last_fails(db: State, viewer: Viewer, station_id: Str) -> Map<Text, LastFail>
 }
 
 fn waiting_fixes(db: State, viewer: Viewer, station_id: Str) -> Map<Text, Fix> {
+  claim every question_id, shown in result { is_saved_fix(db, station_id, question_id, shown) }
+
   var found = Map<Text, Fix>()
   for wording_id in db.checklist {
     question_id = db.wording(wording_id).question_id
@@ -63,4 +69,31 @@ fn waiting_fixes(db: State, viewer: Viewer, station_id: Str) -> Map<Text, Fix> {
   }
 
   found
+}
+
+// An audit of that station and day, by that person, failed that wording of the question, with that
+// note.
+spec fn is_saved_fail(db: State, station_id: Str, question_id: Str, shown: LastFail) -> Bool {
+  audits = db.sheet(station_id, shown.day)
+  db.wordings.row(shown.wording_id)?.question_id == question_id
+    and (any position in 0..audits.size {
+      shown.who == (db.names.row(audits[position].auditor_id) else "")
+        and db.saved_answers(AuditId { station_id, day: shown.day, position }) is some(answers)
+        and (any answer in answers {
+          answer.wording_id == shown.wording_id
+            and answer.verdict == :failed
+            and answer.note == shown.note
+        })
+    })
+}
+
+// That person reported a fix with that note on that day, for the question at that station.
+spec fn is_saved_fix(db: State, station_id: Str, question_id: Str, shown: Fix) -> Bool {
+  any entry: action.Entry {
+    db.ledger.has_entry(station_id, question_id, entry)
+      and entry.event is :fixed(note)
+      and shown.note == note
+      and shown.who == (db.names.row(entry.person_id) else "")
+      and shown.day == calendar.day_of(entry.at)
+  }
 }
