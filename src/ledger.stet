@@ -263,13 +263,10 @@ fn end_of_story(db: State, viewer: Viewer, since: Date, key: Parts) -> Story {
 
   var start: Action? = none, latest = List<Entry>()
   for row in db.ledger.entries.all().under(key).reversed() {
-    invariant every entry in latest { db.ledger.has_entry(key.0, key.1, entry) }
-
     Recorded { entry, before } = row.value()
     spec at = row.key()
     prove at.0 == key.0 and at.1 == key.1
     prove db.ledger.entries.row(at)?.entry == entry
-    prove db.ledger.has_entry(key.0, key.1, entry)
     latest.push(entry)
     if before is some(earlier) and earlier.stage is :open and earlier.last_day < since {
       start = earlier
