@@ -97,5 +97,5 @@ Nobody gets in without an invitation, and a visitor sees nothing. Admins give ea
 - While its station or question is retired, an unclosed action is set aside. It's listed only under "Set aside", isn't overdue, and takes no fix or change. It comes back as it was.
 - Actions are listed by earliest due date, and closed ones by latest closing. Long lists have pages, on the Today screen too.
 - Tied actions go by their lines' names, then by a line's stations as they were added, and then as on the checklist. Those that one audit closed go in the order that their questions were added.
-- On a phone, the Today screen gives the number of actions and lists them on a press, so that the first due station is in sight.
+- On a phone or a narrow tablet, the Today screen gives the number of actions and lists them on a press, so that the first due station is in sight.
 - The app ranks questions, and never people, whether by audits or by actions.

@@ -102,6 +102,7 @@ const closed = await tina.send("action_lists/with_status", {
 assert.deepEqual([closed.page.total, closed.page.rows.length], [stationCount, 100]);
 assert.equal(results["action_lists/mine"].total, stationCount * (questionCount - 1));
 assert.equal(results["action_lists/with_status"].page.total, stationCount * (questionCount - 1));
+assert.equal(Object.keys(results["reminders/at_station"].fails).length, questionCount);
 
 // Copies of `args`, in each of which one string is replaced by `text`.
 function withText(args, text) {
