@@ -34,3 +34,42 @@ I saw each of these. README.md or NOTES.md names all but the first of the clock'
   - Tom audits on Monday while it's two days fast. Sven's audit on Wednesday is paired with that one, and shows a disagreement.
   - If it passes midnight for a minute on a day that has an audit, seniors can't audit any station for the rest of that day.
 - **A tablet that's offline goes on showing answers.** Tom's report could still be read an hour after he left it.
+
+## 2027-01-09, of e1840a5
+**Tried,** where the review above didn't look. In scenes: Setup, invitations and password resets; two people in the same dialog; role changes during an audit; the browser's history on a shared tablet; odd addresses; other time zones; and most screens at 390, 800 and 1280 px. On the built server, with Chromium: plain HTTP under a LAN name; printing; two admins demoting or disabling each other at once; 40 people auditing at once in a plant of 300 stations; a kill; a second server on the same folder; and a store that was cut short, missing or rolled back. `stet deploy` doesn't run on this machine, so I haven't tried the Dockerfile or out/backup. I found no wrong pair or ranking, and nothing that the server saved wrongly.
+
+The code hasn't changed, so the four bugs above are still open. These cases use the same small plant.
+
+### Bugs, worst first
+**1. On a shared tablet, Back gives away a sealed fail, even after signing out.**
+- *Input:* On Monday Tom fails Torque and Tidy at Doors. On Tuesday he fails only Torque, presses "See its action" on his report, goes to Today and signs out. Sven signs in on that tab, and presses the browser's Back button twice.
+- *Right answer:* Sven learns nothing of Tuesday's answers. Rule 14 says that no address or refusal about actions gives one away, and README.md offers signing out as the way to make a shared device safe.
+- *What it did:* It shows Torque's action, and then Tom's sealed report of Tuesday. A report only links to the action of a question that was failed, so Sven can tell that Tom failed Torque today. He can then audit Doors, and is paired with Tom. If Tom's fail opened a new action, the first Back says "There's no such action.", which still tells Sven that something was failed.
+
+**2. A printed calendar leaves out the last third of the month.**
+- *Input:* Open January's calendar in Chromium, and print it on A4 in portrait.
+- *Right answer:* All 31 days, as in landscape.
+- *What it did:* The sheet is headed "January 2027", and its table ends neatly at the 20th. Nothing says that the other eleven days are missing.
+
+**3. A report runs a note's lines together, which can change what it says.**
+- *Input:* Tom fails Torque with a note of two lines, "Loose: bolt 1" and "2 and 3 are fine".
+- *Right answer:* Two lines, as he typed them and as the action's history shows them.
+- *What it did:* His report says "Loose: bolt 1 2 and 3 are fine". "The latest disagreements" does the same. A standard that's written as a list is also run together, on reports and on its question's screen.
+
+**4. Searching the stations for a person finds none of theirs.**
+- *Input:* Assign Tom to a station. Under Setup, search the stations for "tom", as a manager would to hand his stations over.
+- *Right answer:* That station, since its row shows his name under "Team leaders".
+- *What it did:* "No results".
+
+**5. When two people change an action's owner, the second is shown an account's id.**
+- *Input:* Sven and Mia both open "Change owner or date". Sven makes Tom the owner. Mia then chooses Sven, and saves.
+- *Right answer:* It names Tom, since she has to choose between "Keep mine" and "Use theirs".
+- *What it did:* It says "This changed to “m0668a13e0a0b8836a40a2172ff6c7e46” while you were editing." The same clash over a station's auditors is labeled "Auditor ids". Nothing is lost in either.
+
+### Gaps for the owner to decide
+I saw each of these. NOTES.md names the first three.
+- **A reload after the session has ended loses an unfinished audit.** Tom is called away for 20 minutes, reloads the page, and signs in again. His form is blank, with no word of why, though its two hours had hardly begun.
+- **Retiring a station and putting it back wipes its missed days.** Doors was overdue, with seven missed days on the calendar. Mia retired it, which asks for no confirmation, and put it back two seconds later. It was no longer overdue, and all seven marks were gone.
+- **Going back to older data lets a senior audit with the answers known.** I started the server on a copy of its folder from before Sven's audit. He had seen Tom's answers, and his disagreement was replaced by a second audit that had none.
+- **Some names can't be corrected.** Nothing changes a person's name once they've accepted. A line with two stations can't go straight from "Trim" to "TRIM": each edit seems to save, and the old spelling stays.
+- **Some names can't be told apart.** Two team leaders called Thomas Müller look the same under "Audited by". Stations of one name on different lines look the same under "The latest disagreements" and "Your latest comparisons".
