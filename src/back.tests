@@ -6,6 +6,7 @@ import ./account { sign_in_by_form }
 import ./actions { Shop, action_address, go_to, shop }
 import ./audits { choose, submit_form }
 import ./main { play }
+import ./plant { address_of }
 
 with scenarios, test_tabs
 
@@ -36,8 +37,8 @@ fn expect_today(tab: BrowserTab, name: Str) {
 }
 
 fn leave_for_20_minutes() {
-  move_clock(19m)
-  wait(1m)
+  move_clock(20m - 35s)
+  wait(35s)
 }
 
 test "Back and Forward don't show the next person an action, which they can still open" {
@@ -81,6 +82,35 @@ test "signing in on a tablet that was left on an action only brings its opener b
   })
 }
 
+test "a link that's pressed once the session has ended is still its presser's" {
+  (has_mondays_audit, is_offline) = (each(true, false), each(false, true))
+  play(() => {
+    tab = tablet_on_toms_action(shop(), has_mondays_audit)
+    tab.back()
+    if is_offline { tab.set_network(:offline) }
+    move_clock(20m)
+    tab.click("See its action")
+    tab.set_network(:ok)
+    wait(1m)
+    always(() => not shows_an_action(tab), () => sign_in(tab, "sven"))
+    expect_today(tab, "sven")
+  })
+}
+
+test "opening an action himself doesn't let Sven go back to Tom's visit to it" {
+  play(() => {
+    tab = tablet_on_toms_action(shop(), true)
+    choose(tab, ["Today", "Sign out"])
+    sign_in(tab, "sven")
+    choose(tab, ["Actions", "Torque?"])
+    tab.back()
+    always(() => not shows_an_action(tab), () => for _ in 0..2 { tab.back() })
+    expect_today(tab, "sven")
+    for _ in 0..3 { tab.forward() }
+    expect fails_shown(tab) == "1"
+  })
+}
+
 test "a link to an action works for the next person, in a new tab or in the same one" {
   is_new_tab = each(true, false)
   play(() => {
@@ -96,5 +126,112 @@ test "a link to an action works for the next person, in a new tab or in the same
 
     sign_in(tab, "sven")
     expect fails_shown(tab) == "1"
+  })
+}
+
+// ## Any screens, and any handover
+
+type Person = tom | sven
+type Handover = sign_out | session_ends | session_ends_and_reload | in_another_tab
+
+// Only Tom can see the new action, so Sven is told that there's no such action.
+type Place = old_action | new_action | report | log | form
+
+type Step =
+  | press_on_an_action
+  | follow_link(Place)
+  | back
+  | forward
+  | reload
+  | hand_over(Handover, Person)
+
+data Visit { address: Text, opener: Person }
+
+// What the tab's history should be.
+type Trail { visits: List<Visit>, position: Int = 0, person: Person = :tom }
+
+fn Trail.open(edit self, address: Str) {
+  @visits.truncate(@position + 1)
+  @visits.push(Visit { address, opener: @person })
+  @position += 1
+}
+
+fn Trail.take_step(edit self, tab: BrowserTab, step: Step, addresses: [Text]) {
+  here = copy @visits[@position].address
+  match step {
+    :press_on_an_action => {
+      if here != "/actions" {
+        tab.click("Actions")
+        @open("/actions")
+      }
+
+      tab.click("Torque?")
+      @open(addresses[Int(Place.old_action)])
+    }
+    :follow_link(place) => if addresses[Int(place)] != here {
+      tab.visit(addresses[Int(place)])
+      @open(addresses[Int(place)])
+    }
+    :back => if @position > 0 {
+      tab.back()
+      @position -= 1
+    }
+    :forward => if @position + 1 < @visits.size {
+      tab.forward()
+      @position += 1
+    }
+    :reload => tab.reload()
+    :hand_over(how, person) => {
+      @person = person
+      hand_over(tab, how, person.name)
+      if how is :sign_out { @visits[@position].address = "/" }
+    }
+  }
+}
+
+fn hand_over(tab: BrowserTab, how: Handover, name: Str) {
+  if how is :sign_out { tab.click("Sign out") } else { leave_for_20_minutes() }
+  if how is :session_ends_and_reload { tab.reload() }
+  if how is :in_another_tab {
+    other = open_tab("/", browser: "tablet")
+    sign_in(other, name)
+    other.close()
+    tab.reload()
+  } else {
+    sign_in(tab, name)
+  }
+}
+
+test "the history returns people to their own screens, and to Today in place of anyone else's" (
+  steps: [Step; 8],
+  handover: Handover,
+) {
+  set_time_limit(3m)
+  play(() => {
+    shop = shop()
+    _ = shop.audit("tom", "PFP")
+    go_to(2)
+    report = shop.audit("tom", "PFF")
+    addresses: List<Text> = [
+      action_address(shop.torque),
+      action_address(shop.tidy),
+      address_of(report),
+      "/audits?search=Doors",
+      "/audit/{shop.plant.doors}",
+    ]
+
+    tab = open_tab("/", browser: "tablet")
+    sign_in(tab, "tom")
+    var trail = Trail { visits: [Visit { address: "/", opener: :tom }] }
+
+    // Whatever else happens, Sven takes over once, and goes back at the end.
+    for step in steps[..4] + [Step.hand_over(handover, :sven)] + steps[4..] + [Step.back; 4] {
+      trail.take_step(tab, step, addresses)
+      edit visit = trail.visits[trail.position]
+      if visit.opener != trail.person { visit = Visit { address: "/", opener: trail.person } }
+      expect tab.address() == visit.address
+      if visit.address == "/" { expect_today(tab, trail.person.name) }
+      expect shows_an_action(tab) == visit.address.starts_with("/actions/")
+    }
   })
 }
