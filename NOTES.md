@@ -1,7 +1,7 @@
 # Notes
 
 ## Open questions
-- **May a reminder show today's fail to someone who hasn't audited that station today?** The ticket asks for the latest fail from its own day on, but that would show a senior the answers that they'll be paired with. So rules 6 and 14 win, and reminders leave out sealed audits (rule 17).
+None.
 
 ## Rules that always hold
 **Who may do what**
@@ -51,6 +51,10 @@ Nobody gets in without an invitation, and a visitor sees nothing. Admins give ea
 16. A reminder never fills in or changes a verdict or a note, and doesn't start the two hours.
 17. Your reminders are as if the audits that are sealed from you hadn't been made. So until today's answers open to you, you see the last fail before today, and a fix stays even if a sealed audit has closed or reopened its action.
 
+**Shared tablets**
+
+18. The app never takes the next person to a screen that gives away an answer which is sealed from them.
+
 ## Other rules that a user would notice
 - A day ends at midnight in Berlin. So on a night shift, a senior audit at 00:30 isn't paired with a team leader's from 23:00.
 - Monday to Friday are the working days. A station is due for its team leader every day, but only a missed working day makes it overdue. Public holidays aren't known.
@@ -79,6 +83,7 @@ Nobody gets in without an invitation, and a visitor sees nothing. Admins give ea
 - An unfinished audit is kept on the device, and put back within those two hours. After that the form says that the answers are too old, and "Start again" gives a blank one, with two new hours.
 - A session ends after 15 minutes without use, give or take two, for every role and device. Use is opening a screen, any press on the page, or entering a note, while the server can be reached. The page's own updates don't count.
 - The open screen then hides itself, and asks for a sign-in. If the same person signs in there, their form still has its answers. If the page is reloaded or closed first, they may be erased.
+- Where Back, Forward, a reload or signing in would bring you to a screen of any kind that someone else opened in that tab, you get your Today screen, which takes its place in the history. Your own screens come back, and a link always opens. But entering the address that the tab is already at counts as a reload.
 - Signing out erases an unfinished audit, and the page asks first. It's also erased when someone else signs in on that device.
 - Within a pair, a question only counts if both auditors answered the same wording of it. If there's no such question, the two are still a pair, but neither agree nor disagree.
 - Questions are ranked by the share of their comparisons in which the two verdicts differ. Ties go to the one with more disagreements, and then to the one that seniors failed more often.

@@ -7,10 +7,11 @@ pub type UserName = state.UserName
 
 pub fn name_of(db: State, user_id: Str) -> Text { db.names.get(user_id) else "" }
 
-pub data Me { name: Text, role: Role, sets_up_plant: Bool }
+pub data Me { id: Text, name: Text, role: Role, sets_up_plant: Bool }
 
 export query me(user: User, db: State) -> Me {
   Me {
+    id: user.id,
     name: name_of(db, user.id),
     role: roles.with_rank(user.role),
     sets_up_plant: roles.sets_up_plant(user.role),

@@ -22,6 +22,7 @@ test "a report that's left on a tablet hides itself, while others go on auditing
     choose(tab, ["Pass: Gloves?", "Fail: Torque?", "Pass: Tidy?"])
     tab.type("Note: Torque?", note)
     submit_form(tab)
+    report = tab.address()
     for minutes in [5, 10, 15, 20] {
       wait(5m)
       _ = plant.audit(tina, plant.doors, "PPP")
@@ -37,6 +38,8 @@ test "a report that's left on a tablet hides itself, while others go on auditing
     }
 
     sign_in_by_form(tab, "sven", "a-password")
+    expect tab.is_visible("Hello, sven")
+    tab.visit(report)
     expect tab.is_visible("These answers are sealed") and tab.count(css(".given")) == 0
   })
 }
@@ -69,6 +72,7 @@ test "an auditor who is called away gets their answers back, and nobody else doe
     wait(30m)
     sign_in_by_form(tab, name, "a-password")
     if name == "sven" {
+      tab.click("Audit: Doors")
       expect tab.is_visible("0 of 3 answered") and not tab.is_checked("Fail: Torque?")
     } else {
       expect tab.is_visible("2 of 3 answered")

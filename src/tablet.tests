@@ -46,6 +46,12 @@ fn has_stored_note(tab: BrowserTab) -> Bool {
   })
 }
 
+// Sven is taken to Today in place of any screen of Tom's.
+fn open_doors_from_today(tab: BrowserTab) {
+  expect tab.is_visible("Hello, sven") and not tab.screen().contains(toms_note)
+  tab.click("Audit: Doors")
+}
+
 // A draft that can't be put back is quoted instead, so this looks at the whole screen too.
 fn expect_svens_blank_form(tab: BrowserTab) {
   expect tab.has_text(css("hgroup"), "Supervisor's weekly audit")
@@ -152,6 +158,7 @@ test "a supervisor doesn't get them by going back" {
     tab.click("Today")
     hand_over(tab, "sven")
     tab.back()
+    open_doors_from_today(tab)
     expect_svens_blank_form(tab)
   })
 }
@@ -164,7 +171,8 @@ test "a supervisor doesn't get them from a tab that was left open" {
     wait(5s)
     expect not left_open.is_visible("2 of 3 answered")
       and not left_open.screen().contains(toms_note)
-    left_open.visit("/audit/{plant.doors}")
+    left_open.reload()
+    open_doors_from_today(left_open)
     expect_svens_blank_form(left_open)
   })
 }
@@ -177,18 +185,22 @@ test "a supervisor doesn't get them by signing in over the form, once the sessio
     expect becomes_true(1m, () => tab.is_visible("Your session has ended."))
     expect not tab.is_visible("2 of 3 answered")
     sign_in_by_form(tab, "sven", "a-password")
+    open_doors_from_today(tab)
     expect_svens_blank_form(tab)
   })
 }
 
-test "going back to the team leader's submitted audit shows the supervisor the seal" {
+test "the team leader's submitted audit isn't gone back to, and shows the supervisor the seal" {
   play(() => {
     plant = small_plant()
-    tab = open_as_tom(address_of(plant.audit(plant.tom, plant.doors, "PPF")))
+    report = address_of(plant.audit(plant.tom, plant.doors, "PPF"))
+    tab = open_as_tom(report)
     expect tab.count(css(".given")) == 3
     tab.click("Today")
     hand_over(tab, "sven")
     tab.back()
+    expect tab.is_visible("Hello, sven")
+    tab.visit(report)
     expect tab.is_visible("These answers are sealed") and tab.count(css(".given")) == 0
   })
 }
@@ -205,6 +217,7 @@ test "a reminder of the team leader's own fail goes with their session" {
     wait(20m)
     expect not tab.screen().contains(toms_note)
     sign_in_by_form(tab, "sven", "a-password")
+    open_doors_from_today(tab)
     expect_svens_blank_form(tab)
   })
 }

@@ -19,8 +19,13 @@ import ./reset_screens
 import ./stations_screen
 import ./welcome { Welcome }
 
-// Tablets are shared, and a team leader's draft has answers that the next auditor mustn't see.
-const config = site.Config { erase_unsent_at_sign_out: true }
+// Tablets are shared.
+const config = site.Config {
+  // A team leader's draft has answers that the next auditor mustn't see.
+  erase_unsent_at_sign_out: true,
+  // The server can't tell who opened an address, so it would draw the screens that OwnScreen hides.
+  render: :in_browser,
+}
 
 // This takes a screen's place if there's no such address, or if a query that the screen awaits is
 // refused.

@@ -6,6 +6,7 @@ import router
 import widgets/dialog
 import widgets/toasts
 import ../../src/account
+import ./own_screen { OwnScreen }
 import ./session_watch { SessionWatch }
 import ./sign_in { SignInAgain }
 
@@ -77,7 +78,7 @@ pub view Shell(children: view()) in Layout {
         </button>
       </div>
     </header>
-    children()
+    <OwnScreen user_id={@me.id}>children()</OwnScreen>
   </div>
 }
 
