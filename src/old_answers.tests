@@ -12,7 +12,7 @@ with scenarios, test_tabs
 const too_old = "These answers are over two hours old. Please check the station again."
 
 // The device sleeps meanwhile.
-fn come_back(tab: BrowserTab, name: Str, after: Duration) {
+pub fn come_back(tab: BrowserTab, name: Str, after: Duration) {
   tab.hide()
   move_clock(after - 3s)
   tab.show()
@@ -20,11 +20,11 @@ fn come_back(tab: BrowserTab, name: Str, after: Duration) {
   sign_in_if_asked(tab, name)
 }
 
-fn pass_all(tab: BrowserTab) {
+pub fn pass_all(tab: BrowserTab) {
   choose(tab, ["Pass: Gloves?", "Pass: Torque?", "Pass: Tidy?"])
 }
 
-fn expect_refusal(tab: BrowserTab) {
+pub fn expect_refusal(tab: BrowserTab) {
   expect tab.is_visible(too_old) and not tab.is_visible("Submit audit")
   expect tab.texts(css(".check")).is_empty()
 }

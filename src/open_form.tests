@@ -1,6 +1,6 @@
 // What may happen to an audit's form while it's open.
 import calls { Edit }
-import test_tabs { css, open_tab }
+import test_tabs { BrowserTab, css, open_tab }
 import server/scenarios { move_clock, wait }
 import ./account { sign_in_if_asked }
 import ./audits { choose, submit_form }
@@ -11,7 +11,34 @@ import ./state { QuestionText, Standard }
 
 with scenarios, test_tabs
 
-type Interruption = reload | link | closed_tab
+pub type Interruption = stays_open | reload | link | back | closed_tab | background_and_reload
+
+// Leaves the form at Doors for a few seconds, and returns the tab that has it again.
+pub fn interrupt(tab: BrowserTab, how: Interruption, name: Str, meanwhile: fn()) -> BrowserTab {
+  address = tab.address()
+  match how {
+    :stays_open | :reload => {}
+    :link | :back => tab.click("Today")
+    :closed_tab => tab.close()
+    :background_and_reload => tab.hide()
+  }
+
+  meanwhile()
+  wait(3s)
+  match how {
+    :stays_open => {}
+    :reload => tab.reload()
+    :link => tab.click("Audit: Doors")
+    :back => tab.back()
+    :closed_tab => return open_tab(address, browser: name)
+    :background_and_reload => {
+      tab.reload()
+      tab.show()
+    }
+  }
+
+  tab
+}
 
 test "answers that were given today are put back, however old the form and however it's left" {
   (nights, is_asleep, interruption) = (each(0, 1, 3), each(false, true), each(Interruption.all))
@@ -25,24 +52,16 @@ test "answers that were given today are put back, however old the form and howev
     sign_in_if_asked(tab, "sven")
     choose(tab, ["Pass: Gloves?", "Fail: Torque?"])
     tab.type("Note: Torque?", "Loose")
-    match interruption {
-      :reload => tab.reload()
-      :link => choose(tab, ["Today", "Audit: Doors"])
-      :closed_tab => {
-        tab.close()
-        tab = open_tab("/audit/{plant.doors}", browser: "sven")
-      }
-    }
-
+    tab = interrupt(tab, interruption, "sven", () => {})
     expect tab.is_checked("Pass: Gloves?") and tab.is_checked("Fail: Torque?")
     expect tab.value("Note: Torque?") == "Loose"
   })
 }
 
-type Topic = gloves | torque | tidy
-type Upset = retire(Topic) | put_back(Topic) | reword(Topic) | move_to_end(Topic) | add
+pub type Topic = gloves | torque | tidy
+pub type Upset = retire(Topic) | put_back(Topic) | reword(Topic) | move_to_end(Topic) | add
 
-fn apply(plant: Plant, upset: Upset) {
+pub fn apply(plant: Plant, upset: Upset) {
   (admin, ids) = (plant.admin, plant.questions)
   listed = admin.send(Server.checklist.setup())
   match upset {
