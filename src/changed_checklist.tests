@@ -1,11 +1,12 @@
 // A change to the checklist costs an auditor only their answers to the questions that changed.
-import test_tabs { css }
+import test_tabs { BrowserTab, css }
 import server/scenarios { wait }
-import ./audits { choose, submit_form }
+import ./audits { Asked, choose, submit_form }
 import ./main { play }
 import ./old_answers { come_back, expect_refusal, pass_all }
-import ./open_form { Interruption, apply, interrupt }
+import ./open_form { Interruption, Upset, apply, interrupt }
 import ./plant { small_plant }
+import ./state { Verdict }
 
 with scenarios, test_tabs
 
@@ -62,5 +63,90 @@ test "the two hours run from a dropped answer, unless it was the only one" {
       submit_form(tab)
       expect tab.texts(css(".heads .auditor > :last-child")) == ["tom 12:05"]
     }
+  })
+}
+
+// ## Any answers, changes and interruptions
+
+type Mark = pass | fail_with_a_note | only_a_note
+
+// Tom marks some of the first three questions, is interrupted by a change, and pauses for 50
+// minutes.
+data Round { marks: [Mark?; 3], upset: Upset, interruption: Interruption }
+
+data Given { verdict: Verdict? = none, note: Text = "" }
+
+fn give(tab: BrowserTab, text: Str, mark: Mark, edit given: Given) {
+  match mark {
+    :pass => {
+      tab.click("Pass: {text}")
+      given.verdict = :passed
+      return
+    }
+    :fail_with_a_note => {
+      tab.click("Fail: {text}")
+      given.verdict = :failed
+    }
+    :only_a_note => if tab.is_visible("Add a note: {text}") { tab.click("Add a note: {text}") }
+  }
+
+  given.note = "About {text}"
+  tab.type("Note: {text}", given.note)
+}
+
+fn shown(tab: BrowserTab, text: Str) -> Given {
+  var given = Given {}
+  if tab.is_checked("Pass: {text}") { given.verdict = :passed }
+  if tab.is_checked("Fail: {text}") { given.verdict = :failed }
+  if not tab.is_visible("Add a note: {text}") { given.note = tab.value("Note: {text}") }
+  given
+}
+
+test "the form has each answer whose wording is still asked, and the first Submit saves them" (
+  rounds: [Round; 3],
+) {
+  set_time_limit(3m)
+  play(() => {
+    var plant = small_plant()
+    var tab = plant.tom.open_tab("/audit/{plant.doors}")
+    var asked: List<Asked> = plant.admin.send(Server.audits.briefing(plant.doors)).questions
+    var answers = Map<Text, Given>()  // by wording
+    var age = 0m
+    for round in rounds {
+      for i, question in asked {
+        if i >= 3 { break }
+        mark = round.marks[i] else continue
+        give(tab, question.text, mark, edit answers.get_or_insert(question.wording_id, Given {}))
+      }
+
+      tab = interrupt(tab, round.interruption, "tom", () => apply(plant, round.upset))
+      asked = plant.admin.send(Server.audits.briefing(plant.doors)).questions
+      if not asked.any(it => answers.has(it.wording_id)) { answers.clear() }
+      for it in asked {
+        expect shown(tab, it.text) == (answers.get(it.wording_id) else Given {})
+      }
+
+      expect not tab.screen().contains("be put back")
+
+      come_back(tab, "tom", after: 50m)
+      plant.sign_in_again()
+      age = if answers.is_empty() { 0m } else { age + 50m }
+    }
+
+    if age > 2h {
+      expect_refusal(tab)
+      tab.click("Start again")
+      answers.clear()
+    }
+
+    var saved = List<Text>()
+    for it in asked {
+      given = answers.get(it.wording_id) else Given {}
+      if given.verdict is none { tab.click("Pass: {it.text}") }
+      saved.push("{if given.verdict == :failed { "Fail" } else { "Pass" }} {given.note}".trim())
+    }
+
+    submit_form(tab)
+    expect tab.texts(css(".given")) == saved
   })
 }
