@@ -55,6 +55,10 @@ Nobody gets in without an invitation, and a visitor sees nothing. Admins give ea
 
 18. The app never takes the next person to a screen that gives away an answer which is sealed from them.
 
+**Unfinished audits**
+
+19. A change to the checklist costs an auditor only their answers to the questions that changed.
+
 ## Other rules that a user would notice
 - A day ends at midnight in Berlin. So on a night shift, a senior audit at 00:30 isn't paired with a team leader's from 23:00.
 - Monday to Friday are the working days. A station is due for its team leader every day, but only a missed working day makes it overdue. Public holidays aren't known.
@@ -78,7 +82,7 @@ Nobody gets in without an invitation, and a visitor sees nothing. Admins give ea
 - While a question's action at that station is waiting, the form also shows its latest fix, with the day, who reported it and the whole note, however old it is.
 - Reminders aren't links, and follow changes without a reload.
 - A note is never required, so that failing a check is no more work than passing it.
-- If the checklist changes while someone is auditing, they have to answer what's new before they can submit. An answer to a question that was retired meanwhile is dropped.
+- If the checklist changes while someone is auditing, they have to answer what's new before they can submit. Each verdict and note stays if its question is still asked in the same wording, whether the form was open, left, reloaded or closed, and the others are dropped. If none stays, the form is blank, and its two hours haven't begun. Otherwise they still run from the first answer, and a retired question that's put back has its answer again.
 - At every level, an audit has to reach the server within two hours of its first answer, and may run past midnight. A note counts as an answer, even before any verdict. The time for which a blank form stood open doesn't count, and deleting that note makes it blank again. Reloading, signing in again or changing an answer doesn't extend it.
 - An unfinished audit is kept on the device, and put back within those two hours. After that the form says that the answers are too old, and "Start again" gives a blank one, with two new hours.
 - A session ends after 15 minutes without use, give or take two, for every role and device. Use is opening a screen, any press on the page, or entering a note, while the server can be reached. The page's own updates don't count.

@@ -23,8 +23,9 @@ pub data Briefing {
   line: Text,
   level: Level?,
   questions: List<Asked>,
-  routine: Routine?,  // the team leader's audit that a senior one would be paired with
-  refusal: Text?,     // why they can't audit this station now
+  wording_ids: List<Text>,  // every wording that there has been, any of which a draft may answer
+  routine: Routine?,        // the team leader's audit that a senior one would be paired with
+  refusal: Text?,           // why they can't audit this station now
 }
 
 export query briefing(user: User, now: Now, db: State, station_id: Text) -> Briefing {
@@ -43,6 +44,7 @@ export query briefing(user: User, now: Now, db: State, station_id: Text) -> Brie
         standard: wording.standard,
       }
     }),
+    wording_ids: db.wordings.all().keys(),
     routine: sheet.latest_routine(audits).map(position => Routine {
       auditor: account.name_of(db, audits[position].auditor_id),
       time: calendar.time_of(audits[position].submitted_at),
@@ -114,7 +116,7 @@ fn check_in_time(begun_at: Moment?, now: Moment) {
 }
 
 // Takes an answer for each question on the checklist, in its order. Any other entry is for a
-// wording that has been retired since the form was opened, and is dropped.
+// wording that's no longer asked, and is dropped.
 fn complete_answers(checklist: [Text], entries: [Entry]) -> List<Answer> {
   claim if succeeds {
     state.answers_all(result, checklist) and are_from(result, entries)

@@ -66,6 +66,22 @@ test "the two hours run from a dropped answer, unless it was the only one" {
   })
 }
 
+test "a form whose only answer was dropped leaves nothing unfinished, even if it's asked again" {
+  interruption = each(Interruption.all)
+  play(() => {
+    plant = small_plant()
+    var tab = plant.tom.open_tab("/audit/{plant.doors}")
+    tab.click("Fail: Torque?")
+    tab = interrupt(tab, interruption, "tom", () => apply(plant, :retire(:torque)))
+    expect tab.is_visible("0 of 2 answered") and not tab.is_visible("Discard")
+    apply(plant, :put_back(:torque))
+    wait(3s)
+    expect tab.is_visible("0 of 3 answered")
+    tab.click("Sign out")
+    expect tab.is_visible("Sign in")
+  })
+}
+
 // ## Any answers, changes and interruptions
 
 type Mark = pass | fail_with_a_note | only_a_note

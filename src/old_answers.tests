@@ -126,12 +126,6 @@ test "at every level, an audit can be submitted for two hours and no longer" {
     }
 
     if is_in_time { submit_form(tab) } else { expect_refusal(tab) }
-    if is_in_time and meanwhile is :first_question_retired {
-      // After a reload, the page asks about the answer whose question has gone.
-      tab.click("Keep mine")
-      submit_form(tab)
-    }
-
     expect stored_rows("answers").size == Int(is_in_time)
   })
 }

@@ -65,22 +65,22 @@ view PairingNotice(briefing: Briefing) {
 }
 
 view AuditForm(station_id: Text, briefing: Briefing, reminders: Reminders, server_time: Moment) {
+  // A stored draft is only put back if all of its rows are still there. So there's a row for every
+  // wording, and none goes when the checklist changes.
   // allow(unchecked-edit): this is a blank form that follows the checklist, and not a saved audit.
   var draft = Draft.of(Submission {
     begun_at: none,
-    entries: briefing.questions.map(asked => Entry { wording_id: asked.wording_id }),
+    entries: briefing.wording_ids.map(wording_id => Entry { wording_id }),
   })
 
   var clock_lag = 0s  // how far this device's clock is behind the server's
 
-  // The draft keeps an answer to a question that has just left the checklist, which doesn't count.
-  live verdicts = briefing.questions.filter_map(asked => {
-    entry = try @draft.entries.first_where(it => it.wording_id.value() == asked.wording_id)
-    entry.verdict.value()
-  })
-
+  // An answer to a wording that has left the checklist doesn't count.
+  live asked_ids = Set.of(briefing.questions.map(it => it.wording_id))
+  live asked_entries = @draft.entries.filter(it => @asked_ids.has(it.wording_id.text()))
+  live verdicts = @asked_entries.filter_map(it => it.verdict.value())
   live unanswered = briefing.questions.size - @verdicts.size
-  live is_blank = @draft.entries.all(it => it.verdict.value() is none and it.note.text().is_empty())
+  live is_blank = @verdicts.is_empty() and @asked_entries.all(it => it.note.text().is_empty())
   live is_too_old =
     @draft.begun_at.value() is some(begun) and freshness.is_too_old(begun, server_time)
 
@@ -92,20 +92,25 @@ view AuditForm(station_id: Text, briefing: Briefing, reminders: Reminders, serve
 
   // The time is part of the draft, so it comes back whenever the answers do.
   task time_the_first_answer {
-    restart on @is_blank
+    restart on @is_blank, @draft.begun_at.value()
 
-    if @is_blank {
+    has_begun = @draft.begun_at.value() is not none
+    if not @is_blank and not has_begun { @draft.begun_at.set(Clock.now() + @clock_lag) }
+    if @is_blank and has_begun {
       @draft.begun_at.set(none)
-    } else if @draft.begun_at.value() is none {
-      @draft.begun_at.set(Clock.now() + @clock_lag)
+
+      // A hidden answer goes with its time, or putting its question back would make it look new.
+      for edit entry in @draft.entries {
+        entry.verdict.set(none)
+        entry.note.set("")
+      }
     }
   }
 
   // A note that's too long would hold up the audit, even when it has no field to be shortened in.
   fn drop_hidden_notes() {
     for edit entry in @draft.entries {
-      is_asked = briefing.questions.any(it => it.wording_id == entry.wording_id.value())
-      if not is_asked { entry.note.set("") }
+      if not @asked_ids.has(entry.wording_id.text()) { entry.note.set("") }
     }
   }
 
