@@ -51,3 +51,30 @@ test "a note and a standard keep their lines" {
     expect line_counts(setup, "Label") == [3]
   })
 }
+
+// Each character takes at least 5 by 15 pixels, so a text that's cut short has too small a box.
+fn expect_whole(tab: BrowserTab, word: Str, texts: [Text]) {
+  expect tab.texts(showing(word)) == texts.map(text => text.words().list().join(" "))
+  expect not tab.overflows_horizontally(showing(word))
+  expect not tab.overflows_horizontally(css("html"))
+  for i, box in tab.bounding_boxes(showing(word)) {
+    expect box.width * box.height >= F64(texts[i].replace("\n", "").size * 5 * 15)
+  }
+}
+
+test "standards that end differently are shown to their last word" {
+  width = each(390, 1280)
+  start = "The wrench has a calibration label that is in date, its setting matches the work instruction at the station, and the last five bolts"
+  (first, second) = ("{start} are tight.", "{start} measure 12 Nm, and carry a paint mark.")
+  third = "The wrench is right.".repeat(50)
+  play(() => {
+    plant = small_plant()
+    for standard in [first, second, third] { set_torques_standard(plant, standard) }
+    tab = plant.mia.open_tab("/disagreements/{plant.questions[1]}")
+    tab.resize(width, 900)
+    expect_whole(tab, "wrench", [third, third, second, first])
+    plant.mia.send(Server.checklist.set_retired(plant.questions[1], true))
+    tab.visit("/setup/checklist")
+    expect_whole(tab, "wrench", [third])
+  })
+}
