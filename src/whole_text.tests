@@ -1,7 +1,9 @@
 // Wherever a note or a standard is shown, it's whole, with its lines as they were typed.
 import calls { Edit }
 import test_tabs { BrowserTab, css }
-import server/scenarios
+import server/scenarios { TestClient }
+import ./action { ActionKey, FixNote }
+import ./actions { action_address, id_at }
 import ./checklist { Phrasing }
 import ./main { play }
 import ./plant { Plant, address_of, entries, small_plant, submit_now }
@@ -26,8 +28,8 @@ fn disagree_on_torque(plant: Plant, note: Str) -> AuditId {
   plant.sven.send(submit_now(plant.doors, given))
 }
 
-// The innermost elements that show this word.
-fn showing(word: Str) -> Text { css("main :not(:has(*))", showing: word) }
+// The innermost elements that show this word. One may have a link in it too.
+fn showing(word: Str) -> Text { css("main :not(:has(:not(a)))", showing: word) }
 
 // How many lines each of them takes. At any of the page's sizes, a line is about 21 pixels high.
 fn line_counts(tab: BrowserTab, word: Str) -> List<Int> {
@@ -52,13 +54,17 @@ test "a note and a standard keep their lines" {
   })
 }
 
-// Each character takes at least 5 by 15 pixels, so a text that's cut short has too small a box.
+// A line is at least 16 pixels high and a character 5 wide, so a text that's run together or cut
+// short has too small a box.
 fn expect_whole(tab: BrowserTab, word: Str, texts: [Text]) {
-  expect tab.texts(showing(word)) == texts.map(text => text.words().list().join(" "))
+  shown = tab.texts(showing(word))
+  expect shown.size == texts.size
   expect not tab.overflows_horizontally(showing(word))
   expect not tab.overflows_horizontally(css("html"))
   for i, box in tab.bounding_boxes(showing(word)) {
-    expect box.width * box.height >= F64(texts[i].replace("\n", "").size * 5 * 15)
+    expect shown[i].ends_with(texts[i].words().list().join(" "))
+    rows = texts[i].lines().sum(line => max(1.0, (F64(line.size * 5) / box.width).ceil()))
+    expect box.height >= rows * 16.0
   }
 }
 
@@ -76,5 +82,78 @@ test "standards that end differently are shown to their last word" {
     plant.mia.send(Server.checklist.set_retired(plant.questions[1], true))
     tab.visit("/setup/checklist")
     expect_whole(tab, "wrench", [third])
+  })
+}
+
+// ## Any text, on every screen
+
+type Line = short | blank | sentence | one_long_word
+
+// It's within a note's 500 characters.
+fn written(first_word: Str, lines: [Line]) -> Text {
+  middle: List<Text> = lines.map(line => match line {
+    :short => "- 12 Nm"
+    :blank => ""
+    :sentence => "It has a paint mark. ".repeat(3)
+    :one_long_word => "W".repeat(75)
+  })
+
+  "{first_word}\n{middle.join("\n")}\nEnd"
+}
+
+test "every screen shows all the lines of any note and any standard" (lines: [Line; 6]) {
+  set_time_limit(2m)
+  (standard, note, fix) =
+    (written("Label", lines), written("Loose", lines), written("Tightened", lines))
+  play(() => {
+    plant = small_plant()
+    set_torques_standard(plant, standard)
+    report = address_of(disagree_on_torque(plant, note))
+    key = ActionKey { station_id: plant.doors, question_id: plant.questions[1], number: 1 }
+    plant.sven.send(Server.actions.report_fix(id_at(key), FixNote.of(fix) else panic("that fits")))
+
+    // Each screen, with who opens it, and how often it shows the standard, the note and the fix.
+    screens: List<(TestClient, Text, [Size; 3])> = [
+      (plant.tom, "/audit/{plant.doors}", [1, 1, 1]),
+      (plant.tom, report, [1, 1, 0]),
+      (plant.tom, "/disagreements/{key.question_id}", [2, 1, 0]),
+      (plant.tom, action_address(key), [1, 1, 1]),
+      (plant.mia, "/setup/checklist", [1, 0, 0]),
+    ]
+
+    for is_retired in [false, true] {
+      plant.mia.send(Server.checklist.set_retired(key.question_id, is_retired))
+      for (reader, address, counts) in if is_retired { screens[4..] } else { screens[..] } {
+        tab = reader.open_tab(address)
+        for width in [1280, 390] {
+          tab.resize(width, 900)
+          for i, text in [standard, note, fix] {
+            if counts[i] > 0 {
+              expect_whole(tab, text.lines()[0], List.filled(counts[i], text))
+            }
+          }
+        }
+
+        tab.close()
+      }
+    }
+  })
+}
+
+test "a standard that someone else has just saved is shown whole, in the form that clashes with it" {
+  standard = written("Label", [:short, :sentence, :sentence, :sentence, :one_long_word])
+  play(() => {
+    plant = small_plant()
+    tab = plant.mia.open_tab("/setup/checklist")
+    tab.resize(390, 900)
+    tab.click("Reword Torque?")
+    tab.type("What a pass looks like", "Tight")
+    set_torques_standard(plant, standard)
+    tab.click("Save")
+    expect tab.is_visible("Use theirs")
+    theirs = css("dialog p", showing: "Label")
+    expect tab.texts(theirs) == [standard.words().list().join(" ")]
+    expect not tab.overflows_horizontally(css("dialog"))
+    expect tab.bounding_box(theirs).height > 11.0 * 16.0
   })
 }
