@@ -59,6 +59,10 @@ Nobody gets in without an invitation, and a visitor sees nothing. Admins give ea
 
 19. A change to the checklist costs an auditor only their answers to the questions that changed.
 
+**Notes and standards**
+
+20. Wherever a note or a standard is shown, it's whole, with its lines as they were typed.
+
 ## Other rules that a user would notice
 - A day ends at midnight in Berlin. So on a night shift, a senior audit at 00:30 isn't paired with a team leader's from 23:00.
 - Monday to Friday are the working days. A station is due for its team leader every day, but only a missed working day makes it overdue. Public holidays aren't known.
@@ -91,6 +95,7 @@ Nobody gets in without an invitation, and a visitor sees nothing. Admins give ea
 - Signing out erases an unfinished audit, and the page asks first. It's also erased when someone else signs in on that device.
 - Within a pair, a question only counts if both auditors answered the same wording of it. If there's no such question, the two are still a pair, but neither agree nor disagree.
 - Questions are ranked by the share of their comparisons in which the two verdicts differ. Ties go to the one with more disagreements, and then to the one that seniors failed more often.
+- If someone else saves a standard while you're changing it, the form shows all of theirs. The message that asks which to keep only quotes its start.
 - Stations and questions are retired and never deleted. Their audits still count. Old audits show a station by its present name.
 - Two stations on one line can't have the same name.
 - The calendar marks a missed day only for a station that's in use, and only since it was added or put back.

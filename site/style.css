@@ -26,6 +26,9 @@
 .with-aside > aside h2 { margin: 0 0 .25rem }
 @media (max-width: 60rem) { .with-aside { grid-template-columns: minmax(0, 1fr) } }
 
+/* Each note is a q. These are whole and keep their lines, even in a list, where the look would cut small print short. */
+q, .standard { white-space: pre-wrap; overflow-wrap: anywhere }
+
 /* A small card that's a link. */
 .tile { display: grid; gap: .375rem; padding: .75rem; border: 1px solid var(--border); border-radius: var(--radius); background: var(--card); color: inherit; text-decoration: none }
 .tile:hover, .tile[aria-current] { border-color: var(--primary) }

@@ -10,5 +10,3 @@ h1, dd, li, .next { overflow-wrap: anywhere }
 .history > li { flex-wrap: wrap; align-items: baseline; gap: .125rem 1.5rem }
 .history > li > div { display: grid; flex: 1 1 20rem; gap: .125rem }
 .history > li > small { color: var(--muted-foreground) }
-/* The look would cut a list's small print short at one line. */
-.history q, .history div > small { white-space: pre-line }

@@ -149,5 +149,7 @@ view HistoryRow(line: HistoryLine, previous: HistoryLine?) {
 
 view Found(finding: Finding) {
   if not finding.note.is_blank() { <q>{finding.note}</q> }
-  <small><a href={link_to(finding.audit)}>{finding.question}</a> " {finding.standard}"</small>
+  <small class="standard">
+    <a href={link_to(finding.audit)}>{finding.question}</a> " {finding.standard}"
+  </small>
 }

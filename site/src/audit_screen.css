@@ -6,10 +6,9 @@ form { display: grid; gap: .75rem; max-width: none; counter-reset: check }
 .check::before { content: counter(check); position: absolute; top: 1.05rem; left: 1.1rem; color: var(--muted-foreground); font-weight: 600 }
 .wording { align-self: start; overflow-wrap: anywhere }
 .wording strong { font-size: 1.0625rem }
-.wording p { margin: .125rem 0 0; color: var(--muted-foreground); white-space: pre-line }
+.wording p { margin: .125rem 0 0; color: var(--muted-foreground) }
 .reminder { display: grid; margin-top: .5rem; padding-left: .625rem; border-left: 3px solid var(--border); font-size: .875rem }
 .reminder span { font-weight: 500 }
-.reminder q { white-space: pre-line }
 .last-fail { border-color: var(--destructive) }
 .fix { border-color: var(--primary) }
 .note { grid-column: 1 / -1; margin-top: .375rem }

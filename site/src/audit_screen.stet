@@ -170,7 +170,7 @@ view Check(asked: Asked, reminders: Reminders, edit entry: Draft<Entry>) {
   <div class="card check" role="group" aria-label={asked.text}>
     <div class="wording">
       <strong>{asked.text}</strong>
-      <p>{asked.standard}</p>
+      <p class="standard">{asked.standard}</p>
       <Recalled asked={asked} reminders={reminders}/>
     </div>
     <div class="verdicts">

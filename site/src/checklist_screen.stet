@@ -68,7 +68,7 @@ view ChecklistScreen() at "/setup/checklist" in SetupLayout {
   }
   if @is_adding { <NewQuestionDialog on.close={@is_adding = false}/> }
   if (@asked + @saved.retired).first_where(it => it.id == @edited_id) is some(question) {
-    <RewordDialog question={question} on.close={@edited_id = none}/>
+    <RewordDialog key={question.id} question={question} on.close={@edited_id = none}/>
   }
 }
 
@@ -84,7 +84,7 @@ view QuestionRow(question: Question, is_retired: Bool, on.reword) {
   verb = if is_retired { "Put back" } else { "Retire" }
 
   <div class="question">
-    <div><strong>{text}</strong><small>{question.phrasing.standard}</small></div>
+    <div><strong>{text}</strong><small class="standard">{question.phrasing.standard}</small></div>
     <button class="ghost small" aria-label="Reword {text}" on.click={on.reword()}>"Reword"</button>
     <button
       class="ghost small"

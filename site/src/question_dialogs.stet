@@ -25,6 +25,8 @@ pub view NewQuestionDialog(on.close) {
 
 pub view RewordDialog(question: Question, on.close) {
   var draft = Draft.of(question.phrasing)
+  var first_standard = question.phrasing.standard
+  live saved = question.phrasing.standard
 
   <dialog.Dialog aria-label="Reword the question" on.close={on.close()}>
     <form
@@ -39,6 +41,14 @@ pub view RewordDialog(question: Question, on.close) {
       <p class="muted">
         "Earlier audits keep the wording that they answered. To ask something different, add a question instead."
       </p>
+
+      // Stet's message about a clash only quotes the start of the other text.
+      if @saved != @first_standard and @saved != @draft.standard.text() {
+        <div>
+          <strong>"Someone else has just saved this standard"</strong>
+          <p class="standard">{@saved}</p>
+        </div>
+      }
       <PhrasingFields phrasing={edit @draft} on.cancel={on.close()}/>
     </form>
   </dialog.Dialog>

@@ -31,7 +31,7 @@ view QuestionScreen(
       "All questions"
     </a>
     <header>
-      <hgroup><h1>{@phrasing.text}</h1><p>{@phrasing.standard}</p></hgroup>
+      <hgroup><h1>{@phrasing.text}</h1><p class="standard">{@phrasing.standard}</p></hgroup>
       if @me.sets_up_plant {
         <button class="primary" on.click={@is_rewording = true}>"Clarify the standard"</button>
       }
@@ -49,7 +49,7 @@ view QuestionScreen(
     if @found.wordings.size > 1 { <Wordings wordings={@found.wordings}/> }
     if not @found.latest.is_empty() { <Latest disagreements={@found.latest}/> }
     if @is_rewording {
-      <RewordDialog question={@found.question} on.close={@is_rewording = false}/>
+      <RewordDialog key={id} question={@found.question} on.close={@is_rewording = false}/>
     }
   </main>
 }
@@ -114,7 +114,7 @@ view Wordings(wordings: [UnderWording]) {
           <div>
             <small>"From {locale.date(wording.since)}"</small>
             <strong>{wording.text}</strong>
-            <small>{wording.standard}</small>
+            <small class="standard">{wording.standard}</small>
           </div>
           <span class="result">
             if tally.compared() == 0 {

@@ -90,7 +90,7 @@ view AnswerRow(line: ReportLine, is_paired: Bool) {
   <li class.differs={differs}>
     <div>
       <strong>{line.question}</strong>
-      if differs { <small class="muted">{line.standard}</small> }
+      if differs { <small class="muted standard">{line.standard}</small> }
     </div>
     if line.routine is some(routine) {
       <Given answer={routine} action_id={line.routine_action_id}/>
