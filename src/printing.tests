@@ -1,8 +1,10 @@
 // What a printout has. Paper can't be scrolled, so whatever is too wide for it is lost.
 import test_tabs { BrowserTab, css }
 import server/scenarios
+import ./action { ActionKey }
+import ./actions { action_address }
 import ./main { play }
-import ./plant { small_plant, wait_until }
+import ./plant { address_of, small_plant, wait_until }
 import ./state { PlaceName }
 import ./stations { Details }
 
@@ -59,5 +61,49 @@ test "a printed calendar has all 31 days and all 60 stations" {
       expect tab.texts(css("{doors} td:nth-of-type(31) .supervisor.differs")) == ["S"]
       expect tab.count(css("{doors} .missed")) == 21
     }
+  })
+}
+
+test "no screen is too wide for the paper, even with the longest names" {
+  set_time_limit(2m)
+  name = PlaceName.of(each("Doors at the front left ".repeat(3)[..60], "W".repeat(60)))
+    else panic("that fits")
+  play(() => {
+    var plant = small_plant()
+    station_id = plant.admin.send(Server.stations.add(Details { name, line: name }))
+    _ = plant.audit(plant.tom, station_id, "PPP")
+    report = address_of(plant.audit(plant.mia, station_id, "PFP"))
+    plant.come_back_after(24h * 3)
+    addresses: List<Text> = [
+      "/calendar",
+      "/calendar?month=2027-02-01",
+      "/",
+      "/audit/{station_id}",
+      "/audits",
+      report,
+      "/actions",
+      action_address(ActionKey { station_id, question_id: plant.questions[1], number: 1 }),
+      "/disagreements",
+      "/disagreements/{plant.questions[1]}",
+      "/setup/stations",
+      "/setup/checklist",
+    ]
+
+    var too_wide = List<Text>()
+    for address in addresses {
+      tab = plant.mia.open_tab(address)
+      for paper in Paper.all {
+        print_on(tab, paper)
+        boxes = tab.bounding_boxes(css("main :is(h1, p, li, th, td)"))
+        if tab.overflows_horizontally(css("html"))
+            or boxes.any(it => it.x + it.width > F64(paper.width + 1)) {
+          too_wide.push("{address} in {paper.name}")
+        }
+      }
+
+      tab.close()
+    }
+
+    expect too_wide == []
   })
 }
