@@ -99,6 +99,7 @@ Nobody gets in without an invitation, and a visitor sees nothing. Admins give ea
 - Stations and questions are retired and never deleted. Their audits still count. Old audits show a station by its present name.
 - Two stations on one line can't have the same name.
 - The calendar marks a missed day only for a station that's in use, and only since it was added or put back.
+- A printed calendar has every day and every station, in portrait or landscape, with the days at the top of each sheet.
 - A search of the log is refused if it's over 1,000 bytes.
 - An action is about one question at one station, through any rewording. It goes by the question's latest wording, and its history has the wording that each audit answered, with its whole standard.
 - An action starts with no owner. It's due on the fifth working day after the day of the fail that opened or reopened it, and is overdue if it's still open after that date. Reopening keeps the owner, and marks it as reopened for good.

@@ -58,3 +58,10 @@ q, .standard { white-space: pre-wrap; overflow-wrap: anywhere }
 .sign-in-again[open] { display: grid; gap: 1rem }
 .sign-in-again > .row { order: -1 }
 .sign-in-again::backdrop { background: var(--background) }
+
+/* Paper can't be scrolled, so a long name mustn't push a table's last columns off it. */
+@media print {
+  hgroup, td.wrap { overflow-wrap: anywhere }
+  td:first-child, td:first-child + td { min-width: 4rem; overflow-wrap: anywhere }
+  .columns { --column-width: 100% }
+}

@@ -15,3 +15,18 @@ th[aria-current], th[aria-current] small { background: var(--primary); color: va
 .missed { outline: 1.5px dashed var(--destructive); outline-offset: -1px }
 a.missed { outline-offset: 1.5px }
 .differs::after { content: ""; position: absolute; top: -.25rem; right: -.25rem; width: .7rem; height: .7rem; border: 1.5px solid var(--card); border-radius: 50%; background: var(--senior-failed) }
+
+/* Paper can't be scrolled, so the days share what's left of its width. */
+@media print {
+  .key, .grid { print-color-adjust: exact }
+  .grid { overflow: visible; break-inside: auto; border: 0 }
+  table { table-layout: fixed; font-size: 8pt }
+  tr { break-inside: avoid }
+  :is(th, td) { padding-inline: 0; font-size: inherit }
+  th small { font-size: inherit }
+  thead th { min-width: 0 }
+  th:first-child { position: static; width: 16%; min-width: 0; padding-inline: 0 .25rem; overflow-wrap: anywhere }
+  td .level-mark { width: min(1.375rem, 2.1vw); height: min(1.375rem, 2.1vw); border-radius: .2rem; font-size: inherit }
+  td .differs::after { width: .55rem; height: .55rem; right: -.125rem }
+  td a.missed { outline-offset: .5px }
+}
