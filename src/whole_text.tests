@@ -101,8 +101,10 @@ fn written(first_word: Str, lines: [Line]) -> Text {
   "{first_word}\n{middle.join("\n")}\nEnd"
 }
 
-test "every screen shows all the lines of any note and any standard" (lines: [Line; 6]) {
+test "every screen shows all the lines of any note and any standard" {
   set_time_limit(2m)
+  (odd, even) = (each(Line.all), each(Line.all))
+  lines = [odd, even, odd, even, odd, even]
   (standard, note, fix) =
     (written("Label", lines), written("Loose", lines), written("Tightened", lines))
   play(() => {
