@@ -5,21 +5,21 @@ import server/request_search
 import server/scenarios { Reply, TestClient, anonymous }
 import server/two_worlds
 import ../share/action_status { ActionStatus }
-import ./account { signed_in }
-import ./action { ActionKey, march }
+import ./action { ActionKey }
 import ./action_lists
-import ./actions { Plan, change_plan, fix, go_to, id_at, shop, unplanned }
+import ./actions { Plan, shop }
+import ./audits
 import ./calendar
+import ./checklist
+import ./helpers { go_to, invited, march, now, signed_in, wait_until }
 import ./history
 import ./main { play }
-import ./people { invited }
-import ./plant { Plant, entries, now, small_plant, submit_now, wait_until }
+import ./people
+import ./plant { Plant, change_plan, entries, fix, id_at, small_plant, submit_now, unplanned }
 import ./reminders
 import ./reports
 import ./state { Note, PlaceName }
 import ./stations { Details }
-import ./checklist
-import ./audits
 
 // Everyone in the plant works on the same data, so this tests visitors, the roles, and people who
 // have left. It finds each export by itself.

@@ -1,7 +1,4 @@
-// 2027-03-01 is a Monday.
-pub fn march(day: Int) -> Date {
-  Date.parse("2027-03-{day.zero_pad(2)}") else panic("no such day")
-}
+import ./helpers { march }
 
 fn by(person_id: Str, event: Event) -> Entry { Entry { person_id, at: Moment.epoch(), event } }
 

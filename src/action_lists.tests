@@ -1,13 +1,11 @@
 import test_tabs { BrowserTab, css }
 import server/scenarios { set_disk_fault, wait }
-import ./account { signed_in }
-import ./action { march }
-import ./actions { Plan, change_plan, fix, go_to, shop, unplanned }
+import ./actions { Plan, shop }
 import ./checklist
-import ./helpers { rows }
+import ./helpers { go_to, id_of, march, rows, signed_in, wait_until }
 import ./main { play }
 import ./people
-import ./plant { wait_until }
+import ./plant { action_address, change_plan, fix, unplanned }
 import ./stations { Details }
 
 with scenarios, test_tabs
@@ -63,7 +61,7 @@ test "the list starts on the open actions, earliest due first, and filters by st
     toms.type("State", "waiting")
     expect places(toms) == ["Tidy? Doors Trim"]
     toms.click("Tidy?")
-    expect toms.address() == actions.action_address(shop.tidy)
+    expect toms.address() == action_address(shop.tidy)
   })
 }
 
@@ -157,7 +155,7 @@ test "an action is for its owner alone, for as long as they can audit" {
     signed_in("admin").send(Server.people.set_disabled(shop.tina_id, false))
     go_to(4)
     expect who_sees_to_it() == ["tina", "sven"]
-    change_plan("sven", shop.torque, tinas, Plan { owner_id: actions.id_of("mia"), due: march(4) })
+    change_plan("sven", shop.torque, tinas, Plan { owner_id: id_of("mia"), due: march(4) })
     expect who_sees_to_it() == ["mia"]
   })
 }

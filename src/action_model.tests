@@ -7,15 +7,15 @@ import extra/data_table { Query }
 import server/scenarios { TestClient, move_clock, wait }
 import ../share/action_status { ActionStatus }
 import ../share/roles { Role }
-import ./account { signed_in }
 import ./action { ActionKey, FixNote }
 import ./action_lists
 import ./action_summary { ActionSummary }
-import ./actions { Plan, id_at, id_of, shop }
+import ./actions { Plan, shop }
 import ./checklist
+import ./helpers { id_of, signed_in }
 import ./main { play }
 import ./people
-import ./plant { Plant, entries, submit_now }
+import ./plant { Plant, entries, id_at, submit_now }
 import ./reminders { Fix, LastFail }
 import ./reports
 import ./state { Note }

@@ -3,20 +3,21 @@ import calls { Edit }
 import tasks
 import test_tabs { BrowserTab, css }
 import extra/data_table { Query }
-import server/scenarios { TestClient, kill, move_clock, power_loss, start, stored_rows, wait }
+import server/scenarios { kill, move_clock, power_loss, start, wait }
 import ../share/scope { Scope }
-import ./account { signed_in }
-import ./action { march }
+import ./action_lists
+import ./audits
 import ./checklist { Phrasing }
+import ./helpers { go_to, id_of, invited, march, signed_in, wait_until }
 import ./main { play }
-import ./people { invited }
-import ./plant { address_of, entries, now, small_plant, submit_now, wait_until }
+import ./people
+import ./plant {
+  action_address, address_of, change_plan, entries, fix, id_at, small_plant, submit_now, unplanned,
+}
 import ./ranking
+import ./reports
 import ./state { Standard }
 import ./stations { Details }
-import ./audits
-import ./reports
-import ./action_lists
 
 with scenarios, test_tabs
 
@@ -32,32 +33,9 @@ pub fn shop() -> Shop {
   Shop { tina_id, tidy: ActionKey { ..torque, question_id: plant.questions[2] }, torque, plant }
 }
 
-pub fn id_of(name: Str) -> Text { people.id_of(signed_in("admin"), name) }
-
-// Waits until 10:00 on that day of March.
-pub fn go_to(day: Int) { wait_until("2027-03-{day.zero_pad(2)}T10:00:00+01:00") }
-
 pub fn Shop.audit(self, name: Str, verdicts: Str) -> AuditId {
   @plant.audit(signed_in(name), @plant.doors, verdicts)
 }
-
-// Takes an action's id from the disk, as only a test can. If there's no such action, it makes one
-// up.
-pub fn id_at(key: ActionKey) -> Text {
-  wanted = "\"{key.station_id}\", \"{key.question_id}\", {key.number}"
-  row = stored_rows("ledger.ids").first_where(it => it.key == wanted) else return "0".repeat(32)
-  row.value.replace("\"", "")
-}
-
-pub fn fix(name: Str, key: ActionKey) {
-  signed_in(name).send(Server.actions.report_fix(id_at(key), "Done"))
-}
-
-pub fn change_plan(name: Str, key: ActionKey, was: Plan, plan: Plan) {
-  _ = signed_in(name).send(Server.actions.replan(id_at(key), Edit.of(was, plan)))
-}
-
-pub fn action_address(key: ActionKey) -> Text { "/actions/{id_at(key)}" }
 
 data Shown { facts: List<Text>, need: Text, history: List<Text> }
 
@@ -326,8 +304,6 @@ test "fails that arrive together share one action, and only one of several fixes
     expect found.facts == ["Waiting", "Nobody", "Mar 8, 2027", "4"] and found.history.size == 5
   })
 }
-
-pub const unplanned = Plan { owner_id: none, due: Date { year: 2027, month: 3, day: 8 } }
 
 test "a supervisor changes the owner and the date, even before auditing" {
   play(() => {

@@ -1,13 +1,13 @@
 import tasks
-import test_tabs { BrowserTab, css }
+import test_tabs { css }
 import server/scenarios { anonymous, kill, start, stored_rows }
-import ./account { signed_in }
+import ./checklist { Phrasing }
+import ./helpers { choose, invited, now, signed_in, submit_form, wait_until }
 import ./main { play }
-import ./plant { entries, now, small_plant, submit_now, wait_until }
-import ./people { invited }
+import ./people
+import ./plant { entries, small_plant, submit_now }
 import ./reports
 import ./stations
-import ./checklist { Phrasing }
 
 with scenarios
 
@@ -150,15 +150,6 @@ test "of audits that are sent at once, each gets its own place, and a supervisor
 }
 
 // ## Through the page
-
-pub fn choose(tab: BrowserTab, buttons: [Str]) {
-  for button in buttons { tab.click(button) }
-}
-
-pub fn submit_form(tab: BrowserTab) {
-  tab.click("Submit audit")
-  tab.click("Submit")
-}
 
 test "a supervisor answers blind, and then sees how the answers compare" with test_tabs {
   play(() => {

@@ -2,11 +2,10 @@
 import sim { always }
 import test_tabs { BrowserTab, css, open_tab }
 import server/scenarios { move_clock, wait }
-import ./account { sign_in_by_form }
-import ./actions { Shop, action_address, go_to, shop }
-import ./audits { choose, submit_form }
+import ./actions { Shop, shop }
+import ./helpers { choose, go_to, sign_in_by_form, submit_form }
 import ./main { play }
-import ./plant { address_of }
+import ./plant { action_address, address_of }
 
 with scenarios, test_tabs
 

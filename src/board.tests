@@ -1,10 +1,11 @@
 import calls { Edit }
 import test_tabs { BrowserTab, css }
 import server/scenarios { TestClient, becomes_true, move_clock, wait }
-import ./account { UserName, mailed_code, signed_in }
+import ./account { UserName }
+import ./helpers { invited, mailed_code, signed_in, wait_until }
 import ./main { play }
-import ./people { invited }
-import ./plant { small_plant, wait_until }
+import ./people
+import ./plant { small_plant }
 import ./reset
 import ./stations { Details }
 

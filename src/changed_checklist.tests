@@ -1,10 +1,12 @@
 // A change to the checklist costs an auditor only their answers to the questions that changed.
 import test_tabs { BrowserTab, css }
 import server/scenarios { wait }
-import ./audits { Asked, choose, submit_form }
+import ./audits { Asked }
+import ./helpers {
+  Interruption, choose, come_back, expect_too_old, interrupt, pass_all, submit_form,
+}
 import ./main { play }
-import ./old_answers { come_back, expect_refusal, pass_all }
-import ./open_form { Interruption, Upset, apply, interrupt }
+import ./open_form { Upset, apply }
 import ./plant { small_plant }
 import ./state { Verdict }
 
@@ -58,7 +60,7 @@ test "the two hours run from a dropped answer, unless it was the only one" {
     if not has_passed_tidy { pass_all(tab) }
     come_back(tab, "tom", after: 10m)
     if has_passed_tidy {
-      expect_refusal(tab)
+      expect_too_old(tab)
     } else {
       submit_form(tab)
       expect tab.texts(css(".heads .auditor > :last-child")) == ["tom 12:05"]
@@ -150,7 +152,7 @@ test "the form has each answer whose wording is still asked, and the first Submi
     }
 
     if age > 2h {
-      expect_refusal(tab)
+      expect_too_old(tab)
       tab.click("Start again")
       answers.clear()
     }

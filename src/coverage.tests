@@ -1,5 +1,5 @@
 import test_tabs { css }
-import server/scenarios { TestClient, wait }
+import server/scenarios { TestClient }
 import ./main { play }
 import ./plant { address_of, small_plant }
 import ./stations

@@ -1,14 +1,11 @@
 import calls { Edit }
 import test_tabs { css }
 import server/scenarios
-import ./account { signed_in }
 import ./audits
 import ./checklist { Phrasing }
-import ./helpers { rows }
+import ./helpers { invited, rows, signed_in }
 import ./main { play }
-import ./people { invited }
-import ./plant { entries, small_plant, submit_now }
-import ./ranking { audit_for_a_day }
+import ./plant { audit_for_a_day, entries, small_plant, submit_now }
 
 with scenarios, test_tabs
 

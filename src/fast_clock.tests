@@ -1,14 +1,14 @@
 // Audits can't be removed, so those that a fast clock has dated ahead stay when it's put right.
 import server/scenarios { move_clock, wait }
 import ../share/scope { Period, Scope }
-import ./account { signed_in }
 import ./audits { Briefing }
 import ./board { Board }
 import ./evidence { Evidence }
+import ./helpers { signed_in }
 import ./history
 import ./main { play }
-import ./plant { Plant, small_plant }
-import ./ranking { Ranking, audit_for_a_day }
+import ./plant { Plant, audit_for_a_day, small_plant }
+import ./ranking { Ranking }
 import ./reminders { Reminders }
 import ./summary { Summary }
 

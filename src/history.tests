@@ -1,9 +1,8 @@
 import test_tabs { BrowserTab, css }
 import server/scenarios { wait }
-import ./account { signed_in }
-import ./helpers { rows }
+import ./helpers { rows, signed_in, wait_until }
 import ./main { play }
-import ./plant { Plant, small_plant, wait_until }
+import ./plant { Plant, small_plant }
 import ./state { PlaceName }
 import ./stations { Details }
 

@@ -1,14 +1,12 @@
 // A session lasts while its device is used, and the screen hides itself once that's put down.
 import test_tabs { BrowserTab, css }
 import server/scenarios { kill, move_clock, start, wait }
-import ./account { sign_in_by_form, signed_in }
 import ./action
-import ./actions
-import ./audits { choose, submit_form }
+import ./audits
 import ./checklist
+import ./helpers { choose, invited, sign_in_by_form, signed_in, submit_form }
 import ./main { play }
-import ./people { invited }
-import ./plant { Plant, address_of, entries, small_plant, submit_now }
+import ./plant { Plant, action_address, address_of, entries, small_plant, submit_now }
 
 with scenarios, test_tabs
 
@@ -116,7 +114,7 @@ fn open_at(left_at: LeftAt, plant: Plant) -> BrowserTab {
     :report => address_of(id)
     :log => "/audits"
     :calendar => "/calendar"
-    :action => actions.action_address(action.ActionKey {
+    :action => action_address(action.ActionKey {
       station_id: plant.doors,
       question_id: plant.questions[1],
       number: 1,

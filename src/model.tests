@@ -6,12 +6,12 @@ import ../share/levels { Level }
 import ../share/roles { Role }
 import ../share/scope { Period, Scope }
 import ../share/tally { Tally }
-import ./account { signed_in }
 import ./audits { Entry }
 import ./checklist { Phrasing }
 import ./evidence
+import ./helpers { invited, signed_in }
 import ./main { play }
-import ./people { invited }
+import ./people
 import ./plant { small_plant, submit_now }
 import ./ranking
 import ./state { QuestionText }

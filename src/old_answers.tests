@@ -1,33 +1,12 @@
 // An audit has to be submitted within two hours of its first answer.
-import test_tabs { BrowserTab, css, open_tab }
+import test_tabs { css, open_tab }
 import server/scenarios { becomes_true, move_clock, stored_rows, wait }
-import ./account { sign_in_if_asked, signed_in }
-import ./audits { choose, submit_form }
 import ./checklist
+import ./helpers { choose, come_back, expect_too_old, pass_all, signed_in, submit_form, too_old }
 import ./main { play }
 import ./plant { small_plant }
 
 with scenarios, test_tabs
-
-const too_old = "These answers are over two hours old. Please check the station again."
-
-// The device sleeps meanwhile.
-pub fn come_back(tab: BrowserTab, name: Str, after: Duration) {
-  tab.hide()
-  move_clock(after - 3s)
-  tab.show()
-  wait(3s)
-  sign_in_if_asked(tab, name)
-}
-
-pub fn pass_all(tab: BrowserTab) {
-  choose(tab, ["Pass: Gloves?", "Pass: Torque?", "Pass: Tidy?"])
-}
-
-pub fn expect_refusal(tab: BrowserTab) {
-  expect tab.is_visible(too_old) and not tab.is_visible("Submit audit")
-  expect tab.texts(css(".check")).is_empty()
-}
 
 test "Monday's answers aren't compared with Tuesday's" {
   play(() => {
@@ -37,7 +16,7 @@ test "Monday's answers aren't compared with Tuesday's" {
     move_clock(24h)
     _ = plant.audit(signed_in("tom"), plant.doors, "PPP")
     come_back(tab, "sven", after: 1m)
-    expect_refusal(tab)
+    expect_too_old(tab)
     expect stored_rows("answers").size == 1
 
     tab.click("Start again")
@@ -69,7 +48,7 @@ test "the two hours run from the first answer, through a reload and a change of 
       expect tab.texts(css(".heads .auditor > :last-child")) == ["tom 10:58"]
       expect tab.texts(css(".given")) == ["Fail", "Pass", "Pass"]
     } else {
-      expect_refusal(tab)
+      expect_too_old(tab)
       expect stored_rows("answers").is_empty()
     }
   })
@@ -125,7 +104,7 @@ test "at every level, an audit can be submitted for two hours and no longer" {
       }
     }
 
-    if is_in_time { submit_form(tab) } else { expect_refusal(tab) }
+    if is_in_time { submit_form(tab) } else { expect_too_old(tab) }
     expect stored_rows("answers").size == Int(is_in_time)
   })
 }

@@ -1,44 +1,14 @@
 // What may happen to an audit's form while it's open.
 import calls { Edit }
-import test_tabs { BrowserTab, css, open_tab }
+import test_tabs { css, open_tab }
 import server/scenarios { move_clock, wait }
-import ./account { sign_in_if_asked }
-import ./audits { choose, submit_form }
 import ./checklist { Phrasing }
+import ./helpers { Interruption, choose, interrupt, sign_in_if_asked, submit_form }
 import ./main { play }
 import ./plant { Plant, small_plant }
 import ./state { QuestionText, Standard }
 
 with scenarios, test_tabs
-
-pub type Interruption = stays_open | reload | link | back | closed_tab | background_and_reload
-
-// Leaves the form at Doors for a few seconds, and returns the tab that has it again.
-pub fn interrupt(tab: BrowserTab, how: Interruption, name: Str, meanwhile: fn()) -> BrowserTab {
-  address = tab.address()
-  match how {
-    :stays_open | :reload => {}
-    :link | :back => tab.click("Today")
-    :closed_tab => tab.close()
-    :background_and_reload => tab.hide()
-  }
-
-  meanwhile()
-  wait(3s)
-  match how {
-    :stays_open => {}
-    :reload => tab.reload()
-    :link => tab.click("Audit: Doors")
-    :back => tab.back()
-    :closed_tab => return open_tab(address, browser: name)
-    :background_and_reload => {
-      tab.reload()
-      tab.show()
-    }
-  }
-
-  tab
-}
 
 test "answers that were given today are put back, however old the form and however it's left" {
   (nights, is_asleep, interruption) = (each(0, 1, 3), each(false, true), each(Interruption.all))

@@ -1,11 +1,12 @@
-// A small plant for the scenes. They begin on Monday 2027-03-01, just after 10:00 in Germany.
-import calls { ExportCall }
-import time
-import server/scenarios { TestClient, checkpoint, wait }
-import ./account { signed_in }
+// A small plant for the scenes, and the calls that they make in it.
+import calls { Edit, ExportCall }
+import time { Date }
+import server/scenarios { TestClient, stored_rows, wait }
+import ./action { ActionKey }
+import ./actions { Plan }
 import ./audits { Entry, Submission }
 import ./checklist { Phrasing }
-import ./people { invited }
+import ./helpers { invited, now, signed_in }
 import ./state { AuditId, QuestionText }
 import ./stations { Details }
 
@@ -56,8 +57,6 @@ pub fn entries(wording_ids: [Text], verdicts: Str) -> List<Entry> {
   })
 }
 
-pub fn now() -> Moment { Moment.epoch() + Duration.from_ms(checkpoint().at) }
-
 // The call that submits answers which have only just been given.
 pub fn submit_now(station_id: Str, given: [Entry]) -> ExportCall<AuditId> {
   Server.audits.submit(station_id, Submission { begun_at: now(), entries: given })
@@ -67,10 +66,39 @@ pub fn Plant.audit(self, auditor: TestClient, station_id: Str, verdicts: Str) ->
   auditor.send(submit_now(station_id, entries(@questions, verdicts)))
 }
 
-// Lets time pass until a moment that's written as in "2027-03-01T23:58:00+01:00".
-pub fn wait_until(text: Str) {
-  moment = time.parse(text) else panic("that isn't a time")
-  wait(Duration.from_ms(moment.ms() - checkpoint().at))
+pub fn address_of(id: AuditId) -> Text { "/audits/{id.station_id}/{id.day}/{id.position}" }
+
+// Makes three pairs and an unpaired audit, and then waits for them to open to everyone.
+pub fn audit_for_a_day(edit plant: Plant) {
+  _ = plant.audit(plant.mia, plant.wheels, "FFF")  // This is unpaired, since it came first.
+  _ = plant.audit(plant.tom, plant.wheels, "FPP")
+  _ = plant.audit(plant.sven, plant.wheels, "FPF")
+  _ = plant.audit(plant.tom, plant.doors, "FFF")  // Tom's next audit takes this one's place.
+  _ = plant.audit(plant.tom, plant.doors, "PFP")
+  _ = plant.audit(plant.sven, plant.doors, "PPF")
+  _ = plant.audit(plant.mia, plant.doors, "PFF")
+  plant.come_back_after(24h)
 }
 
-pub fn address_of(id: AuditId) -> Text { "/audits/{id.station_id}/{id.day}/{id.position}" }
+// ## Actions
+
+// Takes an action's id from the disk, as only a test can. If there's no such action, it makes one
+// up.
+pub fn id_at(key: ActionKey) -> Text {
+  wanted = "\"{key.station_id}\", \"{key.question_id}\", {key.number}"
+  row = stored_rows("ledger.ids").first_where(it => it.key == wanted) else return "0".repeat(32)
+  row.value.replace("\"", "")
+}
+
+pub fn action_address(key: ActionKey) -> Text { "/actions/{id_at(key)}" }
+
+pub fn fix(name: Str, key: ActionKey) {
+  signed_in(name).send(Server.actions.report_fix(id_at(key), "Done"))
+}
+
+// The plan of an action that was opened on the first day.
+pub const unplanned = Plan { owner_id: none, due: Date { year: 2027, month: 3, day: 8 } }
+
+pub fn change_plan(name: Str, key: ActionKey, was: Plan, plan: Plan) {
+  _ = signed_in(name).send(Server.actions.replan(id_at(key), Edit.of(was, plan)))
+}

@@ -2,9 +2,9 @@
 import test_tabs { BrowserTab, css }
 import server/scenarios
 import ./action { ActionKey }
-import ./actions { action_address }
+import ./helpers { wait_until }
 import ./main { play }
-import ./plant { address_of, small_plant, wait_until }
+import ./plant { action_address, address_of, small_plant }
 import ./state { PlaceName }
 import ./stations { Details }
 

@@ -1,9 +1,9 @@
 import test_tabs { css }
 import server/scenarios { TestClient, wait }
-import ./account { signed_in }
 import ./checklist
+import ./helpers { signed_in }
 import ./main { play }
-import ./plant { Plant, small_plant }
+import ./plant { audit_for_a_day, small_plant }
 import ./stations
 
 with scenarios
@@ -11,18 +11,6 @@ with scenarios
 fn disagreements(reader: TestClient, scope: Scope = Scope {}) -> List<Text> {
   reader.send(Server.ranking.of_questions(scope)).questions
     .map(it => { "{it.text} {it.tally.disagreements()}/{it.tally.compared()}" })
-}
-
-// Makes three pairs and an unpaired audit, and then waits for them to open to everyone.
-pub fn audit_for_a_day(edit plant: Plant) {
-  _ = plant.audit(plant.mia, plant.wheels, "FFF")  // This is unpaired, since it came first.
-  _ = plant.audit(plant.tom, plant.wheels, "FPP")
-  _ = plant.audit(plant.sven, plant.wheels, "FPF")
-  _ = plant.audit(plant.tom, plant.doors, "FFF")  // Tom's next audit takes this one's place.
-  _ = plant.audit(plant.tom, plant.doors, "PFP")
-  _ = plant.audit(plant.sven, plant.doors, "PPF")
-  _ = plant.audit(plant.mia, plant.doors, "PFF")
-  plant.come_back_after(24h)
 }
 
 test "questions are ranked by their disagreements, within a line, a level and a period" {

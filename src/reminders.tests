@@ -2,13 +2,12 @@
 import calls { Edit }
 import test_tabs { BrowserTab, css }
 import server/scenarios { move_clock, set_disk_fault, wait }
-import ./account { sign_in_if_asked, signed_in }
 import ./action { ActionKey, FixNote }
-import ./actions { Shop, go_to, id_at, shop }
-import ./audits { choose, submit_form }
+import ./actions { Shop, shop }
 import ./checklist { Phrasing }
+import ./helpers { choose, go_to, sign_in_if_asked, signed_in, submit_form, wait_until }
 import ./main { play }
-import ./plant { entries, submit_now, wait_until }
+import ./plant { entries, id_at, submit_now }
 import ./state { Note }
 
 with scenarios, test_tabs

@@ -3,14 +3,14 @@ import tasks
 import extra/data_table { Query }
 import server/scenarios { TestClient, kill, move_clock, power_loss, set_disk_fault, start, wait }
 import ../share/scope { Scope }
-import ./account { signed_in }
 import ./audits
 import ./board
 import ./coverage
 import ./evidence
+import ./helpers { signed_in, wait_until }
 import ./history
 import ./main { play }
-import ./plant { Plant, small_plant, wait_until }
+import ./plant { Plant, small_plant }
 import ./ranking
 import ./reports
 import ./state { AuditId }

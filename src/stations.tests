@@ -1,10 +1,8 @@
 import tasks
 import test_tabs
 import server/scenarios
-import ./account { signed_in }
-import ./helpers { rows }
+import ./helpers { invited, rows, signed_in }
 import ./main { play }
-import ./people { invited }
 
 with scenarios
 

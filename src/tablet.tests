@@ -2,7 +2,7 @@
 // first has typed or been shown is already on the device.
 import test_tabs { BrowserTab, TabStorageArea, css, open_tab }
 import server/scenarios { becomes_true, stored_rows, wait }
-import ./account { sign_in_by_form }
+import ./helpers { sign_in_by_form }
 import ./main { play }
 import ./people
 import ./plant { Plant, address_of, small_plant }

@@ -6,10 +6,9 @@ import server/rules
 import server/saved_state
 import server/scenarios { start, wait }
 import server/store
-import ./action { march }
 import ./action_lists
+import ./helpers { invited, march }
 import ./main
-import ./people { invited }
 import ./plant { entries, submit_now }
 import ./reminders { LastFail }
 import ./reports

@@ -3,12 +3,12 @@ import calls { Edit }
 import test_tabs { BrowserTab, css }
 import server/scenarios { TestClient }
 import ./action { ActionKey, FixNote }
-import ./actions { action_address, id_at }
+import ./actions
+import ./audits
 import ./checklist { Phrasing }
 import ./main { play }
-import ./plant { Plant, address_of, entries, small_plant, submit_now }
+import ./plant { Plant, action_address, address_of, entries, id_at, small_plant, submit_now }
 import ./state { AuditId, Note, Standard }
-import ./audits
 
 with scenarios, test_tabs
 
