@@ -7,7 +7,7 @@ import server/two_worlds
 import ../share/action_status { ActionStatus }
 import ./action { ActionKey }
 import ./action_lists
-import ./actions { Plan, shop }
+import ./actions { Plan }
 import ./audits
 import ./calendar
 import ./checklist
@@ -15,7 +15,9 @@ import ./helpers { go_to, invited, march, now, signed_in, wait_until }
 import ./history
 import ./main { play }
 import ./people
-import ./plant { Plant, change_plan, entries, fix, id_at, small_plant, submit_now, unplanned }
+import ./plant {
+  Plant, assigned_plant, change_plan, entries, fix, id_at, small_plant, submit_now, unplanned,
+}
 import ./reminders
 import ./reports
 import ./state { Note, PlaceName }
@@ -65,12 +67,12 @@ test "nobody can tell today's answers from the actions, even their owner" with s
   two_worlds.run(
     play,
     worlds => {
-      shop = shop()
-      _ = shop.audit("tom", "FFF")
-      tinas = Plan { ..unplanned, owner_id: shop.tina_id }
+      plant = assigned_plant()
+      _ = plant.audit(signed_in("tom"), plant.doors, "FFF")
+      tinas = Plan { ..unplanned, owner_id: plant.tina_id }
       go_to(2)
-      change_plan("mia", shop.torque, unplanned, tinas)
-      for id in [shop.torque, shop.tidy] { fix("tom", id) }
+      change_plan("mia", plant.torque_action, unplanned, tinas)
+      for id in [plant.torque_action, plant.tidy_action] { fix("tom", id) }
       (tom, sven) = (signed_in("tom"), signed_in("sven"))
       outsiders = ["tina", "mia", "admin"].map(name => signed_in(name))
 
@@ -80,19 +82,19 @@ test "nobody can tell today's answers from the actions, even their owner" with s
         owner: tom,
         outsiders: outsiders,
         () => {
-          _ = shop.plant.audit(sven, shop.plant.doors, "PPF")
-          _ = shop.plant.audit(tom, shop.plant.doors, "PFP")
-          sven.post_call(Server.actions.report_fix(id_at(shop.tidy), "Swept"))
+          _ = plant.audit(sven, plant.doors, "PPF")
+          _ = plant.audit(tom, plant.doors, "PFP")
+          sven.post_call(Server.actions.report_fix(id_at(plant.tidy_action), "Swept"))
         },
         () => {
-          _ = shop.plant.audit(sven, shop.plant.doors, "FFP")
-          _ = shop.plant.audit(tom, shop.plant.doors, "FPP")
+          _ = plant.audit(sven, plant.doors, "FFP")
+          _ = plant.audit(tom, plant.doors, "FPP")
           change = Edit.of(Plan { ..tinas, due: march(9) }, unplanned)
-          sven.post_call(Server.actions.replan(id_at(shop.torque), change))
+          sven.post_call(Server.actions.replan(id_at(plant.torque_action), change))
         },
       )
 
-      for outsider in outsiders { pry(shop.plant, outsider) }
+      for outsider in outsiders { pry(plant, outsider) }
     },
     except: ["POST /_calls/audits/submit"],
   )
@@ -120,12 +122,9 @@ test "only an admin can tell what someone's email address is" with scenarios {
 // then: each auditor has audited it the day before and Wheels since, and two have then changed
 // roles.
 fn outsiders_at(moment: Str, edit plant: Plant) -> List<TestClient> {
-  (_, tina_id) = invited("tina")
   (_, promoted_id) = invited("paul")
   (_, demoted_id) = invited("dora", :supervisor)
-  doors = Details { name: "Doors", line: "Trim" }
-  assigned = Edit.of(doors, Details { ..doors, auditor_ids: [tina_id, promoted_id] })
-  _ = plant.admin.send(Server.stations.update(plant.doors, assigned))
+  plant.assign_doors([plant.tina_id, promoted_id])
 
   names = ["tina", "paul", "dora", "sven", "mia"]
   for name in names { _ = plant.audit(signed_in(name), plant.doors, "PFP") }

@@ -1,11 +1,11 @@
 import test_tabs { BrowserTab, css }
 import server/scenarios { set_disk_fault, wait }
-import ./actions { Plan, shop }
+import ./actions { Plan }
 import ./checklist
 import ./helpers { go_to, id_of, march, rows, signed_in, wait_until }
 import ./main { play }
 import ./people
-import ./plant { action_address, change_plan, fix, unplanned }
+import ./plant { action_address, assigned_plant, change_plan, fix, unplanned }
 import ./stations { Details }
 
 with scenarios, test_tabs
@@ -22,8 +22,8 @@ fn listed(name: Str, state: Str) -> List<List<Text>> {
 
 test "the list starts on the open actions, earliest due first, and filters by state and line" {
   play(() => {
-    shop = shop()
-    (plant, admin) = (shop.plant, shop.plant.admin)
+    plant = assigned_plant()
+    admin = plant.admin
     tab = admin.open_tab("/")
     tab.click("Actions")
     expect tab.is_visible("There are no such actions.")
@@ -34,11 +34,11 @@ test "the list starts on the open actions, earliest due first, and filters by st
     _ = plant.audit(plant.tom, axles, "FPP")
     _ = plant.audit(plant.tom, plant.doors, "FFF")
     _ = plant.audit(plant.tom, plant.wheels, "PFP")
-    fix("tom", shop.torque)
+    fix("tom", plant.torque_action)
     go_to(2)
-    _ = shop.audit("tom", "FFP")
+    _ = plant.audit(signed_in("tom"), plant.doors, "FFP")
     gloves = ActionKey { station_id: axles, question_id: plant.questions[0], number: 1 }
-    change_plan("sven", gloves, unplanned, Plan { owner_id: shop.tina_id, due: march(2) })
+    change_plan("sven", gloves, unplanned, Plan { owner_id: plant.tina_id, due: march(2) })
     go_to(3)
 
     toms = signed_in("tom").open_tab("/actions")
@@ -52,7 +52,7 @@ test "the list starts on the open actions, earliest due first, and filters by st
 
     toms.type("Line", "Chassis")
     expect places(toms) == ["Torque? Wheels Chassis"]
-    fix("tom", shop.tidy)
+    fix("tom", plant.tidy_action)
     signed_in("mia").send(Server.stations.set_retired(axles, true))
     toms.type("Line", "Trim")
     expect places(toms) == ["Gloves? Doors Trim", "Torque? Doors Trim"]
@@ -61,14 +61,13 @@ test "the list starts on the open actions, earliest due first, and filters by st
     toms.type("State", "waiting")
     expect places(toms) == ["Tidy? Doors Trim"]
     toms.click("Tidy?")
-    expect toms.address() == action_address(shop.tidy)
+    expect toms.address() == action_address(plant.tidy_action)
   })
 }
 
 test "closed actions go by latest closing, in pages that skip a sealed closing" {
   play(() => {
-    shop = shop()
-    plant = shop.plant
+    plant = assigned_plant()
     for station_id in [plant.doors, plant.wheels] {
       _ = plant.audit(plant.tom, station_id, "FFF")
       for question_id in plant.questions {
@@ -78,17 +77,17 @@ test "closed actions go by latest closing, in pages that skip a sealed closing" 
 
     _ = plant.audit(signed_in("tina"), plant.wheels, "PPF")
     wait(1m)
-    _ = shop.audit("tina", "FPF")
+    _ = plant.audit(signed_in("tina"), plant.doors, "FPF")
     go_to(2)
-    fix("tom", shop.tidy)
-    _ = shop.audit("tina", "PPP")
+    fix("tom", plant.tidy_action)
+    _ = plant.audit(signed_in("tina"), plant.doors, "PPP")
 
     tab = signed_in("mia").open_tab("/actions?state=closed&page_size=2")
     expect places(tab) == ["Torque? Doors Trim", "Gloves? Wheels Chassis"]
     expect tab.screen().contains("of 3")
     tab.visit("/actions?state=closed&page_size=2&page={each(2, 99)}")
     expect places(tab) == ["Torque? Wheels Chassis"]
-    _ = shop.audit("mia", "PPP")
+    _ = plant.audit(signed_in("mia"), plant.doors, "PPP")
     tab.type("Line", "Trim")
     expect places(tab) == ["Tidy? Doors Trim", "Torque? Doors Trim"]
   })
@@ -96,8 +95,8 @@ test "closed actions go by latest closing, in pages that skip a sealed closing" 
 
 test "the lists leave out yesterday's audits too, until that day's end has been saved" {
   play(() => {
-    shop = shop()
-    _ = shop.audit("tom", "PFP")
+    plant = assigned_plant()
+    _ = plant.audit(signed_in("tom"), plant.doors, "PFP")
     wait_until("2027-03-01T23:59:00+01:00")
     tab = signed_in("mia").open_tab("/actions")
     set_disk_fault(:full)
@@ -124,61 +123,65 @@ fn who_sees_to_it(names: [Str] = ["tom", "tina", "sven", "mia", "admin"]) -> Lis
 
 test "an action is for the station's team leaders until it's fixed, and its supervisors once overdue" {
   play(() => {
-    shop = shop()
-    _ = shop.audit("tom", "PFP")
+    plant = assigned_plant()
+    _ = plant.audit(signed_in("tom"), plant.doors, "PFP")
     go_to(2)
     expect who_sees_to_it() == ["tom"]
     go_to(8)
     expect who_sees_to_it() == ["tom"]
     go_to(9)
     expect who_sees_to_it() == ["tom", "sven"]
-    signed_in("mia").send(Server.stations.set_retired(shop.plant.doors, true))
+    signed_in("mia").send(Server.stations.set_retired(plant.doors, true))
     expect who_sees_to_it().is_empty()
-    signed_in("mia").send(Server.stations.set_retired(shop.plant.doors, false))
+    signed_in("mia").send(Server.stations.set_retired(plant.doors, false))
     expect rows(signed_in("sven").open_tab("/"))
       == [["Torque?", "Doors Trim", "Nobody", "Mar 8, 2027 Overdue", "1"]]
-    fix("tom", shop.torque)
+    fix("tom", plant.torque_action)
     expect who_sees_to_it().is_empty()
   })
 }
 
 test "an action is for its owner alone, for as long as they can audit" {
   play(() => {
-    shop = shop()
-    _ = shop.audit("tom", "PFP")
+    plant = assigned_plant()
+    _ = plant.audit(signed_in("tom"), plant.doors, "PFP")
     go_to(2)
-    tinas = Plan { owner_id: shop.tina_id, due: march(3) }
-    change_plan("sven", shop.torque, unplanned, tinas)
+    tinas = Plan { owner_id: plant.tina_id, due: march(3) }
+    change_plan("sven", plant.torque_action, unplanned, tinas)
     expect who_sees_to_it() == ["tina"]
-    signed_in("admin").send(Server.people.set_disabled(shop.tina_id, true))
+    signed_in("admin").send(Server.people.set_disabled(plant.tina_id, true))
     expect who_sees_to_it(names: ["tom", "sven", "mia"]) == ["tom"]
-    signed_in("admin").send(Server.people.set_disabled(shop.tina_id, false))
+    signed_in("admin").send(Server.people.set_disabled(plant.tina_id, false))
     go_to(4)
     expect who_sees_to_it() == ["tina", "sven"]
-    change_plan("sven", shop.torque, tinas, Plan { owner_id: id_of("mia"), due: march(4) })
+    change_plan("sven", plant.torque_action, tinas, Plan { owner_id: id_of("mia"), due: march(4) })
     expect who_sees_to_it() == ["mia"]
   })
 }
 
 test "a sealed fail puts nothing on a Today screen, even its owner's" {
   play(() => {
-    shop = shop()
-    _ = shop.audit("sven", "PFP")
-    change_plan("sven", shop.torque, unplanned, Plan { ..unplanned, owner_id: shop.tina_id })
+    plant = assigned_plant()
+    _ = plant.audit(signed_in("sven"), plant.doors, "PFP")
+    change_plan("sven", plant.torque_action, unplanned, Plan {
+      ..unplanned,
+      owner_id: plant.tina_id,
+    })
+
     expect who_sees_to_it().is_empty()
     go_to(2)
-    fix("tina", shop.torque)
-    _ = shop.audit("sven", "PFP")
+    fix("tina", plant.torque_action)
+    _ = plant.audit(signed_in("sven"), plant.doors, "PFP")
     expect who_sees_to_it().is_empty()
-    _ = shop.audit("tina", "PPP")
+    _ = plant.audit(signed_in("tina"), plant.doors, "PPP")
     expect who_sees_to_it() == ["tina"]
   })
 }
 
 test "the Today screen has pages of actions, and a station with no team leader is everyone's" {
   play(() => {
-    shop = shop()
-    _ = shop.plant.audit(shop.plant.sven, shop.plant.wheels, "FFF")
+    plant = assigned_plant()
+    _ = plant.audit(plant.sven, plant.wheels, "FFF")
     go_to(2)
     expect who_sees_to_it() == ["tom", "tina"]
     tab = signed_in("tina").open_tab("/?page_size=2")
@@ -190,8 +193,7 @@ test "the Today screen has pages of actions, and a station with no team leader i
 
 test "a phone shows the number of actions and the first due station at once, and each action on a press" {
   play(() => {
-    shop = shop()
-    plant = shop.plant
+    plant = assigned_plant()
     seats = plant.admin.send(Server.stations.add(Details { name: "Seats", line: "Trim" }))
     plant.admin.send(Server.stations.set_retired(plant.wheels, true))
     for station_id in [plant.doors, seats] { _ = plant.audit(plant.tom, station_id, "FFF") }

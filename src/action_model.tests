@@ -10,12 +10,12 @@ import ../share/roles { Role }
 import ./action { ActionKey, FixNote }
 import ./action_lists
 import ./action_summary { ActionSummary }
-import ./actions { Plan, shop }
+import ./actions { Plan }
 import ./checklist
 import ./helpers { id_of, signed_in }
 import ./main { play }
 import ./people
-import ./plant { Plant, entries, id_at, submit_now }
+import ./plant { Plant, assigned_plant, entries, id_at, submit_now }
 import ./reminders { Fix, LastFail }
 import ./reports
 import ./state { Note }
@@ -375,7 +375,7 @@ test "what each person sees of the actions, and may do to them, matches a plain 
 ) with scenarios {
   set_time_limit(3m)
   play(() => {
-    plant = shop().plant
+    plant = assigned_plant()
     var model = Model {}
     var real = Real {
       plant,

@@ -1,4 +1,4 @@
-// The ticket's cases, and others about one action. Every audit is at Doors.
+// One action, from the fail that opens it to the pass that closes it. Every audit is at Doors.
 import calls { Edit }
 import tasks
 import test_tabs { BrowserTab, css }
@@ -8,34 +8,19 @@ import ../share/scope { Scope }
 import ./action_lists
 import ./audits
 import ./checklist { Phrasing }
-import ./helpers { go_to, id_of, invited, march, signed_in, wait_until }
+import ./helpers { go_to, id_of, march, signed_in, wait_until }
 import ./main { play }
 import ./people
 import ./plant {
-  action_address, address_of, change_plan, entries, fix, id_at, small_plant, submit_now, unplanned,
+  action_address, address_of, assigned_plant, change_plan, entries, fix, id_at, submit_now,
+  unplanned,
 }
 import ./ranking
 import ./reports
 import ./state { Standard }
-import ./stations { Details }
+import ./stations
 
 with scenarios, test_tabs
-
-// Tom and Tina are team leaders, Sven is a supervisor and Mia a manager. Tom and Sven have Doors.
-pub data Shop { plant: plant.Plant, tina_id: Text, torque: ActionKey, tidy: ActionKey }
-
-pub fn shop() -> Shop {
-  (plant, (_, tina_id)) = (small_plant(), invited("tina"))
-  doors = Details { name: "Doors", line: "Trim" }
-  assigned = Details { ..doors, auditor_ids: [plant.tom_id, id_of("sven")] }
-  _ = plant.admin.send(Server.stations.update(plant.doors, Edit.of(doors, assigned)))
-  torque = ActionKey { station_id: plant.doors, question_id: plant.questions[1], number: 1 }
-  Shop { tina_id, tidy: ActionKey { ..torque, question_id: plant.questions[2] }, torque, plant }
-}
-
-pub fn Shop.audit(self, name: Str, verdicts: Str) -> AuditId {
-  @plant.audit(signed_in(name), @plant.doors, verdicts)
-}
 
 data Shown { facts: List<Text>, need: Text, history: List<Text> }
 
@@ -57,11 +42,11 @@ fn shown(name: Str, key: ActionKey) -> Shown {
 
 test "a fail opens an action, later ones join it, and a pass leaves it open" {
   play(() => {
-    shop = shop()
-    tab = shop.plant.tom.open_tab(address_of(shop.audit("tom", "PFP")))
+    plant = assigned_plant()
+    tab = plant.tom.open_tab(address_of(plant.audit(signed_in("tom"), plant.doors, "PFP")))
     tab.click("See its action")
-    expect not tab.address().contains(shop.plant.doors)
-    expect not tab.address().contains(shop.torque.question_id)
+    expect not tab.address().contains(plant.doors)
+    expect not tab.address().contains(plant.questions[1])
     expect tab.texts(css("hgroup > *")) == ["Torque?", "Action at Doors · Trim"]
     expect shown_on(tab) == Shown {
       facts: ["Open", "Nobody", "Mar 8, 2027", "1"],
@@ -71,28 +56,29 @@ test "a fail opens an action, later ones join it, and a pass leaves it open" {
 
     tab.close()
     go_to(2)
-    for name in ["tom", "sven"] { _ = shop.audit(name, "PFP") }
+    for name in ["tom", "sven"] { _ = plant.audit(signed_in(name), plant.doors, "PFP") }
     go_to(3)
-    _ = shop.audit("tina", "PPP")
+    _ = plant.audit(signed_in("tina"), plant.doors, "PPP")
     go_to(8)
-    expect shown("mia", shop.torque).facts == ["Open", "Nobody", "Mar 8, 2027", "3"]
-    expect shown("mia", shop.torque).history[1..] == ["tom failed it", "sven failed it"]
-    expect shown("mia", ActionKey { ..shop.torque, number: 2 }).facts.is_empty()
+    expect shown("mia", plant.torque_action).facts == ["Open", "Nobody", "Mar 8, 2027", "3"]
+    expect shown("mia", plant.torque_action).history[1..] == ["tom failed it", "sven failed it"]
+    expect shown("mia", ActionKey { ..plant.torque_action, number: 2 }).facts.is_empty()
     go_to(9)
-    expect shown("mia", shop.torque).facts[0] == "Open Overdue"
+    expect shown("mia", plant.torque_action).facts[0] == "Open Overdue"
   })
 }
 
 test "a history has each fail's note and time, and a report links both auditors' fails" {
   play(() => {
-    shop = shop()
-    var noted = entries(shop.plant.questions, "PFP")
+    plant = assigned_plant()
+    var noted = entries(plant.questions, "PFP")
     noted[1].note = "Bolt 3 is loose"
     wait_until("2027-03-01T10:05:00+01:00")
-    _ = shop.plant.tom.send(submit_now(shop.plant.doors, noted))
-    tab = shop.plant.sven.open_tab(address_of(shop.audit("sven", "PPF")))
+    _ = plant.tom.send(submit_now(plant.doors, noted))
+    tab = plant.sven.open_tab(address_of(plant.audit(signed_in("sven"), plant.doors, "PPF")))
     expect tab.count(css(".to-action")) == 2
-    expect tab.attribute(css("li:nth-child(3) .to-action"), "href") == action_address(shop.tidy)
+    expect tab.attribute(css("li:nth-child(3) .to-action"), "href")
+      == action_address(plant.tidy_action)
     tab.click(css("li:nth-child(2) .to-action"))
     expect tab.texts(css(".history q")) == ["Bolt 3 is loose"]
     expect tab.texts(css(".history > li > small")) == ["Mar 1, 2027, 10:05"]
@@ -106,9 +92,9 @@ fn send_fix(tab: BrowserTab, note: Str) {
 
 test "a fix waits for someone else's pass, and a fail after that opens a second action" {
   play(() => {
-    shop = shop()
-    _ = shop.audit("tom", "PFP")
-    tab = shop.plant.tom.open_tab(action_address(shop.torque))
+    plant = assigned_plant()
+    _ = plant.audit(signed_in("tom"), plant.doors, "PFP")
+    tab = plant.tom.open_tab(action_address(plant.torque_action))
     send_fix(tab, each("   ", "x".repeat(501)))
     expect tab.is_visible("Say what was done, in up to 500 characters.")
     send_fix(tab, "Wrench replaced")
@@ -118,10 +104,10 @@ test "a fix waits for someone else's pass, and a fail after that opens a second 
     tab.close()
 
     go_to(2)
-    _ = shop.audit("tom", "PPP")
-    expect shown("tom", shop.torque).facts[0] == "Waiting"
+    _ = plant.audit(signed_in("tom"), plant.doors, "PPP")
+    expect shown("tom", plant.torque_action).facts[0] == "Waiting"
     go_to(3)
-    _ = shop.audit("tina", "PPP")
+    _ = plant.audit(signed_in("tina"), plant.doors, "PPP")
     closed = Shown {
       facts: ["Closed", "Nobody", "Mar 8, 2027", "1"],
       need: "Nothing. Its fix has been confirmed.",
@@ -132,36 +118,38 @@ test "a fix waits for someone else's pass, and a fail after that opens a second 
       ],
     }
 
-    expect shown("tina", shop.torque) == closed
-    expect fix("tina", shop.torque) fails e and e.message == "This action is closed."
+    expect shown("tina", plant.torque_action) == closed
+    expect fix("tina", plant.torque_action) fails e and e.message == "This action is closed."
     go_to(6)
-    _ = shop.audit("tom", "PFP")
-    expect shown("tom", ActionKey { ..shop.torque, number: 2 }).facts
+    _ = plant.audit(signed_in("tom"), plant.doors, "PFP")
+    expect shown("tom", ActionKey { ..plant.torque_action, number: 2 }).facts
       == ["Open", "Nobody", "Mar 12, 2027", "1"]
-    expect shown("tom", shop.torque) == closed
+    expect shown("tom", plant.torque_action) == closed
   })
 }
 
 test "what a senior has failed is only closed by a senior who didn't fix it" {
   play(() => {
-    shop = shop()
-    _ = shop.audit("tom", "PPP")
-    _ = shop.audit("sven", "PFP")
-    fix("tom", shop.torque)
+    plant = assigned_plant()
+    _ = plant.audit(signed_in("tom"), plant.doors, "PPP")
+    _ = plant.audit(signed_in("sven"), plant.doors, "PFP")
+    fix("tom", plant.torque_action)
     go_to(2)
-    _ = shop.audit("tina", "PPP")
-    expect shown("tina", shop.torque).need
+    _ = plant.audit(signed_in("tina"), plant.doors, "PPP")
+    expect shown("tina", plant.torque_action).need
       == "A pass in a later audit, by a supervisor or manager other than tom, who reported the fix."
     go_to(3)
-    _ = shop.audit("tom", "PFP")
-    expect shown("tom", shop.torque).facts == ["Open Reopened", "Nobody", "Mar 10, 2027", "2"]
-    expect shown("tom", shop.torque).history[2] == "tom failed it, which reopened this action"
+    _ = plant.audit(signed_in("tom"), plant.doors, "PFP")
+    expect shown("tom", plant.torque_action).facts
+      == ["Open Reopened", "Nobody", "Mar 10, 2027", "2"]
+    expect shown("tom", plant.torque_action).history[2]
+      == "tom failed it, which reopened this action"
     go_to(4)
-    fix("sven", shop.torque)
-    _ = shop.audit("sven", "PPP")
-    expect shown("sven", shop.torque).facts[0] == "Waiting Reopened"
-    _ = shop.audit("mia", "PPP")
-    expect shown("mia", shop.torque).facts[0] == "Closed Reopened"
+    fix("sven", plant.torque_action)
+    _ = plant.audit(signed_in("sven"), plant.doors, "PPP")
+    expect shown("sven", plant.torque_action).facts[0] == "Waiting Reopened"
+    _ = plant.audit(signed_in("mia"), plant.doors, "PPP")
+    expect shown("mia", plant.torque_action).facts[0] == "Closed Reopened"
 
     ranked = signed_in("mia").send(Server.ranking.of_questions(Scope {})).questions[0]
     expect (ranked.text, ranked.tally.disagreements(), ranked.tally.compared()) == ("Torque?", 1, 1)
@@ -170,12 +158,12 @@ test "what a senior has failed is only closed by a senior who didn't fix it" {
 
 test "an action that a sealed fail opened is answered like one that doesn't exist" {
   play(() => {
-    shop = shop()
-    _ = shop.audit("tom", "PFP")
+    plant = assigned_plant()
+    _ = plant.audit(signed_in("tom"), plant.doors, "PFP")
     wait_until("2027-03-01T10:30:00+01:00")
-    fix("tom", shop.torque)
+    fix("tom", plant.torque_action)
     for name in ["tina", "sven", "mia", "admin"] {
-      for id in [shop.torque, shop.tidy] {
+      for id in [plant.torque_action, plant.tidy_action] {
         tab = signed_in(name).open_tab(action_address(id))
         expect tab.texts(css("h1")) == ["There's no such action."]
         tab.close()
@@ -186,26 +174,27 @@ test "an action that a sealed fail opened is answered like one that doesn't exis
     }
 
     wait_until("2027-03-01T11:00:00+01:00")
-    _ = shop.audit("sven", "PPP")
-    expect shown("sven", shop.torque).history[2] == "sven passed it, which closed this action"
+    _ = plant.audit(signed_in("sven"), plant.doors, "PPP")
+    expect shown("sven", plant.torque_action).history[2]
+      == "sven passed it, which closed this action"
     wait_until("2027-03-01T23:59:00+01:00")
-    expect shown("mia", shop.torque).facts.is_empty()
+    expect shown("mia", plant.torque_action).facts.is_empty()
     wait(2m)
-    expect shown("mia", shop.torque) == shown("sven", shop.torque)
+    expect shown("mia", plant.torque_action) == shown("sven", plant.torque_action)
   })
 }
 
 test "a sealed reopening, the fix after it and a sealed closing don't show until the next day" {
   play(() => {
-    shop = shop()
-    _ = shop.audit("tom", "PFF")
-    both = [shop.torque, shop.tidy]
+    plant = assigned_plant()
+    _ = plant.audit(signed_in("tom"), plant.doors, "PFF")
+    both = [plant.torque_action, plant.tidy_action]
     for id in both { fix("tom", id) }
     mondays = both.map(id => shown("tom", id))
     go_to(2)
-    _ = shop.audit("tina", "PFP")
-    expect fix("sven", shop.torque) fails e and e.message == already_fixed
-    fix("tina", shop.torque)
+    _ = plant.audit(signed_in("tina"), plant.doors, "PFP")
+    expect fix("sven", plant.torque_action) fails e and e.message == already_fixed
+    fix("tina", plant.torque_action)
 
     tinas = both.map(id => shown("tina", id))
     expect tinas[0].facts == ["Waiting Reopened", "Nobody", "Mar 9, 2027", "2"]
@@ -225,31 +214,32 @@ test "a sealed reopening, the fix after it and a sealed closing don't show until
 test "an action is set aside while it's retired, and goes on through a rewording" {
   is_station = each(true, false)
   play(() => {
-    shop = shop()
+    plant = assigned_plant()
     set_retired = [true, false].map(is_retired => if is_station {
-      Server.stations.set_retired(shop.plant.doors, is_retired)
+      Server.stations.set_retired(plant.doors, is_retired)
     } else {
-      Server.checklist.set_retired(shop.torque.question_id, is_retired)
+      Server.checklist.set_retired(plant.questions[1], is_retired)
     })
 
-    _ = shop.audit("tom", "PFP")
+    _ = plant.audit(signed_in("tom"), plant.doors, "PFP")
     go_to(2)
     signed_in("mia").send(set_retired[0])
-    expect fix("tom", shop.torque) fails e and e.message.starts_with("This action is set aside")
+    expect fix("tom", plant.torque_action) fails e
+      and e.message.starts_with("This action is set aside")
     go_to(10)
-    expect shown("tom", shop.torque).facts[0] == "Set aside"
-    expect shown("tom", shop.torque).need
+    expect shown("tom", plant.torque_action).facts[0] == "Set aside"
+    expect shown("tom", plant.torque_action).need
       == "A manager or an admin has to put its retired {if is_station { "station" } else { "question" }} back."
     signed_in("mia").send(set_retired[1])
-    expect shown("tom", shop.torque).facts == ["Open Overdue", "Nobody", "Mar 8, 2027", "1"]
+    expect shown("tom", plant.torque_action).facts == ["Open Overdue", "Nobody", "Mar 8, 2027", "1"]
 
     change = Edit.of(Phrasing { text: "Torque?" }, Phrasing { text: "Torque at 40 Nm?" })
-    _ = signed_in("mia").send(Server.checklist.reword(shop.torque.question_id, change))
-    fix("tom", shop.torque)
+    _ = signed_in("mia").send(Server.checklist.reword(plant.questions[1], change))
+    fix("tom", plant.torque_action)
     sven = signed_in("sven")
-    asked = sven.send(Server.audits.briefing(shop.plant.doors)).questions.map(it => it.wording_id)
-    _ = sven.send(submit_now(shop.plant.doors, entries(asked, "PPP")))
-    tab = sven.open_tab(action_address(shop.torque))
+    asked = sven.send(Server.audits.briefing(plant.doors)).questions.map(it => it.wording_id)
+    _ = sven.send(submit_now(plant.doors, entries(asked, "PPP")))
+    tab = sven.open_tab(action_address(plant.torque_action))
     expect shown_on(tab).facts[0] == "Closed" and tab.texts(css("h1")) == ["Torque at 40 Nm?"]
     expect tab.texts(css(".history a")) == ["Torque?", "Torque at 40 Nm?"]
   })
@@ -259,13 +249,13 @@ const already_fixed = "A fix has already been reported, so this wasn't saved."
 
 test "a fix is saved once after a lost reply, and a second person is told of it" {
   play(() => {
-    shop = shop()
-    _ = shop.audit("tom", "PFP")
+    plant = assigned_plant()
+    _ = plant.audit(signed_in("tom"), plant.doors, "PFP")
     go_to(2)
-    _ = shop.audit("tom", "PFP")
-    toms = signed_in("tom").open_tab(action_address(shop.torque))
+    _ = plant.audit(signed_in("tom"), plant.doors, "PFP")
+    toms = signed_in("tom").open_tab(action_address(plant.torque_action))
     wait(5m)
-    svens = signed_in("sven").open_tab(action_address(shop.torque))
+    svens = signed_in("sven").open_tab(action_address(plant.torque_action))
     expect shown_on(svens).facts == ["Open", "Nobody", "Mar 8, 2027", "1"]
     svens.set_network(:lost_reply(1), only: "/_calls/actions/report_fix")
     send_fix(svens, "Wrench replaced")
@@ -280,16 +270,16 @@ test "a fix is saved once after a lost reply, and a second person is told of it"
     expect waiting.history[1..] == ["tom failed it", "sven reported a fix"]
     kill()
     start([])
-    expect shown("tom", shop.torque) == waiting
+    expect shown("tom", plant.torque_action) == waiting
   })
 }
 
 test "fails that arrive together share one action, and only one of several fixes is saved" {
   play(() => {
-    shop = shop()
+    plant = assigned_plant()
     auditors = ["tom", "tina", "sven", "mia"].map(name => signed_in(name))
-    _ = tasks.map_index(4, i => shop.plant.audit(auditors[i], shop.plant.doors, "PFP"))
-    id = id_at(shop.torque)
+    _ = tasks.map_index(4, i => plant.audit(auditors[i], plant.doors, "PFP"))
+    id = id_at(plant.torque_action)
     saved = tasks.map_index(4, i => {
       auditors[i].send(Server.actions.report_fix(id, "Done")) catch refusal {
         expect refusal.message == already_fixed
@@ -300,17 +290,17 @@ test "fails that arrive together share one action, and only one of several fixes
     })
 
     expect saved.count(it => it) == 1
-    found = shown("tom", shop.torque)
+    found = shown("tom", plant.torque_action)
     expect found.facts == ["Waiting", "Nobody", "Mar 8, 2027", "4"] and found.history.size == 5
   })
 }
 
 test "a supervisor changes the owner and the date, even before auditing" {
   play(() => {
-    shop = shop()
-    _ = shop.audit("tom", "PFP")
+    plant = assigned_plant()
+    _ = plant.audit(signed_in("tom"), plant.doors, "PFP")
     go_to(2)
-    tab = signed_in("sven").open_tab(action_address(shop.torque))
+    tab = signed_in("sven").open_tab(action_address(plant.torque_action))
     tab.click("Change owner or date")
     tab.type("Owner", "a")
     expect tab.texts(css("[role=option]")).sorted()
@@ -342,92 +332,104 @@ test "a supervisor changes the owner and the date, even before auditing" {
 
 test "only a senior changes an action, only an open one, and only to an owner who can audit" {
   play(() => {
-    shop = shop()
-    _ = shop.audit("tom", "PFP")
+    plant = assigned_plant()
+    _ = plant.audit(signed_in("tom"), plant.doors, "PFP")
     go_to(2)
     admin = signed_in("admin")
     admin.send(Server.people.invite("ivy", "ivy@example.com", :team_leader))
-    admin.send(Server.people.set_disabled(shop.tina_id, true))
-    for owner_id in [id_of("admin"), id_of("ivy"), shop.tina_id, "nobody's id"] {
-      expect change_plan("sven", shop.torque, unplanned, Plan { ..unplanned, owner_id }) fails e
-        and e.message == "The owner has to be someone who can audit."
+    admin.send(Server.people.set_disabled(plant.tina_id, true))
+    for owner_id in [id_of("admin"), id_of("ivy"), plant.tina_id, "nobody's id"] {
+      expect change_plan("sven", plant.torque_action, unplanned, Plan {
+        ..unplanned,
+        owner_id,
+      }) fails e and e.message == "The owner has to be someone who can audit."
     }
 
     later = Plan { ..unplanned, due: march(9) }
     for name in ["tom", "admin"] {
-      expect change_plan(name, shop.torque, unplanned, later) fails e and e.kind is :forbidden
+      expect change_plan(name, plant.torque_action, unplanned, later) fails e
+        and e.kind is :forbidden
     }
 
-    expect fix("admin", shop.torque) fails e and e.kind is :forbidden
-    expect admin.open_tab(action_address(shop.torque)).count(css("main button")) == 0
-    admin.send(Server.stations.set_retired(shop.plant.doors, true))
-    expect change_plan("mia", shop.torque, unplanned, later) fails e
+    expect fix("admin", plant.torque_action) fails e and e.kind is :forbidden
+    expect admin.open_tab(action_address(plant.torque_action)).count(css("main button")) == 0
+    admin.send(Server.stations.set_retired(plant.doors, true))
+    expect change_plan("mia", plant.torque_action, unplanned, later) fails e
       and e.message.contains("set aside")
-    admin.send(Server.stations.set_retired(shop.plant.doors, false))
-    expect shown("mia", shop.torque).history.size == 1
+    admin.send(Server.stations.set_retired(plant.doors, false))
+    expect shown("mia", plant.torque_action).history.size == 1
 
-    change_plan("mia", shop.torque, unplanned, later)
-    expect change_plan("sven", shop.torque, unplanned, Plan { ..unplanned, due: march(10) }) fails _
-    fix("tom", shop.torque)
-    expect change_plan("mia", shop.torque, later, unplanned) fails e and e.message == already_fixed
-    expect shown("mia", shop.torque).facts == ["Waiting", "Nobody", "Mar 9, 2027", "1"]
+    change_plan("mia", plant.torque_action, unplanned, later)
+    expect change_plan("sven", plant.torque_action, unplanned, Plan {
+      ..unplanned,
+      due: march(10),
+    }) fails _
+
+    fix("tom", plant.torque_action)
+    expect change_plan("mia", plant.torque_action, later, unplanned) fails e
+      and e.message == already_fixed
+    expect shown("mia", plant.torque_action).facts == ["Waiting", "Nobody", "Mar 9, 2027", "1"]
   })
 }
 
 test "an overdue action gets a new owner and keeps its date" {
   play(() => {
-    shop = shop()
-    _ = shop.audit("tom", "PFP")
+    plant = assigned_plant()
+    _ = plant.audit(signed_in("tom"), plant.doors, "PFP")
     go_to(9)
-    change_plan("mia", shop.torque, unplanned, Plan { ..unplanned, owner_id: shop.tina_id })
-    expect shown("mia", shop.torque).facts == ["Open Overdue", "tina", "Mar 8, 2027", "1"]
-    signed_in("admin").send(Server.people.set_role(shop.tina_id, :admin))
-    expect shown("mia", shop.torque).facts[1] == "Nobody"
-    expect shown("mia", shop.torque).need == "A fix, from tom."
+    change_plan("mia", plant.torque_action, unplanned, Plan {
+      ..unplanned,
+      owner_id: plant.tina_id,
+    })
+
+    expect shown("mia", plant.torque_action).facts == ["Open Overdue", "tina", "Mar 8, 2027", "1"]
+    signed_in("admin").send(Server.people.set_role(plant.tina_id, :admin))
+    expect shown("mia", plant.torque_action).facts[1] == "Nobody"
+    expect shown("mia", plant.torque_action).need == "A fix, from tom."
   })
 }
 
 test "whatever fails while an audit is submitted, its fail and its closing are saved with it or not at all" {
   set_time_limit(2m)
   play(() => {
-    shop = shop()
-    _ = shop.audit("tom", "PFP")
-    fix("tom", shop.torque)
+    plant = assigned_plant()
+    _ = plant.audit(signed_in("tom"), plant.doors, "PFP")
+    fix("tom", plant.torque_action)
     tina = signed_in("tina")
     simulate(() => {
-      _ = shop.plant.audit(tina, shop.plant.doors, "PPF") catch _ { return }
+      _ = plant.audit(tina, plant.doors, "PPF") catch _ { return }
     })
 
     power_loss()
     start([])
 
     tom = signed_in("tom")
-    is_saved = tom.send(Server.reports.one(shop.plant.doors, march(1), 0)).same_day.size == 2
-    expect tom.send(Server.actions.one(id_at(shop.torque))).summary.status
+    is_saved = tom.send(Server.reports.one(plant.doors, march(1), 0)).same_day.size == 2
+    expect tom.send(Server.actions.one(id_at(plant.torque_action))).summary.status
       == if is_saved { :closed } else { :waiting }
-    expect tom.post_call(Server.actions.one(id_at(shop.tidy))).status()
+    expect tom.post_call(Server.actions.one(id_at(plant.tidy_action))).status()
       == if is_saved { 200 } else { 404 }
   })
 }
 
 test "a fail that a fast clock dated ahead stays sealed, and a later one is followed as usual" {
   play(() => {
-    shop = shop()
+    plant = assigned_plant()
     move_clock(24h * 100)
-    _ = shop.audit("tom", "PFP")
-    fix("tom", shop.torque)
+    _ = plant.audit(signed_in("tom"), plant.doors, "PFP")
+    fix("tom", plant.torque_action)
     move_clock(-24h * 100)
     go_to(2)
-    expect shown("tina", shop.torque).facts.is_empty()
-    _ = shop.audit("tina", "PFP")
-    expect shown("tina", shop.torque) == Shown {
+    expect shown("tina", plant.torque_action).facts.is_empty()
+    _ = plant.audit(signed_in("tina"), plant.doors, "PFP")
+    expect shown("tina", plant.torque_action) == Shown {
       facts: ["Open", "Nobody", "Mar 9, 2027", "1"],
       need: "A fix, from tom.",
       history: ["tina failed it, which opened this action"],
     }
 
-    fix("tina", shop.torque)
-    _ = shop.audit("sven", "PPP")
+    fix("tina", plant.torque_action)
+    _ = plant.audit(signed_in("sven"), plant.doors, "PPP")
     closed = signed_in("sven").send(Server.action_lists.with_status(:closed, none, Query {})).page
     expect closed.rows.map(it => (it.fails, it.due)) == [(1, march(9))]
   })
@@ -435,14 +437,18 @@ test "a fail that a fast clock dated ahead stays sealed, and a later one is foll
 
 test "a closed action keeps its owner after they've left" {
   play(() => {
-    shop = shop()
-    _ = shop.audit("sven", "PFP")
-    change_plan("sven", shop.torque, unplanned, Plan { ..unplanned, owner_id: shop.tina_id })
-    fix("sven", shop.torque)
-    _ = shop.audit("mia", "PPP")
-    closed = shown("mia", shop.torque)
-    signed_in("admin").send(Server.people.set_disabled(shop.tina_id, true))
-    expect closed.facts[..2] == ["Closed", "tina"] and shown("mia", shop.torque) == closed
+    plant = assigned_plant()
+    _ = plant.audit(signed_in("sven"), plant.doors, "PFP")
+    change_plan("sven", plant.torque_action, unplanned, Plan {
+      ..unplanned,
+      owner_id: plant.tina_id,
+    })
+
+    fix("sven", plant.torque_action)
+    _ = plant.audit(signed_in("mia"), plant.doors, "PPP")
+    closed = shown("mia", plant.torque_action)
+    signed_in("admin").send(Server.people.set_disabled(plant.tina_id, true))
+    expect closed.facts[..2] == ["Closed", "tina"] and shown("mia", plant.torque_action) == closed
   })
 }
 
@@ -450,13 +456,13 @@ test "a history shows the whole standard, on a phone too" {
   standard = Standard.of(each("The check label is in date.\n".repeat(35), "W".repeat(1_000)))
     else panic("that fits")
   play(() => {
-    shop = shop()
-    (tom, mia) = (shop.plant.tom, shop.plant.mia)
+    plant = assigned_plant()
+    (tom, mia) = (plant.tom, plant.mia)
     change = Edit.of(Phrasing { text: "Torque?" }, Phrasing { text: "Torque?", standard })
-    _ = mia.send(Server.checklist.reword(shop.torque.question_id, change))
-    asked = tom.send(Server.audits.briefing(shop.plant.doors)).questions.map(it => it.wording_id)
-    _ = tom.send(submit_now(shop.plant.doors, entries(asked, "PFP")))
-    tab = tom.open_tab(action_address(shop.torque))
+    _ = mia.send(Server.checklist.reword(plant.questions[1], change))
+    asked = tom.send(Server.audits.briefing(plant.doors)).questions.map(it => it.wording_id)
+    _ = tom.send(submit_now(plant.doors, entries(asked, "PFP")))
+    tab = tom.open_tab(action_address(plant.torque_action))
     wording = css(".history div > small")
     expect tab.texts(wording) == ["Torque? {standard.replace("\n", " ").trim()}"]
     for width in [1280, 390] {

@@ -2,7 +2,7 @@ import tasks
 import test_tabs { css }
 import server/scenarios { anonymous, kill, start, stored_rows }
 import ./checklist { Phrasing }
-import ./helpers { choose, invited, now, signed_in, submit_form, wait_until }
+import ./helpers { choose, now, signed_in, submit_form, wait_until }
 import ./main { play }
 import ./people
 import ./plant { entries, small_plant, submit_now }
@@ -70,7 +70,7 @@ test "a team leader may audit a station again that day, and a supervisor may not
 
 test "a team leader can audit a station every hour of the longest day, but not without end" {
   play(() => {
-    (plant, _) = (small_plant(), invited("tina"))
+    plant = small_plant()
     wait_until("2027-10-31T00:00:01+02:00")
     for hour in 0..25 {
       if hour > 0 { scenarios.wait(1h) }

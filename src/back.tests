@@ -2,10 +2,9 @@
 import sim { always }
 import test_tabs { BrowserTab, css, open_tab }
 import server/scenarios { move_clock, wait }
-import ./actions { Shop, shop }
-import ./helpers { choose, go_to, sign_in_by_form, submit_form }
+import ./helpers { choose, go_to, sign_in_by_form, signed_in, submit_form }
 import ./main { play }
-import ./plant { action_address, address_of }
+import ./plant { Plant, action_address, address_of, assigned_plant }
 
 with scenarios, test_tabs
 
@@ -13,8 +12,8 @@ fn sign_in(tab: BrowserTab, name: Str) { sign_in_by_form(tab, name, "a-password"
 
 // It's Tuesday, and Tom has just failed Torque. If he did so on Monday too, Sven can see its
 // action.
-fn tablet_on_toms_action(shop: Shop, has_mondays_audit: Bool) -> BrowserTab {
-  if has_mondays_audit { _ = shop.audit("tom", "PFF") }
+fn tablet_on_toms_action(plant: Plant, has_mondays_audit: Bool) -> BrowserTab {
+  if has_mondays_audit { _ = plant.audit(signed_in("tom"), plant.doors, "PFF") }
   go_to(2)
   tab = open_tab("/", browser: "tablet")
   sign_in(tab, "tom")
@@ -43,7 +42,7 @@ fn leave_for_20_minutes() {
 test "Back and Forward don't show the next person an action, which they can still open" {
   has_mondays_audit = each(true, false)
   play(() => {
-    tab = tablet_on_toms_action(shop(), has_mondays_audit)
+    tab = tablet_on_toms_action(assigned_plant(), has_mondays_audit)
     choose(tab, ["Today", "Sign out"])
     always(
       () => not shows_an_action(tab),
@@ -66,7 +65,7 @@ test "Back and Forward don't show the next person an action, which they can stil
 test "signing in on a tablet that was left on an action only brings its opener back to it" {
   (name, is_reloaded) = (each("sven", "tom"), each(false, true))
   play(() => {
-    tab = tablet_on_toms_action(shop(), true)
+    tab = tablet_on_toms_action(assigned_plant(), true)
     leave_for_20_minutes()
     if is_reloaded { tab.reload() }
     if name == "sven" {
@@ -84,7 +83,7 @@ test "signing in on a tablet that was left on an action only brings its opener b
 test "a link that's pressed once the session has ended is still its presser's" {
   (has_mondays_audit, is_offline) = (each(true, false), each(false, true))
   play(() => {
-    tab = tablet_on_toms_action(shop(), has_mondays_audit)
+    tab = tablet_on_toms_action(assigned_plant(), has_mondays_audit)
     tab.back()
     if is_offline { tab.set_network(:offline) }
     move_clock(20m)
@@ -98,7 +97,7 @@ test "a link that's pressed once the session has ended is still its presser's" {
 
 test "opening an action himself doesn't let Sven go back to Tom's visit to it" {
   play(() => {
-    tab = tablet_on_toms_action(shop(), true)
+    tab = tablet_on_toms_action(assigned_plant(), true)
     choose(tab, ["Today", "Sign out"])
     sign_in(tab, "sven")
     choose(tab, ["Actions", "Torque?"])
@@ -113,14 +112,14 @@ test "opening an action himself doesn't let Sven go back to Tom's visit to it" {
 test "a link to an action works for the next person, in a new tab or in the same one" {
   is_new_tab = each(true, false)
   play(() => {
-    shop = shop()
-    var tab = tablet_on_toms_action(shop, true)
+    plant = assigned_plant()
+    var tab = tablet_on_toms_action(plant, true)
     if is_new_tab {
       leave_for_20_minutes()
-      tab = open_tab(action_address(shop.torque), browser: "tablet")
+      tab = open_tab(action_address(plant.torque_action), browser: "tablet")
     } else {
       choose(tab, ["Today", "Sign out"])
-      tab.visit(action_address(shop.torque))
+      tab.visit(action_address(plant.torque_action))
     }
 
     sign_in(tab, "sven")
@@ -207,16 +206,16 @@ test "the history returns people to their own screens, and to Today in place of 
 ) {
   set_time_limit(3m)
   play(() => {
-    shop = shop()
-    _ = shop.audit("tom", "PFP")
+    plant = assigned_plant()
+    _ = plant.audit(signed_in("tom"), plant.doors, "PFP")
     go_to(2)
-    report = shop.audit("tom", "PFF")
+    report = plant.audit(signed_in("tom"), plant.doors, "PFF")
     addresses: List<Text> = [
-      action_address(shop.torque),
-      action_address(shop.tidy),
+      action_address(plant.torque_action),
+      action_address(plant.tidy_action),
       address_of(report),
       "/audits?search=Doors",
-      "/audit/{shop.plant.doors}",
+      "/audit/{plant.doors}",
     ]
 
     tab = open_tab("/", browser: "tablet")

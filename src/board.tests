@@ -70,18 +70,16 @@ test "a screen that's left open overnight shows the new day's stations" {
 
 test "a station is on its own team leader's list, and on everyone's once they've gone" {
   play(() => {
-    (plant, (tina, tina_id)) = (small_plant(), invited("tina"))
-    doors = Details { name: "Doors", line: "Trim" }
-    change = Edit.of(doors, Details { ..doors, auditor_ids: [tina_id] })
-    _ = plant.mia.send(Server.stations.update(plant.doors, change))
+    plant = small_plant()
+    plant.assign_doors([plant.tina_id])
 
     toms = plant.tom.open_tab("/")
     expect listed(toms, ".due") == ["Wheels"] and listed(toms, ".others") == ["Doors"]
     expect toms.is_visible("Audit: Doors")  // He may cover for her.
-    expect listed(tina.open_tab("/"), ".due") == ["Wheels", "Doors"]
+    expect listed(plant.tina.open_tab("/"), ".due") == ["Wheels", "Doors"]
     expect listed(plant.sven.open_tab("/"), ".due") == ["Wheels", "Doors"]
 
-    plant.admin.send(Server.people.set_disabled(tina_id, true))
+    plant.admin.send(Server.people.set_disabled(plant.tina_id, true))
     plant.admin.send(Server.stations.set_retired(plant.wheels, true))
     toms.reload()
     expect listed(toms, ".due") == ["Doors"] and listed(toms, ".others").is_empty()

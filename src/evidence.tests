@@ -3,7 +3,7 @@ import test_tabs { css }
 import server/scenarios
 import ./audits
 import ./checklist { Phrasing }
-import ./helpers { invited, rows, signed_in }
+import ./helpers { rows, signed_in }
 import ./main { play }
 import ./plant { audit_for_a_day, entries, small_plant, submit_now }
 
@@ -121,9 +121,9 @@ test "the ranking's filters carry over to a question" {
 
 test "of two team leaders, the later one is named before the senior audit and after it" {
   play(() => {
-    (plant, (tina, _)) = (small_plant(), invited("tina"))
+    plant = small_plant()
     _ = plant.audit(plant.tom, plant.doors, "FFF")
-    _ = plant.audit(tina, plant.doors, "PPP")
+    _ = plant.audit(plant.tina, plant.doors, "PPP")
     expect plant.sven.send(Server.audits.briefing(plant.doors)).routine?.auditor == "tina"
     _ = plant.audit(plant.sven, plant.doors, "FPP")
     tab = plant.sven.open_tab("/disagreements/{plant.questions[0]}")
@@ -133,7 +133,7 @@ test "of two team leaders, the later one is named before the senior audit and af
 
 test "a disagreement names the last team leader, even if an earlier one answered alike" {
   play(() => {
-    (plant, _) = (small_plant(), invited("tina"))
+    plant = small_plant()
     for (name, verdicts) in [("tom", "PPP"), ("tina", "PPP"), ("sven", "PFP")] {
       _ = plant.audit(signed_in(name), plant.doors, verdicts)
       scenarios.wait(1h)

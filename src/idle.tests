@@ -1,10 +1,9 @@
 // A session lasts while its device is used, and the screen hides itself once that's put down.
 import test_tabs { BrowserTab, css }
 import server/scenarios { kill, move_clock, start, wait }
-import ./action
 import ./audits
 import ./checklist
-import ./helpers { choose, invited, sign_in_by_form, signed_in, submit_form }
+import ./helpers { choose, sign_in_by_form, signed_in, submit_form }
 import ./main { play }
 import ./plant { Plant, action_address, address_of, entries, small_plant, submit_now }
 
@@ -15,7 +14,7 @@ const note = "Loose bolt"
 test "a report that's left on a tablet hides itself, while others go on auditing" {
   set_time_limit(2m)
   play(() => {
-    (plant, (tina, _)) = (small_plant(), invited("tina"))
+    plant = small_plant()
     tab = plant.tom.open_tab("/audit/{plant.doors}")
     choose(tab, ["Pass: Gloves?", "Fail: Torque?", "Pass: Tidy?"])
     tab.type("Note: Torque?", note)
@@ -23,7 +22,7 @@ test "a report that's left on a tablet hides itself, while others go on auditing
     report = tab.address()
     for minutes in [5, 10, 15, 20] {
       wait(5m)
-      _ = plant.audit(tina, plant.doors, "PPP")
+      _ = plant.audit(plant.tina, plant.doors, "PPP")
       if minutes == 10 {
         expect tab.texts(css(".given")) == ["Pass", "Fail {note}", "Pass"]
       }
@@ -114,11 +113,7 @@ fn open_at(left_at: LeftAt, plant: Plant) -> BrowserTab {
     :report => address_of(id)
     :log => "/audits"
     :calendar => "/calendar"
-    :action => action_address(action.ActionKey {
-      station_id: plant.doors,
-      question_id: plant.questions[1],
-      number: 1,
-    })
+    :action => action_address(plant.torque_action)
     :ranking => "/disagreements"
     :question | :rewording => "/disagreements/{plant.questions[1]}"
     :form | :last_warning | :quoted_note | :listed_draft => "/audit/{plant.wheels}"

@@ -9,7 +9,7 @@ import ../share/tally { Tally }
 import ./audits { Entry }
 import ./checklist { Phrasing }
 import ./evidence
-import ./helpers { invited, signed_in }
+import ./helpers { id_of, signed_in }
 import ./main { play }
 import ./people
 import ./plant { small_plant, submit_now }
@@ -169,13 +169,12 @@ data Real {
 }
 
 fn set_up() -> Real {
-  (plant, _) = (small_plant(), invited("tina"))
-  everyone = plant.admin.send(Server.people.list())
+  plant = small_plant()
   seats = plant.admin.send(Server.stations.add(Details { name: "Seats", line: "Trim" }))
   Real {
     admin: plant.admin,
     clients: Who.all.map(who => signed_in(who.name)),
-    person_ids: Who.all.filter_map(who => everyone.first_where(it => it.name == who.name)?.id),
+    person_ids: Who.all.map(who => id_of(who.name)),
     station_ids: [plant.doors, seats, plant.wheels],
     question_ids: plant.questions,
   }

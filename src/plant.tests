@@ -6,40 +6,66 @@ import ./action { ActionKey }
 import ./actions { Plan }
 import ./audits { Entry, Submission }
 import ./checklist { Phrasing }
-import ./helpers { invited, now, signed_in }
+import ./helpers { id_of, invited, now, signed_in }
 import ./state { AuditId, QuestionText }
 import ./stations { Details }
 
 pub data Plant {
   admin: TestClient,
   tom: TestClient,   // a team leader
+  tina: TestClient,  // another
   sven: TestClient,  // a supervisor
   mia: TestClient,   // a manager
   tom_id: Text,
+  tina_id: Text,
   doors: Text,            // a station on the line Trim
   wheels: Text,           // a station on the line Chassis
   questions: List<Text>,  // Gloves?, Torque? and Tidy?
+
+  // The first actions that fails of those two questions would open at Doors.
+  torque_action: ActionKey,
+  tidy_action: ActionKey,
 }
 
+// Nobody is assigned to a station.
 pub fn small_plant() -> Plant {
-  (admin, (tom, tom_id)) = (signed_in("admin"), invited("tom"))
+  (admin, (tom, tom_id), (tina, tina_id)) = (signed_in("admin"), invited("tom"), invited("tina"))
+  doors = admin.send(Server.stations.add(Details { name: "Doors", line: "Trim" }))
   texts: List<QuestionText> = ["Gloves?", "Torque?", "Tidy?"]
+  questions = texts.map(text => admin.send(Server.checklist.add(Phrasing { text })))
   Plant {
     admin,
     tom,
+    tina,
     sven: invited("sven", :supervisor).0,
     mia: invited("mia", :manager).0,
     tom_id,
-    doors: admin.send(Server.stations.add(Details { name: "Doors", line: "Trim" })),
+    tina_id,
+    doors,
     wheels: admin.send(Server.stations.add(Details { name: "Wheels", line: "Chassis" })),
-    questions: texts.map(text => admin.send(Server.checklist.add(Phrasing { text }))),
+    questions,
+    torque_action: ActionKey { station_id: doors, question_id: questions[1], number: 1 },
+    tidy_action: ActionKey { station_id: doors, question_id: questions[2], number: 1 },
   }
+}
+
+// The same plant, with Doors assigned to Tom and Sven.
+pub fn assigned_plant() -> Plant {
+  plant = small_plant()
+  plant.assign_doors([plant.tom_id, id_of("sven")])
+  plant
+}
+
+pub fn Plant.assign_doors(self, auditor_ids: List<Text>) {
+  was = Details { name: "Doors", line: "Trim" }
+  _ = @mia.send(Server.stations.update(@doors, Edit.of(was, Details { ..was, auditor_ids })))
 }
 
 // For a scene that has let enough time pass to end a session.
 pub fn Plant.sign_in_again(edit self) {
   @admin = signed_in("admin")
   @tom = signed_in("tom")
+  @tina = signed_in("tina")
   @sven = signed_in("sven")
   @mia = signed_in("mia")
 }

@@ -3,17 +3,17 @@ import calls { Edit }
 import test_tabs { BrowserTab, css }
 import server/scenarios { move_clock, set_disk_fault, wait }
 import ./action { ActionKey, FixNote }
-import ./actions { Shop, shop }
 import ./checklist { Phrasing }
 import ./helpers { choose, go_to, sign_in_if_asked, signed_in, submit_form, wait_until }
 import ./main { play }
-import ./plant { entries, id_at, submit_now }
+import ./plant { Plant, assigned_plant, entries, id_at, submit_now }
 import ./state { Note }
+import ./actions
 
 with scenarios, test_tabs
 
-fn open_form(shop: Shop, name: Str) -> BrowserTab {
-  signed_in(name).open_tab("/audit/{shop.plant.doors}")
+fn open_form(plant: Plant, name: Str) -> BrowserTab {
+  signed_in(name).open_tab("/audit/{plant.doors}")
 }
 
 // The lines of the reminders under that question.
@@ -22,8 +22,8 @@ fn under(tab: BrowserTab, question: Str) -> List<Text> {
 }
 
 // The lines of all the reminders on this person's form.
-fn recalled(shop: Shop, name: Str) -> List<Text> {
-  tab = open_form(shop, name)
+fn recalled(plant: Plant, name: Str) -> List<Text> {
+  tab = open_form(plant, name)
   expect tab.is_visible("0 of 3 answered")
   found = tab.texts(css(".reminder > *"))
   tab.close()
@@ -31,10 +31,10 @@ fn recalled(shop: Shop, name: Str) -> List<Text> {
 }
 
 // Every answer gets the note, so that a pass's would show if it were taken for a fail's.
-fn audit_with_note(shop: Shop, name: Str, verdicts: Str, note: Note) {
-  var given = entries(shop.plant.questions, verdicts)
+fn audit_with_note(plant: Plant, name: Str, verdicts: Str, note: Note) {
+  var given = entries(plant.questions, verdicts)
   for edit entry in given { entry.note = note }
-  _ = signed_in(name).send(submit_now(shop.plant.doors, given))
+  _ = signed_in(name).send(submit_now(plant.doors, given))
 }
 
 fn fix_with_note(name: Str, key: ActionKey, note: FixNote) {
@@ -45,20 +45,20 @@ const toms_fail = "Last failed on Mar 1, 2027, by tom"
 
 test "every level's form recalls a fail under its own question and station, and stays blank" {
   play(() => {
-    shop = shop()
-    audit_with_note(shop, "tom", "PFP", "Label expired")
+    plant = assigned_plant()
+    audit_with_note(plant, "tom", "PFP", "Label expired")
     go_to(2)
     for name in ["tom", "tina", "sven", "mia"] {
-      tab = open_form(shop, name)
+      tab = open_form(plant, name)
       expect under(tab, "Torque?") == [toms_fail, "Label expired"]
       expect tab.count(css(".reminder")) == 1 and tab.count(css("form a")) == 0
       expect tab.is_visible("0 of 3 answered") and tab.count(css("textarea")) == 0
-      tab.visit("/audit/{shop.plant.wheels}")
+      tab.visit("/audit/{plant.wheels}")
       expect tab.is_visible("0 of 3 answered") and tab.count(css(".reminder")) == 0
       tab.close()
     }
 
-    svens = open_form(shop, "sven")
+    svens = open_form(plant, "sven")
     choose(svens, ["Pass: Gloves?", "Fail: Torque?", "Pass: Tidy?"])
     expect svens.value("Note: Torque?") == ""
     submit_form(svens)
@@ -68,13 +68,13 @@ test "every level's form recalls a fail under its own question and station, and 
 
 test "the last fail is the latest one submitted, even with no note and a pass since" {
   play(() => {
-    shop = shop()
-    audit_with_note(shop, "tom", "PFP", "Label expired")
-    audit_with_note(shop, "sven", "PFP", each("", " \n"))
+    plant = assigned_plant()
+    audit_with_note(plant, "tom", "PFP", "Label expired")
+    audit_with_note(plant, "sven", "PFP", each("", " \n"))
     go_to(2)
-    audit_with_note(shop, "tom", "PPP", "Fine now")
+    audit_with_note(plant, "tom", "PPP", "Fine now")
     go_to(3)
-    tab = open_form(shop, "mia")
+    tab = open_form(plant, "mia")
     expect under(tab, "Torque?") == ["Last failed on Mar 1, 2027, by sven"]
     expect tab.count(css(".reminder q")) == 0
   })
@@ -82,8 +82,8 @@ test "the last fail is the latest one submitted, even with no note and a pass si
 
 test "a team leader who audits again gets a blank form that recalls their own fail" {
   play(() => {
-    shop = shop()
-    tab = open_form(shop, "tom")
+    plant = assigned_plant()
+    tab = open_form(plant, "tom")
     choose(tab, ["Pass: Gloves?", "Pass: Torque?", "Fail: Tidy?"])
     tab.type("Note: Tidy?", "Bolts on the floor")
     submit_form(tab)
@@ -96,18 +96,18 @@ test "a team leader who audits again gets a blank form that recalls their own fa
 
 test "a fail of an earlier wording says so, and one of a question that was put back doesn't" {
   play(() => {
-    shop = shop()
-    _ = shop.audit("tom", "PFF")
+    plant = assigned_plant()
+    _ = plant.audit(signed_in("tom"), plant.doors, "PFF")
     go_to(2)
-    (mia, left_open) = (signed_in("mia"), open_form(shop, "tina"))
+    (mia, left_open) = (signed_in("mia"), open_form(plant, "tina"))
     change = Edit.of(Phrasing { text: "Torque?" }, Phrasing { text: "Torque at 40 Nm?" })
-    _ = mia.send(Server.checklist.reword(shop.torque.question_id, change))
+    _ = mia.send(Server.checklist.reword(plant.questions[1], change))
     for is_retired in [true, false] {
-      mia.send(Server.checklist.set_retired(shop.tidy.question_id, is_retired))
+      mia.send(Server.checklist.set_retired(plant.questions[2], is_retired))
     }
 
     wait(3s)
-    for tab in [open_form(shop, "sven"), left_open] {
+    for tab in [open_form(plant, "sven"), left_open] {
       expect under(tab, "Torque at 40 Nm?") == ["{toms_fail}, in an earlier wording"]
       expect under(tab, "Tidy?") == [toms_fail]
     }
@@ -116,28 +116,28 @@ test "a fail of an earlier wording says so, and one of a question that was put b
 
 test "today's fail is recalled only for those who have audited, and hides no earlier one" {
   play(() => {
-    shop = shop()
-    audit_with_note(shop, "tom", "PFP", "Label expired")
+    plant = assigned_plant()
+    audit_with_note(plant, "tom", "PFP", "Label expired")
     go_to(2)
-    svens = open_form(shop, "sven")
-    audit_with_note(shop, "tina", "FFP", "Sealed words")
+    svens = open_form(plant, "sven")
+    audit_with_note(plant, "tina", "FFP", "Sealed words")
     wait(5s)
     expect svens.texts(css(".reminder > *")) == [toms_fail, "Label expired"]
     expect not svens.received_text().contains("Sealed words")
-    for name in ["tom", "mia"] { expect recalled(shop, name) == [toms_fail, "Label expired"] }
+    for name in ["tom", "mia"] { expect recalled(plant, name) == [toms_fail, "Label expired"] }
 
-    _ = shop.audit("tom", "PPP")
-    expect under(open_form(shop, "tom"), "Torque?")
+    _ = plant.audit(signed_in("tom"), plant.doors, "PPP")
+    expect under(open_form(plant, "tom"), "Torque?")
       == ["Last failed on Mar 2, 2027, by tina", "Sealed words"]
   })
 }
 
 test "an open form gets the day's fails once midnight has been saved" {
   play(() => {
-    shop = shop()
-    _ = shop.audit("tom", "PFP")
+    plant = assigned_plant()
+    _ = plant.audit(signed_in("tom"), plant.doors, "PFP")
     wait_until("2027-03-01T23:59:00+01:00")
-    tab = open_form(shop, "mia")
+    tab = open_form(plant, "mia")
     set_disk_fault(:full)
     wait(2m)
     expect tab.is_visible("0 of 3 answered") and under(tab, "Torque?").is_empty()
@@ -149,15 +149,15 @@ test "an open form gets the day's fails once midnight has been saved" {
 
 test "a fail leaves an open form at the end of the 30th day after its own, and a fix stays" {
   play(() => {
-    shop = shop()
-    _ = shop.audit("tom", "PFF")
-    fix_with_note("tom", shop.tidy, "Swept")
+    plant = assigned_plant()
+    _ = plant.audit(signed_in("tom"), plant.doors, "PFF")
+    fix_with_note("tom", plant.tidy_action, "Swept")
     fix: List<Text> = ["Fix reported on Mar 1, 2027, by tom", "Swept"]
     wait_until("2027-03-31T23:30:00+02:00")
-    expect recalled(shop, "mia") == [toms_fail, toms_fail, fix[0], fix[1]]
+    expect recalled(plant, "mia") == [toms_fail, toms_fail, fix[0], fix[1]]
 
     wait_until("2027-03-31T23:59:00+02:00")
-    tab = open_form(shop, "mia")
+    tab = open_form(plant, "mia")
     wait(50s)
     expect under(tab, "Torque?") == [toms_fail]
     wait(15s)
@@ -166,17 +166,17 @@ test "a fail leaves an open form at the end of the 30th day after its own, and a
 
     for moment in ["2027-04-01T00:30:00+02:00", "2030-04-01T00:30:00+02:00"] {
       wait_until(moment)
-      expect recalled(shop, "mia") == fix
+      expect recalled(plant, "mia") == fix
     }
   })
 }
 
 test "a reminder doesn't start the two hours, or count as an unfinished audit" {
   play(() => {
-    shop = shop()
-    audit_with_note(shop, "tom", "PFP", "Label expired")
+    plant = assigned_plant()
+    audit_with_note(plant, "tom", "PFP", "Label expired")
     go_to(2)
-    tab = open_form(shop, "sven")
+    tab = open_form(plant, "sven")
     expect under(tab, "Torque?") == [toms_fail, "Label expired"]
     if each(false, true) {
       tab.click("Sign out")
@@ -195,44 +195,44 @@ test "a reminder doesn't start the two hours, or count as an unfinished audit" {
 test "a fix is recalled until its action is closed or reopened, by an audit that isn't sealed" {
   (verdicts, last_fail) = each(("PPP", toms_fail), ("PFP", "Last failed on Mar 3, 2027, by tina"))
   play(() => {
-    shop = shop()
-    _ = shop.audit("tom", "PFP")
+    plant = assigned_plant()
+    _ = plant.audit(signed_in("tom"), plant.doors, "PFP")
     go_to(2)
-    fix_with_note("tom", shop.torque, "Wrench replaced")
+    fix_with_note("tom", plant.torque_action, "Wrench replaced")
     go_to(3)
     both: List<Text> = [toms_fail, "Fix reported on Mar 2, 2027, by tom", "Wrench replaced"]
-    tab = open_form(shop, "tina")
+    tab = open_form(plant, "tina")
     expect under(tab, "Torque?") == both and tab.count(css(".reminder")) == 2
     expect tab.count(css("form a")) == 0
-    tab.visit("/audit/{shop.plant.wheels}")
+    tab.visit("/audit/{plant.wheels}")
     expect tab.is_visible("0 of 3 answered") and tab.count(css(".reminder")) == 0
     tab.close()
 
-    _ = shop.audit("tina", verdicts)
-    expect recalled(shop, "tina") == [last_fail] and recalled(shop, "sven") == both
+    _ = plant.audit(signed_in("tina"), plant.doors, verdicts)
+    expect recalled(plant, "tina") == [last_fail] and recalled(plant, "sven") == both
     go_to(4)
-    expect recalled(shop, "sven") == [last_fail]
+    expect recalled(plant, "sven") == [last_fail]
   })
 }
 
 test "a fix that follows a sealed fail is sealed with it, and the earlier fix stays" {
   is_closed_first = each(false, true)
   play(() => {
-    shop = shop()
-    _ = shop.audit("tom", "PFP")
-    fix_with_note("tom", shop.torque, "First")
+    plant = assigned_plant()
+    _ = plant.audit(signed_in("tom"), plant.doors, "PFP")
+    fix_with_note("tom", plant.torque_action, "First")
     go_to(2)
-    if is_closed_first { _ = shop.audit("tina", "PPP") }
-    _ = shop.audit("tina", "PFF")
+    if is_closed_first { _ = plant.audit(signed_in("tina"), plant.doors, "PPP") }
+    _ = plant.audit(signed_in("tina"), plant.doors, "PFF")
     number = if is_closed_first { 2 } else { 1 }
-    fix_with_note("tina", ActionKey { ..shop.torque, number }, "Second")
-    fix_with_note("tina", shop.tidy, "Swept")
-    expect recalled(shop, "sven") == [toms_fail, "Fix reported on Mar 1, 2027, by tom", "First"]
+    fix_with_note("tina", ActionKey { ..plant.torque_action, number }, "Second")
+    fix_with_note("tina", plant.tidy_action, "Swept")
+    expect recalled(plant, "sven") == [toms_fail, "Fix reported on Mar 1, 2027, by tom", "First"]
 
     go_to(3)
     (failed, fixed) =
       ("Last failed on Mar 2, 2027, by tina", "Fix reported on Mar 2, 2027, by tina")
-    expect recalled(shop, "sven") == [failed, fixed, "Second", failed, fixed, "Swept"]
+    expect recalled(plant, "sven") == [failed, fixed, "Second", failed, fixed, "Swept"]
   })
 }
 
@@ -240,14 +240,14 @@ test "a long fix appears whole on an open form, on a phone too, and leaves its a
   long = FixNote.of(each("Wrench 42\n".repeat(49) + "That's all", "é".repeat(500)))
     else panic("that's 500 characters")
   play(() => {
-    shop = shop()
-    _ = shop.audit("tom", "PFP")
+    plant = assigned_plant()
+    _ = plant.audit(signed_in("tom"), plant.doors, "PFP")
     go_to(2)
-    tab = open_form(shop, "sven")
+    tab = open_form(plant, "sven")
     tab.resize(390, 900)
     choose(tab, ["Pass: Gloves?", "Add a note: Torque?"])
     tab.type("Note: Torque?", "Checking the label")
-    fix_with_note("tom", shop.torque, long)
+    fix_with_note("tom", plant.torque_action, long)
     wait(3s)
     expect under(tab, "Torque?")
       == [toms_fail, "Fix reported on Mar 2, 2027, by tom", long.replace("\n", " ")]

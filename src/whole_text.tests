@@ -2,7 +2,7 @@
 import calls { Edit }
 import test_tabs { BrowserTab, css }
 import server/scenarios { TestClient }
-import ./action { ActionKey, FixNote }
+import ./action { FixNote }
 import ./actions
 import ./audits
 import ./checklist { Phrasing }
@@ -111,7 +111,7 @@ test "every screen shows all the lines of any note and any standard" {
     plant = small_plant()
     set_torques_standard(plant, standard)
     report = address_of(disagree_on_torque(plant, note))
-    key = ActionKey { station_id: plant.doors, question_id: plant.questions[1], number: 1 }
+    key = plant.torque_action
     plant.sven.send(Server.actions.report_fix(id_at(key), FixNote.of(fix) else panic("that fits")))
 
     // Each screen, with who opens it, and how often it shows the standard, the note and the fix.
