@@ -20,7 +20,7 @@ import ./plant {
 }
 import ./reminders
 import ./reports
-import ./state { Note, PlaceName }
+import ./state { PlaceName }
 import ./stations { Details }
 
 // Everyone in the plant works on the same data, so this tests visitors, the roles, and people who
@@ -138,18 +138,9 @@ fn outsiders_at(moment: Str, edit plant: Plant) -> List<TestClient> {
 }
 
 // Tom and then `senior` audit Doors, each with the note on their first answer.
-fn audit_doors(
-  plant: Plant,
-  senior: TestClient,
-  toms: Str,
-  seniors: Str,
-  note: Note = "",
-) -> Reply {
-  var first = entries(plant.questions, toms), second = entries(plant.questions, seniors)
-  first[0].note = note
-  second[0].note = note
-  _ = plant.tom.send(submit_now(plant.doors, first))
-  senior.post_call(submit_now(plant.doors, second))
+fn audit_doors(plant: Plant, senior: TestClient, toms: Str, seniors: Str, note: Str) -> Reply {
+  _ = plant.audit(plant.tom, plant.doors, toms, notes: [note])
+  senior.post_call(submit_now(plant.doors, entries(plant.questions, seniors, notes: [note])))
 }
 
 // The calls that two_worlds wouldn't make up, or is told to leave out.

@@ -18,7 +18,6 @@ import ./people
 import ./plant { Plant, assigned_plant, entries, id_at, submit_now }
 import ./reminders { Fix, LastFail }
 import ./reports
-import ./state { Note }
 import ./stations
 
 type Who = tom | tina | sven | mia
@@ -219,9 +218,7 @@ fn Real.summary(self, model: Model, case: Case) -> ActionSummary {
 }
 
 // No two notes are alike, so a reminder can't quote the wrong one unnoticed.
-fn audit_note(audit_number: Int, topic: Topic) -> Note {
-  Note.of("Audit {audit_number}, {topic.name}") else panic("that's short")
-}
+fn audit_note(audit_number: Int, topic: Topic) -> Text { "Audit {audit_number}, {topic.name}" }
 
 fn fix_note(case: Case, fix_number: Int) -> FixNote {
   FixNote.of("{case.place.name}, {case.topic.name} {case.number}, fix {fix_number}")
@@ -233,8 +230,8 @@ fn Real.audit(self, edit model: Model, place: Place, attempt: Attempt) {
   wait(1s)
   client = @clients[Int(attempt.who)]
   verdicts = model.asked.map(it => if attempt.passes[Int(it)] { "P" } else { "F" }).join("")
-  var given = entries(model.asked.map(it => copy @plant.questions[Int(it)]), verdicts)
-  for i, topic in model.asked { given[i].note = audit_note(model.audits.size + 1, topic) }
+  notes = model.asked.map(it => audit_note(model.audits.size + 1, it))
+  given = entries(model.asked.map(it => copy @plant.questions[Int(it)]), verdicts, notes: notes)
   id = client.send(submit_now(@station_id(place), given)) catch refusal {
     expect refusal.kind is :forbidden
     return

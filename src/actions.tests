@@ -1,23 +1,19 @@
 // One action, from the fail that opens it to the pass that closes it. Every audit is at Doors.
-import calls { Edit }
 import tasks
 import test_tabs { BrowserTab, css }
 import extra/data_table { Query }
 import server/scenarios { kill, move_clock, power_loss, start, wait }
 import ../share/scope { Scope }
 import ./action_lists
-import ./audits
-import ./checklist { Phrasing }
+import ./checklist
 import ./helpers { go_to, id_of, march, signed_in, wait_until }
 import ./main { play }
 import ./people
 import ./plant {
-  action_address, address_of, assigned_plant, change_plan, entries, fix, id_at, submit_now,
-  unplanned,
+  action_address, address_of, assigned_plant, change_plan, fix, id_at, reword, unplanned,
 }
 import ./ranking
 import ./reports
-import ./state { Standard }
 import ./stations
 
 with scenarios, test_tabs
@@ -71,10 +67,8 @@ test "a fail opens an action, later ones join it, and a pass leaves it open" {
 test "a history has each fail's note and time, and a report links both auditors' fails" {
   play(() => {
     plant = assigned_plant()
-    var noted = entries(plant.questions, "PFP")
-    noted[1].note = "Bolt 3 is loose"
     wait_until("2027-03-01T10:05:00+01:00")
-    _ = plant.tom.send(submit_now(plant.doors, noted))
+    _ = plant.audit(plant.tom, plant.doors, "PFP", notes: ["", "Bolt 3 is loose"])
     tab = plant.sven.open_tab(address_of(plant.audit(signed_in("sven"), plant.doors, "PPF")))
     expect tab.count(css(".to-action")) == 2
     expect tab.attribute(css("li:nth-child(3) .to-action"), "href")
@@ -233,12 +227,10 @@ test "an action is set aside while it's retired, and goes on through a rewording
     signed_in("mia").send(set_retired[1])
     expect shown("tom", plant.torque_action).facts == ["Open Overdue", "Nobody", "Mar 8, 2027", "1"]
 
-    change = Edit.of(Phrasing { text: "Torque?" }, Phrasing { text: "Torque at 40 Nm?" })
-    _ = signed_in("mia").send(Server.checklist.reword(plant.questions[1], change))
+    reword(signed_in("mia"), plant.questions[1], text: "Torque at 40 Nm?")
     fix("tom", plant.torque_action)
     sven = signed_in("sven")
-    asked = sven.send(Server.audits.briefing(plant.doors)).questions.map(it => it.wording_id)
-    _ = sven.send(submit_now(plant.doors, entries(asked, "PPP")))
+    _ = plant.audit(sven, plant.doors, "PPP", is_reworded: true)
     tab = sven.open_tab(action_address(plant.torque_action))
     expect shown_on(tab).facts[0] == "Closed" and tab.texts(css("h1")) == ["Torque at 40 Nm?"]
     expect tab.texts(css(".history a")) == ["Torque?", "Torque at 40 Nm?"]
@@ -453,16 +445,12 @@ test "a closed action keeps its owner after they've left" {
 }
 
 test "a history shows the whole standard, on a phone too" {
-  standard = Standard.of(each("The check label is in date.\n".repeat(35), "W".repeat(1_000)))
-    else panic("that fits")
+  standard = each("The check label is in date.\n".repeat(35), "W".repeat(1_000))
   play(() => {
     plant = assigned_plant()
-    (tom, mia) = (plant.tom, plant.mia)
-    change = Edit.of(Phrasing { text: "Torque?" }, Phrasing { text: "Torque?", standard })
-    _ = mia.send(Server.checklist.reword(plant.questions[1], change))
-    asked = tom.send(Server.audits.briefing(plant.doors)).questions.map(it => it.wording_id)
-    _ = tom.send(submit_now(plant.doors, entries(asked, "PFP")))
-    tab = tom.open_tab(action_address(plant.torque_action))
+    reword(plant.mia, plant.questions[1], standard: standard)
+    _ = plant.audit(plant.tom, plant.doors, "PFP", is_reworded: true)
+    tab = plant.tom.open_tab(action_address(plant.torque_action))
     wording = css(".history div > small")
     expect tab.texts(wording) == ["Torque? {standard.replace("\n", " ").trim()}"]
     for width in [1280, 390] {

@@ -1,11 +1,11 @@
 import tasks
 import test_tabs { css }
 import server/scenarios { anonymous, kill, start, stored_rows }
-import ./checklist { Phrasing }
+import ./checklist
 import ./helpers { choose, now, signed_in, submit_form, wait_until }
 import ./main { play }
 import ./people
-import ./plant { entries, small_plant, submit_now }
+import ./plant { entries, reword, small_plant, submit_now }
 import ./reports
 import ./stations
 
@@ -246,8 +246,7 @@ test "if the checklist changes during an audit, only what's new has to be answer
     tab = plant.sven.open_tab("/audit/{plant.doors}")
     choose(tab, ["Pass: Gloves?", "Fail: Torque?", "Fail: Tidy?"])
 
-    change = calls.Edit.of(Phrasing { text: "Tidy?" }, Phrasing { text: "Spotless?" })
-    _ = plant.admin.send(Server.checklist.reword(plant.questions[2], change))
+    reword(plant.admin, plant.questions[2], text: "Spotless?")
     plant.admin.send(Server.checklist.set_retired(plant.questions[1], true))
     expect scenarios.becomes_true(5s, () => tab.is_visible("1 of 2 answered"))
     tab.click("Fail: Spotless?")

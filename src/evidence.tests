@@ -1,11 +1,9 @@
-import calls { Edit }
 import test_tabs { css }
 import server/scenarios
 import ./audits
-import ./checklist { Phrasing }
 import ./helpers { rows, signed_in }
 import ./main { play }
-import ./plant { audit_for_a_day, entries, small_plant, submit_now }
+import ./plant { audit_for_a_day, reword, small_plant }
 
 with scenarios, test_tabs
 
@@ -14,9 +12,7 @@ test "a question's screen says how, where and between whom the verdicts differ" 
     var plant = small_plant()
     audit_for_a_day(edit plant)
     _ = plant.audit(plant.tom, plant.wheels, "PPP")
-    var noted = entries(plant.questions, "PFP")
-    noted[1].note = "Label out of date"
-    _ = plant.sven.send(submit_now(plant.wheels, noted))
+    _ = plant.audit(plant.sven, plant.wheels, "PFP", notes: ["", "Label out of date"])
     _ = plant.audit(plant.mia, plant.wheels, "PFP")
 
     tab = plant.tom.open_tab("/disagreements")
@@ -49,9 +45,8 @@ test "a manager clarifies a standard, and sees each wording's disagreements" {
     tab.type("What a pass looks like", "Look under the rack too.")
     tab.click("Save")
 
-    asked = plant.tom.send(Server.audits.briefing(plant.doors)).questions.map(it => it.wording_id)
     for auditor in [plant.tom, plant.mia] {
-      _ = auditor.send(submit_now(plant.doors, entries(asked, "PPF")))
+      _ = plant.audit(auditor, plant.doors, "PPF", is_reworded: true)
     }
 
     tab.reload()
@@ -85,8 +80,7 @@ test "the figures of every bar are written out, and not only shown under a mouse
   play(() => {
     var plant = small_plant()
     audit_for_a_day(edit plant)
-    change = Edit.of(Phrasing { text: "Torque?" }, Phrasing { text: "Torque checked?" })
-    _ = plant.mia.send(Server.checklist.reword(plant.questions[1], change))
+    reword(plant.mia, plant.questions[1], text: "Torque checked?")
 
     leader_failed = "Failed only by the senior: 0 · only by the team leader: 1"
     (address, expected) = each(

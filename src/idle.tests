@@ -5,7 +5,7 @@ import ./audits
 import ./checklist
 import ./helpers { choose, sign_in_by_form, signed_in, submit_form }
 import ./main { play }
-import ./plant { Plant, action_address, address_of, entries, small_plant, submit_now }
+import ./plant { Plant, action_address, address_of, small_plant }
 
 with scenarios, test_tabs
 
@@ -104,9 +104,7 @@ type LeftAt =
 
 // Mia has seen a disagreement at Doors, or is auditing Wheels.
 fn open_at(left_at: LeftAt, plant: Plant) -> BrowserTab {
-  var noted = entries(plant.questions, "PFP")
-  noted[1].note = note
-  _ = plant.tom.send(submit_now(plant.doors, noted))
+  _ = plant.audit(plant.tom, plant.doors, "PFP", notes: ["", note])
   id = plant.audit(plant.mia, plant.doors, "PPP")
   address: Text = match left_at {
     :today => "/"

@@ -1,6 +1,5 @@
 // Plays generated histories on the real server, and compares the ranking and each question's page
 // with a plain model that shares none of their code.
-import calls { Edit }
 import server/scenarios { TestClient, move_clock, wait }
 import ../share/levels { Level }
 import ../share/roles { Role }
@@ -12,7 +11,7 @@ import ./evidence
 import ./helpers { id_of, signed_in }
 import ./main { play }
 import ./people
-import ./plant { small_plant, submit_now }
+import ./plant { phrasing_of, reword, small_plant, submit_now }
 import ./ranking
 import ./state { QuestionText }
 import ./stations { Details }
@@ -208,9 +207,9 @@ fn Real.apply(edit self, event: Event, before: Model, after: Model) {
       @clients = Who.all.map(who => signed_in(who.name))
     }
     :reword(topic) => {
-      change =
-        Edit.of(Phrasing { text: before.text_of(topic) }, Phrasing { text: after.text_of(topic) })
-      _ = @admin.send(Server.checklist.reword(@question_ids[Int(topic)], change))
+      id = @question_ids[Int(topic)]
+      expect phrasing_of(@admin, id) == Phrasing { text: before.text_of(topic) }
+      reword(@admin, id, text: after.text_of(topic))
     }
     :retire_or_restore(topic) => @admin.send(
       Server.checklist.set_retired(@question_ids[Int(topic)], not after.is_asked[Int(topic)])

@@ -1,12 +1,11 @@
 // What may happen to an audit's form while it's open.
-import calls { Edit }
 import test_tabs { css, open_tab }
 import server/scenarios { move_clock, wait }
 import ./checklist { Phrasing }
 import ./helpers { Interruption, choose, interrupt, sign_in_if_asked, submit_form }
 import ./main { play }
-import ./plant { Plant, small_plant }
-import ./state { QuestionText, Standard }
+import ./plant { Plant, phrasing_of, reword, small_plant }
+import ./state { QuestionText }
 
 with scenarios, test_tabs
 
@@ -39,11 +38,9 @@ pub fn apply(plant: Plant, upset: Upset) {
       admin.send(Server.checklist.set_retired(ids[Int(topic)], true))
     }
     :put_back(topic) => admin.send(Server.checklist.set_retired(ids[Int(topic)], false))
-    :reword(topic) => for it in listed.asked + listed.retired {
-      if it.id != ids[Int(topic)] { continue }
-      standard = Standard.of("{it.phrasing.standard}!") else panic("that's short")
-      change = Edit.of(it.phrasing, Phrasing { ..it.phrasing, standard })
-      _ = admin.send(Server.checklist.reword(it.id, change))
+    :reword(topic) => {
+      id = ids[Int(topic)]
+      reword(admin, id, standard: "{phrasing_of(admin, id).standard}!")
     }
     :move_to_end(topic) => if listed.asked.any(it => it.id == ids[Int(topic)]) {
       admin.send(Server.checklist.move(ids[Int(topic)], none))

@@ -2,12 +2,12 @@
 import calls { Edit, ExportCall }
 import time { Date }
 import server/scenarios { TestClient, stored_rows, wait }
-import ./action { ActionKey }
+import ./action { ActionKey, FixNote }
 import ./actions { Plan }
 import ./audits { Entry, Submission }
 import ./checklist { Phrasing }
 import ./helpers { id_of, invited, now, signed_in }
-import ./state { AuditId, QuestionText }
+import ./state { AuditId, Note, QuestionText, Standard }
 import ./stations { Details }
 
 pub data Plant {
@@ -75,11 +75,33 @@ pub fn Plant.come_back_after(edit self, absence: Duration) {
   @sign_in_again()
 }
 
-// `verdicts` has a P or an F for each question.
-pub fn entries(wording_ids: [Text], verdicts: Str) -> List<Entry> {
+// ## The checklist
+
+pub fn phrasing_of(editor: TestClient, question_id: Str) -> Phrasing {
+  listed = editor.send(Server.checklist.setup())
+  found = (listed.asked + listed.retired).first_where(it => it.id == question_id)
+  found?.phrasing else panic("there's no such question")
+}
+
+// Changes a question's text, its standard or both.
+pub fn reword(editor: TestClient, question_id: Str, text: Str? = none, standard: Str? = none) {
+  was = phrasing_of(editor, question_id)
+  phrasing = Phrasing {
+    text: QuestionText.of(text else was.text) else panic("that fits"),
+    standard: Standard.of(standard else was.standard) else panic("that fits"),
+  }
+
+  _ = editor.send(Server.checklist.reword(question_id, Edit.of(was, phrasing)))
+}
+
+// ## Audits
+
+// `verdicts` has a P or an F for each question, and `notes` has the first few questions' notes.
+pub fn entries(wording_ids: [Text], verdicts: Str, notes: [Text] = []) -> List<Entry> {
   List.filled_by(wording_ids.size, i => Entry {
     wording_id: wording_ids[i],
     verdict: if verdicts[i] == 'P' { some(:passed) } else { some(:failed) },
+    note: Note.of(notes.get(i) else "") else panic("that fits"),
   })
 }
 
@@ -88,8 +110,22 @@ pub fn submit_now(station_id: Str, given: [Entry]) -> ExportCall<AuditId> {
   Server.audits.submit(station_id, Submission { begun_at: now(), entries: given })
 }
 
-pub fn Plant.audit(self, auditor: TestClient, station_id: Str, verdicts: Str) -> AuditId {
-  auditor.send(submit_now(station_id, entries(@questions, verdicts)))
+// This answers the first wordings, unless `is_reworded` has it read the checklist first.
+pub fn Plant.audit(
+  self,
+  auditor: TestClient,
+  station_id: Str,
+  verdicts: Str,
+  notes: [Text] = [],
+  is_reworded: Bool = false,
+) -> AuditId {
+  wording_ids: List<Text> = if is_reworded {
+    auditor.send(Server.audits.briefing(station_id)).questions.map(it => it.wording_id)
+  } else {
+    @questions
+  }
+
+  auditor.send(submit_now(station_id, entries(wording_ids, verdicts, notes: notes)))
 }
 
 pub fn address_of(id: AuditId) -> Text { "/audits/{id.station_id}/{id.day}/{id.position}" }
@@ -118,8 +154,8 @@ pub fn id_at(key: ActionKey) -> Text {
 
 pub fn action_address(key: ActionKey) -> Text { "/actions/{id_at(key)}" }
 
-pub fn fix(name: Str, key: ActionKey) {
-  signed_in(name).send(Server.actions.report_fix(id_at(key), "Done"))
+pub fn fix(name: Str, key: ActionKey, note: FixNote = "Done") {
+  signed_in(name).send(Server.actions.report_fix(id_at(key), note))
 }
 
 // The plan of an action that was opened on the first day.

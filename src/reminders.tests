@@ -1,14 +1,12 @@
 // The reminders on the audit form. Audits and forms are at Doors unless a test says otherwise.
-import calls { Edit }
+// Passes get a note too, so that it would show if one were taken for a fail.
 import test_tabs { BrowserTab, css }
 import server/scenarios { move_clock, set_disk_fault, wait }
 import ./action { ActionKey, FixNote }
-import ./checklist { Phrasing }
+import ./checklist
 import ./helpers { choose, go_to, sign_in_if_asked, signed_in, submit_form, wait_until }
 import ./main { play }
-import ./plant { Plant, assigned_plant, entries, id_at, submit_now }
-import ./state { Note }
-import ./actions
+import ./plant { Plant, assigned_plant, fix, reword }
 
 with scenarios, test_tabs
 
@@ -30,23 +28,12 @@ fn recalled(plant: Plant, name: Str) -> List<Text> {
   found
 }
 
-// Every answer gets the note, so that a pass's would show if it were taken for a fail's.
-fn audit_with_note(plant: Plant, name: Str, verdicts: Str, note: Note) {
-  var given = entries(plant.questions, verdicts)
-  for edit entry in given { entry.note = note }
-  _ = signed_in(name).send(submit_now(plant.doors, given))
-}
-
-fn fix_with_note(name: Str, key: ActionKey, note: FixNote) {
-  signed_in(name).send(Server.actions.report_fix(id_at(key), note))
-}
-
 const toms_fail = "Last failed on Mar 1, 2027, by tom"
 
 test "every level's form recalls a fail under its own question and station, and stays blank" {
   play(() => {
     plant = assigned_plant()
-    audit_with_note(plant, "tom", "PFP", "Label expired")
+    _ = plant.audit(signed_in("tom"), plant.doors, "PFP", notes: ["Label expired"; 3])
     go_to(2)
     for name in ["tom", "tina", "sven", "mia"] {
       tab = open_form(plant, name)
@@ -69,10 +56,10 @@ test "every level's form recalls a fail under its own question and station, and 
 test "the last fail is the latest one submitted, even with no note and a pass since" {
   play(() => {
     plant = assigned_plant()
-    audit_with_note(plant, "tom", "PFP", "Label expired")
-    audit_with_note(plant, "sven", "PFP", each("", " \n"))
+    _ = plant.audit(signed_in("tom"), plant.doors, "PFP", notes: ["Label expired"; 3])
+    _ = plant.audit(signed_in("sven"), plant.doors, "PFP", notes: [each("", " \n"); 3])
     go_to(2)
-    audit_with_note(plant, "tom", "PPP", "Fine now")
+    _ = plant.audit(signed_in("tom"), plant.doors, "PPP", notes: ["Fine now"; 3])
     go_to(3)
     tab = open_form(plant, "mia")
     expect under(tab, "Torque?") == ["Last failed on Mar 1, 2027, by sven"]
@@ -100,8 +87,7 @@ test "a fail of an earlier wording says so, and one of a question that was put b
     _ = plant.audit(signed_in("tom"), plant.doors, "PFF")
     go_to(2)
     (mia, left_open) = (signed_in("mia"), open_form(plant, "tina"))
-    change = Edit.of(Phrasing { text: "Torque?" }, Phrasing { text: "Torque at 40 Nm?" })
-    _ = mia.send(Server.checklist.reword(plant.questions[1], change))
+    reword(mia, plant.questions[1], text: "Torque at 40 Nm?")
     for is_retired in [true, false] {
       mia.send(Server.checklist.set_retired(plant.questions[2], is_retired))
     }
@@ -117,10 +103,10 @@ test "a fail of an earlier wording says so, and one of a question that was put b
 test "today's fail is recalled only for those who have audited, and hides no earlier one" {
   play(() => {
     plant = assigned_plant()
-    audit_with_note(plant, "tom", "PFP", "Label expired")
+    _ = plant.audit(signed_in("tom"), plant.doors, "PFP", notes: ["Label expired"; 3])
     go_to(2)
     svens = open_form(plant, "sven")
-    audit_with_note(plant, "tina", "FFP", "Sealed words")
+    _ = plant.audit(signed_in("tina"), plant.doors, "FFP", notes: ["Sealed words"; 3])
     wait(5s)
     expect svens.texts(css(".reminder > *")) == [toms_fail, "Label expired"]
     expect not svens.received_text().contains("Sealed words")
@@ -151,22 +137,22 @@ test "a fail leaves an open form at the end of the 30th day after its own, and a
   play(() => {
     plant = assigned_plant()
     _ = plant.audit(signed_in("tom"), plant.doors, "PFF")
-    fix_with_note("tom", plant.tidy_action, "Swept")
-    fix: List<Text> = ["Fix reported on Mar 1, 2027, by tom", "Swept"]
+    fix("tom", plant.tidy_action, note: "Swept")
+    fixed: List<Text> = ["Fix reported on Mar 1, 2027, by tom", "Swept"]
     wait_until("2027-03-31T23:30:00+02:00")
-    expect recalled(plant, "mia") == [toms_fail, toms_fail, fix[0], fix[1]]
+    expect recalled(plant, "mia") == [toms_fail, toms_fail, fixed[0], fixed[1]]
 
     wait_until("2027-03-31T23:59:00+02:00")
     tab = open_form(plant, "mia")
     wait(50s)
     expect under(tab, "Torque?") == [toms_fail]
     wait(15s)
-    expect under(tab, "Torque?").is_empty() and under(tab, "Tidy?") == fix
+    expect under(tab, "Torque?").is_empty() and under(tab, "Tidy?") == fixed
     tab.close()
 
     for moment in ["2027-04-01T00:30:00+02:00", "2030-04-01T00:30:00+02:00"] {
       wait_until(moment)
-      expect recalled(plant, "mia") == fix
+      expect recalled(plant, "mia") == fixed
     }
   })
 }
@@ -174,7 +160,7 @@ test "a fail leaves an open form at the end of the 30th day after its own, and a
 test "a reminder doesn't start the two hours, or count as an unfinished audit" {
   play(() => {
     plant = assigned_plant()
-    audit_with_note(plant, "tom", "PFP", "Label expired")
+    _ = plant.audit(signed_in("tom"), plant.doors, "PFP", notes: ["Label expired"; 3])
     go_to(2)
     tab = open_form(plant, "sven")
     expect under(tab, "Torque?") == [toms_fail, "Label expired"]
@@ -198,7 +184,7 @@ test "a fix is recalled until its action is closed or reopened, by an audit that
     plant = assigned_plant()
     _ = plant.audit(signed_in("tom"), plant.doors, "PFP")
     go_to(2)
-    fix_with_note("tom", plant.torque_action, "Wrench replaced")
+    fix("tom", plant.torque_action, note: "Wrench replaced")
     go_to(3)
     both: List<Text> = [toms_fail, "Fix reported on Mar 2, 2027, by tom", "Wrench replaced"]
     tab = open_form(plant, "tina")
@@ -220,13 +206,13 @@ test "a fix that follows a sealed fail is sealed with it, and the earlier fix st
   play(() => {
     plant = assigned_plant()
     _ = plant.audit(signed_in("tom"), plant.doors, "PFP")
-    fix_with_note("tom", plant.torque_action, "First")
+    fix("tom", plant.torque_action, note: "First")
     go_to(2)
     if is_closed_first { _ = plant.audit(signed_in("tina"), plant.doors, "PPP") }
     _ = plant.audit(signed_in("tina"), plant.doors, "PFF")
     number = if is_closed_first { 2 } else { 1 }
-    fix_with_note("tina", ActionKey { ..plant.torque_action, number }, "Second")
-    fix_with_note("tina", plant.tidy_action, "Swept")
+    fix("tina", ActionKey { ..plant.torque_action, number }, note: "Second")
+    fix("tina", plant.tidy_action, note: "Swept")
     expect recalled(plant, "sven") == [toms_fail, "Fix reported on Mar 1, 2027, by tom", "First"]
 
     go_to(3)
@@ -247,7 +233,7 @@ test "a long fix appears whole on an open form, on a phone too, and leaves its a
     tab.resize(390, 900)
     choose(tab, ["Pass: Gloves?", "Add a note: Torque?"])
     tab.type("Note: Torque?", "Checking the label")
-    fix_with_note("tom", plant.torque_action, long)
+    fix("tom", plant.torque_action, note: long)
     wait(3s)
     expect under(tab, "Torque?")
       == [toms_fail, "Fix reported on Mar 2, 2027, by tom", long.replace("\n", " ")]

@@ -1,10 +1,7 @@
-import calls { Edit }
 import test_tabs { css }
 import server/scenarios { TestClient, wait }
-import ./audits
-import ./checklist { Phrasing }
 import ./main { play }
-import ./plant { address_of, entries, small_plant, submit_now }
+import ./plant { address_of, reword, small_plant }
 
 with scenarios
 
@@ -52,13 +49,8 @@ test "two audits with no wording in common aren't said to agree" with test_tabs 
   play(() => {
     plant = small_plant()
     _ = plant.audit(plant.tom, plant.doors, "PPP")
-    for it in plant.mia.send(Server.checklist.setup()).asked {
-      change = Edit.of(it.phrasing, Phrasing { ..it.phrasing, standard: "Look closely." })
-      _ = plant.mia.send(Server.checklist.reword(it.id, change))
-    }
-
-    asked = plant.sven.send(Server.audits.briefing(plant.doors)).questions.map(it => it.wording_id)
-    senior = plant.sven.send(submit_now(plant.doors, entries(asked, "FFF")))
+    for id in plant.questions { reword(plant.mia, id, standard: "Look closely.") }
+    senior = plant.audit(plant.sven, plant.doors, "FFF", is_reworded: true)
     tab = plant.sven.open_tab(address_of(senior))
     expect tab.texts(css("aside .badge")) == ["All passed", "3 failed", "Paired"]
     expect tab.texts(css(".headline")) == [

@@ -1,31 +1,19 @@
 // Wherever a note or a standard is shown, it's whole, with its lines as they were typed.
-import calls { Edit }
 import test_tabs { BrowserTab, css }
 import server/scenarios { TestClient }
 import ./action { FixNote }
 import ./actions
-import ./audits
-import ./checklist { Phrasing }
+import ./checklist
 import ./main { play }
-import ./plant { Plant, action_address, address_of, entries, id_at, small_plant, submit_now }
-import ./state { AuditId, Note, Standard }
+import ./plant { Plant, action_address, address_of, id_at, reword, small_plant }
+import ./state { AuditId }
 
 with scenarios, test_tabs
 
-fn set_torques_standard(plant: Plant, text: Str) {
-  standard = Standard.of(text) else panic("that fits")
-  was = copy plant.mia.send(Server.checklist.setup()).asked[1].phrasing
-  change = Edit.of(was, Phrasing { ..was, standard })
-  _ = plant.mia.send(Server.checklist.reword(plant.questions[1], change))
-}
-
 // Tom passes everything, and Sven fails Torque. This returns Sven's audit.
 fn disagree_on_torque(plant: Plant, note: Str) -> AuditId {
-  asked = plant.tom.send(Server.audits.briefing(plant.doors)).questions.map(it => it.wording_id)
-  _ = plant.tom.send(submit_now(plant.doors, entries(asked, "PPP")))
-  var given = entries(asked, "PFP")
-  given[1].note = Note.of(note) else panic("that fits")
-  plant.sven.send(submit_now(plant.doors, given))
+  _ = plant.audit(plant.tom, plant.doors, "PPP", is_reworded: true)
+  plant.audit(plant.sven, plant.doors, "PFP", notes: ["", note], is_reworded: true)
 }
 
 // The innermost elements that show this word. One may have a link in it too.
@@ -40,7 +28,7 @@ test "a note and a standard keep their lines" {
   width = each(390, 1280)
   play(() => {
     plant = small_plant()
-    set_torques_standard(plant, "Label in date\nSet to 12 Nm\n5 bolts marked")
+    reword(plant.mia, plant.questions[1], standard: "Label in date\nSet to 12 Nm\n5 bolts marked")
     report = disagree_on_torque(plant, "Loose: bolt 1\n2 and 3 are fine")
     tab = plant.sven.open_tab(address_of(report))
     tab.resize(width, 900)
@@ -75,7 +63,10 @@ test "standards that end differently are shown to their last word" {
   third = "The wrench is right.".repeat(50)
   play(() => {
     plant = small_plant()
-    for standard in [first, second, third] { set_torques_standard(plant, standard) }
+    for standard in [first, second, third] {
+      reword(plant.mia, plant.questions[1], standard: standard)
+    }
+
     tab = plant.mia.open_tab("/disagreements/{plant.questions[1]}")
     tab.resize(width, 900)
     expect_whole(tab, "wrench", [third, third, second, first])
@@ -109,7 +100,7 @@ test "every screen shows all the lines of any note and any standard" {
     (written("Label", lines), written("Loose", lines), written("Tightened", lines))
   play(() => {
     plant = small_plant()
-    set_torques_standard(plant, standard)
+    reword(plant.mia, plant.questions[1], standard: standard)
     report = address_of(disagree_on_torque(plant, note))
     key = plant.torque_action
     plant.sven.send(Server.actions.report_fix(id_at(key), FixNote.of(fix) else panic("that fits")))
@@ -150,7 +141,7 @@ test "a standard that someone else has just saved is shown whole, in the form th
     tab.resize(390, 900)
     tab.click("Reword Torque?")
     tab.type("What a pass looks like", "Tight")
-    set_torques_standard(plant, standard)
+    reword(plant.mia, plant.questions[1], standard: standard)
     tab.click("Save")
     expect tab.is_visible("Use theirs")
     theirs = css("dialog p", showing: "Label")
