@@ -1,14 +1,14 @@
 import test_tabs { open_tab }
 import server/scenarios
-import ./helpers { invited, sign_in_by_form }
+import ./helpers { invited, sign_in }
 import ./main { play }
 
 test "signing in takes the right password, which its owner can change" with scenarios, test_tabs {
   play(() => {
     (_, tab) = (invited("ann"), open_tab("/"))
-    sign_in_by_form(tab, "ann", "a-wrong-one")
+    sign_in(tab, "ann", password: "a-wrong-one")
     expect tab.is_visible("Those details don't match an account.")
-    sign_in_by_form(tab, "ann", "a-password")
+    sign_in(tab, "ann")
     tab.visit("/account")
     tab.type("Current password", "a-password")
     tab.type("New password", "another-password")

@@ -12,7 +12,7 @@ import ./action_lists
 import ./action_summary { ActionSummary }
 import ./actions { Plan }
 import ./checklist
-import ./helpers { id_of, signed_in }
+import ./helpers { id_of, signed_in, skip }
 import ./main { play }
 import ./people
 import ./plant { Plant, assigned_plant, entries, id_at, submit_now }

@@ -2,13 +2,11 @@
 import sim { always }
 import test_tabs { BrowserTab, css, open_tab }
 import server/scenarios { move_clock, wait }
-import ./helpers { choose, go_to, sign_in_by_form, signed_in, submit_form }
+import ./helpers { Handover, choose, go_to, hand_over, sign_in, signed_in, skip, submit_form }
 import ./main { play }
 import ./plant { Plant, action_address, address_of, assigned_plant }
 
 with scenarios, test_tabs
-
-fn sign_in(tab: BrowserTab, name: Str) { sign_in_by_form(tab, name, "a-password") }
 
 // It's Tuesday, and Tom has just failed Torque. If he did so on Monday too, Sven can see its
 // action.
@@ -32,11 +30,6 @@ fn fails_shown(tab: BrowserTab) -> Text { tab.texts(css(".facts dd"))[3] }
 
 fn expect_today(tab: BrowserTab, name: Str) {
   expect tab.address() == "/" and tab.title() == "Today" and tab.has_text(css(".me"), name)
-}
-
-fn leave_for_20_minutes() {
-  move_clock(20m - 35s)
-  wait(35s)
 }
 
 test "Back and Forward don't show the next person an action, which they can still open" {
@@ -66,7 +59,7 @@ test "signing in on a tablet that was left on an action only brings its opener b
   (name, is_reloaded) = (each("sven", "tom"), each(false, true))
   play(() => {
     tab = tablet_on_toms_action(assigned_plant(), true)
-    leave_for_20_minutes()
+    skip(20m)
     if is_reloaded { tab.reload() }
     if name == "sven" {
       always(() => not shows_an_action(tab), () => sign_in(tab, "sven"))
@@ -115,7 +108,7 @@ test "a link to an action works for the next person, in a new tab or in the same
     plant = assigned_plant()
     var tab = tablet_on_toms_action(plant, true)
     if is_new_tab {
-      leave_for_20_minutes()
+      skip(20m)
       tab = open_tab(action_address(plant.torque_action), browser: "tablet")
     } else {
       choose(tab, ["Today", "Sign out"])
@@ -130,7 +123,6 @@ test "a link to an action works for the next person, in a new tab or in the same
 // ## Any screens, and any handover
 
 type Person = tom | sven
-type Handover = sign_out | session_ends | session_ends_and_reload | in_another_tab
 
 // Only Tom can see the new action, so Sven is told that there's no such action.
 type Place = old_action | new_action | report | log | form
@@ -181,22 +173,9 @@ fn Trail.take_step(edit self, tab: BrowserTab, step: Step, addresses: [Text]) {
     :reload => tab.reload()
     :hand_over(how, person) => {
       @person = person
-      hand_over(tab, how, person.name)
+      hand_over(tab, person.name, how: how, may_ask: false)
       if how is :sign_out { @visits[@position].address = "/" }
     }
-  }
-}
-
-fn hand_over(tab: BrowserTab, how: Handover, name: Str) {
-  if how is :sign_out { tab.click("Sign out") } else { leave_for_20_minutes() }
-  if how is :session_ends_and_reload { tab.reload() }
-  if how is :in_another_tab {
-    other = open_tab("/", browser: "tablet")
-    sign_in(other, name)
-    other.close()
-    tab.reload()
-  } else {
-    sign_in(tab, name)
   }
 }
 

@@ -57,6 +57,14 @@ pub fn wait_until(text: Str) {
 // Waits until 10:00 on that day of March.
 pub fn go_to(day: Int) { wait_until("{march(day)}T10:00:00+01:00") }
 
+// Lets time pass while a tab is open. It's much quicker than a `wait`, in which an open screen asks
+// for news every two seconds. The last 40 seconds do pass, since a page looks at its session
+// every 30.
+pub fn skip(time: Duration) {
+  move_clock(time - 40s)
+  wait(40s)
+}
+
 // ## Tabs
 
 // The text of each cell in a table's body, by row.
@@ -70,14 +78,14 @@ pub fn choose(tab: BrowserTab, buttons: [Str]) {
   for button in buttons { tab.click(button) }
 }
 
-pub fn sign_in_by_form(tab: BrowserTab, name: Str, password: Str) {
+pub fn sign_in(tab: BrowserTab, name: Str, password: Str = "a-password") {
   tab.type("Email", "{name}@example.com")
   tab.type("Password", password)
   tab.click("Sign in")
 }
 
 pub fn sign_in_if_asked(tab: BrowserTab, name: Str) {
-  if tab.is_visible("Sign in") { sign_in_by_form(tab, name, "a-password") }
+  if tab.is_visible("Sign in") { sign_in(tab, name) }
 }
 
 // The device sleeps for that long, and its user then signs in again if they have to.
@@ -87,6 +95,28 @@ pub fn come_back(tab: BrowserTab, name: Str, after: Duration) {
   tab.show()
   wait(3s)
   sign_in_if_asked(tab, name)
+}
+
+// The page asks first if there's an unfinished audit. `may_ask` is false where there can't be one.
+pub fn sign_out(tab: BrowserTab, may_ask: Bool = true) {
+  tab.click("Sign out")
+  if may_ask and tab.is_visible("Erase and sign out") { tab.click("Erase and sign out") }
+}
+
+pub type Handover = sign_out | session_ends | session_ends_and_reload | in_another_tab
+
+// Has someone else sign in on the browser "tablet".
+pub fn hand_over(tab: BrowserTab, name: Str, how: Handover = :sign_out, may_ask: Bool = true) {
+  if how is :sign_out { sign_out(tab, may_ask: may_ask) } else { skip(20m) }
+  if how is :session_ends_and_reload { tab.reload() }
+  if how is :in_another_tab {
+    other = open_tab("/", browser: "tablet")
+    sign_in(other, name)
+    other.close()
+    tab.reload()
+  } else {
+    sign_in(tab, name)
+  }
 }
 
 // ## The audit form

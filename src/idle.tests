@@ -1,9 +1,9 @@
 // A session lasts while its device is used, and the screen hides itself once that's put down.
 import test_tabs { BrowserTab, css }
-import server/scenarios { kill, move_clock, start, wait }
+import server/scenarios { kill, start, wait }
 import ./audits
 import ./checklist
-import ./helpers { choose, sign_in_by_form, signed_in, submit_form }
+import ./helpers { choose, sign_in, signed_in, skip, submit_form }
 import ./main { play }
 import ./plant { Plant, action_address, address_of, small_plant }
 
@@ -34,7 +34,7 @@ test "a report that's left on a tablet hides itself, while others go on auditing
       expect tab.texts(css(".given")).is_empty() and not tab.screen().contains(note)
     }
 
-    sign_in_by_form(tab, "sven", "a-password")
+    sign_in(tab, "sven")
     expect tab.is_visible("Hello, sven")
     tab.visit(report)
     expect tab.is_visible("These answers are sealed") and tab.count(css(".given")) == 0
@@ -67,7 +67,7 @@ test "an auditor who is called away gets their answers back, and nobody else doe
     tab = plant.tom.open_tab("/audit/{plant.doors}")
     choose(tab, ["Pass: Gloves?", "Fail: Torque?"])
     wait(30m)
-    sign_in_by_form(tab, name, "a-password")
+    sign_in(tab, name)
     if name == "sven" {
       tab.click("Audit: Doors")
       expect tab.is_visible("0 of 3 answered") and not tab.is_checked("Fail: Torque?")
@@ -81,12 +81,6 @@ test "an auditor who is called away gets their answers back, and nobody else doe
 }
 
 // ## Any screen, and any use
-
-// This is much quicker than a `wait`, in which an open screen asks for news every two seconds.
-fn skip(time: Duration) {
-  move_clock(time - 40s)
-  wait(40s)
-}
 
 type LeftAt =
   | today

@@ -8,7 +8,7 @@ import ../share/tally { Tally }
 import ./audits { Entry }
 import ./checklist { Phrasing }
 import ./evidence
-import ./helpers { id_of, signed_in }
+import ./helpers { id_of, signed_in, skip }
 import ./main { play }
 import ./people
 import ./plant { phrasing_of, reword, small_plant, submit_now }

@@ -1,7 +1,7 @@
 import test_tabs { open_tab }
 import server/scenarios { anonymous, checkpoint }
 import ./account
-import ./helpers { invited, mailed_code, sign_in_by_form }
+import ./helpers { invited, mailed_code, sign_in }
 import ./main { play }
 
 test "a mailed link replaces a forgotten password, and works once" with scenarios, test_tabs {
@@ -16,7 +16,7 @@ test "a mailed link replaces a forgotten password, and works once" with scenario
     tab.type("Password", "another-password")
     tab.click("Set password")
     tab.click("Sign in with it")
-    sign_in_by_form(tab, "ann", "another-password")
+    sign_in(tab, "ann", password: "another-password")
     expect tab.is_visible("Sign out")
     expect old_session.send(Server.account.me()) fails e and e.kind is :signed_out
     expect anonymous().send(Server.reset.set_password(code, "a-third-password")) fails _

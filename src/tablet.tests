@@ -2,7 +2,7 @@
 // first has typed or been shown is already on the device.
 import test_tabs { BrowserTab, TabStorageArea, css, open_tab }
 import server/scenarios { becomes_true, stored_rows, wait }
-import ./helpers { sign_in_by_form }
+import ./helpers { hand_over, sign_in, sign_out }
 import ./main { play }
 import ./people
 import ./plant { Plant, address_of, small_plant }
@@ -13,7 +13,7 @@ const toms_note = "Bolts under the rack"
 
 fn open_as_tom(address: Str) -> BrowserTab {
   tab = open_tab(address, browser: "tablet")
-  sign_in_by_form(tab, "tom", "a-password")
+  sign_in(tab, "tom")
   tab
 }
 
@@ -26,16 +26,6 @@ fn toms_unfinished_audit(plant: Plant) -> BrowserTab {
   wait(2s)
   expect tab.is_visible("2 of 3 answered")
   tab
-}
-
-fn sign_out(tab: BrowserTab) {
-  tab.click("Sign out")
-  if tab.is_visible("Erase and sign out") { tab.click("Erase and sign out") }
-}
-
-fn hand_over(tab: BrowserTab, name: Str) {
-  sign_out(tab)
-  sign_in_by_form(tab, name, "a-password")
 }
 
 // A browser's tools show every account's storage, but a test only sees that of whoever is signed
@@ -145,7 +135,7 @@ test "wherever the team leader left off, nothing of theirs stays for the next pe
       tab.visit("/")
     }
 
-    sign_in_by_form(tab, "sven", "a-password")
+    sign_in(tab, "sven")
     hand_over(tab, "tom")
     expect not has_stored_note(tab)
   })
@@ -184,7 +174,7 @@ test "a supervisor doesn't get them by signing in over the form, once the sessio
     plant.admin.send(Server.people.set_disabled(plant.tom_id, true))
     expect becomes_true(1m, () => tab.is_visible("Your session has ended."))
     expect not tab.is_visible("2 of 3 answered")
-    sign_in_by_form(tab, "sven", "a-password")
+    sign_in(tab, "sven")
     open_doors_from_today(tab)
     expect_svens_blank_form(tab)
   })
@@ -216,7 +206,7 @@ test "a reminder of the team leader's own fail goes with their session" {
     expect tab.screen().contains(toms_note) and not has_stored_note(tab)
     wait(20m)
     expect not tab.screen().contains(toms_note)
-    sign_in_by_form(tab, "sven", "a-password")
+    sign_in(tab, "sven")
     open_doors_from_today(tab)
     expect_svens_blank_form(tab)
   })
