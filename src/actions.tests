@@ -443,20 +443,3 @@ test "a closed action keeps its owner after they've left" {
     expect closed.facts[..2] == ["Closed", "tina"] and shown("mia", plant.torque_action) == closed
   })
 }
-
-test "a history shows the whole standard, on a phone too" {
-  standard = each("The check label is in date.\n".repeat(35), "W".repeat(1_000))
-  play(() => {
-    plant = assigned_plant()
-    reword(plant.mia, plant.questions[1], standard: standard)
-    _ = plant.audit(plant.tom, plant.doors, "PFP", is_reworded: true)
-    tab = plant.tom.open_tab(action_address(plant.torque_action))
-    wording = css(".history div > small")
-    expect tab.texts(wording) == ["Torque? {standard.replace("\n", " ").trim()}"]
-    for width in [1280, 390] {
-      tab.resize(width, 900)
-      expect not tab.overflows_horizontally(wording) and not tab.overflows_horizontally(css("html"))
-      expect tab.bounding_box(wording).height > 150.0
-    }
-  })
-}

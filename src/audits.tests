@@ -1,12 +1,13 @@
+// Which audits the server takes, and making one on the page. The form's other rules are in
+// unfinished_audit.tests, two_hours.tests and changed_checklist.tests.
 import tasks
 import test_tabs { css }
 import server/scenarios { anonymous, kill, start, stored_rows }
 import ./checklist
-import ./helpers { choose, now, signed_in, submit_form, wait_until }
+import ./helpers { choose, signed_in, submit_form, wait_until }
 import ./main { play }
 import ./people
-import ./plant { entries, reword, small_plant, submit_now }
-import ./reports
+import ./plant { entries, small_plant, submit_now }
 import ./stations
 
 with scenarios
@@ -25,33 +26,6 @@ test "an audit needs a verdict on every question" {
 
     expect stored_rows("sheets").is_empty()
     expect plant.tom.send(submit_now(plant.doors, full.reversed())).position == 0
-  })
-}
-
-test "the server refuses answers that are over two hours old, or of no known age" {
-  play(() => {
-    plant = small_plant()
-    timeless = Submission { begun_at: none, entries: entries(plant.questions, "PPF") }
-    expect plant.tom.send(Server.audits.submit(plant.doors, timeless)) fails e
-      and e.kind is :invalid
-    for begun_at in [now() - 2h - 1s, Moment.epoch()] {
-      late = Submission { ..timeless, begun_at }
-      expect plant.tom.send(Server.audits.submit(plant.doors, late)) fails e
-        and e.message == "These answers are over two hours old. Please check the station again."
-    }
-
-    in_time = Submission { ..timeless, begun_at: now() - 2h + 1s }
-    expect plant.tom.send(Server.audits.submit(plant.doors, in_time)).position == 0
-  })
-}
-
-test "an answer to a question that has just been retired is dropped" {
-  play(() => {
-    plant = small_plant()
-    plant.admin.send(Server.checklist.set_retired(plant.questions[0], true))
-    id = plant.audit(plant.tom, plant.doors, "FPP")
-    outcome = plant.tom.send(Server.reports.one(id.station_id, id.day, id.position)).audit.outcome
-    expect outcome?.asked == 2 and outcome?.failed == 0
   })
 }
 
@@ -178,55 +152,6 @@ test "a supervisor answers blind, and then sees how the answers compare" with te
   })
 }
 
-test "answers last through a reload, but not into the next audit or the next day" with test_tabs {
-  play(() => {
-    var plant = small_plant()
-    tab = plant.tom.open_tab("/audit/{plant.doors}")
-    choose(tab, ["Pass: Gloves?", "Fail: Torque?"])
-    tab.reload()
-    expect tab.is_checked("Pass: Gloves?") and tab.is_checked("Fail: Torque?")
-    tab.click("Pass: Tidy?")
-    submit_form(tab)
-
-    tab.visit("/audit/{plant.doors}")
-    expect tab.is_visible("0 of 3 answered")
-    tab.click("Pass: Gloves?")
-    tab.close()
-    plant.come_back_after(24h)
-    next_day = plant.tom.open_tab("/audit/{plant.doors}")
-    next_day.click("Start again")
-    expect next_day.is_visible("0 of 3 answered")
-  })
-}
-
-test "an audit that runs past midnight keeps its answers, and is for the new day" with test_tabs {
-  play(() => {
-    var plant = small_plant()
-    plant.come_back_after(13h + 55m)
-    tab = plant.tom.open_tab("/audit/{plant.doors}")
-    choose(tab, ["Pass: Gloves?", "Fail: Torque?"])
-    scenarios.wait(10m)
-    _ = plant.audit(plant.mia, plant.wheels, "PPP")
-    scenarios.wait(5s)
-    tab.click("Pass: Tidy?")
-    submit_form(tab)
-    expect tab.address() == "/audits/{plant.doors}/2027-03-02/0"
-  })
-}
-
-test "today's answers last through a reload, even if the form was opened yesterday" with test_tabs {
-  play(() => {
-    var plant = small_plant()
-    wait_until("2027-03-01T23:59:00+01:00")
-    plant.sign_in_again()
-    tab = plant.tom.open_tab("/audit/{plant.doors}")
-    scenarios.wait(2m)
-    choose(tab, ["Pass: Gloves?", "Fail: Torque?"])
-    tab.reload()
-    expect tab.is_checked("Pass: Gloves?") and tab.is_checked("Fail: Torque?")
-  })
-}
-
 test "an audit is saved once, even if the reply is lost" with test_tabs {
   play(() => {
     plant = small_plant()
@@ -236,42 +161,6 @@ test "an audit is saved once, even if the reply is lost" with test_tabs {
     tab.click("Submit")
     expect scenarios.becomes_true(30s, () => tab.is_visible("3 of 3 checks passed."))
     expect stored_rows("answers").size == 1
-  })
-}
-
-test "if the checklist changes during an audit, only what's new has to be answered" with test_tabs {
-  play(() => {
-    plant = small_plant()
-    _ = plant.audit(plant.tom, plant.doors, "PPP")
-    tab = plant.sven.open_tab("/audit/{plant.doors}")
-    choose(tab, ["Pass: Gloves?", "Fail: Torque?", "Fail: Tidy?"])
-
-    reword(plant.admin, plant.questions[2], text: "Spotless?")
-    plant.admin.send(Server.checklist.set_retired(plant.questions[1], true))
-    expect scenarios.becomes_true(5s, () => tab.is_visible("1 of 2 answered"))
-    tab.click("Fail: Spotless?")
-    submit_form(tab)
-
-    // Tom answered the old wording, so that question isn't compared, and his audit still shows it.
-    expect tab.is_visible("Not asked in these words") and tab.is_visible("No disagreements")
-    tab.click(css("aside a:first-of-type"))
-    expect tab.texts(css("li strong")) == ["Gloves?", "Torque?", "Tidy?"]
-  })
-}
-
-test "a note that's too long doesn't hold up an audit once its question is retired" with test_tabs {
-  play(() => {
-    plant = small_plant()
-    tab = plant.tom.open_tab("/audit/{plant.doors}")
-    choose(tab, ["Pass: Gloves?", "Fail: Torque?", "Pass: Tidy?"])
-    tab.type("Note: Torque?", "x".repeat(501))
-    submit_form(tab)
-    expect tab.is_visible("Keep the note to 500 characters.")
-
-    plant.admin.send(Server.checklist.set_retired(plant.questions[1], true))
-    scenarios.wait(5s)
-    submit_form(tab)
-    expect tab.is_visible("2 of 2 checks passed.")
   })
 }
 

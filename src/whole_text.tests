@@ -5,7 +5,7 @@ import ./action { FixNote }
 import ./actions
 import ./checklist
 import ./main { play }
-import ./plant { Plant, action_address, address_of, id_at, reword, small_plant }
+import ./plant { Plant, action_address, address_of, assigned_plant, id_at, reword, small_plant }
 import ./state { AuditId }
 
 with scenarios, test_tabs
@@ -73,6 +73,23 @@ test "standards that end differently are shown to their last word" {
     plant.mia.send(Server.checklist.set_retired(plant.questions[1], true))
     tab.visit("/setup/checklist")
     expect_whole(tab, "wrench", [third])
+  })
+}
+
+test "a history shows the whole standard, on a phone too" {
+  standard = each("The check label is in date.\n".repeat(35), "W".repeat(1_000))
+  play(() => {
+    plant = assigned_plant()
+    reword(plant.mia, plant.questions[1], standard: standard)
+    _ = plant.audit(plant.tom, plant.doors, "PFP", is_reworded: true)
+    tab = plant.tom.open_tab(action_address(plant.torque_action))
+    wording = css(".history div > small")
+    expect tab.texts(wording) == ["Torque? {standard.replace("\n", " ").trim()}"]
+    for width in [1280, 390] {
+      tab.resize(width, 900)
+      expect not tab.overflows_horizontally(wording) and not tab.overflows_horizontally(css("html"))
+      expect tab.bounding_box(wording).height > 150.0
+    }
   })
 }
 

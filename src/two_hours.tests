@@ -1,14 +1,34 @@
-// An audit has to be submitted within two hours of its first answer.
+// An audit has to be submitted within two hours of its first answer. What a change to the checklist
+// does to that time is in changed_checklist.tests.
 import test_tabs { css, open_tab }
 import server/scenarios { becomes_true, move_clock, stored_rows, wait }
-import ./checklist
-import ./helpers { choose, come_back, expect_too_old, pass_all, signed_in, submit_form, too_old }
+import ./audits { Submission }
+import ./helpers {
+  choose, come_back, expect_too_old, now, pass_all, signed_in, submit_form, too_old, wait_until,
+}
 import ./main { play }
-import ./plant { small_plant }
+import ./plant { entries, small_plant }
 
 with scenarios, test_tabs
 
-test "Monday's answers aren't compared with Tuesday's" {
+test "the server refuses answers that are over two hours old, or of no known age" {
+  play(() => {
+    plant = small_plant()
+    timeless = Submission { begun_at: none, entries: entries(plant.questions, "PPF") }
+    expect plant.tom.send(Server.audits.submit(plant.doors, timeless)) fails e
+      and e.kind is :invalid
+    for begun_at in [now() - 2h - 1s, Moment.epoch()] {
+      late = Submission { ..timeless, begun_at }
+      expect plant.tom.send(Server.audits.submit(plant.doors, late)) fails e
+        and e.message == "These answers are over two hours old. Please check the station again."
+    }
+
+    in_time = Submission { ..timeless, begun_at: now() - 2h + 1s }
+    expect plant.tom.send(Server.audits.submit(plant.doors, in_time)).position == 0
+  })
+}
+
+test "answers that are over two hours old aren't submitted, and starting again gives a blank form" {
   play(() => {
     plant = small_plant()
     tab = plant.sven.open_tab("/audit/{plant.doors}")
@@ -54,7 +74,24 @@ test "the two hours run from the first answer, through a reload and a change of 
   })
 }
 
-test "an audit may run past midnight, even with a reload" {
+// ## Past midnight
+
+test "an audit that runs past midnight on an open form keeps its answers, and is for the new day" {
+  play(() => {
+    var plant = small_plant()
+    plant.come_back_after(13h + 55m)
+    tab = plant.tom.open_tab("/audit/{plant.doors}")
+    choose(tab, ["Pass: Gloves?", "Fail: Torque?"])
+    wait(10m)
+    _ = plant.audit(plant.mia, plant.wheels, "PPP")
+    wait(5s)
+    tab.click("Pass: Tidy?")
+    submit_form(tab)
+    expect tab.address() == "/audits/{plant.doors}/2027-03-02/0"
+  })
+}
+
+test "an audit may run past midnight while its device sleeps, even with a reload" {
   play(() => {
     plant = small_plant()
     tab = plant.tom.open_tab("/audit/{plant.doors}")
@@ -70,9 +107,22 @@ test "an audit may run past midnight, even with a reload" {
   })
 }
 
+test "answers last through a reload, even if the form was opened before midnight" {
+  play(() => {
+    var plant = small_plant()
+    wait_until("2027-03-01T23:59:00+01:00")
+    plant.sign_in_again()
+    tab = plant.tom.open_tab("/audit/{plant.doors}")
+    wait(2m)
+    choose(tab, ["Pass: Gloves?", "Fail: Torque?"])
+    tab.reload()
+    expect tab.is_checked("Pass: Gloves?") and tab.is_checked("Fail: Torque?")
+  })
+}
+
 // ## Whatever happens in between
 
-type Meanwhile = nothing | reload | link | new_tab | changed_answers | first_question_retired
+type Meanwhile = nothing | reload | link | new_tab | changed_answers
 
 test "at every level, an audit can be submitted for two hours and no longer" {
   set_time_limit(2m)
@@ -96,11 +146,6 @@ test "at every level, an audit can be submitted for two hours and no longer" {
           tab = open_tab("/audit/{plant.doors}", browser: name)
         }
         :changed_answers => if tab.is_visible("Submit audit") { pass_all(tab) }
-        :first_question_retired => {
-          signed_in("admin").send(Server.checklist.set_retired(plant.questions[0], true))
-          wait(3s)
-          tab.reload()
-        }
       }
     }
 
