@@ -5,7 +5,7 @@ import ./checklist
 import ./helpers { go_to, id_of, march, rows, signed_in, wait_until }
 import ./main { play }
 import ./people
-import ./plant { action_address, assigned_plant, change_plan, fix, unplanned }
+import ./plant { action_address, assigned_plant, change_plan, fix, small_plant, unplanned }
 import ./stations { Details }
 
 with scenarios, test_tabs
@@ -62,6 +62,24 @@ test "the list starts on the open actions, earliest due first, and filters by st
     expect places(toms) == ["Tidy? Doors Trim"]
     toms.click("Tidy?")
     expect toms.address() == action_address(plant.tidy_action)
+  })
+}
+
+test "tied actions go as on the checklist, and then those of retired questions as they were added" {
+  play(() => {
+    plant = small_plant()
+    _ = plant.audit(plant.tom, plant.doors, "FFF")
+    for (is_retired, state, expected) in [
+      (true, "set_aside", "Tidy? Gloves? Torque?"),
+      (false, "open", "Tidy? Torque? Gloves?"),
+    ] {
+      for i in [1, 0] {
+        plant.mia.send(Server.checklist.set_retired(plant.questions[i], is_retired))
+      }
+
+      plant.mia.send(Server.stations.set_retired(plant.doors, is_retired))
+      expect listed("tom", state).map(row => copy row[0]).join(" ") == expected
+    }
   })
 }
 

@@ -10,7 +10,8 @@ import ./helpers { go_to, id_of, march, signed_in, wait_until }
 import ./main { play }
 import ./people
 import ./plant {
-  action_address, address_of, assigned_plant, change_plan, fix, id_at, reword, unplanned,
+  action_address, address_of, assigned_plant, change_plan, fix, id_at, reword, small_plant,
+  unplanned,
 }
 import ./ranking
 import ./reports
@@ -234,6 +235,39 @@ test "an action is set aside while it's retired, and goes on through a rewording
     tab = sven.open_tab(action_address(plant.torque_action))
     expect shown_on(tab).facts[0] == "Closed" and tab.texts(css("h1")) == ["Torque at 40 Nm?"]
     expect tab.texts(css(".history a")) == ["Torque?", "Torque at 40 Nm?"]
+  })
+}
+
+test "an action that's set aside says what has to be put back" {
+  play(() => {
+    plant = small_plant()
+    _ = plant.audit(plant.tom, plant.doors, "PFP")
+    put_back = "A manager or an admin has to put its retired"
+    for (is_station, is_question, state, need) in [
+      (true, true, "Set aside", "{put_back} station and question back."),
+      (false, true, "Set aside", "{put_back} question back."),
+      (true, false, "Set aside", "{put_back} station back."),
+      (false, false, "Open", "A fix, from any team leader."),
+    ] {
+      plant.mia.send(Server.stations.set_retired(plant.doors, is_station))
+      plant.mia.send(Server.checklist.set_retired(plant.questions[1], is_question))
+      found = shown("tom", plant.torque_action)
+      expect found.facts == [state, "Nobody", "Mar 8, 2027", "1"] and found.need == need
+    }
+  })
+}
+
+test "an action with no owner needs a fix from those of its station's team leaders who are left" {
+  play(() => {
+    plant = small_plant()
+    plant.assign_doors([plant.tom_id, plant.tina_id])
+    _ = plant.audit(plant.tom, plant.doors, "PFP")
+    go_to(2)
+    expect shown("mia", plant.torque_action).need == "A fix, from tom or tina."
+    signed_in("admin").send(Server.people.set_disabled(plant.tina_id, true))
+    expect shown("mia", plant.torque_action).need == "A fix, from tom."
+    signed_in("admin").send(Server.people.set_role(plant.tom_id, :supervisor))
+    expect shown("mia", plant.torque_action).need == "A fix, from any team leader."
   })
 }
 

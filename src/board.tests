@@ -2,7 +2,7 @@ import calls { Edit }
 import test_tabs { BrowserTab, css }
 import server/scenarios { TestClient, becomes_true, move_clock, wait }
 import ./account { UserName }
-import ./helpers { invited, mailed_code, signed_in, wait_until }
+import ./helpers { go_to, invited, mailed_code, signed_in, wait_until }
 import ./main { play }
 import ./people
 import ./plant { small_plant }
@@ -54,6 +54,21 @@ test "stations fall due again, and become overdue, at each level's own pace" {
     expect tab.texts(css(".progress small"))
       == ["1 of 2 done today, 1 overdue", "0 of 2 done this week", "1 of 2 done this month"]
     expect tab.texts(css("li .is-overdue")) == ["T"] and tab.count(css(".action")) == 0
+  })
+}
+
+test "an overdue station comes first, and then one that's ready to pair" {
+  play(() => {
+    plant = small_plant()
+    _ = plant.mia.send(Server.stations.add(Details { name: "Seats", line: "Trim" }))
+    go_to(8)
+    for id in [plant.doors, plant.wheels] { _ = plant.audit(signed_in("sven"), id, "PPP") }
+    go_to(15)
+    _ = plant.audit(signed_in("tom"), plant.doors, "PPP")
+    tab = signed_in("sven").open_tab("/")
+    expect tab.texts(css(".due h2")) == ["Due this week 3"]
+    expect tab.texts(css(".due .about > :is(strong, .badge)"))
+      == ["Seats", "Overdue", "Doors", "Ready to pair", "Wheels"]
   })
 }
 

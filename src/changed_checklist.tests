@@ -118,6 +118,23 @@ test "a note that's too long doesn't hold up an audit once its question is retir
   })
 }
 
+test "a question that's put back has its verdict again, and its note unless Submit audit was pressed" {
+  is_pressed = each(false, true)
+  play(() => {
+    plant = small_plant()
+    tab = plant.tom.open_tab("/audit/{plant.doors}")
+    choose(tab, ["Pass: Gloves?", "Fail: Torque?", "Pass: Tidy?"])
+    tab.type("Note: Torque?", "Loose")
+    apply(plant, :retire(:torque))
+    wait(3s)
+    if is_pressed { choose(tab, ["Submit audit", "Go back"]) }
+    apply(plant, :put_back(:torque))
+    wait(3s)
+    expect tab.is_checked("Fail: Torque?")
+    expect tab.value("Note: Torque?") == if is_pressed { "" } else { "Loose" }
+  })
+}
+
 // ## The two hours
 
 test "at every level, the two hours run from the first answer even once its question is retired" {

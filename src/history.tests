@@ -1,6 +1,6 @@
 import test_tabs { BrowserTab, css }
 import server/scenarios { wait }
-import ./helpers { rows, signed_in, wait_until }
+import ./helpers { go_to, march, rows, signed_in, wait_until }
 import ./main { play }
 import ./plant { Plant, small_plant }
 import ./state { PlaceName }
@@ -88,6 +88,25 @@ test "the first screen shows a team leader how seniors judged the same stations"
     expect tab.texts(css(".tile strong")) == ["Wheels", "Doors"]
     expect tab.texts(css(".tile .badge")) == ["2 disagreements", "1 disagreement"]
     expect plant.mia.open_tab("/").count(css(".tile")) == 0
+  })
+}
+
+test "the first screen has the last five comparisons, for 14 days after each" {
+  play(() => {
+    plant = small_plant()
+    for day in 1..=6 { plant.pair_on(day) }
+    for (day, count) in [(6, 5), (16, 5), (17, 4), (20, 1), (21, 0)] {
+      if day > 6 { go_to(day) }
+      tab = signed_in("tom").open_tab("/")
+      expect tab.is_visible("Your latest comparisons") == (count > 0)
+      expect tab.texts(css(".tile .badge")) == List.filled(count, Text("No disagreements"))
+      for i in 0..count {
+        expect tab.attribute(css(".tile:nth-of-type({i + 1})"), "href")
+          == "/audits/{plant.doors}/{march(6 - i)}/1"
+      }
+
+      tab.close()
+    }
   })
 }
 

@@ -6,7 +6,7 @@ import ./action { ActionKey, FixNote }
 import ./actions { Plan }
 import ./audits { Entry, Submission }
 import ./checklist { Phrasing }
-import ./helpers { id_of, invited, now, signed_in }
+import ./helpers { go_to, id_of, invited, now, signed_in }
 import ./state { AuditId, Note, QuestionText, Standard }
 import ./stations { Details }
 
@@ -140,6 +140,14 @@ pub fn audit_for_a_day(edit plant: Plant) {
   _ = plant.audit(plant.sven, plant.doors, "PPF")
   _ = plant.audit(plant.mia, plant.doors, "PFF")
   plant.come_back_after(24h)
+}
+
+// On that day of March, Tom and then Sven audit Doors. The only fail is Sven's, of Torque on the
+// 1st.
+pub fn Plant.pair_on(self, day: Int) {
+  if day > 1 { go_to(day) }
+  _ = @audit(signed_in("tom"), @doors, "PPP")
+  _ = @audit(signed_in("sven"), @doors, if day == 1 { "PFP" } else { "PPP" })
 }
 
 // ## Actions

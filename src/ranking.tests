@@ -120,3 +120,15 @@ test "the screen shows the totals, the shares and the bars, and follows its filt
     expect tab.is_visible("Nothing to compare yet") and tab.is_visible("1 more unpaired")
   })
 }
+
+test "a question is marked until it has had five comparisons" with test_tabs {
+  (last_day, share, marks) = each((4, "25%", 3), (5, "20%", 0))
+  play(() => {
+    plant = small_plant()
+    for day in 1..=last_day { plant.pair_on(day) }
+    tab = signed_in("sven").open_tab("/disagreements")
+    expect tab.texts(css(".ranking a")) == ["Torque?", "Gloves?", "Tidy?"]
+    expect tab.texts(css("li:nth-child(1) .share > *")) == [share, "1 of {last_day}"]
+    expect tab.count(css(".badge", text: "Few comparisons")) == marks
+  })
+}

@@ -74,6 +74,28 @@ test "the two hours run from the first answer, through a reload and a change of 
   })
 }
 
+test "each station's unfinished audit has its own two hours, even in one tab" {
+  play(() => {
+    plant = small_plant()
+    tab = plant.tom.open_tab("/")
+    choose(tab, ["Audit: Doors", "Fail: Torque?", "Today"])
+    come_back(tab, "tom", after: 1h)
+    tab.click("Audit: Wheels")
+    expect tab.is_visible("0 of 3 answered")
+    choose(tab, ["Pass: Gloves?", "Pass: Torque?", "Fail: Tidy?", "Today"])
+
+    come_back(tab, "tom", after: 1h + 5m)
+    tab.click("Audit: Doors")
+    expect_too_old(tab)
+    choose(tab, ["Start again", "Today", "Audit: Wheels"])
+    expect tab.is_visible("3 of 3 answered")
+    submit_form(tab)
+    expect tab.address() == "/audits/{plant.wheels}/2027-03-01/0"
+    expect tab.texts(css(".given")) == ["Pass", "Pass", "Fail"]
+    expect tab.texts(css(".heads .auditor > :last-child")) == ["tom 12:05"]
+  })
+}
+
 // ## Past midnight
 
 test "an audit that runs past midnight on an open form keeps its answers, and is for the new day" {
