@@ -7,7 +7,7 @@ import server/backend { User }
 import server/private_rows
 import ../share/levels { Level }
 import ../share/roles
-import ./calendar
+import ./plant_clock
 import ./sheet
 import ./state { Answer, AuditId, State, Station, Wording }
 
@@ -97,9 +97,9 @@ pub check Viewer { pub readonly id: Text, pub readonly today: Date }
 // This reads the clock itself, so that a query has no time to get wrong.
 pub fn viewer(user: User) -> Viewer {
   claim result.id == user.id
-  claim any Clock.now returned now { result.today == calendar.day_of(now) }
+  claim any Clock.now returned now { result.today == plant_clock.day_of(now) }
 
-  Viewer { id: user.id, today: calendar.day_of(Clock.now()) }
+  Viewer { id: user.id, today: plant_clock.day_of(Clock.now()) }
 }
 
 // Whether a station's answers of that day are sealed from the viewer.

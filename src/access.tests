@@ -9,7 +9,6 @@ import ./action { ActionKey }
 import ./action_lists
 import ./actions { Plan }
 import ./audits
-import ./calendar
 import ./checklist
 import ./helpers { go_to, invited, march, now, signed_in, wait_until }
 import ./history
@@ -18,6 +17,7 @@ import ./people
 import ./plant {
   Plant, assigned_plant, change_plan, entries, fix, id_at, small_plant, submit_now, unplanned,
 }
+import ./plant_clock
 import ./reminders
 import ./reports
 import ./state { PlaceName }
@@ -145,7 +145,7 @@ fn audit_doors(plant: Plant, senior: TestClient, toms: Str, seniors: Str, note: 
 
 // The calls that two_worlds wouldn't make up, or is told to leave out.
 fn pry(plant: Plant, outsider: TestClient) {
-  today = calendar.day_of(now())
+  today = plant_clock.day_of(now())
   _ = outsider.send(Server.audits.briefing(plant.doors))
   _ = outsider.send(Server.reminders.at_station(plant.doors))
   for position in 0..2 {

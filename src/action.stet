@@ -21,7 +21,7 @@ pub type Event =
   | assigned(owner_id: Text?)
   | rescheduled(due: Date)
 
-pub data Entry { person_id: Text, at: Moment, event: Event }
+pub data HistoryEntry { person_id: Text, at: Moment, event: Event }
 
 pub type Stage = open | waiting(fixer_id: Text) | closed(at: Moment)
 
@@ -35,7 +35,7 @@ pub data Action {
   last_day: Date,  // None of its audits is dated later than this.
 }
 
-pub fn Entry.inspection(self) -> Inspection? {
+pub fn HistoryEntry.inspection(self) -> Inspection? {
   match @event {
     :failed(inspection) | :passed(inspection) => inspection
     else => none
@@ -44,7 +44,7 @@ pub fn Entry.inspection(self) -> Inspection? {
 
 // The action after this entry, or none if it doesn't take the entry. `before` is none for an action
 // that hasn't been opened.
-pub fn step(before: Action?, entry: Entry) -> Action? {
+pub fn step(before: Action?, entry: HistoryEntry) -> Action? {
   // It closes on just the passes that confirm a fix, and then takes nothing more.
   claim (result?.stage is some(:closed(_)))
     == (before is some(fixed)
@@ -117,12 +117,12 @@ fn later(a: Date, b: Date) -> Date {
 }
 
 // `current` is none if nothing has opened the action. `entries` are those that it took.
-pub data Story { current: Action?, entries: List<Entry> }
+pub data Story { current: Action?, entries: List<HistoryEntry> }
 
 // Plays `entries` on from `start`, as if no audit had been made on the days that are sealed. That
 // also hides what was entered after such an audit opened or reopened the action, since only an open
 // one takes a fix or a change.
-pub fn replay(start: Action?, entries: [Entry], is_sealed: fn(Date) -> Bool) -> Story {
+pub fn replay(start: Action?, entries: [HistoryEntry], is_sealed: fn(Date) -> Bool) -> Story {
   claim every taken in result.entries {
     if taken.inspection() is some(it) { not is_sealed(it.day) }
   }
@@ -146,7 +146,12 @@ pub fn replay(start: Action?, entries: [Entry], is_sealed: fn(Date) -> Bool) -> 
 // Whoever sees an action as open is right, whichever audits are hidden from them. This is the step
 // from one saved entry to the next. So a fix or a change never has to be refused for a hidden
 // reason.
-pub proof fn seen_as_open_is_open(seen: Action?, saved: Action?, entry: Entry, is_hidden: Bool) {
+pub proof fn seen_as_open_is_open(
+  seen: Action?,
+  saved: Action?,
+  entry: HistoryEntry,
+  is_hidden: Bool,
+) {
   require if seen?.stage == :open { saved?.stage == :open }
   require step(saved, entry) is not none
   require if is_hidden { entry.inspection() is not none }

@@ -1,17 +1,25 @@
 import ./helpers { march }
 
-fn by(person_id: Str, event: Event) -> Entry { Entry { person_id, at: Moment.epoch(), event } }
+fn by(person_id: Str, event: Event) -> HistoryEntry {
+  HistoryEntry { person_id, at: Moment.epoch(), event }
+}
 
 fn inspected(person_id: Str, day: Int) -> Inspection {
   level = if person_id is "sven" | "mia" { Level.supervisor } else { :team_leader }
   Inspection { day: march(day), position: 0, level }
 }
 
-fn fail_by(person_id: Str, day: Int) -> Entry { by(person_id, :failed(inspected(person_id, day))) }
-fn pass_by(person_id: Str, day: Int) -> Entry { by(person_id, :passed(inspected(person_id, day))) }
-fn fix_by(person_id: Str) -> Entry { by(person_id, :fixed("Done")) }
+fn fail_by(person_id: Str, day: Int) -> HistoryEntry {
+  by(person_id, :failed(inspected(person_id, day)))
+}
 
-fn after(entries: [Entry]) -> Action {
+fn pass_by(person_id: Str, day: Int) -> HistoryEntry {
+  by(person_id, :passed(inspected(person_id, day)))
+}
+
+fn fix_by(person_id: Str) -> HistoryEntry { by(person_id, :fixed("Done")) }
+
+fn after(entries: [HistoryEntry]) -> Action {
   replay(none, entries, _ => false).current else panic("nothing opened it")
 }
 
@@ -46,7 +54,9 @@ test "once a senior has failed it, only a senior's pass confirms a fix" {
   expect after(fixed + [pass_by("mia", 3)]).stage is :closed(_)
 }
 
-test "a waiting action takes no fix or change, and a closed one takes nothing" (entry: Entry) {
+test "a waiting action takes no fix or change, and a closed one takes nothing" (
+  entry: HistoryEntry,
+) {
   fixed = [fail_by("tom", 1), fix_by("tom")]
   if entry.inspection() is none { expect step(after(fixed), entry) is none }
   expect step(after(fixed + [pass_by("tina", 1)]), entry) is none

@@ -5,11 +5,11 @@ import server/backend { Request, Tx, User }
 import ../share/clock_time { ClockTime }
 import ./access { Viewer }
 import ./account
-import ./action { Action, ActionKey, Entry, FixNote, Inspection }
+import ./action { Action, ActionKey, HistoryEntry, FixNote, Inspection }
 import ./action_summary { ActionSummary }
-import ./calendar
 import ./checklist
 import ./ledger
+import ./plant_clock
 import ./roster { Roster }
 import ./state { AuditId, database, State }
 import ./stations { Auditor }
@@ -114,8 +114,8 @@ fn plan_of(seen: Action, auditors: Roster) -> Plan {
   Plan { owner_id: action_summary.owner_of(seen, auditors), due: seen.due }
 }
 
-fn entry_by(tx: Tx, event: action.Event) -> Entry {
-  Entry { person_id: tx.user_id, at: tx.now, event }
+fn entry_by(tx: Tx, event: action.Event) -> HistoryEntry {
+  HistoryEntry { person_id: tx.user_id, at: tx.now, event }
 }
 
 // This goes by what the caller sees, since a refusal mustn't tell of a sealed audit.
@@ -149,11 +149,11 @@ fn need_of(db: State, auditors: Roster, key: ActionKey, seen: Action) -> Need {
   }
 }
 
-fn history_line(db: State, viewer: Viewer, key: ActionKey, entry: Entry) -> HistoryLine {
+fn history_line(db: State, viewer: Viewer, key: ActionKey, entry: HistoryEntry) -> HistoryLine {
   HistoryLine {
     who: account.name_of(db, entry.person_id),
-    day: calendar.day_of(entry.at),
-    time: calendar.time_of(entry.at),
+    day: plant_clock.day_of(entry.at),
+    time: plant_clock.time_of(entry.at),
     what: match entry.event {
       :failed(inspection) => :failed(finding(db, viewer, key, inspection))
       :passed(inspection) => :passed(finding(db, viewer, key, inspection))

@@ -16,7 +16,7 @@ fn audits_are_genuine(before: State, after: State, tx: saved_state.Tx) -> Bool {
   after.sheets.all_changes(before.sheets, ((_, day), old_sheet, new_sheet) => {
     level = levels.of_rank(tx.role) else return false
     (earlier, audits) = (old_sheet else [], new_sheet else [])
-    day == calendar.day_of(tx.now)
+    day == plant_clock.day_of(tx.now)
       and audits.size == earlier.size + 1
       and audits[earlier.size] == Audit { auditor_id: tx.user_id, level, submitted_at: tx.now }
   })
@@ -41,7 +41,7 @@ fn days_close_for_good(before: State, after: State, now: Moment) -> Bool {
   after.sheets.all_changes(before.sheets, ((_, day), _, _) => after.days.has(day))
     and after.days.all_changes(before.days, (day, old_status, new_status) => match new_status {
       some(:running) => old_status is none
-      some(:closed) => day < calendar.day_of(now)
+      some(:closed) => day < plant_clock.day_of(now)
       none => false
     })
 }
@@ -63,7 +63,7 @@ fn answers_have_audits(before: State, after: State) -> Bool {
 
 // The pass has to be in an audit that this change adds, so it comes after the fix.
 fn actions_close_when_confirmed(before: State, after: State, tx: saved_state.Tx) -> Bool {
-  day = calendar.day_of(tx.now)
+  day = plant_clock.day_of(tx.now)
   ledger.closings_are_confirmed(
     before.ledger,
     after.ledger,

@@ -7,9 +7,9 @@ import ../share/freshness
 import ../share/levels { Level }
 import ./access
 import ./account
-import ./calendar
 import ./days
 import ./ledger
+import ./plant_clock
 import ./sheet { Audit }
 import ./state { Answer, AuditId, Note, State, Verdict }
 
@@ -29,7 +29,7 @@ pub data Briefing {
 }
 
 export query briefing(user: User, now: Now, db: State, station_id: Text) -> Briefing {
-  (station, day) = (access.station(db, station_id), calendar.day_of(now))
+  (station, day) = (access.station(db, station_id), plant_clock.day_of(now))
   audits = db.sheet(station_id, day)
   Briefing {
     station: station.name,
@@ -47,7 +47,7 @@ export query briefing(user: User, now: Now, db: State, station_id: Text) -> Brie
     wording_ids: db.wordings.all().keys(),
     routine: sheet.latest_routine(audits).map(position => Routine {
       auditor: account.name_of(db, audits[position].auditor_id),
-      time: calendar.time_of(audits[position].submitted_at),
+      time: plant_clock.time_of(audits[position].submitted_at),
     }),
     refusal: access.audit_refusal(db, user, station_id, day),
   }
@@ -56,7 +56,8 @@ export query briefing(user: User, now: Now, db: State, station_id: Text) -> Brie
 // The form times itself by this, since a device's own clock may be hours out.
 export query server_time(_: User, now: Now) -> Moment { now }
 
-// A line of the form. Its verdict is none until the auditor has chosen one.
+// A row of the form. Its verdict is none until the auditor has chosen one. A stored draft names its
+// rows by this type and its file, so renaming either would strand the unfinished audits.
 pub data Entry { key wording_id: Text, verdict: Verdict? = none, note: Note = "" }
 
 // `begun_at` is when the first verdict or note was entered. It's none while the form is blank.
@@ -83,7 +84,7 @@ export mutation submit(
       and audit.submitted_at - begun_at <= 2h
   }
 
-  day = calendar.day_of(tx.now)
+  day = plant_clock.day_of(tx.now)
   level = access.level_to_audit(db, tx.user_id, tx.role, station_id, day)
   check_in_time(submission.begun_at, tx.now)
   answers = complete_answers(db.checklist, submission.entries)

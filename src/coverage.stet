@@ -3,7 +3,6 @@ import time { Date }
 import server/backend { Request, User }
 import ../share/levels { Level }
 import ./access { Viewer }
-import ./calendar
 import ./schedule
 import ./state { AuditId, database, State, Station }
 import ./summary
@@ -22,7 +21,7 @@ pub data Coverage { today: Date, days: List<Date>, rows: List<CoverageRow> }
 // `month` is any day in the month, or none for this one.
 export query of_month(user: User, request: Request, month: Date?) -> Coverage {
   viewer = access.viewer(user)
-  days = calendar.days_in_month_of(month else viewer.today)
+  days = days_in_month_of(month else viewer.today)
   database.read(request, db => Coverage {
     today: viewer.today,
     days,
@@ -32,6 +31,10 @@ export query of_month(user: User, request: Request, month: Date?) -> Coverage {
       CoverageRow { id, name: station.name, line: station.line, cells }
     }),
   })
+}
+
+fn days_in_month_of(day: Date) -> List<Date> {
+  day.year_month().first_day().through(day.year_month().last_day())
 }
 
 fn cell(db: State, viewer: Viewer, station_id: Str, station: Station, day: Date) -> Cell {

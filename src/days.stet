@@ -5,7 +5,7 @@ import time { Date }
 import server/backend { Tx }
 import server/jobs
 import server/rules
-import ./calendar
+import ./plant_clock
 import ./state { database, State }
 
 // Has `day` closed at its midnight. If that has already happened, it stays closed.
@@ -20,7 +20,7 @@ pub fn close_at_midnight() {
 
 // If the clock has just been set back, this changes nothing, and is run again later.
 fn close(edit db: State, edit tx: Tx, day: Date) {
-  if day < calendar.day_of(tx.now) { db.days.put(day, :closed) }
+  if day < plant_clock.day_of(tx.now) { db.days.put(day, :closed) }
 }
 
 // The first release didn't save days, so its audits would otherwise stay sealed for good.

@@ -21,7 +21,7 @@ fn first_release() {
     first.change(rules.no_caller(), (db, tx) => {
       for (station_id, submitted_at) in [("a", tx.now - 24h), ("b", tx.now - 24h), ("a", tx.now)] {
         audit = Audit { auditor_id: "tom", level: :team_leader, submitted_at }
-        db.sheets.insert((station_id, calendar.day_of(submitted_at)), [audit])
+        db.sheets.insert((station_id, plant_clock.day_of(submitted_at)), [audit])
       }
     })
   }

@@ -8,10 +8,10 @@ import ../share/scope { Scope }
 import ../share/tally { Tally }
 import ./access { Viewer }
 import ./account
-import ./calendar
 import ./checklist { Question }
 import ./comparison { Comparison }
 import ./pairs { Counts, Pair }
+import ./plant_clock
 import ./reports { ShownAnswer }
 import ./sheet { Audit }
 import ./state { Answer, AuditId, database, State, Wording }
@@ -95,7 +95,7 @@ export query about(user: User, request: Request, question_id: Text, scope: Scope
           id,
           text: wording.text,
           standard: wording.standard,
-          since: calendar.day_of(wording.written_at),
+          since: plant_clock.day_of(wording.written_at),
           tally: gathered.by_wording.get(id) else Tally {},
         })
         .reversed(),

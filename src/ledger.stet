@@ -7,7 +7,7 @@ import codec
 import time { Date }
 import server/store
 import ./access { Viewer }
-import ./action { Action, ActionKey, Entry, Inspection, Story }
+import ./action { Action, ActionKey, HistoryEntry, Inspection, Story }
 import ./sheet { Audit }
 import ./state { AuditId, State, Verdict }
 
@@ -35,7 +35,7 @@ ActionIndexes is store.Indexes<Parts, Action> {
 
 // `before` is the action as the entry found it. A sealed reader's replay can start from there, and
 // not from an opening that may be years back.
-data Recorded { entry: Entry, before: Action? }
+data Recorded { entry: HistoryEntry, before: Action? }
 
 // By the station, the question, and the day and position of the audit.
 data EntryIndexes { fail: store.Index<(Text, Text, Date, Int)> }
@@ -86,20 +86,20 @@ pub fn Ledger.add_answer(edit self, id: AuditId, audit: Audit, question_id: Str,
   number = if is_unclosed { latest } else { latest + 1 }
   _ = @add(
     ActionKey { station_id: id.station_id, question_id, number },
-    Entry { person_id: audit.auditor_id, at: audit.submitted_at, event },
+    HistoryEntry { person_id: audit.auditor_id, at: audit.submitted_at, event },
   )
 }
 
 // Adds a fix or a change. Whoever sees an action as open is right, whatever is sealed from them, so
 // the caller can refuse by what they see.
-pub fn Ledger.add_to_open(edit self, key: ActionKey, entry: Entry) {
+pub fn Ledger.add_to_open(edit self, key: ActionKey, entry: HistoryEntry) {
   require entry.inspection() is none
 
   if not @add(key, entry) { panic("an action that's seen as open is open") }
 }
 
 // Returns whether the action took the entry.
-fn Ledger.add(edit self, key: ActionKey, entry: Entry) -> Bool {
+fn Ledger.add(edit self, key: ActionKey, entry: HistoryEntry) -> Bool {
   parts = parts_of(key)
   before = @actions.get(parts)
   after = action.step(before, entry) else return false
@@ -118,7 +118,7 @@ fn Ledger.add(edit self, key: ActionKey, entry: Entry) -> Bool {
 
 // An action and its history. One that only sealed audits have failed is refused like one that
 // doesn't exist.
-pub fn story(db: State, viewer: Viewer, id: Str) -> (ActionKey, Action, List<Entry>) {
+pub fn story(db: State, viewer: Viewer, id: Str) -> (ActionKey, Action, List<HistoryEntry>) {
   claim if succeeds {
     every entry in result.2 {
       if entry.inspection() is some(it) {
@@ -157,7 +157,7 @@ fn replay_for(
   viewer: Viewer,
   station_id: Str,
   start: Action?,
-  entries: [Entry],
+  entries: [HistoryEntry],
 ) -> Story {
   action.replay(start, entries, day => access.is_sealed(db, viewer, station_id, day))
 }
@@ -227,7 +227,7 @@ fn sealed_closings(db: State, viewer: Viewer) -> Map<Parts, Action?> {
 }
 
 // The entry that reported the latest fix, if the question's action at that station is waiting.
-pub fn waiting_fix(db: State, viewer: Viewer, station_id: Str, question_id: Str) -> Entry? {
+pub fn waiting_fix(db: State, viewer: Viewer, station_id: Str, question_id: Str) -> HistoryEntry? {
   claim if result is some(entry) { db.ledger.has_entry(station_id, question_id, entry) }
 
   since = access.first_day_with_seals(db, viewer)
@@ -245,7 +245,7 @@ pub fn waiting_fix(db: State, viewer: Viewer, station_id: Str, question_id: Str)
 }
 
 // Whether the entry is in the history of an action for that question at that station.
-pub spec fn Ledger.has_entry(self, station_id: Str, question_id: Str, entry: Entry) -> Bool {
+pub spec fn Ledger.has_entry(self, station_id: Str, question_id: Str, entry: HistoryEntry) -> Bool {
   any number: Int, position: Int {
     @entries.row((station_id, question_id, number, position))?.entry == entry
   }
@@ -261,7 +261,7 @@ fn as_seen(db: State, viewer: Viewer, since: Date, key: Parts, saved: Action) ->
 fn end_of_story(db: State, viewer: Viewer, since: Date, key: Parts) -> Story {
   claim every entry in result.entries { db.ledger.has_entry(key.0, key.1, entry) }
 
-  var start: Action? = none, latest = List<Entry>()
+  var start: Action? = none, latest = List<HistoryEntry>()
   for row in db.ledger.entries.all().under(key).reversed() {
     Recorded { entry, before } = row.value()
     spec at = row.key()

@@ -6,8 +6,8 @@ import server/backend { Request, User }
 import ./access { Viewer }
 import ./account
 import ./action
-import ./calendar
 import ./ledger
+import ./plant_clock
 import ./schedule
 import ./state { AuditId, database, State }
 
@@ -65,7 +65,7 @@ fn waiting_fixes(db: State, viewer: Viewer, station_id: Str) -> Map<Text, Fix> {
     entry = ledger.waiting_fix(db, viewer, station_id, question_id) else continue
     :fixed(note) = entry.event else panic("only a fix makes an action wait")
     who = account.name_of(db, entry.person_id)
-    found[question_id] = Fix { day: calendar.day_of(entry.at), who, note }
+    found[question_id] = Fix { day: plant_clock.day_of(entry.at), who, note }
   }
 
   found
@@ -89,11 +89,11 @@ spec fn is_saved_fail(db: State, station_id: Str, question_id: Str, shown: LastF
 
 // That person reported a fix with that note on that day, for the question at that station.
 spec fn is_saved_fix(db: State, station_id: Str, question_id: Str, shown: Fix) -> Bool {
-  any entry: action.Entry {
+  any entry: action.HistoryEntry {
     db.ledger.has_entry(station_id, question_id, entry)
       and entry.event is :fixed(note)
       and shown.note == note
       and shown.who == (db.names.row(entry.person_id) else "")
-      and shown.day == calendar.day_of(entry.at)
+      and shown.day == plant_clock.day_of(entry.at)
   }
 }

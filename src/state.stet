@@ -13,8 +13,8 @@ import server/store
 import ../share/levels
 import ../share/roles { Role }
 import ../share/sessions
-import ./calendar
 import ./ledger { Ledger }
+import ./plant_clock
 import ./sheet { Audit }
 
 // A form shows the message that follows each `where`.
@@ -59,7 +59,7 @@ pub data DayIndexes { ends: store.Due }
 
 pub DayIndexes is store.Indexes<Date, DayStatus> {
   fn add_keys(edit self, day: Date, status: DayStatus) {
-    if status is :running { @ends.add(calendar.end_of(day)) }
+    if status is :running { @ends.add(plant_clock.end_of(day)) }
   }
 }
 

@@ -6,7 +6,7 @@ import server/backend { Request, Tx, User }
 import ../share/levels { Level }
 import ./access
 import ./account
-import ./calendar
+import ./plant_clock
 import ./roster
 import ./state { database, PlaceName, State, Station }
 
@@ -43,7 +43,7 @@ export mutation add(edit db: State, edit tx: Tx, details: Details) -> Text {
   access.permit_setup(tx.role)
   id = tx.new_id()
   Details { name, line, auditor_ids } = tidied(db, id, details)
-  db.stations.insert(id, Station { name, line, auditor_ids, due_from: calendar.day_of(tx.now) })
+  db.stations.insert(id, Station { name, line, auditor_ids, due_from: plant_clock.day_of(tx.now) })
   id
 }
 
@@ -59,7 +59,7 @@ export mutation update(edit db: State, edit tx: Tx, id: Text, change: Edit<Detai
 export mutation set_retired(edit db: State, edit tx: Tx, id: Text, is_retired: Bool) {
   access.permit_setup(tx.role)
   var station = access.station(db, id)
-  if station.is_retired and not is_retired { station.due_from = calendar.day_of(tx.now) }
+  if station.is_retired and not is_retired { station.due_from = plant_clock.day_of(tx.now) }
   station.is_retired = is_retired
   db.stations.put(id, station)
 }

@@ -6,8 +6,8 @@ import ../share/clock_time { ClockTime }
 import ../share/levels { Level }
 import ./access { Viewer }
 import ./account
-import ./calendar
 import ./comparison
+import ./plant_clock
 import ./sheet
 import ./state { Answer, AuditId, State }
 
@@ -55,7 +55,7 @@ pub fn of_audit(db: State, viewer: Viewer, id: AuditId) -> Summary {
     auditor: account.name_of(db, audit.auditor_id),
     level: audit.level,
     submitted_at: audit.submitted_at,
-    time: calendar.time_of(audit.submitted_at),
+    time: plant_clock.time_of(audit.submitted_at),
     partner,
     outcome: outcome_of(db, viewer, id, partner),
   }

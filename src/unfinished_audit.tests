@@ -45,3 +45,18 @@ test "answers are put back, however long the form stood blank and however it's l
     expect tab.value("Note: Torque?") == "Loose"
   })
 }
+
+test "a stored draft has the names that earlier releases gave it, so it outlasts an upgrade" {
+  play(() => {
+    plant = small_plant()
+    tab = plant.tom.open_tab("/audit/{plant.doors}")
+    tab.click("Fail: Torque?")
+    tab.type("Note: Torque?", "Loose")
+    wait(3s)
+    stored = tab.stored_keys(:unsent).filter_map(key => tab.stored(:unsent, key)).join("")
+    place = "/audit/{plant.doors}#audit"
+    for name in [place, "begun_at", "entries", "./src/audits.Entry", "verdict", "note"] {
+      expect stored.replace("\\", "").contains("\"{name}\"")
+    }
+  })
+}

@@ -15,10 +15,6 @@ pub fn time_of(moment: Moment) -> ClockTime {
 // The first moment of the next day. It's none for the last day that a Date can name.
 pub fn end_of(day: Date) -> Moment? { plant_zone.start_of_day(try day.plus_days(1)) }
 
-pub fn days_in_month_of(day: Date) -> List<Date> {
-  day.year_month().first_day().through(day.year_month().last_day())
-}
-
 test "a day ends at midnight in Germany, in winter and in summer" {
   for (utc, day) in [
     ("2027-01-08T22:59:59Z", "2027-01-08"),
