@@ -69,7 +69,7 @@ fn earliest_first(
   for place, id in db.checklist { asked[db.wording(id).question_id] = place }
 
   var found = List<((Date, Int, Int), ActionKey, Action)>()
-  for (key, seen) in take ledger.unclosed(db, viewer) {
+  for (key, seen) in take ledger.seen_by(db, viewer).unclosed() {
     (station_place, is_retired) =
       stations.get(key.station_id) else panic("a station is never deleted")
     question_place = asked.get(key.question_id)
@@ -91,9 +91,10 @@ fn closed_page(
   station_ids: Set<Text>,
   query: Query,
 ) -> ServerPage<(ActionKey, Action)> {
-  total = ledger.count_closed(db, viewer, station_ids)
+  actions = ledger.seen_by(db, viewer)
+  total = actions.count_closed(station_ids)
   offset = min(query.offset(), max(total - 1, 0) / query.limit() * query.limit())
-  rows = ledger.closed(db, viewer, station_ids, offset, min(query.limit(), total - offset))
+  rows = actions.closed(station_ids, offset, min(query.limit(), total - offset))
   ServerPage { rows, total, query }
 }
 

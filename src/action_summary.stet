@@ -35,7 +35,7 @@ pub fn of_action(
   station = access.station(db, key.station_id)
   status = status_of(db, key, seen)
   ActionSummary {
-    id: ledger.id_of(db, viewer, key) else panic("the viewer sees it"),
+    id: ledger.seen_by(db, viewer).id_of(key) else panic("the viewer sees it"),
     station: station.name,
     line: station.line,
     question: access.latest_wording(db, key.question_id).1.text,

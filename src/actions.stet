@@ -8,7 +8,7 @@ import ./account
 import ./action { Action, ActionKey, HistoryEntry, FixNote, Inspection }
 import ./action_summary { ActionSummary }
 import ./checklist
-import ./ledger
+import ./ledger { SeenAction }
 import ./plant_clock
 import ./roster { Roster }
 import ./state { AuditId, database, State }
@@ -46,7 +46,7 @@ pub data ActionPage {
 export query one(user: User, request: Request, id: Text) -> ActionPage {
   (viewer, auditors) = (access.viewer(user), roster.current())
   database.read(request, db => {
-    (key, seen, entries) = ledger.story(db, viewer, id)
+    SeenAction { key, seen, history } = ledger.seen_by(db, viewer).find(id)
     summary = action_summary.of_action(db, auditors, viewer, key, seen)
     ActionPage {
       need: need_of(db, auditors, key, seen),
@@ -56,7 +56,7 @@ export query one(user: User, request: Request, id: Text) -> ActionPage {
       } else {
         none
       },
-      history: entries.map(entry => history_line(db, viewer, key, entry)),
+      history: history.map(entry => history_line(db, viewer, key, entry)),
       summary,
     }
   })
@@ -65,7 +65,7 @@ export query one(user: User, request: Request, id: Text) -> ActionPage {
 export mutation report_fix(user: User, edit db: State, edit tx: Tx, id: Text, note: FixNote) {
   claim if succeeds { access.may_report_fix(old tx.role) }
 
-  (key, seen, _) = ledger.story(db, access.viewer(user), id)
+  SeenAction { key, seen, .. } = ledger.seen_by(db, access.viewer(user)).find(id)
   if not access.may_report_fix(tx.role) { fail calls.forbidden("Admins only read actions.") }
   check_open(db, key, seen)
   db.ledger.add_to_open(key, entry_by(tx, :fixed(note)))
@@ -83,7 +83,7 @@ export mutation replan(
   claim if succeeds { access.may_plan(old tx.role) }
 
   (viewer, auditors) = (access.viewer(user), roster.among(tx.members))
-  (key, seen, _) = ledger.story(db, viewer, id)
+  SeenAction { key, seen, .. } = ledger.seen_by(db, viewer).find(id)
   if not access.may_plan(tx.role) {
     fail calls.forbidden("Only a supervisor or a manager can change an action.")
   }
@@ -166,7 +166,7 @@ fn history_line(db: State, viewer: Viewer, key: ActionKey, entry: HistoryEntry) 
 
 fn finding(db: State, viewer: Viewer, key: ActionKey, inspection: Inspection) -> Finding {
   audit = AuditId { station_id: key.station_id, day: inspection.day, position: inspection.position }
-  answers = access.answers(db, viewer, audit) else panic("a story has no sealed audit")
+  answers = access.answers(db, viewer, audit) else panic("a seen history has no sealed audit")
   answer = answers.first_where(it => db.wording(it.wording_id).question_id == key.question_id)
     else panic("the audit answered its action's question")
   wording = db.wording(answer.wording_id)

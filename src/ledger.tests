@@ -1,6 +1,6 @@
 // Only this module can edit the tables, so state.tests breaks their rules through these.
 
-const first: Parts = ("doors", "tidy", 1)
+const first: StoredKey = ("doors", "tidy", 1)
 
 pub fn force_stage(edit ledger: Ledger, stage: action.Stage) {
   expect ledger.actions.update(first, saved => { saved.stage = stage })

@@ -44,15 +44,16 @@ pub spec fn only_confirms(
   audit: Audit,
   has_passed: fn(Str, Str) -> Bool,
 ) -> Bool {
-  every key: Parts {
-    (old_action, new_action) = (before.actions.row(key), after.actions.row(key))
+  every stored_key: StoredKey {
+    (station_id, question_id, _) = stored_key
+    (old_action, new_action) = (before.actions.row(stored_key), after.actions.row(stored_key))
     identical(old_action, new_action)
       or new_action?.stage == :open
       or (old_action is some(fixed)
         and fixed.stage is :waiting(fixer_id)
         and new_action?.stage is some(:closed(_))
         and fixer_id != audit.auditor_id
-        and has_passed(key.0, key.1)
+        and has_passed(station_id, question_id)
         and (audit.level != :team_leader or not fixed.needs_senior))
   }
 }

@@ -59,10 +59,11 @@ fn last_fails(db: State, viewer: Viewer, station_id: Str) -> Map<Text, LastFail>
 fn waiting_fixes(db: State, viewer: Viewer, station_id: Str) -> Map<Text, Fix> {
   claim every question_id, shown in result { is_saved_fix(db, station_id, question_id, shown) }
 
+  actions = ledger.seen_by(db, viewer)
   var found = Map<Text, Fix>()
   for wording_id in db.checklist {
     question_id = db.wording(wording_id).question_id
-    entry = ledger.waiting_fix(db, viewer, station_id, question_id) else continue
+    entry = actions.waiting_fix(station_id, question_id) else continue
     :fixed(note) = entry.event else panic("only a fix makes an action wait")
     who = account.name_of(db, entry.person_id)
     found[question_id] = Fix { day: plant_clock.day_of(entry.at), who, note }

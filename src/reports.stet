@@ -53,6 +53,7 @@ export query one(
 fn lines_of(db: State, viewer: Viewer, id: AuditId, partner: Size?) -> List<ReportLine>? {
   answers = try access.answers(db, viewer, id)
   routine = access.partner_answers(db, viewer, id, partner) else []
+  actions = ledger.seen_by(db, viewer)
   answers.map(answer => {
     wording = db.wording(answer.wording_id)
     ReportLine {
@@ -61,10 +62,9 @@ fn lines_of(db: State, viewer: Viewer, id: AuditId, partner: Size?) -> List<Repo
       standard: wording.standard,
       answer: shown(answer),
       routine: routine.first_where(it => it.wording_id == answer.wording_id).map(shown),
-      action_id: ledger.action_of_fail(db, viewer, id, wording.question_id),
+      action_id: actions.action_of_fail(id, wording.question_id),
       routine_action_id: match partner {
-        some(position) =>
-          ledger.action_of_fail(db, viewer, AuditId { ..id, position }, wording.question_id)
+        some(position) => actions.action_of_fail(AuditId { ..id, position }, wording.question_id)
         none => none
       },
     }
