@@ -1,5 +1,4 @@
 // Lists of actions, a page at a time.
-import time { Date }
 import extra/data_table { Query, ServerPage }
 import server/backend { Request, User }
 import ../share/action_status { ActionStatus }
@@ -8,6 +7,7 @@ import ./action { Action, ActionKey }
 import ./action_summary { ActionSummary }
 import ./board
 import ./ledger
+import ./retirements { Retirements }
 import ./roster { Roster }
 import ./state { database, State }
 
@@ -25,13 +25,16 @@ export query with_status(
   database.read(request, db => {
     on_line = db.stations_by_line().filter(((_, station)) => line is none or line == station.line)
     station_ids = Set.of(on_line.map(((id, _)) => copy id))
+    retirements = Retirements(db)
     page = if status is :closed {
       closed_page(db, viewer, station_ids, query)
     } else {
-      query.page_of(earliest_first(db, viewer, status, (key, _) => station_ids.has(key.station_id)))
+      var found = unclosed_with_status(db, viewer, retirements, status)
+      found.retain(((key, _)) => station_ids.has(key.station_id))
+      query.page_of(earliest_first(db, found))
     }
 
-    ActionList { lines: db.lines(), page: summed_up(db, viewer, auditors, page) }
+    ActionList { lines: db.lines(), page: summed_up(db, viewer, auditors, retirements, page) }
   })
 }
 
@@ -43,7 +46,9 @@ export query mine(user: User, request: Request, query: Query) -> ServerPage<Acti
     listed =
       db.stations_in_use().filter(((_, station)) => board.is_on_list(station, viewer.id, auditors))
     station_ids = Set.of(listed.map(((id, _)) => copy id))
-    found = earliest_first(db, viewer, :open, (key, seen) => {
+    retirements = Retirements(db)
+    var found = unclosed_with_status(db, viewer, retirements, :open)
+    found.retain(((key, seen)) => {
       owner_id = action_summary.owner_of(seen, auditors)
       owner_id == viewer.id
         or (station_ids.has(key.station_id) and match level {
@@ -53,35 +58,43 @@ export query mine(user: User, request: Request, query: Query) -> ServerPage<Acti
         })
     })
 
-    summed_up(db, viewer, auditors, query.page_of(found))
+    summed_up(db, viewer, auditors, retirements, query.page_of(earliest_first(db, found)))
   })
 }
 
-// Ties go by the order of the stations on other screens, and then by the checklist's.
-fn earliest_first(
+fn unclosed_with_status(
   db: State,
   viewer: Viewer,
+  retirements: Retirements,
   status: ActionStatus,
-  is_wanted: fn(ActionKey, Action) -> Bool,
 ) -> List<(ActionKey, Action)> {
-  var stations = Map<Text, (Int, Bool)>(), asked = Map<Text, Int>()
-  for place, (id, station) in db.stations_by_line() { stations[id] = (place, station.is_retired) }
-  for place, id in db.checklist { asked[db.wording(id).question_id] = place }
+  var found = ledger.seen_by(db, viewer).unclosed()
+  found.retain(((key, seen)) => action_summary.status_of(seen, retirements.of(key)) == status)
+  found
+}
 
-  var found = List<((Date, Int, Int), ActionKey, Action)>()
-  for (key, seen) in take ledger.seen_by(db, viewer).unclosed() {
-    (station_place, is_retired) =
-      stations.get(key.station_id) else panic("a station is never deleted")
-    question_place = asked.get(key.question_id)
-    if action_summary.status(seen.stage, is_retired or question_place is none) == status
-        and is_wanted(key, seen) {
-      found.push(((seen.due, station_place, question_place else asked.size), key, seen))
-    }
+// An action, with the places of its station and its question. Looking those up for each comparison
+// would slow the sort.
+data Placed { key: ActionKey, seen: Action, station: Int, question: Int }
+
+// Ties go by the order of the stations on other screens, and then by the checklist's.
+fn earliest_first(db: State, take actions: List<(ActionKey, Action)>) -> List<(ActionKey, Action)> {
+  var stations = Map<Text, Int>(), questions = Map<Text, Int>()
+  for place, (id, _) in db.stations_by_line() { stations[id] = place }
+  for place, id in db.checklist { questions[db.wording(id).question_id] = place }
+
+  var placed = List<Placed>()
+  for (key, seen) in take actions {
+    station = stations.get(key.station_id) else panic("a station is never deleted")
+    question = questions.get(key.question_id) else questions.size
+    placed.push(Placed { key, seen, station, question })
   }
 
   // The key orders retired questions, so that what's sealed has no say in it.
-  found.sort_by(((order, key, _)) => (order, key.question_id[..], key.number))
-  found.map(((_, key, seen)) => (copy key, copy seen))
+  placed.sort_by(
+    it => (it.seen.due, it.station, it.question, it.key.question_id[..], it.key.number)
+  )
+  placed.map(it => (copy it.key, copy it.seen))
 }
 
 // Like `Query.page_of`, this gives the last page if there's no such page as is asked for.
@@ -102,10 +115,13 @@ fn summed_up(
   db: State,
   viewer: Viewer,
   auditors: Roster,
+  retirements: Retirements,
   page: ServerPage<(ActionKey, Action)>,
 ) -> ServerPage<ActionSummary> {
   ServerPage {
-    rows: page.rows.map(((key, seen)) => action_summary.of_action(db, auditors, viewer, key, seen)),
+    rows: page.rows.map(((key, seen)) => {
+      action_summary.of_action(db, auditors, viewer, key, seen, retirements.of(key))
+    }),
     total: page.total,
     query: page.query,
   }

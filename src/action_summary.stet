@@ -5,8 +5,8 @@ import ../share/action_status { ActionStatus }
 import ./access { Viewer }
 import ./account
 import ./action { Action, ActionKey }
-import ./checklist
 import ./ledger
+import ./retirements { Retired }
 import ./roster { Roster }
 import ./state { State }
 
@@ -31,9 +31,10 @@ pub fn of_action(
   viewer: Viewer,
   key: ActionKey,
   seen: Action,
+  retired: Retired,
 ) -> ActionSummary {
   station = access.station(db, key.station_id)
-  status = status_of(db, key, seen)
+  status = status_of(seen, retired)
   ActionSummary {
     id: ledger.seen_by(db, viewer).id_of(key) else panic("the viewer sees it"),
     station: station.name,
@@ -48,17 +49,13 @@ pub fn of_action(
   }
 }
 
-pub fn status_of(db: State, key: ActionKey, seen: Action) -> ActionStatus {
-  is_retired = db.stations.get(key.station_id)?.is_retired == true
-    or checklist.position_of(db, key.question_id) is none
-  status(seen.stage, is_retired)
-}
-
-pub table status(stage: action.Stage, is_retired: Bool) -> ActionStatus {
-  :closed(_)  | _     => :closed
-  _           | true  => :set_aside
-  :open       | false => :open
-  :waiting(_) | false => :waiting
+pub fn status_of(seen: Action, retired: Retired) -> ActionStatus {
+  match seen.stage {
+    :closed(_) => :closed
+    _ if retired.station or retired.question => :set_aside
+    :open => :open
+    :waiting(_) => :waiting
+  }
 }
 
 pub fn is_overdue(status: ActionStatus, seen: Action, today: Date) -> Bool {

@@ -7,9 +7,9 @@ import ./access { Viewer }
 import ./account
 import ./action { Action, ActionKey, HistoryEntry, FixNote, Inspection }
 import ./action_summary { ActionSummary }
-import ./checklist
 import ./ledger { SeenAction }
 import ./plant_clock
+import ./retirements { Retired }
 import ./roster { Roster }
 import ./state { AuditId, database, State }
 import ./stations { Auditor }
@@ -47,9 +47,10 @@ export query one(user: User, request: Request, id: Text) -> ActionPage {
   (viewer, auditors) = (access.viewer(user), roster.current())
   database.read(request, db => {
     SeenAction { key, seen, history } = ledger.seen_by(db, viewer).find(id)
-    summary = action_summary.of_action(db, auditors, viewer, key, seen)
+    retired = retirements.of_action(db, key)
+    summary = action_summary.of_action(db, auditors, viewer, key, seen, retired)
     ActionPage {
-      need: need_of(db, auditors, key, seen),
+      need: need_of(db, auditors, key, seen, retired),
       may_fix: summary.status is :open and access.may_report_fix(user.role),
       planning: if summary.status is :open and access.may_plan(user.role) {
         Planning { plan: plan_of(seen, auditors), candidates: stations.named(db, auditors) }
@@ -120,7 +121,7 @@ fn entry_by(tx: Tx, event: action.Event) -> HistoryEntry {
 
 // This goes by what the caller sees, since a refusal mustn't tell of a sealed audit.
 fn check_open(db: State, key: ActionKey, seen: Action) {
-  match action_summary.status_of(db, key, seen) {
+  match action_summary.status_of(seen, retirements.of_action(db, key)) {
     :open => {}
     :waiting => fail calls.invalid("A fix has already been reported, so this wasn't saved.")
     :set_aside =>
@@ -129,12 +130,12 @@ fn check_open(db: State, key: ActionKey, seen: Action) {
   }
 }
 
-fn need_of(db: State, auditors: Roster, key: ActionKey, seen: Action) -> Need {
-  station = access.station(db, key.station_id)
-  if action_summary.status_of(db, key, seen) is :set_aside {
-    return :put_back(station.is_retired, checklist.position_of(db, key.question_id) is none)
+fn need_of(db: State, auditors: Roster, key: ActionKey, seen: Action, retired: Retired) -> Need {
+  if action_summary.status_of(seen, retired) is :set_aside {
+    return :put_back(retired.station, retired.question)
   }
 
+  station = access.station(db, key.station_id)
   match seen.stage {
     :open => {
       person_ids: List<Text> = match action_summary.owner_of(seen, auditors) {

@@ -83,7 +83,7 @@ export mutation move(edit db: State, edit tx: Tx, id: Text, before_id: Text?) {
 }
 
 // It's none for a question that's retired.
-pub fn position_of(db: State, question_id: Str) -> Size? {
+fn position_of(db: State, question_id: Str) -> Size? {
   db.checklist.find_where(id => db.wording(id).question_id == question_id)
 }
 
