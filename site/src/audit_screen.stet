@@ -6,11 +6,13 @@ import locale
 import router
 import widgets/dialog
 import ../../share/freshness
-import ../../src/audits { Asked, Briefing, Entry, Submission }
+import ../../src/audits { Asked, Briefing, Entry }
 import ../../src/reminders { Reminders }
 import ../../src/state { Verdict }
+import ./audit_draft
 import ./audit_parts { link_to }
 import ./layout { Shell }
+import ./two_hours { two_hours }
 
 view AuditScreen(station_id: Text) at "/audit/{station_id}" in Shell {
   live briefing = await Server.audits.briefing(station_id)
@@ -65,95 +67,58 @@ view PairingNotice(briefing: Briefing) {
 }
 
 view AuditForm(station_id: Text, briefing: Briefing, reminders: Reminders, server_time: Moment) {
-  // A stored draft is only put back if all of its rows are still there. So there's a row for every
-  // wording, and none goes when the checklist changes.
   // allow(unchecked-edit): this is a blank form that follows the checklist, and not a saved audit.
-  var draft = Draft.of(Submission {
-    begun_at: none,
-    entries: briefing.wording_ids.map(wording_id => Entry { wording_id }),
-  })
-
-  var clock_lag = 0s  // how far this device's clock is behind the server's
-
-  // An answer to a wording that has left the checklist doesn't count.
+  var draft = Draft.of(audit_draft.blank(briefing))
   live asked_ids = Set.of(briefing.questions.map(it => it.wording_id))
-  live asked_entries = @draft.entries.filter(it => @asked_ids.has(it.wording_id.text()))
-  live verdicts = @asked_entries.filter_map(it => it.verdict.value())
-  live unanswered = briefing.questions.size - @verdicts.size
-  live is_blank = @verdicts.is_empty() and @asked_entries.all(it => it.note.text().is_empty())
-  live is_too_old =
-    @draft.begun_at.value() is some(begun) and freshness.is_too_old(begun, server_time)
-
-  task follow_the_clock {
-    restart on server_time
-
-    @clock_lag = server_time - Clock.now()
-  }
-
-  // The time is part of the draft, so it comes back whenever the answers do.
-  task time_the_first_answer {
-    restart on @is_blank, @draft.begun_at.value()
-
-    has_begun = @draft.begun_at.value() is not none
-    if not @is_blank and not has_begun { @draft.begun_at.set(Clock.now() + @clock_lag) }
-    if @is_blank and has_begun {
-      @draft.begun_at.set(none)
-
-      // A hidden answer goes with its time, or putting its question back would make it look new.
-      for edit entry in @draft.entries {
-        entry.verdict.set(none)
-        entry.note.set("")
-      }
-    }
-  }
-
-  // A note that's too long would hold up the audit, even when it has no field to be shortened in.
-  fn drop_hidden_notes() {
-    for edit entry in @draft.entries {
-      if not @asked_ids.has(entry.wording_id.text()) { entry.note.set("") }
-    }
-  }
+  live progress = audit_draft.progress_of(@draft, @asked_ids)
+  live hours = two_hours(
+    @draft.begun_at.value(),
+    @progress.is_blank,
+    server_time,
+    on.begin: @draft.begun_at.set(value),
+    on.blank: audit_draft.erase_time_and_answers(edit @draft),
+  )
 
   <form
     edits={edit @draft}
     key={station_id}
     on.submit={
-      drop_hidden_notes()
-      detail = last_warning(briefing, @verdicts)
+      audit_draft.erase_hidden_notes(edit @draft, @asked_ids)
+      detail = last_warning(briefing, @progress.verdicts)
       if await dialog.confirm("Submit this audit?", detail, accept: "Submit", decline: "Go back") {
-        if @is_too_old { return }  // The question may have stood open for a while.
+        if @hours.are_over { return }  // The question may have stood open for a while.
         id = await Server.audits.submit(station_id, form)
         router.replace(link_to(id))
       }
     }
   >
     <drafts.Autosave name="audit"/>
-    if @is_too_old {
+    if @hours.are_over {
       <div class="empty">
         <p role="alert">{freshness.too_old}</p>
         <button type="button" class="primary" on.click={form.reset()}>"Start again"</button>
       </div>
     }
     // If these were removed, the page would quote their notes as unsaved typing.
-    <div class="checks" hidden={@is_too_old}>
+    <div class="checks" hidden={@hours.are_over}>
       for asked in briefing.questions key asked.wording_id {
         i = @draft.entries.find_where(entry => entry.wording_id.value() == asked.wording_id)
           else continue
         <Check asked={asked} reminders={reminders} entry={edit @draft.entries[i]}/>
       }
-      <div class="submit-bar">
-        <div>
-          <span role="status">"{@verdicts.size} of {briefing.questions.size} answered"</span>
-          <progress
-            aria-label="Answered"
-            value={@verdicts.size}
-            max={briefing.questions.size}
-          ></progress>
-        </div>
-        <button class="primary" disabled={@unanswered > 0}>"Submit audit"</button>
-      </div>
+      <SubmitBar answered={@progress.verdicts.size} asked={briefing.questions.size}/>
     </div>
   </form>
+}
+
+view SubmitBar(answered: Int, asked: Int) {
+  <div class="submit-bar">
+    <div>
+      <span role="status">"{answered} of {asked} answered"</span>
+      <progress aria-label="Answered" value={answered} max={asked}></progress>
+    </div>
+    <button class="primary" disabled={answered < asked}>"Submit audit"</button>
+  </div>
 }
 
 fn last_warning(briefing: Briefing, verdicts: [Verdict]) -> Text {
