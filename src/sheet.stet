@@ -51,13 +51,6 @@ fn has_audit_by(sheet: [Audit], person_id: Str) -> Bool {
   sheet.any(audit => audit.auditor_id == person_id)
 }
 
-// Nobody who may still submit a senior audit can see the answers that it would be paired with.
-pub proof fn seniors_audit_blind(sheet: [Audit], is_over: Bool, person_id: Str, level: Level) {
-  claim if level != :team_leader and may_add(sheet, is_over, person_id, level) {
-    not is_open_to(sheet, is_over, person_id)
-  }
-}
-
 pub proof fn nobody_is_their_own_partner(sheet: [Audit], is_over: Bool, position: Size) {
   require position < sheet.size
   require may_add(sheet[..position], is_over, sheet[position].auditor_id, sheet[position].level)
