@@ -43,8 +43,8 @@ pub fn fix_due(failed_on: Date) -> Date {
 }
 
 fn working_day_after(day: Date) -> Date {
-  var later = days_before(day, -1)
-  while not is_working_day(later) { later = days_before(later, -1) }
+  var later = next_day(day)
+  while not is_working_day(later) { later = next_day(later) }
   later
 }
 
@@ -52,4 +52,8 @@ pub fn is_working_day(day: Date) -> Bool { day.weekday() <= 5 }
 
 pub fn days_before(day: Date, count: Int) -> Date {
   day.plus_days(-count) else panic("the clock is within the years 0 to 9999")
+}
+
+fn next_day(day: Date) -> Date {
+  day.plus_days(1) else panic("the clock is within the years 0 to 9999")
 }

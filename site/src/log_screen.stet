@@ -23,22 +23,11 @@ view LogScreen(
   edit page: Int = 1,
   edit page_size: Int = 25,
 ) at "/audits" in Shell {
-  live log = await Server.history.of_month(@month, Query {
-    search: @search,
-    filter: @filter,
-    sort: @sort,
-    page: @page,
-    page_size: @page_size,
-  })
-
-  live query = Query {
-    search: @search,
-    filter: @filter,
-    sort: @sort,
-    page: @page,
-    page_size: @page_size,
-  }
-
+  // An awaited query's arguments may only use the screen's parameters, so it can't be given
+  // `query`.
+  live log =
+    await Server.history.of_month(@month, query_of(@search, @filter, @sort, @page, @page_size))
+  live query = query_of(@search, @filter, @sort, @page, @page_size)
   live level_options =
     Level.all.map(level => FilterOption { value: level.name, label: level.title })
   live columns = [
@@ -73,6 +62,10 @@ view LogScreen(
       view cell(audit, field) { <LogCell audit={audit} field={field}/> }
     </DataTable>
   </main>
+}
+
+fn query_of(search: Str, filter: Str, sort: Str, page: Int, page_size: Int) -> Query {
+  Query { search, filter, sort, page, page_size }
 }
 
 view LogCell(audit: Summary, field: Str) {

@@ -6,6 +6,8 @@ import ../../src/board { Board, BoardRow, Standing }
 import ../../src/summary { Summary }
 import ./audit_parts { link_to }
 
+pub fn standing_at(level: Level, row: BoardRow) -> read Standing { row.standings[Int(level)] }
+
 // Draws nothing if there are no rows.
 pub view StationList(title: Str, rows: [BoardRow], board: Board, is_urgent: Bool = false, ...div) {
   if rows.is_empty() { return }
@@ -20,8 +22,8 @@ pub view StationList(title: Str, rows: [BoardRow], board: Board, is_urgent: Bool
 }
 
 view StationRow(row: BoardRow, board: Board, is_urgent: Bool) {
-  live own = row.standings[Int(board.level else :team_leader)]
-  live routine = row.standings[Int(Level.team_leader)]
+  live own = standing_at(board.level else :team_leader, row)
+  live routine = standing_at(:team_leader, row)
 
   <li>
     <div class="about">

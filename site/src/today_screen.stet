@@ -12,7 +12,7 @@ import ../../src/summary { Summary }
 import ./action_parts { ActionTable }
 import ./audit_parts { LevelMark, PairBadge, link_to }
 import ./layout { Shell }
-import ./station_rows { StationList }
+import ./station_rows { StationList, standing_at }
 
 // The parameters are about the actions. On a phone they'd push the due stations out of sight, so
 // there they start folded.
@@ -88,14 +88,10 @@ view TodayScreen(
 
 view OwnStations(board: Board, level: Level) {
   live mine = board.rows.filter(row => row.is_mine)
-  live done = @mine.filter(row => row.standings[Int(level)].status is :done)
-  live due = @mine.filter(row => row.standings[Int(level)].status is not :done).sorted_by(row => {
-    // After what's overdue come the stations at which a senior audit would be paired.
-    (
-      Int(row.standings[Int(level)].status),
-      row.standings[Int(Level.team_leader)].status is not :done,
-    )
-  })
+  live done = @mine.filter(row => standing_at(level, row).status is :done)
+  live due = @mine
+    .filter(row => standing_at(level, row).status is not :done)
+    .sorted_by(row => place_in_due_list(level, row))
 
   if @due.is_empty() {
     <div class="empty">
@@ -113,9 +109,17 @@ view OwnStations(board: Board, level: Level) {
   />
 }
 
+// The overdue stations come first, and either kind starts with those at which a senior audit would
+// be paired.
+fn place_in_due_list(level: Level, row: BoardRow) -> (Bool, Bool) {
+  is_overdue = standing_at(level, row).status is :overdue
+  would_be_paired = standing_at(:team_leader, row).status is :done
+  (not is_overdue, not would_be_paired)
+}
+
 view Progress(level: Level, rows: [BoardRow]) {
-  done = rows.count(row => row.standings[Int(level)].status is :done)
-  overdue = rows.count(row => row.standings[Int(level)].status is :overdue)
+  done = rows.count(row => standing_at(level, row).status is :done)
+  overdue = rows.count(row => standing_at(level, row).status is :overdue)
 
   <div class="progress">
     <LevelMark level={level}/>
