@@ -60,7 +60,7 @@ Nobody gets in without an invitation, and a visitor sees nothing. Admins give ea
 - A station is done for a level once anyone at that level has audited it this day, this week (from Monday) or this calendar month. One level's audit doesn't count for another.
 - A station is overdue if it hasn't had that level's audit since the start of the working day, week or month before, and had been added or put back by then.
 - Anyone may cover a station. Assigning one only decides whose list it's on, and with nobody assigned at a level, it's on the list of everyone at that level. Someone who is disabled, or hasn't accepted their invitation, doesn't count for that.
-- Today lists the overdue stations first. After that, those that a team leader has audited today come before the others.
+- Today lists the overdue stations before those that are only due. In each group, those that are ready to pair come first.
 - The calendar marks a missed day only for a station that's in use, and only since it was added or put back. In print it has every day and every station, in portrait or landscape, with the days at the top of each sheet.
 
 **The audit form**
