@@ -3,7 +3,6 @@ import server/scenarios { anonymous, checkpoint }
 import ./account
 import ./helpers { id_of, invited, mailed_code, signed_in }
 import ./main { play }
-import ./people
 import ./reset
 
 test "an admin invites someone as an admin, demotes them, and disables them"

@@ -4,7 +4,7 @@ import test_tabs { BrowserTab, css }
 import server/scenarios { move_clock, set_disk_fault, wait }
 import ./action { ActionKey, FixNote }
 import ./checklist
-import ./helpers { choose, go_to, sign_in_if_asked, signed_in, submit_form, wait_until }
+import ./helpers { choose, go_to, pass_all, sign_in_if_asked, signed_in, submit_form, wait_until }
 import ./main { play }
 import ./plant { Plant, assigned_plant, fix, reword }
 
@@ -171,7 +171,7 @@ test "a reminder doesn't start the two hours, or count as an unfinished audit" {
       move_clock(3h)
       wait(5s)
       sign_in_if_asked(tab, "sven")
-      choose(tab, ["Pass: Gloves?", "Pass: Torque?", "Pass: Tidy?"])
+      pass_all(tab)
       submit_form(tab)
       expect tab.texts(css(".given")) == ["Pass", "Pass", "Pass"]
     }

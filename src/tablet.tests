@@ -2,7 +2,7 @@
 // first has typed or been shown is already on the device.
 import test_tabs { BrowserTab, TabStorageArea, css, open_tab }
 import server/scenarios { becomes_true, stored_rows, wait }
-import ./helpers { hand_over, sign_in, sign_out }
+import ./helpers { choose, hand_over, sign_in, sign_out }
 import ./main { play }
 import ./people
 import ./plant { Plant, address_of, small_plant }
@@ -79,7 +79,7 @@ test "signing out asks first if that would erase an unfinished audit, and only t
     tab.visit("/audit/{plant.doors}")
     expect tab.is_checked("Pass: Gloves?") and tab.is_checked("Fail: Tidy?")
     expect tab.value("Note: Tidy?") == toms_note
-    for button in ["Pass: Torque?", "Submit audit", "Submit", "Sign out"] { tab.click(button) }
+    choose(tab, ["Pass: Torque?", "Submit audit", "Submit", "Sign out"])
     expect tab.is_visible("Sign in")
   })
 }
@@ -119,7 +119,7 @@ test "wherever the team leader left off, nothing of theirs stays for the next pe
       }
       :sent_offline | :submitted => {
         if left_off is :sent_offline { tab.set_network(:offline) }
-        for button in ["Pass: Torque?", "Submit audit", "Submit"] { tab.click(button) }
+        choose(tab, ["Pass: Torque?", "Submit audit", "Submit"])
         wait(1m)
         tab.set_network(:ok)
       }
@@ -199,9 +199,7 @@ test "a reminder of the team leader's own fail goes with their session" {
   play(() => {
     plant = small_plant()
     tab = toms_unfinished_audit(plant)
-    for button in ["Pass: Torque?", "Submit audit", "Submit", "Today", "Audit again: Doors"] {
-      tab.click(button)
-    }
+    choose(tab, ["Pass: Torque?", "Submit audit", "Submit", "Today", "Audit again: Doors"])
 
     expect tab.screen().contains(toms_note) and not has_stored_note(tab)
     wait(20m)

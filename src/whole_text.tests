@@ -2,10 +2,9 @@
 import test_tabs { BrowserTab, css }
 import server/scenarios { TestClient }
 import ./action { FixNote }
-import ./actions
 import ./checklist
 import ./main { play }
-import ./plant { Plant, action_address, address_of, assigned_plant, id_at, reword, small_plant }
+import ./plant { Plant, action_address, address_of, assigned_plant, fix, reword, small_plant }
 import ./state { AuditId }
 
 with scenarios, test_tabs
@@ -113,14 +112,14 @@ test "every screen shows all the lines of any note and any standard" {
   set_time_limit(2m)
   (odd, even) = (each(Line.all), each(Line.all))
   lines = [odd, even, odd, even, odd, even]
-  (standard, note, fix) =
+  (standard, note, fix_note) =
     (written("Label", lines), written("Loose", lines), written("Tightened", lines))
   play(() => {
     plant = small_plant()
     reword(plant.mia, plant.questions[1], standard: standard)
     report = address_of(disagree_on_torque(plant, note))
     key = plant.torque_action
-    plant.sven.send(Server.actions.report_fix(id_at(key), FixNote.of(fix) else panic("that fits")))
+    fix("sven", key, note: FixNote.of(fix_note) else panic("that fits"))
 
     // Each screen, with who opens it, and how often it shows the standard, the note and the fix.
     screens: List<(TestClient, Text, [Size; 3])> = [
@@ -137,7 +136,7 @@ test "every screen shows all the lines of any note and any standard" {
         tab = reader.open_tab(address)
         for width in [1280, 390] {
           tab.resize(width, 900)
-          for i, text in [standard, note, fix] {
+          for i, text in [standard, note, fix_note] {
             if counts[i] > 0 {
               expect_whole(tab, text.lines()[0], List.filled(counts[i], text))
             }
